@@ -1,0 +1,124 @@
+// Splits a text into sentences, and keeps the spacing so that it can be put back byte for byte.
+import unicode
+
+// A sentence, and the spacing that comes before it.
+pub data Piece { space: Text, text: Text }
+
+// `ending` is the spacing after the last sentence.
+pub data Prose { pieces: List<Piece>, ending: Text }
+
+// A full stop after one of these doesn't end a sentence.
+const abbreviations = Set.of(
+  """
+    abs al ann approx art arts bzw cap cf ch chap doc dr gem hon lit mlle mm mme mr mrs ms no nos nr
+    núm para paras par párr pp prof pág res sec sr sra st vgl vol vs ziff гг пп см ст
+    """.words()
+    .map(word => Text(word))
+)
+
+// German writes a day with a full stop, as in "am 3. Mai".
+const german_months = Set.of(
+  """
+    Januar Februar März April Mai Juni Juli August September Oktober November Dezember
+    """.words()
+    .map(word => Text(word))
+)
+
+pub fn split(text: Str) -> Prose {
+  var pieces = List<Piece>(), rest = text, line_width = 0
+  loop {
+    (space, after_space) = unicode.split_prefix_where(rest, is_spacing)
+    if after_space.is_empty() { return Prose { pieces, ending: space } }
+
+    word = first_word(after_space)
+    if edit pieces.last() is some(last) and continues(last.text, space, word, line_width) {
+      last.text.add(space)
+      last.text.add(word)
+    } else {
+      pieces.push(Piece { space, text: word })
+    }
+
+    if line_breaks(space) > 0 { line_width = 0 }
+    line_width += space.char_count() + word.char_count()
+    rest = after_space[word.size..]
+  }
+}
+
+// A sentence's words with single spaces between them, however its lines were wrapped.
+pub fn wording(text: Str) -> Text { text.words().list().join(" ") }
+
+pub fn line_breaks(space: Str) -> Int { space.count("\n") }
+
+// A no-break space ties two words together, so it counts as part of them.
+fn is_spacing(char: Char) -> Bool { char is ' ' | '\t'..='\r' | '\u{3000}' | '\u{feff}' }
+
+fn is_stop(char: Char) -> Bool { char is '.' | '!' | '?' | '؟' | '।' or is_wide_stop(char) }
+
+// Chinese and Japanese put no space after these.
+pub fn is_wide_stop(char: Char) -> Bool { char is '。' | '！' | '？' }
+
+fn is_closer(char: Char) -> Bool {
+  char is ')' | ']' | '"' | '\'' | '»' | '”' | '’' | '）' | '」'
+}
+
+fn first_word(text: Str) -> Str {
+  var is_past_stop = false
+  for (at, char) in unicode.char_indices(text) {
+    if is_spacing(char) { return text[..at] }
+    if is_past_stop and not is_closer(char) and not is_wide_stop(char) { return text[..at] }
+    if is_wide_stop(char) { is_past_stop = true }
+  }
+
+  text
+}
+
+// Says whether `word` belongs to the sentence before it.
+fn continues(sentence: Str, space: Str, word: Str, line_width: Int) -> Bool {
+  starts_lower = word.chars.first() is some(first) and unicode.is_lower(first)
+  match line_breaks(space) {
+    0 => starts_lower or word.chars.all(is_closer) or not is_complete(sentence, word)
+    1 => not is_label(word)
+      and not sentence.ends_with(";")
+      and not sentence.ends_with(":")
+      and (starts_lower or is_wrapped(line_width) and not is_complete(sentence, word))
+    else => false
+  }
+}
+
+// A line that stops in mid-sentence at about this width was wrapped, and isn't a heading.
+fn is_wrapped(line_width: Int) -> Bool { 60 <= line_width <= 82 }
+
+fn is_complete(sentence: Str, next_word: Str) -> Bool {
+  (body, _) = unicode.split_suffix_where(
+    sentence,
+    char => is_closer(char) or char is ' ' | '\u{a0}' | '\u{202f}',
+  )
+  (stem, stops) = unicode.split_suffix_where(body, is_stop)
+  if stops != "." { return not stops.is_empty() }
+
+  (before, last_word) = unicode.split_suffix_where(stem, c => not is_spacing(c) and c != '(')
+  if is_number(last_word) {
+    // "1." and "Article 1." lead into their sentence.
+    return before.words().get(1) is not none and not german_months.has(next_word)
+  }
+
+  not is_abbreviation(last_word)
+}
+
+// An initial counts too, and so does a run of them such as "U.N".
+fn is_abbreviation(word: Str) -> Bool {
+  word.split('.').all(part => part.char_count() == 1 and part.chars.all(unicode.is_letter))
+    or abbreviations.has(unicode.lower(word))
+}
+
+fn is_number(word: Str) -> Bool {
+  not word.is_empty()
+    and (word.chars.all(c => unicode.is_digit(c) or c == '.')
+      or word.chars.all(c => c is 'I' | 'V' | 'X'))
+}
+
+// Says whether a word numbers an item in a list, as "(a)", "iv)" and "2." do.
+fn is_label(word: Str) -> Bool {
+  word.char_count() <= 6 and word.ends_with(")")
+    or word.strip_suffix(".") is some(stem) and is_number(stem) and stem.size <= 3
+}

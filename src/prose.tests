@@ -1,0 +1,55 @@
+fn sentences(text: Str) -> List<Text> { split(text).pieces.map(piece => piece.text) }
+
+fn rejoined(text: Str) -> Text {
+  parts = split(text)
+  parts.pieces.map(piece => piece.space + piece.text).join("") + parts.ending
+}
+
+test "a sentence ends at its stop, with any closing quote" {
+  expect sentences("It ends. Does it? Yes!") == ["It ends.", "Does it?", "Yes!"]
+  expect sentences(`Call it "the Area." It is.`) == [`Call it "the Area."`, "It is."]
+  expect sentences("On dit « la Zone. » Elle est.") == ["On dit « la Zone. »", "Elle est."]
+  expect sentences("本条约有效。“可以退出。”完。") == ["本条约有效。", "“可以退出。”", "完。"]
+  expect sentences("It ends in 2030. Then it lapses.").size == 2
+}
+
+test "abbreviations, initials and numbers don't end a sentence" {
+  text = each(
+    "See art. 5 and Annex No. 2.",
+    "M. Dupont signs the U.N. Charter (cf. Part 2).",
+    "1. The rate is 2.5 per cent.",
+    "Article 12. Entry into force",
+    "IV. Final clauses",
+    "Es gilt ab dem 3. Mai 2027.",
+    "Ships, boats etc. are covered.",
+  )
+  expect sentences(text) == [text]
+}
+
+test "a heading and each item of a list stand alone" {
+  expect sentences("Article 1\nScope\n\nIt covers:\n(a) ships; and\nb) boats;\nrafts.")
+    == ["Article 1", "Scope", "It covers:", "(a) ships; and", "b) boats;", "rafts."]
+}
+
+test "a wrapped line doesn't end its sentence" {
+  expect sentences("The Parties\nshall meet.").size == 1
+  expect sentences(
+    "The Parties shall send their reports to the Secretariat of the United\r\nNations."
+  ).size == 1
+  expect wording("The Parties\r\n  shall meet.") == "The Parties shall meet."
+}
+
+test "an empty text has no sentences" { expect sentences(each("", " \n", "\u{feff}")) == [] }
+
+test "splitting any text loses nothing" (text: Text) { expect rejoined(text) == text }
+
+type Token = Int where 0 <= it < 14
+
+test "splitting loses nothing, and makes no blank sentence, whatever the punctuation" (
+  picks: List<Token>,
+) {
+  tokens = ["It", "is", ".", " ", "\n", "\r\n", "。", "»", "1", "art", "\u{feff}", "\t", "(a)", "é"]
+  text = picks.map(pick => tokens[pick]).join("")
+  expect rejoined(text) == text
+  expect sentences(text).all(sentence => not wording(sentence).is_empty())
+}
