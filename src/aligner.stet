@@ -35,9 +35,15 @@ const min_anchors_for_ratio = 8
 
 // Returns the shapes of the pairings, in order. `ratio` is from `length_ratio` of the whole texts.
 pub fn align(left: [Clues], right: [Clues], ratio: F64) -> List<Shape> {
+  claim result.sum(shape => shape.left) == left.size
+  claim result.sum(shape => shape.right) == right.size
+
   rows = search(left, right, ratio)
   var shapes = List<Shape>(), i: Size = left.size, j: Size = right.size
   while i > 0 or j > 0 {
+    invariant shapes.sum(shape => shape.left) + i == left.size
+    invariant shapes.sum(shape => shape.right) + j == right.size
+
     step = rows[i].steps[j - rows[i].first]
     shapes.push(Shape { left: step.left, right: step.right })
     i -= step.left
