@@ -16,6 +16,9 @@ pub type Alignment {
   right_ending: Text,
 }
 
+// A sentence, by its pairing and its position there. An empty side has one place, at index 0.
+pub data Place { at: Size, side: Side, index: Size = 0 }
+
 pub spec fn reading(pairings: [Frozen<Pairing>], side: Side) -> [Sentence] {
   pairings.flat_map(pair => if side is :left { pair.left } else { pair.right })
 }

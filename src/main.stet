@@ -6,6 +6,7 @@ import io
 import screen_io { ScreenIo }
 import terminal
 import extra/term_ui as ui
+import ./alignment { Alignment }
 import ./app { App }
 import ./view
 
@@ -20,9 +21,11 @@ const time_to_stop = 5s
 // Takes over the terminal, runs the view until it ends, and then puts the terminal back.
 fn run_on_screen(edit app: App) -> ui.Ending {
   (ending, received) = terminal.full_screen(time_to_stop, screen => with ScreenIo = screen.io() {
-    ui.run(edit app, (edit draft, edit provider) => with ui.View = edit provider {
-      view.show(edit draft)
-    })
+    ui.run(
+      edit app,
+      ui.Options { uses_mouse: false },
+      (edit draft, edit provider) => with ui.View = edit provider { view.show(edit draft) },
+    )
   })
 
   // If a signal stopped the program, it exits by that signal once main has returned.
@@ -31,7 +34,8 @@ fn run_on_screen(edit app: App) -> ui.Ending {
 }
 
 fn open(options: Options) -> App {
-  App { left: io.read_text(options.left.path()), right: io.read_text(options.right.path()) }
+  paired = Alignment.of(io.read_text(options.left.path()), io.read_text(options.right.path()))
+  App.new(paired, (options.left.text(), options.right.text()))
 }
 
 fn main() -> u8 {
