@@ -1,4 +1,6 @@
-// One pairing: the sentences of the left text and of the right that should say the same thing.
+// One pairing: the sentences of the left text and of the right that should say the same thing, and
+// their review marks.
+import ./prose { Piece }
 
 pub type Side = left | right
 
@@ -6,20 +8,114 @@ pub fn Side.other(self) -> Side {
   if self is :left { :right } else { :left }
 }
 
-// `space` is the spacing before the sentence in its file.
-pub data Sentence { space: Text, text: Text }
+pub data Sentence {
+  // The spacing before it in its file.
+  space: Text,
+  // A deleted sentence has no text, and stays in its pairing until that's confirmed.
+  text: Text,
+  // If it has been changed, what it said when it was last agreed, which is "" if it's new.
+  agreed: Text? = none,
+  // The review mark, which it got from a partner that was changed.
+  is_marked: Bool = false,
+}
+
+pub fn Sentence.is_changed(self) -> Bool { @agreed is not none }
+
+pub fn Sentence.is_deleted(self) -> Bool { @text.is_empty() }
+
+pub fn Sentence.added(piece: Piece) -> Sentence {
+  Sentence { space: piece.space, text: piece.text, agreed: "" }
+}
+
+// These are the same sentences in the same order. Some may have gained a mark, but none has lost
+// one.
+pub spec fn keeps(before: [Sentence], after: [Sentence]) -> Bool {
+  before.size == after.size and every i in 0..before.size {
+    after[i] == before[i] or after[i] == Sentence { ..before[i], is_marked: true }
+  }
+}
 
 pub type Pairing { pub readonly left: List<Sentence>, pub readonly right: List<Sentence> }
   // One side may be empty, but not both.
   claim @left.size + @right.size > 0
 
+  // Every partner of a changed sentence is marked.
+  claim if @left.any(s => s.agreed is not none) { @right.all(s => s.is_marked) }
+  claim if @right.any(s => s.agreed is not none) { @left.all(s => s.is_marked) }
+
 pub fn Pairing.of(left: [Sentence], right: [Sentence]) -> Pairing {
   require left.size + right.size > 0
-  claim result.left == left and result.right == right
+  claim keeps(left, result.left) and keeps(right, result.right)
 
-  Pairing { left, right }
+  Pairing { left: marked_for(left, right), right: marked_for(right, left) }
 }
 
 pub fn Pairing.on(self, side: Side) -> [Sentence] {
   if side is :left { @left } else { @right }
+}
+
+pub fn Pairing.needs_review(self) -> Bool {
+  Side.all.any(side => @on(side).any(sentence => sentence.is_marked or sentence.is_changed()))
+}
+
+// Gives one sentence new text and spacing. It only counts as changed if its words differ.
+pub fn Pairing.rewritten(self, side: Side, index: Size, piece: Piece) -> Pairing {
+  require index < @on(side).size
+  claim result.on(side).size == @on(side).size
+  claim result.on(side)[index].text == piece.text
+  claim if prose.wording(piece.text) != prose.wording(@on(side)[index].text) {
+    result.on(side)[index].is_changed() and result.on(side.other()).all(s => s.is_marked)
+  }
+
+  // Nothing else changes, and no mark is cleared, even if these are the old words again.
+  claim if @on(side)[index].is_marked { result.on(side)[index].is_marked }
+  claim if @on(side)[index].is_changed() {
+    result.on(side)[index].agreed == @on(side)[index].agreed
+  }
+
+  claim keeps(@on(side)[..index], result.on(side)[..index])
+  claim keeps(@on(side)[index + 1..], result.on(side)[index + 1..])
+  claim keeps(@on(side.other()), result.on(side.other()))
+
+  var own = copy @on(side)
+  was = own[index]
+  is_reworded = prose.wording(piece.text) != prose.wording(was.text)
+  agreed = if is_reworded and not was.is_changed() { some(was.text) } else { was.agreed }
+  own[index] = Sentence { ..was, space: piece.space, text: piece.text, agreed }
+  @with_side(side, own)
+}
+
+pub fn Pairing.with_added(self, side: Side, index: Size, piece: Piece) -> Pairing {
+  require index <= @on(side).size
+  claim result.on(side).size == @on(side).size + 1
+  claim result.on(side)[index].text == piece.text and result.on(side)[index].is_changed()
+  claim keeps(@on(side)[..index], result.on(side)[..index])
+  claim keeps(@on(side)[index..], result.on(side)[index + 1..])
+  claim keeps(@on(side.other()), result.on(side.other()))
+
+  var own = copy @on(side)
+  own.insert(index, Sentence.added(piece))
+  @with_side(side, own)
+}
+
+// Accepts the sentences as they now stand. Returns none if they've all been deleted.
+pub fn Pairing.confirmed(self) -> Pairing? {
+  claim (result is none) == (@left.all(s => s.is_deleted()) and @right.all(s => s.is_deleted()))
+  claim if result is some(pair) { not pair.needs_review() }
+
+  (left, right) = (accepted(@left), accepted(@right))
+  if left.size + right.size == 0 { none } else { Pairing { left, right } }
+}
+
+fn Pairing.with_side(self, side: Side, own: [Sentence]) -> Pairing {
+  if side is :left { Pairing.of(own, @right) } else { Pairing.of(@left, own) }
+}
+
+fn marked_for(sentences: [Sentence], partners: [Sentence]) -> List<Sentence> {
+  has_changed = partners.any(partner => partner.is_changed())
+  sentences.map(sentence => Sentence { ..sentence, is_marked: sentence.is_marked or has_changed })
+}
+
+fn accepted(sentences: [Sentence]) -> List<Sentence> {
+  sentences.filter(s => not s.is_deleted()).map(s => Sentence { space: s.space, text: s.text })
 }
