@@ -30,9 +30,6 @@ const line_start_mismatch_cost = 1.0
 // and memory in proportion to the texts' length.
 const search_radius = 120
 
-// Fewer anchors than this say less about the languages than the texts' totals do.
-const min_anchors_for_ratio = 8
-
 // Returns the shapes of the pairings, in order. `ratio` is from `length_ratio` of the whole texts.
 pub fn align(left: [Clues], right: [Clues], ratio: F64) -> List<Shape> {
   claim result.sum(shape => shape.left) == left.size
@@ -53,16 +50,20 @@ pub fn align(left: [Clues], right: [Clues], ratio: F64) -> List<Shape> {
   shapes.reversed()
 }
 
-// How many characters the right text spends for each one of the left. Anchors give the better
-// answer, since the totals are skewed when one text lacks a whole annex.
+// How many characters the right text spends for each one of the left. The totals are skewed when
+// one text lacks a passage, so they're one vote beside each anchor's, and 1 is another.
 pub fn length_ratio(left: [Clues], right: [Clues]) -> F64 {
-  ratios = anchors(left, right)
+  (left_total, right_total) = (left.sum(each => each.length), right.sum(each => each.length))
+  if left_total == 0 or right_total == 0 { return 1.0 }
+
+  overall = F64(right_total) / F64(left_total)
+  anchored = anchors(left, right)
     .filter(((i, _)) => left[i].article is none)
     .map(((i, j)) => F64(right[j].length) / F64(left[i].length))
-  if ratios.size >= min_anchors_for_ratio { return ratios.sorted_by(r => r)[ratios.size / 2] }
+  if anchored.is_empty() { return overall }
 
-  (left_total, right_total) = (left.sum(each => each.length), right.sum(each => each.length))
-  if left_total == 0 or right_total == 0 { 1.0 } else { F64(right_total) / F64(left_total) }
+  votes = (anchored + [overall, 1.0]).sorted_by(vote => vote)
+  votes[(votes.size - 1) / 2]
 }
 
 // Row i has the last step of the cheapest way to pair i sentences of the left with `first`,

@@ -4,20 +4,21 @@
 import ./aligner
 import ./clues { Clues }
 import ./pairing { Pairing, Sentence, Side, keeps }
-import ./prose { Piece }
+import ./prose { Margins, Piece, Prose }
 
 // The pairings are shared, so that a copy of an alignment is cheap.
 pub type Pairings = List<Frozen<Pairing>>
 
 pub type Alignment {
   pub readonly pairings: Pairings,
-  // The spacing after the last sentence of each text.
-  left_ending: Text,
-  right_ending: Text,
+  left_margins: Margins,
+  right_margins: Margins,
 }
 
 // A sentence, by its pairing and its position there. An empty side has one place, at index 0.
 pub data Place { at: Size, side: Side, index: Size = 0 }
+
+pub fn Place.is_before(self, other: Place) -> Bool { (@at, @index) < (other.at, other.index) }
 
 pub spec fn reading(pairings: [Frozen<Pairing>], side: Side) -> [Sentence] {
   pairings.flat_map(pair => if side is :left { pair.left } else { pair.right })
@@ -29,23 +30,37 @@ pub fn Alignment.of(left_text: Str, right_text: Str) -> Alignment {
   ratio = aligner.length_ratio(clues_of(left_sentences), clues_of(right_sentences))
   Alignment {
     pairings: pair_up(left_sentences, right_sentences, ratio),
-    left_ending: left.ending,
-    right_ending: right.ending,
+    left_margins: left.margins,
+    right_margins: right.margins,
   }
 }
 
 // One of the texts, as its file holds it.
 pub fn Alignment.text(self, side: Side) -> Text {
-  var text = ""
-  for sentence in sentences(@pairings, side) {
-    if not sentence.is_deleted() { text.add("{sentence.space}{sentence.text}") }
+  pieces = sentences(@pairings, side)
+    .filter(sentence => not sentence.is_deleted())
+    .map(sentence => Piece { space: sentence.space, text: sentence.text })
+  Prose { pieces, margins: @margins(side) }.text()
+}
+
+pub fn Alignment.margins(self, side: Side) -> read Margins {
+  if side is :left { @left_margins } else { @right_margins }
+}
+
+// The place of each sentence that's in the text, in order.
+pub fn Alignment.places(self, side: Side) -> List<Place> {
+  var places = List<Place>()
+  for at, pair in @pairings {
+    for index, sentence in pair.on(side) {
+      if not sentence.is_deleted() { places.push(Place { at, side, index }) }
+    }
   }
 
-  text + if side is :left { @left_ending } else { @right_ending }
+  places
 }
 
 // Returns none on an empty side.
-pub fn Alignment.sentence(self, place: Place) -> read Sentence? {
+pub fn Alignment.sentence(self, place: Place) -> Sentence? {
   (try @pairings.get(place.at)).on(place.side).get(place.index)
 }
 
@@ -108,9 +123,7 @@ fn as_sentences(pieces: [Piece]) -> List<Sentence> {
 }
 
 fn clues_of(text: [Sentence]) -> List<Clues> {
-  List.filled_by(text.size, at => {
-    Clues.of(text[at].text, at == 0 or prose.line_breaks(text[at].space) > 0)
-  })
+  text.map(sentence => Clues.of(sentence.text, sentence.starts_line()))
 }
 
 fn pair_up(left: [Sentence], right: [Sentence], ratio: F64) -> Pairings {

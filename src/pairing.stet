@@ -23,6 +23,8 @@ pub fn Sentence.is_changed(self) -> Bool { @agreed is not none }
 
 pub fn Sentence.is_deleted(self) -> Bool { @text.is_empty() }
 
+pub fn Sentence.starts_line(self) -> Bool { prose.line_breaks(@space) > 0 }
+
 pub fn Sentence.added(piece: Piece) -> Sentence {
   Sentence { space: piece.space, text: piece.text, agreed: "" }
 }

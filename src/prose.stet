@@ -4,8 +4,11 @@ import unicode
 // A sentence, and the spacing that comes before it.
 pub data Piece { space: Text, text: Text }
 
-// `ending` is the spacing after the last sentence.
-pub data Prose { pieces: List<Piece>, ending: Text }
+// What a file has before its first sentence and after its last, and how it ends a line.
+pub data Margins { opening: Text, ending: Text, newline: Text }
+
+// The first piece is given a paragraph break as its space, in case something is put before it.
+pub data Prose { pieces: List<Piece>, margins: Margins }
 
 // A full stop after one of these doesn't end a sentence.
 const abbreviations = Set.of(
@@ -25,11 +28,28 @@ const german_months = Set.of(
 )
 
 pub fn split(text: Str) -> Prose {
-  var pieces = List<Piece>(), rest = text, line_width = 0
-  loop {
-    (space, after_space) = unicode.split_prefix_where(rest, is_spacing)
-    if after_space.is_empty() { return Prose { pieces, ending: space } }
+  (opening, unindented) = unicode.split_prefix_where(text, is_spacing)
+  (body, ending) = unicode.split_suffix_where(unindented, is_spacing)
+  newline = if text.contains("\r\n") { "\r\n" } else { "\n" }
+  var pieces = split_body(body)
+  if edit pieces.first() is some(first) { first.space = newline.repeat(2) }
+  Prose { pieces, margins: Margins { opening, ending, newline } }
+}
 
+pub fn Prose.text(self) -> Text {
+  var text = copy @margins.opening
+  for at, piece in @pieces {
+    if at > 0 { text.add(piece.space) }
+    text.add(piece.text)
+  }
+
+  text + @margins.ending
+}
+
+fn split_body(body: Str) -> List<Piece> {
+  var pieces = List<Piece>(), rest = body, line_width = 0
+  while not rest.is_empty() {
+    (space, after_space) = unicode.split_prefix_where(rest, is_spacing)
     word = first_word(after_space)
     if edit pieces.last() is some(last) and continues(last.text, space, word, line_width) {
       last.text.add(space)
@@ -42,6 +62,8 @@ pub fn split(text: Str) -> Prose {
     line_width += space.char_count() + word.char_count()
     rest = after_space[word.size..]
   }
+
+  pieces
 }
 
 // A sentence's words with single spaces between them, however its lines were wrapped.

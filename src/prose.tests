@@ -1,10 +1,5 @@
 fn sentences(text: Str) -> List<Text> { split(text).pieces.map(piece => piece.text) }
 
-fn rejoined(text: Str) -> Text {
-  parts = split(text)
-  parts.pieces.map(piece => piece.space + piece.text).join("") + parts.ending
-}
-
 test "a sentence ends at its stop, with any closing quote" {
   expect sentences("It ends. Does it? Yes!") == ["It ends.", "Does it?", "Yes!"]
   expect sentences(`Call it "the Area." It is.`) == [`Call it "the Area."`, "It is."]
@@ -41,7 +36,7 @@ test "a wrapped line doesn't end its sentence" {
 
 test "an empty text has no sentences" { expect sentences(each("", " \n", "\u{feff}")) == [] }
 
-test "splitting any text loses nothing" (text: Text) { expect rejoined(text) == text }
+test "splitting any text loses nothing" (text: Text) { expect split(text).text() == text }
 
 type Token = Int where 0 <= it < 14
 
@@ -50,6 +45,6 @@ test "splitting loses nothing, and makes no blank sentence, whatever the punctua
 ) {
   tokens = ["It", "is", ".", " ", "\n", "\r\n", "。", "»", "1", "art", "\u{feff}", "\t", "(a)", "é"]
   text = picks.map(pick => tokens[pick]).join("")
-  expect rejoined(text) == text
+  expect split(text).text() == text
   expect sentences(text).all(sentence => not wording(sentence).is_empty())
 }

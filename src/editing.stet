@@ -1,0 +1,113 @@
+// Turns what the reviser types into changes to sentences, and keeps the paragraphs in shape.
+import diff
+import ./alignment { Alignment, Place }
+import ./pairing { Sentence }
+import ./prose { Piece }
+
+pub type Addition = sentence | paragraph
+
+// Puts `typed` in place of a sentence, or on an empty side. It may be several sentences, or none.
+pub fn write(edit paired: Alignment, place: Place, typed: Str) {
+  var pieces = prose.split(with_newlines(paired, place, typed)).pieces
+  was = paired.sentence(place)
+  if pieces.is_empty() { return delete(edit paired, place) }
+
+  pieces[0].space = match was {
+    some(sentence) if not sentence.is_deleted() => sentence.space
+    else => make_room(edit paired, place, pieces[0].text)
+  }
+
+  // The piece that's most like the old sentence takes its place, and the others are new.
+  heir = if was is some(sentence) { most_alike(sentence.text, pieces) } else { none }
+  for offset, piece in pieces {
+    here = Place { ..place, index: place.index + offset }
+    if heir == offset { paired.rewrite(here, piece) } else { paired.add_sentence(here, piece) }
+  }
+}
+
+// Adds `typed` after the sentence at `place`, and returns where it starts.
+pub fn add(edit paired: Alignment, place: Place, kind: Addition, typed: Str) -> Place {
+  var pieces = prose.split(with_newlines(paired, place, typed)).pieces
+  if pieces.is_empty() { return place }
+
+  after = Place { ..place, index: place.index + 1 }
+  pieces[0].space = match kind {
+    :sentence => space_within_paragraph(pieces[0].text)
+    :paragraph => paragraph_break(paired, after)
+  }
+
+  insert(edit paired, after, pieces)
+}
+
+// Puts new sentences before this place, which may be past the end of its side, and returns where
+// they start. They get pairings of their own, unless that would cut a pairing in two.
+pub fn insert(edit paired: Alignment, place: Place, pieces: [Piece]) -> Place {
+  if place.index > 0 and paired.sentence(place) is not none {
+    for piece in reverse pieces { paired.add_sentence(place, piece) }
+    return place
+  }
+
+  at = if place.index == 0 or paired.pairings.is_empty() { place.at } else { place.at + 1 }
+  for offset, piece in pieces { paired.add_pairing(at + offset, place.side, piece) }
+  Place { at, side: place.side }
+}
+
+// If the sentence began a paragraph, the one after it now does.
+pub fn delete(edit paired: Alignment, place: Place) {
+  sentence = paired.sentence(place) else return
+  if sentence.is_deleted() { return }
+
+  paired.rewrite(place, Piece { space: sentence.space, text: "" })
+  (next_place, next) = following(paired, place) else return
+  if prose.line_breaks(sentence.space) > prose.line_breaks(next.space) {
+    paired.rewrite(next_place, Piece { space: sentence.space, text: next.text })
+  }
+}
+
+fn with_newlines(paired: Alignment, place: Place, text: Str) -> Text {
+  text.replace("\r\n", "\n").replace("\n", paired.margins(place.side).newline)
+}
+
+fn most_alike(was: Str, pieces: [Piece]) -> Size? {
+  diff.pair_lines([Text(was)], pieces.map(piece => piece.text), text => text).first()?.1
+}
+
+// Returns the space before a sentence that fills a gap. It starts a paragraph if the deleted
+// sentence did, or else if its partner does. The next sentence then joins that paragraph, if its
+// own partner doesn't start one.
+fn make_room(edit paired: Alignment, place: Place, text: Str) -> Text {
+  other = place.side.other()
+  model = paired.sentence(place)
+    else paired.sentence(Place { ..place, side: other })
+    else panic("a pairing has a sentence")
+  if not model.starts_line() { return space_within_paragraph(text) }
+
+  if following(paired, place) is some((next_place, next))
+      and paired.sentence(Place { at: next_place.at, side: other }) is some(next_partner)
+      and next.starts_line()
+      and not next_partner.starts_line() {
+    paired.rewrite(next_place, Piece { space: space_within_paragraph(next.text), text: next.text })
+  }
+
+  with_newlines(paired, place, model.space)
+}
+
+fn space_within_paragraph(sentence: Str) -> Text {
+  if sentence.chars.any(prose.is_wide_stop) { "" } else { " " }
+}
+
+// A new paragraph is set off as the one before it is.
+fn paragraph_break(paired: Alignment, place: Place) -> Text {
+  for earlier in reverse paired.places(place.side).filter(other => other.is_before(place)) {
+    if paired.sentence(earlier) is some(sentence) and sentence.starts_line() {
+      return sentence.space
+    }
+  }
+
+  with_newlines(paired, place, "\n\n")
+}
+
+fn following(paired: Alignment, place: Place) -> (Place, Sentence)? {
+  next = try paired.places(place.side).first_where(other => place.is_before(other))
+  (next, try paired.sentence(next))
+}

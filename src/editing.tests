@@ -1,0 +1,55 @@
+import ./samples { english, french, outline }
+
+fn left(at: Size) -> Place { Place { at, side: :left } }
+
+fn right(at: Size) -> Place { Place { at, side: :right } }
+
+test "an edit changes one sentence, and nothing else in either file" {
+  var paired = Alignment.of(english, french)
+  write(edit paired, left(4), "  A Party may leave. ")
+  expect paired.text(:left) == english.replace("withdraw after 90 days", "leave")
+  expect paired.text(:right) == french and paired.pairings[4].right[0].is_marked
+}
+
+test "sentences that are typed around the old one join its pairing" {
+  var paired = Alignment.of(english, french)
+  write(edit paired, left(5), "It pays. Its debts remain. It goes.")
+  expect paired.pairings[5].left.map(sentence => sentence.is_changed()) == [true, false, true]
+  expect paired.text(:left).ends_with("days. It pays. Its debts remain. It goes.\n")
+}
+
+test "a deleted sentence leaves its paragraph in place" {
+  var paired = Alignment.of("\u{feff}One. Two.\n\nThree. Four.\n", "")
+  delete(edit paired, left(0))
+  write(edit paired, left(2), " ")
+  expect paired.text(:left) == "\u{feff}Two.\n\nFour.\n"
+}
+
+test "an added sentence has no partner, unless it's put inside a pairing" {
+  var paired = Alignment.of(english, french)
+  expect add(edit paired, left(5), :paragraph, "Article 3") == left(6)
+  expect add(edit paired, right(2), :sentence, "Oui.") == Place { ..right(2), index: 1 }
+  expect outline(paired) == "1-1 1-1 1-3 1-1 1-1 1-1 1-0"
+  expect paired.text(:left) == "{english}\nArticle 3\n"
+  expect paired.text(:right) == french.replace("année.", "année. Oui.")
+}
+
+test "a translation takes its partner's place in the paragraph" {
+  var paired = Alignment.of(
+    "Title\n\nShips over 15 metres long and 300 tonnes in weight need a licence. It costs 27 francs.\n",
+    "Titre\r\n\r\nIl coûte 27 francs.\r\n",
+  )
+  expect outline(paired) == "1-1 1-0 1-1"
+  write(edit paired, right(1), "Il faut un permis.")
+  expect paired.text(:right) == "Titre\r\n\r\nIl faut un permis. Il coûte 27 francs.\r\n"
+  expect not paired.pairings[2].needs_review()
+}
+
+test "a text can be written from nothing" {
+  var paired = Alignment.of("", "\u{feff}")
+  _ = add(edit paired, left(0), :sentence, "One. Two.")
+  write(edit paired, right(1), "二。")
+  write(edit paired, right(0), "一。")
+  _ = add(edit paired, right(1), :sentence, "三。")
+  expect paired.text(:left) == "One. Two." and paired.text(:right) == "\u{feff}一。二。三。"
+}
