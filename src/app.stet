@@ -1,34 +1,99 @@
 // The state of the interface, and what the reviser can do to it. There are no ports here.
 import ./alignment { Alignment, Place }
+import ./editing
+import ./history { History }
 import ./navigation
 import ./pairing { Side }
 import ./panes { Viewport }
+import ./prose
+
+// What's being typed, which replaces the sentence at the cursor unless it's an addition.
+pub data Draft { text: Text = "", addition: editing.Addition? = none }
 
 pub data App {
-  // The event loop copies the App for each key, so the texts are shared.
-  paired: Frozen<Alignment>,
+  history: History,
   file_names: (Text, Text),
   cursor: Place = Place { at: 0, side: :left },
   viewport: Viewport = Viewport {},
+  draft: Draft? = none,
+  // What came of the last key.
+  notice: Text = "",
 }
 
 pub fn App.new(paired: Alignment, file_names: (Text, Text)) -> App {
-  App { paired: Frozen.of(paired), file_names }
+  App { history: History.new(paired), file_names }
 }
 
+pub fn App.paired(self) -> read Alignment { @history.now.paired.value }
+
 pub fn App.go_to(edit self, place: Place) {
-  @cursor = navigation.settled(@paired, place)
+  @cursor = navigation.settled(@paired(), place)
   @viewport.follows_cursor = true
 }
 
-pub fn App.go_down(edit self) { @go_to(navigation.below(@paired, @cursor)) }
+pub fn App.go_down(edit self) { @go_to(navigation.below(@paired(), @cursor)) }
 
-pub fn App.go_up(edit self) { @go_to(navigation.above(@paired, @cursor)) }
+pub fn App.go_up(edit self) { @go_to(navigation.above(@paired(), @cursor)) }
 
 pub fn App.go_to_side(edit self, side: Side) { @go_to(Place { ..@cursor, side }) }
 
 pub fn App.go_to_pairing(edit self, at: Size) { @go_to(Place { at, side: @cursor.side }) }
 
 pub fn App.turn_page(edit self, direction: panes.Direction) {
-  @cursor = @viewport.turn_page(@paired, direction, @cursor.side)
+  @cursor = @viewport.turn_page(@paired(), direction, @cursor.side)
+}
+
+pub fn App.start_editing(edit self) {
+  if @paired().pairings.is_empty() { return @start_adding(:paragraph) }
+  @draft = Draft { text: prose.wording(@paired().sentence(@cursor)?.text else "") }
+}
+
+pub fn App.start_adding(edit self, kind: editing.Addition) { @draft = Draft { addition: kind } }
+
+pub fn App.accept_draft(edit self) {
+  draft = @draft.take() else return
+  place = @cursor
+  if draft.addition is some(kind) {
+    var start = place
+    @change((edit paired) => start = editing.add(edit paired, place, kind, draft.text))
+    return @go_to(start)
+  }
+
+  // A wrapped sentence was offered on one line, which isn't a change worth keeping.
+  if draft.text == prose.wording(@paired().sentence(place)?.text else "") { return }
+  @change((edit paired) => editing.write(edit paired, place, draft.text))
+}
+
+pub fn App.delete(edit self) {
+  place = @cursor
+  @change((edit paired) => editing.delete(edit paired, place))
+}
+
+pub fn App.confirm(edit self) {
+  at = @cursor.at
+  pair = @paired().pairings.get(at) else return
+  if not pair.needs_review() { return @tell("There's nothing to confirm here.") }
+
+  @change((edit paired) => paired.confirm(at))
+  @tell("Confirmed.")
+}
+
+pub fn App.undo(edit self) {
+  @go_to(@history.undo() else return @tell("There's nothing to undo."))
+  @tell("Undone.")
+}
+
+pub fn App.redo(edit self) {
+  @go_to(@history.redo() else return @tell("There's nothing to redo."))
+  @tell("Redone.")
+}
+
+pub fn App.tell(edit self, notice: Str) { @notice = notice }
+
+// Every change to the texts or the pairings goes through here, as one step of undo.
+fn App.change(edit self, make: fn(edit Alignment)) {
+  var changed = copy @paired()
+  make(edit changed)
+  if changed != @paired() { @history.record(changed, @cursor) }
+  @go_to(@cursor)
 }

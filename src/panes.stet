@@ -1,5 +1,6 @@
 // Lays the pairings out in two panes. Both sides of a pairing start on the same row, and there's
 // one scroll position, so the panes can't drift apart.
+import diff
 import extra/tui { Frame, Run, Style }
 import ./alignment { Alignment, Place }
 import ./pairing { Pairing, Sentence, Side }
@@ -18,8 +19,11 @@ pub data Viewport {
   follows_cursor: Bool = true,
 }
 
-const margin = 2
+const margin = 3
 const gutter = 5
+
+const marked_style = Style { color: :yellow }
+const changed_style = Style { color: :cyan }
 
 // One row of one pane. `index` says which of the pairing's sentences it's from.
 data Line { index: Size, runs: List<Run> }
@@ -65,7 +69,20 @@ fn lines(sentences: [Sentence], width: Size) -> List<Line> {
   all
 }
 
-fn styled(sentence: Sentence) -> List<Run> { [Run { text: prose.wording(sentence.text) }] }
+// A changed sentence has its new words underlined, and a deleted one is struck out.
+fn styled(sentence: Sentence) -> List<Run> {
+  text = prose.wording(sentence.text)
+  agreed = sentence.agreed
+    else return [Run { text, style: if sentence.is_marked { marked_style } else { Style {} } }]
+  if sentence.is_deleted() {
+    struck = Run { text: prose.wording(agreed), style: Style { dim: true, strike: true } }
+    return [Run { text: "(deleted) ", style: changed_style }, struck]
+  }
+
+  diff.words(prose.wording(agreed), text).filter(part => part.kind != :removed).map(part => {
+    Run { text: part.text, style: Style { ..changed_style, underline: part.kind == :added } }
+  })
+}
 
 // Returns the position that many rows on, or back if it's negative, stopping at either end.
 fn Viewport.moved(self, paired: Alignment, from: Position, by: Int) -> Position {
@@ -124,20 +141,39 @@ pub fn Viewport.draw(self, edit frame: Frame, paired: Alignment, cursor: Place) 
     row += block.height()
     for side in Side.all {
       for offset, line in block.on(side) {
-        is_current = Place { at, side, index: line.index } == cursor
+        place = Place { at, side, index: line.index }
+        if offset == 0 or block.on(side)[offset - 1].index != line.index {
+          frame.put_row(@pane_start(side), start + offset, flags(pair.on(side).get(line.index)))
+        }
+
         runs = line.runs.map(run => {
-          Run { ..run, style: Style { ..run.style, bold: at == cursor.at, reverse: is_current } }
+          Run {
+            ..run,
+            style: Style { ..run.style, bold: at == cursor.at, reverse: place == cursor },
+          }
         })
 
         frame.put_row(@pane_start(side) + margin, start + offset, runs)
       }
     }
 
-    frame.put(@pane_width(), start, " ─── ", Style { dim: true })
-    for below in start + 1..row {
-      frame.put(@pane_width(), below, "  │  ", Style { dim: true })
-    }
-
+    link = link_between(pair)
+    frame.put_row(@pane_width(), start, [link])
+    for below in start + 1..row { frame.put(@pane_width(), below, "  │  ", link.style) }
     at += 1
   }
+}
+
+// What the margin says about a sentence, so that nothing depends on color.
+fn flags(sentence: Sentence?) -> List<Run> {
+  shown = sentence else return []
+  [
+    Run { text: if shown.is_marked { "!" } else { " " }, style: marked_style },
+    Run { text: if shown.is_changed() { "*" } else { " " }, style: changed_style },
+  ]
+}
+
+fn link_between(pair: Pairing) -> Run {
+  if pair.needs_review() { return Run { text: " ─!─ ", style: marked_style } }
+  Run { text: " ─── ", style: Style { dim: true } }
 }

@@ -73,3 +73,43 @@ test "a sentence that's taller than the screen can be read to its end" {
   expect desk.press(page_down).contains("last.")
   expect desk.press("k").contains("First")
 }
+
+fn Desk.marked(self) -> List<Int> {
+  pairings = @app.paired().pairings
+  List.filled_by(pairings.size, at => at).filter(at => pairings[at].needs_review())
+}
+
+test "editing either side marks its partner, until the pair is confirmed" {
+  var desk = Desk.new()
+  expect share_a_row(desk.press("{end}\r All of them.\r"), "Its debts remain.", "!  Ses dettes")
+  expect desk.press("kkl\r bis\r").contains("!  Article 2")
+  expect desk.marked() == [3, 5]
+  expect not desk.press("c").contains("!  Article 2") and desk.marked() == [5]
+}
+
+test "undoing an edit takes away its mark, and redoing it brings that back" {
+  var desk = Desk.new()
+  before = desk.app.paired().text(:left)
+  expect desk.press("jd").contains("(deleted) The catch")
+  _ = desk.press("\r\x15No catch.\ruu")
+  expect desk.marked() == [] and desk.app.paired().text(:left) == before
+  expect desk.press("u").contains("nothing to undo")
+  expect desk.press("U").contains("!  Les captures")
+}
+
+test "undoing a later edit leaves the mark of an earlier one, and so does undoing a confirmation" {
+  var desk = Desk.new()
+  _ = desk.press("\r bis\r\r ter\r{each("u", "cu")}")
+  expect desk.marked() == [0]
+}
+
+test "a draft that's canceled or left alone changes nothing" {
+  var desk = Desk.with_texts("The Parties\nshall meet.", "Elles se voient.")
+  _ = desk.press(each("\r\r", "\rqdc\x1b", "a \r"))
+  expect desk.app.history.now.number == 0 and desk.app.draft is none and not desk.session.has_quit()
+}
+
+test "two empty texts can be typed into" {
+  var desk = Desk.with_texts("", "")
+  expect share_a_row(desk.press("jkdcu{page_down}\rYes.\rl\rOui.\r"), "Yes.", "Oui.")
+}
