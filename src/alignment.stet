@@ -1,7 +1,7 @@
 // Both texts, as a list of pairings. A text is what its side of the pairings says when they're read
 // in order, so a sentence can't be in two pairings or in none, and two pairings can't cross. The
 // claims show that pairing them up leaves that reading alone.
-import ./aligner
+import ./aligner { Shape }
 import ./clues { Clues }
 import ./pairing { Pairing, Sentence, Side, keeps }
 import ./prose { Margins, Piece, Prose }
@@ -22,6 +22,20 @@ pub fn Place.is_before(self, other: Place) -> Bool { (@at, @index) < (other.at, 
 
 pub spec fn reading(pairings: [Frozen<Pairing>], side: Side) -> [Sentence] {
   pairings.flat_map(pair => if side is :left { pair.left } else { pair.right })
+}
+
+// Both read the same, sentence for sentence, and no mark has been lost.
+pub spec fn regroups(before: [Frozen<Pairing>], after: [Frozen<Pairing>]) -> Bool {
+  keeps(reading(before, :left), reading(after, :left))
+    and keeps(reading(before, :right), reading(after, :right))
+}
+
+// Each pinned pairing in order, with how many sentences of each text come before it.
+spec fn pins(pairings: [Frozen<Pairing>]) -> [(Int, Int, Pairing)] {
+  last = pairings.last() else return []
+  before = pairings[..pairings.size - 1]
+  if not last.is_pinned { return pins(before) }
+  pins(before) + [(reading(before, :left).size, reading(before, :right).size, last.value)]
 }
 
 pub fn Alignment.of(left_text: Str, right_text: Str) -> Alignment {
@@ -108,6 +122,80 @@ pub fn Alignment.confirm(edit self, at: Size) {
   }
 }
 
+pub fn Alignment.set_pin(edit self, at: Size, is_pinned: Bool) {
+  require at < @pairings.size
+  claim differ_only_at(old @pairings, @pairings, at) and @pairings[at].is_pinned == is_pinned
+  claim @pairings[at].left == (old @pairings)[at].left
+  claim @pairings[at].right == (old @pairings)[at].right
+
+  @pairings[at] = Frozen.of(@pairings[at].with_pin(is_pinned))
+}
+
+// Gives each sentence of a pairing one of its own, with no partner and no pin.
+pub fn Alignment.break_up(edit self, at: Size) {
+  require at < @pairings.size
+  claim regroups(old @pairings, @pairings)
+
+  pair = @pairings[at]
+  shapes = List.filled(pair.left.size, Shape { left: 1, right: 0 })
+    + List.filled(pair.right.size, Shape { left: 0, right: 1 })
+  @pairings = spliced(@pairings, at, at + 1, cut(pair.left, pair.right, shapes))
+}
+
+// Pairs each stretch between two pins afresh.
+pub fn Alignment.realign(edit self) {
+  claim regroups(old @pairings, @pairings)
+  claim pins(@pairings) == pins(old @pairings)
+
+  ratio = @length_ratio()
+  var done = Pairings(), start: Size = 0
+  for at, pair in @pairings {
+    invariant start <= at and @pairings[start..at].all(between => not between.is_pinned)
+    invariant regroups(@pairings[..start], done) and pins(done) == pins(@pairings[..start])
+
+    if pair.is_pinned {
+      stretch = paired_afresh(@pairings[start..at], ratio)
+      proof stretch_keeps_pins(@pairings[..start], @pairings[start..at], done, stretch)
+      prove @pairings[..start] + @pairings[start..at] == @pairings[..at]
+      done += stretch
+      proof pin_stays_put(@pairings[..at], done, pair)
+      prove @pairings[..at] + [pair] == @pairings[..at + 1]
+      done.push(pair)
+      start = at + 1
+    }
+  }
+
+  rest = paired_afresh(@pairings[start..], ratio)
+  proof stretch_keeps_pins(@pairings[..start], @pairings[start..], done, rest)
+  prove @pairings[..start] + @pairings[start..] == @pairings
+  @pairings = done + rest
+}
+
+fn Alignment.length_ratio(self) -> F64 {
+  aligner.length_ratio(
+    clues_of(sentences(@pairings, :left)),
+    clues_of(sentences(@pairings, :right)),
+  )
+}
+
+fn paired_afresh(stretch: [Frozen<Pairing>], ratio: F64) -> Pairings {
+  claim regroups(stretch, result) and result.all(pair => not pair.is_pinned)
+
+  pair_up(sentences(stretch, :left), sentences(stretch, :right), ratio)
+}
+
+fn spliced(
+  pairings: [Frozen<Pairing>],
+  from: Size,
+  to: Size,
+  middle: [Frozen<Pairing>],
+) -> Pairings {
+  proved require from <= to <= pairings.size and regroups(pairings[from..to], middle)
+  claim regroups(pairings, result)
+
+  pairings[..from] + middle + pairings[to..]
+}
+
 spec fn differ_only_at(before: [Frozen<Pairing>], after: [Frozen<Pairing>], at: Int) -> Bool {
   before.size == after.size and every i in 0..before.size { i == at or after[i] == before[i] }
 }
@@ -122,24 +210,35 @@ fn as_sentences(pieces: [Piece]) -> List<Sentence> {
   pieces.map(piece => Sentence { space: piece.space, text: piece.text })
 }
 
+// A changed sentence is judged by what it used to say, since that's what its partner translates.
 fn clues_of(text: [Sentence]) -> List<Clues> {
-  text.map(sentence => Clues.of(sentence.text, sentence.starts_line()))
+  text.map(sentence => {
+    words = if sentence.agreed is some(agreed) and not agreed.is_empty() {
+      agreed
+    } else {
+      sentence.text
+    }
+
+    Clues.of(words, sentence.starts_line())
+  })
 }
 
 fn pair_up(left: [Sentence], right: [Sentence], ratio: F64) -> Pairings {
   claim keeps(left, reading(result, :left)) and keeps(right, reading(result, :right))
+  claim result.all(pair => not pair.is_pinned)
 
   cut(left, right, aligner.align(clues_of(left), clues_of(right), ratio))
 }
 
-fn cut(left: [Sentence], right: [Sentence], shapes: [aligner.Shape]) -> Pairings {
+fn cut(left: [Sentence], right: [Sentence], shapes: [Shape]) -> Pairings {
   proved require shapes.sum(s => s.left) == left.size and shapes.sum(s => s.right) == right.size
   claim keeps(left, reading(result, :left)) and keeps(right, reading(result, :right))
+  claim result.all(pair => not pair.is_pinned)
 
   var pairings = Pairings(), i: Size = 0, j: Size = 0
   for at, shape in shapes {
     invariant i == shapes[..at].sum(s => s.left) and j == shapes[..at].sum(s => s.right)
-    invariant i <= left.size and j <= right.size
+    invariant i <= left.size and j <= right.size and pairings.all(pair => not pair.is_pinned)
     invariant keeps(left[..i], reading(pairings, :left))
     invariant keeps(right[..j], reading(pairings, :right))
 
@@ -149,4 +248,33 @@ fn cut(left: [Sentence], right: [Sentence], shapes: [aligner.Shape]) -> Pairings
   }
 
   pairings
+}
+
+proof fn unpinned_adds_no_pins(pairings: [Frozen<Pairing>], stretch: [Frozen<Pairing>]) {
+  require stretch.all(pair => not pair.is_pinned)
+  claim pins(pairings + stretch) == pins(pairings)
+
+  if stretch.size > 0 { unpinned_adds_no_pins(pairings, stretch[..stretch.size - 1]) }
+}
+
+proof fn stretch_keeps_pins(
+  before: [Frozen<Pairing>],
+  old_stretch: [Frozen<Pairing>],
+  after: [Frozen<Pairing>],
+  new_stretch: [Frozen<Pairing>],
+) {
+  require regroups(before, after) and pins(after) == pins(before)
+  require regroups(old_stretch, new_stretch)
+  require old_stretch.all(pair => not pair.is_pinned)
+    and new_stretch.all(pair => not pair.is_pinned)
+  claim regroups(before + old_stretch, after + new_stretch)
+  claim pins(after + new_stretch) == pins(before + old_stretch)
+
+  unpinned_adds_no_pins(before, old_stretch)
+  unpinned_adds_no_pins(after, new_stretch)
+}
+
+proof fn pin_stays_put(before: [Frozen<Pairing>], after: [Frozen<Pairing>], pin: Frozen<Pairing>) {
+  require regroups(before, after) and pins(after) == pins(before)
+  claim regroups(before + [pin], after + [pin]) and pins(after + [pin]) == pins(before + [pin])
 }

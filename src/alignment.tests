@@ -18,3 +18,27 @@ test "confirming one pairing leaves the marks of another" {
     == [false, false, false, false, false, true]
   expect paired.text(:right) == french.replace(" Ses dettes subsistent.", "")
 }
+
+test "realigning mends a break, unless a pin is in the way" {
+  var paired = Alignment.of(english, french)
+  paired.break_up(2)
+  paired.break_up(1)
+  expect outline(paired) == "1-1 1-0 0-1 1-0 0-1 0-1 1-1 1-1 1-1"
+  paired.set_pin(1, true)
+  paired.realign()
+  expect outline(paired) == "1-1 1=0 0-1 1-2 1-1 1-1 1-1"
+  paired.set_pin(1, false)
+  paired.realign()
+  expect paired == Alignment.of(english, french)
+}
+
+test "marks outlast breaking and realigning, and a new partner is marked too" {
+  var paired = Alignment.of(english, french)
+  paired.break_up(1)
+  paired.rewrite(Place { at: 1, side: :left }, Piece { space: "\n\n", text: "No." })
+  expect not paired.pairings[2].needs_review()
+  paired.realign()
+  expect outline(paired) == "1-1 1-1 1-2 1-1 1-1 1-1" and paired.pairings[1].right[0].is_marked
+  paired.break_up(1)
+  expect paired.pairings[1].needs_review() and paired.pairings[2].needs_review()
+}

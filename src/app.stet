@@ -78,6 +78,28 @@ pub fn App.confirm(edit self) {
   @tell("Confirmed.")
 }
 
+pub fn App.toggle_pin(edit self) {
+  at = @cursor.at
+  was_pinned = @paired().pairings.get(at)?.is_pinned else return
+  @change((edit paired) => paired.set_pin(at, not was_pinned))
+  @tell(if was_pinned { "Unpinned." } else { "Pinned." })
+}
+
+pub fn App.break_up(edit self) {
+  at = @cursor.at
+  pair = @paired().pairings.get(at) else return
+  if pair.left.size + pair.right.size == 1 { return @tell("This sentence already stands alone.") }
+
+  @regroup((edit paired) => paired.break_up(at))
+  @tell("Broken apart. Realigning may pair these again, unless you pin one.")
+}
+
+pub fn App.realign(edit self) {
+  number = @history.now.number
+  @regroup((edit paired) => paired.realign())
+  @tell(if @history.now.number == number { "Realigning changed nothing." } else { "Realigned." })
+}
+
 pub fn App.undo(edit self) {
   @go_to(@history.undo() else return @tell("There's nothing to undo."))
   @tell("Undone.")
@@ -96,4 +118,11 @@ fn App.change(edit self, make: fn(edit Alignment)) {
   make(edit changed)
   if changed != @paired() { @history.record(changed, @cursor) }
   @go_to(@cursor)
+}
+
+// Changes which sentences are paired, and keeps the cursor on its sentence.
+fn App.regroup(edit self, make: fn(edit Alignment)) {
+  number = navigation.sentence_number(@paired(), @cursor)
+  @change(make)
+  @go_to(navigation.place_of(@paired(), @cursor.side, number))
 }

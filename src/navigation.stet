@@ -1,5 +1,6 @@
 // Where the cursor goes next.
 import ./alignment { Alignment, Place }
+import ./pairing { Side }
 
 // Returns the nearest place that exists, since a change may have taken this one away.
 pub fn settled(paired: Alignment, place: Place) -> Place {
@@ -24,6 +25,22 @@ pub fn above(paired: Alignment, place: Place) -> Place {
 
   previous = Place { at: place.at - 1, side: place.side }
   Place { ..previous, index: last_index(paired, previous) }
+}
+
+// How many sentences of its text come before this place, counting deleted ones.
+pub fn sentence_number(paired: Alignment, place: Place) -> Size {
+  paired.pairings[..place.at].sum(pair => pair.on(place.side).size) + place.index
+}
+
+// The reverse of `sentence_number`. If there's no such sentence, the place is past the end.
+pub fn place_of(paired: Alignment, side: Side, number: Size) -> Place {
+  var index = number
+  for at, pair in paired.pairings {
+    if index < pair.on(side).size { return Place { at, side, index } }
+    index -= pair.on(side).size
+  }
+
+  Place { at: paired.pairings.size, side }
 }
 
 fn last_index(paired: Alignment, place: Place) -> Size {

@@ -37,7 +37,11 @@ pub spec fn keeps(before: [Sentence], after: [Sentence]) -> Bool {
   }
 }
 
-pub type Pairing { pub readonly left: List<Sentence>, pub readonly right: List<Sentence> }
+pub type Pairing {
+  pub readonly left: List<Sentence>,
+  pub readonly right: List<Sentence>,
+  pub readonly is_pinned: Bool,
+}
   // One side may be empty, but not both.
   claim @left.size + @right.size > 0
 
@@ -45,11 +49,12 @@ pub type Pairing { pub readonly left: List<Sentence>, pub readonly right: List<S
   claim if @left.any(s => s.agreed is not none) { @right.all(s => s.is_marked) }
   claim if @right.any(s => s.agreed is not none) { @left.all(s => s.is_marked) }
 
-pub fn Pairing.of(left: [Sentence], right: [Sentence]) -> Pairing {
+pub fn Pairing.of(left: [Sentence], right: [Sentence], is_pinned: Bool = false) -> Pairing {
   require left.size + right.size > 0
   claim keeps(left, result.left) and keeps(right, result.right)
+  claim result.is_pinned == is_pinned
 
-  Pairing { left: marked_for(left, right), right: marked_for(right, left) }
+  Pairing { left: marked_for(left, right), right: marked_for(right, left), is_pinned }
 }
 
 pub fn Pairing.on(self, side: Side) -> [Sentence] {
@@ -59,6 +64,8 @@ pub fn Pairing.on(self, side: Side) -> [Sentence] {
 pub fn Pairing.needs_review(self) -> Bool {
   Side.all.any(side => @on(side).any(sentence => sentence.is_marked or sentence.is_changed()))
 }
+
+pub fn Pairing.with_pin(self, is_pinned: Bool) -> Pairing { Pairing { ..self, is_pinned } }
 
 // Gives one sentence new text and spacing. It only counts as changed if its words differ.
 pub fn Pairing.rewritten(self, side: Side, index: Size, piece: Piece) -> Pairing {
@@ -77,7 +84,7 @@ pub fn Pairing.rewritten(self, side: Side, index: Size, piece: Piece) -> Pairing
 
   claim keeps(@on(side)[..index], result.on(side)[..index])
   claim keeps(@on(side)[index + 1..], result.on(side)[index + 1..])
-  claim keeps(@on(side.other()), result.on(side.other()))
+  claim keeps(@on(side.other()), result.on(side.other())) and result.is_pinned == @is_pinned
 
   var own = copy @on(side)
   was = own[index]
@@ -93,7 +100,7 @@ pub fn Pairing.with_added(self, side: Side, index: Size, piece: Piece) -> Pairin
   claim result.on(side)[index].text == piece.text and result.on(side)[index].is_changed()
   claim keeps(@on(side)[..index], result.on(side)[..index])
   claim keeps(@on(side)[index..], result.on(side)[index + 1..])
-  claim keeps(@on(side.other()), result.on(side.other()))
+  claim keeps(@on(side.other()), result.on(side.other())) and result.is_pinned == @is_pinned
 
   var own = copy @on(side)
   own.insert(index, Sentence.added(piece))
@@ -103,14 +110,18 @@ pub fn Pairing.with_added(self, side: Side, index: Size, piece: Piece) -> Pairin
 // Accepts the sentences as they now stand. Returns none if they've all been deleted.
 pub fn Pairing.confirmed(self) -> Pairing? {
   claim (result is none) == (@left.all(s => s.is_deleted()) and @right.all(s => s.is_deleted()))
-  claim if result is some(pair) { not pair.needs_review() }
+  claim if result is some(pair) { not pair.needs_review() and pair.is_pinned == @is_pinned }
 
   (left, right) = (accepted(@left), accepted(@right))
-  if left.size + right.size == 0 { none } else { Pairing { left, right } }
+  if left.size + right.size == 0 { none } else { Pairing { left, right, is_pinned: @is_pinned } }
 }
 
 fn Pairing.with_side(self, side: Side, own: [Sentence]) -> Pairing {
-  if side is :left { Pairing.of(own, @right) } else { Pairing.of(@left, own) }
+  if side is :left {
+    Pairing.of(own, @right, @is_pinned)
+  } else {
+    Pairing.of(@left, own, @is_pinned)
+  }
 }
 
 fn marked_for(sentences: [Sentence], partners: [Sentence]) -> List<Sentence> {

@@ -23,6 +23,7 @@ const margin = 3
 const gutter = 5
 
 const marked_style = Style { color: :yellow }
+const pinned_style = Style { color: :green }
 const changed_style = Style { color: :cyan }
 
 // One row of one pane. `index` says which of the pairing's sentences it's from.
@@ -174,6 +175,10 @@ fn flags(sentence: Sentence?) -> List<Run> {
 }
 
 fn link_between(pair: Pairing) -> Run {
-  if pair.needs_review() { return Run { text: " ─!─ ", style: marked_style } }
-  Run { text: " ─── ", style: Style { dim: true } }
+  line = if pair.is_pinned { "═" } else { "─" }
+  if pair.needs_review() { return Run { text: " {line}!{line} ", style: marked_style } }
+  Run {
+    text: " {line.repeat(3)} ",
+    style: if pair.is_pinned { pinned_style } else { Style { dim: true } },
+  }
 }

@@ -23,7 +23,12 @@ pub const french = """
 
   """
 
-// How many sentences each pairing has on each side.
+// How many sentences each pairing has on each side, joined by = if it's pinned.
 pub fn outline(paired: Alignment) -> Text {
-  paired.pairings.map(pair => "{pair.left.size}-{pair.right.size}").join(" ")
+  paired.pairings
+    .map(pair => {
+      link = if pair.is_pinned { "=" } else { "-" }
+      "{pair.left.size}{link}{pair.right.size}"
+    })
+    .join(" ")
 }

@@ -27,6 +27,7 @@ pub fn show(edit app: App) {
   ui.key_help()
   moving_keys(edit app)
   editing_keys(edit app)
+  pairing_keys(edit app)
   if ui.is_pressed(:char('q'), help: "quit") { ui.quit() }
 }
 
@@ -53,6 +54,12 @@ fn editing_keys(edit app: App) {
   if ui.is_pressed(:char('c'), help: "confirm") { app.confirm() }
   if ui.is_pressed(:char('u'), help: "undo") { app.undo() }
   if ui.is_pressed(:char('U')) { app.redo() }
+}
+
+fn pairing_keys(edit app: App) {
+  if ui.is_pressed(:char('p'), help: "pin") { app.toggle_pin() }
+  if ui.is_pressed(:char('b'), help: "break") { app.break_up() }
+  if ui.is_pressed(:char('r'), help: "realign") { app.realign() }
 }
 
 fn moving_keys(edit app: App) {

@@ -113,3 +113,12 @@ test "two empty texts can be typed into" {
   var desk = Desk.with_texts("", "")
   expect share_a_row(desk.press("jkdcu{page_down}\rYes.\rl\rOui.\r"), "Yes.", "Oui.")
 }
+
+test "a pin is shown, and the cursor stays on its sentence through a break and a realigning" {
+  var desk = Desk.new()
+  expect share_a_row(desk.press("p"), "Article 1", "═══")
+  expect desk.highlights("ljjjb", "Elles publient")
+  expect share_a_row(desk.press(""), "(no partner)", "Elles publient")
+  expect desk.highlights("r", "Elles publient") and not desk.press("").contains("(no partner)")
+  expect desk.press("r").contains("changed nothing")
+}
