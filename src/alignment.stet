@@ -20,6 +20,11 @@ pub data Place { at: Size, side: Side, index: Size = 0 }
 
 pub fn Place.is_before(self, other: Place) -> Bool { (@at, @index) < (other.at, other.index) }
 
+// The positions from `start` up to but not including `end`.
+pub data Span { start: Size, end: Size } where start <= end
+
+pub data PinInTheWay {}
+
 pub spec fn reading(pairings: [Frozen<Pairing>], side: Side) -> [Sentence] {
   pairings.flat_map(pair => if side is :left { pair.left } else { pair.right })
 }
@@ -142,6 +147,31 @@ pub fn Alignment.break_up(edit self, at: Size) {
   @pairings = spliced(@pairings, at, at + 1, cut(pair.left, pair.right, shapes))
 }
 
+// Makes one pinned pairing out of some sentences of a stretch of pairings, which `left` and `right`
+// count from the stretch's start. What's left of the stretch on either side is paired afresh.
+pub fn Alignment.pin_together(edit self, stretch: Span, left: Span, right: Span) {
+  require stretch.end <= @pairings.size and (left.start < left.end or right.start < right.end)
+  claim regroups(old @pairings, @pairings)
+
+  // No other pin is disturbed.
+  claim fails == (old @pairings)[stretch.start..stretch.end].any(pair => pair.is_pinned)
+  claim if fails { self == old self }
+  claim @pairings.first_items(stretch.start) == (old @pairings)[..stretch.start]
+  claim @pairings.last_items((old @pairings).size - stretch.end) == (old @pairings)[stretch.end..]
+
+  affected = @pairings[stretch.start..stretch.end]
+  if affected.any(pair => pair.is_pinned) { fail PinInTheWay {} }
+
+  middle = around_pin(
+    sentences(affected, :left),
+    sentences(affected, :right),
+    left,
+    right,
+    @length_ratio(),
+  )
+  @pairings = spliced(@pairings, stretch.start, stretch.end, middle)
+}
+
 // Pairs each stretch between two pins afresh.
 pub fn Alignment.realign(edit self) {
   claim regroups(old @pairings, @pairings)
@@ -184,6 +214,25 @@ fn paired_afresh(stretch: [Frozen<Pairing>], ratio: F64) -> Pairings {
   pair_up(sentences(stretch, :left), sentences(stretch, :right), ratio)
 }
 
+fn around_pin(
+  left: [Sentence],
+  right: [Sentence],
+  on_left: Span,
+  on_right: Span,
+  ratio: F64,
+) -> Pairings {
+  claim keeps(left, reading(result, :left)) and keeps(right, reading(result, :right))
+
+  pin = Pairing.of(
+    left[on_left.start..on_left.end],
+    right[on_right.start..on_right.end],
+    is_pinned: true,
+  )
+  var pairings = pair_up(left[..on_left.start], right[..on_right.start], ratio)
+  pairings.push(Frozen.of(pin))
+  pairings + pair_up(left[on_left.end..], right[on_right.end..], ratio)
+}
+
 fn spliced(
   pairings: [Frozen<Pairing>],
   from: Size,
@@ -191,7 +240,7 @@ fn spliced(
   middle: [Frozen<Pairing>],
 ) -> Pairings {
   proved require from <= to <= pairings.size and regroups(pairings[from..to], middle)
-  claim regroups(pairings, result)
+  claim regroups(pairings, result) and result == pairings[..from] + middle + pairings[to..]
 
   pairings[..from] + middle + pairings[to..]
 }

@@ -5,6 +5,7 @@ import ./history { History }
 import ./navigation
 import ./pairing { Side }
 import ./panes { Viewport }
+import ./picking
 import ./prose
 
 // What's being typed, which replaces the sentence at the cursor unless it's an addition.
@@ -16,6 +17,8 @@ pub data App {
   cursor: Place = Place { at: 0, side: :left },
   viewport: Viewport = Viewport {},
   draft: Draft? = none,
+  // The sentences that have been picked, to be pinned together.
+  picks: List<Place> = [],
   // What came of the last key.
   notice: Text = "",
 }
@@ -78,6 +81,20 @@ pub fn App.confirm(edit self) {
   @tell("Confirmed.")
 }
 
+pub fn App.toggle_pick(edit self) {
+  if @paired().sentence(@cursor) is none { return @tell("There's no sentence here to pick.") }
+  if @picks.find(@cursor) is some(at) { _ = @picks.remove(at) } else { @picks.push(@cursor) }
+}
+
+pub fn App.pin_picks(edit self) {
+  picks = @picks
+  @regroup((edit paired) => picking.pin(edit paired, picks)) catch _ {
+    return @tell("That would cross or split a pinned pairing. Unpin that first.")
+  }
+
+  @tell("Pinned together. Press r to realign the rest around it.")
+}
+
 pub fn App.toggle_pin(edit self) {
   at = @cursor.at
   was_pinned = @paired().pairings.get(at)?.is_pinned else return
@@ -101,27 +118,35 @@ pub fn App.realign(edit self) {
 }
 
 pub fn App.undo(edit self) {
-  @go_to(@history.undo() else return @tell("There's nothing to undo."))
+  @resume_at(@history.undo() else return @tell("There's nothing to undo."))
   @tell("Undone.")
 }
 
 pub fn App.redo(edit self) {
-  @go_to(@history.redo() else return @tell("There's nothing to redo."))
+  @resume_at(@history.redo() else return @tell("There's nothing to redo."))
   @tell("Redone.")
 }
 
 pub fn App.tell(edit self, notice: Str) { @notice = notice }
 
 // Every change to the texts or the pairings goes through here, as one step of undo.
-fn App.change(edit self, make: fn(edit Alignment)) {
+fn App.change<E>(edit self, make: fn(edit Alignment) fails E) {
   var changed = copy @paired()
   make(edit changed)
-  if changed != @paired() { @history.record(changed, @cursor) }
-  @go_to(@cursor)
+  if changed == @paired() { return }
+
+  @history.record(changed, @cursor)
+  @resume_at(@cursor)
+}
+
+// Picks are places, so they mean nothing once the pairings have changed.
+fn App.resume_at(edit self, place: Place) {
+  @picks.clear()
+  @go_to(place)
 }
 
 // Changes which sentences are paired, and keeps the cursor on its sentence.
-fn App.regroup(edit self, make: fn(edit Alignment)) {
+fn App.regroup<E>(edit self, make: fn(edit Alignment) fails E) {
   number = navigation.sentence_number(@paired(), @cursor)
   @change(make)
   @go_to(navigation.place_of(@paired(), @cursor.side, number))

@@ -134,7 +134,7 @@ pub fn Viewport.turn_page(edit self, paired: Alignment, direction: Direction, si
   Place { at: @top.0, side, index: own[(@top.1 - block.lead).clamp(0, own.size - 1)].index }
 }
 
-pub fn Viewport.draw(self, edit frame: Frame, paired: Alignment, cursor: Place) {
+pub fn Viewport.draw(self, edit frame: Frame, paired: Alignment, cursor: Place, picks: [Place]) {
   var at = @top.0, row = -@top.1
   while row < frame.rows and paired.pairings.get(at) is some(pair) {
     block = @block(pair)
@@ -144,7 +144,8 @@ pub fn Viewport.draw(self, edit frame: Frame, paired: Alignment, cursor: Place) 
       for offset, line in block.on(side) {
         place = Place { at, side, index: line.index }
         if offset == 0 or block.on(side)[offset - 1].index != line.index {
-          frame.put_row(@pane_start(side), start + offset, flags(pair.on(side).get(line.index)))
+          margin_flags = flags(pair.on(side).get(line.index), picks.has(place))
+          frame.put_row(@pane_start(side), start + offset, margin_flags)
         }
 
         runs = line.runs.map(run => {
@@ -166,11 +167,12 @@ pub fn Viewport.draw(self, edit frame: Frame, paired: Alignment, cursor: Place) 
 }
 
 // What the margin says about a sentence, so that nothing depends on color.
-fn flags(sentence: Sentence?) -> List<Run> {
+fn flags(sentence: Sentence?, is_picked: Bool) -> List<Run> {
   shown = sentence else return []
   [
     Run { text: if shown.is_marked { "!" } else { " " }, style: marked_style },
     Run { text: if shown.is_changed() { "*" } else { " " }, style: changed_style },
+    Run { text: if is_picked { "+" } else { " " }, style: pinned_style },
   ]
 }
 

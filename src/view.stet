@@ -17,7 +17,7 @@ pub fn show(edit app: App) {
 
   ui.with_size((columns, rows) => {
     app.viewport.fit(app.paired(), app.cursor, columns, rows)
-    ui.canvas((edit frame) => app.viewport.draw(edit frame, app.paired(), app.cursor))
+    ui.canvas((edit frame) => app.viewport.draw(edit frame, app.paired(), app.cursor, app.picks))
   })
 
   if app.draft is not none { return draft_box(edit app) }
@@ -57,7 +57,14 @@ fn editing_keys(edit app: App) {
 }
 
 fn pairing_keys(edit app: App) {
-  if ui.is_pressed(:char('p'), help: "pin") { app.toggle_pin() }
+  if ui.is_pressed(:char(' ')) { app.toggle_pick() }
+  if app.picks.is_empty() {
+    if ui.is_pressed(:char('p'), help: "pin") { app.toggle_pin() }
+  } else {
+    if ui.is_pressed(:char('p'), help: "pin together") { app.pin_picks() }
+    if ui.is_pressed(:escape, help: "unpick") { app.picks.clear() }
+  }
+
   if ui.is_pressed(:char('b'), help: "break") { app.break_up() }
   if ui.is_pressed(:char('r'), help: "realign") { app.realign() }
 }

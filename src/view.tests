@@ -122,3 +122,11 @@ test "a pin is shown, and the cursor stays on its sentence through a break and a
   expect desk.highlights("r", "Elles publient") and not desk.press("").contains("(no partner)")
   expect desk.press("r").contains("changed nothing")
 }
+
+test "Space picks sentences for p to pin together" {
+  var desk = Desk.new()
+  expect desk.press("{end} ").contains("+Its debts")
+  expect share_a_row(desk.press("lk p"), "Its debts remain.", "═══    Une Partie")
+  expect desk.press("kk jjjj p").contains("would cross")
+  expect not desk.press("\x1b").contains("+")
+}
