@@ -3,6 +3,7 @@ import ./alignment { Alignment, Place }
 import ./editing
 import ./history { History }
 import ./navigation
+import ./outstanding
 import ./pairing { Side }
 import ./panes { Viewport }
 import ./picking
@@ -10,6 +11,8 @@ import ./prose
 
 // What's being typed, which replaces the sentence at the cursor unless it's an addition.
 pub data Draft { text: Text = "", addition: editing.Addition? = none }
+
+pub type Dialog = | help
 
 pub data App {
   history: History,
@@ -19,6 +22,7 @@ pub data App {
   draft: Draft? = none,
   // The sentences that have been picked, to be pinned together.
   picks: List<Place> = [],
+  dialog: Dialog? = none,
   // What came of the last key.
   notice: Text = "",
 }
@@ -28,6 +32,10 @@ pub fn App.new(paired: Alignment, file_names: (Text, Text)) -> App {
 }
 
 pub fn App.paired(self) -> read Alignment { @history.now.paired.value }
+
+pub fn App.file_name(self, side: Side) -> Str {
+  if side is :left { @file_names.0 } else { @file_names.1 }
+}
 
 pub fn App.go_to(edit self, place: Place) {
   @cursor = navigation.settled(@paired(), place)
@@ -41,6 +49,18 @@ pub fn App.go_up(edit self) { @go_to(navigation.above(@paired(), @cursor)) }
 pub fn App.go_to_side(edit self, side: Side) { @go_to(Place { ..@cursor, side }) }
 
 pub fn App.go_to_pairing(edit self, at: Size) { @go_to(Place { at, side: @cursor.side }) }
+
+// Goes round to the other end if it has to.
+pub fn App.go_to_outstanding(edit self, direction: panes.Direction) {
+  listed = outstanding.positions(@paired())
+  here = @cursor.at
+  next = match direction {
+    :forward => listed.first_where(at => at > here) else listed.first()
+    :backward => listed.last_where(at => at < here) else listed.last()
+  }
+
+  @go_to_pairing(next else return @tell("Nothing is outstanding."))
+}
 
 pub fn App.turn_page(edit self, direction: panes.Direction) {
   @cursor = @viewport.turn_page(@paired(), direction, @cursor.side)
@@ -75,7 +95,10 @@ pub fn App.delete(edit self) {
 pub fn App.confirm(edit self) {
   at = @cursor.at
   pair = @paired().pairings.get(at) else return
-  if not pair.needs_review() { return @tell("There's nothing to confirm here.") }
+  if not outstanding.is_outstanding(pair) { return @tell("There's nothing to confirm here.") }
+  if not pair.needs_review() {
+    return @tell("This has no partner. Pin it if it should stand alone.")
+  }
 
   @change((edit paired) => paired.confirm(at))
   @tell("Confirmed.")

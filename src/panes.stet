@@ -3,6 +3,7 @@
 import diff
 import extra/tui { Frame, Run, Style }
 import ./alignment { Alignment, Place }
+import ./outstanding
 import ./pairing { Pairing, Sentence, Side }
 import ./prose
 
@@ -40,12 +41,16 @@ fn Block.height(self) -> Size { @lead + max(@left.size, @right.size) }
 
 fn Viewport.pane_width(self) -> Size { max((@columns - gutter) / 2, margin + 1) }
 
-pub fn Viewport.pane_start(self, side: Side) -> Size {
+fn Viewport.pane_start(self, side: Side) -> Size {
   if side is :left { 0 } else { @pane_width() + gutter }
 }
 
+pub fn Viewport.text_width(self) -> Size { @pane_width() - margin }
+
+pub fn Viewport.text_start(self, side: Side) -> Size { @pane_start(side) + margin }
+
 fn Viewport.block(self, pair: Pairing) -> Block {
-  width = @pane_width() - margin
+  width = @text_width()
   starts_paragraph = [pair.left.first(), pair.right.first()].any(first => {
     first is some(sentence) and prose.line_breaks(sentence.space) > 1
   })
@@ -155,7 +160,7 @@ pub fn Viewport.draw(self, edit frame: Frame, paired: Alignment, cursor: Place, 
           }
         })
 
-        frame.put_row(@pane_start(side) + margin, start + offset, runs)
+        frame.put_row(@text_start(side), start + offset, runs)
       }
     }
 
@@ -179,6 +184,7 @@ fn flags(sentence: Sentence?, is_picked: Bool) -> List<Run> {
 fn link_between(pair: Pairing) -> Run {
   line = if pair.is_pinned { "═" } else { "─" }
   if pair.needs_review() { return Run { text: " {line}!{line} ", style: marked_style } }
+  if outstanding.is_outstanding(pair) { return Run { text: " ─?─ ", style: Style { color: :red } } }
   Run {
     text: " {line.repeat(3)} ",
     style: if pair.is_pinned { pinned_style } else { Style { dim: true } },

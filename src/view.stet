@@ -1,7 +1,28 @@
 // What the screen shows, and what each key does.
+import diff
+import unicode
 import extra/term_ui as ui
-import extra/tui { Style }
+import extra/tui { Run, Style }
 import ./app { App }
+import ./outstanding
+import ./pairing { Side }
+import ./panes { Viewport }
+import ./prose
+
+const help_text = """
+  ↑ ↓ j k      next or previous sentence    PgUp PgDn Home End  scroll
+  ← → h l Tab  other text                   n N  next, previous outstanding
+
+  Enter  edit, or write a missing partner   c    confirm this pair
+  a o    add a sentence, a paragraph        u U  undo, redo
+  d      delete the sentence
+
+  p      pin or unpin this pairing          b    break this pairing
+  Space  pick sentences for p to pin        r    realign around the pins
+
+  ─── paired    ═══ pinned    ─!─ to review    ─?─ no partner
+  * changed     ! marked for review            + picked
+  """
 
 // This runs again after every key, so the texts may only change inside a handler.
 pub fn show(edit app: App) {
@@ -10,30 +31,80 @@ pub fn show(edit app: App) {
     false
   })
 
-  ui.row(style: Style { reverse: true, bold: true }, () => {
-    ui.label("   {app.file_names.0}", width: :fill)
-    ui.label("     {app.file_names.1}", width: :fill)
-  })
-
+  title_bar(app)
   ui.with_size((columns, rows) => {
     app.viewport.fit(app.paired(), app.cursor, columns, rows)
     ui.canvas((edit frame) => app.viewport.draw(edit frame, app.paired(), app.cursor, app.picks))
   })
 
+  earlier_wording(app)
   if app.draft is not none { return draft_box(edit app) }
 
-  ui.separator()
-  ui.label(app.notice, style: Style { bold: true })
+  status_line(app)
   ui.key_help()
   moving_keys(edit app)
   editing_keys(edit app)
   pairing_keys(edit app)
   if ui.is_pressed(:char('q'), help: "quit") { ui.quit() }
+  if ui.is_pressed(:char('?'), help: "keys") { app.dialog = :help }
+  if app.dialog is :help { help_dialog(edit app) }
+}
+
+fn title_bar(app: App) {
+  ui.canvas(height: :fixed(1), (edit frame) => {
+    layout = Viewport { columns: frame.columns }
+    style = Style { reverse: true, bold: true }
+    frame.put(0, 0, " ".repeat(frame.columns), style)
+    for side in Side.all {
+      fitted = unicode.truncate_start(app.file_name(side), layout.text_width())
+      frame.put(layout.text_start(side), 0, fitted, style)
+    }
+  })
+}
+
+// Shows what the changed sentences of this pairing used to say, with the lost words underlined.
+fn earlier_wording(app: App) {
+  pair = app.paired().pairings.get(app.cursor.at) else return
+  var runs = List<Run>()
+  for sentence in pair.left + pair.right {
+    agreed = sentence.agreed else continue
+    if agreed.is_empty() or sentence.is_deleted() { continue }
+    if not runs.is_empty() { runs.push(Run { text: "\n" }) }
+
+    for part in diff.words(prose.wording(agreed), prose.wording(sentence.text)) {
+      lost = Style { color: :red, underline: true }
+      if part.kind is :removed { runs.push(Run { text: part.text, style: lost }) }
+      if part.kind is :same { runs.push(Run { text: part.text }) }
+    }
+  }
+
+  if not runs.is_empty() {
+    ui.panel("Was", height: :at_most(6), () => ui.styled_text(runs))
+  }
+}
+
+fn status_line(app: App) {
+  pairings = app.paired().pairings
+  count = pairings.count(pair => outstanding.is_outstanding(pair))
+  ui.row(style: Style { reverse: true }, () => {
+    if not app.notice.is_empty() { return ui.text(app.notice, width: :fill) }
+    ui.label("Pairing {min(app.cursor.at + 1, pairings.size)} of {pairings.size}", width: :fill)
+    ui.label("{count} outstanding")
+  })
+}
+
+fn help_dialog(edit app: App) {
+  ui.dialog("help", "Keys", width: :fit, () => {
+    for line in help_text.lines() { ui.label(line) }
+    if ui.is_pressed(:escape) or ui.is_pressed(:char('?')) or ui.is_pressed(:char('q')) {
+      app.dialog = none
+    }
+  })
 }
 
 fn draft_box(edit app: App) {
+  file_name = Text(app.file_name(app.cursor.side))
   edit draft = app.draft else return
-  file_name = if app.cursor.side is :left { app.file_names.0 } else { app.file_names.1 }
   title = match draft.addition {
     none => "Edit {file_name}"
     some(kind) => "Add a {kind.name} to {file_name}"
@@ -77,6 +148,8 @@ fn moving_keys(edit app: App) {
   if ui.is_pressed(:tab) { app.go_to_side(app.cursor.side.other()) }
   if ui.is_pressed(:page_down) { app.turn_page(:forward) }
   if ui.is_pressed(:page_up) { app.turn_page(:backward) }
+  if ui.is_pressed(:char('n'), help: "next") { app.go_to_outstanding(:forward) }
+  if ui.is_pressed(:char('N')) { app.go_to_outstanding(:backward) }
   if ui.is_pressed(:home) { app.go_to_pairing(0) }
   if ui.is_pressed(:end) { app.go_to_pairing(app.paired().pairings.size) }
 }

@@ -130,3 +130,24 @@ test "Space picks sentences for p to pin together" {
   expect desk.press("kk jjjj p").contains("would cross")
   expect not desk.press("\x1b").contains("+")
 }
+
+test "n and N go round the outstanding passages, which the status line counts" {
+  var desk = Desk.new()
+  expect desk.press("n").contains("Nothing is outstanding")
+  expect share_a_row(desk.press("jd{end}b\x1b[H"), "Pairing 1 of 7", "3 outstanding")
+  expect desk.press("n").contains("Pairing 2 of")
+  expect desk.press("nc").contains("Pin it if")
+  expect desk.press("nn").contains("Pairing 2 of") and desk.press("N").contains("Pairing 7 of")
+}
+
+test "the earlier wording is shown beside the partner that has to follow it" {
+  var desk = Desk.new()
+  screen = desk.press("{end}\r\x15Its debts lapse.\rl")
+  expect screen.contains("Was") and screen.contains("Its debts remain.")
+}
+
+test "? explains the keys" {
+  var desk = Desk.new()
+  expect desk.press("?").contains("realign around the pins")
+  expect not desk.press("d\x1b").contains("realign around the pins") and desk.marked() == []
+}

@@ -1,0 +1,97 @@
+// Which passages still need a reviser, and the list of them that's saved with the texts.
+import ./alignment { Alignment }
+import ./clues { Clues }
+import ./pairing { Pairing, Sentence, Side }
+import ./prose
+
+// A pin says that a sentence is meant to stand alone, but it never excuses a review.
+pub fn is_outstanding(pair: Pairing) -> Bool {
+  pair.needs_review() or (pair.left.is_empty() or pair.right.is_empty()) and not pair.is_pinned
+}
+
+// The positions of the outstanding pairings, in order.
+pub fn positions(paired: Alignment) -> List<Size> {
+  // No marked or changed sentence is left off, and nor is one that has no partner and no pin.
+  claim every at, pair in paired.pairings {
+    result.has(at)
+      == ((pair.left + pair.right).any(
+        sentence => sentence.is_marked or sentence.agreed is not none
+      ) or min(pair.left.size, pair.right.size) == 0 and not pair.is_pinned)
+  }
+
+  var found = List<Size>()
+  for at, pair in paired.pairings {
+    if is_outstanding(pair) { found.push(at) }
+  }
+
+  found
+}
+
+pub fn report(paired: Alignment, file_names: (Text, Text)) -> Text {
+  listed = positions(paired)
+  (left_lines, right_lines) = (line_numbers(paired, :left), line_numbers(paired, :right))
+  titles = headings(paired)
+  var text = "Outstanding passages in {file_names.0} and {file_names.1}: {listed.size}\n"
+  for number, at in listed {
+    pair = paired.pairings[at]
+    reason = if pair.needs_review() { "To review" } else { "No partner" }
+    under = if titles[at].is_empty() { "" } else { ", in {titles[at]}" }
+    text.add("\n{number + 1}. {reason}{under}\n")
+    text.add("  {file_names.0}:{left_lines[at]}\n{quoted(pair.left)}")
+    text.add("  {file_names.1}:{right_lines[at]}\n{quoted(pair.right)}")
+  }
+
+  text
+}
+
+fn quoted(sentences: [Sentence]) -> Text {
+  if sentences.is_empty() { return "    (nothing)\n" }
+
+  sentences
+    .map(sentence => {
+      now = prose.wording(sentence.text)
+      match sentence.agreed {
+        none if sentence.is_marked => "    Review:  {now}\n"
+        none => "    Text:    {now}\n"
+        some(was) if sentence.is_deleted() => "    Deleted: {prose.wording(was)}\n"
+        some(was) if was.is_empty() => "    Added:   {now}\n"
+        some(was) => "    Changed: {now}\n    Was:     {prose.wording(was)}\n"
+      }
+    })
+    .join("")
+}
+
+// The line of the file where each pairing starts, or else where the sentence before it ends.
+fn line_numbers(paired: Alignment, side: Side) -> List<Int> {
+  var numbers = List<Int>(), line = 1 + prose.line_breaks(paired.margins(side).opening)
+  var has_begun = false
+  for pair in paired.pairings {
+    var start: Int? = none
+    for sentence in pair.on(side) {
+      if sentence.is_deleted() { continue }
+      if has_begun { line += prose.line_breaks(sentence.space) }
+      (start, has_begun) = (start else line, true)
+      line += prose.line_breaks(sentence.text)
+    }
+
+    numbers.push(start else line)
+  }
+
+  numbers
+}
+
+// The heading that each pairing comes under, from the left text where it has one.
+fn headings(paired: Alignment) -> List<Text> {
+  var all = List<Text>(), current = ""
+  for pair in paired.pairings {
+    for sentence in pair.right + pair.left {
+      if Clues.of(sentence.text, sentence.starts_line()).article is not none {
+        current = prose.wording(sentence.text)
+      }
+    }
+
+    all.push(current)
+  }
+
+  all
+}
