@@ -66,6 +66,10 @@ pub fn Alignment.margins(self, side: Side) -> read Margins {
   if side is :left { @left_margins } else { @right_margins }
 }
 
+pub fn Alignment.set_margins(edit self, side: Side, margins: Margins) {
+  if side is :left { @left_margins = margins } else { @right_margins = margins }
+}
+
 // The place of each sentence that's in the text, in order.
 pub fn Alignment.places(self, side: Side) -> List<Place> {
   var places = List<Place>()

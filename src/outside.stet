@@ -1,0 +1,62 @@
+// Takes in a text that was changed outside the editor, as if each change had been typed here.
+import diff
+import ./alignment { Alignment, Place }
+import ./editing
+import ./pairing { Side }
+import ./prose { Piece }
+
+// Makes one side read as `text`, and returns how many sentences were changed, added or deleted.
+pub fn catch_up(edit paired: Alignment, side: Side, text: Str) -> Int {
+  now = prose.split(text)
+  paired.set_margins(side, now.margins)
+
+  // An edit can leave sentences that `split` would divide differently, and that's no change.
+  if paired.text(side) == text { return 0 }
+
+  places = paired.places(side)
+  before = places.map(place => {
+    prose.wording(paired.sentence(place)?.text else panic("`places` lists sentences"))
+  })
+
+  after = now.pieces.map(piece => prose.wording(piece.text))
+
+  // This works backward, so that adding sentences doesn't move the places that are still to come.
+  var old_end = before.size, new_end = after.size, count = 0
+  for (i, j) in reverse [(-1, -1)] + successors(before, after) {
+    (deleted, added) = (places[i + 1..old_end], now.pieces[j + 1..new_end])
+    count += deleted.size + added.size
+    for place in deleted { paired.rewrite(place, Piece { space: " ", text: "" }) }
+
+    if i < 0 {
+      _ = editing.insert(edit paired, Place { at: 0, side }, added)
+    } else {
+      _ = editing.insert(edit paired, Place { ..places[i], index: places[i].index + 1 }, added)
+      paired.rewrite(places[i], now.pieces[j])
+      if before[i] != after[j] { count += 1 }
+    }
+
+    (old_end, new_end) = (i, j)
+  }
+
+  count
+}
+
+// Returns the positions of each old sentence and of the new one that it became, in order.
+fn successors(before: [Text], after: [Text]) -> List<(Int, Int)> {
+  var found = List<(Int, Int)>(), from = (0, 0)
+  unchanged = diff.items(before, after).filter_map(change => {
+    :same(i, j) = change else return none
+    (Int(i), Int(j))
+  })
+
+  for to in unchanged + [(before.size, after.size)] {
+    for (i, j) in diff.pair_lines(before[from.0..to.0], after[from.1..to.1], text => text) {
+      found.push((from.0 + i, from.1 + j))
+    }
+
+    if to.0 < before.size { found.push(to) }
+    from = (to.0 + 1, to.1 + 1)
+  }
+
+  found
+}

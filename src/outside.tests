@@ -1,0 +1,55 @@
+import ./outstanding
+import ./samples { english, french, outline }
+
+test "a sentence that was reworded elsewhere marks its partner, and keeps its pin" {
+  var paired = Alignment.of(english, french)
+  paired.set_pin(4, true)
+  expect catch_up(edit paired, :left, english.replace("90", "60")) == 1
+  expect outline(paired) == "1-1 1-1 1-2 1-1 1=1 1-1" and outstanding.positions(paired) == [4]
+  expect paired.pairings[4].right[0].is_marked
+}
+
+test "sentences that were added and deleted elsewhere are outstanding" {
+  var paired = Alignment.of(english, french)
+  revised =
+    "Titre\n\n{french}".replace("Une", "Nul ne part. Une").replace(" Ses dettes subsistent.", "")
+  expect catch_up(edit paired, :right, revised) == 3
+  expect outline(paired) == "0-1 1-1 1-1 1-2 1-1 0-1 1-1 1-1"
+  expect outstanding.positions(paired) == [0, 5, 7] and paired.text(:right) == revised
+}
+
+test "new line breaks and line endings mark nothing" {
+  var paired = Alignment.of(english, french)
+  rewrapped = english.replace("year, and", "year,\nand").replace("\n", "\r\n")
+  expect catch_up(edit paired, :left, rewrapped) == 0
+  expect outstanding.positions(paired) == [] and paired.text(:left) == rewrapped
+}
+
+test "the mark stays if the old words are put back elsewhere" {
+  var paired = Alignment.of(english, french)
+  _ = catch_up(edit paired, :left, english.replace("90", "60"))
+  _ = catch_up(edit paired, :left, english)
+  expect outstanding.positions(paired) == [4]
+}
+
+type Token = Int where 0 <= it < 6
+
+fn text_of(picks: [Token]) -> Text {
+  tokens = ["Yes. ", "No. ", "Take 5. ", "Article 1\n", "\n\n", "and "]
+  picks.map(pick => tokens[pick]).join("")
+}
+
+test "any revision is taken in exactly, and leaves the other text alone" (
+  other: List<Token>,
+  versions: List<List<Token>>,
+  side: Side,
+) {
+  var paired = Alignment.of(text_of(other), text_of(other))
+  for version in versions {
+    _ = catch_up(edit paired, side, text_of(version))
+    expect paired.text(side) == text_of(version) and paired.text(side.other()) == text_of(other)
+    if prose.wording(text_of(version)) != prose.wording(text_of(other)) {
+      expect paired.pairings.any(pair => pair.needs_review())
+    }
+  }
+}
