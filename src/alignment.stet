@@ -54,6 +54,16 @@ pub fn Alignment.of(left_text: Str, right_text: Str) -> Alignment {
   }
 }
 
+// The margins start out empty.
+pub fn Alignment.from_pairings(pairings: [Pairing]) -> Alignment {
+  margins = prose.split("").margins
+  Alignment {
+    pairings: pairings.map(pair => Frozen.of(pair)),
+    left_margins: margins,
+    right_margins: margins,
+  }
+}
+
 // One of the texts, as its file holds it.
 pub fn Alignment.text(self, side: Side) -> Text {
   pieces = sentences(@pairings, side)

@@ -1,5 +1,6 @@
 // One pairing: the sentences of the left text and of the right that should say the same thing, and
 // their review marks.
+import json { Json }
 import ./prose { Piece }
 
 pub type Side = left | right
@@ -48,6 +49,8 @@ pub type Pairing {
   // Every partner of a changed sentence is marked.
   claim if @left.any(s => s.agreed is not none) { @right.all(s => s.is_marked) }
   claim if @right.any(s => s.agreed is not none) { @left.all(s => s.is_marked) }
+
+pub Pairing is Json
 
 pub fn Pairing.of(left: [Sentence], right: [Sentence], is_pinned: Bool = false) -> Pairing {
   require left.size + right.size > 0

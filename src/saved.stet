@@ -1,0 +1,35 @@
+// What's kept between runs: the pairings, with their sentences, pins and marks.
+import json { Json }
+import ./alignment { Alignment }
+import ./outside
+import ./pairing { Pairing, Side }
+import ./prose
+
+data Saved { pairings: List<Pairing> }
+
+Saved is Json { is_saved = true }
+
+// The texts were given in the other order when the pairings were saved.
+pub data Swapped {}
+
+pub fn encode(paired: Alignment) -> Text {
+  json.encode(Saved { pairings: paired.pairings.map(pair => pair.value) }) + "\n"
+}
+
+// Returns the saved pairings, brought up to date with the texts, and how many sentences that
+// changed.
+pub fn resume(contents: [u8], left: Str, right: Str) -> (Alignment, Int) {
+  var paired = Alignment.from_pairings(json.decode_saved<Saved>(contents).pairings)
+  as_given = shared_count(paired, :left, left) + shared_count(paired, :right, right)
+  if shared_count(paired, :left, right) + shared_count(paired, :right, left) > as_given {
+    fail Swapped {}
+  }
+
+  count = outside.catch_up(edit paired, :left, left) + outside.catch_up(edit paired, :right, right)
+  (paired, count)
+}
+
+fn shared_count(paired: Alignment, side: Side, text: Str) -> Size {
+  known = Set.of(prose.split(paired.text(side)).pieces.map(piece => piece.text))
+  Set.of(prose.split(text).pieces.map(piece => piece.text)).intersection(known).size
+}
