@@ -12,7 +12,8 @@ import ./prose
 // What's being typed, which replaces the sentence at the cursor unless it's an addition.
 pub data Draft { text: Text = "", addition: editing.Addition? = none }
 
-pub type Dialog = | help
+// `conflict` names the files that someone else has changed.
+pub type Dialog = help | unsaved | conflict(Text)
 
 pub data App {
   history: History,
@@ -23,6 +24,8 @@ pub data App {
   // The sentences that have been picked, to be pinned together.
   picks: List<Place> = [],
   dialog: Dialog? = none,
+  // The number of the version that the files hold, or none if a save stopped partway.
+  saved_number: Int? = 0,
   // What came of the last key.
   notice: Text = "",
 }
@@ -148,6 +151,19 @@ pub fn App.undo(edit self) {
 pub fn App.redo(edit self) {
   @resume_at(@history.redo() else return @tell("There's nothing to redo."))
   @tell("Redone.")
+}
+
+pub fn App.has_unsaved_changes(self) -> Bool { @saved_number != @history.now.number }
+
+pub fn App.note_saved(edit self) {
+  @saved_number = @history.now.number
+  count = outstanding.positions(@paired()).size
+  @tell("Saved, with a list of {count.with_noun("outstanding passage", "outstanding passages")}.")
+}
+
+pub fn App.fail_to_save(edit self, notice: Str) {
+  @saved_number = none
+  @tell(notice)
 }
 
 pub fn App.tell(edit self, notice: Str) { @notice = notice }

@@ -1,4 +1,4 @@
-// in-step LEFT RIGHT
+// in-step LEFT RIGHT FOLDER
 //
 // A side-by-side editor that keeps two language versions of a text in step.
 import cli
@@ -6,26 +6,55 @@ import io
 import screen_io { ScreenIo }
 import terminal
 import extra/term_ui as ui
-import ./alignment { Alignment }
 import ./app { App }
 import ./view
+import ./workspace { Workspace }
 
-// Edits two language versions of a text, LEFT and RIGHT, side by side.
-data Options { left: cli.File, right: cli.File }
+// Edits two language versions of a text, LEFT and RIGHT, side by side. Their pairings and the list
+// of outstanding passages are saved in FOLDER.
+data Options { left: cli.File, right: cli.File, folder: cli.File }
 
-Options is cli.Cli { left as "LEFT", right as "RIGHT" }
+Options is cli.Cli { left as "LEFT", right as "RIGHT", folder as "FOLDER" }
 
 // How long the program has to finish after a signal such as SIGTERM.
 const time_to_stop = 5s
 
+data State { app: App, files: Workspace }
+
+fn open(options: Options) -> State {
+  names = (Text(options.left.text()), Text(options.right.text()))
+  files = Workspace.open(options.left.path(), options.right.path(), options.folder.path(), names)
+  var app = App.new(files.opened, names)
+  if files.outside_changes > 0 {
+    changed = files.outside_changes.with_noun("sentence", "sentences")
+    app.tell("{changed} changed since the last save. Press n to review, or r to realign.")
+  }
+
+  State { app, files }
+}
+
+fn save(edit state: State, request: view.SaveRequest) {
+  state.files.save(state.app.paired(), request.overwrites) catch e {
+    match e {
+      workspace.Conflict(conflict) => state.app.dialog = :conflict(conflict.names.join(" and "))
+      io.Error(problem) => state.app.fail_to_save("Not saved: {problem.unquoted()}")
+    }
+
+    return
+  }
+
+  state.app.note_saved()
+  if request.then_quits { ui.quit() }
+}
+
 // Takes over the terminal, runs the view until it ends, and then puts the terminal back.
-fn run_on_screen(edit app: App) -> ui.Ending {
+fn run_on_screen(edit state: State) -> ui.Ending {
   (ending, received) = terminal.full_screen(time_to_stop, screen => with ScreenIo = screen.io() {
-    ui.run(
-      edit app,
-      ui.Options { uses_mouse: false },
-      (edit draft, edit provider) => with ui.View = edit provider { view.show(edit draft) },
-    )
+    ui.run(edit state, ui.Options { uses_mouse: false }, (edit draft, edit provider) => {
+      with ui.View = edit provider {
+        if view.show(edit draft.app) is some(request) { save(edit draft, request) }
+      }
+    })
   })
 
   // If a signal stopped the program, it exits by that signal once main has returned.
@@ -33,15 +62,10 @@ fn run_on_screen(edit app: App) -> ui.Ending {
   ending
 }
 
-fn open(options: Options) -> App {
-  paired = Alignment.of(io.read_text(options.left.path()), io.read_text(options.right.path()))
-  App.new(paired, (options.left.text(), options.right.text()))
-}
-
 fn main() -> u8 {
   options = cli.read<Options>("in-step") catch e { return cli.report(e) }
-  var app = open(options) catch e { return io.report(1, "in-step: {e}") }
-  ending = run_on_screen(edit app) catch e {
+  var state = open(options) catch e { return io.report(1, "in-step: {e}") }
+  ending = run_on_screen(edit state) catch e {
     return io.report(1, "in-step: can't use the terminal: {e}")
   }
 

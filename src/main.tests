@@ -1,8 +1,10 @@
 // These tests run the real main on a simulated machine.
 import extra/tui
-import server/scenarios { HostProcess, becomes_true, run_command, start_command, write_file }
+import server/scenarios {
+  HostProcess, becomes_true, read_file, run_command, start_command, write_file,
+}
 
-const arguments = "en.txt fr.txt"
+const arguments = "en.txt fr.txt review"
 const english = "Article 1\n\nIt lasts 10 years. Nobody may leave.\n"
 const french = "Article 1\n\nIl dure 10 ans. Nul ne peut partir.\n"
 
@@ -69,5 +71,80 @@ test "a text that's missing or isn't UTF-8 is refused" with scenarios {
     write_file("fr.txt", [0xe9])
     damaged = run_command(arguments)
     expect damaged.exit_code == 1 and damaged.stderr.contains("UTF-8")
+  })
+}
+
+test "both texts and the list are saved, and the next run has the marks and pins" with scenarios {
+  with_texts(() => {
+    editor = start()
+    press(editor, "pj\r\x15It lasts 20 years.\rjl\r Jamais.\rs", "Saved, with a list of 2")
+    quit(editor)
+    expect read_file("en.txt") == english.replace("10", "20")
+    expect read_file("fr.txt") == french.replace("partir.", "partir. Jamais.")
+    expect read_file("review/outstanding.txt") is some(list)
+      and list.contains("Review:  Il dure 10")
+
+    again = start()
+    press(again, "", "═══")
+    press(again, "", "2 outstanding")
+    press(again, "ncncs", "Saved, with a list of 0")
+    quit(again)
+  })
+}
+
+test "a change made between runs marks its partner" with scenarios {
+  with_texts(() => {
+    editor = start()
+    press(editor, "s", "Saved")
+    quit(editor)
+    write_file("en.txt", english.replace("10", "20"))
+    again = start()
+    press(again, "", "1 sentence changed since")
+    press(again, "", "!  Il dure 10 ans.")
+    quit(again)
+  })
+}
+
+test "quitting with unsaved changes asks first" with scenarios {
+  with_texts(() => {
+    editor = start()
+    press(editor, "d{each("q", "\x03")}", "Save before quitting?")
+    answer = each("s", "D")
+    editor.type_text(answer)
+    expect editor.wait_for_exit(5s) == 0
+    expect (read_file("en.txt") == english) == (answer == "D")
+  })
+}
+
+test "of two revisers at once, the second is asked before overwriting the first" with scenarios {
+  with_texts(() => {
+    (first, second) = (start(), start())
+    press(first, "\r bis\rs", "Saved")
+    press(second, "\r ter\rs", "Someone else has changed en.txt")
+    expect read_file("en.txt") == english.replace("Article 1", "Article 1 bis")
+    press(second, "O", "Saved")
+    expect read_file("en.txt") == english.replace("Article 1", "Article 1 ter")
+    quit(first)
+    quit(second)
+  })
+}
+
+test "a text that was only changed elsewhere isn't overwritten" with scenarios {
+  with_texts(() => {
+    editor = start()
+    write_file("fr.txt", french.replace("10", "30"))
+    press(editor, "\r bis\rs", "Saved")
+    quit(editor)
+    expect read_file("fr.txt") == french.replace("10", "30")
+  })
+}
+
+test "damaged pairings are refused and left alone, and so is one file given twice" with scenarios {
+  with_texts(() => {
+    expect run_command("en.txt en.txt review").stderr.contains("the same file")
+    write_file("review/pairings.json", "[")
+    ended = run_command(arguments)
+    expect ended.exit_code == 1 and ended.stderr.contains("pairings are damaged")
+    expect read_file("review/pairings.json") == "["
   })
 }

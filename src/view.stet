@@ -15,7 +15,7 @@ const help_text = """
 
   Enter  edit, or write a missing partner   c    confirm this pair
   a o    add a sentence, a paragraph        u U  undo, redo
-  d      delete the sentence
+  d      delete the sentence                s q  save, quit
 
   p      pin or unpin this pairing          b    break this pairing
   Space  pick sentences for p to pin        r    realign around the pins
@@ -24,8 +24,11 @@ const help_text = """
   * changed     ! marked for review            + picked
   """
 
-// This runs again after every key, so the texts may only change inside a handler.
-pub fn show(edit app: App) {
+pub data SaveRequest { overwrites: Bool = false, then_quits: Bool = false }
+
+// This runs again after every key, so the texts may only change inside a handler. Saving is
+// left to the caller, which gets one request for each key that asks for it.
+pub fn show(edit app: App) -> SaveRequest? {
   ui.intercept_keys(_ => {
     app.notice.clear()
     false
@@ -38,16 +41,32 @@ pub fn show(edit app: App) {
   })
 
   earlier_wording(app)
-  if app.draft is not none { return draft_box(edit app) }
+  if app.draft is not none {
+    draft_box(edit app)
+    return none
+  }
 
   status_line(app)
   ui.key_help()
   moving_keys(edit app)
   editing_keys(edit app)
   pairing_keys(edit app)
-  if ui.is_pressed(:char('q'), help: "quit") { ui.quit() }
   if ui.is_pressed(:char('?'), help: "keys") { app.dialog = :help }
-  if app.dialog is :help { help_dialog(edit app) }
+  if ui.is_pressed(:char('s'), help: "save") { return SaveRequest {} }
+  if ui.is_pressed(:char('q'), help: "quit") {
+    if app.has_unsaved_changes() { app.dialog = :unsaved } else { ui.quit() }
+  }
+
+  if app.has_unsaved_changes() and ui.is_pressed(:char('c'), mods: :ctrl) { app.dialog = :unsaved }
+
+  match try app.dialog {
+    :help => {
+      help_dialog(edit app)
+      none
+    }
+    :unsaved => unsaved_dialog(edit app)
+    :conflict(names) => conflict_dialog(edit app, names)
+  }
 }
 
 fn title_bar(app: App) {
@@ -89,7 +108,7 @@ fn status_line(app: App) {
   ui.row(style: Style { reverse: true }, () => {
     if not app.notice.is_empty() { return ui.text(app.notice, width: :fill) }
     ui.label("Pairing {min(app.cursor.at + 1, pairings.size)} of {pairings.size}", width: :fill)
-    ui.label("{count} outstanding")
+    ui.label("{if app.has_unsaved_changes() { "unsaved, " } else { "" }}{count} outstanding")
   })
 }
 
@@ -100,6 +119,36 @@ fn help_dialog(edit app: App) {
       app.dialog = none
     }
   })
+}
+
+fn unsaved_dialog(edit app: App) -> SaveRequest? {
+  var request: SaveRequest? = none
+  ui.dialog("unsaved", "Save before quitting?", width: :fixed(60), () => {
+    if ui.is_pressed(:char('s'), help: "save and quit") {
+      request = SaveRequest { then_quits: true }
+    }
+
+    if ui.is_pressed(:char('D'), help: "discard changes") { ui.quit() }
+    if ui.is_pressed(:escape, help: "go back") or request is not none { app.dialog = none }
+    ui.key_help()
+  })
+
+  request
+}
+
+fn conflict_dialog(edit app: App, names: Str) -> SaveRequest? {
+  var request: SaveRequest? = none
+  ui.dialog("conflict", "Not saved", width: :fixed(60), gap: 1, () => {
+    ui.text("Someone else has changed {names} in the meantime.")
+    if ui.is_pressed(:char('O'), help: "overwrite theirs") {
+      request = SaveRequest { overwrites: true }
+    }
+
+    if ui.is_pressed(:escape, help: "go back") or request is not none { app.dialog = none }
+    ui.key_help()
+  })
+
+  request
 }
 
 fn draft_box(edit app: App) {
@@ -114,7 +163,7 @@ fn draft_box(edit app: App) {
   ui.panel(title, () => is_accepted = ui.text_input("draft", edit draft.text, max_rows: 6))
   ui.label("enter accept  esc cancel  ctrl-j new line", style: Style { dim: true })
   if is_accepted { app.accept_draft() }
-  if ui.is_pressed(:escape) { app.draft = none }
+  if ui.is_pressed(:escape) or ui.is_pressed(:char('c'), mods: :ctrl) { app.draft = none }
 }
 
 fn editing_keys(edit app: App) {

@@ -26,7 +26,8 @@ fn main() {
 
   io.save("en.txt", "It lasts 10 years.\n")
   io.save("fr.txt", "Il dure 10 ans.\n")
-  :started(child) = exec.start("{program} en.txt fr.txt", options) else panic("it didn't start")
+  :started(child) =
+    exec.start("{program} en.txt fr.txt review", options) else panic("it didn't start")
   terminal = Exec.stream(child, :input) else panic("it has no terminal")
   var screen = tui.Pane.new(80, 24, 0)
   wait_for(terminal, edit screen, "Il dure 10 ans.")

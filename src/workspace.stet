@@ -1,0 +1,106 @@
+// The files: the two texts, and the review folder that has their pairings and the list.
+import error
+import file_changes { Snapshot }
+import io
+import json
+import ./alignment { Alignment }
+import ./outstanding
+import ./saved
+
+const pairings_name = "pairings.json"
+const list_name = "outstanding.txt"
+
+// Someone else has changed these files since they were read or saved here.
+pub data Conflict { names: List<Text> }
+
+// A file, and what it held when it was last read or saved here.
+data Tracked { path: Path, name: Text, seen: Frozen<Snapshot> }
+
+pub type Workspace {
+  left: Tracked,
+  right: Tracked,
+  pairings: Tracked,
+  folder: Path,
+  pub readonly opened: Frozen<Alignment>,
+  // How many sentences had been changed elsewhere since the last save.
+  pub readonly outside_changes: Int,
+}
+
+pub fn Workspace.open(
+  left_path: Path,
+  right_path: Path,
+  folder: Path,
+  names: (Text, Text),
+) -> Workspace {
+  (left, right) = (io.read_text(left_path), io.read_text(right_path))
+  if io.is_same_file(left_path, right_path) { fail error.other("the two texts are the same file") }
+  for path in [left_path, right_path] {
+    if io.is_same_file(path, "{folder}/{list_name}")
+        or io.is_same_file(path, "{folder}/{pairings_name}") {
+      fail error.other("a text is one of the review folder's own files")
+    }
+  }
+
+  pairings_path: Path = "{folder}/{pairings_name}"
+  snapshot = file_changes.snapshot(pairings_path)
+  (paired, outside_changes) = match snapshot.bytes {
+    none => (Alignment.of(left, right), 0)
+    some(contents) => saved.resume(contents, left, right) catch e {
+      fail error.other(match e {
+        json.Error(problem) => "the saved pairings are damaged: {problem}"
+        saved.Swapped(_) => "this review folder has the texts in the other order"
+      })
+    }
+  }
+
+  Workspace {
+    left: Tracked { path: left_path, name: names.0, seen: holding(left) },
+    right: Tracked { path: right_path, name: names.1, seen: holding(right) },
+    pairings: Tracked { path: pairings_path, name: pairings_name, seen: Frozen.of(snapshot) },
+    folder,
+    opened: Frozen.of(paired),
+    outside_changes,
+  }
+}
+
+// The files can't all be replaced at once, so the order matters. Pairings are on the disk before a
+// text changes, and the new ones go last. After a crash in between, the next run finds that a text
+// differs from its pairings, and marks the partners again.
+pub fn Workspace.save(edit self, paired: Alignment, overwrites: Bool) {
+  (left, right) = (paired.text(:left), paired.text(:right))
+  io.make_folders(@folder)
+
+  // A text that wasn't edited here is left alone, whoever else has changed it.
+  (is_left_edited, is_right_edited) = (not @left.held(left), not @right.held(right))
+  var conflicts = List<Text>()
+  if is_left_edited and @left.is_in_conflict(overwrites) { conflicts.push(@left.name) }
+  if is_right_edited and @right.is_in_conflict(overwrites) { conflicts.push(@right.name) }
+  if @pairings.is_in_conflict(overwrites) { conflicts.push(@pairings.name) }
+  if not conflicts.is_empty() { fail Conflict { names: conflicts } }
+
+  @save_first_pairings()
+  if is_left_edited { @left.save(left) }
+  if is_right_edited { @right.save(right) }
+  io.save("{@folder}/{list_name}", outstanding.report(paired, (@left.name, @right.name)))
+  @pairings.save(saved.encode(paired))
+}
+
+fn Workspace.save_first_pairings(edit self) {
+  if @pairings.seen.bytes is none { @pairings.save(saved.encode(@opened)) }
+}
+
+fn holding(text: Str) -> Frozen<Snapshot> { Frozen.of(Snapshot { bytes: copy text.bytes }) }
+
+fn Tracked.held(self, text: Str) -> Bool { @seen.bytes is some(bytes) and bytes == text.bytes }
+
+// Overwriting a file ends a conflict by accepting whatever it holds now as seen.
+fn Tracked.is_in_conflict(edit self, overwrites: Bool) -> Bool {
+  now = file_changes.snapshot(@path)
+  if overwrites { @seen = Frozen.of(now) }
+  now.bytes != @seen.bytes
+}
+
+fn Tracked.save(edit self, text: Str) {
+  @seen.value.replace_if_unchanged(@path, text)
+  @seen = holding(text)
+}
