@@ -34,7 +34,9 @@ fn open(options: Options) -> State {
 }
 
 fn save(edit state: State, request: view.SaveRequest) {
-  state.files.save(state.app.paired(), request.overwrites) catch e {
+  if request is :save_copies { return state.app.tell(save_copies(edit state)) }
+
+  state.files.save(state.app.paired(), request is :overwrite) catch e {
     match e {
       workspace.Conflict(conflict) => state.app.dialog = :conflict(conflict.names.join(" and "))
       io.Error(problem) => state.app.fail_to_save("Not saved: {problem.unquoted()}")
@@ -44,7 +46,16 @@ fn save(edit state: State, request: view.SaveRequest) {
   }
 
   state.app.note_saved()
-  if request.then_quits { ui.quit() }
+  if request is :save_and_quit { ui.quit() }
+}
+
+// Returns what to tell the reviser.
+fn save_copies(edit state: State) -> Text {
+  names = state.files.save_copies(state.app.paired()) catch e {
+    return "Your unsaved texts couldn't be copied: {e.unquoted()}"
+  }
+
+  "Your unsaved texts are in the review folder, as {names}."
 }
 
 // Takes over the terminal, runs the view until it ends, and then puts the terminal back.
@@ -65,12 +76,14 @@ fn run_on_screen(edit state: State) -> ui.Ending {
 fn main() -> u8 {
   options = cli.read<Options>("in-step") catch e { return cli.report(e) }
   var state = open(options) catch e { return io.report(1, "in-step: {e}") }
-  ending = run_on_screen(edit state) catch e {
-    return io.report(1, "in-step: can't use the terminal: {e}")
+  code: u8 = {
+    if run_on_screen(edit state) is :quit { return 0 }
+    130  // as a shell reports Ctrl-C
+  } catch e {
+    io.report(1, "in-step: can't use the terminal: {e}")
   }
 
-  match ending {
-    :quit => 0
-    :interrupted => 130  // as a shell reports Ctrl-C
-  }
+  // Nobody chose to save or to discard, so the texts stay as they were and the edits are kept too.
+  if state.app.has_unsaved_changes() { io.print_error("in-step: {save_copies(edit state)}") }
+  code
 }

@@ -122,7 +122,9 @@ test "of two revisers at once, the second is asked before overwriting the first"
     press(first, "\r bis\rs", "Saved")
     press(second, "\r ter\rs", "Someone else has changed en.txt")
     expect read_file("en.txt") == english.replace("Article 1", "Article 1 bis")
-    press(second, "O", "Saved")
+    press(second, "k", "as left-1.txt and right-1.txt")
+    expect read_file("review/left-1.txt") == english.replace("Article 1", "Article 1 ter")
+    press(second, "sO", "Saved")
     expect read_file("en.txt") == english.replace("Article 1", "Article 1 ter")
     quit(first)
     quit(second)
@@ -146,5 +148,23 @@ test "damaged pairings are refused and left alone, and so is one file given twic
     ended = run_command(arguments)
     expect ended.exit_code == 1 and ended.stderr.contains("pairings are damaged")
     expect read_file("review/pairings.json") == "["
+  })
+}
+
+test "a signal keeps unsaved edits as copies, which are marked once they're put in place"
+    with scenarios {
+  with_texts(() => {
+    write_file("review/left-1.txt", "An earlier copy.")
+    editor = start()
+    press(editor, "\r bis\r", "unsaved")
+    editor.signal(each(:hup, :term))
+    expect editor.wait_for_exit(10s) is not none
+    expect read_file("en.txt") == english and read_file("review/left-1.txt") == "An earlier copy."
+
+    write_file("en.txt", read_file("review/left-2.txt") else panic("there's no copy"))
+    again = start()
+    press(again, "", "Article 1 bis")
+    press(again, "j", "1 outstanding")
+    quit(again)
   })
 }

@@ -24,7 +24,7 @@ const help_text = """
   * changed     ! marked for review            + picked
   """
 
-pub data SaveRequest { overwrites: Bool = false, then_quits: Bool = false }
+pub type SaveRequest = save | save_and_quit | overwrite | save_copies
 
 // This runs again after every key, so the texts may only change inside a handler. Saving is
 // left to the caller, which gets one request for each key that asks for it.
@@ -52,7 +52,7 @@ pub fn show(edit app: App) -> SaveRequest? {
   editing_keys(edit app)
   pairing_keys(edit app)
   if ui.is_pressed(:char('?'), help: "keys") { app.dialog = :help }
-  if ui.is_pressed(:char('s'), help: "save") { return SaveRequest {} }
+  if ui.is_pressed(:char('s'), help: "save") { return :save }
   if ui.is_pressed(:char('q'), help: "quit") {
     if app.has_unsaved_changes() { app.dialog = :unsaved } else { ui.quit() }
   }
@@ -124,9 +124,7 @@ fn help_dialog(edit app: App) {
 fn unsaved_dialog(edit app: App) -> SaveRequest? {
   var request: SaveRequest? = none
   ui.dialog("unsaved", "Save before quitting?", width: :fixed(60), () => {
-    if ui.is_pressed(:char('s'), help: "save and quit") {
-      request = SaveRequest { then_quits: true }
-    }
+    if ui.is_pressed(:char('s'), help: "save and quit") { request = :save_and_quit }
 
     if ui.is_pressed(:char('D'), help: "discard changes") { ui.quit() }
     if ui.is_pressed(:escape, help: "go back") or request is not none { app.dialog = none }
@@ -138,11 +136,10 @@ fn unsaved_dialog(edit app: App) -> SaveRequest? {
 
 fn conflict_dialog(edit app: App, names: Str) -> SaveRequest? {
   var request: SaveRequest? = none
-  ui.dialog("conflict", "Not saved", width: :fixed(60), gap: 1, () => {
+  ui.dialog("conflict", "Not saved", width: :fixed(64), gap: 1, () => {
     ui.text("Someone else has changed {names} in the meantime.")
-    if ui.is_pressed(:char('O'), help: "overwrite theirs") {
-      request = SaveRequest { overwrites: true }
-    }
+    if ui.is_pressed(:char('k'), help: "keep mine as copies") { request = :save_copies }
+    if ui.is_pressed(:char('O'), help: "overwrite theirs") { request = :overwrite }
 
     if ui.is_pressed(:escape, help: "go back") or request is not none { app.dialog = none }
     ui.key_help()

@@ -85,6 +85,22 @@ pub fn Workspace.save(edit self, paired: Alignment, overwrites: Bool) {
   @pairings.save(saved.encode(paired))
 }
 
+// Keeps edits that can't go in the texts themselves. If a copy is later moved over its text, the
+// next run finds the edits and marks their partners. Returns the names of the copies.
+pub fn Workspace.save_copies(edit self, paired: Alignment) -> Text {
+  io.make_folders(@folder)
+  if not io.exists(@pairings.path) { @save_first_pairings() }
+
+  var number = 1
+  while io.exists("{@folder}/left-{number}.txt") or io.exists("{@folder}/right-{number}.txt") {
+    number += 1
+  }
+
+  io.save_new("{@folder}/left-{number}.txt", paired.text(:left))
+  io.save_new("{@folder}/right-{number}.txt", paired.text(:right))
+  "left-{number}.txt and right-{number}.txt"
+}
+
 fn Workspace.save_first_pairings(edit self) {
   if @pairings.seen.bytes is none { @pairings.save(saved.encode(@opened)) }
 }
