@@ -1,6 +1,7 @@
 // A Session runs the view with no terminal.
 import ./alignment { Alignment }
 import ./samples { english, french }
+import ./saved
 
 const page_up = "\x1b[5~"
 const page_down = "\x1b[6~"
@@ -150,4 +151,63 @@ test "? explains the keys" {
   var desk = Desk.new()
   expect desk.press("?").contains("realign around the pins")
   expect not desk.press("d\x1b").contains("realign around the pins") and desk.marked() == []
+}
+
+table Action | keys: Str              | may_reword: Bool | may_clear_marks: Bool {
+  down       | "j"                    | false            | false
+  down_two   | "jj"                   | false            | false
+  up         | "k"                    | false            | false
+  cross      | "\t"                   | false            | false
+  page       | "\x1b[6~"              | false            | false
+  page_back  | "\x1b[5~"              | false            | false
+  next       | "n"                    | false            | false
+  pick       | " "                    | false            | false
+  pin        | "p"                    | false            | false
+  break_up   | "b"                    | false            | false
+  realign    | "r"                    | false            | false
+  confirm    | "c"                    | false            | true
+  extend     | "\r and so on\r"       | true             | false
+  split      | "\r Take 5.\nPart 3\r" | true             | false
+  add        | "aMore.\r"             | true             | false
+  paragraph  | "oArticle 9\r"         | true             | false
+  delete     | "d"                    | true             | false
+  undo       | "u"                    | true             | true
+  redo       | "U"                    | true             | true
+}
+
+fn texts(paired: Alignment) -> (Text, Text) { (paired.text(:left), paired.text(:right)) }
+
+fn mark_count(paired: Alignment) -> Int {
+  paired.pairings.sum(pair => (pair.left + pair.right).count(sentence => sentence.is_marked))
+}
+
+type Extent = Int where 1 <= it <= 40
+
+test "the rules hold whatever is pressed, on a screen of any size" (
+  actions: List<Action>,
+  columns: Extent,
+  rows: Extent,
+) {
+  set_time_limit(120s)
+  var desk = Desk.with_texts(english, french, (2 * columns, rows))
+  for action in actions {
+    (before, cursor) = (copy desk.app.paired(), desk.app.cursor)
+    _ = desk.press(action.keys)
+    after = desk.app.paired()
+    expect action.may_reword or texts(after) == texts(before)
+    expect action.may_clear_marks or mark_count(after) >= mark_count(before)
+    if action is :realign {
+      expect after.pairings.filter(p => p.is_pinned) == before.pairings.filter(p => p.is_pinned)
+    }
+
+    if action is :extend | :split and not before.pairings.is_empty() {
+      expect after.pairings[cursor.at].on(cursor.side.other()).all(partner => partner.is_marked)
+    }
+  }
+
+  last = copy desk.app.paired()
+  expect saved.resume(saved.encode(last), last.text(:left), last.text(:right)).0.pairings
+    == last.pairings
+  _ = desk.press("u".repeat(actions.size))
+  expect desk.app.paired() == Alignment.of(english, french)
 }
