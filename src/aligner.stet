@@ -12,11 +12,14 @@ table Step    | left: Size | right: Size | cost: F64 {
   one_to_one  | 1          | 1           | 0.0
   two_to_one  | 2          | 1           | 2.5
   one_to_two  | 1          | 2           | 2.5
-  left_alone  | 1          | 0           | 5.0
-  right_alone | 0          | 1           | 5.0
+  left_alone  | 1          | 0           | 4.5
+  right_alone | 0          | 1           | 4.5
 }
 
-const length_variance = 4.0  // for each character
+// For each character. It's well under Gale and Church's 6.8, since treaties are translated closely,
+// and an omission that's taken for half of a long sentence would go unnoticed.
+const length_variance = 2.5
+
 const shared_figure_cost = -2.0
 const unshared_figure_cost = 1.5
 const same_article_cost = -6.0

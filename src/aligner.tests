@@ -1,6 +1,9 @@
 import random
 import ./prose
 
+const example_english: Str = embed "../examples/en.txt"
+const example_french: Str = embed "../examples/fr.txt"
+
 fn read_clues(text: Str) -> List<Clues> {
   prose.split(text).pieces.map(piece => Clues.of(piece.text, piece.space != " "))
 }
@@ -33,6 +36,11 @@ test "article numbers show which article is missing" {
   english = "Article I\nShips may pass.\nArticle II\nShips may stop.\nArticle III\nShips may fish."
   french = "Article premier\nIls peuvent passer.\nArticle III\nIls peuvent pêcher."
   expect shapes_of(english, french) == "1-1 1-1 1-0 1-0 1-1 1-1"
+}
+
+test "the example's omitted sentence isn't hidden inside its neighbor's pairing" {
+  shapes = shapes_of(example_english, example_french)
+  expect shapes == "1-1 1-1 1-1 1-1 1-2 1-1 1-1 1-1 1-1 1-1 1-1 1-0 1-1 1-1 1-1 1-1 1-1"
 }
 
 test "a much shorter script is paired too" {
