@@ -113,7 +113,7 @@ fn status_line(app: App) {
 }
 
 fn help_dialog(edit app: App) {
-  ui.dialog("help", "Keys", width: :fit, () => {
+  ui.dialog("help", "Keys (Esc closes this)", width: :fit, () => {
     for line in help_text.lines() { ui.label(line) }
     if ui.is_pressed(:escape) or ui.is_pressed(:char('?')) or ui.is_pressed(:char('q')) {
       app.dialog = none
@@ -169,7 +169,7 @@ fn editing_keys(edit app: App) {
   if ui.is_pressed(:char('o')) { app.start_adding(:paragraph) }
   if ui.is_pressed(:char('d')) { app.delete() }
   if ui.is_pressed(:char('c'), help: "confirm") { app.confirm() }
-  if ui.is_pressed(:char('u'), help: "undo") { app.undo() }
+  if ui.is_pressed(:char('u')) { app.undo() }
   if ui.is_pressed(:char('U')) { app.redo() }
 }
 
