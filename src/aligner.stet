@@ -25,7 +25,7 @@ const unshared_figure_cost = 1.5
 const same_article_cost = -6.0
 const different_article_cost = 11.0  // More than leaving both headings alone.
 const heading_with_prose_cost = 3.0
-const other_article_cost = 1.5  // Low, since one text may have been renumbered.
+const other_article_cost = 1.5  // For each sentence. It's low, since a text may be renumbered.
 const joined_lines_cost = 3.0
 const line_start_mismatch_cost = 1.0
 
@@ -94,7 +94,8 @@ fn search(left: [Clues], right: [Clues], ratio: F64) -> List<Row> {
         }
 
         if step.left > 0 and step.right > 0 {
-          cost += enclosing_cost(left_articles[i - 1], right_articles[j - 1])
+          cost += F64(step.left + step.right)
+            * enclosing_cost(left_articles[i - 1], right_articles[j - 1])
         }
 
         if cost < best_cost { (best, best_cost) = (step, cost) }

@@ -43,6 +43,19 @@ test "the example's omitted sentence isn't hidden inside its neighbor's pairing"
   expect shapes == "1-1 1-1 1-1 1-1 1-2 1-1 1-1 1-1 1-1 1-1 1-1 1-0 1-1 1-1 1-1 1-1 1-1"
 }
 
+test "sentences aren't scattered over articles that the other text lacks" {
+  english =
+    "Article 1\nShips may pass freely. Ships may stop there.\nArticle 2\nNo net is. No rod is."
+  french = "Article 1\nIls y passent libres. Ils peuvent y rester."
+  expect shapes_of(english, french) == "1-1 1-1 1-1 1-0 1-0 1-0"
+}
+
+test "the sentences of a renumbered article are still paired" {
+  english = "Article 7\nShips may pass freely. They pay nothing for the use of the lights."
+  french = "Article 8\nLes navires passent. Ils ne paient rien pour l'usage des phares."
+  expect shapes_of(english, french).ends_with(" 1-1 1-1")
+}
+
 test "a much shorter script is paired too" {
   english = "Article 1\nThe Parties shall meet every year in Geneva. They shall publish a record.\n"
     + "Article 2\nAny Party may withdraw by giving 90 days' notice."
