@@ -93,13 +93,20 @@ fn earlier_wording(app: App) {
     for part in diff.words(prose.wording(agreed), prose.wording(sentence.text)) {
       lost = Style { color: :red, underline: true }
       if part.kind is :removed { runs.push(Run { text: part.text, style: lost }) }
-      if part.kind is :same { runs.push(Run { text: part.text }) }
+      if part.kind is :same { runs.push(Run { text: abridged(part.text) }) }
     }
   }
 
   if not runs.is_empty() {
     ui.panel("Was", height: :at_most(6), () => ui.styled_text(runs))
   }
+}
+
+// Leaves out the middle of a long run of unchanged words, so that the changes fit in the panel.
+fn abridged(text: Str) -> Text {
+  context = 40
+  if unicode.display_width(text) <= 2 * context { return text }
+  unicode.truncate(text, context) + unicode.truncate_start(text, context, "")
 }
 
 fn status_line(app: App) {

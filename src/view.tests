@@ -147,6 +147,11 @@ test "the earlier wording is shown beside the partner that has to follow it" {
   expect screen.contains("Was") and screen.contains("Its debts remain.")
 }
 
+test "the lost words at the end of a long sentence are shown" {
+  var desk = Desk.with_texts("It covers {"ships and ".repeat(50)}rafts.", "Il vise tout.")
+  expect desk.press("\r\x17boats.\r").contains("and rafts")
+}
+
 test "? explains the keys" {
   var desk = Desk.new()
   expect desk.press("?").contains("realign around the pins")
