@@ -77,6 +77,8 @@ pub fn Alignment.margins(self, side: Side) -> read Margins {
 }
 
 pub fn Alignment.set_margins(edit self, side: Side, margins: Margins) {
+  claim @pairings == old @pairings
+
   if side is :left { @left_margins = margins } else { @right_margins = margins }
 }
 

@@ -114,6 +114,10 @@ pub fn Pairing.with_added(self, side: Side, index: Size, piece: Piece) -> Pairin
 pub fn Pairing.confirmed(self) -> Pairing? {
   claim (result is none) == (@left.all(s => s.is_deleted()) and @right.all(s => s.is_deleted()))
   claim if result is some(pair) { not pair.needs_review() and pair.is_pinned == @is_pinned }
+  claim if result is some(pair) {
+    pair.left.map(s => s.text) == @left.filter(s => s.text != "").map(s => s.text)
+      and pair.right.map(s => s.text) == @right.filter(s => s.text != "").map(s => s.text)
+  }
 
   (left, right) = (accepted(@left), accepted(@right))
   if left.size + right.size == 0 { none } else { Pairing { left, right, is_pinned: @is_pinned } }
