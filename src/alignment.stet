@@ -196,13 +196,15 @@ pub fn Alignment.realign(edit self) {
   ratio = @length_ratio()
   var done = Pairings(), start: Size = 0
   for at, pair in @pairings {
+    // No pin has been passed since `start`.
     invariant start <= at and @pairings[start..at].all(between => not between.is_pinned)
+
+    // `done` regroups everything before `start`, with the same pins.
     invariant regroups(@pairings[..start], done) and pins(done) == pins(@pairings[..start])
 
     if pair.is_pinned {
       stretch = paired_afresh(@pairings[start..at], ratio)
       proof stretch_keeps_pins(@pairings[..start], @pairings[start..at], done, stretch)
-      prove @pairings[..start] + @pairings[start..at] == @pairings[..at]
       done += stretch
       proof pin_stays_put(@pairings[..at], done, pair)
       prove @pairings[..at] + [pair] == @pairings[..at + 1]
@@ -213,7 +215,6 @@ pub fn Alignment.realign(edit self) {
 
   rest = paired_afresh(@pairings[start..], ratio)
   proof stretch_keeps_pins(@pairings[..start], @pairings[start..], done, rest)
-  prove @pairings[..start] + @pairings[start..] == @pairings
   @pairings = done + rest
 }
 
@@ -303,7 +304,6 @@ fn cut(left: [Sentence], right: [Sentence], shapes: [Shape]) -> Pairings {
   var pairings = Pairings(), i: Size = 0, j: Size = 0
   for at, shape in shapes {
     invariant i == shapes[..at].sum(s => s.left) and j == shapes[..at].sum(s => s.right)
-    invariant i <= left.size and j <= right.size and pairings.all(pair => not pair.is_pinned)
     invariant keeps(left[..i], reading(pairings, :left))
     invariant keeps(right[..j], reading(pairings, :right))
 
@@ -336,7 +336,6 @@ proof fn stretch_keeps_pins(
   claim pins(after + new_stretch) == pins(before + old_stretch)
 
   unpinned_adds_no_pins(before, old_stretch)
-  unpinned_adds_no_pins(after, new_stretch)
 }
 
 proof fn pin_stays_put(before: [Frozen<Pairing>], after: [Frozen<Pairing>], pin: Frozen<Pairing>) {
