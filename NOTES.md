@@ -17,3 +17,28 @@
 5. The saved list has every outstanding passage.
 6. Saving changes nothing in a text but what I edited, and never silently overwrites someone
    else's work.
+
+## Other rules
+- A mark belongs to its sentence, and stays with it through a break or a realigning. A changed
+  sentence also marks any new partner. Each pairing with a mark is then confirmed separately.
+- Undo takes back any change, latest first, with just the marks that it made or cleared.
+- Confirming doesn't pin, and pinning doesn't confirm. A pinned pairing can be edited, and breaking
+  it takes away its pin.
+- A deleted sentence leaves its file at the next save, but is shown until its pairing is confirmed.
+- Spacing and line breaks aren't wording, so changing them marks nothing. A wrapped sentence that's
+  edited is saved on one line.
+- A sentence ends at a stop, a blank line, or a line break that doesn't look like wrapping. Common
+  abbreviations, initials and labels such as "1." don't end one, and nor does "Annex A.".
+- An added sentence has no partner until a realigning or a pin gives it one, unless it was typed
+  inside a pairing. The program never realigns by itself after the first pairing.
+- Realigning judges a changed sentence by its last agreed wording. It looks about 240 sentences
+  either way from where article numbers and figures lead, so a longer gap with none needs a pin.
+- Picks take in any sentences that lie between two of them in one text.
+- A text that wasn't edited here is never written. If a file that has to be written was changed by
+  someone else, the save stops and asks.
+- If a signal or a lost terminal ends the program with unsaved changes, the texts are left alone,
+  and copies go in the review folder as left-N.txt and right-N.txt. Unsaved pins, confirmations and a
+  draft that's still being typed are lost.
+- Changes made in another program are only found once there has been a save. Giving the texts in
+  the other order is then refused.
+- Right-to-left text is paired and saved correctly, but isn't reordered on the screen.
