@@ -168,3 +168,85 @@ test "a signal keeps unsaved edits as copies, which are marked once they're put 
     quit(again)
   })
 }
+
+// Opens the editor on two texts of one sentence each, and quits after `scene`, which has to save.
+fn with_sentences(left: Str, right: Str, scene: fn(HostProcess)) {
+  with_texts(() => {
+    write_file("en.txt", "{left}\n")
+    write_file("fr.txt", "{right}\n")
+    editor = start_command(arguments, has_terminal: true)
+    press(editor, "", "0 outstanding")
+    scene(editor)
+    quit(editor)
+  })
+}
+
+fn expect_files(left: Str, right: Str) {
+  expect read_file("en.txt") == "{left}\n" and read_file("fr.txt") == "{right}\n"
+}
+
+// The keys that open a sentence, type over `was` where it comes just before `ending`, and accept.
+fn retyping(was: Str, now: Str, ending: Str = "") -> Text {
+  "\r{"\x1b[D".repeat(ending.char_count())}{"\x7f".repeat(was.char_count())}{now}\r"
+}
+
+const english_clause = "1.\tEach Party shall report within 30 days."
+const french_clause = "1.\tChaque Partie fait rapport dans les 30 jours."
+
+test "an edited row keeps its columns, even an empty one" with scenarios {
+  french_row = "Cabillaud\tNord\t\t14 500"
+  with_sentences("Atlantic cod\tNorth\t\t14 500", french_row, editor => {
+    press(editor, retyping("500", "900"), "!  Cabillaud")
+    press(editor, "s", "list of 1 outstanding")
+    expect_files("Atlantic cod\tNorth\t\t14 900", french_row)
+  })
+}
+
+test "emptying a row's last column keeps the tabs before it" with scenarios {
+  with_sentences("Cod\tNorth\t\t500", "Cabillaud\tNord\t\t500", editor => {
+    press(editor, "{retyping("500", "")}s", "list of 1 outstanding")
+    expect_files("Cod\tNorth\t\t", "Cabillaud\tNord\t\t500")
+  })
+}
+
+test "the tab after a paragraph's number lasts through an edit and its undoing" with scenarios {
+  with_sentences(english_clause, french_clause, editor => {
+    press(editor, "l{retyping("30", "60", " jours.")}s", "list of 1 outstanding")
+    expect_files(english_clause, "1.\tChaque Partie fait rapport dans les 60 jours.")
+    press(editor, "us", "list of 0 outstanding")
+    expect_files(english_clause, french_clause)
+  })
+}
+
+test "two spaces are still two after a sentence is typed at the end" with scenarios {
+  with_sentences("2.  Reports are public.", "2.  Les rapports sont publics.", editor => {
+    press(editor, "\r They are free.\rs", "Saved")
+    expect_files("2.  Reports are public. They are free.", "2.  Les rapports sont publics.")
+  })
+}
+
+test "a wrapped sentence is only put on one line if it's edited" with scenarios {
+  wrapped = "1.\tEach Party shall report its catch \n\twithin 30 days."
+  with_sentences(wrapped, french_clause, editor => {
+    press(editor, "\r\rs", "list of 0 outstanding")
+    expect_files(wrapped, french_clause)
+    press(editor, "{retyping("30", "60", " days.")}s", "list of 1 outstanding")
+    expect_files("1.\tEach Party shall report its catch within 60 days.", french_clause)
+  })
+}
+
+test "a space that's typed in place of a tab is saved, and marks nothing" with scenarios {
+  with_sentences(english_clause, french_clause, editor => {
+    keys = retyping("\t", " ", "Each Party shall report within 30 days.")
+    press(editor, "{keys}s", "list of 0 outstanding")
+    expect_files("1. Each Party shall report within 30 days.", french_clause)
+  })
+}
+
+test "an edit keeps a wide space" with scenarios {
+  with_sentences("Article 4\tReports", "第四条\u{3000}报告", editor => {
+    press(editor, "l{retyping("", "年度", "报告")}", "!  Article 4")
+    press(editor, "s", "Saved")
+    expect_files("Article 4\tReports", "第四条\u{3000}年度报告")
+  })
+}
