@@ -216,3 +216,62 @@ test "the rules hold whatever is pressed, on a screen of any size" (
   _ = desk.press("u".repeat(actions.size))
   expect desk.app.paired() == Alignment.of(english, french)
 }
+
+// Spacing between two words, and what's saved in its place once their sentence has been edited.
+table Gap     | text: Str             | once_edited: Str {
+  space       | " "                   | " "
+  two_spaces  | "  "                  | "  "
+  tab         | "\t"                  | "\t"
+  mixed       | "\t \t"               | "\t \t"
+  wide        | "\u{3000}"            | "\u{3000}"
+  no_break    | "\u{a0}"              | "\u{a0}"
+  thin        | "\u{2009}"            | "\u{2009}"
+  page_break  | "\x0c"                | "\x0c"
+  wrap        | "\n"                  | " "
+  padded_wrap | "\u{a0}\t\n \u{3000}" | " "
+}
+
+type Gaps = List<Gap> where 1 <= it.size <= 5
+
+// What a file has around one sentence, and the keys that lead to that sentence.
+table Setting | before: Str     | after: Str      | keys: Str {
+  alone       | ""              | ""              | ""
+  padded      | "\u{feff}\t"    | " \n"           | ""
+  among_lines | "Title\t\n\n\t" | "\t\n\n  End\n" | "j"
+}
+
+table Retyped | text: Str {
+  nothing     | ""
+  word        | "hake"
+  two_words   | "sea  bass"
+  sentences   | "hake. Eels"
+}
+
+// Makes each line break of the text a CR LF, if it's to have those.
+fn with_endings(text: Str, has_crlf: Bool) -> Text {
+  text.replace("\n", if has_crlf { "\r\n" } else { "\n" })
+}
+
+test "retyping a word changes nothing else in either text, but for joining its sentence's lines" (
+  gaps: Gaps,
+  choice: u8,
+  retyped: Retyped,
+  setting: Setting,
+  side: Side,
+  has_crlf: Bool,
+) {
+  sentence = "cod{gaps.map(gap => "{gap.text}cod").join("")}"
+  text = with_endings("{setting.before}{sentence}{setting.after}", has_crlf)
+  var desk = Desk.with_texts(text, text)
+  _ = desk.press("{if side is :right { "l" } else { "" }}{setting.keys}\r\r")
+  expect texts(desk.app.paired()) == (text, text) and desk.marked() == []
+
+  at = Int(choice) % (gaps.size + 1)
+  head = gaps[..at].map(gap => "cod{gap.once_edited}").join("")
+  tail = gaps[at..].map(gap => "{gap.once_edited}cod").join("")
+  _ = desk.press("\r{"\x1b[D".repeat(tail.char_count())}\x7f\x7f\x7f{retyped.text}\r")
+  expect desk.app.paired().text(side)
+    == with_endings("{setting.before}{head}{retyped.text}{tail}{setting.after}", has_crlf)
+  expect desk.app.paired().text(side.other()) == text
+  expect desk.marked() == [desk.app.cursor.at]
+}
