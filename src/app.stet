@@ -71,8 +71,11 @@ pub fn App.turn_page(edit self, direction: panes.Direction) {
 
 pub fn App.start_editing(edit self) {
   if @paired().pairings.is_empty() { return @start_adding(:paragraph) }
-  @draft = Draft { text: prose.wording(@paired().sentence(@cursor)?.text else "") }
+  @draft = Draft { text: @offered_text() }
 }
+
+// What the edit box starts with.
+fn App.offered_text(self) -> Text { prose.unwrapped(@paired().sentence(@cursor)?.text else "") }
 
 pub fn App.start_adding(edit self, kind: editing.Addition) { @draft = Draft { addition: kind } }
 
@@ -86,7 +89,7 @@ pub fn App.accept_draft(edit self) {
   }
 
   // A wrapped sentence was offered on one line, which isn't a change worth keeping.
-  if draft.text == prose.wording(@paired().sentence(place)?.text else "") { return }
+  if draft.text == @offered_text() { return }
   @change((edit paired) => editing.write(edit paired, place, draft.text))
 }
 

@@ -2,13 +2,14 @@
 import diff
 import ./alignment { Alignment, Place }
 import ./pairing { Sentence }
-import ./prose { Piece }
+import ./prose { Margins, Piece }
 
 pub type Addition = sentence | paragraph
 
 // Puts `typed` in place of a sentence, or on an empty side. It may be several sentences, or none.
 pub fn write(edit paired: Alignment, place: Place, typed: Str) {
-  var pieces = prose.split(with_newlines(paired, place, typed)).pieces
+  draft = prose.split(with_newlines(paired, place, typed))
+  var pieces = copy draft.pieces
   was = paired.sentence(place)
   if pieces.is_empty() { return delete(edit paired, place) }
 
@@ -22,6 +23,13 @@ pub fn write(edit paired: Alignment, place: Place, typed: Str) {
   for offset, piece in pieces {
     here = Place { ..place, index: place.index + offset }
     if heir == offset { paired.rewrite(here, piece) } else { paired.add_sentence(here, piece) }
+  }
+
+  // Spacing at either end may be the old sentence's, such as the tab before an emptied column.
+  if was is some(sentence) and not sentence.is_deleted() {
+    add_space_before(edit paired, place, draft.margins.opening)
+    last = Place { ..place, index: place.index + pieces.size - 1 }
+    add_space_after(edit paired, last, draft.margins.ending)
   }
 }
 
@@ -62,6 +70,25 @@ pub fn delete(edit paired: Alignment, place: Place) {
   if prose.line_breaks(sentence.space) > prose.line_breaks(next.space) {
     paired.rewrite(next_place, Piece { space: sentence.space, text: next.text })
   }
+}
+
+fn add_space_before(edit paired: Alignment, place: Place, space: Str) {
+  if paired.places(place.side).first() == place {
+    margins = paired.margins(place.side)
+    return paired.set_margins(place.side, Margins { ..margins, opening: margins.opening + space })
+  }
+
+  sentence = paired.sentence(place) else panic("a sentence was just written here")
+  paired.rewrite(place, Piece { space: sentence.space + space, text: sentence.text })
+}
+
+fn add_space_after(edit paired: Alignment, place: Place, space: Str) {
+  if following(paired, place) is some((next_place, next)) {
+    return paired.rewrite(next_place, Piece { space: space + next.space, text: next.text })
+  }
+
+  margins = paired.margins(place.side)
+  paired.set_margins(place.side, Margins { ..margins, ending: space + margins.ending })
 }
 
 fn with_newlines(paired: Alignment, place: Place, text: Str) -> Text {

@@ -7,7 +7,8 @@ fn right(at: Size) -> Place { Place { at, side: :right } }
 test "an edit changes one sentence, and nothing else in either file" {
   var paired = Alignment.of(english, french)
   write(edit paired, left(4), "  A Party may leave. ")
-  expect paired.text(:left) == english.replace("withdraw after 90 days", "leave")
+  expect paired.text(:left)
+    == english.replace("A Party may withdraw after 90 days.", "  A Party may leave. ")
   expect paired.text(:right) == french and paired.pairings[4].right[0].is_marked
 }
 

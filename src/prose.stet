@@ -66,13 +66,31 @@ fn split_body(body: Str) -> List<Piece> {
   pieces
 }
 
-// A sentence's words with single spaces between them, however its lines were wrapped.
+// A sentence's words with single spaces between them, however its lines were wrapped. This is for
+// showing and comparing, and mustn't find its way back into a text.
 pub fn wording(text: Str) -> Text { text.words().list().join(" ") }
+
+// Puts one space in place of each line break and the spacing around it, and leaves the rest alone.
+pub fn unwrapped(text: Str) -> Text {
+  var joined = "", rest = text
+  while not rest.is_empty() {
+    (word, after_word) = unicode.split_prefix_where(rest, char => not is_any_spacing(char))
+    (space, after_space) = unicode.split_prefix_where(after_word, is_any_spacing)
+    joined.add(word)
+    joined.add(if line_breaks(space) > 0 { " " } else { space })
+    rest = after_space
+  }
+
+  joined
+}
 
 pub fn line_breaks(space: Str) -> Int { space.count("\n") }
 
 // A no-break space ties two words together, so it counts as part of them.
 fn is_spacing(char: Char) -> Bool { char is ' ' | '\t'..='\r' | '\u{3000}' | '\u{feff}' }
+
+// What a reviser would call spacing, which takes in no-break and thin spaces too.
+fn is_any_spacing(char: Char) -> Bool { is_spacing(char) or char.is_space() }
 
 fn is_stop(char: Char) -> Bool { char is '.' | '!' | '?' | '؟' | '।' or is_wide_stop(char) }
 
