@@ -250,3 +250,17 @@ test "an edit keeps a wide space" with scenarios {
     expect_files("Article 4\tReports", "第四条\u{3000}年度报告")
   })
 }
+
+test "a space that's typed in place of a wide one is saved, and marks nothing" with scenarios {
+  with_sentences("Article 4\tReports", "第四条\u{3000}报告", editor => {
+    press(editor, "l{retyping("\u{3000}", " ", "报告")}s", "list of 0 outstanding")
+    expect_files("Article 4\tReports", "第四条 报告")
+  })
+}
+
+test "a line break that's typed in place of a tab is saved, and marks nothing" with scenarios {
+  with_sentences("Article 4\tReports", "Article 4\tRapports", editor => {
+    press(editor, "{retyping("\t", "\n", "Reports")}s", "list of 0 outstanding")
+    expect_files("Article 4\nReports", "Article 4\tRapports")
+  })
+}
