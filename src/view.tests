@@ -275,3 +275,39 @@ test "retyping a word changes nothing else in either text, but for joining its s
   expect desk.app.paired().text(side.other()) == text
   expect desk.marked() == [desk.app.cursor.at]
 }
+
+// Whether each sentence is marked, and what it said before any change, pairing by pairing.
+fn reviews(paired: Alignment) -> List<List<(Bool, Text?)>> {
+  paired.pairings.map(pair => (pair.left + pair.right).map(s => (s.is_marked, s.agreed)))
+}
+
+type Prelude = List<Action> where it.size <= 8
+
+test "new spacing alone is saved, and neither makes nor clears a mark, whatever came before" (
+  actions: Prelude,
+  gaps: Gaps,
+  indent: Gap?,
+  trailing: Gap?,
+) {
+  var desk = Desk.new()
+  for action in actions { _ = desk.press(action.keys) }
+  before = copy desk.app.paired()
+  cursor = desk.app.cursor
+  words = (before.sentence(cursor)?.text else "").words().list()
+  if words.is_empty() { return }
+
+  var typed = "{indent?.text else ""}{words[0]}"
+  for at, word in words[1..] { typed.add("{gaps[at % gaps.size].text}{word}") }
+  typed.add(trailing?.text else "")
+  _ = desk.press("\r\x15\x1b[200~{typed}\x1b[201~\r")
+
+  after = desk.app.paired()
+  expect reviews(after) == reviews(before)
+  expect after.text(cursor.side).contains(typed)
+  expect after.text(cursor.side).size
+    == before.text(cursor.side).size - words.join(" ").size + typed.size
+  expect after.text(cursor.side.other()) == before.text(cursor.side.other())
+
+  (resumed, _) = saved.resume(saved.encode(after), after.text(:left), after.text(:right))
+  expect resumed.pairings == after.pairings
+}
