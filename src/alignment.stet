@@ -108,6 +108,19 @@ pub fn Alignment.rewrite(edit self, place: Place, piece: Piece) {
   @pairings[place.at] = Frozen.of(@pairings[place.at].rewritten(place.side, place.index, piece))
 }
 
+pub fn Alignment.respace(edit self, place: Place, piece: Piece) {
+  require place.at < @pairings.size and place.index < @pairings[place.at].on(place.side).size
+  proved require prose.has_same_words(
+    piece.text,
+    @pairings[place.at].on(place.side)[place.index].text,
+  )
+  claim differ_only_at(old @pairings, @pairings, place.at)
+  claim @pairings[place.at].value
+    == (old @pairings)[place.at].respaced(place.side, place.index, piece)
+
+  @pairings[place.at] = Frozen.of(@pairings[place.at].respaced(place.side, place.index, piece))
+}
+
 // Adds a sentence to a pairing, so that it has this place.
 pub fn Alignment.add_sentence(edit self, place: Place, piece: Piece) {
   require place.at < @pairings.size and place.index <= @pairings[place.at].on(place.side).size

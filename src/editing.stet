@@ -9,10 +9,28 @@ pub type Addition = sentence | paragraph
 // Puts `typed` in place of a sentence, or on an empty side. It may be several sentences, or none.
 pub fn write(edit paired: Alignment, place: Place, typed: Str) {
   draft = prose.split(with_newlines(paired, place, typed))
-  var pieces = copy draft.pieces
-  was = paired.sentence(place)
-  if pieces.is_empty() { return delete(edit paired, place) }
+  if draft.pieces.is_empty() { return delete(edit paired, place) }
 
+  was = paired.sentence(place)
+  has_text = was is some(sentence) and not sentence.is_deleted()
+  var last = place
+  if has_text and was is some(sentence) and prose.has_same_words(draft.body(), sentence.text) {
+    // It stays one sentence, even if its new spacing would divide it.
+    paired.respace(place, Piece { space: sentence.space, text: draft.body() })
+  } else {
+    last = reword(edit paired, place, draft.pieces)
+  }
+
+  // Spacing at either end may be the old sentence's, such as the tab before an emptied column.
+  if has_text {
+    add_space_before(edit paired, place, draft.margins.opening)
+    add_space_after(edit paired, last, draft.margins.ending)
+  }
+}
+
+// Returns the place of the last piece.
+fn reword(edit paired: Alignment, place: Place, take pieces: List<Piece>) -> Place {
+  was = paired.sentence(place)
   pieces[0].space = match was {
     some(sentence) if not sentence.is_deleted() => sentence.space
     else => make_room(edit paired, place, pieces[0].text)
@@ -25,12 +43,7 @@ pub fn write(edit paired: Alignment, place: Place, typed: Str) {
     if heir == offset { paired.rewrite(here, piece) } else { paired.add_sentence(here, piece) }
   }
 
-  // Spacing at either end may be the old sentence's, such as the tab before an emptied column.
-  if was is some(sentence) and not sentence.is_deleted() {
-    add_space_before(edit paired, place, draft.margins.opening)
-    last = Place { ..place, index: place.index + pieces.size - 1 }
-    add_space_after(edit paired, last, draft.margins.ending)
-  }
+  Place { ..place, index: place.index + pieces.size - 1 }
 }
 
 // Adds `typed` after the sentence at `place`, and returns where it starts.
@@ -79,12 +92,12 @@ fn add_space_before(edit paired: Alignment, place: Place, space: Str) {
   }
 
   sentence = paired.sentence(place) else panic("a sentence was just written here")
-  paired.rewrite(place, Piece { space: sentence.space + space, text: sentence.text })
+  paired.respace(place, Piece { space: sentence.space + space, text: sentence.text })
 }
 
 fn add_space_after(edit paired: Alignment, place: Place, space: Str) {
   if following(paired, place) is some((next_place, next)) {
-    return paired.rewrite(next_place, Piece { space: space + next.space, text: next.text })
+    return paired.respace(next_place, Piece { space: space + next.space, text: next.text })
   }
 
   margins = paired.margins(place.side)

@@ -97,6 +97,21 @@ pub fn Pairing.rewritten(self, side: Side, index: Size, piece: Piece) -> Pairing
   @with_side(side, own)
 }
 
+// Gives one sentence new spacing, which neither makes nor clears a mark.
+pub fn Pairing.respaced(self, side: Side, index: Size, piece: Piece) -> Pairing {
+  require index < @on(side).size
+  proved require prose.has_same_words(piece.text, @on(side)[index].text)
+  claim result.on(side)
+    == @on(side)[..index]
+      + [Sentence { ..@on(side)[index], space: piece.space, text: piece.text }]
+      + @on(side)[index + 1..]
+  claim result.on(side.other()) == @on(side.other()) and result.is_pinned == @is_pinned
+
+  var own = copy @on(side)
+  own[index] = Sentence { ..own[index], space: piece.space, text: piece.text }
+  @with_side(side, own)
+}
+
 pub fn Pairing.with_added(self, side: Side, index: Size, piece: Piece) -> Pairing {
   require index <= @on(side).size
   claim result.on(side).size == @on(side).size + 1

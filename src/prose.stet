@@ -36,14 +36,17 @@ pub fn split(text: Str) -> Prose {
   Prose { pieces, margins: Margins { opening, ending, newline } }
 }
 
-pub fn Prose.text(self) -> Text {
-  var text = copy @margins.opening
+pub fn Prose.text(self) -> Text { "{@margins.opening}{@body()}{@margins.ending}" }
+
+// The text without its margins.
+pub fn Prose.body(self) -> Text {
+  var text = ""
   for at, piece in @pieces {
     if at > 0 { text.add(piece.space) }
     text.add(piece.text)
   }
 
-  text + @margins.ending
+  text
 }
 
 fn split_body(body: Str) -> List<Piece> {
@@ -82,6 +85,16 @@ pub fn unwrapped(text: Str) -> Text {
   }
 
   joined
+}
+
+// Says whether the two differ in nothing but the kind and length of the spacing around their words.
+pub fn has_same_words(a: Str, b: Str) -> Bool { a == b or bare_words(a) == bare_words(b) }
+
+fn bare_words(text: Str) -> List<List<Char>> {
+  text.char_list()
+    .split_where(is_any_spacing)
+    .filter(word => not word.is_empty())
+    .map(word => copy word)
 }
 
 pub fn line_breaks(space: Str) -> Int { space.count("\n") }

@@ -34,6 +34,13 @@ test "a wrapped line doesn't end its sentence" {
   expect wording("The Parties\r\n  shall meet.") == "The Parties shall meet."
 }
 
+test has_same_words {
+  "Article 4\tReports", " Article\u{a0}4\r\n\u{3000}Reports\u{feff}" => true
+  "14\t500", "14500"     => false
+  "now here", "no where" => false
+  "It ends.", "It ends"  => false
+}
+
 test "an empty text has no sentences" { expect sentences(each("", " \n", "\u{feff}")) == [] }
 
 test "splitting any text loses nothing" (text: Text) { expect split(text).text() == text }
