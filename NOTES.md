@@ -1,12 +1,13 @@
 # Notes
 
 ## Open questions
-- **Is typing the old words again "undoing" an edit?** Taken as no: only Undo is. The mark stays
-  until someone confirms the pair, which is the safer mistake. Undo doesn't reach into an earlier run.
-- **Is a sentence with no partner an "outstanding passage"?** Taken as yes, since the texts then
-  don't say the same thing. Pinning it says that it's meant to stand alone.
-- **Does a break last through realigning?** Taken as no: only pins bind it. Pin one of the broken
-  sentences to keep it apart.
+- **Is closing or opening a gap "a change of spacing alone"?** Taken as no: `14<TAB>500` to `14500`,
+  or "now here" to "nowhere", changes the words, so it marks the partner.
+- **Should adding and deleting a sentence keep a table's shape too?** Taken as no: the spacing
+  between two sentences is one gap, and a deletion takes one whole gap with it. So deleting a row
+  can take the tabs that end the row above or begin the row below, and a row that's added takes over
+  the tabs that ended the one above. A sentence that's deleted from the middle of a line, and then
+  written again, gets ordinary spacing before it.
 
 ## Rules that must always hold
 1. Every sentence belongs to exactly one pairing, even if its other side is empty, and pairings
@@ -15,18 +16,29 @@
 3. When a sentence is changed, its partner is marked for review.
 4. A review mark clears only when someone confirms the pair or the edit is undone.
 5. The saved list has every outstanding passage.
-6. Saving changes nothing in a text but what I edited, and never silently overwrites someone
-   else's work.
+6. Saving changes nothing in a text but what I edited, apart from joining the lines of a wrapped
+   sentence that I edited. It never silently overwrites someone else's work.
+7. A change of spacing alone, made in the edit box, neither makes nor clears a mark.
 
 ## Other rules
 - A mark belongs to its sentence, and stays with it through a break or a realigning. A changed
   sentence also marks any new partner. Each pairing with a mark is then confirmed separately.
 - Undo takes back any change, latest first, with just the marks that it made or cleared.
+- Typing the old words again isn't an undo, so the mark stays until someone confirms the pair. Undo
+  doesn't reach into an earlier run.
+- A sentence with no partner is outstanding until it's pinned.
+- A break lasts through realigning only if one of the broken sentences is pinned.
 - Confirming doesn't pin, and pinning doesn't confirm. A pinned pairing can be edited, and breaking
   it takes away its pin.
 - A deleted sentence leaves its file at the next save, but is shown until its pairing is confirmed.
-- Spacing and line breaks aren't wording, so changing them marks nothing. A wrapped sentence that's
-  edited is saved on one line.
+- A wrapped sentence that's edited is saved on one line: each line break, with the spacing on both
+  sides of it, becomes one space. One that's opened and accepted untouched stays as it is.
+- In the edit box, spacing is any white space, including wide, thin and no-break spaces. A change to
+  it alone is saved, and the sentence stays one sentence, even if a line break was typed in it.
+- Spacing that an edit leaves at either end of a sentence is saved. It's then part of the gap beside
+  the sentence, which the edit box doesn't show.
+- In a text that was changed in another program, new spaces, tabs and line breaks mark nothing,
+  unless the sentences then divide differently. A change to a wide, thin or no-break space does mark.
 - A sentence ends at a stop, a blank line, or a line break that doesn't look like wrapping. Common
   abbreviations, initials and labels such as "1." don't end one, and nor does "Annex A.".
 - An added sentence has no partner until a realigning or a pin gives it one, unless it was typed
