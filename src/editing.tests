@@ -54,3 +54,22 @@ test "a text can be written from nothing" {
   _ = add(edit paired, right(1), :sentence, "三。")
   expect paired.text(:left) == "One. Two." and paired.text(:right) == "\u{feff}一。二。三。"
 }
+
+test "deleting a row leaves the empty columns of the rows around it" {
+  var paired = Alignment.of("Cod\t\t\n\nHake\t1\n\tEel\t2\n", "")
+  delete(edit paired, left(1))
+  expect paired.text(:left) == "Cod\t\t\n\n\tEel\t2\n"
+}
+
+test "an added row doesn't take the empty columns of the one above" {
+  var paired = Alignment.of("Title\nCod\t\t\nHake\n", "")
+  _ = add(edit paired, left(1), :paragraph, "Eel")
+  expect paired.text(:left) == "Title\nCod\t\t\nEel\nHake\n"
+}
+
+test "a cell that's deleted and written again is still in its column" {
+  var paired = Alignment.of("One.\tTwo.\tSix.\n", "")
+  delete(edit paired, left(1))
+  write(edit paired, left(1), "Ten.")
+  expect paired.text(:left) == "One.\tTen.\tSix.\n"
+}
