@@ -73,3 +73,49 @@ test "a cell that's deleted and written again is still in its column" {
   write(edit paired, left(1), "Ten.")
   expect paired.text(:left) == "One.\tTen.\tSix.\n"
 }
+
+table Edge | text: Str {
+  bare     | ""
+  tabs     | "\t\t"
+  spaces   | " \u{3000}"
+}
+
+data Row { indent: Edge, tail: Edge, is_set_off: Bool }
+
+type Rows = List<Row> where 1 <= it.size <= 4
+type RowChange = deleted | added_below | written_again | translated
+
+test "adding or deleting a line leaves every other line as it was" (
+  rows: Rows,
+  choice: u8,
+  change: RowChange,
+  has_crlf: Bool,
+  has_last_newline: Bool,
+) {
+  newline = if has_crlf { "\r\n" } else { "\n" }
+  var lines = List<Text>(), text = "\u{feff}"
+  for number, row in rows {
+    if number > 0 {
+      text.add(newline.repeat(if row.is_set_off { 2 } else { 1 }))
+    }
+
+    lines.push("{row.indent.text}Cod\tZone\t{number}{row.tail.text}")
+    text.add(lines[number])
+  }
+
+  if has_last_newline { text.add(newline) }
+  var paired = Alignment.of(text, text)
+  at = Int(choice) % rows.size
+  if change is :added_below {
+    _ = add(edit paired, left(at), :paragraph, "Eel")
+  } else {
+    delete(edit paired, left(at))
+    _ = lines.remove(at)
+    if change is :translated { paired.confirm(at) }
+    if change is not :deleted { write(edit paired, left(at), "Eel") }
+  }
+
+  after = paired.text(:left)
+  expect after.starts_with("\u{feff}") and after.contains("Eel") == (change != :deleted)
+  expect after.lines().filter(line => line.contains("Cod")).map(line => Text(line)) == lines
+}
