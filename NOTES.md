@@ -3,11 +3,6 @@
 ## Open questions
 - **Is closing or opening a gap "a change of spacing alone"?** Taken as no: `14<TAB>500` to `14500`,
   or "now here" to "nowhere", changes the words, so it marks the partner.
-- **Should adding and deleting a sentence keep a table's shape too?** Taken as no: the spacing
-  between two sentences is one gap, and a deletion takes one whole gap with it. So deleting a row
-  can take the tabs that end the row above or begin the row below, and a row that's added takes over
-  the tabs that ended the one above. A sentence that's deleted from the middle of a line, and then
-  written again, gets ordinary spacing before it.
 
 ## Rules that must always hold
 1. Every sentence belongs to exactly one pairing, even if its other side is empty, and pairings
@@ -37,6 +32,8 @@
   it alone is saved, and the sentence stays one sentence, even if a line break was typed in it.
 - Spacing that an edit leaves at either end of a sentence is saved. It's then part of the gap beside
   the sentence, which the edit box doesn't show.
+- Adding or deleting a line leaves the spacing at both ends of the other lines alone. A sentence
+  that's deleted from a line that has others takes one of the gaps beside it.
 - In a text that was changed in another program, new spaces, tabs and line breaks mark nothing,
   unless the sentences then divide differently. A change to a wide, thin or no-break space does mark.
 - A sentence ends at a stop, a blank line, or a line break that doesn't look like wrapping. Common

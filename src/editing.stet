@@ -1,8 +1,9 @@
 // Turns what the reviser types into changes to sentences, and keeps the paragraphs in shape.
 import diff
 import ./alignment { Alignment, Place }
+import ./gaps
 import ./pairing { Sentence }
-import ./prose { Margins, Piece }
+import ./prose { Piece, Prose }
 
 pub type Addition = sentence | paragraph
 
@@ -11,25 +12,37 @@ pub fn write(edit paired: Alignment, place: Place, typed: Str) {
   draft = prose.split(with_newlines(paired, place, typed))
   if draft.pieces.is_empty() { return delete(edit paired, place) }
 
-  was = paired.sentence(place)
-  has_text = was is some(sentence) and not sentence.is_deleted()
-  var last = place
-  if has_text and was is some(sentence) and prose.has_same_words(draft.body(), sentence.text) {
-    // It stays one sentence, even if its new spacing would divide it.
-    paired.respace(place, Piece { space: sentence.space, text: draft.body() })
-  } else {
-    last = reword(edit paired, place, draft.pieces)
+  if paired.sentence(place) is some(sentence) and not sentence.is_deleted() {
+    return revise(edit paired, place, draft)
   }
 
+  gap = gaps.before(paired, place)
+  gaps.keeping_lines(
+    edit paired,
+    place.side,
+    gap,
+    gap,
+    (edit changed) => reword(edit changed, place, draft.pieces),
+  )
+}
+
+fn revise(edit paired: Alignment, place: Place, draft: Prose) {
   // Spacing at either end may be the old sentence's, such as the tab before an emptied column.
-  if has_text {
-    add_space_before(edit paired, place, draft.margins.opening)
-    add_space_after(edit paired, last, draft.margins.ending)
+  (side, gap) = (place.side, gaps.before(paired, place))
+  (before, after) = (gaps.get(paired, side, gap), gaps.get(paired, side, gap + 1))
+  gaps.set(edit paired, side, gap, before + draft.margins.opening)
+  gaps.set(edit paired, side, gap + 1, draft.margins.ending + after)
+
+  was = paired.sentence(place) else panic("there's a sentence to revise")
+  if prose.has_same_words(draft.body(), was.text) {
+    // It stays one sentence, even if its new spacing would divide it.
+    paired.respace(place, Piece { space: was.space, text: draft.body() })
+  } else {
+    reword(edit paired, place, draft.pieces)
   }
 }
 
-// Returns the place of the last piece.
-fn reword(edit paired: Alignment, place: Place, take pieces: List<Piece>) -> Place {
+fn reword(edit paired: Alignment, place: Place, take pieces: List<Piece>) {
   was = paired.sentence(place)
   pieces[0].space = match was {
     some(sentence) if not sentence.is_deleted() => sentence.space
@@ -42,8 +55,6 @@ fn reword(edit paired: Alignment, place: Place, take pieces: List<Piece>) -> Pla
     here = Place { ..place, index: place.index + offset }
     if heir == offset { paired.rewrite(here, piece) } else { paired.add_sentence(here, piece) }
   }
-
-  Place { ..place, index: place.index + pieces.size - 1 }
 }
 
 // Adds `typed` after the sentence at `place`, and returns where it starts.
@@ -57,7 +68,16 @@ pub fn add(edit paired: Alignment, place: Place, kind: Addition, typed: Str) -> 
     :paragraph => paragraph_break(paired, after)
   }
 
-  insert(edit paired, after, pieces)
+  gap = gaps.before(paired, after)
+  var start = after
+  gaps.keeping_lines(
+    edit paired,
+    place.side,
+    gap,
+    gap,
+    (edit changed) => start = insert(edit changed, after, pieces),
+  )
+  start
 }
 
 // Puts new sentences before this place, which may be past the end of its side, and returns where
@@ -78,30 +98,14 @@ pub fn delete(edit paired: Alignment, place: Place) {
   sentence = paired.sentence(place) else return
   if sentence.is_deleted() { return }
 
-  paired.rewrite(place, Piece { space: sentence.space, text: "" })
-  (next_place, next) = following(paired, place) else return
-  if prose.line_breaks(sentence.space) > prose.line_breaks(next.space) {
-    paired.rewrite(next_place, Piece { space: sentence.space, text: next.text })
-  }
-}
-
-fn add_space_before(edit paired: Alignment, place: Place, space: Str) {
-  if paired.places(place.side).first() == place {
-    margins = paired.margins(place.side)
-    return paired.set_margins(place.side, Margins { ..margins, opening: margins.opening + space })
-  }
-
-  sentence = paired.sentence(place) else panic("a sentence was just written here")
-  paired.respace(place, Piece { space: sentence.space + space, text: sentence.text })
-}
-
-fn add_space_after(edit paired: Alignment, place: Place, space: Str) {
-  if following(paired, place) is some((next_place, next)) {
-    return paired.respace(next_place, Piece { space: space + next.space, text: next.text })
-  }
-
-  margins = paired.margins(place.side)
-  paired.set_margins(place.side, Margins { ..margins, ending: space + margins.ending })
+  gap = gaps.before(paired, place)
+  gaps.keeping_lines(edit paired, place.side, gap, gap + 1, (edit changed) => {
+    changed.rewrite(place, Piece { space: sentence.space, text: "" })
+    (next_place, next) = following(changed, place) else return
+    if prose.line_breaks(sentence.space) > prose.line_breaks(next.space) {
+      changed.rewrite(next_place, Piece { space: sentence.space, text: next.text })
+    }
+  })
 }
 
 fn with_newlines(paired: Alignment, place: Place, text: Str) -> Text {
@@ -120,7 +124,11 @@ fn make_room(edit paired: Alignment, place: Place, text: Str) -> Text {
   model = paired.sentence(place)
     else paired.sentence(Place { ..place, side: other })
     else panic("a pairing has a sentence")
-  if not model.starts_line() { return space_within_paragraph(text) }
+  if not model.starts_line() {
+    // A deleted sentence's own spacing comes back, unless it was the ordinary kind.
+    own = paired.sentence(place)?.space else ""
+    return if own is "" | " " { space_within_paragraph(text) } else { own }
+  }
 
   if following(paired, place) is some((next_place, next))
       and paired.sentence(Place { at: next_place.at, side: other }) is some(next_partner)
