@@ -1,6 +1,8 @@
 // Both texts, as a list of pairings. A text is what its side of the pairings says when they're read
 // in order, so a sentence can't be in two pairings or in none, and two pairings can't cross. The
 // claims show that pairing them up leaves that reading alone.
+part proofs/alignment
+
 import ./aligner { Shape }
 import ./clues { Clues }
 import ./pairing { Pairing, Sentence, Side, keeps }
@@ -29,10 +31,25 @@ pub spec fn reading(pairings: [Frozen<Pairing>], side: Side) -> [Sentence] {
   pairings.flat_map(pair => if side is :left { pair.left } else { pair.right })
 }
 
-// Both read the same, sentence for sentence, and no mark has been lost.
+// For each sentence of the reading, whether it has a partner that has been changed.
+pub spec fn causes(pairings: [Frozen<Pairing>], side: Side) -> [Bool] {
+  pairings.flat_map(pair => match side {
+    :left => pair.left.map(_ => pair.right.any(partner => partner.agreed is not none))
+    :right => pair.right.map(_ => pair.left.any(partner => partner.agreed is not none))
+  })
+}
+
+// This side of the pairings reads as `text`, sentence for sentence. No mark has been lost, and a
+// sentence has only gained one if it's now paired with a changed sentence.
+pub spec fn reads_as(pairings: [Frozen<Pairing>], side: Side, text: [Sentence]) -> Bool {
+  keeps(text, reading(pairings, side)) and every i in 0..text.size {
+    reading(pairings, side)[i] == text[i] or causes(pairings, side)[i]
+  }
+}
+
 pub spec fn regroups(before: [Frozen<Pairing>], after: [Frozen<Pairing>]) -> Bool {
-  keeps(reading(before, :left), reading(after, :left))
-    and keeps(reading(before, :right), reading(after, :right))
+  reads_as(after, :left, reading(before, :left))
+    and reads_as(after, :right, reading(before, :right))
 }
 
 // Each pinned pairing in order, with how many sentences of each text come before it.
@@ -135,6 +152,8 @@ pub fn Alignment.add_sentence(edit self, place: Place, piece: Piece) {
 pub fn Alignment.add_pairing(edit self, at: Size, side: Side, piece: Piece) {
   require at <= @pairings.size
   claim @pairings.size == (old @pairings).size + 1 and @pairings.without(at) == old @pairings
+  claim @pairings[at].on(side) == [Sentence { space: piece.space, text: piece.text, agreed: "" }]
+  claim @pairings[at].on(side.other()).is_empty() and not @pairings[at].is_pinned
   claim @pairings[at].needs_review()
 
   added = [Sentence.added(piece)]
@@ -251,7 +270,7 @@ fn around_pin(
   on_right: Span,
   ratio: F64,
 ) -> Pairings {
-  claim keeps(left, reading(result, :left)) and keeps(right, reading(result, :right))
+  claim reads_as(result, :left, left) and reads_as(result, :right, right)
 
   pin = Pairing.of(
     left[on_left.start..on_left.end],
@@ -272,6 +291,8 @@ fn spliced(
   proved require from <= to <= pairings.size and regroups(pairings[from..to], middle)
   claim regroups(pairings, result) and result == pairings[..from] + middle + pairings[to..]
 
+  proof regroupings_join(pairings[..from], pairings[from..to], pairings[..from], middle)
+  proof regroupings_join(pairings[..to], pairings[to..], pairings[..from] + middle, pairings[to..])
   pairings[..from] + middle + pairings[to..]
 }
 
@@ -303,7 +324,7 @@ fn clues_of(text: [Sentence]) -> List<Clues> {
 }
 
 fn pair_up(left: [Sentence], right: [Sentence], ratio: F64) -> Pairings {
-  claim keeps(left, reading(result, :left)) and keeps(right, reading(result, :right))
+  claim reads_as(result, :left, left) and reads_as(result, :right, right)
   claim result.all(pair => not pair.is_pinned)
 
   cut(left, right, aligner.align(clues_of(left), clues_of(right), ratio))
@@ -311,14 +332,13 @@ fn pair_up(left: [Sentence], right: [Sentence], ratio: F64) -> Pairings {
 
 fn cut(left: [Sentence], right: [Sentence], shapes: [Shape]) -> Pairings {
   proved require shapes.sum(s => s.left) == left.size and shapes.sum(s => s.right) == right.size
-  claim keeps(left, reading(result, :left)) and keeps(right, reading(result, :right))
+  claim reads_as(result, :left, left) and reads_as(result, :right, right)
   claim result.all(pair => not pair.is_pinned)
 
   var pairings = Pairings(), i: Size = 0, j: Size = 0
   for at, shape in shapes {
     invariant i == shapes[..at].sum(s => s.left) and j == shapes[..at].sum(s => s.right)
-    invariant keeps(left[..i], reading(pairings, :left))
-    invariant keeps(right[..j], reading(pairings, :right))
+    invariant reads_as(pairings, :left, left[..i]) and reads_as(pairings, :right, right[..j])
 
     pairings.push(Frozen.of(Pairing.of(left[i..i + shape.left], right[j..j + shape.right])))
     i += shape.left
@@ -326,32 +346,4 @@ fn cut(left: [Sentence], right: [Sentence], shapes: [Shape]) -> Pairings {
   }
 
   pairings
-}
-
-proof fn unpinned_adds_no_pins(pairings: [Frozen<Pairing>], stretch: [Frozen<Pairing>]) {
-  require stretch.all(pair => not pair.is_pinned)
-  claim pins(pairings + stretch) == pins(pairings)
-
-  if stretch.size > 0 { unpinned_adds_no_pins(pairings, stretch[..stretch.size - 1]) }
-}
-
-proof fn stretch_keeps_pins(
-  before: [Frozen<Pairing>],
-  old_stretch: [Frozen<Pairing>],
-  after: [Frozen<Pairing>],
-  new_stretch: [Frozen<Pairing>],
-) {
-  require regroups(before, after) and pins(after) == pins(before)
-  require regroups(old_stretch, new_stretch)
-  require old_stretch.all(pair => not pair.is_pinned)
-    and new_stretch.all(pair => not pair.is_pinned)
-  claim regroups(before + old_stretch, after + new_stretch)
-  claim pins(after + new_stretch) == pins(before + old_stretch)
-
-  unpinned_adds_no_pins(before, old_stretch)
-}
-
-proof fn pin_stays_put(before: [Frozen<Pairing>], after: [Frozen<Pairing>], pin: Frozen<Pairing>) {
-  require regroups(before, after) and pins(after) == pins(before)
-  claim regroups(before + [pin], after + [pin]) and pins(after + [pin]) == pins(before + [pin])
 }

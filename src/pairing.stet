@@ -38,6 +38,16 @@ pub spec fn keeps(before: [Sentence], after: [Sentence]) -> Bool {
   }
 }
 
+// A mark has to have a cause. `after` is `before` with a mark on each sentence if one of `partners`
+// has been changed, and is otherwise just the same.
+pub spec fn marks_for(partners: [Sentence], before: [Sentence], after: [Sentence]) -> Bool {
+  if partners.any(partner => partner.agreed is not none) {
+    keeps(before, after) and after.all(sentence => sentence.is_marked)
+  } else {
+    after == before
+  }
+}
+
 pub type Pairing {
   pub readonly left: List<Sentence>,
   pub readonly right: List<Sentence>,
@@ -54,7 +64,7 @@ pub Pairing is Json
 
 pub fn Pairing.of(left: [Sentence], right: [Sentence], is_pinned: Bool = false) -> Pairing {
   require left.size + right.size > 0
-  claim keeps(left, result.left) and keeps(right, result.right)
+  claim marks_for(right, left, result.left) and marks_for(left, right, result.right)
   claim result.is_pinned == is_pinned
 
   Pairing { left: marked_for(left, right), right: marked_for(right, left), is_pinned }
@@ -74,20 +84,23 @@ pub fn Pairing.with_pin(self, is_pinned: Bool) -> Pairing { Pairing { ..self, is
 pub fn Pairing.rewritten(self, side: Side, index: Size, piece: Piece) -> Pairing {
   require index < @on(side).size
   claim result.on(side).size == @on(side).size
-  claim result.on(side)[index].text == piece.text
+  claim result.on(side)[index].text == piece.text and result.on(side)[index].space == piece.space
   claim if prose.wording(piece.text) != prose.wording(@on(side)[index].text) {
     result.on(side)[index].is_changed() and result.on(side.other()).all(s => s.is_marked)
   }
 
-  // Nothing else changes, and no mark is cleared, even if these are the old words again.
-  claim if @on(side)[index].is_marked { result.on(side)[index].is_marked }
-  claim if @on(side)[index].is_changed() {
-    result.on(side)[index].agreed == @on(side)[index].agreed
+  // What was agreed is remembered from the first change, and the same words are no change.
+  claim result.on(side)[index].agreed == match @on(side)[index] {
+    Sentence { agreed: none, text, .. } if prose.wording(piece.text) != prose.wording(text) => text
+    Sentence { agreed, .. } => agreed
   }
 
-  claim keeps(@on(side)[..index], result.on(side)[..index])
-  claim keeps(@on(side)[index + 1..], result.on(side)[index + 1..])
-  claim keeps(@on(side.other()), result.on(side.other())) and result.is_pinned == @is_pinned
+  // Nothing else changes, and no mark is cleared, even if these are the old words again.
+  claim result.on(side)[index].is_marked == @on(side)[index].is_marked
+  claim result.on(side)[..index] == @on(side)[..index]
+  claim result.on(side)[index + 1..] == @on(side)[index + 1..]
+  claim marks_for(result.on(side), @on(side.other()), result.on(side.other()))
+  claim result.is_pinned == @is_pinned
 
   var own = copy @on(side)
   was = own[index]
@@ -115,9 +128,15 @@ pub fn Pairing.respaced(self, side: Side, index: Size, piece: Piece) -> Pairing 
 pub fn Pairing.with_added(self, side: Side, index: Size, piece: Piece) -> Pairing {
   require index <= @on(side).size
   claim result.on(side).size == @on(side).size + 1
-  claim result.on(side)[index].text == piece.text and result.on(side)[index].is_changed()
-  claim keeps(@on(side)[..index], result.on(side)[..index])
-  claim keeps(@on(side)[index..], result.on(side)[index + 1..])
+  claim result.on(side)[index] == Sentence {
+    space: piece.space,
+    text: piece.text,
+    agreed: "",
+    is_marked: @on(side.other()).any(partner => partner.agreed is not none),
+  }
+
+  claim result.on(side)[..index] == @on(side)[..index]
+  claim result.on(side)[index + 1..] == @on(side)[index..]
   claim keeps(@on(side.other()), result.on(side.other())) and result.is_pinned == @is_pinned
 
   var own = copy @on(side)
@@ -125,13 +144,20 @@ pub fn Pairing.with_added(self, side: Side, index: Size, piece: Piece) -> Pairin
   @with_side(side, own)
 }
 
+// The spacing and the text of each sentence that's still in its file.
+pub spec fn written(sentences: [Sentence]) -> [Piece] {
+  sentences.filter(s => s.text != "").map(s => Piece { space: s.space, text: s.text })
+}
+
 // Accepts the sentences as they now stand. Returns none if they've all been deleted.
 pub fn Pairing.confirmed(self) -> Pairing? {
   claim (result is none) == (@left.all(s => s.is_deleted()) and @right.all(s => s.is_deleted()))
   claim if result is some(pair) { not pair.needs_review() and pair.is_pinned == @is_pinned }
   claim if result is some(pair) {
-    pair.left.map(s => s.text) == @left.filter(s => s.text != "").map(s => s.text)
-      and pair.right.map(s => s.text) == @right.filter(s => s.text != "").map(s => s.text)
+    written(pair.left) == written(@left)
+      and written(pair.right) == written(@right)
+      and pair.left.all(s => s.text != "")
+      and pair.right.all(s => s.text != "")
   }
 
   (left, right) = (accepted(@left), accepted(@right))
