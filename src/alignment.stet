@@ -60,6 +60,18 @@ spec fn pins(pairings: [Frozen<Pairing>]) -> [(Int, Int, Pairing)] {
   pins(before) + [(reading(before, :left).size, reading(before, :right).size, last.value)]
 }
 
+// Just one of the pairings is pinned, and it has just these sentences of each text.
+pub spec fn is_pinned_once(pairings: [Frozen<Pairing>], left: Span, right: Span) -> Bool {
+  pairings.count(pair => pair.is_pinned) == 1 and every at, pair in pairings {
+    if pair.is_pinned {
+      reading(pairings[..at], :left).size == left.start
+        and pair.left.size == left.end - left.start
+        and reading(pairings[..at], :right).size == right.start
+        and pair.right.size == right.end - right.start
+    }
+  }
+}
+
 pub fn Alignment.of(left_text: Str, right_text: Str) -> Alignment {
   (left, right) = (prose.split(left_text), prose.split(right_text))
   (left_sentences, right_sentences) = (as_sentences(left.pieces), as_sentences(right.pieces))
@@ -189,6 +201,16 @@ pub fn Alignment.break_up(edit self, at: Size) {
   require at < @pairings.size
   claim regroups(old @pairings, @pairings)
 
+  spec count = (old @pairings)[at].left.size + (old @pairings)[at].right.size
+  claim @pairings.size == (old @pairings).size - 1 + count
+  claim every alone in @pairings[at..at + count] {
+    alone.left.size + alone.right.size == 1 and not alone.is_pinned
+  }
+
+  // The other pairings keep their sentences, marks and pins.
+  claim @pairings[..at] == (old @pairings)[..at]
+  claim @pairings[at + count..] == (old @pairings)[at + 1..]
+
   pair = @pairings[at]
   shapes = List.filled(pair.left.size, Shape { left: 1, right: 0 })
     + List.filled(pair.right.size, Shape { left: 0, right: 1 })
@@ -200,6 +222,15 @@ pub fn Alignment.break_up(edit self, at: Size) {
 pub fn Alignment.pin_together(edit self, stretch: Span, left: Span, right: Span) {
   require stretch.end <= @pairings.size and (left.start < left.end or right.start < right.end)
   claim regroups(old @pairings, @pairings)
+
+  // Those sentences, and no others, make up the one pin of what the stretch has become.
+  claim if succeeds {
+    is_pinned_once(
+      @pairings[stretch.start..@pairings.size - ((old @pairings).size - stretch.end)],
+      left,
+      right,
+    )
+  }
 
   // No other pin is disturbed.
   claim fails == (old @pairings)[stretch.start..stretch.end].any(pair => pair.is_pinned)
@@ -271,6 +302,7 @@ fn around_pin(
   ratio: F64,
 ) -> Pairings {
   claim reads_as(result, :left, left) and reads_as(result, :right, right)
+  claim is_pinned_once(result, on_left, on_right)
 
   pin = Pairing.of(
     left[on_left.start..on_left.end],
@@ -334,6 +366,9 @@ fn cut(left: [Sentence], right: [Sentence], shapes: [Shape]) -> Pairings {
   proved require shapes.sum(s => s.left) == left.size and shapes.sum(s => s.right) == right.size
   claim reads_as(result, :left, left) and reads_as(result, :right, right)
   claim result.all(pair => not pair.is_pinned)
+  claim result.size == shapes.size and every k, shape in shapes {
+    result[k].left.size == shape.left and result[k].right.size == shape.right
+  }
 
   var pairings = Pairings(), i: Size = 0, j: Size = 0
   for at, shape in shapes {

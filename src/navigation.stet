@@ -1,5 +1,5 @@
 // Where the cursor goes next.
-import ./alignment { Alignment, Place }
+import ./alignment { Alignment, Place, reading }
 import ./pairing { Side }
 
 // Returns the nearest place that exists, since a change may have taken this one away.
@@ -29,6 +29,9 @@ pub fn above(paired: Alignment, place: Place) -> Place {
 
 // How many sentences of its text come before this place, counting deleted ones.
 pub fn sentence_number(paired: Alignment, place: Place) -> Size {
+  claim place.at <= paired.pairings.size
+    and result == reading(paired.pairings[..place.at], place.side).size + place.index
+
   paired.pairings[..place.at].sum(pair => pair.on(place.side).size) + place.index
 }
 
