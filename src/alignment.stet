@@ -72,7 +72,27 @@ pub spec fn is_pinned_once(pairings: [Frozen<Pairing>], left: Span, right: Span)
   }
 }
 
+// What one text's file should hold.
+pub spec fn contents(paired: Alignment, side: Side) -> [u8] {
+  prose.joined(pairing.written(reading(paired.pairings, side)), paired.margins(side))
+}
+
+// This side has just the sentences and the spacing of `text`, in order, with no change and no mark.
+spec fn is_fresh(paired: Alignment, side: Side, text: Prose) -> Bool {
+  paired.margins(side) == text.margins
+    and reading(paired.pairings, side) == text.pieces.map(piece => {
+      Sentence { space: piece.space, text: piece.text, agreed: none, is_marked: false }
+    })
+}
+
 pub fn Alignment.of(left_text: Str, right_text: Str) -> Alignment {
+  claim is_fresh(result, :left, prose.split(left_text))
+    and is_fresh(result, :right, prose.split(right_text))
+  claim every pair in result.pairings { not pair.is_pinned }
+
+  // The texts come back byte for byte.
+  claim contents(result, :left) == left_text and contents(result, :right) == right_text
+
   (left, right) = (prose.split(left_text), prose.split(right_text))
   (left_sentences, right_sentences) = (as_sentences(left.pieces), as_sentences(right.pieces))
   ratio = aligner.length_ratio(clues_of(left_sentences), clues_of(right_sentences))
@@ -85,6 +105,8 @@ pub fn Alignment.of(left_text: Str, right_text: Str) -> Alignment {
 
 // The margins start out empty.
 pub fn Alignment.from_pairings(pairings: [Pairing]) -> Alignment {
+  claim result.pairings.map(pair => pair.value) == pairings
+
   margins = prose.split("").margins
   Alignment {
     pairings: pairings.map(pair => Frozen.of(pair)),
@@ -95,6 +117,8 @@ pub fn Alignment.from_pairings(pairings: [Pairing]) -> Alignment {
 
 // One of the texts, as its file holds it.
 pub fn Alignment.text(self, side: Side) -> Text {
+  claim result == contents(self, side)
+
   pieces = sentences(@pairings, side)
     .filter(sentence => not sentence.is_deleted())
     .map(sentence => Piece { space: sentence.space, text: sentence.text })
@@ -339,6 +363,8 @@ fn sentences(pairings: [Frozen<Pairing>], side: Side) -> List<Sentence> {
 }
 
 fn as_sentences(pieces: [Piece]) -> List<Sentence> {
+  claim if pieces.all(piece => piece.text != "") { pairing.written(result) == pieces }
+
   pieces.map(piece => Sentence { space: piece.space, text: piece.text })
 }
 
@@ -358,8 +384,14 @@ fn clues_of(text: [Sentence]) -> List<Clues> {
 fn pair_up(left: [Sentence], right: [Sentence], ratio: F64) -> Pairings {
   claim reads_as(result, :left, left) and reads_as(result, :right, right)
   claim result.all(pair => not pair.is_pinned)
+  claim if left.all(s => s.agreed is none) and right.all(s => s.agreed is none) {
+    reading(result, :left) == left and reading(result, :right) == right
+  }
 
-  cut(left, right, aligner.align(clues_of(left), clues_of(right), ratio))
+  pairings = cut(left, right, aligner.align(clues_of(left), clues_of(right), ratio))
+  proof no_change_no_cause(pairings, :left)
+  proof no_change_no_cause(pairings, :right)
+  pairings
 }
 
 fn cut(left: [Sentence], right: [Sentence], shapes: [Shape]) -> Pairings {

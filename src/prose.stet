@@ -27,21 +27,43 @@ const german_months = Set.of(
     .map(word => Text(word))
 )
 
+// The sentences with the spacing between them. The first one's spacing is left out.
+pub spec fn run_on(pieces: [Piece]) -> [u8] {
+  first = pieces.first() else return []
+  first.text.bytes + pieces[1..].flat_map(piece => piece.space.bytes + piece.text.bytes)
+}
+
+// The file that has these sentences and margins.
+pub spec fn joined(pieces: [Piece], margins: Margins) -> [u8] {
+  margins.opening.bytes + run_on(pieces) + margins.ending.bytes
+}
+
 pub fn split(text: Str) -> Prose {
-  (opening, unindented) = unicode.split_prefix_where(text, is_spacing)
-  (body, ending) = unicode.split_suffix_where(unindented, is_spacing)
+  claim joined(result.pieces, result.margins) == text
+  claim every piece in result.pieces { piece.text != "" }
+
+  (opening, body) = cut_spacing(text)
   newline = if text.contains("\r\n") { "\r\n" } else { "\n" }
-  var pieces = split_body(body)
+  (found, ending) = split_body(body)
+  var pieces = found
   if edit pieces.first() is some(first) { first.space = newline.repeat(2) }
   Prose { pieces, margins: Margins { opening, ending, newline } }
 }
 
-pub fn Prose.text(self) -> Text { "{@margins.opening}{@body()}{@margins.ending}" }
+pub fn Prose.text(self) -> Text {
+  claim result == joined(@pieces, @margins)
+
+  "{@margins.opening}{@body()}{@margins.ending}"
+}
 
 // The text without its margins.
 pub fn Prose.body(self) -> Text {
+  claim result == run_on(@pieces)
+
   var text = ""
   for at, piece in @pieces {
+    invariant text == run_on(@pieces[..at])
+
     if at > 0 { text.add(piece.space) }
     text.add(piece.text)
   }
@@ -49,10 +71,34 @@ pub fn Prose.body(self) -> Text {
   text
 }
 
-fn split_body(body: Str) -> List<Piece> {
+spec fn starts_with_word(text: [u8]) -> Bool {
+  utf8_chars(text).first() is some(code) and code is not 0x20 | 0x09..=0x0d | 0x3000 | 0xfeff
+}
+
+// The spacing that the text begins with, and the rest.
+fn cut_spacing(text: Str) -> (Str, Str) {
+  claim result.0.bytes + result.1.bytes == text
+  claim result.1 == "" or starts_with_word(result.1)
+  claim if starts_with_word(text) { result.0 == "" }
+
+  unicode.split_prefix_where(text, is_spacing)
+}
+
+// Returns the sentences, and the spacing after the last one.
+fn split_body(body: Str) -> (List<Piece>, Str) {
+  proved require body == "" or starts_with_word(body)
+  claim run_on(result.0) + result.1.bytes == body
+  claim every piece in result.0 { piece.text != "" }
+
   var pieces = List<Piece>(), rest = body, line_width = 0
-  while not rest.is_empty() {
-    (space, after_space) = unicode.split_prefix_where(rest, is_spacing)
+  loop {
+    invariant run_on(pieces) + rest.bytes == body
+    invariant every piece in pieces { piece.text != "" }
+    invariant if pieces.is_empty() { rest == body }
+
+    (space, after_space) = cut_spacing(rest)
+    if after_space.is_empty() { return (pieces, space) }
+
     word = first_word(after_space)
     if edit pieces.last() is some(last) and continues(last.text, space, word, line_width) {
       last.text.add(space)
@@ -65,8 +111,6 @@ fn split_body(body: Str) -> List<Piece> {
     line_width += space.char_count() + word.char_count()
     rest = after_space[word.size..]
   }
-
-  pieces
 }
 
 // A sentence's words with single spaces between them, however its lines were wrapped. This is for
@@ -115,6 +159,9 @@ fn is_closer(char: Char) -> Bool {
 }
 
 fn first_word(text: Str) -> Str {
+  claim result.bytes.is_prefix_of(text.bytes)
+  claim if starts_with_word(text) { result != "" }
+
   var is_past_stop = false
   for (at, char) in unicode.char_indices(text) {
     if is_spacing(char) { return text[..at] }

@@ -66,3 +66,15 @@ proof fn regroupings_join(
   readings_join(new_a, new_b, :left, reading(a, :left), reading(b, :left))
   readings_join(new_a, new_b, :right, reading(a, :right), reading(b, :right))
 }
+
+proof fn no_change_no_cause(pairings: [Frozen<Pairing>], side: Side) {
+  claim if reading(pairings, side.other()).all(s => s.agreed is none) {
+    causes(pairings, side).all(is_caused => not is_caused)
+  }
+
+  if pairings.size > 0 {
+    spec n = pairings.size - 1
+    no_change_no_cause(pairings[..n], side)
+    prove pairings == pairings[..n] + [pairings[n]]
+  }
+}
