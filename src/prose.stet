@@ -1,4 +1,6 @@
 // Splits a text into sentences, and keeps the spacing so that it can be put back byte for byte.
+part proofs/prose
+
 import unicode
 
 // A sentence, and the spacing that comes before it.
@@ -113,9 +115,31 @@ fn split_body(body: Str) -> (List<Piece>, Str) {
   }
 }
 
+// Anything but Unicode's white space and the byte order mark.
+pub spec fn is_printed(code: Int) -> Bool {
+  code is not 0x09..=0x0d | 0x20 | 0x85 | 0xa0 | 0x1680 | 0x2000..=0x200a | 0x2028 | 0x2029 | 0x202f
+    | 0x205f | 0x3000 | 0xfeff
+}
+
+// The letters, figures and other signs of a text, with no spacing of any kind.
+pub spec fn lettering(text: [u8]) -> [Int] { utf8_chars(text).filter(is_printed) }
+
+// The runs of those signs that spacing divides.
+pub spec fn words_of(text: Str) -> [List<Char>] {
+  text.chars.remaining()
+    .split_where(char => not is_printed(Int(char)))
+    .filter(word => word.size > 0)
+}
+
 // A sentence's words with single spaces between them, however its lines were wrapped. This is for
 // showing and comparing, and mustn't find its way back into a text.
-pub fn wording(text: Str) -> Text { text.words().list().join(" ") }
+pub fn wording(text: Str) -> Text {
+  claim lettering(result) == lettering(text)
+
+  proof words_keep_lettering(text)
+  proof joining_keeps_lettering(text.word_list())
+  text.words().list().join(" ")
+}
 
 // Puts one space in place of each line break and the spacing around it, and leaves the rest alone.
 pub fn unwrapped(text: Str) -> Text {
@@ -132,13 +156,22 @@ pub fn unwrapped(text: Str) -> Text {
 }
 
 // Says whether the two differ in nothing but the kind and length of the spacing around their words.
-pub fn has_same_words(a: Str, b: Str) -> Bool { a == b or bare_words(a) == bare_words(b) }
+pub fn has_same_words(a: Str, b: Str) -> Bool {
+  claim result == (words_of(a) == words_of(b))
+
+  // No changed letter or figure passes for spacing.
+  claim if result { lettering(a) == lettering(b) }
+
+  a == b or bare_words(a) == bare_words(b)
+}
 
 fn bare_words(text: Str) -> List<List<Char>> {
-  text.char_list()
-    .split_where(is_any_spacing)
-    .filter(word => not word.is_empty())
-    .map(word => copy word)
+  claim result.flat_map(word => word).map(char => Int(char)) == lettering(text)
+  claim result == words_of(text)
+
+  chars = text.char_list()
+  proof parts_keep_lettering(chars)
+  chars.split_where(is_any_spacing).filter(word => not word.is_empty()).map(word => copy word)
 }
 
 pub fn line_breaks(space: Str) -> Int { space.count("\n") }
@@ -147,7 +180,11 @@ pub fn line_breaks(space: Str) -> Int { space.count("\n") }
 fn is_spacing(char: Char) -> Bool { char is ' ' | '\t'..='\r' | '\u{3000}' | '\u{feff}' }
 
 // What a reviser would call spacing, which takes in no-break and thin spaces too.
-fn is_any_spacing(char: Char) -> Bool { is_spacing(char) or char.is_space() }
+fn is_any_spacing(char: Char) -> Bool {
+  claim result == not is_printed(Int(char))
+
+  is_spacing(char) or char.is_space()
+}
 
 fn is_stop(char: Char) -> Bool { char is '.' | '!' | '?' | '؟' | '।' or is_wide_stop(char) }
 
