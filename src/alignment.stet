@@ -5,6 +5,7 @@ part proofs/alignment
 
 import ./aligner { Shape }
 import ./clues { Clues }
+import ./marks { is_edit, keeps_marks }
 import ./pairing { Pairing, Sentence, Side, keeps }
 import ./prose { Margins, Piece, Prose }
 
@@ -16,6 +17,8 @@ pub type Alignment {
   left_margins: Margins,
   right_margins: Margins,
 }
+  // Only confirming can clear a mark, and no sentence is ever reworded unnoticed.
+  claim every method except [confirm] { keeps_marks(old @pairings, @pairings) }
 
 // A sentence, by its pairing and its position there. An empty side has one place, at index 0.
 pub data Place { at: Size, side: Side, index: Size = 0 }
@@ -77,6 +80,11 @@ pub spec fn contents(paired: Alignment, side: Side) -> [u8] {
   prose.joined(pairing.written(reading(paired.pairings, side)), paired.margins(side))
 }
 
+pub spec fn has_same_texts(before: Alignment, after: Alignment) -> Bool {
+  contents(after, :left) == contents(before, :left)
+    and contents(after, :right) == contents(before, :right)
+}
+
 // This side has just the sentences and the spacing of `text`, in order, with no change and no mark.
 spec fn is_fresh(paired: Alignment, side: Side, text: Prose) -> Bool {
   paired.margins(side) == text.margins
@@ -130,7 +138,8 @@ pub fn Alignment.margins(self, side: Side) -> read Margins {
 }
 
 pub fn Alignment.set_margins(edit self, side: Side, margins: Margins) {
-  claim @pairings == old @pairings
+  claim @pairings == old @pairings and @margins(side) == margins
+  claim is_edit(old self, self, side)
 
   if side is :left { @left_margins = margins } else { @right_margins = margins }
 }
@@ -157,8 +166,14 @@ pub fn Alignment.rewrite(edit self, place: Place, piece: Piece) {
   claim differ_only_at(old @pairings, @pairings, place.at)
   claim @pairings[place.at].value
     == (old @pairings)[place.at].rewritten(place.side, place.index, piece)
+  claim is_edit(old self, self, place.side)
 
   @pairings[place.at] = Frozen.of(@pairings[place.at].rewritten(place.side, place.index, piece))
+  proof marks.carries_on_in_place(
+    (old @pairings)[place.at].on(place.side),
+    @pairings[place.at].on(place.side),
+  )
+  proof marks.editing_keeps_marks(old self, self, place.at, place.side)
 }
 
 pub fn Alignment.respace(edit self, place: Place, piece: Piece) {
@@ -170,8 +185,14 @@ pub fn Alignment.respace(edit self, place: Place, piece: Piece) {
   claim differ_only_at(old @pairings, @pairings, place.at)
   claim @pairings[place.at].value
     == (old @pairings)[place.at].respaced(place.side, place.index, piece)
+  claim is_edit(old self, self, place.side)
 
   @pairings[place.at] = Frozen.of(@pairings[place.at].respaced(place.side, place.index, piece))
+  proof marks.carries_on_in_place(
+    (old @pairings)[place.at].on(place.side),
+    @pairings[place.at].on(place.side),
+  )
+  proof marks.editing_keeps_marks(old self, self, place.at, place.side)
 }
 
 // Adds a sentence to a pairing, so that it has this place.
@@ -180,8 +201,15 @@ pub fn Alignment.add_sentence(edit self, place: Place, piece: Piece) {
   claim differ_only_at(old @pairings, @pairings, place.at)
   claim @pairings[place.at].value
     == (old @pairings)[place.at].with_added(place.side, place.index, piece)
+  claim is_edit(old self, self, place.side)
 
   @pairings[place.at] = Frozen.of(@pairings[place.at].with_added(place.side, place.index, piece))
+  proof marks.adding_carries_on(
+    (old @pairings)[place.at].on(place.side),
+    @pairings[place.at].on(place.side),
+    place.index,
+  )
+  proof marks.editing_keeps_marks(old self, self, place.at, place.side)
 }
 
 // Adds a sentence that has no partner yet.
@@ -190,11 +218,12 @@ pub fn Alignment.add_pairing(edit self, at: Size, side: Side, piece: Piece) {
   claim @pairings.size == (old @pairings).size + 1 and @pairings.without(at) == old @pairings
   claim @pairings[at].on(side) == [Sentence { space: piece.space, text: piece.text, agreed: "" }]
   claim @pairings[at].on(side.other()).is_empty() and not @pairings[at].is_pinned
-  claim @pairings[at].needs_review()
+  claim @pairings[at].needs_review() and is_edit(old self, self, side)
 
   added = [Sentence.added(piece)]
   pair = if side is :left { Pairing.of(added, []) } else { Pairing.of([], added) }
   @pairings.insert(at, Frozen.of(pair))
+  proof marks.splicing_keeps_marks(old @pairings, @pairings, at, at)
 }
 
 // This is the only method that clears marks, and it only clears those of one pairing.
@@ -205,10 +234,15 @@ pub fn Alignment.confirm(edit self, at: Size) {
     none => @pairings == (old @pairings).without(at)
   }
 
+  claim has_same_texts(old self, self)
+
   match @pairings[at].confirmed() {
     some(pair) => @pairings[at] = Frozen.of(pair)
     none => _ = @pairings.remove(at)
   }
+
+  proof confirming_keeps_text(old @pairings, @pairings, at, :left)
+  proof confirming_keeps_text(old @pairings, @pairings, at, :right)
 }
 
 pub fn Alignment.set_pin(edit self, at: Size, is_pinned: Bool) {
@@ -216,14 +250,18 @@ pub fn Alignment.set_pin(edit self, at: Size, is_pinned: Bool) {
   claim differ_only_at(old @pairings, @pairings, at) and @pairings[at].is_pinned == is_pinned
   claim @pairings[at].left == (old @pairings)[at].left
   claim @pairings[at].right == (old @pairings)[at].right
+  claim has_same_texts(old self, self)
 
   @pairings[at] = Frozen.of(@pairings[at].with_pin(is_pinned))
+  prove @pairings == (old @pairings)[..at] + [@pairings[at]] + (old @pairings)[at + 1..]
+  prove reading(@pairings, :left) == reading(old @pairings, :left)
+  prove reading(@pairings, :right) == reading(old @pairings, :right)
 }
 
 // Gives each sentence of a pairing one of its own, with no partner and no pin.
 pub fn Alignment.break_up(edit self, at: Size) {
   require at < @pairings.size
-  claim regroups(old @pairings, @pairings)
+  claim regroups(old @pairings, @pairings) and has_same_texts(old self, self)
 
   spec count = (old @pairings)[at].left.size + (old @pairings)[at].right.size
   claim @pairings.size == (old @pairings).size - 1 + count
@@ -239,13 +277,14 @@ pub fn Alignment.break_up(edit self, at: Size) {
   shapes = List.filled(pair.left.size, Shape { left: 1, right: 0 })
     + List.filled(pair.right.size, Shape { left: 0, right: 1 })
   @pairings = spliced(@pairings, at, at + 1, cut(pair.left, pair.right, shapes))
+  proof regrouping_is_harmless(old @pairings, @pairings)
 }
 
 // Makes one pinned pairing out of some sentences of a stretch of pairings, which `left` and `right`
 // count from the stretch's start. What's left of the stretch on either side is paired afresh.
 pub fn Alignment.pin_together(edit self, stretch: Span, left: Span, right: Span) {
   require stretch.end <= @pairings.size and (left.start < left.end or right.start < right.end)
-  claim regroups(old @pairings, @pairings)
+  claim regroups(old @pairings, @pairings) and has_same_texts(old self, self)
 
   // Those sentences, and no others, make up the one pin of what the stretch has become.
   claim if succeeds {
@@ -273,11 +312,12 @@ pub fn Alignment.pin_together(edit self, stretch: Span, left: Span, right: Span)
     @length_ratio(),
   )
   @pairings = spliced(@pairings, stretch.start, stretch.end, middle)
+  proof regrouping_is_harmless(old @pairings, @pairings)
 }
 
 // Pairs each stretch between two pins afresh.
 pub fn Alignment.realign(edit self) {
-  claim regroups(old @pairings, @pairings)
+  claim regroups(old @pairings, @pairings) and has_same_texts(old self, self)
   claim pins(@pairings) == pins(old @pairings)
 
   ratio = @length_ratio()
@@ -303,6 +343,7 @@ pub fn Alignment.realign(edit self) {
   rest = paired_afresh(@pairings[start..], ratio)
   proof stretch_keeps_pins(@pairings[..start], @pairings[start..], done, rest)
   @pairings = done + rest
+  proof regrouping_is_harmless(old @pairings, @pairings)
 }
 
 fn Alignment.length_ratio(self) -> F64 {
@@ -352,7 +393,7 @@ fn spliced(
   pairings[..from] + middle + pairings[to..]
 }
 
-spec fn differ_only_at(before: [Frozen<Pairing>], after: [Frozen<Pairing>], at: Int) -> Bool {
+pub spec fn differ_only_at(before: [Frozen<Pairing>], after: [Frozen<Pairing>], at: Int) -> Bool {
   before.size == after.size and every i in 0..before.size { i == at or after[i] == before[i] }
 }
 

@@ -78,3 +78,68 @@ proof fn no_change_no_cause(pairings: [Frozen<Pairing>], side: Side) {
     prove pairings == pairings[..n] + [pairings[n]]
   }
 }
+
+pub proof fn marks_are_not_written(before: [Sentence], after: [Sentence]) {
+  require keeps(before, after)
+  claim pairing.written(after) == pairing.written(before)
+
+  if after.size > 0 {
+    spec n = after.size - 1
+    marks_are_not_written(before[..n], after[..n])
+    prove before == before[..n] + [before[n]] and after == after[..n] + [after[n]]
+  }
+}
+
+proof fn regrouping_is_harmless(before: [Frozen<Pairing>], after: [Frozen<Pairing>]) {
+  require regroups(before, after)
+  claim keeps_marks(before, after)
+  claim pairing.written(reading(after, :left)) == pairing.written(reading(before, :left))
+  claim pairing.written(reading(after, :right)) == pairing.written(reading(before, :right))
+
+  marks.regrouping_keeps_marks(before, after)
+  marks_are_not_written(reading(before, :left), reading(after, :left))
+  marks_are_not_written(reading(before, :right), reading(after, :right))
+}
+
+// What one text has in its file is the same after a splice, if that's so of the part that's
+// replaced.
+pub proof fn splicing_keeps_text(
+  before: [Frozen<Pairing>],
+  from: Int,
+  to: Int,
+  middle: [Frozen<Pairing>],
+  side: Side,
+) {
+  require 0 <= from <= to <= before.size
+  require pairing.written(reading(middle, side)) == pairing.written(reading(before[from..to], side))
+  claim pairing.written(reading(before[..from] + middle + before[to..], side))
+    == pairing.written(reading(before, side))
+
+  (head, was, tail) =
+    (reading(before[..from], side), reading(before[from..to], side), reading(before[to..], side))
+  prove before == before[..from] + before[from..to] + before[to..]
+  prove reading(before, side) == head + was + tail
+  prove reading(before[..from] + middle + before[to..], side) == head + reading(middle, side) + tail
+}
+
+proof fn confirming_keeps_text(
+  before: [Frozen<Pairing>],
+  after: [Frozen<Pairing>],
+  at: Size,
+  side: Side,
+) {
+  require at < before.size
+  require differ_only_at(before, after, at)
+      and pairing.written(after[at].on(side)) == pairing.written(before[at].on(side))
+    or after == before.without(at) and before[at].on(side).all(s => s.text == "")
+  claim pairing.written(reading(after, side)) == pairing.written(reading(before, side))
+
+  prove before[at..at + 1] == [before[at]]
+
+  if after.size == before.size {
+    prove after == before[..at] + [after[at]] + before[at + 1..]
+    splicing_keeps_text(before, at, at + 1, [after[at]], side)
+  } else {
+    splicing_keeps_text(before, at, at + 1, [], side)
+  }
+}
