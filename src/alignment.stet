@@ -146,6 +146,8 @@ pub fn Alignment.set_margins(edit self, side: Side, margins: Margins) {
 
 // The place of each sentence that's in the text, in order.
 pub fn Alignment.places(self, side: Side) -> List<Place> {
+  claim every place in result { place.side == side }
+
   var places = List<Place>()
   for at, pair in @pairings {
     for index, sentence in pair.on(side) {
@@ -185,7 +187,7 @@ pub fn Alignment.respace(edit self, place: Place, piece: Piece) {
   claim differ_only_at(old @pairings, @pairings, place.at)
   claim @pairings[place.at].value
     == (old @pairings)[place.at].respaced(place.side, place.index, piece)
-  claim is_edit(old self, self, place.side)
+  claim is_edit(old self, self, place.side) and marks.has_same_reviews(old self, self)
 
   @pairings[place.at] = Frozen.of(@pairings[place.at].respaced(place.side, place.index, piece))
   proof marks.carries_on_in_place(

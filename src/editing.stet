@@ -2,6 +2,7 @@
 import diff
 import ./alignment { Alignment, Place }
 import ./gaps
+import ./marks { has_same_reviews, is_edit }
 import ./pairing { Sentence }
 import ./prose { Piece, Prose }
 
@@ -9,6 +10,8 @@ pub type Addition = sentence | paragraph
 
 // Puts `typed` in place of a sentence, or on an empty side. It may be several sentences, or none.
 pub fn write(edit paired: Alignment, place: Place, typed: Str) {
+  claim is_edit(old paired, paired, place.side)
+
   draft = prose.split(with_newlines(paired, place, typed))
   if draft.pieces.is_empty() { return delete(edit paired, place) }
 
@@ -27,6 +30,14 @@ pub fn write(edit paired: Alignment, place: Place, typed: Str) {
 }
 
 fn revise(edit paired: Alignment, place: Place, draft: Prose) {
+  claim is_edit(old paired, paired, place.side)
+
+  // New spacing alone neither makes nor clears a mark.
+  claim if (old paired).sentence(place) is some(was)
+      and prose.has_same_words(draft.body(), was.text) {
+    has_same_reviews(old paired, paired)
+  }
+
   // Spacing at either end may be the old sentence's, such as the tab before an emptied column.
   (side, gap) = (place.side, gaps.before(paired, place))
   (before, after) = (gaps.get(paired, side, gap), gaps.get(paired, side, gap + 1))
@@ -43,6 +54,8 @@ fn revise(edit paired: Alignment, place: Place, draft: Prose) {
 }
 
 fn reword(edit paired: Alignment, place: Place, take pieces: List<Piece>) {
+  claim is_edit(old paired, paired, place.side)
+
   was = paired.sentence(place)
   pieces[0].space = match was {
     some(sentence) if not sentence.is_deleted() => sentence.space
@@ -52,6 +65,8 @@ fn reword(edit paired: Alignment, place: Place, take pieces: List<Piece>) {
   // The piece that's most like the old sentence takes its place, and the others are new.
   heir = if was is some(sentence) { most_alike(sentence.text, pieces) } else { none }
   for offset, piece in pieces {
+    invariant is_edit(old paired, paired, place.side)
+
     here = Place { ..place, index: place.index + offset }
     if heir == offset { paired.rewrite(here, piece) } else { paired.add_sentence(here, piece) }
   }
@@ -59,6 +74,8 @@ fn reword(edit paired: Alignment, place: Place, take pieces: List<Piece>) {
 
 // Adds `typed` after the sentence at `place`, and returns where it starts.
 pub fn add(edit paired: Alignment, place: Place, kind: Addition, typed: Str) -> Place {
+  claim is_edit(old paired, paired, place.side)
+
   var pieces = prose.split(with_newlines(paired, place, typed)).pieces
   if pieces.is_empty() { return place }
 
@@ -83,18 +100,32 @@ pub fn add(edit paired: Alignment, place: Place, kind: Addition, typed: Str) -> 
 // Puts new sentences before this place, which may be past the end of its side, and returns where
 // they start. They get pairings of their own, unless that would cut a pairing in two.
 pub fn insert(edit paired: Alignment, place: Place, pieces: [Piece]) -> Place {
+  claim is_edit(old paired, paired, place.side)
+
   if place.index > 0 and paired.sentence(place) is not none {
-    for piece in reverse pieces { paired.add_sentence(place, piece) }
+    for piece in reverse pieces {
+      invariant is_edit(old paired, paired, place.side)
+
+      paired.add_sentence(place, piece)
+    }
+
     return place
   }
 
   at = if place.index == 0 or paired.pairings.is_empty() { place.at } else { place.at + 1 }
-  for offset, piece in pieces { paired.add_pairing(at + offset, place.side, piece) }
+  for offset, piece in pieces {
+    invariant is_edit(old paired, paired, place.side)
+
+    paired.add_pairing(at + offset, place.side, piece)
+  }
+
   Place { at, side: place.side }
 }
 
 // If the sentence began a paragraph, the one after it now does.
 pub fn delete(edit paired: Alignment, place: Place) {
+  claim is_edit(old paired, paired, place.side)
+
   sentence = paired.sentence(place) else return
   if sentence.is_deleted() { return }
 
@@ -120,6 +151,8 @@ fn most_alike(was: Str, pieces: [Piece]) -> Size? {
 // sentence did, or else if its partner does. The next sentence then joins that paragraph, if its
 // own partner doesn't start one.
 fn make_room(edit paired: Alignment, place: Place, text: Str) -> Text {
+  claim is_edit(old paired, paired, place.side)
+
   other = place.side.other()
   model = paired.sentence(place)
     else paired.sentence(Place { ..place, side: other })

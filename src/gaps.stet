@@ -2,6 +2,7 @@
 // so the first and the last are the text's margins.
 import unicode
 import ./alignment { Alignment, Place }
+import ./marks { has_same_reviews, is_edit }
 import ./pairing { Side }
 import ./prose { Margins, Piece }
 
@@ -17,6 +18,8 @@ pub fn get(paired: Alignment, side: Side, number: Size) -> Text {
 }
 
 pub fn set(edit paired: Alignment, side: Side, number: Size, space: Str) {
+  claim is_edit(old paired, paired, side) and has_same_reviews(old paired, paired)
+
   margins = paired.margins(side)
   if number == 0 {
     return paired.set_margins(side, Margins { ..margins, opening: space })

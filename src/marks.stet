@@ -39,6 +39,20 @@ pub spec fn is_edit(before: Alignment, after: Alignment, side: Side) -> Bool {
     and contents(after, side.other()) == contents(before, side.other())
 }
 
+// The pin of each pairing, and the mark and the agreed wording of each of its sentences, are as
+// they were.
+pub spec fn has_same_reviews(before: Alignment, after: Alignment) -> Bool {
+  after.pairings.map(pair => review_of(pair)) == before.pairings.map(pair => review_of(pair))
+}
+
+spec fn review_of(pair: Pairing) -> (Bool, [(Bool, Text?)], [(Bool, Text?)]) {
+  (
+    pair.is_pinned,
+    pair.left.map(s => (s.is_marked, s.agreed)),
+    pair.right.map(s => (s.is_marked, s.agreed)),
+  )
+}
+
 // A check on the definitions above: the marks and the changes can't get fewer.
 pub proof fn marks_never_dwindle(before: [Sentence], after: [Sentence]) {
   require carries_on(before, after)

@@ -2,11 +2,14 @@
 import diff
 import ./alignment { Alignment, Place }
 import ./editing
+import ./marks { is_edit }
 import ./pairing { Side }
 import ./prose { Piece }
 
 // Makes one side read as `text`, and returns how many sentences were changed, added or deleted.
 pub fn catch_up(edit paired: Alignment, side: Side, text: Str) -> Int {
+  claim is_edit(old paired, paired, side)
+
   now = prose.split(text)
   paired.set_margins(side, now.margins)
 
@@ -23,9 +26,15 @@ pub fn catch_up(edit paired: Alignment, side: Side, text: Str) -> Int {
   // This works backward, so that adding sentences doesn't move the places that are still to come.
   var old_end = before.size, new_end = after.size, count = 0
   for (i, j) in reverse [(-1, -1)] + successors(before, after) {
+    invariant is_edit(old paired, paired, side)
+
     (deleted, added) = (places[i + 1..old_end], now.pieces[j + 1..new_end])
     count += deleted.size + added.size
-    for place in deleted { paired.rewrite(place, Piece { space: " ", text: "" }) }
+    for place in deleted {
+      invariant is_edit(old paired, paired, side)
+
+      paired.rewrite(place, Piece { space: " ", text: "" })
+    }
 
     if i < 0 {
       _ = editing.insert(edit paired, Place { at: 0, side }, added)
