@@ -1,6 +1,7 @@
 // What's kept between runs: the pairings, with their sentences, pins and marks.
 import json { Json }
 import ./alignment { Alignment }
+import ./marks { keeps_marks }
 import ./outside
 import ./pairing { Pairing, Side }
 import ./prose
@@ -19,6 +20,13 @@ pub fn encode(paired: Alignment) -> Text {
 // Returns the saved pairings, brought up to date with the texts, and how many sentences that
 // changed.
 pub fn resume(contents: [u8], left: Str, right: Str) -> (Alignment, Int) {
+  claim if succeeds {
+    keeps_marks(
+      json.decode_saved<Saved>(contents).pairings.map(pair => Frozen.of(pair)),
+      result.0.pairings,
+    )
+  }
+
   var paired = Alignment.from_pairings(json.decode_saved<Saved>(contents).pairings)
   as_given = shared_count(paired, :left, left) + shared_count(paired, :right, right)
   if shared_count(paired, :left, right) + shared_count(paired, :right, left) > as_given {
@@ -27,6 +35,13 @@ pub fn resume(contents: [u8], left: Str, right: Str) -> (Alignment, Int) {
 
   count = outside.catch_up(edit paired, :left, left) + outside.catch_up(edit paired, :right, right)
   (paired, count)
+}
+
+// Every mark that's saved is there in the next run, whatever has been done to the texts meanwhile.
+pub proof fn marks_outlast_a_restart(paired: Alignment, left: Str, right: Str) {
+  claim if resume(encode(paired), left, right) returns resumed {
+    keeps_marks(paired.pairings, resumed.0.pairings)
+  }
 }
 
 fn shared_count(paired: Alignment, side: Side, text: Str) -> Size {
