@@ -56,7 +56,7 @@ pub spec fn regroups(before: [Frozen<Pairing>], after: [Frozen<Pairing>]) -> Boo
 }
 
 // Each pinned pairing in order, with how many sentences of each text come before it.
-spec fn pins(pairings: [Frozen<Pairing>]) -> [(Int, Int, Pairing)] {
+pub spec fn pins(pairings: [Frozen<Pairing>]) -> [(Int, Int, Pairing)] {
   last = pairings.last() else return []
   before = pairings[..pairings.size - 1]
   if not last.is_pinned { return pins(before) }

@@ -1,7 +1,8 @@
 // The state of the interface, and what the reviser can do to it. There are no ports here.
-import ./alignment { Alignment, Place }
+import ./alignment { Alignment, Place, has_same_texts }
 import ./editing
 import ./history { History }
+import ./marks { is_edit, keeps_marks }
 import ./navigation
 import ./outstanding
 import ./pairing { Side }
@@ -15,20 +16,35 @@ pub data Draft { text: Text = "", addition: editing.Addition? = none }
 // `conflict` names the files that someone else has changed.
 pub type Dialog = help | unsaved | conflict(Text)
 
-pub data App {
-  history: History,
-  file_names: (Text, Text),
-  cursor: Place = Place { at: 0, side: :left },
-  viewport: Viewport = Viewport {},
-  draft: Draft? = none,
+pub type App {
+  pub readonly history: History,
+  pub file_names: (Text, Text),
+  pub cursor: Place = Place { at: 0, side: :left },
+  pub viewport: Viewport = Viewport {},
+  pub draft: Draft? = none,
   // The sentences that have been picked, to be pinned together.
-  picks: List<Place> = [],
-  dialog: Dialog? = none,
+  pub picks: List<Place> = [],
+  pub dialog: Dialog? = none,
   // The number of the version that the files hold, or none if a save stopped partway.
-  saved_number: Int? = 0,
+  pub readonly saved_number: Int? = 0,
   // What came of the last key.
-  notice: Text = "",
+  pub notice: Text = "",
 }
+  // Nothing else that the reviser can do clears a mark, or rewords a sentence unnoticed.
+  claim every pub method except [confirm, undo, redo] {
+    keeps_marks(old @history.now.paired.pairings, @history.now.paired.pairings)
+  }
+
+  // Each thing that the reviser does is at most one step of undo.
+  claim every pub method except [undo, redo] {
+    @history == old @history
+      or @history.past == old @history.past + [old @history.now] and @history.undone.is_empty()
+  }
+
+  // Only editing changes a text. Undo and redo take an edit back, or make it again.
+  claim every pub method except [accept_draft, delete, undo, redo] {
+    has_same_texts(old @history.now.paired.value, @history.now.paired.value)
+  }
 
 pub fn App.new(paired: Alignment, file_names: (Text, Text)) -> App {
   App { history: History.new(paired), file_names }
@@ -80,6 +96,8 @@ fn App.offered_text(self) -> Text { prose.unwrapped(@paired().sentence(@cursor)?
 pub fn App.start_adding(edit self, kind: editing.Addition) { @draft = Draft { addition: kind } }
 
 pub fn App.accept_draft(edit self) {
+  claim is_edit((old self).paired(), @paired(), old @cursor.side)
+
   draft = @draft.take() else return
   place = @cursor
   if draft.addition is some(kind) {
@@ -94,11 +112,26 @@ pub fn App.accept_draft(edit self) {
 }
 
 pub fn App.delete(edit self) {
+  claim is_edit((old self).paired(), @paired(), old @cursor.side)
+
   place = @cursor
   @change((edit paired) => editing.delete(edit paired, place))
 }
 
 pub fn App.confirm(edit self) {
+  // It's the pairing at the cursor that's confirmed, and every other one keeps its marks.
+  spec was = (old self).paired().pairings
+  spec here = old @cursor.at
+  claim if was.get(here) is some(pair) and pair.needs_review() {
+    match pair.confirmed() {
+      some(agreed) => alignment.differ_only_at(was, @paired().pairings, here)
+        and @paired().pairings[here].value == agreed
+      none => @paired().pairings == was.without(here)
+    }
+  } else {
+    @history == old @history
+  }
+
   at = @cursor.at
   pair = @paired().pairings.get(at) else return
   if not outstanding.is_outstanding(pair) { return @tell("There's nothing to confirm here.") }
@@ -141,17 +174,23 @@ pub fn App.break_up(edit self) {
 }
 
 pub fn App.realign(edit self) {
+  claim alignment.pins(@paired().pairings) == alignment.pins((old self).paired().pairings)
+
   number = @history.now.number
   @regroup((edit paired) => paired.realign())
   @tell(if @history.now.number == number { "Realigning changed nothing." } else { "Realigned." })
 }
 
 pub fn App.undo(edit self) {
+  claim @history.now == ((old @history.past).last() else old @history.now)
+
   @resume_at(@history.undo() else return @tell("There's nothing to undo."))
   @tell("Undone.")
 }
 
 pub fn App.redo(edit self) {
+  claim @history.now == ((old @history.undone).last() else old @history.now)
+
   @resume_at(@history.redo() else return @tell("There's nothing to redo."))
   @tell("Redone.")
 }
