@@ -4,6 +4,7 @@ import unicode
 import extra/term_ui as ui
 import extra/tui { Run, Style }
 import ./app { App }
+import ./marks { keeps_marks }
 import ./outstanding
 import ./pairing { Side }
 import ./panes { Viewport }
@@ -29,6 +30,15 @@ pub type SaveRequest = save | save_and_quit | overwrite | save_copies
 // This runs again after every key, so the texts may only change inside a handler. Saving is
 // left to the caller, which gets one request for each key that asks for it.
 pub fn show(edit app: App) -> SaveRequest? {
+  // No key but c, u or U can clear a mark.
+  claim App.confirm called
+    or App.undo called
+    or App.redo called
+    or keeps_marks(old app.history.now.paired.pairings, app.history.now.paired.pairings)
+  claim before App.confirm(_) { was_pressed('c') }
+  claim before App.undo(_) { was_pressed('u') }
+  claim before App.redo(_) { was_pressed('U') }
+
   ui.intercept_keys(_ => {
     app.notice.clear()
     false
@@ -67,6 +77,10 @@ pub fn show(edit app: App) -> SaveRequest? {
     :unsaved => unsaved_dialog(edit app)
     :conflict(names) => conflict_dialog(edit app, names)
   }
+}
+
+spec fn was_pressed(letter: Char) -> Bool {
+  last ui.is_pressed(key, mods, _) returned true and key == :char(letter) and mods == :plain
 }
 
 fn title_bar(app: App) {
