@@ -44,7 +44,7 @@
   either way from where article numbers and figures lead, so a longer gap with none needs a pin.
 - Picks take in any sentences that lie between two of them in one text.
 - A text that wasn't edited here is never written. If a file that has to be written was changed by
-  someone else, the save stops and asks.
+  someone else, the save stops and asks. It asks again if there's another change before the answer.
 - If a signal or a lost terminal ends the program with unsaved changes, the texts are left alone,
   and copies go in the review folder as left-N.txt and right-N.txt. Unsaved pins, confirmations and a
   draft that's still being typed are lost.

@@ -1,4 +1,5 @@
 // These tests run the real main on a simulated machine.
+import tasks
 import extra/tui
 import server/scenarios {
   HostProcess, becomes_true, read_file, run_command, start_command, write_file,
@@ -128,6 +129,25 @@ test "of two revisers at once, the second is asked before overwriting the first"
     expect read_file("en.txt") == english.replace("Article 1", "Article 1 ter")
     quit(first)
     quit(second)
+  })
+}
+
+test "overwriting asks again if there's been another change since the question" with scenarios {
+  with_texts(() => {
+    editor = start()
+    write_file("en.txt", english.replace("10", "20"))
+    press(editor, "\r bis\rl\r bis\rs", "Someone else has changed en.txt in")
+
+    (name, named) = each(("fr.txt", "en.txt and fr.txt in"), ("en.txt", "en.txt in"))
+    write_file(name, "Written while the question was on the screen.")
+    press(editor, "O", "Someone else has changed {named}")
+    _ = tasks.sleep(1s)
+    expect read_file(name) == "Written while the question was on the screen."
+
+    press(editor, "O", "Saved")
+    expect read_file("en.txt") == english.replace("Article 1", "Article 1 bis")
+    expect read_file("fr.txt") == french.replace("Article 1", "Article 1 bis")
+    quit(editor)
   })
 }
 

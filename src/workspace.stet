@@ -16,11 +16,20 @@ pub data Conflict { names: List<Text> }
 // A file, and what it held when it was last read or saved here.
 data Tracked { path: Path, name: Text, seen: Frozen<Snapshot> }
 
+// What someone else has put in each of the files that a save has to write.
+data Theirs {
+  left: Frozen<Snapshot>? = none,
+  right: Frozen<Snapshot>? = none,
+  pairings: Frozen<Snapshot>? = none,
+}
+
 pub type Workspace {
   left: Tracked,
   right: Tracked,
   pairings: Tracked,
   folder: Path,
+  // What the last save found, which the reviser may then choose to overwrite.
+  asked_about: Theirs = Theirs {},
   pub readonly opened: Frozen<Alignment>,
   // How many sentences had been changed elsewhere since the last save.
   pub readonly outside_changes: Int,
@@ -72,11 +81,26 @@ pub fn Workspace.save(edit self, paired: Alignment, overwrites: Bool) {
 
   // A text that wasn't edited here is left alone, whoever else has changed it.
   (is_left_edited, is_right_edited) = (not @left.held(left), not @right.held(right))
-  var conflicts = List<Text>()
-  if is_left_edited and @left.is_in_conflict(overwrites) { conflicts.push(@left.name) }
-  if is_right_edited and @right.is_in_conflict(overwrites) { conflicts.push(@right.name) }
-  if @pairings.is_in_conflict(overwrites) { conflicts.push(@pairings.name) }
-  if not conflicts.is_empty() { fail Conflict { names: conflicts } }
+  theirs = Theirs {
+    left: if is_left_edited { @left.changed_elsewhere() } else { none },
+    right: if is_right_edited { @right.changed_elsewhere() } else { none },
+    pairings: @pairings.changed_elsewhere(),
+  }
+
+  // Leave to overwrite only covers what the reviser was asked about, and not a later change.
+  asked_about = replace(edit @asked_about, theirs)
+  if theirs != Theirs {} and not (overwrites and theirs == asked_about) {
+    files = [
+      (@left.name, theirs.left),
+      (@right.name, theirs.right),
+      (@pairings.name, theirs.pairings),
+    ]
+    fail Conflict { names: files.filter(file => file.1 is not none).map(file => file.0) }
+  }
+
+  @left.seen = theirs.left else @left.seen
+  @right.seen = theirs.right else @right.seen
+  @pairings.seen = theirs.pairings else @pairings.seen
 
   @save_first_pairings()
   if is_left_edited { @left.save(left) }
@@ -109,11 +133,10 @@ fn holding(text: Str) -> Frozen<Snapshot> { Frozen.of(Snapshot { bytes: copy tex
 
 fn Tracked.held(self, text: Str) -> Bool { @seen.bytes is some(bytes) and bytes == text.bytes }
 
-// Overwriting a file ends a conflict by accepting whatever it holds now as seen.
-fn Tracked.is_in_conflict(edit self, overwrites: Bool) -> Bool {
+// Returns what the file holds now, unless that's what was last seen.
+fn Tracked.changed_elsewhere(self) -> Frozen<Snapshot>? {
   now = file_changes.snapshot(@path)
-  if overwrites { @seen = Frozen.of(now) }
-  now.bytes != @seen.bytes
+  if now.bytes == @seen.bytes { none } else { Frozen.of(now) }
 }
 
 fn Tracked.save(edit self, text: Str) {
