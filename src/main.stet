@@ -21,6 +21,9 @@ const time_to_stop = 5s
 
 data State { app: App, files: Workspace }
 
+// Nothing else writes a file.
+claim never uses files except [files.read, Workspace.save, Workspace.save_copies]
+
 fn open(options: Options) -> State {
   names = (Text(options.left.text()), Text(options.right.text()))
   files = Workspace.open(options.left.path(), options.right.path(), options.folder.path(), names)
@@ -34,6 +37,15 @@ fn open(options: Options) -> State {
 }
 
 fn save(edit state: State, request: view.SaveRequest) {
+  claim state.app.history == old state.app.history
+  claim before Workspace.save(_, paired, overwrites) {
+    paired == (old state.app).paired() and overwrites == (request is :overwrite)
+  }
+
+  // It never reports a save, or quits, unless the save went through.
+  claim before App.note_saved(_) { Workspace.save returned _ }
+  claim before ui.quit() { Workspace.save returned _ }
+
   if request is :save_copies { return state.app.tell(save_copies(edit state)) }
 
   state.files.save(state.app.paired(), request is :overwrite) catch e {

@@ -39,6 +39,11 @@ pub fn show(edit app: App) -> SaveRequest? {
   claim before App.undo(_) { was_pressed('u') }
   claim before App.redo(_) { was_pressed('U') }
 
+  // And no key but O overwrites someone else's work.
+  claim if result is some(:overwrite) {
+    any ui.is_pressed(key, _, _) returned pressed { pressed and key == :char('O') }
+  }
+
   ui.intercept_keys(_ => {
     app.notice.clear()
     false

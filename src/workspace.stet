@@ -3,7 +3,7 @@ import error
 import file_changes { Snapshot }
 import io
 import json
-import ./alignment { Alignment }
+import ./alignment { Alignment, contents }
 import ./outstanding
 import ./saved
 
@@ -76,6 +76,50 @@ pub fn Workspace.open(
 // text changes, and the new ones go last. After a crash in between, the next run finds that a text
 // differs from its pairings, and marks the partners again.
 pub fn Workspace.save(edit self, paired: Alignment, overwrites: Bool) {
+  // A text is only written if it was edited, and only over what was last seen there or what the
+  // reviser chose to overwrite.
+  claim before Snapshot.replace_if_unchanged(expected, path, bytes, _) {
+    allowed = if overwrites { old @asked_about } else { Theirs {} }
+    (old @left).may_replace(allowed.left, expected, path)
+        and bytes == contents(paired, :left)
+        and (old @left).seen.bytes != bytes
+      or (old @right).may_replace(allowed.right, expected, path)
+        and bytes == contents(paired, :right)
+        and (old @right).seen.bytes != bytes
+      or path == old @pairings.path
+  }
+
+  claim before io.save(path, _, _) { path == (old self).list_path() }
+  claim never uses files except [
+    files.read,
+    io.make_folders,
+    io.save,
+    Snapshot.replace_if_unchanged,
+  ]
+  claim if fails Conflict {
+    Snapshot.replace_if_unchanged never called and io.save never called
+  }
+
+  // A conflict doesn't count as having seen their work, so the next save stops too.
+  claim if fails Conflict {
+    (@left.seen, @right.seen, @pairings.seen) == old (@left.seen, @right.seen, @pairings.seen)
+  }
+
+  claim if not overwrites {
+    (@left.seen == old @left.seen or @left.seen.bytes == contents(paired, :left))
+      and (@right.seen == old @right.seen or @right.seen.bytes == contents(paired, :right))
+  }
+
+  // A save that succeeds leaves nothing out.
+  claim if succeeds { (old @left).is_up_to_date(contents(paired, :left)) }
+  claim if succeeds { (old @right).is_up_to_date(contents(paired, :right)) }
+  claim if succeeds { was_written(old @pairings.path, saved.encode(paired)) }
+  claim if succeeds {
+    any io.save(_, list, _) returned _ {
+      list == outstanding.report(paired, (@left.name, @right.name))
+    }
+  }
+
   (left, right) = (paired.text(:left), paired.text(:right))
   io.make_folders(@folder)
 
@@ -105,13 +149,25 @@ pub fn Workspace.save(edit self, paired: Alignment, overwrites: Bool) {
   @save_first_pairings()
   if is_left_edited { @left.save(left) }
   if is_right_edited { @right.save(right) }
-  io.save("{@folder}/{list_name}", outstanding.report(paired, (@left.name, @right.name)))
+  io.save(@list_path(), outstanding.report(paired, (@left.name, @right.name)))
   @pairings.save(saved.encode(paired))
 }
 
 // Keeps edits that can't go in the texts themselves. If a copy is later moved over its text, the
 // next run finds the edits and marks their partners. Returns the names of the copies.
 pub fn Workspace.save_copies(edit self, paired: Alignment) -> Text {
+  // The only file that it may replace is the pairings, and only if there are none.
+  claim before Snapshot.replace_if_unchanged(expected, path, _, _) {
+    path == old @pairings.path and expected.bytes is none
+  }
+
+  claim never uses files except [
+    files.read,
+    io.make_folders,
+    io.save_new,
+    Snapshot.replace_if_unchanged,
+  ]
+
   io.make_folders(@folder)
   if not io.exists(@pairings.path) { @save_first_pairings() }
 
@@ -125,8 +181,30 @@ pub fn Workspace.save_copies(edit self, paired: Alignment) -> Text {
   "left-{number}.txt and right-{number}.txt"
 }
 
+fn Workspace.list_path(self) -> Path { "{@folder}/{list_name}" }
+
 fn Workspace.save_first_pairings(edit self) {
   if @pairings.seen.bytes is none { @pairings.save(saved.encode(@opened)) }
+}
+
+spec fn Tracked.may_replace(
+  self,
+  allowed: Frozen<Snapshot>?,
+  expected: Snapshot,
+  path: Path,
+) -> Bool {
+  path == @path
+    and (expected == @seen.value or allowed is some(theirs) and expected == theirs.value)
+}
+
+spec fn was_written(path: Path, text: [u8]) -> Bool {
+  any Snapshot.replace_if_unchanged(_, written, bytes, _) returned _ {
+    written == path and bytes == text
+  }
+}
+
+spec fn Tracked.is_up_to_date(self, text: [u8]) -> Bool {
+  @seen.bytes == text or was_written(@path, text)
 }
 
 fn holding(text: Str) -> Frozen<Snapshot> { Frozen.of(Snapshot { bytes: copy text.bytes }) }
