@@ -11,6 +11,8 @@ pub fn is_outstanding(pair: Pairing) -> Bool {
 
 // The positions of the outstanding pairings, in order.
 pub fn positions(paired: Alignment) -> List<Size> {
+  claim every at in result { at < paired.pairings.size }
+
   // No marked or changed sentence is left off, and nor is one that has no partner and no pin.
   claim every at, pair in paired.pairings {
     result.has(at)
@@ -28,11 +30,20 @@ pub fn positions(paired: Alignment) -> List<Size> {
 }
 
 pub fn report(paired: Alignment, file_names: (Text, Text)) -> Text {
+  // The list has the words of every sentence of every outstanding passage.
+  claim every at in positions(paired) {
+    shows(result, paired.pairings[at].left) and shows(result, paired.pairings[at].right)
+  }
+
   listed = positions(paired)
   (left_lines, right_lines) = (line_numbers(paired, :left), line_numbers(paired, :right))
   titles = headings(paired)
   var text = "Outstanding passages in {file_names.0} and {file_names.1}: {listed.size}\n"
   for number, at in listed {
+    invariant every done in listed[..number] {
+      shows(text, paired.pairings[done].left) and shows(text, paired.pairings[done].right)
+    }
+
     pair = paired.pairings[at]
     reason = if pair.needs_review() { "To review" } else { "No partner" }
     under = if titles[at].is_empty() { "" } else { ", in {titles[at]}" }
@@ -44,21 +55,41 @@ pub fn report(paired: Alignment, file_names: (Text, Text)) -> Text {
   text
 }
 
+// A deleted sentence is shown by what it used to say.
+spec fn shows(text: [u8], sentences: [Sentence]) -> Bool {
+  every sentence in sentences {
+    text.contains(
+      prose.wording(if sentence.text == "" { sentence.agreed else "" } else { sentence.text })
+    )
+  }
+}
+
 fn quoted(sentences: [Sentence]) -> Text {
+  claim shows(result, sentences)
+
   if sentences.is_empty() { return "    (nothing)\n" }
 
-  sentences
-    .map(sentence => {
-      now = prose.wording(sentence.text)
-      match sentence.agreed {
-        none if sentence.is_marked => "    Review:  {now}\n"
-        none => "    Text:    {now}\n"
-        some(was) if sentence.is_deleted() => "    Deleted: {prose.wording(was)}\n"
-        some(was) if was.is_empty() => "    Added:   {now}\n"
-        some(was) => "    Changed: {now}\n    Was:     {prose.wording(was)}\n"
-      }
-    })
-    .join("")
+  var text = ""
+  for at, sentence in sentences {
+    invariant shows(text, sentences[..at])
+
+    text.add(entry(sentence))
+  }
+
+  text
+}
+
+fn entry(sentence: Sentence) -> Text {
+  claim shows(result, [sentence])
+
+  now = prose.wording(sentence.text)
+  match sentence.agreed {
+    none if sentence.is_marked => "    Review:  {now}\n"
+    none => "    Text:    {now}\n"
+    some(was) if sentence.is_deleted() => "    Deleted: {prose.wording(was)}\n"
+    some(was) if was.is_empty() => "    Added:   {now}\n"
+    some(was) => "    Changed: {now}\n    Was:     {prose.wording(was)}\n"
+  }
 }
 
 // The line of the file where each pairing starts, or else where the sentence before it ends.
