@@ -1,4 +1,5 @@
-import ./samples { english, french, outline }
+import ./pairing { Pairing, Side }
+import ./samples { Scraps, english, french, outline, some_place, text_from }
 
 fn left(at: Size) -> Place { Place { at, side: :left } }
 
@@ -118,4 +119,67 @@ test "adding or deleting a line leaves every other line as it was" (
   after = paired.text(:left)
   expect after.starts_with("\u{feff}") and after.contains("Eel") == (change != :deleted)
   expect after.lines().filter(line => line.contains("Cod")).map(line => Text(line)) == lines
+}
+
+type Action = write | add(Addition) | delete | pin | confirm | break_up
+
+data Step { action: Action, side: Side, choice: u8, typed: Scraps }
+
+type Steps = List<Step> where it.size <= 6
+
+fn without_spacing(text: Str) -> List<Char> {
+  text.char_list().filter(char => not char.is_space() and char != '\u{feff}')
+}
+
+// What one text should say once `typed` is put after the sentence at `place`, or in its stead.
+fn expected_text(paired: Alignment, place: Place, typed: Str, replaces: Bool) -> Text {
+  var text = ""
+  for at, pair in paired.pairings {
+    own = pair.on(place.side)
+    for index in 0..max(own.size, 1) {
+      is_here = at == place.at and index == place.index
+      if not (is_here and replaces) { text.add(own.get(index)?.text else "") }
+      if is_here { text.add(typed) }
+    }
+  }
+
+  text
+}
+
+test "an edit puts just what was typed at its place, and touches no pin and no other passage" (
+  left_text: Scraps,
+  right_text: Scraps,
+  steps: Steps,
+) {
+  var paired = Alignment.of(text_from(left_text), text_from(right_text))
+  for step in steps {
+    place = some_place(paired, step.side, step.choice) else return
+    before = copy paired
+    typed = if step.action is :delete { "" } else { text_from(step.typed) }
+    match step.action {
+      :write => write(edit paired, place, typed)
+      :add(kind) => _ = add(edit paired, place, kind, typed)
+      :delete => delete(edit paired, place)
+      :pin => paired.set_pin(place.at, true)
+      :confirm => paired.confirm(place.at)
+      :break_up => paired.break_up(place.at)
+    }
+
+    if step.action is :pin | :confirm | :break_up { continue }
+
+    expect without_spacing(paired.text(step.side))
+      == without_spacing(expected_text(before, place, typed, step.action is not :add(_)))
+
+    // Any new pairings come straight after the one that was edited.
+    new_count = paired.pairings.size - before.pairings.size
+    for at, was in before.pairings {
+      now = paired.pairings[if at > place.at { at + new_count } else { at }]
+      expect now.is_pinned == was.is_pinned
+      expect at == place.at or reviews(now) == reviews(was)
+    }
+  }
+}
+
+fn reviews(pair: Pairing) -> List<(Text, Text?, Bool)> {
+  (pair.left + pair.right).map(sentence => (sentence.text, sentence.agreed, sentence.is_marked))
 }

@@ -1,5 +1,5 @@
 import ./outstanding
-import ./samples { english, french, outline }
+import ./samples { Scraps, english, french, outline, some_place, text_from }
 
 test "a sentence that was reworded elsewhere marks its partner, and keeps its pin" {
   var paired = Alignment.of(english, french)
@@ -52,4 +52,46 @@ test "any revision is taken in exactly, and leaves the other text alone" (
       expect paired.pairings.any(pair => pair.needs_review())
     }
   }
+}
+
+data Round { side: Side, choice: u8, typed: Scraps, elsewhere: Scraps }
+
+type Rounds = List<Round> where it.size <= 4
+
+// If it weren't exact, the next save would rewrite a text that nobody had edited here.
+test "an awkward revision is taken in byte for byte, whatever was edited here before" (
+  left: Scraps,
+  right: Scraps,
+  rounds: Rounds,
+) {
+  var paired = Alignment.of(text_from(left), text_from(right))
+  for round in rounds {
+    if some_place(paired, round.side, round.choice) is some(place) {
+      editing.write(edit paired, place, text_from(round.typed))
+    }
+
+    // What's saved here is no change when it's read again.
+    saved = copy paired
+    expect catch_up(edit paired, round.side, saved.text(round.side)) == 0
+    expect paired.text(round.side) == saved.text(round.side)
+    expect outstanding.positions(paired) == outstanding.positions(saved)
+
+    _ = catch_up(edit paired, round.side, text_from(round.elsewhere))
+    expect paired.text(round.side) == text_from(round.elsewhere)
+  }
+}
+
+test "rewording any sentences elsewhere marks their partners and no others" (
+  is_reworded: [Bool; 6],
+) {
+  clauses = List.filled_by(6, at => "Clause {at} covers {"many ".repeat(at)}ships.")
+  var paired = Alignment.of(clauses.join(" "), clauses.join(" "))
+  revised = List.filled_by(6, at => if is_reworded[at] {
+    clauses[at].replace("ships", "boats")
+  } else {
+    clauses[at]
+  })
+
+  expect catch_up(edit paired, :left, revised.join(" ")) == is_reworded.count(each => each)
+  expect paired.pairings.map(pair => pair.right[0].is_marked) == is_reworded
 }

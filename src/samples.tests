@@ -1,5 +1,6 @@
 // Texts and helpers that several files of tests share.
-import ./alignment { Alignment }
+import ./alignment { Alignment, Place }
+import ./pairing { Side }
 
 pub const english = """
   Article 1
@@ -31,4 +32,35 @@ pub fn outline(paired: Alignment) -> Text {
       "{pair.left.size}{link}{pair.right.size}"
     })
     .join(" ")
+}
+
+// Scraps that make awkward texts: labels, wrapped lines, unusual spacing and stops with no space.
+pub table Scrap | text: Str {
+  sentence      | "It ends. "
+  other         | "Take 5. "
+  unfinished    | "and so"
+  heading       | "Article 1\n"
+  label         | "(a)\t"
+  paragraph     | "\n\n"
+  line          | "\r\n"
+  tab           | "\t"
+  no_break      | "\u{a0}"
+  wide          | "\u{3000}"
+  order_mark    | "\u{feff}"
+  chinese       | "完。"
+  closer        | "»"
+}
+
+pub type Scraps = List<Scrap> where it.size <= 8
+
+pub fn text_from(scraps: [Scrap]) -> Text { scraps.map(scrap => Text(scrap.text)).join("") }
+
+// Any place that the cursor can be in, unless there are no pairings.
+pub fn some_place(paired: Alignment, side: Side, choice: u8) -> Place? {
+  var places = List<Place>()
+  for at, pair in paired.pairings {
+    for index in 0..max(pair.on(side).size, 1) { places.push(Place { at, side, index }) }
+  }
+
+  places.get(Int(choice) % max(places.size, 1))
 }
