@@ -2,7 +2,7 @@
 import tasks
 import extra/tui
 import server/scenarios {
-  HostProcess, becomes_true, read_file, run_command, start_command, write_file,
+  HostProcess, becomes_true, main_host, read_file, run_command, start_command, write_file,
 }
 
 const arguments = "en.txt fr.txt review"
@@ -168,6 +168,67 @@ test "damaged pairings are refused and left alone, and so is one file given twic
     ended = run_command(arguments)
     expect ended.exit_code == 1 and ended.stderr.contains("pairings are damaged")
     expect read_file("review/pairings.json") == "["
+  })
+}
+
+test "texts in the other order are refused, and so is one of the review folder's files"
+    with scenarios {
+  with_texts(() => {
+    editor = start()
+    press(editor, "s", "Saved")
+    quit(editor)
+
+    (given, reason) = each(
+      ("fr.txt en.txt review", "in the other order"),
+      ("en.txt review/outstanding.txt review", "the review folder's own files"),
+      ("review/pairings.json fr.txt review", "the review folder's own files"),
+    )
+    ended = run_command(given)
+    expect ended.exit_code == 1 and ended.stderr.contains(reason)
+  })
+}
+
+test "a save that fails says so and doesn't quit, and the edit is still there to save"
+    with scenarios {
+  with_texts(() => {
+    editor = start()
+    main_host().edit_disk((edit disk) => disk.free_bytes = 0)
+    press(editor, "\r bis\r{each("s", "qs")}", "Not saved: ")
+    press(editor, "j", "unsaved, 1 outstanding")
+    expect read_file("en.txt") == english
+
+    main_host().edit_disk((edit disk) => disk.free_bytes = 1_000_000)
+    press(editor, "s", "list of 1 outstanding")
+    quit(editor)
+    expect read_file("en.txt") == english.replace("Article 1", "Article 1 bis")
+  })
+}
+
+test "after a save that stopped partway, undoing the edit still has to be saved" with scenarios {
+  with_texts(() => {
+    editor = start()
+    write_file("review/outstanding.txt/in-the-way", "")
+    press(editor, "\r bis\rs", "Not saved: ")
+    expect read_file("en.txt") == english.replace("Article 1", "Article 1 bis")
+    press(editor, "uq", "Save before quitting?")
+    editor.type_text("D")
+    expect editor.wait_for_exit(5s) == 0
+
+    again = start()
+    press(again, "", "1 sentence changed since")
+    quit(again)
+  })
+}
+
+test "copies that can't be saved aren't reported as kept" with scenarios {
+  with_texts(() => {
+    editor = start()
+    write_file("en.txt", english.replace("10", "20"))
+    press(editor, "\r bis\rs", "Someone else has changed")
+    main_host().edit_disk((edit disk) => disk.free_bytes = 0)
+    press(editor, "k", "couldn't be copied")
+    editor.type_text("qD")
+    expect editor.wait_for_exit(5s) == 0
   })
 }
 
