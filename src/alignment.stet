@@ -243,6 +243,7 @@ pub fn Alignment.confirm(edit self, at: Size) {
     none => _ = @pairings.remove(at)
   }
 
+  // What's dropped from each text had already left its file.
   proof confirming_keeps_text(old @pairings, @pairings, at, :left)
   proof confirming_keeps_text(old @pairings, @pairings, at, :right)
 }
@@ -255,7 +256,6 @@ pub fn Alignment.set_pin(edit self, at: Size, is_pinned: Bool) {
   claim has_same_texts(old self, self)
 
   @pairings[at] = Frozen.of(@pairings[at].with_pin(is_pinned))
-  prove @pairings == (old @pairings)[..at] + [@pairings[at]] + (old @pairings)[at + 1..]
   prove reading(@pairings, :left) == reading(old @pairings, :left)
   prove reading(@pairings, :right) == reading(old @pairings, :right)
 }
@@ -336,7 +336,6 @@ pub fn Alignment.realign(edit self) {
       proof stretch_keeps_pins(@pairings[..start], @pairings[start..at], done, stretch)
       done += stretch
       proof pin_stays_put(@pairings[..at], done, pair)
-      prove @pairings[..at] + [pair] == @pairings[..at + 1]
       done.push(pair)
       start = at + 1
     }
@@ -390,6 +389,7 @@ fn spliced(
   proved require from <= to <= pairings.size and regroups(pairings[from..to], middle)
   claim regroups(pairings, result) and result == pairings[..from] + middle + pairings[to..]
 
+  // Join the head to the middle, and then those to the tail.
   proof regroupings_join(pairings[..from], pairings[from..to], pairings[..from], middle)
   proof regroupings_join(pairings[..to], pairings[to..], pairings[..from] + middle, pairings[to..])
   pairings[..from] + middle + pairings[to..]
@@ -432,6 +432,8 @@ fn pair_up(left: [Sentence], right: [Sentence], ratio: F64) -> Pairings {
   }
 
   pairings = cut(left, right, aligner.align(clues_of(left), clues_of(right), ratio))
+
+  // If nothing has been changed, neither text has cause for a mark.
   proof no_change_no_cause(pairings, :left)
   proof no_change_no_cause(pairings, :right)
   pairings

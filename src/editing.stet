@@ -65,8 +65,6 @@ fn reword(edit paired: Alignment, place: Place, take pieces: List<Piece>) {
   // The piece that's most like the old sentence takes its place, and the others are new.
   heir = if was is some(sentence) { most_alike(sentence.text, pieces) } else { none }
   for offset, piece in pieces {
-    invariant is_edit(old paired, paired, place.side)
-
     here = Place { ..place, index: place.index + offset }
     if heir == offset { paired.rewrite(here, piece) } else { paired.add_sentence(here, piece) }
   }
@@ -103,21 +101,13 @@ pub fn insert(edit paired: Alignment, place: Place, pieces: [Piece]) -> Place {
   claim is_edit(old paired, paired, place.side)
 
   if place.index > 0 and paired.sentence(place) is not none {
-    for piece in reverse pieces {
-      invariant is_edit(old paired, paired, place.side)
-
-      paired.add_sentence(place, piece)
-    }
+    for piece in reverse pieces { paired.add_sentence(place, piece) }
 
     return place
   }
 
   at = if place.index == 0 or paired.pairings.is_empty() { place.at } else { place.at + 1 }
-  for offset, piece in pieces {
-    invariant is_edit(old paired, paired, place.side)
-
-    paired.add_pairing(at + offset, place.side, piece)
-  }
+  for offset, piece in pieces { paired.add_pairing(at + offset, place.side, piece) }
 
   Place { at, side: place.side }
 }

@@ -30,11 +30,7 @@ pub fn catch_up(edit paired: Alignment, side: Side, text: Str) -> Int {
 
     (deleted, added) = (places[i + 1..old_end], now.pieces[j + 1..new_end])
     count += deleted.size + added.size
-    for place in deleted {
-      invariant is_edit(old paired, paired, side)
-
-      paired.rewrite(place, Piece { space: " ", text: "" })
-    }
+    for place in deleted { paired.rewrite(place, Piece { space: " ", text: "" }) }
 
     if i < 0 {
       _ = editing.insert(edit paired, Place { at: 0, side }, added)

@@ -70,11 +70,7 @@ fn quoted(sentences: [Sentence]) -> Text {
   if sentences.is_empty() { return "    (nothing)\n" }
 
   var text = ""
-  for at, sentence in sentences {
-    invariant shows(text, sentences[..at])
-
-    text.add(entry(sentence))
-  }
+  for sentence in sentences { text.add(entry(sentence)) }
 
   text
 }

@@ -57,8 +57,6 @@ pub fn pin(edit paired: Alignment, picks: [Place]) {
     == reading(before.pairings[..first.at], :left).size + left.start
   prove reading(paired.pairings[..at], :right).size
     == reading(before.pairings[..first.at], :right).size + right.start
-  prove paired.pairings[at].left.size == left.end - left.start
-    and paired.pairings[at].right.size == right.end - right.start
 }
 
 fn picked_span(paired: Alignment, picks: [Place], side: Side, first: Place) -> Span {

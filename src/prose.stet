@@ -64,8 +64,6 @@ pub fn Prose.body(self) -> Text {
 
   var text = ""
   for at, piece in @pieces {
-    invariant text == run_on(@pieces[..at])
-
     if at > 0 { text.add(piece.space) }
     text.add(piece.text)
   }

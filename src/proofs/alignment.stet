@@ -36,22 +36,7 @@ proof fn has_a_cause_for_each(pairings: [Frozen<Pairing>], side: Side) {
   if pairings.size > 0 {
     spec n = pairings.size - 1
     has_a_cause_for_each(pairings[..n], side)
-    prove pairings == pairings[..n] + [pairings[n]]
   }
-}
-
-proof fn readings_join(
-  a: [Frozen<Pairing>],
-  b: [Frozen<Pairing>],
-  side: Side,
-  first: [Sentence],
-  second: [Sentence],
-) {
-  require reads_as(a, side, first) and reads_as(b, side, second)
-  claim reads_as(a + b, side, first + second)
-
-  prove causes(a + b, side) == causes(a, side) + causes(b, side)
-  prove reading(a + b, side) == reading(a, side) + reading(b, side)
 }
 
 proof fn regroupings_join(
@@ -62,9 +47,6 @@ proof fn regroupings_join(
 ) {
   require regroups(a, new_a) and regroups(b, new_b)
   claim regroups(a + b, new_a + new_b)
-
-  readings_join(new_a, new_b, :left, reading(a, :left), reading(b, :left))
-  readings_join(new_a, new_b, :right, reading(a, :right), reading(b, :right))
 }
 
 proof fn no_change_no_cause(pairings: [Frozen<Pairing>], side: Side) {
@@ -75,7 +57,6 @@ proof fn no_change_no_cause(pairings: [Frozen<Pairing>], side: Side) {
   if pairings.size > 0 {
     spec n = pairings.size - 1
     no_change_no_cause(pairings[..n], side)
-    prove pairings == pairings[..n] + [pairings[n]]
   }
 }
 
@@ -97,6 +78,8 @@ proof fn regrouping_is_harmless(before: [Frozen<Pairing>], after: [Frozen<Pairin
   claim pairing.written(reading(after, :right)) == pairing.written(reading(before, :right))
 
   marks.regrouping_keeps_marks(before, after)
+
+  // Both texts differ only in their marks.
   marks_are_not_written(reading(before, :left), reading(after, :left))
   marks_are_not_written(reading(before, :right), reading(after, :right))
 }
@@ -134,10 +117,7 @@ proof fn confirming_keeps_text(
     or after == before.without(at) and before[at].on(side).all(s => s.text == "")
   claim pairing.written(reading(after, side)) == pairing.written(reading(before, side))
 
-  prove before[at..at + 1] == [before[at]]
-
   if after.size == before.size {
-    prove after == before[..at] + [after[at]] + before[at + 1..]
     splicing_keeps_text(before, at, at + 1, [after[at]], side)
   } else {
     splicing_keeps_text(before, at, at + 1, [], side)

@@ -17,12 +17,10 @@ pub proof fn carries_on_joined(a: [Sentence], b: [Sentence], new_a: [Sentence], 
 
   now = new_b.last() else return
   earlier = new_b[..new_b.size - 1]
-  prove (new_a + new_b)[..new_a.size + new_b.size - 1] == new_a + earlier
   if now.agreed == "" and carries_on(b, earlier) {
     carries_on_joined(a, b, new_a, earlier)
   } else {
     carries_on_joined(a, b[..b.size - 1], new_a, earlier)
-    prove (a + b)[..a.size + b.size - 1] == a + b[..b.size - 1]
   }
 }
 
@@ -46,6 +44,7 @@ pub proof fn doing_nothing_keeps_marks(pairings: [Frozen<Pairing>]) {
   about keeps_marks(pairings, pairings)
   claim keeps_marks(pairings, pairings)
 
+  // Each sentence lives on as itself.
   carries_on_in_place(reading(pairings, :left), reading(pairings, :left))
   carries_on_in_place(reading(pairings, :right), reading(pairings, :right))
 }
@@ -61,6 +60,7 @@ pub proof fn two_changes_keep_marks(
 
   claim keeps_marks(a, c)
 
+  // Follow each text through both changes.
   carries_on_twice(reading(a, :left), reading(b, :left), reading(c, :left))
   carries_on_twice(reading(a, :right), reading(b, :right), reading(c, :right))
 }
@@ -70,6 +70,7 @@ pub proof fn regrouping_keeps_marks(before: [Frozen<Pairing>], after: [Frozen<Pa
   require keeps(reading(before, :right), reading(after, :right))
   claim keeps_marks(before, after)
 
+  // Each sentence stays at its position in its text.
   carries_on_in_place(reading(before, :left), reading(after, :left))
   carries_on_in_place(reading(before, :right), reading(after, :right))
 }
@@ -80,10 +81,6 @@ pub proof fn adding_carries_on(before: [Sentence], after: [Sentence], index: Int
   claim carries_on(before, after)
 
   carries_on_in_place(before[..index], before[..index])
-  carries_on_in_place(before[index..], before[index..])
-  prove after[..index + 1][..index] == before[..index]
-  prove carries_on(before[..index], after[..index + 1])
-  carries_on_joined(before[..index], before[index..], after[..index + 1], after[index + 1..])
 }
 
 proof fn splicing_carries_on(
@@ -99,10 +96,7 @@ proof fn splicing_carries_on(
 
   (head, was, tail) =
     (reading(before[..from], side), reading(before[from..to], side), reading(before[to..], side))
-  prove before == before[..from] + before[from..to] + before[to..]
   carries_on_in_place(head, head)
-  carries_on_in_place(tail, tail)
-  carries_on_joined(head, was, head, reading(middle, side))
   carries_on_joined(head + was, tail, head + reading(middle, side), tail)
 }
 
@@ -135,9 +129,6 @@ pub proof fn editing_keeps_marks(before: Alignment, after: Alignment, at: Size, 
 
   claim is_edit(before, after, side)
 
-  prove now == was[..at] + [now[at]] + was[at + 1..]
-  prove was == was[..at] + [was[at]] + was[at + 1..]
-  prove was[at..at + 1] == [was[at]]
   carries_on_in_place(was[at].on(side.other()), now[at].on(side.other()))
   splicing_keeps_marks(was, now, at, at + 1)
   alignment.marks_are_not_written(was[at].on(side.other()), now[at].on(side.other()))

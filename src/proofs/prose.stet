@@ -30,7 +30,6 @@ proof fn joining_keeps_lettering(words: [List<u8>]) {
   if words.size > 1 {
     earlier = words[..words.size - 1]
     joining_keeps_lettering(earlier)
-    prove words.join(" ") == earlier.join(" ") + [' '] + words[words.size - 1]
     utf8_chars_around(words.join(" "), earlier.join(" ").size, is_printed)
   }
 }
