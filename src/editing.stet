@@ -12,6 +12,15 @@ pub type Addition = sentence | paragraph
 pub fn write(edit paired: Alignment, place: Place, typed: Str) {
   claim is_edit(old paired, paired, place.side)
 
+  // New spacing alone neither makes nor clears a mark.
+  spec sentences = prose.split(with_newlines(old paired, place, typed))
+  claim if (old paired).sentence(place) is some(was)
+      and not was.is_deleted()
+      and not sentences.pieces.is_empty()
+      and prose.has_same_words(sentences.body(), was.text) {
+    has_same_reviews(old paired, paired)
+  }
+
   draft = prose.split(with_newlines(paired, place, typed))
   if draft.pieces.is_empty() { return delete(edit paired, place) }
 
@@ -31,8 +40,6 @@ pub fn write(edit paired: Alignment, place: Place, typed: Str) {
 
 fn revise(edit paired: Alignment, place: Place, draft: Prose) {
   claim is_edit(old paired, paired, place.side)
-
-  // New spacing alone neither makes nor clears a mark.
   claim if (old paired).sentence(place) is some(was)
       and prose.has_same_words(draft.body(), was.text) {
     has_same_reviews(old paired, paired)

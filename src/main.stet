@@ -24,6 +24,11 @@ data State { app: App, files: Workspace }
 // Nothing else writes a file.
 claim never uses files except [files.read, Workspace.save, Workspace.save_copies]
 
+// Only a key confirms, undoes or redoes.
+claim never uses App.confirm except [view.show]
+claim never uses App.undo except [view.show]
+claim never uses App.redo except [view.show]
+
 fn open(options: Options) -> State {
   names = (Text(options.left.text()), Text(options.right.text()))
   files = Workspace.open(options.left.path(), options.right.path(), options.folder.path(), names)
@@ -74,6 +79,8 @@ fn save_copies(edit state: State) -> Text {
 fn run_on_screen(edit state: State) -> ui.Ending {
   (ending, received) = terminal.full_screen(time_to_stop, screen => with ScreenIo = screen.io() {
     ui.run(edit state, ui.Options { uses_mouse: false }, (edit draft, edit provider) => {
+      claim before save(_, request) { last view.show returned asked and asked == request }
+
       with ui.View = edit provider {
         if view.show(edit draft.app) is some(request) { save(edit draft, request) }
       }

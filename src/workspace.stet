@@ -34,6 +34,12 @@ pub type Workspace {
   // How many sentences had been changed elsewhere since the last save.
   pub readonly outside_changes: Int,
 }
+  // Only a save changes what has been seen of the texts.
+  claim every pub method except [save] {
+    @left.seen == old @left.seen
+      and @right.seen == old @right.seen
+      and @asked_about == old @asked_about
+  }
 
 pub fn Workspace.open(
   left_path: Path,
@@ -41,6 +47,12 @@ pub fn Workspace.open(
   folder: Path,
   names: (Text, Text),
 ) -> Workspace {
+  claim if succeeds {
+    result.left.was_read(left_path) and result.right.was_read(right_path)
+  }
+
+  claim if succeeds { result.asked_about == Theirs {} }
+
   (left, right) = (io.read_text(left_path), io.read_text(right_path))
   if io.is_same_file(left_path, right_path) { fail error.other("the two texts are the same file") }
   for path in [left_path, right_path] {
@@ -195,6 +207,11 @@ spec fn Tracked.may_replace(
 ) -> Bool {
   path == @path
     and (expected == @seen.value or allowed is some(theirs) and expected == theirs.value)
+}
+
+spec fn Tracked.was_read(self, path: Path) -> Bool {
+  @path == path
+    and any io.read_text(from, _) returned text { from == path and @seen.bytes == text.bytes }
 }
 
 spec fn was_written(path: Path, text: [u8]) -> Bool {
