@@ -8,7 +8,7 @@
 1. Every sentence belongs to exactly one pairing, even if its other side is empty, and pairings
    never cross. No pairing, pinning or breaking loses, repeats, moves or rewords a sentence.
 2. Realigning respects every pin.
-3. When a sentence is changed, its partner is marked for review.
+3. When a sentence is changed, its partner is marked for review. Nothing else makes a mark.
 4. A review mark clears only when someone confirms the pair or the edit is undone.
 5. The saved list has every outstanding passage.
 6. Saving changes nothing in a text but what I edited, apart from joining the lines of a wrapped
