@@ -311,3 +311,26 @@ test "new spacing alone is saved, and neither makes nor clears a mark, whatever 
   (resumed, _) = saved.resume(saved.encode(after), after.text(:left), after.text(:right))
   expect resumed.pairings == after.pairings
 }
+
+test "editing one row of a wide table leaves the rows on their own lines" {
+  rows = """
+    Atlantic cod (Gadus morhua)\tNorthern Strait, zone 4\tTrawl\t14 500
+    European hake (Merluccius)\tSouthern Strait, zone 5\tLongline\t2 300
+    """
+  var desk = Desk.with_texts(rows, rows)
+  _ = desk.press("{end}\r0\r")
+  expect desk.app.paired().text(:left) == "{rows}0"
+}
+
+test "editing one item of a lettered list leaves the items on their own lines" {
+  items = "It covers:\na. ships; and\nb. boats"
+  var desk = Desk.with_texts(items, items)
+  _ = desk.press("{end}\r too\r")
+  expect desk.app.paired().text(:left) == "{items} too"
+}
+
+test "a sentence that was set out as a list here is still one after its next edit" {
+  var desk = Desk.with_texts("It covers: (a) ships; (b) boats", "Il vise tout.")
+  _ = desk.press("\r\x15It covers:\n(a) ships;\n(b) boats\r\r too\r")
+  expect desk.app.paired().text(:left) == "It covers:\n(a) ships;\n(b) boats too"
+}
