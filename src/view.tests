@@ -334,3 +334,50 @@ test "a sentence that was set out as a list here is still one after its next edi
   _ = desk.press("\r\x15It covers:\n(a) ships;\n(b) boats\r\r too\r")
   expect desk.app.paired().text(:left) == "It covers:\n(a) ships;\n(b) boats too"
 }
+
+// What comes before and between the cells of a table's row, or the words of a list's item.
+table Layout | lead: Str  | between: Str {
+  tabs       | ""         | "\t"
+  indented   | "\t"       | "\t"
+  lined_up   | ""         | "    "
+  ruled      | "| "       | " | "
+  bullet     | "• "       | " "
+  dash       | "  - "     | " "
+  letter     | "b. "      | " "
+  roman      | "iv. "     | " "
+  bracketed  | "(xviii) " | " "
+  numbered   | "4.2\t"    | " "
+}
+
+type Width = Int where 0 <= it <= 90
+
+data Row { has_capital: Bool, width: Width }
+
+type Rows = List<Row> where 2 <= it.size <= 4
+
+test "an edit to a table or a list changes nothing but what was typed" (
+  layout: Layout,
+  rows: Rows,
+  choice: u8,
+  has_crlf: Bool,
+  is_set_out_here: Bool,
+) {
+  lines = rows.map(row => {
+    name = if row.has_capital { "Cod" } else { "cod" }
+    "{layout.lead}{name}{layout.between}{"o".repeat(row.width)}k"
+  })
+
+  // It's either in the file, or was one sentence until the reviser gave it this spacing.
+  text = with_endings("Fish\n\n{lines.join("\n")}\n", has_crlf)
+  one_line = with_endings("Fish\n\n{prose.wording(lines.join(" "))}\n", has_crlf)
+  var desk = Desk.with_texts(if is_set_out_here { one_line } else { text }, "")
+  if is_set_out_here {
+    if desk.app.paired().pairings.size != 2 { return }
+    _ = desk.press("j\r\x15\x1b[200~{lines.join("\n")}\x1b[201~\r")
+  }
+
+  expect desk.app.paired().text(:left) == text
+  _ = desk.press("{"j".repeat(1 + Int(choice) % rows.size)}\rZ\r")
+  after = desk.app.paired().text(:left)
+  expect after.count("Z") == 1 and after.replace("Z", "") == text
+}
