@@ -28,6 +28,9 @@
 - A deleted sentence leaves its file at the next save, but is shown until its pairing is confirmed.
 - A wrapped sentence that's edited is saved on one line: each line break, with the spacing on both
   sides of it, becomes one space. One that's opened and accepted untouched stays as it is.
+- A line break is never taken for wrapping beside a blank line, after ";" or ":", or before a line
+  that has columns (a tab or three spaces between words) or begins with a label or a bullet. Nor is
+  one after a line with columns, unless a small letter follows. An edit keeps those breaks.
 - In the edit box, spacing is any white space, including wide, thin and no-break spaces. A change to
   it alone is saved, and the sentence stays one sentence, even if a line break was typed in it.
 - Spacing that an edit leaves at either end of a sentence is saved. It's then part of the gap beside

@@ -90,7 +90,7 @@ fn split_body(body: Str) -> (List<Piece>, Str) {
   claim run_on(result.0) + result.1.bytes == body
   claim every piece in result.0 { piece.text != "" }
 
-  var pieces = List<Piece>(), rest = body, line_width = 0
+  var pieces = List<Piece>(), rest = body, line = first_line(body), line_width = 0
   loop {
     invariant run_on(pieces) + rest.bytes == body
     invariant every piece in pieces { piece.text != "" }
@@ -100,7 +100,15 @@ fn split_body(body: Str) -> (List<Piece>, Str) {
     if after_space.is_empty() { return (pieces, space) }
 
     word = first_word(after_space)
-    if edit pieces.last() is some(last) and continues(last.text, space, word, line_width) {
+    var is_joinable = true
+    if line_breaks(space) > 0 {
+      above = replace(edit line, first_line(after_space))
+      is_joinable = line_breaks(space) == 1 and may_be_wrapping(above, line)
+    }
+
+    if is_joinable
+        and edit pieces.last() is some(last)
+        and continues(last.text, space, word, line_width) {
       last.text.add(space)
       last.text.add(word)
     } else {
@@ -139,15 +147,20 @@ pub fn wording(text: Str) -> Text {
   text.words().list().join(" ")
 }
 
-// Puts one space in place of each line break and the spacing around it, and leaves the rest alone.
+// Puts one space in place of each line break that may be wrapping, and of the spacing around it.
+// Any other line break is left as a line feed.
 pub fn unwrapped(text: Str) -> Text {
-  var joined = "", rest = text
-  while not rest.is_empty() {
-    (word, after_word) = unicode.split_prefix_where(rest, char => not is_any_spacing(char))
-    (space, after_space) = unicode.split_prefix_where(after_word, is_any_spacing)
-    joined.add(word)
-    joined.add(if line_breaks(space) > 0 { " " } else { space })
-    rest = after_space
+  lines = text.lines()
+  var joined = ""
+  for at, line in lines {
+    if at > 0 and may_be_wrapping(lines[at - 1], line) {
+      (_, tail) = unicode.split_suffix_where(lines[at - 1], is_any_spacing)
+      (_, words) = unicode.split_prefix_where(line, is_any_spacing)
+      joined.truncate(joined.size - tail.size)
+      joined.add(" {words}")
+    } else {
+      joined.add(if at > 0 { "\n{line}" } else { line })
+    }
   }
 
   joined
@@ -207,17 +220,38 @@ fn first_word(text: Str) -> Str {
   text
 }
 
-// Says whether `word` belongs to the sentence before it.
+fn first_line(text: Str) -> Str { text.cut('\n').0 }
+
+// Says whether `word` belongs to the sentence before it, if nothing but wrapping comes between.
 fn continues(sentence: Str, space: Str, word: Str, line_width: Int) -> Bool {
-  starts_lower = word.chars.first() is some(first) and unicode.is_lower(first)
-  match line_breaks(space) {
-    0 => starts_lower or word.chars.all(is_closer) or not is_complete(sentence, word)
-    1 => not is_label(word)
-      and not sentence.ends_with(";")
-      and not sentence.ends_with(":")
-      and (starts_lower or is_wrapped(line_width) and not is_complete(sentence, word))
-    else => false
+  if starts_lower(word) { return true }
+  if line_breaks(space) == 0 {
+    return word.chars.all(is_closer) or not is_complete(sentence, word)
   }
+
+  is_wrapped(line_width) and not is_complete(sentence, word)
+}
+
+// A break that sets off a paragraph, an item of a list or a row of a table is never wrapping.
+fn may_be_wrapping(line: Str, next_line: Str) -> Bool {
+  (above, below) =
+    (unicode.trim_where(line, is_any_spacing), unicode.trim_where(next_line, is_any_spacing))
+  if above.is_empty() or below.is_empty() or above.ends_with(";") or above.ends_with(":") {
+    return false
+  }
+
+  if is_label(first_word(below)) or has_columns(below) { return false }
+
+  // The tab after a paragraph's number doesn't make a row of it.
+  lead = first_word(above)
+  words = if is_label(lead) or is_number(lead) { above[lead.size..].trim() } else { above }
+  starts_lower(below) or not has_columns(words)
+}
+
+fn has_columns(line: Str) -> Bool { line.contains("\t") or line.contains("   ") }
+
+fn starts_lower(text: Str) -> Bool {
+  text.chars.first() is some(first) and unicode.is_lower(first)
 }
 
 // A line that stops in mid-sentence at about this width was wrapped, and isn't a heading.
@@ -252,8 +286,19 @@ fn is_number(word: Str) -> Bool {
       or word.chars.all(c => c is 'I' | 'V' | 'X'))
 }
 
-// Says whether a word numbers an item in a list, as "(a)", "iv)" and "2." do.
+// Says whether a word begins an item in a list, as "(a)", "iv)", "2.", "b." and a bullet do.
 fn is_label(word: Str) -> Bool {
-  word.char_count() <= 6 and word.ends_with(")")
-    or word.strip_suffix(".") is some(stem) and is_number(stem) and stem.size <= 3
+  if word is "•" | "·" | "▪" | "*" | "-" | "–" | "—" | "|" { return true }
+  if word.strip_suffix(")") is some(stem) {
+    return stem.char_count() <= 5 or is_small_numeral(stem.trim_prefix("("))
+  }
+
+  stem = word.strip_suffix(".") else return false
+  is_number(stem) and stem.size <= 3 or is_small_numeral(stem)
+}
+
+// One small letter, or a Roman numeral in small letters.
+fn is_small_numeral(word: Str) -> Bool {
+  word.size == 1 and word[0] is 'a'..='z'
+    or word.size > 1 and word.chars.all(c => c is 'i' | 'v' | 'x')
 }

@@ -26,10 +26,19 @@ test "a heading and each item of a list stand alone" {
     == ["Article 1", "Scope", "It covers:", "(a) ships; and", "b) boats;", "rafts."]
 }
 
+test "each row of a table stands alone, and so does the line after it" {
+  row = "Atlantic cod (Gadus morhua)\tNorthern Strait, zone 4\tTrawl\t14 500"
+  expect sentences("{row}\n{row}\nhake    300\n{row}\nIn tonnes")
+    == [row, row, "hake    300", row, "In tonnes"]
+}
+
 test "a wrapped line doesn't end its sentence" {
   expect sentences("The Parties\nshall meet.").size == 1
   expect sentences(
     "The Parties shall send their reports to the Secretariat of the United\r\nNations."
+  ).size == 1
+  expect sentences(
+    "1.\tThe Parties shall send their reports to the Secretariat of the United\n\tNations."
   ).size == 1
   expect wording("The Parties\r\n  shall meet.") == "The Parties shall meet."
 }

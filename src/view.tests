@@ -252,6 +252,11 @@ fn with_endings(text: Str, has_crlf: Bool) -> Text {
   text.replace("\n", if has_crlf { "\r\n" } else { "\n" })
 }
 
+// A line with a tab between two of its words is a row, so the break before it stays.
+fn starts_row(gaps: [Gap]) -> Bool {
+  gaps.first_where(gap => gap is :tab | :mixed | :wrap | :padded_wrap) is some(:tab | :mixed)
+}
+
 test "retyping a word changes nothing else in either text, but for joining its sentence's lines" (
   gaps: Gaps,
   choice: u8,
@@ -262,13 +267,21 @@ test "retyping a word changes nothing else in either text, but for joining its s
 ) {
   sentence = "cod{gaps.map(gap => "{gap.text}cod").join("")}"
   text = with_endings("{setting.before}{sentence}{setting.after}", has_crlf)
-  var desk = Desk.with_texts(text, text)
-  _ = desk.press("{if side is :right { "l" } else { "" }}{setting.keys}\r\r")
+
+  // The spacing is pasted in, since a file with these line breaks may divide into several rows.
+  plain = with_endings("{setting.before}cod{" cod".repeat(gaps.size)}{setting.after}", has_crlf)
+  var desk = Desk.with_texts(plain, plain)
+  paste = "\r\x15\x1b[200~{sentence}\x1b[201~\r"
+  _ = desk.press("{setting.keys}{paste}l{paste}{if side is :left { "h" } else { "" }}\r\r")
   expect texts(desk.app.paired()) == (text, text) and desk.marked() == []
 
   at = Int(choice) % (gaps.size + 1)
-  head = gaps[..at].map(gap => "cod{gap.once_edited}").join("")
-  tail = gaps[at..].map(gap => "{gap.once_edited}cod").join("")
+  edited = List.filled_by(gaps.size, n => {
+    if starts_row(gaps[n + 1..]) { gaps[n].text } else { gaps[n].once_edited }
+  })
+
+  head = edited[..at].map(gap => "cod{gap}").join("")
+  tail = edited[at..].map(gap => "{gap}cod").join("")
   _ = desk.press("\r{"\x1b[D".repeat(tail.char_count())}\x7f\x7f\x7f{retyped.text}\r")
   expect desk.app.paired().text(side)
     == with_endings("{setting.before}{head}{retyped.text}{tail}{setting.after}", has_crlf)
