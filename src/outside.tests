@@ -95,3 +95,11 @@ test "rewording any sentences elsewhere marks their partners and no others" (
   expect catch_up(edit paired, :left, revised.join(" ")) == is_reworded.count(each => each)
   expect paired.pairings.map(pair => pair.right[0].is_marked) == is_reworded
 }
+
+test "rewording the first of three equal sentences marks its own partner" {
+  tariff = "Duties\n\nFree.\nFree.\nFree.\nIt ends in 2030."
+  var paired = Alignment.of(tariff, "Droits\n\nUn.\nDeux.\nTrois.\nIl finit en 2030.")
+  revised = "Duty\n\nTaxed.\nFree.\nFree.\nIt ends in 2040."
+  expect catch_up(edit paired, :left, revised) == 3
+  expect outline(paired) == "1-1 1-1 1-1 1-1 1-1" and outstanding.positions(paired) == [0, 1, 4]
+}
