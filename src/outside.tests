@@ -103,3 +103,32 @@ test "rewording the first of three equal sentences marks its own partner" {
   expect catch_up(edit paired, :left, revised) == 3
   expect outline(paired) == "1-1 1-1 1-1 1-1 1-1" and outstanding.positions(paired) == [0, 1, 4]
 }
+
+table Stock | text: Str {
+  free      | "Free."
+  reserved  | "Reserved."
+}
+
+// A clause has stock words, or else words of its own.
+data Clause { stock: Stock?, is_reworded: Bool }
+
+type Clauses = List<Clause> where it.size <= 10
+
+test "rewording marks just the right partners, however often the sentences repeat" (
+  clauses: Clauses,
+  has_new_title: Bool,
+  side: Side,
+) {
+  var text = "", revised = if has_new_title { "Title\n\nPreamble\n\n" } else { "Preamble\n\n" }
+  for at, clause in clauses {
+    words = "{clause.stock?.text else "Clause {at} holds."}\n"
+    text.add(words)
+    revised.add(if clause.is_reworded { "Clause {at} is new.\n" } else { words })
+  }
+
+  var paired = Alignment.of("Preamble\n\n{text}", "Preamble\n\n{text}")
+  _ = catch_up(edit paired, side, revised)
+  partners = paired.pairings.flat_map(pair => pair.on(side.other()))
+  expect partners[1..].map(partner => partner.is_marked) == clauses.map(each => each.is_reworded)
+  expect paired.pairings.size == clauses.size + if has_new_title { 2 } else { 1 }
+}
