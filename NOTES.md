@@ -39,6 +39,9 @@
   that's deleted from a line that has others takes one of the gaps beside it.
 - In a text that was changed in another program, new spaces, tabs and line breaks mark nothing,
   unless the sentences then divide differently. A change to a wide, thin or no-break space does mark.
+- In a text that was changed in another program, a sentence that repeats is taken to be the copy
+  that leaves the fewest sentences added or deleted. That isn't worked out in a stretch of over
+  1,000 sentences that are all repeated or changed, where a neighbor's partner may get the mark.
 - A sentence ends at a stop, a blank line, or a line break that doesn't look like wrapping. Common
   abbreviations, initials and labels such as "1." don't end one, and nor does "Annex A.".
 - An added sentence has no partner until a realigning or a pin gives it one, unless it was typed

@@ -1,8 +1,8 @@
 // Takes in a text that was changed outside the editor, as if each change had been typed here.
-import diff
 import ./alignment { Alignment, Place }
 import ./editing
 import ./marks { is_edit }
+import ./matching
 import ./pairing { Side }
 import ./prose { Piece }
 
@@ -25,7 +25,7 @@ pub fn catch_up(edit paired: Alignment, side: Side, text: Str) -> Int {
 
   // This works backward, so that adding sentences doesn't move the places that are still to come.
   var old_end = before.size, new_end = after.size, count = 0
-  for (i, j) in reverse [(-1, -1)] + successors(before, after) {
+  for (i, j) in reverse [(-1, -1)] + matching.successors(before, after) {
     invariant is_edit(old paired, paired, side)
 
     (deleted, added) = (places[i + 1..old_end], now.pieces[j + 1..new_end])
@@ -44,24 +44,4 @@ pub fn catch_up(edit paired: Alignment, side: Side, text: Str) -> Int {
   }
 
   count
-}
-
-// Returns the positions of each old sentence and of the new one that it became, in order.
-fn successors(before: [Text], after: [Text]) -> List<(Int, Int)> {
-  var found = List<(Int, Int)>(), from = (0, 0)
-  unchanged = diff.items(before, after).filter_map(change => {
-    :same(i, j) = change else return none
-    (Int(i), Int(j))
-  })
-
-  for to in unchanged + [(before.size, after.size)] {
-    for (i, j) in diff.pair_lines(before[from.0..to.0], after[from.1..to.1], text => text) {
-      found.push((from.0 + i, from.1 + j))
-    }
-
-    if to.0 < before.size { found.push(to) }
-    from = (to.0 + 1, to.1 + 1)
-  }
-
-  found
 }
