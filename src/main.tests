@@ -161,6 +161,19 @@ test "a text that was only changed elsewhere isn't overwritten" with scenarios {
   })
 }
 
+test "the list has a passage that was changed elsewhere while the editor was open" with scenarios {
+  with_texts(() => {
+    editor = start()
+    write_file("fr.txt", french.replace("10", "30"))
+    press(editor, "s", "Saved")
+    expect read_file("review/outstanding.txt") is some(list)
+      and list.contains("Review:  It lasts 10 years.")
+    press(editor, "", "list of 1 outstanding")
+    press(editor, "", "fr.txt was changed elsewhere")
+    quit(editor)
+  })
+}
+
 test "damaged pairings are refused and left alone, and so is one file given twice" with scenarios {
   with_texts(() => {
     expect run_command("en.txt en.txt review").stderr.contains("the same file")
