@@ -1,7 +1,8 @@
 import system { FakeDisk }
 import ./alignment { Place }
 import ./editing
-import ./samples { english, french }
+import ./pairing { Side }
+import ./samples { Scraps, english, french, some_place, text_from }
 
 with Fs, Disk, FileInfo, FileControl = FakeDisk.new()
 
@@ -53,4 +54,35 @@ test "a conflict in any file stops the save before it writes" {
   Fs.files[name] = copy "Theirs.".bytes
   expect files.save(edited(files), false) fails Conflict { .. }
   expect io.read_text("en.txt") == english and Fs.files[name] == "Theirs."
+}
+
+// The editor is open all along. Someone else writes straight to a text's file.
+type Deed = edit_here | edit_elsewhere | confirm | save
+
+data Step { deed: Deed, side: Side, choice: u8, typed: Scraps }
+
+type Steps = List<Step> where it.size <= 6
+
+test "a save's list is the one that the next run would make, whoever has changed the texts" (
+  steps: Steps,
+) {
+  var files = open_samples()
+  var paired = copy files.opened.value
+  for step in steps + [Step { deed: :save, side: :left, choice: 0, typed: [] }] {
+    place = some_place(paired, step.side, step.choice) else return
+    match step.deed {
+      :edit_here => editing.write(edit paired, place, text_from(step.typed))
+      :edit_elsewhere => {
+        var theirs = copy paired
+        editing.write(edit theirs, place, text_from(step.typed))
+        io.save(if step.side is :left { "en.txt" } else { "fr.txt" }, theirs.text(step.side))
+      }
+      :confirm => paired.confirm(place.at)
+      :save => {
+        _ = files.save(paired, false) catch Conflict(_) { files.save(paired, true) }
+        expect io.read_text("review/outstanding.txt")
+          == outstanding.report(open().opened.value, ("en.txt", "fr.txt"))
+      }
+    }
+  }
 }
