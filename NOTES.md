@@ -51,6 +51,8 @@
 - Picks take in any sentences that lie between two of them in one text.
 - A text that wasn't edited here is never written. If a file that has to be written was changed by
   someone else, the save stops and asks. It asks again if there's another change before the answer.
+- If a text is changed elsewhere during a run, a save says so and lists those passages too, but the
+  panes only show them in the next run. If it can't be read any more, the save says that instead.
 - If a signal or a lost terminal ends the program with unsaved changes, the texts are left alone,
   and copies go in the review folder as left-N.txt and right-N.txt. Unsaved pins, confirmations and a
   draft that's still being typed are lost.

@@ -197,10 +197,9 @@ pub fn App.redo(edit self) {
 
 pub fn App.has_unsaved_changes(self) -> Bool { @saved_number != @history.now.number }
 
-pub fn App.note_saved(edit self) {
+pub fn App.note_saved(edit self, notice: Str) {
   @saved_number = @history.now.number
-  count = outstanding.positions(@paired()).size
-  @tell("Saved, with a list of {count.with_noun("outstanding passage", "outstanding passages")}.")
+  @tell(notice)
 }
 
 pub fn App.fail_to_save(edit self, notice: Str) {

@@ -48,12 +48,12 @@ fn save(edit state: State, request: view.SaveRequest) {
   }
 
   // It never reports a save, or quits, unless the save went through.
-  claim before App.note_saved(_) { Workspace.save returned _ }
+  claim before App.note_saved(_, _) { Workspace.save returned _ }
   claim before ui.quit() { Workspace.save returned _ }
 
   if request is :save_copies { return state.app.tell(save_copies(edit state)) }
 
-  state.files.save(state.app.paired(), request is :overwrite) catch e {
+  receipt = state.files.save(state.app.paired(), request is :overwrite) catch e {
     match e {
       workspace.Conflict(conflict) => state.app.dialog = :conflict(conflict.names.join(" and "))
       io.Error(problem) => state.app.fail_to_save("Not saved: {problem.unquoted()}")
@@ -62,8 +62,22 @@ fn save(edit state: State, request: view.SaveRequest) {
     return
   }
 
-  state.app.note_saved()
+  state.app.note_saved(saved_notice(receipt))
   if request is :save_and_quit { ui.quit() }
+}
+
+fn saved_notice(receipt: workspace.Receipt) -> Text {
+  listed = receipt.listed.with_noun("outstanding passage", "outstanding passages")
+  var notice = "Saved, with a list of {listed}."
+  for name in receipt.changed {
+    notice.add("\n{name} was changed elsewhere. Reopen to see how.")
+  }
+
+  for name in receipt.unreadable {
+    notice.add("\n{name} is gone or can't be read, so the list goes by what's shown here.")
+  }
+
+  notice
 }
 
 // Returns what to tell the reviser.

@@ -174,6 +174,17 @@ test "the list has a passage that was changed elsewhere while the editor was ope
   })
 }
 
+test "a text that can't be read any more is reported, and the other is still saved" with scenarios {
+  with_texts(() => {
+    editor = start()
+    write_file("fr.txt", [0xe9])
+    press(editor, "\r bis\rs", "fr.txt is gone or can't be read")
+    press(editor, "", "list of 1 outstanding")
+    quit(editor)
+    expect read_file("en.txt") == english.replace("Article 1", "Article 1 bis")
+  })
+}
+
 test "damaged pairings are refused and left alone, and so is one file given twice" with scenarios {
   with_texts(() => {
     expect run_command("en.txt en.txt review").stderr.contains("the same file")

@@ -4,7 +4,10 @@ import file_changes { Snapshot }
 import io
 import json
 import ./alignment { Alignment, contents }
+import ./marks { keeps_marks }
+import ./outside
 import ./outstanding
+import ./pairing { Side }
 import ./saved
 
 const pairings_name = "pairings.json"
@@ -12,6 +15,10 @@ const list_name = "outstanding.txt"
 
 // Someone else has changed these files since they were read or saved here.
 pub data Conflict { names: List<Text> }
+
+// How many passages a save listed, and the names of the texts that it found had been changed
+// elsewhere, or couldn't read.
+pub data Receipt { listed: Int = 0, changed: List<Text> = [], unreadable: List<Text> = [] }
 
 // A file, and what it held when it was last read or saved here.
 data Tracked { path: Path, name: Text, seen: Frozen<Snapshot> }
@@ -87,7 +94,7 @@ pub fn Workspace.open(
 // The files can't all be replaced at once, so the order matters. Pairings are on the disk before a
 // text changes, and the new ones go last. After a crash in between, the next run finds that a text
 // differs from its pairings, and marks the partners again.
-pub fn Workspace.save(edit self, paired: Alignment, overwrites: Bool) {
+pub fn Workspace.save(edit self, paired: Alignment, overwrites: Bool) -> Receipt {
   // A text is only written if it was edited, and only over what was last seen there or what the
   // reviser chose to overwrite.
   claim before Snapshot.replace_if_unchanged(expected, path, bytes, _) {
@@ -127,8 +134,10 @@ pub fn Workspace.save(edit self, paired: Alignment, overwrites: Bool) {
   claim if succeeds { (old @right).is_up_to_date(contents(paired, :right)) }
   claim if succeeds { was_written(old @pairings.path, saved.encode(paired)) }
   claim if succeeds {
-    any io.save(_, list, _) returned _ {
-      list == outstanding.report(paired, (@left.name, @right.name))
+    any Workspace.as_on_disk(_, given) returned found {
+      given == paired and any io.save(_, list, _) returned _ {
+        list == outstanding.report(found.0, (@left.name, @right.name))
+      }
     }
   }
 
@@ -161,8 +170,38 @@ pub fn Workspace.save(edit self, paired: Alignment, overwrites: Bool) {
   @save_first_pairings()
   if is_left_edited { @left.save(left) }
   if is_right_edited { @right.save(right) }
-  io.save(@list_path(), outstanding.report(paired, (@left.name, @right.name)))
+  (current, receipt) = @as_on_disk(paired)
+  io.save(@list_path(), outstanding.report(current, (@left.name, @right.name)))
   @pairings.save(saved.encode(paired))
+  receipt
+}
+
+// Takes in what has been changed elsewhere, as the next run will. This is only for the list: in the
+// editor, an undo would turn someone else's change into an edit to be saved over theirs.
+fn Workspace.as_on_disk(self, paired: Alignment) -> (Alignment, Receipt) {
+  claim keeps_marks(paired.pairings, result.0.pairings)
+  claim if result.1.changed.is_empty() { result.0 == paired }
+
+  var current = copy paired, receipt = Receipt {}
+  for side in Side.all {
+    invariant keeps_marks(paired.pairings, current.pairings)
+    invariant if receipt.changed.is_empty() { current == paired }
+
+    file = if side is :left { @left } else { @right }
+
+    // A text that can't be read mustn't keep the reviser's own work from being saved.
+    text = io.read_text(file.path) catch _ {
+      receipt.unreadable.push(file.name)
+      continue
+    }
+
+    if file.held(text) { continue }
+    receipt.changed.push(file.name)
+    _ = outside.catch_up(edit current, side, text)
+  }
+
+  receipt.listed = outstanding.positions(current).size
+  (current, receipt)
 }
 
 // Keeps edits that can't go in the texts themselves. If a copy is later moved over its text, the

@@ -27,7 +27,7 @@ test "wherever the power fails in a save, each text is whole and each edit that 
   var files = open_samples()
   paired = edited(files)
   Disk.power_loss_after = each(0..40)
-  files.save(paired, false) catch _ {}
+  _ = files.save(paired, false) catch _ {}
   Disk.restart(each(0..4))
 
   after = open().opened
@@ -43,7 +43,7 @@ test "a save that fails on a full disk can be tried again" {
   Fs.free_bytes = 0
   expect files.save(paired, false) fails io.Error { reason: :full, .. }
   Fs.free_bytes = 1_000_000
-  files.save(paired, false)
+  _ = files.save(paired, false)
   expect open().opened.value == paired
 }
 
