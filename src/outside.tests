@@ -132,3 +132,11 @@ test "rewording marks just the right partners, however often the sentences repea
   expect partners[1..].map(partner => partner.is_marked) == clauses.map(each => each.is_reworded)
   expect paired.pairings.size == clauses.size + if has_new_title { 2 } else { 1 }
 }
+
+test "a confirmed sentence that ends in an initial isn't marked by a change somewhere else" {
+  var paired = Alignment.of(english, french)
+  editing.write(edit paired, Place { at: 4, side: :left }, "A Party may withdraw under Annex A.")
+  paired.confirm(4)
+  expect catch_up(edit paired, :left, paired.text(:left).replace("1,500", "1,800")) == 1
+  expect outstanding.positions(paired) == [1]
+}
