@@ -140,3 +140,39 @@ test "a confirmed sentence that ends in an initial isn't marked by a change some
   expect catch_up(edit paired, :left, paired.text(:left).replace("1,500", "1,800")) == 1
   expect outstanding.positions(paired) == [1]
 }
+
+data Edit { choice: u8, typed: Scraps, adds: Bool }
+
+type Edits = List<Edit> where it.size <= 4
+type Revision = title_reworded | title_indented | line_endings
+
+test "a change elsewhere marks only its own partner, whatever was edited and confirmed here" (
+  body: Scraps,
+  edits: Edits,
+  revision: Revision,
+) {
+  text = "Old title\n\nPreamble\n\nIt begins. {text_from(body)}"
+  var paired = Alignment.of(text, text)
+  for change in edits {
+    place = some_place(paired, :left, change.choice) else return
+    if place.at < 2 { continue }
+    if change.adds {
+      _ = editing.add(edit paired, place, :sentence, text_from(change.typed))
+    } else {
+      editing.write(edit paired, place, text_from(change.typed))
+    }
+  }
+
+  for at in reverse 0..paired.pairings.size { paired.confirm(at) }
+  saved = paired.text(:left)
+  revised = match revision {
+    :title_reworded => saved.replace("Old title", "New title")
+    :title_indented => "\t{saved}"
+    :line_endings => saved.replace("Old title\n", "Old title\r\n")
+  }
+
+  count = catch_up(edit paired, :left, revised)
+  expect paired.text(:left) == revised
+  expect count == if revision is :title_reworded { 1 } else { 0 }
+  expect paired.pairings[1..].all(pair => not pair.needs_review())
+}
