@@ -39,6 +39,8 @@
   that's deleted from a line that has others takes one of the gaps beside it.
 - In a text that was changed in another program, new spaces, tabs and line breaks mark nothing,
   unless the sentences then divide differently. A change to a wide, thin or no-break space does mark.
+- Sentences stay divided as an edit left them, even if the file would divide otherwise. If one of
+  them is then changed in another program, those that run into it count as changed too.
 - In a text that was changed in another program, a sentence that repeats is taken to be the copy
   that leaves the fewest sentences added or deleted. That isn't worked out in a stretch of over
   1,000 sentences that are all repeated or changed, where a neighbor's partner may get the mark.

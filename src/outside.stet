@@ -1,5 +1,6 @@
 // Takes in a text that was changed outside the editor, as if each change had been typed here.
 import ./alignment { Alignment, Place }
+import ./division
 import ./editing
 import ./marks { is_edit }
 import ./matching
@@ -13,22 +14,23 @@ pub fn catch_up(edit paired: Alignment, side: Side, text: Str) -> Int {
   now = prose.split(text)
   paired.set_margins(side, now.margins)
 
-  // An edit can leave sentences that `split` would divide differently, and that's no change.
-  if paired.text(side) == text { return 0 }
+  earlier = paired.text(side)
+  if earlier == text { return 0 }
 
   places = paired.places(side)
   before = places.map(place => {
     prose.wording(paired.sentence(place)?.text else panic("`places` lists sentences"))
   })
 
-  after = now.pieces.map(piece => prose.wording(piece.text))
+  pieces = division.restored(before, prose.split(earlier).pieces, now.pieces)
+  after = pieces.map(piece => prose.wording(piece.text))
 
   // This works backward, so that adding sentences doesn't move the places that are still to come.
   var old_end = before.size, new_end = after.size, count = 0
   for (i, j) in reverse [(-1, -1)] + matching.successors(before, after) {
     invariant is_edit(old paired, paired, side)
 
-    (deleted, added) = (places[i + 1..old_end], now.pieces[j + 1..new_end])
+    (deleted, added) = (places[i + 1..old_end], pieces[j + 1..new_end])
     count += deleted.size + added.size
     for place in deleted { paired.rewrite(place, Piece { space: " ", text: "" }) }
 
@@ -36,7 +38,7 @@ pub fn catch_up(edit paired: Alignment, side: Side, text: Str) -> Int {
       _ = editing.insert(edit paired, Place { at: 0, side }, added)
     } else {
       _ = editing.insert(edit paired, Place { ..places[i], index: places[i].index + 1 }, added)
-      paired.rewrite(places[i], now.pieces[j])
+      paired.rewrite(places[i], pieces[j])
       if before[i] != after[j] { count += 1 }
     }
 

@@ -121,6 +121,25 @@ fn split_body(body: Str) -> (List<Piece>, Str) {
   }
 }
 
+// How many characters a text has, apart from the spacing that can come between two sentences.
+pub fn sign_count(text: Str) -> Int { text.char_list().count(char => not is_spacing(char)) }
+
+// Divides the same text into sentences with these counts of signs, which have to add up to its own.
+pub fn recut(pieces: [Piece], lengths: [Int]) -> List<Piece> {
+  whole = pieces.map(piece => "{piece.space}{piece.text}").join("")
+  var cut = List<Piece>(), piece = Piece { space: "", text: "" }, count = 0
+  for char in whole.chars {
+    if not is_spacing(char) { count += 1 }
+    if count == 0 { piece.space.push_char(char) } else { piece.text.push_char(char) }
+    if count == lengths[cut.size] {
+      cut.push(replace(edit piece, Piece { space: "", text: "" }))
+      count = 0
+    }
+  }
+
+  cut
+}
+
 // Anything but Unicode's white space and the byte order mark.
 pub spec fn is_printed(code: Int) -> Bool {
   code is not 0x09..=0x0d | 0x20 | 0x85 | 0xa0 | 0x1680 | 0x2000..=0x200a | 0x2028 | 0x2029 | 0x202f
