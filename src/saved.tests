@@ -23,3 +23,8 @@ test "a file that breaks the rules is refused" {
   )
   expect resume(contents, "A", "C") fails json.Error { .. }
 }
+
+test "a text that was replaced by a copy of the other, which was then revised, isn't a swap" {
+  (paired, _) = resume(encode(Alignment.of(english, french)), english.replace("90", "60"), english)
+  expect paired.text(:right) == english and paired.pairings[4].right[0].is_marked
+}
