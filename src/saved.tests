@@ -28,3 +28,34 @@ test "a text that was replaced by a copy of the other, which was then revised, i
   (paired, _) = resume(encode(Alignment.of(english, french)), english.replace("90", "60"), english)
   expect paired.text(:right) == english and paired.pairings[4].right[0].is_marked
 }
+
+// What has become of one sentence of a text since the save.
+type Fate = kept | reworded | copied_from_other
+
+fn version(own: Str, other: Str, fates: [Fate]) -> Text {
+  var text = ""
+  for at, fate in fates {
+    text.add(match fate {
+      :kept => "{own} clause {at} holds.\n"
+      :reworded => "{own} clause {at} lapses.\n"
+      :copied_from_other => "{other} clause {at} holds.\n"
+    })
+  }
+
+  text
+}
+
+test "the order is only refused if neither text is in its place" (
+  left_fates: [Fate; 4],
+  right_fates: [Fate; 4],
+) {
+  first: [Fate; 4] = [:kept; 4]
+  contents = encode(Alignment.of(version("En", "Fr", first), version("Fr", "En", first)))
+  (left, right) = (version("En", "Fr", left_fates), version("Fr", "En", right_fates))
+  are_their_own = [left_fates, right_fates].map(fates => {
+    fates.has(:kept) and not fates.has(:copied_from_other)
+  })
+
+  if are_their_own.has(true) { expect resume(contents, left, right) succeeds }
+  if not are_their_own.has(false) { expect resume(contents, right, left) fails Swapped {} }
+}
