@@ -59,5 +59,5 @@
   and copies go in the review folder as left-N.txt and right-N.txt. Unsaved pins, confirmations and a
   draft that's still being typed are lost.
 - Changes made in another program are only found once there has been a save. Giving the texts in
-  the other order is then refused.
+  the other order is then refused, unless one of them is more like the text saved on its own side.
 - Right-to-left text is paired and saved correctly, but isn't reordered on the screen.

@@ -28,10 +28,10 @@ pub fn resume(contents: [u8], left: Str, right: Str) -> (Alignment, Int) {
   }
 
   var paired = Alignment.from_pairings(json.decode_saved<Saved>(contents).pairings)
-  as_given = shared_count(paired, :left, left) + shared_count(paired, :right, right)
-  if shared_count(paired, :left, right) + shared_count(paired, :right, left) > as_given {
-    fail Swapped {}
-  }
+
+  // One text that's in its place settles the order, whatever has become of the other.
+  (left_fit, right_fit) = (fit(paired, :left, left), fit(paired, :right, right))
+  if max(left_fit, right_fit) <= 0 and min(left_fit, right_fit) < 0 { fail Swapped {} }
 
   count = outside.catch_up(edit paired, :left, left) + outside.catch_up(edit paired, :right, right)
   (paired, count)
@@ -42,6 +42,11 @@ pub proof fn marks_outlast_a_restart(paired: Alignment, left: Str, right: Str) {
   claim if resume(encode(paired), left, right) returns resumed {
     keeps_marks(paired.pairings, resumed.0.pairings)
   }
+}
+
+// How many more of its sentences a text shares with this side than with the other.
+fn fit(paired: Alignment, side: Side, text: Str) -> Int {
+  shared_count(paired, side, text) - shared_count(paired, side.other(), text)
 }
 
 fn shared_count(paired: Alignment, side: Side, text: Str) -> Size {
