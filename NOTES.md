@@ -3,6 +3,20 @@
 ## Open questions
 - **Is closing or opening a gap "a change of spacing alone"?** Taken as no: `14<TAB>500` to `14500`,
   or "now here" to "nowhere", changes the words, so it marks the partner.
+- **Should a line that ends in a comma be taken for wrapping?** Taken as yes, if it's 60 to 82
+  characters wide. So two such paragraphs of a preamble, with no blank line between, are one
+  sentence, and an edit joins them. The alternative is that an edit never joins lines.
+- **Should opening two texts be enough to start tracking them?** Taken as no: nothing is written
+  until a save, so after a look and a `q`, a change made elsewhere is never marked.
+- **Should a review folder refuse a different pair of texts?** Taken as no: they count as the old
+  texts rewritten, and a save then replaces the old pair's record.
+- **Is outstanding.txt anyone's work?** Taken as no: each save replaces it, with any notes in it.
+- **Should a signal or a lost terminal keep pins, confirmations and a draft?** Taken as no: only the
+  texts are copied.
+- **Should a no-break space that's put in by another program mark the partner?** Taken as yes,
+  unlike in the edit box. A line that has only such a space counts as a sentence.
+- **Is a sentence that's added and then deleted a change?** Taken as yes: it shows as an empty
+  "(deleted)" until it's confirmed, and realigning can pair it with a passage and mark that.
 
 ## Rules that must always hold
 1. Every sentence belongs to exactly one pairing, even if its other side is empty, and pairings
