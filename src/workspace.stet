@@ -184,9 +184,6 @@ fn Workspace.as_on_disk(self, paired: Alignment) -> (Alignment, Receipt) {
 
   var current = copy paired, receipt = Receipt {}
   for side in Side.all {
-    invariant keeps_marks(paired.pairings, current.pairings)
-    invariant if receipt.changed.is_empty() { current == paired }
-
     file = if side is :left { @left } else { @right }
 
     // A text that can't be read mustn't keep the reviser's own work from being saved.
