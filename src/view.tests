@@ -9,14 +9,14 @@ const end = "\x1b[F"
 
 data Desk { app: App, session: ui.Session }
 
-fn Desk.with_texts(left: Str, right: Str, size: (Int, Int) = (80, 24)) -> Desk {
-  var desk = Desk {
-    app: App.new(Alignment.of(left, right), ("en.txt", "fr.txt")),
-    session: ui.Session.new(size),
-  }
-
+fn Desk.of(paired: Alignment, size: (Int, Int) = (80, 24)) -> Desk {
+  var desk = Desk { app: App.new(paired, ("en.txt", "fr.txt")), session: ui.Session.new(size) }
   _ = desk.frame()
   desk
+}
+
+fn Desk.with_texts(left: Str, right: Str, size: (Int, Int) = (80, 24)) -> Desk {
+  Desk.of(Alignment.of(left, right), size)
 }
 
 fn Desk.new() -> Desk { Desk.with_texts(english, french) }
@@ -270,7 +270,12 @@ test "retyping a word changes nothing else in either text, but for joining its s
 
   // The spacing is pasted in, since a file with these line breaks may divide into several rows.
   plain = with_endings("{setting.before}cod{" cod".repeat(gaps.size)}{setting.after}", has_crlf)
-  var desk = Desk.with_texts(plain, plain)
+  var paired = Alignment.of(plain, plain)
+
+  // A file of one line wouldn't show which line endings to use.
+  for pane in Side.all { paired.set_margins(pane, prose.split(text).margins) }
+
+  var desk = Desk.of(paired)
   paste = "\r\x15\x1b[200~{sentence}\x1b[201~\r"
   _ = desk.press("{setting.keys}{paste}l{paste}{if side is :left { "h" } else { "" }}\r\r")
   expect texts(desk.app.paired()) == (text, text) and desk.marked() == []
