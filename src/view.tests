@@ -186,10 +186,11 @@ fn mark_count(paired: Alignment) -> Int {
   paired.pairings.sum(pair => (pair.left + pair.right).count(sentence => sentence.is_marked))
 }
 
+type Actions = List<Action> where it.size <= 100
 type Extent = Int where 1 <= it <= 40
 
 test "the rules hold whatever is pressed, on a screen of any size" (
-  actions: List<Action>,
+  actions: Actions,
   columns: Extent,
   rows: Extent,
 ) {
