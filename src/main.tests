@@ -30,11 +30,13 @@ fn press(editor: HostProcess, keys: Str, expected: Str) {
   expect screen(editor).contains(expected)
 }
 
-fn start() -> HostProcess {
-  editor = start_command(arguments, has_terminal: true)
-  press(editor, "", "Article 1")
+fn start_showing(expected: Str, given: Str = arguments) -> HostProcess {
+  editor = start_command(given, has_terminal: true)
+  press(editor, "", expected)
   editor
 }
+
+fn start() -> HostProcess { start_showing("Article 1") }
 
 fn quit(editor: HostProcess) {
   editor.type_text("q")
@@ -330,13 +332,13 @@ test "two spaces are still two after a sentence is typed at the end" with scenar
   })
 }
 
-test "a wrapped sentence is only put on one line if it's edited" with scenarios {
+test "a wrapped sentence keeps its lines, whether or not it's edited" with scenarios {
   wrapped = "1.\tEach Party shall report its catch \n\twithin 30 days."
   with_sentences(wrapped, french_clause, editor => {
     press(editor, "\r\rs", "list of 0 outstanding")
     expect_files(wrapped, french_clause)
     press(editor, "{retyping("30", "60", " days.")}s", "list of 1 outstanding")
-    expect_files("1.\tEach Party shall report its catch within 60 days.", french_clause)
+    expect_files("1.\tEach Party shall report its catch \n\twithin 60 days.", french_clause)
   })
 }
 
@@ -367,5 +369,53 @@ test "a line break that's typed in place of a tab is saved, and marks nothing" w
   with_sentences("Article 4\tReports", "Article 4\tRapports", editor => {
     press(editor, "{retyping("\t", "\n", "Reports")}s", "list of 0 outstanding")
     expect_files("Article 4\nReports", "Article 4\tRapports")
+  })
+}
+
+test "an edited preamble keeps its three lines" with scenarios {
+  left = """
+    Considering the role of treaties in the history of international relations,
+    Noting that the principle of good faith is universally recognized,
+    Have agreed as follows:
+    """
+  right = """
+    Considérant le rôle des traités dans l'histoire des relations internationales,
+    Constatant que le principe de la bonne foi est universellement reconnu,
+    Sont convenus de ce qui suit :
+    """
+  with_sentences(left, right, editor => {
+    press(editor, "{retyping("follows", "below", ":")}s", "list of 1 outstanding")
+    expect_files(left.replace("follows", "below"), right)
+  })
+}
+
+test "a list of species keeps its lines through an edit and its undoing" with scenarios {
+  (left, right) = ("Species covered\ncod\nhake\nsole", "Espèces visées\ncabillaud\nmerlu\nsole")
+  with_sentences(left, right, editor => {
+    press(editor, "{retyping("hake", "ling", "\nsole")}s", "list of 1 outstanding")
+    expect_files("Species covered\ncod\nling\nsole", right)
+    press(editor, "us", "list of 0 outstanding")
+    expect_files(left, right)
+  })
+}
+
+test "a wrapped sentence is still one when an edit leaves its line short" with scenarios {
+  left = "The Secretariat shall send each report, within 30 days, to all the \r\n  Parties.\r\n"
+  right = "Le Secrétariat envoie chaque rapport, dans les 30 jours, à toutes les Parties.\r\n"
+  with_texts(() => {
+    write_file("en.txt", left)
+    write_file("fr.txt", right)
+    editor = start_showing("0 outstanding")
+    keys = retyping(", within 30 days,", "", " to all the \n  Parties.")
+    press(editor, "{keys}s", "list of 1 outstanding")
+    expect read_file("en.txt") == left.replace(", within 30 days,", "")
+    expect read_file("review/outstanding.txt") is some(list)
+      and list.contains("Changed: The Secretariat shall send each report to all the Parties.")
+    press(editor, "cs", "list of 0 outstanding")
+    quit(editor)
+
+    again = start_showing("Pairing 1 of 1")
+    press(again, "", "0 outstanding")
+    quit(again)
   })
 }
