@@ -218,18 +218,18 @@ test "the rules hold whatever is pressed, on a screen of any size" (
   expect desk.app.paired() == Alignment.of(english, french)
 }
 
-// Spacing between two words, and what's saved in its place once their sentence has been edited.
-table Gap     | text: Str             | once_edited: Str {
-  space       | " "                   | " "
-  two_spaces  | "  "                  | "  "
-  tab         | "\t"                  | "\t"
-  mixed       | "\t \t"               | "\t \t"
-  wide        | "\u{3000}"            | "\u{3000}"
-  no_break    | "\u{a0}"              | "\u{a0}"
-  thin        | "\u{2009}"            | "\u{2009}"
-  page_break  | "\x0c"                | "\x0c"
-  wrap        | "\n"                  | " "
-  padded_wrap | "\u{a0}\t\n \u{3000}" | " "
+// Spacing between two words.
+table Gap     | text: Str {
+  space       | " "
+  two_spaces  | "  "
+  tab         | "\t"
+  mixed       | "\t \t"
+  wide        | "\u{3000}"
+  no_break    | "\u{a0}"
+  thin        | "\u{2009}"
+  page_break  | "\x0c"
+  wrap        | "\n"
+  padded_wrap | "\u{a0}\t\n \u{3000}"
 }
 
 type Gaps = List<Gap> where 1 <= it.size <= 5
@@ -253,12 +253,7 @@ fn with_endings(text: Str, has_crlf: Bool) -> Text {
   text.replace("\n", if has_crlf { "\r\n" } else { "\n" })
 }
 
-// A line with a tab between two of its words is a row, so the break before it stays.
-fn starts_row(gaps: [Gap]) -> Bool {
-  gaps.first_where(gap => gap is :tab | :mixed | :wrap | :padded_wrap) is some(:tab | :mixed)
-}
-
-test "retyping a word changes nothing else in either text, but for joining its sentence's lines" (
+test "retyping a word changes nothing else in either text" (
   gaps: Gaps,
   choice: u8,
   retyped: Retyped,
@@ -282,12 +277,8 @@ test "retyping a word changes nothing else in either text, but for joining its s
   expect texts(desk.app.paired()) == (text, text) and desk.marked() == []
 
   at = Int(choice) % (gaps.size + 1)
-  edited = List.filled_by(gaps.size, n => {
-    if starts_row(gaps[n + 1..]) { gaps[n].text } else { gaps[n].once_edited }
-  })
-
-  head = edited[..at].map(gap => "cod{gap}").join("")
-  tail = edited[at..].map(gap => "{gap}cod").join("")
+  head = gaps[..at].map(gap => "cod{gap.text}").join("")
+  tail = gaps[at..].map(gap => "{gap.text}cod").join("")
   _ = desk.press("\r{"\x1b[D".repeat(tail.char_count())}\x7f\x7f\x7f{retyped.text}\r")
   expect desk.app.paired().text(side)
     == with_endings("{setting.before}{head}{retyped.text}{tail}{setting.after}", has_crlf)
@@ -399,4 +390,46 @@ test "an edit to a table or a list changes nothing but what was typed" (
   _ = desk.press("{"j".repeat(1 + Int(choice) % rows.size)}\rZ\r")
   after = desk.app.paired().text(:left)
   expect after.count("Z") == 1 and after.replace("Z", "") == text
+}
+
+table LineBreak | text: Str {
+  lf            | "\n"
+  crlf          | "\r\n"
+  padded_lf     | "\u{a0}\n\t"
+  padded_crlf   | " \r\n  "
+}
+
+table Rewording | text: Str {
+  nothing       | ""
+  short         | "Eel"
+  label         | "(a) eel;"
+  row           | "Eel\t14"
+  long          | "Eels and elvers of every kind that are taken in the rivers, lakes and lagoons of the Area"
+}
+
+data Line { above: LineBreak, rewording: Rewording? }
+
+type Lines = List<Line> where 1 <= it.size <= 4
+
+test "a sentence keeps its own line breaks and stays whole, whatever its lines become" (
+  lines: Lines,
+) {
+  wrapped = "Noting that the principle of good faith is universally recognized,"
+  var text = "Title\r\n\n{wrapped}", expected = "Title\r\n\n{wrapped}"
+  for line in lines {
+    text.add("{line.above.text}{wrapped}")
+    expected.add("{line.above.text}{line.rewording?.text else wrapped}")
+  }
+
+  var keys = "j\r"
+  for line in reverse lines {
+    if line.rewording is some(now) { keys.add("{"\x17".repeat(10)}\x1b[200~{now.text}\x1b[201~") }
+    passed = "{line.above.text}{line.rewording?.text else wrapped}"
+    keys.add("\x1b[D".repeat(unicode.grapheme_count(passed)))
+  }
+
+  var desk = Desk.with_texts(text, text)
+  _ = desk.press("{keys}\r")
+  expect texts(desk.app.paired()) == (expected, text)
+  expect samples.outline(desk.app.paired()) == "1-1 1-1"
 }
