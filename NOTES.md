@@ -3,9 +3,6 @@
 ## Open questions
 - **Is closing or opening a gap "a change of spacing alone"?** Taken as no: `14<TAB>500` to `14500`,
   or "now here" to "nowhere", changes the words, so it marks the partner.
-- **Should a line that ends in a comma be taken for wrapping?** Taken as yes, if it's 60 to 82
-  characters wide. So two such paragraphs of a preamble, with no blank line between, are one
-  sentence, and an edit joins them. The alternative is that an edit never joins lines.
 - **Should opening two texts be enough to start tracking them?** Taken as no: nothing is written
   until a save, so after a look and a `q`, a change made elsewhere is never marked.
 - **Should a review folder refuse a different pair of texts?** Taken as no: they count as the old
@@ -25,8 +22,8 @@
 3. When a sentence is changed, its partner is marked for review. Nothing else makes a mark.
 4. A review mark clears only when someone confirms the pair or the edit is undone.
 5. The saved list has every outstanding passage.
-6. Saving changes nothing in a text but what I edited, apart from joining the lines of a wrapped
-   sentence that I edited. It never silently overwrites someone else's work.
+6. Saving changes nothing in a text but what I edited, with no exception for line breaks. It never
+   silently overwrites someone else's work.
 7. A change of spacing alone, made in the edit box, neither makes nor clears a mark.
 
 ## Other rules
@@ -40,11 +37,14 @@
 - Confirming doesn't pin, and pinning doesn't confirm. A pinned pairing can be edited, and breaking
   it takes away its pin.
 - A deleted sentence leaves its file at the next save, but is shown until its pairing is confirmed.
-- A wrapped sentence that's edited is saved on one line: each line break, with the spacing on both
-  sides of it, becomes one space. One that's opened and accepted untouched stays as it is.
+- Line breaks that an edit doesn't touch are saved as they were, LF or CR LF, with the spacing beside
+  them. One that's deleted and typed again between the same two words counts as untouched.
+- A break that a sentence already had doesn't divide it, whatever becomes of its lines, unless a stop
+  is put just before it. As anywhere, that stop ends nothing in an abbreviation or before a small
+  letter. A new break divides a reworded sentence as it would in a file.
 - A line break is never taken for wrapping beside a blank line, after ";" or ":", or before a line
   that has columns (a tab or three spaces between words) or begins with a label or a bullet. Nor is
-  one after a line with columns, unless a small letter follows. An edit keeps those breaks.
+  one after a line with columns, unless a small letter follows.
 - In the edit box, spacing is any white space, including wide, thin and no-break spaces. A change to
   it alone is saved, and the sentence stays one sentence, even if a line break was typed in it.
 - Spacing that an edit leaves at either end of a sentence is saved. It's then part of the gap beside

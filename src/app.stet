@@ -1,5 +1,6 @@
 // The state of the interface, and what the reviser can do to it. There are no ports here.
 import ./alignment { Alignment, Place, has_same_texts }
+import ./breaks
 import ./editing
 import ./history { History }
 import ./marks { is_edit, keeps_marks }
@@ -8,7 +9,6 @@ import ./outstanding
 import ./pairing { Side }
 import ./panes { Viewport }
 import ./picking
-import ./prose
 
 // What's being typed, which replaces the sentence at the cursor unless it's an addition.
 pub data Draft { text: Text = "", addition: editing.Addition? = none }
@@ -87,11 +87,8 @@ pub fn App.turn_page(edit self, direction: panes.Direction) {
 
 pub fn App.start_editing(edit self) {
   if @paired().pairings.is_empty() { return @start_adding(:paragraph) }
-  @draft = Draft { text: @offered_text() }
+  @draft = Draft { text: breaks.offered(@paired().sentence(@cursor)?.text else "") }
 }
-
-// What the edit box starts with.
-fn App.offered_text(self) -> Text { prose.unwrapped(@paired().sentence(@cursor)?.text else "") }
 
 pub fn App.start_adding(edit self, kind: editing.Addition) { @draft = Draft { addition: kind } }
 
@@ -106,8 +103,6 @@ pub fn App.accept_draft(edit self) {
     return @go_to(start)
   }
 
-  // A wrapped sentence was offered on one line, which isn't a change worth keeping.
-  if draft.text == @offered_text() { return }
   @change((edit paired) => editing.write(edit paired, place, draft.text))
 }
 

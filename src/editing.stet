@@ -1,6 +1,7 @@
 // Turns what the reviser types into changes to sentences, and keeps the paragraphs in shape.
 import diff
 import ./alignment { Alignment, Place }
+import ./breaks
 import ./gaps
 import ./marks { has_same_reviews, is_edit }
 import ./pairing { Sentence }
@@ -13,7 +14,7 @@ pub fn write(edit paired: Alignment, place: Place, typed: Str) {
   claim is_edit(old paired, paired, place.side)
 
   // New spacing alone neither makes nor clears a mark.
-  spec sentences = prose.split(with_newlines(old paired, place, typed))
+  spec sentences = prose.split(with_endings(old paired, place, typed))
   claim if (old paired).sentence(place) is some(was)
       and not was.is_deleted()
       and not sentences.pieces.is_empty()
@@ -21,11 +22,11 @@ pub fn write(edit paired: Alignment, place: Place, typed: Str) {
     has_same_reviews(old paired, paired)
   }
 
-  draft = prose.split(with_newlines(paired, place, typed))
+  draft = prose.split(with_endings(paired, place, typed))
   if draft.pieces.is_empty() { return delete(edit paired, place) }
 
   if paired.sentence(place) is some(sentence) and not sentence.is_deleted() {
-    return revise(edit paired, place, draft)
+    return revise(edit paired, place, typed, draft)
   }
 
   gap = gaps.before(paired, place)
@@ -38,7 +39,7 @@ pub fn write(edit paired: Alignment, place: Place, typed: Str) {
   )
 }
 
-fn revise(edit paired: Alignment, place: Place, draft: Prose) {
+fn revise(edit paired: Alignment, place: Place, typed: Str, draft: Prose) {
   claim is_edit(old paired, paired, place.side)
   claim if (old paired).sentence(place) is some(was)
       and prose.has_same_words(draft.body(), was.text) {
@@ -56,7 +57,7 @@ fn revise(edit paired: Alignment, place: Place, draft: Prose) {
     // It stays one sentence, even if its new spacing would divide it.
     paired.respace(place, Piece { space: was.space, text: draft.body() })
   } else {
-    reword(edit paired, place, draft.pieces)
+    reword(edit paired, place, breaks.undivided(was.text, typed, draft))
   }
 }
 
@@ -134,6 +135,11 @@ pub fn delete(edit paired: Alignment, place: Place) {
       changed.rewrite(next_place, Piece { space: sentence.space, text: next.text })
     }
   })
+}
+
+fn with_endings(paired: Alignment, place: Place, typed: Str) -> Text {
+  was = paired.sentence(place)?.text else ""
+  breaks.with_endings(was, typed, paired.margins(place.side).newline)
 }
 
 fn with_newlines(paired: Alignment, place: Place, text: Str) -> Text {

@@ -166,25 +166,6 @@ pub fn wording(text: Str) -> Text {
   text.words().list().join(" ")
 }
 
-// Puts one space in place of each line break that may be wrapping, and of the spacing around it.
-// Any other line break is left as a line feed.
-pub fn unwrapped(text: Str) -> Text {
-  lines = text.lines()
-  var joined = ""
-  for at, line in lines {
-    if at > 0 and may_be_wrapping(lines[at - 1], line) {
-      (_, tail) = unicode.split_suffix_where(lines[at - 1], is_any_spacing)
-      (_, words) = unicode.split_prefix_where(line, is_any_spacing)
-      joined.truncate(joined.size - tail.size)
-      joined.add(" {words}")
-    } else {
-      joined.add(if at > 0 { "\n{line}" } else { line })
-    }
-  }
-
-  joined
-}
-
 // Says whether the two differ in nothing but the kind and length of the spacing around their words.
 pub fn has_same_words(a: Str, b: Str) -> Bool {
   claim result == (words_of(a) == words_of(b))
@@ -275,6 +256,15 @@ fn starts_lower(text: Str) -> Bool {
 
 // A line that stops in mid-sentence at about this width was wrapped, and isn't a heading.
 fn is_wrapped(line_width: Int) -> Bool { 60 <= line_width <= 82 }
+
+// Any stop counts, even an abbreviation's.
+pub fn ends_with_stop(text: Str) -> Bool {
+  (body, _) = unicode.split_suffix_where(text, char => is_closer(char) or is_any_spacing(char))
+  not unicode.split_suffix_where(body, is_stop).1.is_empty()
+}
+
+// Says whether a stop ends this sentence, given the text that comes next.
+pub fn ends_before(sentence: Str, next: Str) -> Bool { is_complete(sentence, first_word(next)) }
 
 fn is_complete(sentence: Str, next_word: Str) -> Bool {
   (body, _) = unicode.split_suffix_where(

@@ -433,3 +433,35 @@ test "a sentence keeps its own line breaks and stays whole, whatever its lines b
   expect texts(desk.app.paired()) == (expected, text)
   expect samples.outline(desk.app.paired()) == "1-1 1-1"
 }
+
+test "the edit box shows a sentence's lines" {
+  var desk = Desk.with_texts(with_endings("Species covered\ncod\nhake", each(false, true)), "")
+  screen = desk.press("\r")
+  expect ["│Species covered ", "│cod ", "│hake "].all(line => screen.contains(line))
+}
+
+// Presses the keys in the edit box of a text's first sentence, and returns the text's sentences.
+fn sentences_after(text: Str, keys: Str) -> List<Text> {
+  var desk = Desk.with_texts(text, "")
+  _ = desk.press("\r{keys.replace("←", "\x1b[D").replace("⌫", "\x7f")}\r")
+  desk.app.paired().pairings.flat_map(pair => pair.left.map(sentence => sentence.text))
+}
+
+test "a break only divides a sentence if it's new, or has a new stop before it" {
+  expect sentences_after("Fish\nof", "⌫⌫Eels") == ["Fish\nEels"]
+  expect sentences_after("Fish\nof", "⌫⌫Eels←←←←←.") == ["Fish.", "Eels"]
+  expect sentences_after("Fish\nof", "⌫⌫Eels←←←←← of Mr.") == ["Fish of Mr.\nEels"]
+  expect sentences_after("Fish etc.\nof", "⌫⌫Eels") == ["Fish etc.\nEels"]
+  expect sentences_after("Fish\nof", "⌫⌫Eels\nPart 2") == ["Fish\nEels", "Part 2"]
+  expect sentences_after("Fish\nof", "⌫⌫\nEels") == ["Fish", "Eels"]
+  expect sentences_after("Fish\nof", "⌫⌫⌫ of\nPart 2") == ["Fish of", "Part 2"]
+}
+
+test "a break that's typed again between the same words is the one that the sentence had" {
+  text = "The Secretariat shall send each report, within 30 days, to all the\nParties."
+  expect sentences_after(text, "\x15⌫\x15Tell the\nParties.") == ["Tell the\nParties."]
+}
+
+test "deleting one break leaves the others their own endings" {
+  expect sentences_after("Fish\r\ncod\neel\r\nray", "←←←←←←←←←←←⌫ ") == ["Fish cod\neel\r\nray"]
+}
