@@ -419,3 +419,30 @@ test "a wrapped sentence is still one when an edit leaves its line short" with s
     quit(again)
   })
 }
+
+const warning = "Changes made elsewhere are only found after a save."
+
+fn leave_by(editor: HostProcess, keys: Str) {
+  editor.type_text(keys)
+  expect editor.wait_for_exit(5s) == 0
+}
+
+fn has_review_folder() -> Bool {
+  main_host().edit_disk((edit disk) => disk.folders.any((name, _) => name.contains("review")))
+}
+
+test "quitting after just a look offers to save, so that a later change is marked" with scenarios {
+  with_texts(() => {
+    write_file("en.txt", "A party may not invoke its internal law.\n")
+    write_file("fr.txt", "Une partie ne peut invoquer son droit interne.\n")
+    for answer in ["D", "s"] {
+      editor = start_showing("0 outstanding")
+      press(editor, "q", warning)
+      leave_by(editor, answer)
+      expect has_review_folder() == (answer == "s")
+    }
+
+    write_file("en.txt", "A party may invoke its internal law.\n")
+    quit(start_showing("!  Une partie ne peut"))
+  })
+}
