@@ -446,3 +446,35 @@ test "quitting after just a look offers to save, so that a later change is marke
     quit(start_showing("!  Une partie ne peut"))
   })
 }
+
+table Deed    | keys: Str  | has_room: Bool {
+  look        | "j"        | true
+  reword      | "\r bis\r" | true
+  undo        | "u"        | true
+  save        | "s"        | true
+  failed_save | "s"        | false
+}
+
+type Deeds = List<Deed> where it.size <= 4
+
+test "q warns just when the folder has no pairings, whatever came before" (
+  deeds: Deeds,
+  has_folder: Bool,
+) with scenarios {
+  with_texts(() => {
+    if has_folder { write_file("review/notes.txt", "Made by hand.") }
+    editor = start()
+    for deed in deeds {
+      room = if deed.has_room { 1_000_000 } else { 0 }
+      main_host().edit_disk((edit disk) => disk.free_bytes = room)
+      editor.type_text(deed.keys)
+      _ = tasks.sleep(1s)
+    }
+
+    editor.type_text("q")
+    has_quit = editor.wait_for_exit(1s) is not none
+    expect (not has_quit and screen(editor).contains(warning))
+      == (read_file("review/pairings.json") is none)
+    if not has_quit { leave_by(editor, "D") }
+  })
+}
