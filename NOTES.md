@@ -3,8 +3,8 @@
 ## Open questions
 - **Is closing or opening a gap "a change of spacing alone"?** Taken as no: `14<TAB>500` to `14500`,
   or "now here" to "nowhere", changes the words, so it marks the partner.
-- **Should opening two texts be enough to start tracking them?** Taken as no: nothing is written
-  until a save, so after a look and a `q`, a change made elsewhere is never marked.
+- **Should Ctrl-C ask too, while the folder has no saved pairings?** Taken as no, since only `q` was
+  named: with nothing changed it still leaves at once, and a later change elsewhere isn't marked.
 - **Should a review folder refuse a different pair of texts?** Taken as no: they count as the old
   texts rewritten, and a save then replaces the old pair's record.
 - **Is outstanding.txt anyone's work?** Taken as no: each save replaces it, with any notes in it.

@@ -96,7 +96,9 @@ fn run_on_screen(edit state: State) -> ui.Ending {
       claim before save(_, request) { last view.show returned asked and asked == request }
 
       with ui.View = edit provider {
-        if view.show(edit draft.app) is some(request) { save(edit draft, request) }
+        if view.show(edit draft.app, draft.files.has_saved_pairings()) is some(request) {
+          save(edit draft, request)
+        }
       }
     })
   })

@@ -38,16 +38,18 @@ fn start_showing(expected: Str, given: Str = arguments) -> HostProcess {
 
 fn start() -> HostProcess { start_showing("Article 1") }
 
-fn quit(editor: HostProcess) {
-  editor.type_text("q")
+fn leave_by(editor: HostProcess, keys: Str) {
+  editor.type_text(keys)
   expect editor.wait_for_exit(5s) == 0
 }
+
+fn quit(editor: HostProcess) { leave_by(editor, "q") }
 
 test "it shows both texts until q is pressed" with scenarios {
   with_texts(() => {
     editor = start()
     press(editor, "", "Il dure 10 ans.")
-    quit(editor)
+    leave_by(editor, "qD")
   })
 }
 
@@ -421,11 +423,6 @@ test "a wrapped sentence is still one when an edit leaves its line short" with s
 }
 
 const warning = "Changes made elsewhere are only found after a save."
-
-fn leave_by(editor: HostProcess, keys: Str) {
-  editor.type_text(keys)
-  expect editor.wait_for_exit(5s) == 0
-}
 
 fn has_review_folder() -> Bool {
   main_host().edit_disk((edit disk) => disk.folders.any((name, _) => name.contains("review")))

@@ -29,7 +29,7 @@ pub type SaveRequest = save | save_and_quit | overwrite | save_copies
 
 // This runs again after every key, so the texts may only change inside a handler. Saving is
 // left to the caller, which gets one request for each key that asks for it.
-pub fn show(edit app: App) -> SaveRequest? {
+pub fn show(edit app: App, has_saved_pairings: Bool) -> SaveRequest? {
   // No key but c, u or U can clear a mark.
   claim App.confirm called
     or App.undo called
@@ -69,7 +69,11 @@ pub fn show(edit app: App) -> SaveRequest? {
   if ui.is_pressed(:char('?'), help: "keys") { app.dialog = :help }
   if ui.is_pressed(:char('s'), help: "save") { return :save }
   if ui.is_pressed(:char('q'), help: "quit") {
-    if app.has_unsaved_changes() { app.dialog = :unsaved } else { ui.quit() }
+    if app.has_unsaved_changes() or not has_saved_pairings {
+      app.dialog = :unsaved
+    } else {
+      ui.quit()
+    }
   }
 
   if app.has_unsaved_changes() and ui.is_pressed(:char('c'), mods: :ctrl) { app.dialog = :unsaved }
@@ -79,7 +83,7 @@ pub fn show(edit app: App) -> SaveRequest? {
       help_dialog(edit app)
       none
     }
-    :unsaved => unsaved_dialog(edit app)
+    :unsaved => unsaved_dialog(edit app, has_saved_pairings)
     :conflict(names) => conflict_dialog(edit app, names)
   }
 }
@@ -147,12 +151,17 @@ fn help_dialog(edit app: App) {
   })
 }
 
-fn unsaved_dialog(edit app: App) -> SaveRequest? {
+fn unsaved_dialog(edit app: App, has_saved_pairings: Bool) -> SaveRequest? {
   var request: SaveRequest? = none
   ui.dialog("unsaved", "Save before quitting?", width: :fixed(60), () => {
+    if not has_saved_pairings {
+      ui.text("Changes made elsewhere are only found after a save.")
+    }
+
     if ui.is_pressed(:char('s'), help: "save and quit") { request = :save_and_quit }
 
-    if ui.is_pressed(:char('D'), help: "discard changes") { ui.quit() }
+    leaving = if app.has_unsaved_changes() { "discard changes" } else { "quit without saving" }
+    if ui.is_pressed(:char('D'), help: leaving) { ui.quit() }
     if ui.is_pressed(:escape, help: "go back") or request is not none { app.dialog = none }
     ui.key_help()
   })

@@ -22,7 +22,9 @@ fn Desk.with_texts(left: Str, right: Str, size: (Int, Int) = (80, 24)) -> Desk {
 fn Desk.new() -> Desk { Desk.with_texts(english, french) }
 
 fn Desk.frame(edit self) -> tui.Frame {
-  @session.render((edit provider) => with ui.View = edit provider { _ = show(edit @app) })
+  @session.render((edit provider) => with ui.View = edit provider {
+    _ = show(edit @app, has_saved_pairings: true)
+  })
 }
 
 // Types the keys, and returns the text on the screen.

@@ -229,10 +229,12 @@ pub fn Workspace.save_copies(edit self, paired: Alignment) -> Text {
   "left-{number}.txt and right-{number}.txt"
 }
 
+pub fn Workspace.has_saved_pairings(self) -> Bool { @pairings.seen.bytes is not none }
+
 fn Workspace.list_path(self) -> Path { "{@folder}/{list_name}" }
 
 fn Workspace.save_first_pairings(edit self) {
-  if @pairings.seen.bytes is none { @pairings.save(saved.encode(@opened)) }
+  if not @has_saved_pairings() { @pairings.save(saved.encode(@opened)) }
 }
 
 spec fn Tracked.may_replace(
