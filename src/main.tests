@@ -475,3 +475,42 @@ test "q warns just when the folder has no pairings, whatever came before" (
     if not has_quit { leave_by(editor, "D") }
   })
 }
+
+// Opens these texts for the first time, presses the keys, saves and quits.
+fn save_texts(left: Str, right: Str, keys: Str = "") {
+  write_file("en.txt", "{left}\n")
+  write_file("fr.txt", "{right}\n")
+  editor = start_showing("0 outstanding")
+  press(editor, "{keys}s", "Saved")
+  quit(editor)
+}
+
+test "rewrapping and a no-break space from another program mark nothing" with scenarios {
+  left = "The Secretariat shall inform the Parties.\n\nThe quota is 14 500 tonnes."
+  right = "Le Secrétariat informe les Parties.\n\nLe quota est de 14 500 tonnes."
+  with_texts(() => {
+    save_texts(left, right)
+    (figure, count) = each(("500", 0), ("900", 1))
+    new_left = left.replace(" Parties.", "\nParties.").replace("500", figure)
+    new_right = right.replace("14 500", "14\u{a0}500")
+    write_file("en.txt", "{new_left}\n")
+    write_file("fr.txt", "{new_right}\n")
+
+    editor = start_showing("Le quota")
+    press(editor, "c", "nothing to confirm here")
+    press(editor, "j", "Pairing 2 of 2")
+    press(editor, "s", "list of {count} outstanding")
+    quit(editor)
+    expect_files(new_left, new_right)
+  })
+}
+
+test "a line with just a no-break space is a blank line, and is saved as it is" with scenarios {
+  left = "Reports are public.\n\nThey are free."
+  right = "Les rapports sont publics.\n\u{a0}\nIls sont gratuits."
+  with_sentences(left, right, editor => {
+    press(editor, "jl", "Pairing 2 of 2")
+    press(editor, "{retyping("gratuits", "payants", ".")}s", "list of 1 outstanding")
+    expect_files(left, right.replace("gratuits", "payants"))
+  })
+}
