@@ -1,4 +1,5 @@
 import ./outstanding
+import ./pairing { Pairing }
 import ./samples { Scraps, english, french, outline, some_place, text_from }
 
 test "a sentence that was reworded elsewhere marks its partner, and keeps its pin" {
@@ -175,4 +176,101 @@ test "a change elsewhere marks only its own partner, whatever was edited and con
   expect paired.text(:left) == revised
   expect count == if revision is :title_reworded { 1 } else { 0 }
   expect paired.pairings[1..].all(pair => not pair.needs_review())
+}
+
+table Spacing | text: Str {
+  space       | " "
+  line        | "\n"
+  tab         | "\t"
+  no_break    | "\u{a0}"
+  thin        | "\u{2009} "
+  padded_line | "\u{a0}\r\n\u{202f}"
+  blank_line  | "\n\u{a0}\n"
+}
+
+table Term | text: Str {
+  capital  | "Parties"
+  small    | "the"
+  stop     | "Free."
+  initial  | "A."
+  label    | "(a)"
+  number   | "1."
+  colon    | ":"
+  closer   | "»"
+  chinese  | "完。二"
+}
+
+// A word, and the spacing after it when it was saved and now.
+data Spaced { term: Term, was: Spacing, now: Spacing }
+
+type Phrase = List<Spaced> where it.size <= 6
+
+fn as_saved(phrase: [Spaced]) -> Text { phrase.map(w => "{w.term.text}{w.was.text}").join("") }
+
+fn respaced(phrase: [Spaced]) -> Text { phrase.map(w => "{w.term.text}{w.now.text}").join("") }
+
+// Pairs a text with itself, and then pins some pairings and marks some of the left sentences.
+fn reviewed(text: Str) -> Alignment {
+  var paired = Alignment.of(text, text)
+  for at in 0..paired.pairings.size {
+    paired.set_pin(at, at % 2 == 0)
+    if at % 3 == 1 {
+      paired.add_sentence(Place { at, side: :right }, Piece { space: " ", text: "Neu." })
+    }
+  }
+
+  paired
+}
+
+// All that there is to a pairing but its spacing.
+fn substance(pair: Pairing) -> (Bool, List<(List<Char>, Bool, Bool)>) {
+  sentences = (pair.left + pair.right).map(s => {
+    (s.text.char_list().filter(char => not char.is_space()), s.is_marked, s.is_changed())
+  })
+
+  (pair.is_pinned, sentences)
+}
+
+test "any new spacing at all leaves the sentences, pairings, pins and marks alone" (
+  phrases: [Phrase; 3],
+) {
+  before = reviewed(phrases.map(phrase => as_saved(phrase)).join(""))
+  revised = phrases.map(phrase => respaced(phrase)).join("")
+  var paired = copy before
+  expect catch_up(edit paired, :left, revised) == 0
+  expect paired.text(:left) == revised
+  expect paired.pairings.map(p => substance(p)) == before.pairings.map(p => substance(p))
+}
+
+type Fate = kept | reworded | deleted
+
+// Between its two phrases, a paragraph has one word that no other has.
+data Paragraph { opening: Phrase, ending: Phrase, fate: Fate }
+
+type Paragraphs = List<Paragraph> where it.size <= 4
+
+test "a respaced paragraph keeps its sentences, pairings, pins and marks while others change" (
+  paragraphs: Paragraphs,
+) {
+  var text = "", revised = "", fates = List<Fate>()
+  for at, each in paragraphs {
+    was = "{as_saved(each.opening)}Old{at} {as_saved(each.ending)}".replace("\n\u{a0}\n", "\n")
+    text.add("{was}\n\n")
+    fates.grow_by(prose.split(was).pieces.size, each.fate)
+
+    word = if each.fate is :kept { "Old{at}" } else { "New{at}" }
+    now = "{respaced(each.opening)}{word} {respaced(each.ending)}".replace("\n\u{a0}\n", "\n")
+    if each.fate is not :deleted { revised.add("{now}\n\u{a0}\n") }
+  }
+
+  before = reviewed(text)
+  var paired = copy before
+  _ = catch_up(edit paired, :left, revised)
+  expect paired.text(:left) == revised
+  after = paired.pairings.filter(pair => not pair.right.is_empty())
+  for at, fate in fates {
+    if fate is :kept {
+      expect substance(after[at]) == substance(before.pairings[at])
+    }
+  }
 }
