@@ -10,8 +10,6 @@
 - **Is outstanding.txt anyone's work?** Taken as no: each save replaces it, with any notes in it.
 - **Should a signal or a lost terminal keep pins, confirmations and a draft?** Taken as no: only the
   texts are copied.
-- **Should a no-break space that's put in by another program mark the partner?** Taken as yes,
-  unlike in the edit box. A line that has only such a space counts as a sentence.
 - **Is a sentence that's added and then deleted a change?** Taken as yes: it shows as an empty
   "(deleted)" until it's confirmed, and realigning can pair it with a passage and mark that.
 
@@ -24,7 +22,7 @@
 5. The saved list has every outstanding passage.
 6. Saving changes nothing in a text but what I edited, with no exception for line breaks. It never
    silently overwrites someone else's work.
-7. A change of spacing alone, made in the edit box, neither makes nor clears a mark.
+7. A change of spacing alone neither makes nor clears a mark, wherever it's made.
 
 ## Other rules
 - A mark belongs to its sentence, and stays with it through a break or a realigning. A changed
@@ -45,16 +43,18 @@
 - A line break is never taken for wrapping beside a blank line, after ";" or ":", or before a line
   that has columns (a tab or three spaces between words) or begins with a label or a bullet. Nor is
   one after a line with columns, unless a small letter follows.
-- In the edit box, spacing is any white space, including wide, thin and no-break spaces. A change to
-  it alone is saved, and the sentence stays one sentence, even if a line break was typed in it.
+- Spacing is any white space, including wide, thin and no-break spaces, and a line with nothing else
+  is a blank line. A change to it alone in the edit box is saved, and the sentence stays one
+  sentence, even if a line break was typed in it.
+- An older folder may have such a blank line as a sentence. It's dropped, unless it has a mark or a
+  change, and then it's shown as "(deleted)" until it's confirmed.
 - Spacing that an edit leaves at either end of a sentence is saved. It's then part of the gap beside
   the sentence, which the edit box doesn't show.
 - Adding or deleting a line leaves the spacing at both ends of the other lines alone. A sentence
   that's deleted from a line that has others takes one of the gaps beside it.
-- In a text that was changed in another program, new spaces, tabs and line breaks mark nothing,
-  unless the sentences then divide differently. A change to a wide, thin or no-break space does mark.
-- Sentences stay divided as an edit left them, even if the file would divide otherwise. If one of
-  them is then changed in another program, those that run into it count as changed too.
+- Sentences stay divided as they were saved, however another program spaces or wraps them, and even
+  if the file would divide otherwise. If one of them is reworded there, a neighbor that runs into it,
+  with nothing between them that ends a sentence, counts as changed too.
 - In a text that was changed in another program, a sentence that repeats is taken to be the copy
   that leaves the fewest sentences added or deleted. That isn't worked out in a stretch of over
   1,000 sentences that are all repeated or changed, where a neighbor's partner may get the mark.

@@ -1,52 +1,119 @@
-// An edit can leave sentences that `split` would divide differently, as when one ends in "Annex A."
-// or has no stop. When the file is read again, that mustn't be taken for a change to them.
-import ./matching
+// Where `split` divides a text depends on its spacing, and an edit can leave sentences that it
+// would divide differently, as when one ends in "Annex A." When the file is read again, neither
+// must be taken for a change. A position here counts the bytes of a text's signs, leaving out its
+// spacing.
+import ./matching { Match, Part }
 import ./prose { Piece }
 
-// Where the two ways of dividing a text differ: `split`'s sentences from `start` up to `end`, and
-// how many signs are in each of the editor's sentences that cover the same words.
-data Passage { start: Size, end: Size, lengths: List<Int> }
+// One version of a text. `starts` has the position of each word, and then of the end.
+data Version { words: List<Part>, starts: List<Size>, signs: Text }
 
-// Returns the `revised` sentences, divided as `own` is wherever the words are the same. `earlier`
-// is how `split` divides the text that `own` makes up.
-pub fn restored(own: [Text], earlier: [Piece], revised: [Piece]) -> List<Piece> {
-  successor = Map.of_pairs(matching.unchanged(wordings(earlier), wordings(revised)))
-  var pieces = List<Piece>(), done = 0
-  for passage in differences(own, earlier) {
-    size = passage.end - passage.start
-    start = successor.get(passage.start) else continue
-    if every n in 0..size { successor.get(passage.start + n) == start + n } {
-      pieces.extend(revised[done..start])
-      pieces += prose.recut(revised[start..start + size], passage.lengths)
-      done = start + size
-    }
+fn Version.of(text: Str) -> Version {
+  var version = Version { words: [], starts: [0], signs: "" }
+  for (space, word) in prose.spaced_words(text) {
+    version.words.push(Part.of(space, word))
+    version.signs.add(word)
+    version.starts.push(version.signs.size)
   }
 
-  pieces + revised[done..]
+  version
 }
 
-fn wordings(pieces: [Piece]) -> List<Text> { pieces.map(piece => prose.wording(piece.text)) }
-
-fn differences(own: [Text], earlier: [Piece]) -> List<Passage> {
-  lengths = own.map(text => prose.sign_count(text)).filter(length => length > 0)
-  var found = List<Passage>(), start: Size = 0, first: Size = 0, next: Size = 0
-
-  // How many signs the editor's sentences so far go beyond `split`'s.
-  var ahead = 0
-  for at, piece in earlier {
-    ahead -= prose.sign_count(piece.text)
-    while ahead < 0 and next < lengths.size {
-      ahead += lengths[next]
-      next += 1
+// Returns the sentences of `revised`, divided as those of `earlier` are wherever the words are the
+// same. `own` is the sentences of `earlier`, and `pieces` is how `split` divides `revised`.
+pub fn restored(earlier: Str, own: [Piece], revised: Str, pieces: [Piece]) -> List<Piece> {
+  (was, now) = (Version.of(earlier), Version.of(revised))
+  sources = sources_of(was.words, now.words)
+  own_cuts = prose.cuts(own)
+  var cuts = Set.of(prose.cuts(pieces))
+  for j, source in sources {
+    if cuts.has(now.starts[j]) and was_within_sentence(was, own_cuts, now, sources, j) {
+      _ = cuts.swap_remove(now.starts[j])
     }
 
-    if ahead != 0 { continue }
-    if at > start or next > first + 1 {
-      found.push(Passage { start, end: at + 1, lengths: lengths[first..next] })
-    }
+    // Two sentences that now run together are only parted if both are whole. Otherwise words that
+    // were added to one could pass for a new sentence, and its partner would get no mark.
+    i = source else continue
+    shift = now.starts[j] - was.starts[i]
+    var k = max(own_cuts.partition_point(cut => cut < was.starts[i]), 1)
+    while own_cuts[k] < was.starts[i + 1] {
+      (from, to) = (own_cuts[k - 1], own_cuts[k + 1])
+      if now.signs.bytes.slice(from + shift, to + shift) == was.signs.bytes[from..to] {
+        cuts.add(own_cuts[k] + shift)
+      }
 
-    (start, first) = (at + 1, next)
+      k += 1
+    }
   }
 
-  found
+  prose.recut(pieces, cuts.keys().sorted())
+}
+
+// Says whether word `j` and the one before it used to be neighbors in one sentence.
+fn was_within_sentence(
+  was: Version,
+  own_cuts: [Size],
+  now: Version,
+  sources: [Int?],
+  j: Size,
+) -> Bool {
+  if j == 0 { return false }
+
+  // Either word's source may be the wrong copy of it, so both have their say.
+  gaps = [sources[j], sources[j - 1].map(i => i + 1)].filter_map(i => i)
+  gaps.all(i => own_cuts[own_cuts.partition_point(cut => cut < was.starts[i])] != was.starts[i])
+    and gaps.any(i => every n in 0..2 { was.words[i - n].text == now.words[j - n].text })
+}
+
+// For each word of `after`, the position in `before` that it came from. Whole paragraphs are
+// matched first, then what lies between two stops, and then single words.
+fn sources_of(before: [Part], after: [Part]) -> List<Int?> {
+  if matching.texts(before) == matching.texts(after) {
+    return List.filled_by(after.size, at => some(Int(at)))
+  }
+
+  paragraphs = matching.whole(:paragraph, before, after).flat_map(block => block)
+  found = matching.filled_in(before, after, paragraphs, (was, now) => {
+    periods = matching.whole(:period, was, now).flat_map(block => block)
+    matching.filled_in(
+      was,
+      now,
+      periods,
+      (a, b) => matching.equal(matching.texts(a), matching.texts(b)),
+    )
+  })
+
+  var sources: List<Int?> = List.filled(after.size, none)
+  for (i, j) in found { sources[j] = i }
+  widen(edit sources, before, after)
+
+  // What has only been moved keeps its division too.
+  for unit in matching.Unit.all {
+    for block in matching.copies(unit, before, after) {
+      if block.any(((_, j)) => sources[j] is none) {
+        for (i, j) in block { sources[j] = i }
+      }
+    }
+  }
+
+  sources
+}
+
+// A diff may give a sentence's first or last words to a new neighbor that has them too.
+fn widen(edit sources: List<Int?>, before: [Part], after: [Part]) {
+  for j in reverse 1..after.size {
+    if sources[j - 1] is none
+        and sources[j] is some(i)
+        and before.get(i - 1)?.text == after[j - 1].text {
+      sources[j - 1] = i - 1
+    }
+  }
+
+  for j in 1..after.size {
+    if sources[j] is none
+        and sources[j - 1] is some(i)
+        and before.get(i + 1)?.text == after[j].text {
+      sources[j] = i + 1
+    }
+  }
 }

@@ -1,18 +1,46 @@
 // Works out which sentence of a text's earlier version became which of its later one.
 import diff
+import ./prose
 
 // The position of a sentence in the earlier version, and in the later.
-type Match = (Int, Int)
+pub type Match = (Int, Int)
+
+// A word or a sentence.
+pub data Part { text: Str, starts_paragraph: Bool }
+
+pub fn Part.of(space: Str, text: Str) -> Part {
+  Part { text, starts_paragraph: prose.line_breaks(space) > 1 }
+}
+
+// The runs of parts that rewrapping leaves alone. A period ends at any stop, or with its paragraph.
+pub type Unit = paragraph | period
+
+// `starts` has the position of each run's first part, and then of the end.
+data Runs { starts: List<Size>, texts: List<Text> }
 
 // `best_matches` takes time and memory for each old sentence times each new one.
 const max_comparisons = 1_000_000
 
 // Returns the positions of each old sentence and of the new one that it became, in order.
 pub fn successors(before: [Text], after: [Text]) -> List<Match> {
+  filled_in(before, after, unchanged(before, after), (was, now) => {
+    diff.pair_lines(was, now, text => text).map(((i, j)) => (Int(i), Int(j)))
+  })
+}
+
+// Adds the matches that `find` makes in each stretch between those that are known.
+pub fn filled_in<T>(
+  before: [T],
+  after: [T],
+  known: [Match],
+  find: fn([T], [T]) -> List<Match>,
+) -> List<Match> {
   var found = List<Match>(), from = (0, 0)
-  for to in unchanged(before, after) + [(before.size, after.size)] {
-    for (i, j) in diff.pair_lines(before[from.0..to.0], after[from.1..to.1], text => text) {
-      found.push((from.0 + i, from.1 + j))
+  for to in known + [(before.size, after.size)] {
+    if from.0 < to.0 and from.1 < to.1 {
+      for (i, j) in find(before[from.0..to.0], after[from.1..to.1]) {
+        found.push((from.0 + i, from.1 + j))
+      }
     }
 
     if to.0 < before.size { found.push(to) }
@@ -22,17 +50,60 @@ pub fn successors(before: [Text], after: [Text]) -> List<Match> {
   found
 }
 
-// The same, for just the sentences that still have their words. A diff may match a repeated
-// sentence with any of its copies, so those are matched again, between the ones that don't repeat.
-pub fn unchanged(before: [Text], after: [Text]) -> List<Match> {
-  repeated = repeats(before).union(repeats(after))
-  proposed = diff.items(before, after).filter_map(change => {
+pub fn texts(parts: [Part]) -> List<Str> { parts.map(part => part.text) }
+
+// The matches of each run that's unchanged, in order.
+pub fn whole(unit: Unit, before: [Part], after: [Part]) -> List<List<Match>> {
+  (was, now) = (Runs.of(unit, before), Runs.of(unit, after))
+  unchanged(was.texts, now.texts).map(((i, j)) => was.matches(i, now.starts[j]))
+}
+
+// The matches of each run of `after` that `before` has anywhere.
+pub fn copies(unit: Unit, before: [Part], after: [Part]) -> List<List<Match>> {
+  (was, now) = (Runs.of(unit, before), Runs.of(unit, after))
+  var numbers = Map<Text, Size>(), found = List<List<Match>>()
+  for i, text in was.texts { numbers[text] = i }
+  for j, text in now.texts {
+    if numbers.get(text) is some(i) { found.push(was.matches(i, now.starts[j])) }
+  }
+
+  found
+}
+
+fn Runs.of(unit: Unit, parts: [Part]) -> Runs {
+  var runs = Runs { starts: [], texts: [] }
+  for at, part in parts {
+    if at == 0
+        or part.starts_paragraph
+        or unit is :period and prose.ends_with_stop(parts[at - 1].text) {
+      runs.starts.push(at)
+      runs.texts.push("")
+    }
+
+    runs.texts[runs.texts.size - 1].add("{part.text}\n")
+  }
+
+  runs.starts.push(parts.size)
+  runs
+}
+
+fn Runs.matches(self, number: Int, new_start: Int) -> List<Match> {
+  List.filled_by(@starts[number + 1] - @starts[number], n => (@starts[number] + n, new_start + n))
+}
+
+pub fn equal<T: Key>(before: [T], after: [T]) -> List<Match> {
+  diff.items(before, after).filter_map(change => {
     :same(i, j) = change else return none
     (Int(i), Int(j))
   })
+}
 
+// Matches just the sentences that still have their words. A diff may match a repeated
+// sentence with any of its copies, so those are matched again, between the ones that don't repeat.
+fn unchanged(before: [Text], after: [Text]) -> List<Match> {
+  repeated = repeats(before).union(repeats(after))
   var found = List<Match>(), doubtful = List<Match>(), from = (0, 0)
-  for to in proposed + [(before.size, after.size)] {
+  for to in equal(before, after) + [(before.size, after.size)] {
     if to.0 < before.size and repeated.has(before[to.0]) {
       doubtful.push(to)
       continue

@@ -18,12 +18,14 @@ pub fn catch_up(edit paired: Alignment, side: Side, text: Str) -> Int {
   if earlier == text { return 0 }
 
   places = paired.places(side)
-  before = places.map(place => {
-    prose.wording(paired.sentence(place)?.text else panic("`places` lists sentences"))
+  own = places.map(place => {
+    sentence = paired.sentence(place) else panic("`places` lists sentences")
+    Piece { space: sentence.space, text: sentence.text }
   })
 
-  pieces = division.restored(before, prose.split(earlier).pieces, now.pieces)
-  after = pieces.map(piece => prose.wording(piece.text))
+  pieces = division.restored(earlier, own, text, now.pieces)
+  before = own.map(piece => prose.plain(piece.text))
+  after = pieces.map(piece => prose.plain(piece.text))
 
   // This works backward, so that adding sentences doesn't move the places that are still to come.
   var old_end = before.size, new_end = after.size, count = 0

@@ -85,13 +85,13 @@ pub fn Pairing.rewritten(self, side: Side, index: Size, piece: Piece) -> Pairing
   require index < @on(side).size
   claim result.on(side).size == @on(side).size
   claim result.on(side)[index].text == piece.text and result.on(side)[index].space == piece.space
-  claim if prose.wording(piece.text) != prose.wording(@on(side)[index].text) {
+  claim if not prose.has_same_words(piece.text, @on(side)[index].text) {
     result.on(side)[index].is_changed() and result.on(side.other()).all(s => s.is_marked)
   }
 
   // What was agreed is remembered from the first change, and the same words are no change.
   claim result.on(side)[index].agreed == match @on(side)[index] {
-    Sentence { agreed: none, text, .. } if prose.wording(piece.text) != prose.wording(text) => text
+    Sentence { agreed: none, text, .. } if not prose.has_same_words(piece.text, text) => text
     Sentence { agreed, .. } => agreed
   }
 
@@ -104,7 +104,7 @@ pub fn Pairing.rewritten(self, side: Side, index: Size, piece: Piece) -> Pairing
 
   var own = copy @on(side)
   was = own[index]
-  is_reworded = prose.wording(piece.text) != prose.wording(was.text)
+  is_reworded = not prose.has_same_words(piece.text, was.text)
   agreed = if is_reworded and not was.is_changed() { some(was.text) } else { was.agreed }
   own[index] = Sentence { ..was, space: piece.space, text: piece.text, agreed }
   @with_side(side, own)
@@ -161,6 +161,20 @@ pub fn Pairing.confirmed(self) -> Pairing? {
   }
 
   (left, right) = (accepted(@left), accepted(@right))
+  if left.size + right.size == 0 { none } else { Pairing { left, right, is_pinned: @is_pinned } }
+}
+
+// Older folders have a sentence for each line of just no-break or thin spaces. Such a sentence only
+// matters if it has a mark or a change.
+pub fn Sentence.matters(self) -> Bool {
+  claim result == (@is_marked or @agreed is not none or prose.lettering(@text).size > 0)
+
+  @is_marked or @is_changed() or prose.has_words(@text)
+}
+
+// Returns none if no sentence is left.
+pub fn Pairing.without_blank_lines(self) -> Pairing? {
+  (left, right) = (@left.filter(s => s.matters()), @right.filter(s => s.matters()))
   if left.size + right.size == 0 { none } else { Pairing { left, right, is_pinned: @is_pinned } }
 }
 

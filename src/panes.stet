@@ -77,14 +77,18 @@ fn lines(sentences: [Sentence], width: Size) -> List<Line> {
 
 // A changed sentence has its new words underlined, and a deleted one is struck out.
 fn styled(sentence: Sentence) -> List<Run> {
-  text = prose.wording(sentence.text)
-  agreed = sentence.agreed
-    else return [Run { text, style: if sentence.is_marked { marked_style } else { Style {} } }]
   if sentence.is_deleted() {
-    struck = Run { text: prose.wording(agreed), style: Style { dim: true, strike: true } }
+    struck = Run {
+      text: prose.wording(sentence.agreed else ""),
+      style: Style { dim: true, strike: true },
+    }
+
     return [Run { text: "(deleted) ", style: changed_style }, struck]
   }
 
+  text = prose.wording(sentence.text)
+  agreed = sentence.agreed
+    else return [Run { text, style: if sentence.is_marked { marked_style } else { Style {} } }]
   diff.words(prose.wording(agreed), text).filter(part => part.kind != :removed).map(part => {
     Run { text: part.text, style: Style { ..changed_style, underline: part.kind == :added } }
   })

@@ -72,7 +72,7 @@ pub fn Prose.body(self) -> Text {
 }
 
 spec fn starts_with_word(text: [u8]) -> Bool {
-  utf8_chars(text).first() is some(code) and code is not 0x20 | 0x09..=0x0d | 0x3000 | 0xfeff
+  utf8_chars(text).first() is some(code) and is_printed(code)
 }
 
 // The spacing that the text begins with, and the rest.
@@ -81,7 +81,7 @@ fn cut_spacing(text: Str) -> (Str, Str) {
   claim result.1 == "" or starts_with_word(result.1)
   claim if starts_with_word(text) { result.0 == "" }
 
-  unicode.split_prefix_where(text, is_spacing)
+  unicode.split_prefix_where(text, is_any_spacing)
 }
 
 // Returns the sentences, and the spacing after the last one.
@@ -121,22 +121,54 @@ fn split_body(body: Str) -> (List<Piece>, Str) {
   }
 }
 
-// How many characters a text has, apart from the spacing that can come between two sentences.
-pub fn sign_count(text: Str) -> Int { text.char_list().count(char => not is_spacing(char)) }
+// Each word, and the spacing before it. There's none after a wide stop, where a sentence can begin.
+pub fn spaced_words(text: Str) -> List<(Str, Str)> {
+  var found = List<(Str, Str)>(), rest = text
+  loop {
+    (space, after_space) = cut_spacing(rest)
+    if after_space.is_empty() { return found }
 
-// Divides the same text into sentences with these counts of signs, which have to add up to its own.
-pub fn recut(pieces: [Piece], lengths: [Int]) -> List<Piece> {
-  whole = pieces.map(piece => "{piece.space}{piece.text}").join("")
-  var cut = List<Piece>(), piece = Piece { space: "", text: "" }, count = 0
-  for char in whole.chars {
-    if not is_spacing(char) { count += 1 }
-    if count == 0 { piece.space.push_char(char) } else { piece.text.push_char(char) }
-    if count == lengths[cut.size] {
-      cut.push(replace(edit piece, Piece { space: "", text: "" }))
-      count = 0
+    word = word_until(after_space, is_any_spacing)
+    found.push((space, word))
+    rest = after_space[word.size..]
+  }
+}
+
+// Where each sentence starts, and then where the last one ends, in bytes that aren't spacing.
+pub fn cuts(pieces: [Piece]) -> List<Size> {
+  var found: List<Size> = [0], passed: Size = 0
+  for piece in pieces {
+    for char in piece.text.chars {
+      if not is_any_spacing(char) { passed += char.utf8_size() }
     }
+
+    found.push(passed)
   }
 
+  found
+}
+
+// Divides the same text into the sentences that have these `cuts`.
+pub fn recut(pieces: [Piece], starts: [Size]) -> List<Piece> {
+  var cut = List<Piece>(), space = "", passed = 0
+  for char in pieces.map(piece => "{piece.space}{piece.text}").join("").chars {
+    if is_any_spacing(char) {
+      space.push_char(char)
+      continue
+    }
+
+    if passed == starts[cut.size] {
+      cut.push(Piece { space, text: "" })
+    } else {
+      cut[cut.size - 1].text.add(space)
+    }
+
+    cut[cut.size - 1].text.push_char(char)
+    space.clear()
+    passed += char.utf8_size()
+  }
+
+  if edit cut.last() is some(last) { last.text.add(space) }
   cut
 }
 
@@ -157,13 +189,32 @@ pub spec fn words_of(text: Str) -> [List<Char>] {
 }
 
 // A sentence's words with single spaces between them, however its lines were wrapped. This is for
-// showing and comparing, and mustn't find its way back into a text.
+// showing, and mustn't find its way back into a text.
 pub fn wording(text: Str) -> Text {
   claim lettering(result) == lettering(text)
 
   proof words_keep_lettering(text)
   proof joining_keeps_lettering(text.word_list())
   text.words().list().join(" ")
+}
+
+// The same with plain spaces for no-break, thin and wide ones too, which is for comparing.
+pub fn plain(text: Str) -> Text {
+  var words = "", rest = cut_spacing(text).1
+  while not rest.is_empty() {
+    (word, after) = unicode.split_prefix_where(rest, char => not is_any_spacing(char))
+    rest = cut_spacing(after).1
+    words.add(word)
+    if not rest.is_empty() { words.push(' ') }
+  }
+
+  words
+}
+
+pub fn has_words(text: Str) -> Bool {
+  claim result == (lettering(text).size > 0)
+
+  text.chars.any(char => not is_any_spacing(char))
 }
 
 // Says whether the two differ in nothing but the kind and length of the spacing around their words.
@@ -187,7 +238,7 @@ fn bare_words(text: Str) -> List<List<Char>> {
 
 pub fn line_breaks(space: Str) -> Int { space.count("\n") }
 
-// A no-break space ties two words together, so it counts as part of them.
+// A no-break space ties two words together, so a sentence can't end at one alone.
 fn is_spacing(char: Char) -> Bool { char is ' ' | '\t'..='\r' | '\u{3000}' | '\u{feff}' }
 
 // What a reviser would call spacing, which takes in no-break and thin spaces too.
@@ -210,9 +261,13 @@ fn first_word(text: Str) -> Str {
   claim result.bytes.is_prefix_of(text.bytes)
   claim if starts_with_word(text) { result != "" }
 
+  word_until(text, is_spacing)
+}
+
+fn word_until(text: Str, is_gap: fn(Char) -> Bool) -> Str {
   var is_past_stop = false
   for (at, char) in unicode.char_indices(text) {
-    if is_spacing(char) { return text[..at] }
+    if is_gap(char) { return text[..at] }
     if is_past_stop and not is_closer(char) and not is_wide_stop(char) { return text[..at] }
     if is_wide_stop(char) { is_past_stop = true }
   }

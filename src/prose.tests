@@ -50,7 +50,9 @@ test has_same_words {
   "It ends.", "It ends"  => false
 }
 
-test "an empty text has no sentences" { expect sentences(each("", " \n", "\u{feff}")) == [] }
+test "an empty text has no sentences" {
+  expect sentences(each("", " \n", "\u{feff}", "\u{a0}\n\u{2009}")) == []
+}
 
 test "splitting any text loses nothing" (text: Text) { expect split(text).text() == text }
 

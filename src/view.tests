@@ -467,3 +467,31 @@ test "a break that's typed again between the same words is the one that the sent
 test "deleting one break leaves the others their own endings" {
   expect sentences_after("Fish\r\ncod\neel\r\nray", "←←←←←←←←←←←⌫ ") == ["Fish cod\neel\r\nray"]
 }
+
+test "an older folder opens with its marks, though it took blank lines for sentences" {
+  contents = [
+    `{"pairings":[{"left":[{"space":"\n\n","text":"One.","agreed":"Two."}],`,
+    `"right":[{"space":"\n\n","text":"Deux.","is_marked":true},`,
+    `{"space":"\n","text":"\u00a0","is_marked":true}],"is_pinned":false},`,
+    `{"left":[],"right":[{"space":"\n","text":"\u00a0"}],"is_pinned":false},`,
+    `{"left":[{"space":"\n\n","text":"End."}],`,
+    `"right":[{"space":"\n","text":"\u2009"},{"space":"\n","text":"\u00a0Fin."}],"is_pinned":true}]}`,
+  ].join("")
+  (left, right) = ("One.\n\nEnd.\n", "Deux.\n\u{a0}\n\u{a0}\n\u{2009}\n\u{a0}Fin.\n")
+  (paired, count) = saved.resume(contents, left, right)
+  var desk = Desk.of(paired)
+  expect count == 0 and mark_count(paired) == 2 and desk.marked() == [0]
+  expect desk.press("lj{page_up}").contains("1 outstanding")
+  expect desk.press("cj").contains("0 outstanding")
+  expect samples.outline(desk.app.paired()) == "1-1 1=1"
+  expect texts(desk.app.paired()) == (left, right)
+}
+
+test "a marked blank line that's a sentence's only partner is still shown" {
+  contents = [
+    `{"pairings":[{"left":[{"space":"","text":"One.","agreed":"Two."}],`,
+    `"right":[{"space":"","text":"\u00a0","is_marked":true}],"is_pinned":false}]}`,
+  ].join("")
+  var desk = Desk.of(saved.resume(contents, "One.", "\u{a0}").0)
+  expect desk.press("l{page_down}").contains("─!─ !")
+}
