@@ -54,8 +54,10 @@
   that's deleted from a line that has others takes one of the gaps beside it.
 - Sentences stay divided as they were saved, however another program spaces or wraps them, and even
   if the file would divide otherwise. If one of them is reworded there, a neighbor that runs into it,
-  with nothing between them that ends a sentence, counts as changed too.
-- In a text that was changed in another program, a sentence that repeats is taken to be the copy
+  with nothing between them that ends a sentence, counts as changed too. A line break beside a new
+  word divides as it would in any file.
+- In a text that was changed in another program, an unchanged paragraph keeps its own sentences,
+  unless it has been moved past another. Otherwise a sentence that repeats is taken to be the copy
   that leaves the fewest sentences added or deleted. That isn't worked out in a stretch of over
   1,000 sentences that are all repeated or changed, where a neighbor's partner may get the mark.
 - A sentence ends at a stop, a blank line, or a line break that doesn't look like wrapping. Common

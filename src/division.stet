@@ -72,9 +72,9 @@ fn sources_of(before: [Part], after: [Part]) -> List<Int?> {
     return List.filled_by(after.size, at => some(Int(at)))
   }
 
-  paragraphs = matching.whole(:paragraph, before, after).flat_map(block => block)
+  paragraphs = matching.whole(:paragraph, before, after).flat_map(run => run)
   found = matching.filled_in(before, after, paragraphs, (was, now) => {
-    periods = matching.whole(:period, was, now).flat_map(block => block)
+    periods = matching.whole(:period, was, now).flat_map(run => run)
     matching.filled_in(
       was,
       now,
@@ -89,9 +89,9 @@ fn sources_of(before: [Part], after: [Part]) -> List<Int?> {
 
   // What has only been moved keeps its division too.
   for unit in matching.Unit.all {
-    for block in matching.copies(unit, before, after) {
-      if block.any(((_, j)) => sources[j] is none) {
-        for (i, j) in block { sources[j] = i }
+    for run in matching.copies(unit, before, after) {
+      if run.any(((_, j)) => sources[j] is none) {
+        for (i, j) in run { sources[j] = i }
       }
     }
   }

@@ -22,10 +22,25 @@ data Runs { starts: List<Size>, texts: List<Text> }
 const max_comparisons = 1_000_000
 
 // Returns the positions of each old sentence and of the new one that it became, in order.
-pub fn successors(before: [Text], after: [Text]) -> List<Match> {
-  filled_in(before, after, unchanged(before, after), (was, now) => {
-    diff.pair_lines(was, now, text => text).map(((i, j)) => (Int(i), Int(j)))
+pub fn successors(before: [Part], after: [Part]) -> List<Match> {
+  filled_in(before, after, unchanged_by_paragraph(before, after), (was, now) => {
+    diff.pair_lines(was, now, part => part.text).map(((i, j)) => (Int(i), Int(j)))
   })
+}
+
+// An unchanged paragraph keeps its own sentences, whatever has been repeated or moved around it.
+fn unchanged_by_paragraph(before: [Part], after: [Part]) -> List<Match> {
+  (was, now) = (before.map(part => Text(part.text)), after.map(part => Text(part.text)))
+  paragraphs = whole(:paragraph, before, after)
+  by_all = filled_in(was, now, paragraphs.flat_map(run => run), unchanged)
+
+  // If blank lines have been moved, a paragraph of only repeated sentences may be the wrong copy.
+  repeated = repeats(was).union(repeats(now))
+  sure = paragraphs.filter(run => run.any(((i, _)) => not repeated.has(was[i])))
+  if sure.size == paragraphs.size { return by_all }
+
+  by_sure = filled_in(was, now, sure.flat_map(run => run), unchanged)
+  if by_sure.size > by_all.size { by_sure } else { by_all }
 }
 
 // Adds the matches that `find` makes in each stretch between those that are known.

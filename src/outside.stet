@@ -3,7 +3,7 @@ import ./alignment { Alignment, Place }
 import ./division
 import ./editing
 import ./marks { is_edit }
-import ./matching
+import ./matching { Part }
 import ./pairing { Side }
 import ./prose { Piece }
 
@@ -29,7 +29,7 @@ pub fn catch_up(edit paired: Alignment, side: Side, text: Str) -> Int {
 
   // This works backward, so that adding sentences doesn't move the places that are still to come.
   var old_end = before.size, new_end = after.size, count = 0
-  for (i, j) in reverse [(-1, -1)] + matching.successors(before, after) {
+  for (i, j) in reverse [(-1, -1)] + matching.successors(parts(own, before), parts(pieces, after)) {
     invariant is_edit(old paired, paired, side)
 
     (deleted, added) = (places[i + 1..old_end], pieces[j + 1..new_end])
@@ -48,4 +48,8 @@ pub fn catch_up(edit paired: Alignment, side: Side, text: Str) -> Int {
   }
 
   count
+}
+
+fn parts(pieces: [Piece], words: [Text]) -> List<Part> {
+  List.filled_by(pieces.size, at => Part.of(pieces[at].space, words[at]))
 }

@@ -274,3 +274,34 @@ test "a respaced paragraph keeps its sentences, pairings, pins and marks while o
     }
   }
 }
+
+// The pairings, and the outstanding ones, once a text that's paired with itself has been revised.
+fn outcome(text: Str, revised: Str) -> Text {
+  var paired = Alignment.of(text, text)
+  _ = catch_up(edit paired, :left, revised)
+  "{outline(paired)}:{outstanding.positions(paired).map(at => " {at}").join("")}"
+}
+
+test "an unchanged paragraph keeps its own sentences, whatever is repeated or moved around it" {
+  expect outcome("Free. Cod.\n\nFree. Eel.", "Free. Eel.") == "1-1 1-1 1-1 1-1: 0 1"
+  expect outcome("Free. Cod.\n\nFree.", "Free.") == "1-1 1-1 1-1: 0 1"
+  expect outcome("Ray. Cod. Eel.\n\nPart 2\n\nDab.", "Ray.\n\nPart 2\n\nCod. Eel. Dab.")
+    == "1-1 1-1 1-1 1-1 1-0 1-0 1-1: 1 2 4 5"
+  expect outcome("Free.\n\nCod. Free.\n\nOld", "Free. Cod.\n\nFree.\n\nNew") == "1-1 1-1 1-1 1-1: 3"
+}
+
+test "in a paragraph that's both rewrapped and reworded, only the new words make a mark" {
+  text = "Each Party pays 500 francs. Each Party may leave."
+  expect outcome(text, text.replace(" ", "\n").replace("francs", "euros")) == "1-1 1-1: 0"
+
+  // A break just before a new word divides as it would in any file, but marks no other partner.
+  expect outcome(text, text.replace(" ", "\n").replace("500", "900")) == "1-1 1-0 1-1: 0 1"
+  expect outcome(text, "Each Party votes. {text.replace(" ", "\n")}") == "1-0 1-1 1-1: 0"
+}
+
+test "new words aren't taken for new spacing, and nor is a gap that's closed or opened" {
+  expect outcome("Part 1\nThe Board meets.", "Part 1 The Board\nThe Board sits.") == "1-1 1-1: 0 1"
+  expect outcome("Take 14\u{a0}500.", "Take 14500.") == "1-1: 0"
+  expect outcome("It is nowhere.", "It is now\nhere.") == "1-1: 0"
+  expect outcome("Part 1\n2 ships", "Part 12 ships") == "1-1 1-1: 0 1"
+}
