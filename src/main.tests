@@ -514,3 +514,51 @@ test "a line with just a no-break space is a blank line, and is saved as it is" 
     expect_files(left, right.replace("gratuits", "payants"))
   })
 }
+
+const reports = "Reports are public. They are free. Fees are waived. Copies are kept."
+
+const rapports =
+  "Les rapports sont publics. Ils sont gratuits. Les frais sont levés. Des copies sont gardées."
+
+const question = "This review folder may belong to other texts"
+
+fn all_files() -> Map<Text, List<u8>> { main_host().edit_disk((edit disk) => copy disk.files) }
+
+test "it asks before opening other texts with a treaty's folder" with scenarios {
+  with_texts(() => {
+    save_texts(reports, rapports, "pjjj{retyping("kept", "filed", ".")}")
+    write_file("may.txt", "Fishing is closed in May.\n")
+    write_file("mai.txt", "La pêche est fermée en mai.\n")
+    before = all_files()
+    editor = start_showing(question, "may.txt mai.txt review")
+    press(editor, "s\r", question)
+    leave_by(editor, each("q", "\x1b"))
+    expect all_files() == before
+
+    again = start_showing("1 outstanding")
+    press(again, "", "═══")
+    quit(again)
+  })
+}
+
+test "it only asks once neither text has half of its saved sentences" with scenarios {
+  with_texts(() => {
+    save_texts(reports, rapports)
+    left = "{reports}\n".replace("public", "secret").replace("free", "dear")
+    right = "{rapports}\n".replace("publics", "secrets").replace("gratuits", "chers")
+    write_file("en.txt", left)
+    write_file("fr.txt", right)
+    for count in [2, 3] {
+      editor = start_showing("changed since")
+      press(editor, "j", "{count} outstanding")
+      quit(editor)
+      write_file("en.txt", left.replace("waived", "raised"))
+    }
+
+    write_file("fr.txt", right.replace("levés", "relevés"))
+    asked = start_showing(question)
+    press(asked, "G", "6 sentences changed since")
+    press(asked, "j", "3 outstanding")
+    quit(asked)
+  })
+}
