@@ -562,3 +562,54 @@ test "it only asks once neither text has half of its saved sentences" with scena
     quit(asked)
   })
 }
+
+// What has become of a saved sentence, with # for its name.
+table Fate | text: Str                     | is_there: Bool {
+  kept     | "The Clause # holds. "        | true
+  respaced | "The\nClause\u{a0}# holds.\n" | true
+  reworded | "The Clause # lapses. "       | false
+  extended | "Not The Clause # holds. "    | false
+  deleted  | ""                            | false
+}
+
+type Fates = List<Fate> where it.size <= 4
+
+fn clauses(language: Str, fates: [Fate]) -> List<Text> {
+  List.filled_by(fates.size, at => fates[at].text.replace("#", "{language}{at}"))
+}
+
+type Exit = key | interrupt | signal
+
+test "it asks just when neither text is half there, and writes nothing until it's answered" (
+  fates: [Fates; 2],
+  is_reversed: Bool,
+  exit: Exit,
+) with scenarios {
+  with_texts(() => {
+    for at, name in ["en", "fr"] {
+      write_file("{name}.txt", clauses(name, fates[at].map(_ => Fate.kept)).join(""))
+    }
+
+    leave_by(start_showing("outstanding"), "qs")
+    for at, name in ["en", "fr"] {
+      now = clauses(name, fates[at])
+      write_file("{name}.txt", (if is_reversed { now.reversed() } else { now }).join(""))
+    }
+
+    before = all_files()
+    if fates.all(own => own.is_empty())
+        or fates.any(own => own.count(fate => fate.is_there) >= max(own.size.ceil_div(2), 1)) {
+      return quit(start_showing("enter edit"))
+    }
+
+    editor = start_showing(question)
+    press(editor, "s\rdpgyOk \r bis\rs", question)
+    match exit {
+      :key => editor.type_text("q")
+      :interrupt => editor.type_text("\x03")
+      :signal => editor.signal(:hup)
+    }
+
+    expect editor.wait_for_exit(10s) is not none and all_files() == before
+  })
+}
