@@ -5,8 +5,6 @@
   or "now here" to "nowhere", changes the words, so it marks the partner.
 - **Should Ctrl-C ask too, while the folder has no saved pairings?** Taken as no, since only `q` was
   named: with nothing changed it still leaves at once, and a later change elsewhere isn't marked.
-- **Should a review folder refuse a different pair of texts?** Taken as no: they count as the old
-  texts rewritten, and a save then replaces the old pair's record.
 - **Is outstanding.txt anyone's work?** Taken as no: each save replaces it, with any notes in it.
 - **Should a signal or a lost terminal keep pins, confirmations and a draft?** Taken as no: only the
   texts are copied.
@@ -23,6 +21,7 @@
 6. Saving changes nothing in a text but what I edited, with no exception for line breaks. It never
    silently overwrites someone else's work.
 7. A change of spacing alone neither makes nor clears a mark, wherever it's made.
+8. Nothing is written while the question about the folder is unanswered.
 
 ## Other rules
 - A mark belongs to its sentence, and stays with it through a break or a realigning. A changed
@@ -76,4 +75,6 @@
   draft that's still being typed are lost.
 - Changes made in another program are only found once there has been a save. Giving the texts in
   the other order is then refused, unless one of them is more like the text saved on its own side.
+- In telling whether a folder is for these texts, a sentence counts wherever it now stands and however
+  it's spaced, but not as part of a longer one. One that was saved twice has to be there twice.
 - Right-to-left text is paired and saved correctly, but isn't reordered on the screen.

@@ -127,10 +127,14 @@ pub fn Alignment.from_pairings(pairings: [Pairing]) -> Alignment {
 pub fn Alignment.text(self, side: Side) -> Text {
   claim result == contents(self, side)
 
-  pieces = sentences(@pairings, side)
+  Prose { pieces: @pieces(side), margins: @margins(side) }.text()
+}
+
+// Each sentence that's in the text, in order.
+pub fn Alignment.pieces(self, side: Side) -> List<Piece> {
+  sentences(@pairings, side)
     .filter(sentence => not sentence.is_deleted())
     .map(sentence => Piece { space: sentence.space, text: sentence.text })
-  Prose { pieces, margins: @margins(side) }.text()
 }
 
 pub fn Alignment.margins(self, side: Side) -> read Margins {

@@ -13,8 +13,9 @@ import ./picking
 // What's being typed, which replaces the sentence at the cursor unless it's an addition.
 pub data Draft { text: Text = "", addition: editing.Addition? = none }
 
-// `conflict` names the files that someone else has changed.
-pub type Dialog = help | unsaved | conflict(Text)
+// `conflict` names the files that someone else has changed. `other_texts` is the question about the
+// review folder.
+pub type Dialog = help | unsaved | conflict(Text) | other_texts
 
 pub type App {
   pub readonly history: History,

@@ -38,6 +38,7 @@ fn open(options: Options) -> State {
     app.tell("{changed} changed since the last save. Press n to review, or r to realign.")
   }
 
+  if files.may_be_other_texts { app.dialog = :other_texts }
   State { app, files }
 }
 

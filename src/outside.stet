@@ -17,12 +17,7 @@ pub fn catch_up(edit paired: Alignment, side: Side, text: Str) -> Int {
   earlier = paired.text(side)
   if earlier == text { return 0 }
 
-  places = paired.places(side)
-  own = places.map(place => {
-    sentence = paired.sentence(place) else panic("`places` lists sentences")
-    Piece { space: sentence.space, text: sentence.text }
-  })
-
+  (places, own) = (paired.places(side), paired.pieces(side))
   pieces = division.restored(earlier, own, text, now.pieces)
   before = own.map(piece => prose.plain(piece.text))
   after = pieces.map(piece => prose.plain(piece.text))

@@ -13,30 +13,31 @@ Saved is Json { is_saved = true }
 // The texts were given in the other order when the pairings were saved.
 pub data Swapped {}
 
+// The saved pairings, brought up to date with the texts, and how many sentences that changed.
+pub data Resumed { paired: Alignment, changes: Int = 0, may_be_other_texts: Bool = false }
+
 pub fn encode(paired: Alignment) -> Text {
   json.encode(Saved { pairings: paired.pairings.map(pair => pair.value) }) + "\n"
 }
 
-// Returns the saved pairings, brought up to date with the texts, and how many sentences that
-// changed.
-pub fn resume(contents: [u8], left: Str, right: Str) -> (Alignment, Int) {
+pub fn resume(contents: [u8], left: Str, right: Str) -> Resumed {
   claim if succeeds {
     keeps_marks(
       without_blank_lines(json.decode_saved<Saved>(contents).pairings).map(pair => Frozen.of(pair)),
-      result.0.pairings,
+      result.paired.pairings,
     )
   }
 
   var paired =
     Alignment.from_pairings(without_blank_lines(json.decode_saved<Saved>(contents).pairings))
   empty_blank_lines(edit paired)
+  if is_swapped(paired, left, right) { fail Swapped {} }
 
-  // One text that's in its place settles the order, whatever has become of the other.
-  (left_fit, right_fit) = (fit(paired, :left, left), fit(paired, :right, right))
-  if max(left_fit, right_fit) <= 0 and min(left_fit, right_fit) < 0 { fail Swapped {} }
-
-  count = outside.catch_up(edit paired, :left, left) + outside.catch_up(edit paired, :right, right)
-  (paired, count)
+  before = copy paired
+  changes =
+    outside.catch_up(edit paired, :left, left) + outside.catch_up(edit paired, :right, right)
+  may_be_other_texts = not is_recognized(before, paired)
+  Resumed { paired, changes, may_be_other_texts }
 }
 
 // Every mark that's saved is there in the next run, whatever has been done to the texts meanwhile.
@@ -44,7 +45,7 @@ pub proof fn marks_outlast_a_restart(paired: Alignment, left: Str, right: Str) {
   claim if resume(encode(paired), left, right) returns resumed {
     keeps_marks(
       without_blank_lines(paired.pairings.map(pair => pair.value)).map(pair => Frozen.of(pair)),
-      resumed.0.pairings,
+      resumed.paired.pairings,
     )
   }
 }
@@ -70,12 +71,43 @@ fn empty_blank_lines(edit paired: Alignment) {
   }
 }
 
-// How many more of its sentences a text shares with this side than with the other.
-fn fit(paired: Alignment, side: Side, text: Str) -> Int {
-  shared_count(paired, side, text) - shared_count(paired, side.other(), text)
+// One text that's in its place settles the order, whatever has become of the other.
+fn is_swapped(paired: Alignment, left: Str, right: Str) -> Bool {
+  (saved_left, saved_right) = (wordings(paired.text(:left)), wordings(paired.text(:right)))
+  left_fit = fit(wordings(left), saved_left, saved_right)
+  right_fit = fit(wordings(right), saved_right, saved_left)
+  max(left_fit, right_fit) <= 0 and min(left_fit, right_fit) < 0
 }
 
-fn shared_count(paired: Alignment, side: Side, text: Str) -> Size {
-  known = Set.of(prose.split(paired.text(side)).pieces.map(piece => piece.text))
-  Set.of(prose.split(text).pieces.map(piece => piece.text)).intersection(known).size
+// A text's sentences as it's laid out, and as they'd be on one line, which no rewrapping changes.
+fn wordings(text: Str) -> Set<Text> {
+  pieces = prose.split(text).pieces + prose.split(prose.plain(text)).pieces
+  Set.of(pieces.map(piece => prose.plain(piece.text)))
+}
+
+// How many more of its sentences a text shares with its own side than with the other.
+fn fit(text: Set<Text>, own: Set<Text>, other: Set<Text>) -> Int {
+  text.count(sentence => own.has(sentence)) - text.count(sentence => other.has(sentence))
+}
+
+// Nothing can tell other texts from a thorough rewrite, so this is the owner's rule.
+fn is_recognized(before: Alignment, after: Alignment) -> Bool {
+  Side.all.all(side => before.places(side).is_empty()) or Side.all.any(side => {
+    kept = kept_count(before.pieces(side), after.pieces(side))
+    kept >= 1 and 2 * kept >= before.places(side).size
+  })
+}
+
+// How many sentences are still there, in any order. A repeated one needs a copy for each time.
+fn kept_count(before: [Piece], after: [Piece]) -> Int {
+  var copies = Map<Text, Int>(), kept = 0
+  for piece in after { copies.increment(prose.plain(piece.text)) }
+  for piece in before {
+    if edit copies.get(prose.plain(piece.text)) is some(unused) and unused > 0 {
+      unused -= 1
+      kept += 1
+    }
+  }
+
+  kept
 }

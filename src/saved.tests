@@ -8,7 +8,7 @@ test "pins, breaks and marks are read back as they were" {
   editing.delete(edit paired, Place { at: 0, side: :right })
   paired.set_pin(3, true)
   paired.break_up(2)
-  expect resume(encode(paired), paired.text(:left), paired.text(:right)) == (paired, 0)
+  expect resume(encode(paired), paired.text(:left), paired.text(:right)) == Resumed { paired }
 }
 
 test "texts in the other order are refused" {
@@ -25,7 +25,8 @@ test "a file that breaks the rules is refused" {
 }
 
 test "a text that was replaced by a copy of the other, which was then revised, isn't a swap" {
-  (paired, _) = resume(encode(Alignment.of(english, french)), english.replace("90", "60"), english)
+  paired =
+    resume(encode(Alignment.of(english, french)), english.replace("90", "60"), english).paired
   expect paired.text(:right) == english and paired.pairings[4].right[0].is_marked
 }
 
@@ -58,4 +59,26 @@ test "the order is only refused if neither text is in its place" (
 
   if are_their_own.has(true) { expect resume(contents, left, right) succeeds }
   if not are_their_own.has(false) { expect resume(contents, right, left) fails Swapped {} }
+}
+
+test "texts in the other order are refused however they've been rewrapped" {
+  contents = encode(Alignment.of("Tell the Parties.", "Informez les Parties."))
+  expect resume(contents, "Informez\u{a0}les\nParties.", "Tell the\nParties.") fails Swapped {}
+}
+
+test "deleted sentences count neither for nor against the texts" {
+  var paired = Alignment.of("One. Two. Six. Ten.", "Un.")
+  for place in paired.places(:left)[1..] { editing.delete(edit paired, place) }
+  expect not resume(encode(paired), "One.", "Autre.").may_be_other_texts
+  expect resume(encode(paired), "Two. Six. Ten.", "Autre.").may_be_other_texts
+}
+
+test "one copy of a sentence doesn't stand for several, nor several for others" {
+  contents = encode(Alignment.of("Free. Free. Free. Cod.", ""))
+  expect resume(contents, each("Free. Eel.", "Cod. Cod. Cod."), "").may_be_other_texts
+  expect not resume(contents, "Free. Eel. Free.", "").may_be_other_texts
+}
+
+test "any texts open if both were saved empty" {
+  expect not resume(encode(Alignment.of("", "\n")), english, french).may_be_other_texts
 }

@@ -44,6 +44,21 @@ pub fn show(edit app: App, has_saved_pairings: Bool) -> SaveRequest? {
     any ui.is_pressed(key, _, _) returned pressed { pressed and key == :char('O') }
   }
 
+  // While the question about the folder stands, no key saves or leaves anything to be saved, and
+  // none but G goes on.
+  claim if old app.dialog == :other_texts {
+    result is none and app.history == old app.history and app.saved_number == old app.saved_number
+  }
+
+  claim if old app.dialog == :other_texts and app.dialog != :other_texts {
+    any ui.is_pressed(key, _, _) returned pressed { pressed and key == :char('G') }
+  }
+
+  if app.dialog == :other_texts {
+    other_texts_dialog(edit app)
+    return none
+  }
+
   ui.intercept_keys(_ => {
     app.notice.clear()
     false
@@ -85,6 +100,7 @@ pub fn show(edit app: App, has_saved_pairings: Bool) -> SaveRequest? {
     }
     :unsaved => unsaved_dialog(edit app, has_saved_pairings)
     :conflict(names) => conflict_dialog(edit app, names)
+    :other_texts => none  // That one is drawn above, in place of the editor.
   }
 }
 
@@ -148,6 +164,18 @@ fn help_dialog(edit app: App) {
     if ui.is_pressed(:escape) or ui.is_pressed(:char('?')) or ui.is_pressed(:char('q')) {
       app.dialog = none
     }
+  })
+}
+
+fn other_texts_dialog(edit app: App) {
+  ui.dialog("other texts", "Open these texts anyway?", width: :fixed(64), gap: 1, () => {
+    ui.text(
+      "This review folder may belong to other texts, since few or none of its sentences are in these."
+    )
+    ui.text("If you go on, a save will replace its record of them.")
+    if ui.is_pressed(:char('G'), help: "go on") { app.dialog = none }
+    if ui.is_pressed(:char('q'), help: "leave") or ui.is_pressed(:escape) { ui.quit() }
+    ui.key_help()
   })
 }
 

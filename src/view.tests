@@ -1,5 +1,6 @@
 // A Session runs the view with no terminal.
-import ./alignment { Alignment }
+import random
+import ./alignment { Alignment, Place }
 import ./samples { english, french }
 import ./saved
 
@@ -188,6 +189,34 @@ fn mark_count(paired: Alignment) -> Int {
   paired.pairings.sum(pair => (pair.left + pair.right).count(sentence => sentence.is_marked))
 }
 
+fn expect_rules(action: Action, cursor: Place, before: Alignment, after: Alignment) {
+  expect action.may_reword or texts(after) == texts(before)
+  expect action.may_clear_marks or mark_count(after) >= mark_count(before)
+  if action is :realign {
+    expect after.pairings.filter(p => p.is_pinned) == before.pairings.filter(p => p.is_pinned)
+  }
+
+  if action is :extend | :split and not before.pairings.is_empty() {
+    expect after.pairings[cursor.at].on(cursor.side.other()).all(partner => partner.is_marked)
+  }
+}
+
+// Checks the rules after each action, and then that the result can be saved, and wholly undone.
+fn Desk.check_rules(edit self, actions: [Action], perform: fn(edit Desk, Action)) {
+  first = copy @app.paired()
+  for action in actions {
+    (before, cursor) = (copy @app.paired(), @app.cursor)
+    perform(edit self, action)
+    expect_rules(action, cursor, before, @app.paired())
+  }
+
+  last = copy @app.paired()
+  expect saved.resume(saved.encode(last), last.text(:left), last.text(:right)).paired.pairings
+    == last.pairings
+  for _ in actions { perform(edit self, :undo) }
+  expect @app.paired() == first
+}
+
 type Actions = List<Action> where it.size <= 100
 type Extent = Int where 1 <= it <= 40
 
@@ -198,26 +227,42 @@ test "the rules hold whatever is pressed, on a screen of any size" (
 ) {
   set_time_limit(120s)
   var desk = Desk.with_texts(english, french, (2 * columns, rows))
-  for action in actions {
-    (before, cursor) = (copy desk.app.paired(), desk.app.cursor)
-    _ = desk.press(action.keys)
-    after = desk.app.paired()
-    expect action.may_reword or texts(after) == texts(before)
-    expect action.may_clear_marks or mark_count(after) >= mark_count(before)
-    if action is :realign {
-      expect after.pairings.filter(p => p.is_pinned) == before.pairings.filter(p => p.is_pinned)
-    }
+  desk.check_rules(actions, (edit pressed, action) => _ = pressed.press(action.keys))
+}
 
-    if action is :extend | :split and not before.pairings.is_empty() {
-      expect after.pairings[cursor.at].on(cursor.side.other()).all(partner => partner.is_marked)
-    }
+// Does what the action's keys do, without drawing the screen.
+fn act(edit app: App, action: Action) {
+  if action is :page | :page_back { app.viewport.fit(app.paired(), app.cursor, 80, 20) }
+  match action {
+    :down | :down_two => for _ in action.keys.chars { app.go_down() }
+    :up => app.go_up()
+    :cross => app.go_to_side(app.cursor.side.other())
+    :page => app.turn_page(:forward)
+    :page_back => app.turn_page(:backward)
+    :next => app.go_to_outstanding(:forward)
+    :pick => app.toggle_pick()
+    :pin => if app.picks.is_empty() { app.toggle_pin() } else { app.pin_picks() }
+    :break_up => app.break_up()
+    :realign => app.realign()
+    :confirm => app.confirm()
+    :extend | :split => app.start_editing()
+    :add => app.start_adding(:sentence)
+    :paragraph => app.start_adding(:paragraph)
+    :delete => app.delete()
+    :undo => app.undo()
+    :redo => app.redo()
   }
 
-  last = copy desk.app.paired()
-  expect saved.resume(saved.encode(last), last.text(:left), last.text(:right)).0.pairings
-    == last.pairings
-  _ = desk.press("u".repeat(actions.size))
-  expect desk.app.paired() == Alignment.of(english, french)
+  // The first key opened the edit box, and the last accepts it.
+  if edit app.draft is some(draft) { draft.text.add(action.keys[1..action.keys.size - 1]) }
+  app.accept_draft()
+}
+
+test "the rules hold over a run of 500 actions" (seed: u64) {
+  set_time_limit(120s)
+  var rng = random.new(seed), desk = Desk.new()
+  actions = List.filled_by(500, _ => Action.all[rng.below(Action.all.size)])
+  desk.check_rules(actions, (edit used, action) => act(edit used.app, action))
 }
 
 // Spacing between two words.
@@ -320,8 +365,8 @@ test "new spacing alone is saved, and neither makes nor clears a mark, whatever 
     == before.text(cursor.side).size - words.join(" ").size + typed.size
   expect after.text(cursor.side.other()) == before.text(cursor.side.other())
 
-  (resumed, _) = saved.resume(saved.encode(after), after.text(:left), after.text(:right))
-  expect resumed.pairings == after.pairings
+  resumed = saved.resume(saved.encode(after), after.text(:left), after.text(:right))
+  expect resumed.paired.pairings == after.pairings
 }
 
 test "editing one row of a wide table leaves the rows on their own lines" {
@@ -478,9 +523,9 @@ test "an older folder opens with its marks, though it took blank lines for sente
     `"right":[{"space":"\n","text":"\u2009"},{"space":"\n","text":"\u00a0Fin."}],"is_pinned":true}]}`,
   ].join("")
   (left, right) = ("One.\n\nEnd.\n", "Deux.\n\u{a0}\n\u{a0}\n\u{2009}\n\u{a0}Fin.\n")
-  (paired, count) = saved.resume(contents, left, right)
-  var desk = Desk.of(paired)
-  expect count == 0 and mark_count(paired) == 2 and desk.marked() == [0]
+  resumed = saved.resume(contents, left, right)
+  var desk = Desk.of(resumed.paired)
+  expect resumed.changes == 0 and mark_count(resumed.paired) == 2 and desk.marked() == [0]
   expect desk.press("lj{page_up}").contains("1 outstanding")
   expect desk.press("cj").contains("0 outstanding")
   expect samples.outline(desk.app.paired()) == "1-1 1=1"
@@ -492,6 +537,6 @@ test "a marked blank line that's a sentence's only partner is still shown" {
     `{"pairings":[{"left":[{"space":"","text":"One.","agreed":"Two."}],`,
     `"right":[{"space":"","text":"\u00a0","is_marked":true}],"is_pinned":false}]}`,
   ].join("")
-  var desk = Desk.of(saved.resume(contents, "One.", "\u{a0}").0)
+  var desk = Desk.of(saved.resume(contents, "One.", "\u{a0}").paired)
   expect desk.press("l{page_down}").contains("─!─ !")
 }

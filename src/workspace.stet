@@ -40,6 +40,8 @@ pub type Workspace {
   pub readonly opened: Frozen<Alignment>,
   // How many sentences had been changed elsewhere since the last save.
   pub readonly outside_changes: Int,
+  // So few of the saved sentences were found that the folder may not be for these texts.
+  pub readonly may_be_other_texts: Bool,
 }
   // Only a save changes what has been seen of the texts.
   claim every pub method except [save] {
@@ -71,8 +73,8 @@ pub fn Workspace.open(
 
   pairings_path: Path = "{folder}/{pairings_name}"
   snapshot = file_changes.snapshot(pairings_path)
-  (paired, outside_changes) = match snapshot.bytes {
-    none => (Alignment.of(left, right), 0)
+  resumed = match snapshot.bytes {
+    none => saved.Resumed { paired: Alignment.of(left, right) }
     some(contents) => saved.resume(contents, left, right) catch e {
       fail error.other(match e {
         json.Error(problem) => "the saved pairings are damaged: {problem}"
@@ -86,8 +88,9 @@ pub fn Workspace.open(
     right: Tracked { path: right_path, name: names.1, seen: holding(right) },
     pairings: Tracked { path: pairings_path, name: pairings_name, seen: Frozen.of(snapshot) },
     folder,
-    opened: Frozen.of(paired),
-    outside_changes,
+    opened: Frozen.of(resumed.paired),
+    outside_changes: resumed.changes,
+    may_be_other_texts: resumed.may_be_other_texts,
   }
 }
 
