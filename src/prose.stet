@@ -214,7 +214,8 @@ pub fn plain(text: Str) -> Text {
 pub fn has_words(text: Str) -> Bool {
   claim result == (lettering(text).size > 0)
 
-  text.chars.any(char => not is_any_spacing(char))
+  prove lettering(text) == text.char_list().map(char => Int(char)).filter(is_printed)
+  text.char_list().any(char => not is_any_spacing(char))
 }
 
 // Says whether the two differ in nothing but the kind and length of the spacing around their words.

@@ -1,7 +1,7 @@
 // What's kept between runs: the pairings, with their sentences, pins and marks.
 import json { Json }
-import ./alignment { Alignment }
-import ./marks { keeps_marks }
+import ./alignment { Alignment, reading }
+import ./marks { carries_on, keeps_marks }
 import ./outside
 import ./pairing { Pairing, Side }
 import ./prose { Piece }
@@ -22,20 +22,27 @@ pub fn encode(paired: Alignment) -> Text {
 
 pub fn resume(contents: [u8], left: Str, right: Str) -> Resumed {
   claim if succeeds {
-    keeps_marks(
-      without_blank_lines(json.decode_saved<Saved>(contents).pairings).map(pair => Frozen.of(pair)),
-      result.paired.pairings,
-    )
+    keeps_saved_marks(json.decode_saved<Saved>(contents).pairings, result.paired)
   }
 
-  var paired =
-    Alignment.from_pairings(without_blank_lines(json.decode_saved<Saved>(contents).pairings))
+  pairings = without_blank_lines(json.decode_saved<Saved>(contents).pairings)
+  var paired = Alignment.from_pairings(pairings)
+  spec loaded = paired.pairings
+  prove reading(loaded, :left) == pairings.flat_map(pair => pair.left)
+  prove reading(loaded, :right) == pairings.flat_map(pair => pair.right)
+
   empty_blank_lines(edit paired)
   if is_swapped(paired, left, right) { fail Swapped {} }
 
   before = copy paired
   changes =
     outside.catch_up(edit paired, :left, left) + outside.catch_up(edit paired, :right, right)
+  prove carries_on(reading(loaded, :left), reading(paired.pairings, :left))
+      and carries_on(reading(loaded, :right), reading(paired.pairings, :right)) by {
+    prove keeps_marks(loaded, paired.pairings)
+    unfold keeps_marks(loaded, paired.pairings)
+  }
+
   may_be_other_texts = not is_recognized(before, paired)
   Resumed { paired, changes, may_be_other_texts }
 }
@@ -43,11 +50,20 @@ pub fn resume(contents: [u8], left: Str, right: Str) -> Resumed {
 // Every mark that's saved is there in the next run, whatever has been done to the texts meanwhile.
 pub proof fn marks_outlast_a_restart(paired: Alignment, left: Str, right: Str) {
   claim if resume(encode(paired), left, right) returns resumed {
-    keeps_marks(
-      without_blank_lines(paired.pairings.map(pair => pair.value)).map(pair => Frozen.of(pair)),
-      resumed.paired.pairings,
-    )
+    keeps_saved_marks(paired.pairings.map(pair => pair.value), resumed.paired)
   }
+}
+
+// This is `keeps_marks`, but for the blank lines of an older folder.
+spec fn keeps_saved_marks(pairings: [Pairing], after: Alignment) -> Bool {
+  carries_on(
+    pairings.flat_map(pair => pair.left).filter(s => s.matters()),
+    reading(after.pairings, :left),
+  )
+    and carries_on(
+      pairings.flat_map(pair => pair.right).filter(s => s.matters()),
+      reading(after.pairings, :right),
+    )
 }
 
 fn without_blank_lines(pairings: [Pairing]) -> List<Pairing> {
@@ -75,8 +91,10 @@ fn empty_blank_lines(edit paired: Alignment) {
 fn is_swapped(paired: Alignment, left: Str, right: Str) -> Bool {
   (saved_left, saved_right) = (wordings(paired.text(:left)), wordings(paired.text(:right)))
   left_fit = fit(wordings(left), saved_left, saved_right)
+  if left_fit > 0 { return false }
+
   right_fit = fit(wordings(right), saved_right, saved_left)
-  max(left_fit, right_fit) <= 0 and min(left_fit, right_fit) < 0
+  right_fit <= 0 and min(left_fit, right_fit) < 0
 }
 
 // A text's sentences as it's laid out, and as they'd be on one line, which no rewrapping changes.
