@@ -10,6 +10,7 @@ import select
 import struct
 import subprocess
 import termios
+import textwrap
 import time
 
 ARTICLES = 5000  # This makes 30,000 sentences, which is about the longest trade agreement.
@@ -80,12 +81,12 @@ class Editor:
 
 
 def write(name, text):
-    with open(name, "w") as file:
+    with open(name, "w", encoding="utf-8") as file:
         file.write(text)
 
 
 def read(name):
-    with open(name) as file:
+    with open(name, encoding="utf-8") as file:
         return file.read()
 
 
@@ -106,6 +107,16 @@ pairings = json.loads(read("review/pairings.json"))["pairings"]
 assert len(pairings) == 6 * ARTICLES
 assert sum(not pair["right"] for pair in pairings) == 6 * len(UNTRANSLATED)
 assert read("review/outstanding.txt").splitlines()[0].endswith(f": {6 * len(UNTRANSLATED) + 1}")
+
+# One text is rewrapped at 50 columns, and given no-break spaces.
+paragraphs = [textwrap.fill(each, 50, break_long_words=False) for each in right.split("\n\n")]
+respaced = "\n\u00a0\n".join(paragraphs).replace(" end.", "\u00a0end.")
+write("right.txt", respaced)
+editor = Editor()
+editor.press("", f"Pairing 1 of {6 * ARTICLES}")
+editor.press("s", f"list of {6 * len(UNTRANSLATED) + 1} outstanding")
+editor.quit()
+assert read("right.txt") == respaced
 
 # Every sentence of one text is changed between runs.
 write("right.txt", right.replace(" end.", " Ende.").replace("Artikel", "Artikolo"))
