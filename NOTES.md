@@ -1,15 +1,12 @@
 # Notes
 
 ## Open questions
-- **Is closing or opening a gap "a change of spacing alone"?** Taken as no: `14<TAB>500` to `14500`,
-  or "now here" to "nowhere", changes the words, so it marks the partner.
 - **Should Ctrl-C ask too, while the folder has no saved pairings?** Taken as no, since only `q` was
   named: with nothing changed it still leaves at once, and a later change elsewhere isn't marked.
-- **Is outstanding.txt anyone's work?** Taken as no: each save replaces it, with any notes in it.
-- **Should a signal or a lost terminal keep pins, confirmations and a draft?** Taken as no: only the
-  texts are copied.
-- **Is a sentence that's added and then deleted a change?** Taken as yes: it shows as an empty
-  "(deleted)" until it's confirmed, and realigning can pair it with a passage and mark that.
+- **Does a space before ":" or ";", where there was none, open a gap in a word?** Taken as yes, as in
+  the edit box: `suit:` to `suit :` marks the partner. Changing the kind of a space doesn't.
+- **Should a stop that's put before an old break divide the sentence if a small letter follows?**
+  Taken as no, as in a file: `cod.` above `hake` stays one sentence.
 
 ## Rules that must always hold
 1. Every sentence belongs to exactly one pairing, even if its other side is empty, and pairings
@@ -29,6 +26,10 @@
 - Undo takes back any change, latest first, with just the marks that it made or cleared.
 - Typing the old words again isn't an undo, so the mark stays until someone confirms the pair. Undo
   doesn't reach into an earlier run.
+- Closing or opening a gap in a word changes the words, as in `14<TAB>500` to `14500`.
+- A sentence that's added and then deleted is a change until it's confirmed. It shows as an empty
+  "(deleted)", and realigning can pair it with a passage and mark that.
+- Each save replaces outstanding.txt.
 - A sentence with no partner is outstanding until it's pinned.
 - A break lasts through realigning only if one of the broken sentences is pinned.
 - Confirming doesn't pin, and pinning doesn't confirm. A pinned pairing can be edited, and breaking
@@ -73,8 +74,8 @@
 - If a signal or a lost terminal ends the program with unsaved changes, the texts are left alone,
   and copies go in the review folder as left-N.txt and right-N.txt. Unsaved pins, confirmations and a
   draft that's still being typed are lost.
-- Changes made in another program are only found once there has been a save. Giving the texts in
-  the other order is then refused, unless one of them is more like the text saved on its own side.
+- Once there has been a save, giving the texts in the other order is refused, unless one of them is
+  more like the text saved on its own side.
 - In telling whether a folder is for these texts, a sentence counts wherever it now stands and however
   it's spaced, but not as part of a longer one. One that was saved twice has to be there twice.
 - Right-to-left text is paired and saved correctly, but isn't reordered on the screen.
