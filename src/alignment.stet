@@ -175,6 +175,8 @@ pub fn Alignment.rewrite(edit self, place: Place, piece: Piece) {
   claim is_edit(old self, self, place.side)
 
   @pairings[place.at] = Frozen.of(@pairings[place.at].rewritten(place.side, place.index, piece))
+
+  // Each sentence lives on at its position.
   proof marks.carries_on_in_place(
     (old @pairings)[place.at].on(place.side),
     @pairings[place.at].on(place.side),
@@ -393,8 +395,10 @@ fn spliced(
   proved require from <= to <= pairings.size and regroups(pairings[from..to], middle)
   claim regroups(pairings, result) and result == pairings[..from] + middle + pairings[to..]
 
-  // Join the head to the middle, and then those to the tail.
+  // Join the head to the middle.
   proof regroupings_join(pairings[..from], pairings[from..to], pairings[..from], middle)
+
+  // Then join those to the tail.
   proof regroupings_join(pairings[..to], pairings[to..], pairings[..from] + middle, pairings[to..])
   pairings[..from] + middle + pairings[to..]
 }

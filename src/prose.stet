@@ -214,7 +214,6 @@ pub fn plain(text: Str) -> Text {
 pub fn has_words(text: Str) -> Bool {
   claim result == (lettering(text).size > 0)
 
-  prove lettering(text) == text.char_list().map(char => Int(char)).filter(is_printed)
   text.char_list().any(char => not is_any_spacing(char))
 }
 
