@@ -19,13 +19,13 @@ fn Version.of(text: Str) -> Version {
   version
 }
 
-// Returns the sentences of `revised`, divided as those of `earlier` are wherever the words are the
-// same. `own` is the sentences of `earlier`, and `pieces` is how `split` divides `revised`.
-pub fn restored(earlier: Str, own: [Piece], revised: Str, pieces: [Piece]) -> List<Piece> {
-  (was, now) = (Version.of(earlier), Version.of(revised))
+// Returns the `revised` sentences, divided as `own` is wherever the words are the same.
+pub fn restored(own: [Piece], revised: [Piece]) -> List<Piece> {
+  (earlier, later) = (text_of(own), text_of(revised))
+  (was, now) = (Version.of(earlier), Version.of(later))
   sources = sources_of(was.words, now.words)
   own_cuts = prose.cuts(own)
-  var cuts = Set.of(prose.cuts(pieces))
+  var cuts = Set.of(prose.cuts(revised))
   for j, source in sources {
     if cuts.has(now.starts[j]) and was_within_sentence(was, own_cuts, now, sources, j) {
       _ = cuts.swap_remove(now.starts[j])
@@ -46,7 +46,18 @@ pub fn restored(earlier: Str, own: [Piece], revised: Str, pieces: [Piece]) -> Li
     }
   }
 
-  prose.recut(pieces, cuts.keys().sorted())
+  prose.recut(revised, cuts.keys().sorted())
+}
+
+// Damaged pairings may have signs between their sentences, which would throw the positions off.
+fn text_of(pieces: [Piece]) -> Text {
+  var text = ""
+  for piece in pieces {
+    if prose.has_words(piece.space) { text.add(" ") } else { text.add(piece.space) }
+    text.add(piece.text)
+  }
+
+  text
 }
 
 // Says whether word `j` and the one before it used to be neighbors in one sentence.

@@ -14,11 +14,10 @@ pub fn catch_up(edit paired: Alignment, side: Side, text: Str) -> Int {
   now = prose.split(text)
   paired.set_margins(side, now.margins)
 
-  earlier = paired.text(side)
-  if earlier == text { return 0 }
+  if paired.text(side) == text { return 0 }
 
   (places, own) = (paired.places(side), paired.pieces(side))
-  pieces = division.restored(earlier, own, text, now.pieces)
+  pieces = division.restored(own, now.pieces)
   before = own.map(piece => prose.plain(piece.text))
   after = pieces.map(piece => prose.plain(piece.text))
 

@@ -305,3 +305,13 @@ test "new words aren't taken for new spacing, and nor is a gap that's closed or 
   expect outcome("It is nowhere.", "It is now\nhere.") == "1-1: 0"
   expect outcome("Part 1\n2 ships", "Part 12 ships") == "1-1 1-1: 0 1"
 }
+
+test "a no-break space after a sentence is still in the gap when the file is read again" {
+  var paired = Alignment.of(english, french)
+  for typed in ["完。\u{a0}", "and so"] {
+    editing.write(edit paired, Place { at: 5, side: :left }, typed)
+  }
+
+  saved = copy paired
+  expect catch_up(edit paired, :left, saved.text(:left)) == 0 and paired == saved
+}

@@ -168,7 +168,6 @@ pub fn recut(pieces: [Piece], starts: [Size]) -> List<Piece> {
     passed += char.utf8_size()
   }
 
-  if edit cut.last() is some(last) { last.text.add(space) }
   cut
 }
 
@@ -261,7 +260,8 @@ fn first_word(text: Str) -> Str {
   claim result.bytes.is_prefix_of(text.bytes)
   claim if starts_with_word(text) { result != "" }
 
-  word_until(text, is_spacing)
+  // A no-break space at its end ties nothing, so that's part of the gap.
+  unicode.split_suffix_where(word_until(text, is_spacing), is_any_spacing).0
 }
 
 fn word_until(text: Str, is_gap: fn(Char) -> Bool) -> Str {

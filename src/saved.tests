@@ -82,3 +82,9 @@ test "one copy of a sentence doesn't stand for several, nor several for others" 
 test "any texts open if both were saved empty" {
   expect not resume(encode(Alignment.of("", "\n")), english, french).may_be_other_texts
 }
+
+test "damage to the saved spacing is mended from the texts" {
+  paired = Alignment.of(english, french)
+  contents = encode(paired).replace(`"space":" "`, `"space":"n"`)
+  expect resume(contents, english, french) == Resumed { paired }
+}
