@@ -1,12 +1,11 @@
 # Notes
 
 ## Open questions
-- **Should Ctrl-C ask too, while the folder has no saved pairings?** Taken as no, since only `q` was
-  named: with nothing changed it still leaves at once, and a later change elsewhere isn't marked.
-- **Does a space before ":" or ";", where there was none, open a gap in a word?** Taken as yes, as in
-  the edit box: `suit:` to `suit :` marks the partner. Changing the kind of a space doesn't.
-- **Should a stop that's put before an old break divide the sentence if a small letter follows?**
-  Taken as no, as in a file: `cod.` above `hake` stays one sentence.
+- **How is a pin shown while the figures differ?** The link is `─#─` even then, so the pin is shown
+  around it, as `═─#─═`.
+- **Does an acceptance outlast respacing that makes or unmakes a heading?** Taken as no. "Part II" only
+  has a figure at the start of a line, so joining it to the line above changes the figures (rule 9).
+- **Are accepted figures still picked out in the panes?** Taken as yes, in a calmer color.
 
 ## Rules that must always hold
 1. Every sentence belongs to exactly one pairing, even if its other side is empty, and pairings
@@ -19,6 +18,9 @@
    silently overwrites someone else's work.
 7. A change of spacing alone neither makes nor clears a mark, wherever it's made.
 8. Nothing is written while the question about the folder is unanswered.
+9. A pairing whose figures differ is outstanding, unless someone accepted those very figures in that
+   pairing.
+10. Comparing and accepting figures change no text, pairing, pin or review mark.
 
 ## Other rules
 - A mark belongs to its sentence, and stays with it through a break or a realigning. A changed
@@ -26,7 +28,9 @@
 - Undo takes back any change, latest first, with just the marks that it made or cleared.
 - Typing the old words again isn't an undo, so the mark stays until someone confirms the pair. Undo
   doesn't reach into an earlier run.
-- Closing or opening a gap in a word changes the words, as in `14<TAB>500` to `14500`.
+- Closing or opening a gap in a word changes the words, as in `14<TAB>500` to `14500`. So does a
+  space that's put where there was none, as in `suit:` to `suit :`.
+- With nothing changed, Ctrl-C leaves without asking, even if the folder has no saved pairings.
 - A sentence that's added and then deleted is a change until it's confirmed. It shows as an empty
   "(deleted)", and realigning can pair it with a passage and mark that.
 - Each save replaces outstanding.txt.
@@ -39,7 +43,8 @@
   them. One that's deleted and typed again between the same two words counts as untouched.
 - A break that a sentence already had doesn't divide it, whatever becomes of its lines, unless a stop
   is put just before it. As anywhere, that stop ends nothing in an abbreviation or before a small
-  letter. A new break divides a reworded sentence as it would in a file.
+  letter, so `cod.` above `hake` stays one sentence. A new break divides a reworded sentence as it
+  would in a file.
 - A line break is never taken for wrapping beside a blank line, after ";" or ":", or before a line
   that has columns (a tab or three spaces between words) or begins with a label or a bullet. Nor is
   one after a line with columns, unless a small letter follows.
@@ -79,3 +84,19 @@
 - In telling whether a folder is for these texts, a sentence counts wherever it now stands and however
   it's spaced, but not as part of a longer one. One that was saved twice has to be there twice.
 - Right-to-left text is paired and saved correctly, but isn't reordered on the screen.
+
+### Figures
+- A difference isn't a review mark. A pin doesn't excuse it, `c` doesn't accept it, and it goes as soon
+  as the figures agree.
+- An acceptance lasts while the pairing has the same sentences and each side the same figures, in any
+  order and however they're written. A change to a figure that matched ends it too. Once it has ended,
+  only undo or `f` brings it back.
+- A pairing loses a sentence when that's deleted, and gains one if it's written again. Confirming
+  the deletion doesn't end an acceptance that was given after it.
+- All that another program did between two runs is one change, so a figure may move there between the
+  sentences of one side. As with a mark, a change that's taken back there before a later run has saved
+  it leaves no trace.
+- A figure never runs on from one sentence into the next.
+- Full-width and Arabic commas, stops and separators count as commas and stops, and `’` as an
+  apostrophe. The listing comma `、` always divides two figures.
+- An accepted passage that's also to review is in both parts of the list, and counts once.
