@@ -12,12 +12,15 @@ pub data Clues {
   starts_line: Bool,
 }
 
+// `start` is where it's written in its heading, in bytes.
+pub data HeadingNumber { value: Int, written: Str, start: Size }
+
 pub fn Clues.of(text: Str, starts_line: Bool) -> Clues {
   plain = prose.wording(text)
   Clues {
     length: plain.char_count(),
     figures: figures(plain),
-    article: if starts_line { article_number(plain) } else { none },
+    article: if starts_line { heading_number(plain)?.value } else { none },
     starts_line,
   }
 }
@@ -53,18 +56,27 @@ fn is_separator(char: Char, following: [Char]) -> Bool {
 }
 
 // A heading is known by its shape, which is one word and a number, and then perhaps a title.
-fn article_number(text: Str) -> Int? {
-  if text.strip_prefix("第") is some(rest) { return chinese_article_number(rest) }
+pub fn heading_number(text: Str) -> HeadingNumber? {
+  if text.starts_with("第") { return chinese_heading_number(text) }
 
-  [first, second, ..] = unicode.words(text) else return none
-  after = unicode.words(text).get(2)
+  words = unicode.words(text)
+  [first, second, ..] = words else return none
+  after = words.get(2)
 
   // "5. cikk"
-  if after is none and numeral(first.trim_suffix(".")) is some(number) { return number }
+  label = first.trim_suffix(".")
+  if after is none and numeral(label) is some(value) { return located(value, label, text, 0) }
 
   bare = second.trim_chars(ascii_set(".:"))
   has_title_or_ends = bare != second or after is none or starts_title(after else "")
-  if first.chars.all(unicode.is_letter) and has_title_or_ends { numeral(bare) } else { none }
+  if not (first.chars.all(unicode.is_letter) and has_title_or_ends) { return none }
+
+  // The first word may have the number's letters too, as in "ARTICLE I".
+  located(try numeral(bare), bare, text, text.cut_text(first).0.size + first.size)
+}
+
+fn located(value: Int, written: Str, text: Str, from: Size) -> HeadingNumber {
+  HeadingNumber { value, written, start: from + text[from..].cut_text(written).0.size }
 }
 
 fn starts_title(word: Str) -> Bool {
@@ -98,12 +110,19 @@ fn roman_numeral(word: Str) -> Int? {
   total
 }
 
-// Reads what follows 第 in a heading such as 第二十一条 or 第21条.
-fn chinese_article_number(text: Str) -> Int? {
-  (number, rest) = unicode.split_prefix_where(text, char => char is not '条' | '條' | '章' | '部')
+// Reads a heading such as 第二十一条 or 第21条.
+fn chinese_heading_number(text: Str) -> HeadingNumber? {
+  (number, rest) = unicode.split_prefix_where(
+    text.trim_prefix("第"),
+    char => char is not '条' | '條' | '章' | '部',
+  )
   if rest.is_empty() or number.is_empty() { return none }
-  if numeral(number.trim()) is some(value) { return value }
 
+  value = numeral(number.trim()) else try chinese_numeral(number)
+  located(value, number.trim(), text, 0)
+}
+
+fn chinese_numeral(number: Str) -> Int? {
   digits = "零一二三四五六七八九".char_list()
   var total = 0, digit = 0
   for char in number.chars {

@@ -76,7 +76,7 @@ spec fn starts_with_word(text: [u8]) -> Bool {
 }
 
 // The spacing that the text begins with, and the rest.
-fn cut_spacing(text: Str) -> (Str, Str) {
+pub fn cut_spacing(text: Str) -> (Str, Str) {
   claim result.0.bytes + result.1.bytes == text
   claim result.1 == "" or starts_with_word(result.1)
   claim if starts_with_word(text) { result.0 == "" }
@@ -241,7 +241,7 @@ pub fn line_breaks(space: Str) -> Int { space.count("\n") }
 fn is_spacing(char: Char) -> Bool { char is ' ' | '\t'..='\r' | '\u{3000}' | '\u{feff}' }
 
 // What a reviser would call spacing, which takes in no-break and thin spaces too.
-fn is_any_spacing(char: Char) -> Bool {
+pub fn is_any_spacing(char: Char) -> Bool {
   claim result == not is_printed(Int(char))
 
   is_spacing(char) or char.is_space()
