@@ -131,12 +131,14 @@ pub fn App.confirm(edit self) {
   at = @cursor.at
   pair = @paired().pairings.get(at) else return
   if not outstanding.is_outstanding(pair) { return @tell("There's nothing to confirm here.") }
+  advice = "The figures still differ. Correct them, or press f to accept them."
   if not pair.needs_review() {
+    if pair.has_figures_to_settle() { return @tell(advice) }
     return @tell("This has no partner. Pin it if it should stand alone.")
   }
 
   @change((edit paired) => paired.confirm(at))
-  @tell("Confirmed.")
+  @tell(if pair.has_figures_to_settle() { "Confirmed. {advice}" } else { "Confirmed." })
 }
 
 pub fn App.toggle_pick(edit self) {

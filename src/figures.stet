@@ -1,7 +1,8 @@
-// Reads the figures of a sentence, to the digit. The aligner has a looser reading in clues.stet,
-// which takes 2.5 for 25.
+// Reads the figures of a sentence, to the digit, and compares those of a pairing's two sides. The
+// aligner has a looser reading in clues.stet, which takes 2.5 for 25.
 import unicode
 import ./clues
+import ./pairing { Sentence, Side }
 import ./prose
 
 pub data Figure {
@@ -12,8 +13,43 @@ pub data Figure {
   start: Size,
 }
 
+// The values of the figures on each side of a pairing, sorted. There are none if it isn't compared.
+pub data Tally { left: List<Text> = [], right: List<Text> = [] }
+
+pub fn Tally.of(left: [Sentence], right: [Sentence]) -> Tally {
+  if left.all(s => s.is_deleted()) or right.all(s => s.is_deleted()) { return Tally {} }
+  Tally { left: values_in(left).sorted(), right: values_in(right).sorted() }
+}
+
+pub fn Tally.differs(self) -> Bool { @left != @right }
+
+pub fn Tally.on(self, side: Side) -> [Text] {
+  if side is :left { @left } else { @right }
+}
+
+fn values_in(sentences: [Sentence]) -> List<Text> {
+  sentences.flat_map(s => read_all(s.text, s.starts_line()).map(figure => figure.value))
+}
+
+// For each sentence, the figures that are left once each of `others` has matched the first it can.
+pub fn unmatched(sentences: [Sentence], others: [Text]) -> List<List<Figure>> {
+  var unused = Map<Text, Int>(), found = List.filled(sentences.size, List<Figure>())
+  for value in others { unused.increment(value) }
+  for index, sentence in sentences {
+    for figure in read_all(sentence.text, sentence.starts_line()) {
+      if edit unused.get(figure.value) is some(count) and count > 0 {
+        count -= 1
+      } else {
+        found[index].push(figure)
+      }
+    }
+  }
+
+  found
+}
+
 // Returns them in the order that they're written.
-pub fn read_all(sentence: Str, starts_line: Bool) -> List<Figure> {
+fn read_all(sentence: Str, starts_line: Bool) -> List<Figure> {
   text = prose.wording(sentence)
   var found = List<Figure>(), rest = text[..]
   if starts_line and number_in_words(text) is some(figure) { found.push(figure) }

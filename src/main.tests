@@ -45,6 +45,10 @@ fn leave_by(editor: HostProcess, keys: Str) {
 
 fn quit(editor: HostProcess) { leave_by(editor, "q") }
 
+fn expect_in_list(text: Str) {
+  expect read_file("review/outstanding.txt") is some(list) and list.contains(text)
+}
+
 test "it shows both texts until q is pressed" with scenarios {
   with_texts(() => {
     editor = start()
@@ -92,7 +96,8 @@ test "both texts and the list are saved, and the next run has the marks and pins
     again = start()
     press(again, "", "═══")
     press(again, "", "2 outstanding")
-    press(again, "ncncs", "Saved, with a list of 0")
+    press(again, "ncncs", "Saved, with a list of 1")
+    expect_in_list("1. Different figures")
     quit(again)
   })
 }
@@ -413,11 +418,13 @@ test "a wrapped sentence is still one when an edit leaves its line short" with s
     expect read_file("en.txt") == left.replace(", within 30 days,", "")
     expect read_file("review/outstanding.txt") is some(list)
       and list.contains("Changed: The Secretariat shall send each report to all the Parties.")
-    press(editor, "cs", "list of 0 outstanding")
+    press(editor, "c", "Confirmed. The figures still differ.")
+    press(editor, "s", "list of 1 outstanding")
+    expect_in_list("1. Different figures")
     quit(editor)
 
     again = start_showing("Pairing 1 of 1")
-    press(again, "", "0 outstanding")
+    press(again, "", "─#─")
     quit(again)
   })
 }

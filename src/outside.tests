@@ -136,7 +136,11 @@ test "rewording marks just the right partners, however often the sentences repea
 
 test "a confirmed sentence that ends in an initial isn't marked by a change somewhere else" {
   var paired = Alignment.of(english, french)
-  editing.write(edit paired, Place { at: 4, side: :left }, "A Party may withdraw under Annex A.")
+  editing.write(
+    edit paired,
+    Place { at: 4, side: :left },
+    "A Party may withdraw after 90 days under Annex A.",
+  )
   paired.confirm(4)
   expect catch_up(edit paired, :left, paired.text(:left).replace("1,500", "1,800")) == 1
   expect outstanding.positions(paired) == [1]

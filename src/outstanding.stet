@@ -4,21 +4,37 @@ import ./clues { Clues }
 import ./pairing { Pairing, Sentence, Side }
 import ./prose
 
-// A pin says that a sentence is meant to stand alone, but it never excuses a review.
+// A pin says that a sentence is meant to stand alone, but it never excuses a review or a figure.
 pub fn is_outstanding(pair: Pairing) -> Bool {
-  pair.needs_review() or (pair.left.is_empty() or pair.right.is_empty()) and not pair.is_pinned
+  pair.needs_review()
+    or pair.has_figures_to_settle()
+    or (pair.left.is_empty() or pair.right.is_empty()) and not pair.is_pinned
+}
+
+// What the screen and the list say about a pairing's figures, unless they agree.
+pub fn figures_line(pair: Pairing) -> Text? {
+  if not pair.tally.differs() { return none }
+  "Figures differ: {unmatched_text(pair, :left)} | {unmatched_text(pair, :right)}"
+}
+
+fn unmatched_text(pair: Pairing, side: Side) -> Text {
+  written = pair.unmatched(side).flat_map(found => found.map(figure => figure.written))
+  if written.is_empty() { "(none)" } else { written.join("; ") }
 }
 
 // The positions of the outstanding pairings, in order.
 pub fn positions(paired: Alignment) -> List<Size> {
   claim every at in result { at < paired.pairings.size }
 
-  // No marked or changed sentence is left off, and nor is one that has no partner and no pin.
+  // No marked or changed sentence is left off, and nor is one that has no partner and no pin,
+  // or a pairing whose figures differ.
   claim every at, pair in paired.pairings {
     result.has(at)
       == ((pair.left + pair.right).any(
         sentence => sentence.is_marked or sentence.agreed is not none
-      ) or min(pair.left.size, pair.right.size) == 0 and not pair.is_pinned)
+      )
+        or min(pair.left.size, pair.right.size) == 0 and not pair.is_pinned
+        or pair.tally.left != pair.tally.right)
   }
 
   var found = List<Size>()
@@ -45,14 +61,19 @@ pub fn report(paired: Alignment, file_names: (Text, Text)) -> Text {
     }
 
     pair = paired.pairings[at]
-    reason = if pair.needs_review() { "To review" } else { "No partner" }
     under = if titles[at].is_empty() { "" } else { ", in {titles[at]}" }
-    text.add("\n{number + 1}. {reason}{under}\n")
+    text.add("\n{number + 1}. {reason(pair)}{under}\n")
     text.add("  {file_names.0}:{left_lines[at]}\n{quoted(pair.left)}")
     text.add("  {file_names.1}:{right_lines[at]}\n{quoted(pair.right)}")
+    if figures_line(pair) is some(line) { text.add("  {line}\n") }
   }
 
   text
+}
+
+fn reason(pair: Pairing) -> Str {
+  if pair.needs_review() { return "To review" }
+  if pair.tally.differs() { "Different figures" } else { "No partner" }
 }
 
 // A deleted sentence is shown by what it used to say.

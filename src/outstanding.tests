@@ -24,6 +24,7 @@ test "the list says where each passage is, and what happened to it" {
         Was:     The catch is limited to 1,500 tonnes.
       fr.txt:4
         Review:  Les captures sont limitées à 1 500 tonnes.
+      Figures differ: (none) | 1 500
 
     2. To review, in Article 2
       en.txt:8
@@ -45,4 +46,42 @@ test "a sentence with no partner is listed until it's pinned" {
   expect report(paired, names).contains("1. No partner\n  en.txt:1\n    Text:    Alone.\n")
   paired.set_pin(0, true)
   expect positions(paired) == []
+}
+
+test "the list has each side's unmatched figures, as written and in order" {
+  paired = Alignment.of(
+    "The margin is 2.5 per cent.\n\nNotice takes 30 days and replies take 30 days.\n\n3. See articles 4 and 7.",
+    "La marge est de 25 pour cent.\n\nLe préavis et les réponses prennent 30 jours.\n\n2. Voir les articles 7 et 5.",
+  )
+  expect positions(paired) == [0, 1, 2]
+  expect report(paired, names).lines().filter(line => line.contains("Figures")) == [
+    "  Figures differ: 2.5 | 25",
+    "  Figures differ: 30 | (none)",
+    "  Figures differ: 3; 4 | 2; 5",
+  ]
+}
+
+test "a pin doesn't keep different figures off the list" {
+  var paired = Alignment.of(samples.twelve_months, samples.eighteen_months)
+  paired.set_pin(1, true)
+  expect report(paired, names) == """
+    Outstanding passages in en.txt and fr.txt: 1
+
+    1. Different figures
+      en.txt:1
+        Text:    Notice is 12 months.
+      fr.txt:1
+        Text:    Le préavis est de 18 mois.
+      Figures differ: 12 | 18
+
+    """
+}
+
+const example_english: Str = embed "../examples/en.txt"
+const example_french: Str = embed "../examples/fr.txt"
+
+test "the example treaty only lacks one sentence" {
+  paired = Alignment.of(example_english, example_french)
+  expect positions(paired).map(at => paired.pairings[at].left[0].text)
+    == ["Each Party shall report its catch every month."]
 }

@@ -1,6 +1,6 @@
 // One pairing: the sentences of the left text and of the right that should say the same thing, and
-// their review marks.
-import json { Json }
+// their review marks and figures.
+import ./figures { Figure, Tally }
 import ./prose { Piece }
 
 pub type Side = left | right
@@ -52,6 +52,8 @@ pub type Pairing {
   pub readonly left: List<Sentence>,
   pub readonly right: List<Sentence>,
   pub readonly is_pinned: Bool,
+  // Each key counts the outstanding passages, so the figures are only read when a pairing is made.
+  pub readonly tally: Tally,
 }
   // One side may be empty, but not both.
   claim @left.size + @right.size > 0
@@ -60,14 +62,17 @@ pub type Pairing {
   claim if @left.any(s => s.agreed is not none) { @right.all(s => s.is_marked) }
   claim if @right.any(s => s.agreed is not none) { @left.all(s => s.is_marked) }
 
-pub Pairing is Json
+  // The tally is never out of date.
+  claim @tally == Tally.of(@left, @right)
 
 pub fn Pairing.of(left: [Sentence], right: [Sentence], is_pinned: Bool = false) -> Pairing {
   require left.size + right.size > 0
   claim marks_for(right, left, result.left) and marks_for(left, right, result.right)
   claim result.is_pinned == is_pinned
 
-  Pairing { left: marked_for(left, right), right: marked_for(right, left), is_pinned }
+  (on_left, on_right) = (marked_for(left, right), marked_for(right, left))
+  tally = Tally.of(on_left, on_right)
+  Pairing { left: on_left, right: on_right, is_pinned, tally }
 }
 
 pub fn Pairing.on(self, side: Side) -> [Sentence] {
@@ -76,6 +81,14 @@ pub fn Pairing.on(self, side: Side) -> [Sentence] {
 
 pub fn Pairing.needs_review(self) -> Bool {
   Side.all.any(side => @on(side).any(sentence => sentence.is_marked or sentence.is_changed()))
+}
+
+pub fn Pairing.has_figures_to_settle(self) -> Bool { @tally.differs() }
+
+// The figures of each sentence on this side that the other side lacks.
+pub fn Pairing.unmatched(self, side: Side) -> List<List<Figure>> {
+  if not @tally.differs() { return @on(side).map(_ => List<Figure>()) }
+  figures.unmatched(@on(side), @tally.on(side.other()))
 }
 
 pub fn Pairing.with_pin(self, is_pinned: Bool) -> Pairing { Pairing { ..self, is_pinned } }
@@ -161,7 +174,10 @@ pub fn Pairing.confirmed(self) -> Pairing? {
   }
 
   (left, right) = (accepted(@left), accepted(@right))
-  if left.size + right.size == 0 { none } else { Pairing { left, right, is_pinned: @is_pinned } }
+  if left.size + right.size == 0 { return none }
+
+  tally = Tally.of(left, right)
+  Pairing { left, right, is_pinned: @is_pinned, tally }
 }
 
 // Older folders have a sentence for each line of just no-break or thin spaces. Such a sentence only
@@ -175,7 +191,11 @@ pub fn Sentence.matters(self) -> Bool {
 // Returns none if no sentence is left.
 pub fn Pairing.without_blank_lines(self) -> Pairing? {
   (left, right) = (@left.filter(s => s.matters()), @right.filter(s => s.matters()))
-  if left.size + right.size == 0 { none } else { Pairing { left, right, is_pinned: @is_pinned } }
+  if left == @left and right == @right { return self }
+  if left.size + right.size == 0 { return none }
+
+  tally = Tally.of(left, right)
+  Pairing { left, right, is_pinned: @is_pinned, tally }
 }
 
 fn Pairing.with_side(self, side: Side, own: [Sentence]) -> Pairing {

@@ -30,3 +30,41 @@ test "confirming clears the marks, and drops what was deleted" {
   expect pair.confirmed() == Pairing.of([plain("B!")], [plain("B.")])
   expect Pairing.of([plain("A.")], []).rewritten(:left, 0, piece("")).confirmed() is none
 }
+
+fn unmatched_on(pair: Pairing, side: Side) -> List<Text> {
+  pair.unmatched(side).flat_map(found => found.map(figure => figure.written))
+}
+
+test "of repeated figures, the later ones are the unmatched" {
+  pair =
+    Pairing.of([plain("Pay 1,500."), plain("Then 7, 1500 or 1\n500.")], [plain("Payez 1.500.")])
+  expect unmatched_on(pair, :left) == ["7", "1500", "1 500"] and unmatched_on(pair, :right) == []
+}
+
+test "deleted sentences don't count, and a side with none left isn't compared" {
+  pair = Pairing.of([plain("Take 5.")], [plain("Prenez 5."), plain("Ou 6.")])
+  expect pair.tally.differs() and not pair.rewritten(:right, 1, piece("")).tally.differs()
+  expect not pair.rewritten(:left, 0, piece("")).tally.differs()
+  expect unmatched_on(Pairing.of([plain("Take 5.")], []), :left) == []
+}
+
+type Digit = Int where 1 <= it <= 3
+type Digits = List<Digit> where it.size <= 3
+type Clauses = List<Digits> where 1 <= it.size <= 2
+
+test "figures differ unless both sides have each as often, in any sentence or order" (
+  sides: [Clauses; 2],
+) {
+  texts = sides.map(side => side.map(digits => plain("See {digits}.")))
+  pair = Pairing.of(texts[0], texts[1])
+  (left, right) = (sides[0].flat_map(digits => digits), sides[1].flat_map(digits => digits))
+  var differs = false
+  for digit in 1..=3 {
+    excess = left.count(each => each == digit) - right.count(each => each == digit)
+    expect unmatched_on(pair, :left).count(each => each == "{digit}") == max(excess, 0)
+    expect unmatched_on(pair, :right).count(each => each == "{digit}") == max(-excess, 0)
+    differs = differs or excess != 0
+  }
+
+  expect pair.has_figures_to_settle() == differs
+}

@@ -188,6 +188,13 @@ fn flags(sentence: Sentence?, is_picked: Bool) -> List<Run> {
 fn link_between(pair: Pairing) -> Run {
   line = if pair.is_pinned { "═" } else { "─" }
   if pair.needs_review() { return Run { text: " {line}!{line} ", style: marked_style } }
+  if pair.has_figures_to_settle() {
+    return Run {
+      text: if pair.is_pinned { "═─#─═" } else { " ─#─ " },
+      style: Style { color: :red },
+    }
+  }
+
   if outstanding.is_outstanding(pair) { return Run { text: " ─?─ ", style: Style { color: :red } } }
   Run {
     text: " {line.repeat(3)} ",

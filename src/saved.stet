@@ -3,10 +3,29 @@ import json { Json }
 import ./alignment { Alignment, reading }
 import ./marks { carries_on, keeps_marks }
 import ./outside
-import ./pairing { Pairing, Side }
+import ./pairing { Pairing, Sentence, Side }
 import ./prose { Piece }
 
-data Saved { pairings: List<Pairing> }
+// A pairing without its tally of figures, which is worked out again as it's read back. The reader
+// refuses one that breaks these claims.
+type SavedPairing { left: List<Sentence>, right: List<Sentence>, is_pinned: Bool }
+  claim @left.size + @right.size > 0
+  claim if @left.any(s => s.agreed is not none) { @right.all(s => s.is_marked) }
+  claim if @right.any(s => s.agreed is not none) { @left.all(s => s.is_marked) }
+
+SavedPairing is Json
+
+fn SavedPairing.of(pair: Pairing) -> SavedPairing {
+  SavedPairing { left: pair.left, right: pair.right, is_pinned: pair.is_pinned }
+}
+
+fn SavedPairing.restored(self) -> Pairing {
+  claim result.left == @left and result.right == @right
+
+  Pairing.of(@left, @right, @is_pinned)
+}
+
+data Saved { pairings: List<SavedPairing> }
 
 Saved is Json { is_saved = true }
 
@@ -17,15 +36,19 @@ pub data Swapped {}
 pub data Resumed { paired: Alignment, changes: Int = 0, may_be_other_texts: Bool = false }
 
 pub fn encode(paired: Alignment) -> Text {
-  json.encode(Saved { pairings: paired.pairings.map(pair => pair.value) }) + "\n"
+  json.encode(Saved { pairings: paired.pairings.map(pair => SavedPairing.of(pair)) }) + "\n"
 }
 
 pub fn resume(contents: [u8], left: Str, right: Str) -> Resumed {
   claim if succeeds {
-    keeps_saved_marks(json.decode_saved<Saved>(contents).pairings, result.paired)
+    keeps_saved_marks(
+      json.decode_saved<Saved>(contents).pairings.map(pair => pair.restored()),
+      result.paired,
+    )
   }
 
-  pairings = without_blank_lines(json.decode_saved<Saved>(contents).pairings)
+  pairings =
+    without_blank_lines(json.decode_saved<Saved>(contents).pairings.map(pair => pair.restored()))
   var paired = Alignment.from_pairings(pairings)
   spec loaded = paired.pairings
   prove reading(loaded, :left) == pairings.flat_map(pair => pair.left)

@@ -1,5 +1,6 @@
 import ./alignment { Place }
 import ./editing
+import ./outstanding
 import ./samples { english, french }
 
 test "pins, breaks and marks are read back as they were" {
@@ -87,4 +88,16 @@ test "damage to the saved spacing is mended from the texts" {
   paired = Alignment.of(english, french)
   contents = encode(paired).replace(`"space":" "`, `"space":"n"`)
   expect resume(contents, english, french) == Resumed { paired }
+}
+
+test "a folder from before figures were compared opens with its pin, and they're compared" {
+  contents = [
+    `{"pairings":[{"left":[{"space":"\n\n","text":"Reports are public.","is_marked":false}],`,
+    `"right":[{"space":"\n\n","text":"Les rapports sont publics.","is_marked":false}],`,
+    `"is_pinned":false},{"left":[{"space":" ","text":"Notice is 12 months.","is_marked":false}],`,
+    `"right":[{"space":" ","text":"Le préavis est de 18 mois.","is_marked":false}],`,
+    `"is_pinned":true}]}`,
+  ].join("")
+  paired = resume(contents, samples.twelve_months, samples.eighteen_months).paired
+  expect samples.outline(paired) == "1-1 1=1" and outstanding.positions(paired) == [1]
 }

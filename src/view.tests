@@ -130,7 +130,7 @@ test "a pin is shown, and the cursor stays on its sentence through a break and a
 test "Space picks sentences for p to pin together" {
   var desk = Desk.new()
   expect desk.press("{end} ").contains("+Its debts")
-  expect share_a_row(desk.press("lk p"), "Its debts remain.", "═══    Une Partie")
+  expect share_a_row(desk.press("lk p"), "Its debts remain.", "═─#─═   Une Partie")
   expect desk.press("kk jjjj p").contains("would cross")
   expect not desk.press("\x1b").contains("+")
 }
@@ -539,4 +539,22 @@ test "a marked blank line that's a sentence's only partner is still shown" {
   ].join("")
   var desk = Desk.of(saved.resume(contents, "One.", "\u{a0}").paired)
   expect desk.press("l{page_down}").contains("─!─ !")
+}
+
+// The keys that put this in place of the sentence at the cursor.
+fn writing(sentence: Str) -> Text { "\r\x15{sentence}\r" }
+
+fn Desk.outstanding(self) -> List<Size> { outstanding.positions(@app.paired()) }
+
+test "different figures are outstanding until they agree, even if pinned or confirmed" {
+  var desk = Desk.with_texts(samples.twelve_months, samples.eighteen_months)
+  expect desk.press("").contains("1 outstanding") and desk.marked() == []
+  screen = desk.press(each("n", "N"))
+  expect screen.contains("Pairing 2 of 2") and share_a_row(screen, "Notice is", " ─#─ ")
+  expect desk.press("p").contains("═─#─═")
+  expect desk.press("c").contains("still differ") and desk.outstanding() == [1]
+
+  _ = desk.press("l{writing("Le préavis est de 12 mois.")}")
+  expect desk.marked() == [1]
+  expect not desk.press("c").contains("differ") and desk.outstanding() == []
 }
