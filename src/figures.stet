@@ -13,6 +13,8 @@ pub data Figure {
   start: Size,
 }
 
+pub fn Figure.end(self) -> Size { @start + @written.size }
+
 // The values of the figures on each side of a pairing, sorted. There are none if it isn't compared.
 pub data Tally { left: List<Text> = [], right: List<Text> = [] }
 

@@ -90,6 +90,6 @@ test "each figure is where it says it is, and after the one before" (
   var end = 0
   for figure in read_all(text, true) {
     expect figure.start >= end and prose.wording(text)[figure.start..].starts_with(figure.written)
-    end = figure.start + figure.written.size
+    end = figure.end()
   }
 }

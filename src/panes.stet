@@ -3,6 +3,7 @@
 import diff
 import extra/tui { Frame, Run, Style }
 import ./alignment { Alignment, Place }
+import ./figures { Figure }
 import ./outstanding
 import ./pairing { Pairing, Sentence, Side }
 import ./prose
@@ -57,19 +58,21 @@ fn Viewport.block(self, pair: Pairing) -> Block {
 
   Block {
     lead: if starts_paragraph { 1 } else { 0 },
-    left: lines(pair.left, width),
-    right: lines(pair.right, width),
+    left: lines(pair, :left, width),
+    right: lines(pair, :right, width),
   }
 }
 
-fn lines(sentences: [Sentence], width: Size) -> List<Line> {
+fn lines(pair: Pairing, side: Side, width: Size) -> List<Line> {
+  sentences = pair.on(side)
   if sentences.is_empty() {
     return [Line { index: 0, runs: [Run { text: "(no partner)", style: Style { dim: true } }] }]
   }
 
   var all = List<Line>()
-  for index, sentence in sentences {
-    for runs in tui.wrap(styled(sentence), width) { all.push(Line { index, runs }) }
+  for index, unmatched in pair.unmatched(side) {
+    shown = picked_out(styled(sentences[index]), unmatched, :red)
+    for runs in tui.wrap(shown, width) { all.push(Line { index, runs }) }
   }
 
   all
@@ -92,6 +95,29 @@ fn styled(sentence: Sentence) -> List<Run> {
   diff.words(prose.wording(agreed), text).filter(part => part.kind != :removed).map(part => {
     Run { text: part.text, style: Style { ..changed_style, underline: part.kind == :added } }
   })
+}
+
+// Colors the figures in a sentence's runs. One figure may lie in several runs, if a part of it is
+// new.
+fn picked_out(runs: [Run], figures: [Figure], color: tui.Color) -> List<Run> {
+  var parts = List<Run>(), waiting = figures, at = 0
+  for run in runs {
+    (start, end) = (at, at + run.text.size)
+    while at < end {
+      var stop = end, style = run.style
+      if waiting.first() is some(figure) {
+        is_inside = figure.start <= at
+        stop = min(end, if is_inside { figure.end() } else { figure.start })
+        if is_inside { style = Style { ..style, color, italic: true } }
+        if stop == figure.end() { waiting = waiting[1..] }
+      }
+
+      parts.push(Run { text: run.text[at - start..stop - start], style })
+      at = stop
+    }
+  }
+
+  parts
 }
 
 // Returns the position that many rows on, or back if it's negative, stopping at either end.

@@ -71,6 +71,7 @@ pub fn show(edit app: App, has_saved_pairings: Bool) -> SaveRequest? {
   })
 
   earlier_wording(app)
+  unmatched_figures(app)
   if app.draft is not none {
     draft_box(edit app)
     return none
@@ -146,6 +147,16 @@ fn abridged(text: Str) -> Text {
   context = 40
   if unicode.display_width(text) <= 2 * context { return text }
   unicode.truncate(text, context) + unicode.truncate_start(text, context, "")
+}
+
+// Each side gets about four rows at most, so that the other side and the panes are still shown.
+fn unmatched_figures(app: App) {
+  pair = app.paired().pairings.get(app.cursor.at) else return
+  line = outstanding.figures_line(pair) else return
+  ui.with_size(height: :fit, (columns, _) => {
+    sides = line.split_text(" | ").map(side => unicode.truncate(side, 4 * columns))
+    ui.text(sides.join(" | "), style: Style { color: :red })
+  })
 }
 
 fn status_line(app: App) {

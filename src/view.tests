@@ -1,6 +1,7 @@
 // A Session runs the view with no terminal.
 import random
 import ./alignment { Alignment, Place }
+import ./pairing { Pairing, Sentence }
 import ./samples { english, french }
 import ./saved
 
@@ -546,15 +547,51 @@ fn writing(sentence: Str) -> Text { "\r\x15{sentence}\r" }
 
 fn Desk.outstanding(self) -> List<Size> { outstanding.positions(@app.paired()) }
 
+// What's picked out on the screen, row by row.
+fn Desk.picked_out(edit self) -> List<Text> {
+  @frame().runs().flat_map(row => row.filter(run => run.style.italic).map(run => Text(run.text)))
+}
+
 test "different figures are outstanding until they agree, even if pinned or confirmed" {
   var desk = Desk.with_texts(samples.twelve_months, samples.eighteen_months)
   expect desk.press("").contains("1 outstanding") and desk.marked() == []
+  expect not desk.press("").contains("Figures")
   screen = desk.press(each("n", "N"))
   expect screen.contains("Pairing 2 of 2") and share_a_row(screen, "Notice is", " ─#─ ")
+  expect screen.lines().has("Figures differ: 12 | 18") and desk.picked_out() == ["12", "18"]
   expect desk.press("p").contains("═─#─═")
   expect desk.press("c").contains("still differ") and desk.outstanding() == [1]
 
-  _ = desk.press("l{writing("Le préavis est de 12 mois.")}")
+  expect not desk.press("l{writing("Le préavis est de 12 mois.")}").contains("Figures")
   expect desk.marked() == [1]
   expect not desk.press("c").contains("differ") and desk.outstanding() == []
+}
+
+// Pairs paragraphs that are too unlike for the aligner.
+fn Desk.with_pairs(pairs: [(Text, Text)]) -> Desk {
+  pairings = pairs.map(((left, right)) => {
+    Pairing.of([Sentence { space: "\n\n", text: left }], [Sentence { space: "\n\n", text: right }])
+  })
+
+  Desk.of(Alignment.from_pairings(pairings))
+}
+
+test "just the unmatched figures are picked out, in headings and changed sentences too" {
+  var desk =
+    Desk.with_pairs([("Part II", "第三章"), ("Send  30, 7 and 30.", "Envoyez 7, 30 et 14 500.")])
+  expect desk.picked_out() == ["II", "三", "30", "14 500"]
+  expect desk.press("").lines().has("Figures differ: II | 三")
+  expect desk.press("jl\r").lines().has("Figures differ: 30 | 14 500")
+  expect desk.press("\x15Déposez 7, 30 et 14 900.\r").contains("Déposez 7, 30 et 14 900.")
+  expect desk.picked_out() == ["II", "三", "30", "14 ", "900"]
+}
+
+test "a long line of figures wraps, and leaves room for the panes" {
+  count = each(30, 400)
+  numbers = List.filled_by(count, n => "{1000 + n}").join(", ")
+  var desk = Desk.with_pairs([("See {numbers}.", "Voir 7.")])
+  screen = desk.press("")
+  expect screen.contains("Figures differ: 1000; 1001") and screen.contains("Voir 7.")
+  expect prose.wording(screen).contains("| 7") and screen.contains("1 outstanding")
+  expect screen.contains("…") == (count == 400)
 }
