@@ -266,6 +266,18 @@ pub fn Alignment.set_pin(edit self, at: Size, is_pinned: Bool) {
   prove reading(@pairings, :right) == reading(old @pairings, :right)
 }
 
+// Accepts the difference between a pairing's figures, or withdraws that, and does nothing else.
+pub fn Alignment.set_acceptance(edit self, at: Size, is_accepted: Bool) {
+  require at < @pairings.size
+  claim differ_only_at(old @pairings, @pairings, at)
+  claim @pairings[at].value == (old @pairings)[at].with_acceptance(is_accepted)
+  claim has_same_texts(old self, self)
+
+  @pairings[at] = Frozen.of(@pairings[at].with_acceptance(is_accepted))
+  prove reading(@pairings, :left) == reading(old @pairings, :left)
+  prove reading(@pairings, :right) == reading(old @pairings, :right)
+}
+
 // Gives each sentence of a pairing one of its own, with no partner and no pin.
 pub fn Alignment.break_up(edit self, at: Size) {
   require at < @pairings.size

@@ -141,6 +141,17 @@ pub fn App.confirm(edit self) {
   @tell(if pair.has_figures_to_settle() { "Confirmed. {advice}" } else { "Confirmed." })
 }
 
+pub fn App.toggle_acceptance(edit self) {
+  at = @cursor.at
+  if @paired().pairings.get(at) is some(pair) and pair.tally.differs() {
+    was_accepted = pair.is_accepted
+    @change((edit paired) => paired.set_acceptance(at, not was_accepted))
+    return @tell(if was_accepted { "Acceptance withdrawn." } else { "Difference accepted." })
+  }
+
+  @tell("No figures differ here.")
+}
+
 pub fn App.toggle_pick(edit self) {
   if @paired().sentence(@cursor) is none { return @tell("There's no sentence here to pick.") }
   if @picks.find(@cursor) is some(at) { _ = @picks.remove(at) } else { @picks.push(@cursor) }

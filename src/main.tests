@@ -98,6 +98,7 @@ test "both texts and the list are saved, and the next run has the marks and pins
     press(again, "", "2 outstanding")
     press(again, "ncncs", "Saved, with a list of 1")
     expect_in_list("1. Different figures")
+    press(again, "nfs", "Saved, with a list of 0")
     quit(again)
   })
 }
@@ -421,10 +422,11 @@ test "a wrapped sentence is still one when an edit leaves its line short" with s
     press(editor, "c", "Confirmed. The figures still differ.")
     press(editor, "s", "list of 1 outstanding")
     expect_in_list("1. Different figures")
+    press(editor, "fs", "list of 0 outstanding")
     quit(editor)
 
     again = start_showing("Pairing 1 of 1")
-    press(again, "", "─#─")
+    press(again, "", "0 outstanding")
     quit(again)
   })
 }

@@ -14,7 +14,9 @@ pub fn is_outstanding(pair: Pairing) -> Bool {
 // What the screen and the list say about a pairing's figures, unless they agree.
 pub fn figures_line(pair: Pairing) -> Text? {
   if not pair.tally.differs() { return none }
-  "Figures differ: {unmatched_text(pair, :left)} | {unmatched_text(pair, :right)}"
+
+  verdict = if pair.is_accepted { "accepted" } else { "differ" }
+  "Figures {verdict}: {unmatched_text(pair, :left)} | {unmatched_text(pair, :right)}"
 }
 
 fn unmatched_text(pair: Pairing, side: Side) -> Text {
@@ -27,14 +29,14 @@ pub fn positions(paired: Alignment) -> List<Size> {
   claim every at in result { at < paired.pairings.size }
 
   // No marked or changed sentence is left off, and nor is one that has no partner and no pin,
-  // or a pairing whose figures differ.
+  // or a pairing whose figures differ and haven't been accepted.
   claim every at, pair in paired.pairings {
     result.has(at)
       == ((pair.left + pair.right).any(
         sentence => sentence.is_marked or sentence.agreed is not none
       )
         or min(pair.left.size, pair.right.size) == 0 and not pair.is_pinned
-        or pair.tally.left != pair.tally.right)
+        or pair.tally.left != pair.tally.right and not pair.is_accepted)
   }
 
   var found = List<Size>()
@@ -52,27 +54,52 @@ pub fn report(paired: Alignment, file_names: (Text, Text)) -> Text {
   }
 
   listed = positions(paired)
-  (left_lines, right_lines) = (line_numbers(paired, :left), line_numbers(paired, :right))
-  titles = headings(paired)
+  index = Index {
+    file_names,
+    lines: (line_numbers(paired, :left), line_numbers(paired, :right)),
+    headings: headings(paired),
+  }
+
   var text = "Outstanding passages in {file_names.0} and {file_names.1}: {listed.size}\n"
   for number, at in listed {
     invariant every done in listed[..number] {
       shows(text, paired.pairings[done].left) and shows(text, paired.pairings[done].right)
     }
 
-    pair = paired.pairings[at]
-    under = if titles[at].is_empty() { "" } else { ", in {titles[at]}" }
-    text.add("\n{number + 1}. {reason(pair)}{under}\n")
-    text.add("  {file_names.0}:{left_lines[at]}\n{quoted(pair.left)}")
-    text.add("  {file_names.1}:{right_lines[at]}\n{quoted(pair.right)}")
-    if figures_line(pair) is some(line) { text.add("  {line}\n") }
+    text.add(passage(number + 1, paired.pairings[at], at, index))
   }
 
+  text + accepted_passages(paired, index)
+}
+
+// Where each pairing is to be found.
+data Index { file_names: (Text, Text), lines: (List<Int>, List<Int>), headings: List<Text> }
+
+fn accepted_passages(paired: Alignment, index: Index) -> Text {
+  var text = "", count = 0
+  for at, pair in paired.pairings {
+    if not pair.is_accepted { continue }
+    count += 1
+    text.add(passage(count, pair, at, index))
+  }
+
+  if count == 0 { "" } else { "\nAccepted differences in figures: {count}\n{text}" }
+}
+
+fn passage(number: Int, pair: Pairing, at: Size, index: Index) -> Text {
+  claim shows(result, pair.left) and shows(result, pair.right)
+
+  under = if index.headings[at].is_empty() { "" } else { ", in {index.headings[at]}" }
+  var text = "\n{number}. {reason(pair)}{under}\n"
+  text.add("  {index.file_names.0}:{index.lines.0[at]}\n{quoted(pair.left)}")
+  text.add("  {index.file_names.1}:{index.lines.1[at]}\n{quoted(pair.right)}")
+  if figures_line(pair) is some(line) { text.add("  {line}\n") }
   text
 }
 
 fn reason(pair: Pairing) -> Str {
   if pair.needs_review() { return "To review" }
+  if pair.is_accepted { return "Accepted" }
   if pair.tally.differs() { "Different figures" } else { "No partner" }
 }
 

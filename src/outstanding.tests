@@ -85,3 +85,28 @@ test "the example treaty only lacks one sentence" {
   expect positions(paired).map(at => paired.pairings[at].left[0].text)
     == ["Each Party shall report its catch every month."]
 }
+
+test "the list ends with the accepted passages, which it doesn't count" {
+  var paired = Alignment.of(english.replace("1,500", "fifteen hundred"), french.replace("90", "60"))
+  paired.set_acceptance(1, true)
+  expect report(paired, names) == """
+    Outstanding passages in en.txt and fr.txt: 1
+
+    1. Different figures, in Article 2
+      en.txt:7
+        Text:    A Party may withdraw after 90 days.
+      fr.txt:7
+        Text:    Une Partie peut se retirer après 60 jours.
+      Figures differ: 90 | 60
+
+    Accepted differences in figures: 1
+
+    1. Accepted, in Article 1
+      en.txt:3
+        Text:    The catch is limited to fifteen hundred tonnes.
+      fr.txt:3
+        Text:    Les captures sont limitées à 1 500 tonnes.
+      Figures accepted: (none) | 1 500
+
+    """
+}

@@ -54,6 +54,8 @@ pub type Pairing {
   pub readonly is_pinned: Bool,
   // Each key counts the outstanding passages, so the figures are only read when a pairing is made.
   pub readonly tally: Tally,
+  // Someone has said that these figures are right to differ.
+  pub readonly is_accepted: Bool = false,
 }
   // One side may be empty, but not both.
   claim @left.size + @right.size > 0
@@ -62,8 +64,9 @@ pub type Pairing {
   claim if @left.any(s => s.agreed is not none) { @right.all(s => s.is_marked) }
   claim if @right.any(s => s.agreed is not none) { @left.all(s => s.is_marked) }
 
-  // The tally is never out of date.
+  // The tally is never out of date, and only a difference is ever accepted.
   claim @tally == Tally.of(@left, @right)
+  claim if @is_accepted { @tally.differs() }
 
 pub fn Pairing.of(left: [Sentence], right: [Sentence], is_pinned: Bool = false) -> Pairing {
   require left.size + right.size > 0
@@ -83,7 +86,24 @@ pub fn Pairing.needs_review(self) -> Bool {
   Side.all.any(side => @on(side).any(sentence => sentence.is_marked or sentence.is_changed()))
 }
 
-pub fn Pairing.has_figures_to_settle(self) -> Bool { @tally.differs() }
+pub fn Pairing.has_figures_to_settle(self) -> Bool { @tally.differs() and not @is_accepted }
+
+pub fn Pairing.with_acceptance(self, is_accepted: Bool) -> Pairing {
+  Pairing { ..self, is_accepted: is_accepted and @tally.differs() }
+}
+
+// Says whether this pairing has an acceptance that still holds for `later`, which it has become.
+pub fn Pairing.acceptance_covers(self, later: Pairing) -> Bool {
+  @is_accepted and later.tally == @tally and Side.all.all(side => {
+    later.on(side).count(s => not s.is_deleted()) == @on(side).count(s => not s.is_deleted())
+  })
+}
+
+// Takes over the acceptance of the pairing that this one used to be, if that still holds.
+fn Pairing.succeeding(take self, earlier: Pairing) -> Pairing {
+  is_accepted = earlier.acceptance_covers(self)
+  Pairing { ..self, is_accepted }
+}
 
 // The figures of each sentence on this side that the other side lacks.
 pub fn Pairing.unmatched(self, side: Side) -> List<List<Figure>> {
@@ -162,7 +182,7 @@ pub spec fn written(sentences: [Sentence]) -> [Piece] {
   sentences.filter(s => s.text != "").map(s => Piece { space: s.space, text: s.text })
 }
 
-// Accepts the sentences as they now stand. Returns none if they've all been deleted.
+// Agrees to the sentences as they now stand. Returns none if they've all been deleted.
 pub fn Pairing.confirmed(self) -> Pairing? {
   claim (result is none) == (@left.all(s => s.is_deleted()) and @right.all(s => s.is_deleted()))
   claim if result is some(pair) { not pair.needs_review() and pair.is_pinned == @is_pinned }
@@ -173,11 +193,11 @@ pub fn Pairing.confirmed(self) -> Pairing? {
       and pair.right.all(s => s.text != "")
   }
 
-  (left, right) = (accepted(@left), accepted(@right))
+  (left, right) = (as_agreed(@left), as_agreed(@right))
   if left.size + right.size == 0 { return none }
 
   tally = Tally.of(left, right)
-  Pairing { left, right, is_pinned: @is_pinned, tally }
+  Pairing { left, right, is_pinned: @is_pinned, tally }.succeeding(self)
 }
 
 // Older folders have a sentence for each line of just no-break or thin spaces. Such a sentence only
@@ -200,9 +220,9 @@ pub fn Pairing.without_blank_lines(self) -> Pairing? {
 
 fn Pairing.with_side(self, side: Side, own: [Sentence]) -> Pairing {
   if side is :left {
-    Pairing.of(own, @right, @is_pinned)
+    Pairing.of(own, @right, @is_pinned).succeeding(self)
   } else {
-    Pairing.of(@left, own, @is_pinned)
+    Pairing.of(@left, own, @is_pinned).succeeding(self)
   }
 }
 
@@ -211,6 +231,6 @@ fn marked_for(sentences: [Sentence], partners: [Sentence]) -> List<Sentence> {
   sentences.map(sentence => Sentence { ..sentence, is_marked: sentence.is_marked or has_changed })
 }
 
-fn accepted(sentences: [Sentence]) -> List<Sentence> {
+fn as_agreed(sentences: [Sentence]) -> List<Sentence> {
   sentences.filter(s => not s.is_deleted()).map(s => Sentence { space: s.space, text: s.text })
 }

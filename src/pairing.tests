@@ -68,3 +68,31 @@ test "figures differ unless both sides have each as often, in any sentence or or
 
   expect pair.has_figures_to_settle() == differs
 }
+
+fn with_accepted_figures() -> Pairing {
+  Pairing.of([plain("Pay 1,500 in two parts.")], [plain("Payez 1 500 en 2 fois."), plain("Vite.")])
+    .with_acceptance(true)
+}
+
+test "an acceptance lasts while the figures are the same, in any order or form" {
+  pair = with_accepted_figures()
+  expect pair.rewritten(:right, 0, piece("En ２ fois, payez 1500.")).confirmed()?.is_accepted
+    == true
+  expect pair.respaced(:right, 0, piece("Payez 1\n500 en 2 fois.")).is_accepted
+  expect pair.with_pin(true).is_accepted
+}
+
+test "an acceptance ends if a matched figure changes, or a sentence comes or goes" {
+  pair = with_accepted_figures()
+  expect not pair.rewritten(:left, 0, piece("Pay 1,600 in two parts.")).is_accepted
+  expect not pair.with_added(:left, 1, piece("Soon.")).is_accepted
+
+  shorter = pair.rewritten(:right, 1, piece(""))
+  expect not shorter.is_accepted and shorter.with_acceptance(true).confirmed()?.is_accepted == true
+  expect not shorter.with_acceptance(true).rewritten(:right, 1, piece("Vite.")).is_accepted
+}
+
+test "an acceptance ends if a heading stops being one, since it loses its figure" {
+  pair = Pairing.of([Sentence { space: "\n", text: "Part II" }], [plain("Titre 3")])
+  expect pair.with_acceptance(true).respaced(:left, 0, piece("Part II")).has_figures_to_settle()
+}

@@ -71,7 +71,7 @@ fn lines(pair: Pairing, side: Side, width: Size) -> List<Line> {
 
   var all = List<Line>()
   for index, unmatched in pair.unmatched(side) {
-    shown = picked_out(styled(sentences[index]), unmatched, :red)
+    shown = picked_out(styled(sentences[index]), unmatched, figure_color(pair))
     for runs in tui.wrap(shown, width) { all.push(Line { index, runs }) }
   }
 
@@ -95,6 +95,10 @@ fn styled(sentence: Sentence) -> List<Run> {
   diff.words(prose.wording(agreed), text).filter(part => part.kind != :removed).map(part => {
     Run { text: part.text, style: Style { ..changed_style, underline: part.kind == :added } }
   })
+}
+
+pub fn figure_color(pair: Pairing) -> tui.Color {
+  if pair.is_accepted { :green } else { :red }
 }
 
 // Colors the figures in a sentence's runs. One figure may lie in several runs, if a part of it is

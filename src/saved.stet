@@ -8,7 +8,12 @@ import ./prose { Piece }
 
 // A pairing without its tally of figures, which is worked out again as it's read back. The reader
 // refuses one that breaks these claims.
-type SavedPairing { left: List<Sentence>, right: List<Sentence>, is_pinned: Bool }
+type SavedPairing {
+  left: List<Sentence>,
+  right: List<Sentence>,
+  is_pinned: Bool,
+  is_accepted: Bool = false,
+}
   claim @left.size + @right.size > 0
   claim if @left.any(s => s.agreed is not none) { @right.all(s => s.is_marked) }
   claim if @right.any(s => s.agreed is not none) { @left.all(s => s.is_marked) }
@@ -16,13 +21,18 @@ type SavedPairing { left: List<Sentence>, right: List<Sentence>, is_pinned: Bool
 SavedPairing is Json
 
 fn SavedPairing.of(pair: Pairing) -> SavedPairing {
-  SavedPairing { left: pair.left, right: pair.right, is_pinned: pair.is_pinned }
+  SavedPairing {
+    left: pair.left,
+    right: pair.right,
+    is_pinned: pair.is_pinned,
+    is_accepted: pair.is_accepted,
+  }
 }
 
 fn SavedPairing.restored(self) -> Pairing {
   claim result.left == @left and result.right == @right
 
-  Pairing.of(@left, @right, @is_pinned)
+  Pairing.of(@left, @right, @is_pinned).with_acceptance(@is_accepted)
 }
 
 data Saved { pairings: List<SavedPairing> }

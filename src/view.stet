@@ -17,11 +17,13 @@ const help_text = """
   Enter  edit, or write a missing partner   c    confirm this pair
   a o    add a sentence, a paragraph        u U  undo, redo
   d      delete the sentence                s q  save, quit
+  f      accept different figures, or withdraw that
 
   p      pin or unpin this pairing          b    break this pairing
   Space  pick sentences for p to pin        r    realign around the pins
 
   ─── paired    ═══ pinned    ─!─ to review    ─?─ no partner
+  ─#─ figures differ          ═─#─═ the same, and pinned
   * changed     ! marked for review            + picked
   """
 
@@ -155,7 +157,7 @@ fn unmatched_figures(app: App) {
   line = outstanding.figures_line(pair) else return
   ui.with_size(height: :fit, (columns, _) => {
     sides = line.split_text(" | ").map(side => unicode.truncate(side, 4 * columns))
-    ui.text(sides.join(" | "), style: Style { color: :red })
+    ui.text(sides.join(" | "), style: Style { color: panes.figure_color(pair) })
   })
 }
 
@@ -243,6 +245,7 @@ fn editing_keys(edit app: App) {
   if ui.is_pressed(:char('o')) { app.start_adding(:paragraph) }
   if ui.is_pressed(:char('d')) { app.delete() }
   if ui.is_pressed(:char('c'), help: "confirm") { app.confirm() }
+  if ui.is_pressed(:char('f')) { app.toggle_acceptance() }
   if ui.is_pressed(:char('u')) { app.undo() }
   if ui.is_pressed(:char('U')) { app.redo() }
 }

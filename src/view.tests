@@ -116,7 +116,7 @@ test "a draft that's canceled or left alone changes nothing" {
 
 test "two empty texts can be typed into" {
   var desk = Desk.with_texts("", "")
-  expect share_a_row(desk.press("jkdcu{page_down}\rYes.\rl\rOui.\r"), "Yes.", "Oui.")
+  expect share_a_row(desk.press("jkdcfu{page_down}\rYes.\rl\rOui.\r"), "Yes.", "Oui.")
 }
 
 test "a pin is shown, and the cursor stays on its sentence through a break and a realigning" {
@@ -159,6 +159,8 @@ test "the lost words at the end of a long sentence are shown" {
 test "? explains the keys" {
   var desk = Desk.new()
   expect desk.press("?").contains("realign around the pins")
+  expect share_a_row(desk.press(""), "f ", "accept")
+    and desk.press("").contains("─#─ figures differ")
   expect not desk.press("d\x1b").contains("realign around the pins") and desk.marked() == []
 }
 
@@ -175,6 +177,7 @@ table Action | keys: Str              | may_reword: Bool | may_clear_marks: Bool
   break_up   | "b"                    | false            | false
   realign    | "r"                    | false            | false
   confirm    | "c"                    | false            | true
+  accept     | "f"                    | false            | false
   extend     | "\r and so on\r"       | true             | false
   split      | "\r Take 5.\nPart 3\r" | true             | false
   add        | "aMore.\r"             | true             | false
@@ -246,6 +249,7 @@ fn act(edit app: App, action: Action) {
     :break_up => app.break_up()
     :realign => app.realign()
     :confirm => app.confirm()
+    :accept => app.toggle_acceptance()
     :extend | :split => app.start_editing()
     :add => app.start_adding(:sentence)
     :paragraph => app.start_adding(:paragraph)
@@ -594,4 +598,63 @@ test "a long line of figures wraps, and leaves room for the panes" {
   expect screen.contains("Figures differ: 1000; 1001") and screen.contains("Voir 7.")
   expect prose.wording(screen).contains("| 7") and screen.contains("1 outstanding")
   expect screen.contains("…") == (count == 400)
+}
+
+test "figures that are only written differently agree, and f does nothing to them" {
+  left = [
+    "Article 1",
+    "The quota is 14,500 tonnes.",
+    "The fee is 1,500.25 euros.",
+    "Send 40 copies by 1 March.",
+    "Notice is 30 days.",
+  ]
+  right = [
+    "Article premier",
+    "Le quota est de 14\u{a0}500 tonnes.",
+    "Le droit est de 1500,25 euros.",
+    "Avant le 1er mars, envoyez 40 copies.",
+    "Le préavis est de ３０ jours.",
+  ]
+  var desk = Desk.with_texts(left.join("\n\n"), right.join("\n\n"))
+  expect share_a_row(desk.press(""), "Pairing 1 of 5", "0 outstanding")
+  expect desk.press("{"j".repeat(each(0..5))}f").contains("No figures differ here.")
+  expect desk.press("u").contains("nothing to undo") and not desk.app.has_unsaved_changes()
+}
+
+test "confirming doesn't accept figures, and accepting them doesn't confirm" {
+  var desk = Desk.with_texts("The quota is 14,500 tonnes.", "Le quota est de 14 500 tonnes.")
+  _ = desk.press(writing("The quota is 15,400 tonnes."))
+  screen = desk.press("l{writing("Le quota est de 15 500 tonnes.")}")
+  expect ["1 outstanding", "─!─", "Figures differ: 15,400 | 15 500"].all(
+    part => screen.contains(part)
+  )
+
+  confirmed = desk.press("c")
+  expect confirmed.contains("─#─") and confirmed.contains("Confirmed. The figures still differ.")
+  expect desk.marked() == [] and desk.outstanding() == [0]
+
+  expect desk.press("uf").contains("─!─") and mark_count(desk.app.paired()) == 2
+  list = outstanding.report(desk.app.paired(), desk.app.file_names)
+  expect list.lines()[0].ends_with(": 1") and list.count("Figures accepted: 15,400 | 15 500") == 2
+  expect not desk.press("c").contains("differ") and desk.outstanding() == []
+}
+
+test "f accepts a difference or withdraws that, as one step of undo that has to be saved" {
+  var desk = Desk.with_texts(samples.in_words, samples.in_digits)
+  expect desk.outstanding() == [0]
+  screen = desk.press("f")
+  expect screen.contains(" ─── ") and screen.lines().has("Figures accepted: (none) | 12")
+  expect desk.press("j").contains("unsaved, 0 outstanding") and desk.picked_out() == ["12"]
+  expect desk.press("f").contains("Figures differ: (none) | 12") and desk.outstanding() == [0]
+  expect desk.press("uj").contains("0 outstanding")
+  expect desk.press("uj").contains("1 outstanding") and not desk.app.has_unsaved_changes()
+}
+
+test "an acceptance outlasts rewording, but not a new figure, even if that's changed back" {
+  var desk = Desk.with_texts(samples.in_words, samples.in_digits)
+  (twelve, eighteen) = (writing("Le délai est de 12 mois."), writing("Le délai est de 18 mois."))
+  expect desk.press("fl{twelve}cj").contains("0 outstanding")
+  expect desk.press("{eighteen}cj").contains("1 outstanding")
+  expect desk.press("uuj").contains("0 outstanding")
+  expect desk.press("{eighteen}{twelve}cj").contains("1 outstanding")
 }
