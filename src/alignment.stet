@@ -331,7 +331,7 @@ pub fn Alignment.pin_together(edit self, stretch: Span, left: Span, right: Span)
     right,
     @length_ratio(),
   )
-  @pairings = spliced(@pairings, stretch.start, stretch.end, middle)
+  @pairings = spliced(@pairings, stretch.start, stretch.end, with_acceptances(affected, middle))
   proof regrouping_is_harmless(old @pairings, @pairings)
 }
 
@@ -375,7 +375,32 @@ fn Alignment.length_ratio(self) -> F64 {
 fn paired_afresh(stretch: [Frozen<Pairing>], ratio: F64) -> Pairings {
   claim regroups(stretch, result) and result.all(pair => not pair.is_pinned)
 
-  pair_up(sentences(stretch, :left), sentences(stretch, :right), ratio)
+  with_acceptances(stretch, pair_up(sentences(stretch, :left), sentences(stretch, :right), ratio))
+}
+
+// `after` regroups `before`. A pairing that has come through that as it was keeps its acceptance.
+fn with_acceptances(before: [Frozen<Pairing>], after: [Frozen<Pairing>]) -> Pairings {
+  (old_starts, new_starts) = (starts(before), starts(after))
+  List.filled_by(after.size, at => {
+    from = old_starts.partition_point(start => start < new_starts[at])
+    if old_starts.get(from) == new_starts[at]
+        and old_starts.get(from + 1) == new_starts[at + 1]
+        and before[from].acceptance_covers(after[at]) {
+      Frozen.of(after[at].with_acceptance(true))
+    } else {
+      after[at]
+    }
+  })
+}
+
+// How many sentences of each text come before each pairing, and then before the end.
+fn starts(pairings: [Frozen<Pairing>]) -> List<(Int, Int)> {
+  var found: List<(Int, Int)> = [(0, 0)]
+  for at, pair in pairings {
+    found.push((found[at].0 + pair.left.size, found[at].1 + pair.right.size))
+  }
+
+  found
 }
 
 fn around_pin(

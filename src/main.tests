@@ -622,3 +622,28 @@ test "it asks just when neither text is half there, and writes nothing until it'
     expect editor.wait_for_exit(10s) is not none and all_files() == before
   })
 }
+
+const notice_in_digits = "Le préavis est de 12 mois.\n"
+
+// Accepts "twelve" against "12", presses the keys, saves and quits.
+fn save_accepted(keys: Str) {
+  write_file("en.txt", "Notice is twelve months.\n")
+  write_file("fr.txt", notice_in_digits)
+  editor = start_showing("1 outstanding")
+  press(editor, "f{keys}s", "list of 0 outstanding")
+  quit(editor)
+}
+
+test "an acceptance outlasts a realigning and a restart, and ends the list" with scenarios {
+  with_texts(() => {
+    save_accepted("r")
+    expect read_file("review/outstanding.txt") is some(list)
+      and list.ends_with("{notice_in_digits}  Figures accepted: (none) | 12\n")
+
+    editor = start_showing("0 outstanding")
+    press(editor, "l{retyping("préavis", "délai", " est de 12 mois.")}cs", "list of 0 outstanding")
+    press(editor, "{retyping("12", "18", " mois.")}cs", "list of 1 outstanding")
+    press(editor, "uus", "list of 0 outstanding")
+    quit(editor)
+  })
+}

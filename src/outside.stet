@@ -4,7 +4,7 @@ import ./division
 import ./editing
 import ./marks { is_edit }
 import ./matching { Part }
-import ./pairing { Side }
+import ./pairing { Pairing, Side }
 import ./prose { Piece }
 
 // Makes one side read as `text`, and returns how many sentences were changed, added or deleted.
@@ -16,6 +16,7 @@ pub fn catch_up(edit paired: Alignment, side: Side, text: Str) -> Int {
 
   if paired.text(side) == text { return 0 }
 
+  earlier = copy paired.pairings
   (places, own) = (paired.places(side), paired.pieces(side))
   pieces = division.restored(own, now.pieces)
   before = own.map(piece => prose.plain(piece.text))
@@ -35,6 +36,7 @@ pub fn catch_up(edit paired: Alignment, side: Side, text: Str) -> Int {
     } else {
       _ = editing.insert(edit paired, Place { ..places[i], index: places[i].index + 1 }, added)
       paired.rewrite(places[i], pieces[j])
+      keep_acceptance(edit paired, places[i], earlier[places[i].at])
       if before[i] != after[j] { count += 1 }
     }
 
@@ -42,6 +44,15 @@ pub fn catch_up(edit paired: Alignment, side: Side, text: Str) -> Int {
   }
 
   count
+}
+
+// The sentences are taken in one at a time, so a figure that has moved between two of a pairing's
+// own seems for a moment to have changed.
+fn keep_acceptance(edit paired: Alignment, place: Place, was: Pairing) {
+  now = paired.pairings[place.at]
+  if was.acceptance_covers(now) and now.on(place.side).size == was.on(place.side).size {
+    paired.set_acceptance(place.at, true)
+  }
 }
 
 fn parts(pieces: [Piece], words: [Text]) -> List<Part> {

@@ -1,5 +1,6 @@
 import ./outstanding
 import ./pairing { Pairing }
+import ./picking
 import ./samples { Scraps, english, french, outline, some_place, text_from }
 
 test "a sentence that was reworded elsewhere marks its partner, and keeps its pin" {
@@ -318,4 +319,26 @@ test "a no-break space after a sentence is still in the gap when the file is rea
 
   saved = copy paired
   expect catch_up(edit paired, :left, saved.text(:left)) == 0 and paired == saved
+}
+
+test "an acceptance outlasts a change elsewhere that keeps the pairing's sentences and figures" {
+  right = "Sont visés les navires de plus de 12 mètres. Le délai est de 60 jours."
+  var paired = Alignment.of("Vessels over 12 metres report within 30 days.", right)
+  paired.set_acceptance(0, true)
+  (revised, is_kept) = each(
+    ("Titre\n\n{right.replace("navires", "bateaux")}", true),
+    (right.replace("12 mètres", "60 mètres").replace("60 jours", "12 jours"), true),
+    (right.replace("12", "15"), false),
+    (right.replace("Le délai", "Sans exception. Le délai"), false),
+  )
+  _ = catch_up(edit paired, :right, revised)
+  expect paired.pairings.any(pair => pair.is_accepted) == is_kept
+}
+
+test "an acceptance ends if its pairing loses one sentence elsewhere, though it gains another" {
+  var paired = Alignment.of("Take five.", "Oui. Prenez 5 kilos. Vite.")
+  picking.pin(edit paired, paired.places(:left) + paired.places(:right))
+  paired.set_acceptance(0, true)
+  _ = catch_up(edit paired, :right, "Prenez 5 kilos. Non. Vite.")
+  expect outline(paired) == "1=4" and paired.pairings[0].has_figures_to_settle()
 }

@@ -1,8 +1,9 @@
 // A Session runs the view with no terminal.
 import random
 import ./alignment { Alignment, Place }
+import ./figures { Tally }
 import ./pairing { Pairing, Sentence }
-import ./samples { english, french }
+import ./samples { english, french, outline }
 import ./saved
 
 const page_up = "\x1b[5~"
@@ -193,6 +194,42 @@ fn mark_count(paired: Alignment) -> Int {
   paired.pairings.sum(pair => (pair.left + pair.right).count(sentence => sentence.is_marked))
 }
 
+// What an acceptance is for: how many sentences each side has, and their figures.
+fn substance(pair: Pairing) -> (List<Int>, Tally) {
+  (Side.all.map(side => Int(pair.on(side).count(s => s.text != ""))), pair.tally)
+}
+
+// Where each pairing starts and ends in the two texts.
+fn extents(paired: Alignment) -> List<(Int, Int, Int, Int)> {
+  var found = List<(Int, Int, Int, Int)>(), left = 0, right = 0
+  for pair in paired.pairings {
+    found.push((left, right, left + pair.left.size, right + pair.right.size))
+    (left, right) = (left + pair.left.size, right + pair.right.size)
+  }
+
+  found
+}
+
+// Follows each accepted pairing through the action. No other may be accepted afterward.
+fn expect_acceptances(action: Action, cursor: Place, before: Alignment, after: Alignment) {
+  (old_extents, new_extents) = (extents(before), extents(after))
+  growth = after.pairings.size - before.pairings.size
+  var expected = List.filled(after.pairings.size, false)
+  for at, was in before.pairings {
+    is_toggled = action is :accept and at == cursor.at and was.tally.differs()
+    if was.is_accepted == is_toggled { continue }
+
+    var to: Int = if at > cursor.at { at + growth } else { at }
+    if action is :pin | :break_up | :realign {
+      to = new_extents.find(old_extents[at]) else continue
+    }
+
+    expected[to] = substance(after.pairings[to]) == substance(was)
+  }
+
+  expect after.pairings.map(pair => pair.is_accepted) == expected
+}
+
 fn expect_rules(action: Action, cursor: Place, before: Alignment, after: Alignment) {
   expect action.may_reword or texts(after) == texts(before)
   expect action.may_clear_marks or mark_count(after) >= mark_count(before)
@@ -200,6 +237,11 @@ fn expect_rules(action: Action, cursor: Place, before: Alignment, after: Alignme
     expect after.pairings.filter(p => p.is_pinned) == before.pairings.filter(p => p.is_pinned)
   }
 
+  if action is :accept {
+    expect reviews(after) == reviews(before) and outline(after) == outline(before)
+  }
+
+  if action is not :undo | :redo { expect_acceptances(action, cursor, before, after) }
   if action is :extend | :split and not before.pairings.is_empty() {
     expect after.pairings[cursor.at].on(cursor.side.other()).all(partner => partner.is_marked)
   }
@@ -267,6 +309,16 @@ test "the rules hold over a run of 500 actions" (seed: u64) {
   set_time_limit(120s)
   var rng = random.new(seed), desk = Desk.new()
   actions = List.filled_by(500, _ => Action.all[rng.below(Action.all.size)])
+  desk.check_rules(actions, (edit used, action) => act(edit used.app, action))
+}
+
+test "the rules hold when every passage starts with an accepted difference" (actions: Prelude) {
+  var paired = Alignment.of(english, french.replace(".", " (voir 7)."))
+  for at in 0..paired.pairings.size { paired.set_acceptance(at, true) }
+  expect paired.pairings.count(pair => pair.is_accepted) == 4
+
+  var desk = Desk.of(paired)
+  desk.app.go_to_pairing(2)
   desk.check_rules(actions, (edit used, action) => act(edit used.app, action))
 }
 
@@ -657,4 +709,25 @@ test "an acceptance outlasts rewording, but not a new figure, even if that's cha
   expect desk.press("{eighteen}cj").contains("1 outstanding")
   expect desk.press("uuj").contains("0 outstanding")
   expect desk.press("{eighteen}{twelve}cj").contains("1 outstanding")
+}
+
+test "breaking a pairing ends its acceptance, even if realigning makes it again" {
+  var desk = Desk.with_texts(
+    "Vessels over 12 metres report within 30 days.",
+    "Sont visés les navires de plus de 12 mètres. Le délai est de 60 jours.",
+  )
+  expect desk.press("").contains("Figures differ: 30 | 60")
+  expect share_a_row(desk.press("fj"), "Pairing 1 of 1", "0 outstanding")
+  expect not desk.press("b").contains("Figures") and desk.outstanding() == [0, 1, 2]
+  list = outstanding.report(desk.app.paired(), desk.app.file_names)
+  expect list.count("No partner") == 3 and not list.contains("Figures")
+  expect desk.press("r").contains("Figures differ: 30 | 60") and desk.outstanding() == [0]
+}
+
+test "an acceptance stays with its own copy of a passage through pinning and realigning" {
+  var desk =
+    Desk.with_texts("{samples.in_words}\n\n".repeat(3), "{samples.in_digits}\n\n".repeat(3))
+  expect desk.press("jfr").contains("Realigning changed nothing")
+  _ = desk.press(each("p", "pr", "ppr", " l p", "kbr", "kpjjbr"))
+  expect desk.outstanding() == [0, 2]
 }
