@@ -60,7 +60,7 @@
 - Sentences stay divided as they were saved, however another program spaces or wraps them, and even
   if the file would divide otherwise. If one of them is reworded there, a neighbor that runs into it,
   with nothing between them that ends a sentence, counts as changed too. A line break beside a new
-  word divides as it would in any file.
+  word divides as it would in any file, but a word that only has a different figure isn't new.
 - In a text that was changed in another program, an unchanged paragraph keeps its own sentences,
   unless it has been moved past another. Otherwise a sentence that repeats is taken to be the copy
   that leaves the fewest sentences added or deleted. That isn't worked out in a stretch of over

@@ -2,6 +2,7 @@
 // would divide differently, as when one ends in "Annex A." When the file is read again, neither
 // must be taken for a change. A position here counts the bytes of a text's signs, leaving out its
 // spacing.
+import unicode
 import ./matching { Match, Part }
 import ./prose { Piece }
 
@@ -73,7 +74,19 @@ fn was_within_sentence(
   // Either word's source may be the wrong copy of it, so both have their say.
   gaps = [sources[j], sources[j - 1].map(i => i + 1)].filter_map(i => i)
   gaps.all(i => own_cuts[own_cuts.partition_point(cut => cut < was.starts[i])] != was.starts[i])
-    and gaps.any(i => every n in 0..2 { was.words[i - n].text == now.words[j - n].text })
+    and gaps.any(i => every n in 0..2 {
+      is_same_but_for_figure(was.words[i - n].text, now.words[j - n].text)
+    })
+}
+
+// A new figure has to stay in its sentence, or it wouldn't be compared with its partner's.
+fn is_same_but_for_figure(a: Str, b: Str) -> Bool { around_figure(a) == around_figure(b) }
+
+// What a word has before its first digit and after its last. With no digit, there's just the word.
+fn around_figure(word: Str) -> (Str, Str?) {
+  (before, rest) = unicode.split_prefix_where(word, char => not unicode.is_digit(char))
+  if rest.is_empty() { return (word, none) }
+  (before, unicode.split_suffix_where(rest, char => not unicode.is_digit(char)).1)
 }
 
 // For each word of `after`, the position in `before` that it came from. Whole paragraphs are

@@ -647,3 +647,20 @@ test "an acceptance outlasts a realigning and a restart, and ends the list" with
     quit(editor)
   })
 }
+
+test "an acceptance outlasts rewrapping by another program, but not a new figure" with scenarios {
+  with_texts(() => {
+    save_accepted("")
+    write_file("fr.txt", notice_in_digits.replace(" 12", "\n12"))
+    quit(start_showing("0 outstanding"))
+
+    write_file("fr.txt", notice_in_digits.replace(" 12", "\n18"))
+    editor = start_showing("─!─")
+    press(editor, "", "Figures differ: (none) | 18")
+    press(editor, "cs", "list of 1 outstanding")
+    quit(editor)
+
+    write_file("fr.txt", notice_in_digits)
+    quit(start_showing("Figures differ: (none) | 12"))
+  })
+}

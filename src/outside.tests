@@ -300,7 +300,8 @@ test "in a paragraph that's both rewrapped and reworded, only the new words make
   expect outcome(text, text.replace(" ", "\n").replace("francs", "euros")) == "1-1 1-1: 0"
 
   // A break just before a new word divides as it would in any file, but marks no other partner.
-  expect outcome(text, text.replace(" ", "\n").replace("500", "900")) == "1-1 1-0 1-1: 0 1"
+  expect outcome(text, text.replace(" ", "\n").replace("500", "900")) == "1-1 1-1: 0"
+  expect outcome(text, text.replace(" ", "\n").replace("500", "Thousand")) == "1-1 1-0 1-1: 0 1"
   expect outcome(text, "Each Party votes. {text.replace(" ", "\n")}") == "1-0 1-1 1-1: 0"
 }
 
@@ -341,4 +342,16 @@ test "an acceptance ends if its pairing loses one sentence elsewhere, though it 
   paired.set_acceptance(0, true)
   _ = catch_up(edit paired, :right, "Prenez 5 kilos. Non. Vite.")
   expect outline(paired) == "1=4" and paired.pairings[0].has_figures_to_settle()
+}
+
+test "a line break beside a figure that was changed elsewhere only divides if there's a new stop" {
+  var paired = Alignment.of("It needs 12 Parties.", "Il faut 12 Parties.")
+  (revised, expected) = each(
+    ("It needs\n18 Parties.", "1-1"),
+    ("It needs 1,500\nParties.", "1-1"),
+    ("It needs\n1 500\nParties.", "1-1"),
+    ("It needs 18.\nParties.", "1-1 1-0"),
+  )
+  _ = catch_up(edit paired, :left, revised)
+  expect outline(paired) == expected and paired.pairings[0].right[0].is_marked
 }
