@@ -331,7 +331,10 @@ pub fn Alignment.pin_together(edit self, stretch: Span, left: Span, right: Span)
     right,
     @length_ratio(),
   )
-  @pairings = spliced(@pairings, stretch.start, stretch.end, with_acceptances(affected, middle))
+  kept = with_acceptances(affected, middle)
+  proof acceptances_keep_reading(middle, kept)
+  proof acceptances_keep_pin(middle, kept, left, right)
+  @pairings = spliced(@pairings, stretch.start, stretch.end, kept)
   proof regrouping_is_harmless(old @pairings, @pairings)
 }
 
@@ -375,11 +378,16 @@ fn Alignment.length_ratio(self) -> F64 {
 fn paired_afresh(stretch: [Frozen<Pairing>], ratio: F64) -> Pairings {
   claim regroups(stretch, result) and result.all(pair => not pair.is_pinned)
 
-  with_acceptances(stretch, pair_up(sentences(stretch, :left), sentences(stretch, :right), ratio))
+  fresh = pair_up(sentences(stretch, :left), sentences(stretch, :right), ratio)
+  kept = with_acceptances(stretch, fresh)
+  proof acceptances_keep_reading(fresh, kept)
+  kept
 }
 
 // `after` regroups `before`. A pairing that has come through that as it was keeps its acceptance.
 fn with_acceptances(before: [Frozen<Pairing>], after: [Frozen<Pairing>]) -> Pairings {
+  claim differ_only_in_acceptances(after, result)
+
   (old_starts, new_starts) = (starts(before), starts(after))
   List.filled_by(after.size, at => {
     from = old_starts.partition_point(start => start < new_starts[at])
@@ -442,6 +450,18 @@ fn spliced(
 
 pub spec fn differ_only_at(before: [Frozen<Pairing>], after: [Frozen<Pairing>], at: Int) -> Bool {
   before.size == after.size and every i in 0..before.size { i == at or after[i] == before[i] }
+}
+
+// The same pairings, with the same sentences, marks and pins.
+pub spec fn differ_only_in_acceptances(
+  before: [Frozen<Pairing>],
+  after: [Frozen<Pairing>],
+) -> Bool {
+  before.size == after.size and every i in 0..before.size {
+    after[i].left == before[i].left
+      and after[i].right == before[i].right
+      and after[i].is_pinned == before[i].is_pinned
+  }
 }
 
 fn sentences(pairings: [Frozen<Pairing>], side: Side) -> List<Sentence> {

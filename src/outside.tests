@@ -298,9 +298,9 @@ test "an unchanged paragraph keeps its own sentences, whatever is repeated or mo
 test "in a paragraph that's both rewrapped and reworded, only the new words make a mark" {
   text = "Each Party pays 500 francs. Each Party may leave."
   expect outcome(text, text.replace(" ", "\n").replace("francs", "euros")) == "1-1 1-1: 0"
+  expect outcome(text, text.replace(" ", "\n").replace("500", "900")) == "1-1 1-1: 0"
 
   // A break just before a new word divides as it would in any file, but marks no other partner.
-  expect outcome(text, text.replace(" ", "\n").replace("500", "900")) == "1-1 1-1: 0"
   expect outcome(text, text.replace(" ", "\n").replace("500", "Thousand")) == "1-1 1-0 1-1: 0 1"
   expect outcome(text, "Each Party votes. {text.replace(" ", "\n")}") == "1-0 1-1 1-1: 0"
 }

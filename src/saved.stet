@@ -30,7 +30,8 @@ fn SavedPairing.of(pair: Pairing) -> SavedPairing {
 }
 
 fn SavedPairing.restored(self) -> Pairing {
-  claim result.left == @left and result.right == @right
+  claim result.left == @left and result.right == @right and result.is_pinned == @is_pinned
+  claim result.is_accepted == (@is_accepted and result.tally.differs())
 
   Pairing.of(@left, @right, @is_pinned).with_acceptance(@is_accepted)
 }
@@ -49,16 +50,21 @@ pub fn encode(paired: Alignment) -> Text {
   json.encode(Saved { pairings: paired.pairings.map(pair => SavedPairing.of(pair)) }) + "\n"
 }
 
-pub fn resume(contents: [u8], left: Str, right: Str) -> Resumed {
-  claim if succeeds {
-    keeps_saved_marks(
-      json.decode_saved<Saved>(contents).pairings.map(pair => pair.restored()),
-      result.paired,
-    )
-  }
+fn decode(contents: [u8]) -> List<Pairing> {
+  json.decode_saved<Saved>(contents).pairings.map(pair => pair.restored())
+}
 
-  pairings =
-    without_blank_lines(json.decode_saved<Saved>(contents).pairings.map(pair => pair.restored()))
+// Each pairing is read back with its sentences, marks, pin and acceptance.
+pub proof fn pairings_read_back(paired: Alignment) {
+  claim if decode(encode(paired)) returns pairings {
+    pairings == paired.pairings.map(pair => pair.value)
+  }
+}
+
+pub fn resume(contents: [u8], left: Str, right: Str) -> Resumed {
+  claim if succeeds { keeps_saved_marks(decode(contents), result.paired) }
+
+  pairings = without_blank_lines(decode(contents))
   var paired = Alignment.from_pairings(pairings)
   spec loaded = paired.pairings
   prove reading(loaded, :left) == pairings.flat_map(pair => pair.left)
@@ -85,6 +91,8 @@ pub proof fn marks_outlast_a_restart(paired: Alignment, left: Str, right: Str) {
   claim if resume(encode(paired), left, right) returns resumed {
     keeps_saved_marks(paired.pairings.map(pair => pair.value), resumed.paired)
   }
+
+  pairings_read_back(paired)
 }
 
 // This is `keeps_marks`, but for the blank lines of an older folder.

@@ -123,3 +123,34 @@ proof fn confirming_keeps_text(
     splicing_keeps_text(before, at, at + 1, [], side)
   }
 }
+
+proof fn acceptances_keep_reading(before: [Frozen<Pairing>], after: [Frozen<Pairing>]) {
+  require differ_only_in_acceptances(before, after)
+  claim reading(after, :left) == reading(before, :left)
+  claim reading(after, :right) == reading(before, :right)
+  claim causes(after, :left) == causes(before, :left)
+  claim causes(after, :right) == causes(before, :right)
+  claim after.count(pair => pair.is_pinned) == before.count(pair => pair.is_pinned)
+
+  if after.size > 0 {
+    acceptances_keep_reading(before[..after.size - 1], after[..after.size - 1])
+  }
+}
+
+proof fn acceptances_keep_pin(
+  before: [Frozen<Pairing>],
+  after: [Frozen<Pairing>],
+  left: Span,
+  right: Span,
+) {
+  require differ_only_in_acceptances(before, after) and is_pinned_once(before, left, right)
+  claim is_pinned_once(after, left, right)
+
+  acceptances_keep_reading(before, after)
+  prove every at in 0..after.size {
+    reading(after[..at], :left) == reading(before[..at], :left)
+      and reading(after[..at], :right) == reading(before[..at], :right)
+  } by {
+    acceptances_keep_reading(before[..at], after[..at])
+  }
+}
