@@ -3,6 +3,7 @@
 // claims show that pairing them up leaves that reading alone.
 part proofs/alignment
 
+import ./acceptances { accepts_nothing }
 import ./aligner { Shape }
 import ./clues { Clues }
 import ./marks { is_edit, keeps_marks }
@@ -19,6 +20,7 @@ pub type Alignment {
 }
   // Only confirming can clear a mark, and no sentence is ever reworded unnoticed.
   claim every method except [confirm] { keeps_marks(old @pairings, @pairings) }
+  claim every method except [set_acceptance] { accepts_nothing(old @pairings, @pairings) }
 
 // A sentence, by its pairing and its position there. An empty side has one place, at index 0.
 pub data Place { at: Size, side: Side, index: Size = 0 }
@@ -96,7 +98,7 @@ spec fn is_fresh(paired: Alignment, side: Side, text: Prose) -> Bool {
 pub fn Alignment.of(left_text: Str, right_text: Str) -> Alignment {
   claim is_fresh(result, :left, prose.split(left_text))
     and is_fresh(result, :right, prose.split(right_text))
-  claim every pair in result.pairings { not pair.is_pinned }
+  claim every pair in result.pairings { not pair.is_pinned and not pair.is_accepted }
 
   // The texts come back byte for byte.
   claim contents(result, :left) == left_text and contents(result, :right) == right_text
@@ -351,12 +353,20 @@ pub fn Alignment.realign(edit self) {
 
     // `done` regroups everything before `start`, with the same pins.
     invariant regroups(@pairings[..start], done) and pins(done) == pins(@pairings[..start])
+    invariant accepts_nothing(@pairings[..start], done)
 
     if pair.is_pinned {
       stretch = paired_afresh(@pairings[start..at], ratio)
       proof stretch_keeps_pins(@pairings[..start], @pairings[start..at], done, stretch)
+      proof acceptances.joining_accepts_nothing(
+        @pairings[..start],
+        @pairings[start..at],
+        done,
+        stretch,
+      )
       done += stretch
       proof pin_stays_put(@pairings[..at], done, pair)
+      proof acceptances.joining_accepts_nothing(@pairings[..at], [pair], done, [pair])
       done.push(pair)
       start = at + 1
     }
@@ -364,6 +374,7 @@ pub fn Alignment.realign(edit self) {
 
   rest = paired_afresh(@pairings[start..], ratio)
   proof stretch_keeps_pins(@pairings[..start], @pairings[start..], done, rest)
+  proof acceptances.joining_accepts_nothing(@pairings[..start], @pairings[start..], done, rest)
   @pairings = done + rest
   proof regrouping_is_harmless(old @pairings, @pairings)
 }
@@ -377,6 +388,7 @@ fn Alignment.length_ratio(self) -> F64 {
 
 fn paired_afresh(stretch: [Frozen<Pairing>], ratio: F64) -> Pairings {
   claim regroups(stretch, result) and result.all(pair => not pair.is_pinned)
+  claim accepts_nothing(stretch, result)
 
   fresh = pair_up(sentences(stretch, :left), sentences(stretch, :right), ratio)
   kept = with_acceptances(stretch, fresh)
@@ -386,7 +398,8 @@ fn paired_afresh(stretch: [Frozen<Pairing>], ratio: F64) -> Pairings {
 
 // `after` regroups `before`. A pairing that has come through that as it was keeps its acceptance.
 fn with_acceptances(before: [Frozen<Pairing>], after: [Frozen<Pairing>]) -> Pairings {
-  claim differ_only_in_acceptances(after, result)
+  proved require after.all(pair => not pair.is_accepted)
+  claim differ_only_in_acceptances(after, result) and accepts_nothing(before, result)
 
   (old_starts, new_starts) = (starts(before), starts(after))
   List.filled_by(after.size, at => {
@@ -419,7 +432,7 @@ fn around_pin(
   ratio: F64,
 ) -> Pairings {
   claim reads_as(result, :left, left) and reads_as(result, :right, right)
-  claim is_pinned_once(result, on_left, on_right)
+  claim is_pinned_once(result, on_left, on_right) and result.all(pair => not pair.is_accepted)
 
   pin = Pairing.of(
     left[on_left.start..on_left.end],
@@ -439,6 +452,7 @@ fn spliced(
 ) -> Pairings {
   proved require from <= to <= pairings.size and regroups(pairings[from..to], middle)
   claim regroups(pairings, result) and result == pairings[..from] + middle + pairings[to..]
+  claim if accepts_nothing(pairings[from..to], middle) { accepts_nothing(pairings, result) }
 
   // Join the head to the middle.
   proof regroupings_join(pairings[..from], pairings[from..to], pairings[..from], middle)
@@ -491,7 +505,7 @@ fn clues_of(text: [Sentence]) -> List<Clues> {
 
 fn pair_up(left: [Sentence], right: [Sentence], ratio: F64) -> Pairings {
   claim reads_as(result, :left, left) and reads_as(result, :right, right)
-  claim result.all(pair => not pair.is_pinned)
+  claim result.all(pair => not pair.is_pinned and not pair.is_accepted)
   claim if left.all(s => s.agreed is none) and right.all(s => s.agreed is none) {
     reading(result, :left) == left and reading(result, :right) == right
   }
@@ -507,7 +521,7 @@ fn pair_up(left: [Sentence], right: [Sentence], ratio: F64) -> Pairings {
 fn cut(left: [Sentence], right: [Sentence], shapes: [Shape]) -> Pairings {
   proved require shapes.sum(s => s.left) == left.size and shapes.sum(s => s.right) == right.size
   claim reads_as(result, :left, left) and reads_as(result, :right, right)
-  claim result.all(pair => not pair.is_pinned)
+  claim result.all(pair => not pair.is_pinned and not pair.is_accepted)
   claim result.size == shapes.size and every k, shape in shapes {
     result[k].left.size == shape.left and result[k].right.size == shape.right
   }

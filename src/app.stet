@@ -1,4 +1,5 @@
 // The state of the interface, and what the reviser can do to it. There are no ports here.
+import ./acceptances { accepts_nothing }
 import ./alignment { Alignment, Place, has_same_texts }
 import ./breaks
 import ./editing
@@ -34,6 +35,11 @@ pub type App {
   // Nothing else that the reviser can do clears a mark, or rewords a sentence unnoticed.
   claim every pub method except [confirm, undo, redo] {
     keeps_marks(old @history.now.paired.pairings, @history.now.paired.pairings)
+  }
+
+  // Nor does anything else accept figures, not even confirming or pinning them.
+  claim every pub method except [toggle_acceptance, undo, redo] {
+    accepts_nothing(old @history.now.paired.pairings, @history.now.paired.pairings)
   }
 
   // Each thing that the reviser does is at most one step of undo.
@@ -142,6 +148,17 @@ pub fn App.confirm(edit self) {
 }
 
 pub fn App.toggle_acceptance(edit self) {
+  // No sentence, pairing, pin or mark changes, and no acceptance but the one at the cursor.
+  spec was = (old self).paired().pairings
+  spec here = old @cursor.at
+  claim alignment.differ_only_in_acceptances(was, @paired().pairings)
+  claim if was.get(here) is some(pair) and pair.tally.differs() {
+    alignment.differ_only_at(was, @paired().pairings, here)
+      and @paired().pairings[here].is_accepted != pair.is_accepted
+  } else {
+    @history == old @history
+  }
+
   at = @cursor.at
   if @paired().pairings.get(at) is some(pair) and pair.tally.differs() {
     was_accepted = pair.is_accepted

@@ -19,6 +19,11 @@ pub fn Figure.end(self) -> Size { @start + @written.size }
 pub data Tally { left: List<Text> = [], right: List<Text> = [] }
 
 pub fn Tally.of(left: [Sentence], right: [Sentence]) -> Tally {
+  // Two sides that both have a sentence only agree if they have each figure equally often.
+  claim if left.any(s => s.text != "") and right.any(s => s.text != "") and not result.differs() {
+    is_permutation(values_in(left), values_in(right))
+  }
+
   if left.all(s => s.is_deleted()) or right.all(s => s.is_deleted()) { return Tally {} }
   Tally { left: values_in(left).sorted(), right: values_in(right).sorted() }
 }

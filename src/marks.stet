@@ -2,6 +2,7 @@
 // or regroups. Only claims use this.
 part proofs/marks
 
+import ./acceptances { accepts_nothing }
 import ./alignment { Alignment, contents, reading }
 import ./pairing { Pairing, Sentence, Side, keeps }
 import ./prose { lettering }
@@ -33,9 +34,10 @@ pub spec fn keeps_marks(before: [Frozen<Pairing>], after: [Frozen<Pairing>]) -> 
     and carries_on(reading(before, :right), reading(after, :right))
 }
 
-// An edit to one text keeps every mark, and changes no byte of the other text.
+// An edit to one text keeps every mark, accepts no figures, and changes no byte of the other text.
 pub spec fn is_edit(before: Alignment, after: Alignment, side: Side) -> Bool {
   keeps_marks(before.pairings, after.pairings)
+    and accepts_nothing(before.pairings, after.pairings)
     and contents(after, side.other()) == contents(before, side.other())
 }
 

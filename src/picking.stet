@@ -1,4 +1,5 @@
 // Pairs sentences by hand, where the aligner has got it wrong.
+import ./acceptances { accepts_nothing }
 import ./alignment { Alignment, Place, Span, reading, regroups }
 import ./navigation { sentence_number }
 import ./pairing { Side }
@@ -20,6 +21,7 @@ spec fn are_picked(paired: Alignment, picks: [Place], side: Side, start: Int, en
 // they're all in one text, the other side is empty.
 pub fn pin(edit paired: Alignment, picks: [Place]) {
   claim regroups(old paired.pairings, paired.pairings)
+  claim accepts_nothing(old paired.pairings, paired.pairings)
   claim if succeeds and not picks.is_empty() {
     any at, pair in paired.pairings {
       left = reading(paired.pairings[..at], :left).size

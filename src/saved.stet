@@ -1,5 +1,6 @@
 // What's kept between runs: the pairings, with their sentences, pins and marks.
 import json { Json }
+import ./acceptances { accepts_nothing }
 import ./alignment { Alignment, reading }
 import ./marks { carries_on, keeps_marks }
 import ./outside
@@ -64,6 +65,11 @@ pub proof fn pairings_read_back(paired: Alignment) {
 pub fn resume(contents: [u8], left: Str, right: Str) -> Resumed {
   claim if succeeds { keeps_saved_marks(decode(contents), result.paired) }
 
+  // No figures are accepted but those that were saved so, whatever has been done to the texts.
+  claim if succeeds {
+    accepts_nothing(decode(contents).map(pair => Frozen.of(pair)), result.paired.pairings)
+  }
+
   pairings = without_blank_lines(decode(contents))
   var paired = Alignment.from_pairings(pairings)
   spec loaded = paired.pairings
@@ -113,6 +119,9 @@ fn without_blank_lines(pairings: [Pairing]) -> List<Pairing> {
     == pairings.flat_map(pair => pair.left).filter(s => s.matters())
   claim result.flat_map(pair => pair.right)
     == pairings.flat_map(pair => pair.right).filter(s => s.matters())
+  claim every pair in result {
+    if pair.is_accepted { pairings.has(pair) }
+  }
 
   pairings.filter_map(pair => pair.without_blank_lines())
 }
@@ -120,6 +129,7 @@ fn without_blank_lines(pairings: [Pairing]) -> List<Pairing> {
 // A blank line that has a mark waits to be confirmed as a deleted sentence does.
 fn empty_blank_lines(edit paired: Alignment) {
   claim keeps_marks(old paired.pairings, paired.pairings)
+  claim accepts_nothing(old paired.pairings, paired.pairings)
 
   for place in paired.places(:left) + paired.places(:right) {
     if paired.sentence(place) is some(sentence) and not prose.has_words(sentence.text) {

@@ -3,6 +3,7 @@ import diff
 import unicode
 import extra/term_ui as ui
 import extra/tui { Run, Style }
+import ./acceptances { accepts_nothing }
 import ./app { App }
 import ./marks { keeps_marks }
 import ./outstanding
@@ -40,6 +41,13 @@ pub fn show(edit app: App, has_saved_pairings: Bool) -> SaveRequest? {
   claim before App.confirm(_) { was_pressed('c') }
   claim before App.undo(_) { was_pressed('u') }
   claim before App.redo(_) { was_pressed('U') }
+
+  // No key but f, u or U can accept figures.
+  claim App.toggle_acceptance called
+    or App.undo called
+    or App.redo called
+    or accepts_nothing(old app.history.now.paired.pairings, app.history.now.paired.pairings)
+  claim before App.toggle_acceptance(_) { was_pressed('f') }
 
   // And no key but O overwrites someone else's work.
   claim if result is some(:overwrite) {

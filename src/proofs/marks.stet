@@ -125,6 +125,7 @@ pub proof fn editing_keeps_marks(before: Alignment, after: Alignment, at: Size, 
   require at < was.size and alignment.differ_only_at(was, now, at)
   require carries_on(was[at].on(side), now[at].on(side))
   require keeps(was[at].on(side.other()), now[at].on(side.other()))
+  require if now[at].is_accepted { was[at].is_accepted and now[at].tally == was[at].tally }
   require before.margins(side.other()) == after.margins(side.other())
 
   claim is_edit(before, after, side)
