@@ -7,6 +7,7 @@ import pty
 import random
 import re
 import select
+import shutil
 import struct
 import subprocess
 import termios
@@ -123,4 +124,23 @@ write("right.txt", right.replace(" end.", " Ende.").replace("Artikel", "Artikolo
 editor = Editor()
 editor.press("", f"{6 * (ARTICLES - len(UNTRANSLATED)):,} sentences changed")
 editor.press("s", f"list of {6 * ARTICLES:,} outstanding")
+editor.quit()
+
+# In a new folder, every sentence has figures, and all but the headings' differ from their partners'.
+shutil.rmtree("review")
+write("left.txt", left.replace(" end.", " of 14,500 in 12 end."))
+write("right.txt", left.replace(" end.", " of 14 500 in 18 end."))
+editor = Editor()
+editor.press("", f"{5 * ARTICLES} outstanding")
+editor.press("n", "Figures differ: 12 | 18")
+editor.press("fn" * 100, f"{5 * ARTICLES - 100} outstanding")
+editor.press("r", "Realigning changed nothing")
+editor.press("s", f"list of {5 * ARTICLES - 100:,} outstanding")
+editor.quit()
+listed = read("review/outstanding.txt")
+assert listed.count("Figures differ: 12 | 18\n") == 5 * ARTICLES - 100
+assert listed.count("Figures accepted: 12 | 18\n") == 100
+
+editor = Editor()
+editor.press("", f"{5 * ARTICLES - 100} outstanding")
 editor.quit()
