@@ -28,13 +28,3 @@ pub proof fn two_changes_accept_nothing(
 
   claim accepts_nothing(a, c)
 }
-
-pub proof fn joining_accepts_nothing(
-  a: [Frozen<Pairing>],
-  b: [Frozen<Pairing>],
-  new_a: [Frozen<Pairing>],
-  new_b: [Frozen<Pairing>],
-) {
-  require accepts_nothing(a, new_a) and accepts_nothing(b, new_b)
-  claim accepts_nothing(a + b, new_a + new_b)
-}

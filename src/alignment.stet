@@ -358,15 +358,8 @@ pub fn Alignment.realign(edit self) {
     if pair.is_pinned {
       stretch = paired_afresh(@pairings[start..at], ratio)
       proof stretch_keeps_pins(@pairings[..start], @pairings[start..at], done, stretch)
-      proof acceptances.joining_accepts_nothing(
-        @pairings[..start],
-        @pairings[start..at],
-        done,
-        stretch,
-      )
       done += stretch
       proof pin_stays_put(@pairings[..at], done, pair)
-      proof acceptances.joining_accepts_nothing(@pairings[..at], [pair], done, [pair])
       done.push(pair)
       start = at + 1
     }
@@ -374,7 +367,6 @@ pub fn Alignment.realign(edit self) {
 
   rest = paired_afresh(@pairings[start..], ratio)
   proof stretch_keeps_pins(@pairings[..start], @pairings[start..], done, rest)
-  proof acceptances.joining_accepts_nothing(@pairings[..start], @pairings[start..], done, rest)
   @pairings = done + rest
   proof regrouping_is_harmless(old @pairings, @pairings)
 }

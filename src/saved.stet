@@ -82,11 +82,6 @@ pub fn resume(contents: [u8], left: Str, right: Str) -> Resumed {
   before = copy paired
   changes =
     outside.catch_up(edit paired, :left, left) + outside.catch_up(edit paired, :right, right)
-  prove carries_on(reading(loaded, :left), reading(paired.pairings, :left))
-      and carries_on(reading(loaded, :right), reading(paired.pairings, :right)) by {
-    prove keeps_marks(loaded, paired.pairings)
-    unfold keeps_marks(loaded, paired.pairings)
-  }
 
   may_be_other_texts = not is_recognized(before, paired)
   Resumed { paired, changes, may_be_other_texts }

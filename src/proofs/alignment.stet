@@ -146,11 +146,8 @@ proof fn acceptances_keep_pin(
   require differ_only_in_acceptances(before, after) and is_pinned_once(before, left, right)
   claim is_pinned_once(after, left, right)
 
-  acceptances_keep_reading(before, after)
   prove every at in 0..after.size {
     reading(after[..at], :left) == reading(before[..at], :left)
       and reading(after[..at], :right) == reading(before[..at], :right)
-  } by {
-    acceptances_keep_reading(before[..at], after[..at])
   }
 }
