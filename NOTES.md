@@ -1,18 +1,20 @@
 # Notes
 
 ## Open questions
-- **How is a pin shown while the figures differ?** The link is `─#─` even then, so the pin is shown
-  around it, as `═─#─═`.
-- **Does an acceptance outlast respacing that makes or unmakes a heading?** Taken as no. "Part II" only
-  has a figure at the start of a line, so joining it to the line above changes the figures (rule 9).
-- **Are accepted figures still picked out in the panes?** Taken as yes, in a calmer color.
+- **Does `w` clear the mark of a former partner, after a break or a realigning?** Taken as yes, since
+  the edit is undone. It clears no mark that's also for another change, even a confirmed one (rule 4).
+- **What is a mark in an older folder for?** The folder doesn't say. It's taken to be for the changed
+  sentences that it's paired with when the folder is opened. If there are none, only `c` clears it.
+- **Does `w` take back spacing that the change left beside the sentence,** such as the tabs before an
+  emptied column? Taken as yes, or the row would have them twice. An older folder has no record of
+  that spacing, so there it stays.
 
 ## Rules that must always hold
 1. Every sentence belongs to exactly one pairing, even if its other side is empty, and pairings
    never cross. No pairing, pinning or breaking loses, repeats, moves or rewords a sentence.
 2. Realigning respects every pin.
 3. When a sentence is changed, its partner is marked for review. Nothing else makes a mark.
-4. A review mark clears only when someone confirms the pair or the edit is undone.
+4. A review mark clears only when someone confirms the pair or the edit is undone, by undo or `w`.
 5. The saved list has every outstanding passage.
 6. Saving changes nothing in a text but what I edited, with no exception for line breaks. It never
    silently overwrites someone else's work.
@@ -21,13 +23,15 @@
 9. A pairing whose figures differ is outstanding, unless someone accepted those very figures in that
    pairing.
 10. Comparing and accepting figures change no text, pairing, pin or review mark.
+11. After `w`, the sentence reads exactly as it did when it was last agreed.
+12. `w` changes the words of no other sentence, and not a byte of the other text.
 
 ## Other rules
 - A mark belongs to its sentence, and stays with it through a break or a realigning. A changed
   sentence also marks any new partner. Each pairing with a mark is then confirmed separately.
 - Undo takes back any change, latest first, with just the marks that it made or cleared.
-- Typing the old words again isn't an undo, so the mark stays until someone confirms the pair. Undo
-  doesn't reach into an earlier run.
+- Typing the old words again isn't an undo, so the mark stays until someone confirms the pair or
+  presses `w`. Undo doesn't reach into an earlier run.
 - Closing or opening a gap in a word changes the words, as in `14<TAB>500` to `14500`. So does a
   space that's put where there was none, as in `suit:` to `suit :`.
 - With nothing changed, Ctrl-C leaves without asking, even if the folder has no saved pairings.
@@ -85,9 +89,23 @@
   it's spaced, but not as part of a longer one. One that was saved twice has to be there twice.
 - Right-to-left text is paired and saved correctly, but isn't reordered on the screen.
 
+### Putting back a wording
+- The old wording has the spacing that the sentence had just before its words were first changed.
+- The sentence keeps its own mark. A sentence that the same edit added stays, and so does its
+  partner's mark.
+- A sentence that was added and then reworded or deleted still has no earlier wording.
+- Spacing that a rewording left at either end of the sentence goes, unless lines have been added or
+  taken away there since. Of another program's, that's only what it left on the sentence's own line,
+  at an end whose word it changed. Spacing that was typed there by itself stays.
+- A deleted sentence remembers whether it began a line or a paragraph, even if another program deleted
+  it. In an older folder, one that another program deleted doesn't.
+
 ### Figures
 - A difference isn't a review mark. A pin doesn't excuse it, `c` doesn't accept it, and it goes as soon
   as the figures agree.
+- A pin shows as `═─#─═` while figures differ, and accepted figures stay picked out.
+- Respacing that makes or unmakes a heading ends an acceptance, since "Part II" only has a figure at
+  the start of a line.
 - An acceptance lasts while the pairing has the same sentences and each side the same figures, in any
   order and however they're written. A change to a figure that matched ends it too. Once it has ended,
   only undo or `f` brings it back.
