@@ -7,7 +7,7 @@ import ./acceptances { accepts_nothing }
 import ./aligner { Shape }
 import ./clues { Clues }
 import ./marks { is_edit, keeps_marks }
-import ./pairing { Pairing, Sentence, Side, keeps }
+import ./pairing { Pairing, Sentence, Side, keeps, unknown_change }
 import ./prose { Margins, Piece, Prose }
 
 // The pairings are shared, so that a copy of an alignment is cheap.
@@ -17,6 +17,8 @@ pub type Alignment {
   pub readonly pairings: Pairings,
   left_margins: Margins,
   right_margins: Margins,
+  // No change has a higher number than this, and no mark is for one that has.
+  last_change: Int = unknown_change,
 }
   // Only confirming can clear a mark, and no sentence is ever reworded unnoticed.
   claim every method except [confirm] { keeps_marks(old @pairings, @pairings) }
@@ -122,6 +124,33 @@ pub fn Alignment.from_pairings(pairings: [Pairing]) -> Alignment {
     pairings: pairings.map(pair => Frozen.of(pair)),
     left_margins: margins,
     right_margins: margins,
+    last_change: highest_change(pairings),
+  }
+}
+
+// A mark can outlast its change, and a new change mustn't be taken for that one.
+fn highest_change(pairings: [Pairing]) -> Int {
+  var highest = unknown_change
+  for pair in pairings {
+    for side in Side.all {
+      for sentence in pair.on(side) {
+        if sentence.change is some(change) { highest = max(highest, change) }
+        for change in sentence.marked_for { highest = max(highest, change) }
+      }
+    }
+  }
+
+  highest
+}
+
+// Brings the pairings of an older folder up to date.
+pub fn Alignment.number_changes(edit self) {
+  for at in 0..@pairings.size {
+    pair = @pairings[at]
+    if not pair.lacks_numbers() { continue }
+
+    @pairings[at] = Frozen.of(pair.numbered(@last_change + 1))
+    @last_change += pair.left.size + pair.right.size
   }
 }
 
@@ -173,10 +202,13 @@ pub fn Alignment.rewrite(edit self, place: Place, piece: Piece) {
   require place.at < @pairings.size and place.index < @pairings[place.at].on(place.side).size
   claim differ_only_at(old @pairings, @pairings, place.at)
   claim @pairings[place.at].value
-    == (old @pairings)[place.at].rewritten(place.side, place.index, piece)
+    == (old @pairings)[place.at].rewritten(place.side, place.index, piece, old @last_change + 1)
   claim is_edit(old self, self, place.side)
 
-  @pairings[place.at] = Frozen.of(@pairings[place.at].rewritten(place.side, place.index, piece))
+  change = @last_change + 1
+  pair = @pairings[place.at].rewritten(place.side, place.index, piece, change)
+  if pair.on(place.side)[place.index].change == change { @last_change = change }
+  @pairings[place.at] = Frozen.of(pair)
 
   // Each sentence lives on at its position.
   proof marks.carries_on_in_place(
@@ -210,10 +242,12 @@ pub fn Alignment.add_sentence(edit self, place: Place, piece: Piece) {
   require place.at < @pairings.size and place.index <= @pairings[place.at].on(place.side).size
   claim differ_only_at(old @pairings, @pairings, place.at)
   claim @pairings[place.at].value
-    == (old @pairings)[place.at].with_added(place.side, place.index, piece)
+    == (old @pairings)[place.at].with_added(place.side, place.index, piece, @last_change)
   claim is_edit(old self, self, place.side)
 
-  @pairings[place.at] = Frozen.of(@pairings[place.at].with_added(place.side, place.index, piece))
+  @last_change += 1
+  @pairings[place.at] =
+    Frozen.of(@pairings[place.at].with_added(place.side, place.index, piece, @last_change))
   proof marks.adding_carries_on(
     (old @pairings)[place.at].on(place.side),
     @pairings[place.at].on(place.side),
@@ -226,11 +260,13 @@ pub fn Alignment.add_sentence(edit self, place: Place, piece: Piece) {
 pub fn Alignment.add_pairing(edit self, at: Size, side: Side, piece: Piece) {
   require at <= @pairings.size
   claim @pairings.size == (old @pairings).size + 1 and @pairings.without(at) == old @pairings
-  claim @pairings[at].on(side) == [Sentence { space: piece.space, text: piece.text, agreed: "" }]
+  claim @pairings[at].on(side)
+    == [Sentence { space: piece.space, text: piece.text, agreed: "", change: @last_change }]
   claim @pairings[at].on(side.other()).is_empty() and not @pairings[at].is_pinned
   claim @pairings[at].needs_review() and is_edit(old self, self, side)
 
-  added = [Sentence.added(piece)]
+  @last_change += 1
+  added = [Sentence.added(piece, @last_change)]
   pair = if side is :left { Pairing.of(added, []) } else { Pairing.of([], added) }
   @pairings.insert(at, Frozen.of(pair))
   proof marks.splicing_keeps_marks(old @pairings, @pairings, at, at)

@@ -42,3 +42,17 @@ test "marks outlast breaking and realigning, and a new partner is marked too" {
   paired.break_up(1)
   expect paired.pairings[1].needs_review() and paired.pairings[2].needs_review()
 }
+
+test "a mark says which changes it's for, even once they're paired with others or confirmed" {
+  var paired = Alignment.of("One.", "Un.")
+  for text in ["Two.", "Six."] {
+    paired.rewrite(Place { at: 0, side: :left }, Piece { space: "\n\n", text })
+  }
+
+  paired.break_up(0)
+  paired.confirm(0)
+  paired.realign()
+  expect paired.pairings[0].right[0].marked_for == [1]
+  paired.rewrite(Place { at: 0, side: :left }, Piece { space: "\n\n", text: "Ten." })
+  expect paired.pairings[0].left[0].change == 2 and paired.pairings[0].right[0].marked_for == [1, 2]
+}

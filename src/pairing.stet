@@ -9,6 +9,9 @@ pub fn Side.other(self) -> Side {
   if self is :left { :right } else { :left }
 }
 
+// Changes are numbered from 1, so no sentence has this one.
+pub const unknown_change = 0
+
 pub data Sentence {
   // The spacing before it in its file.
   space: Text,
@@ -16,8 +19,12 @@ pub data Sentence {
   text: Text,
   // If it has been changed, what it said when it was last agreed, which is "" if it's new.
   agreed: Text? = none,
+  // If it has been changed, a number that no other change has.
+  change: Int? = none,
   // The review mark, which it got from a partner that was changed.
   is_marked: Bool = false,
+  // The changes that the mark is for. They may since have been confirmed, or paired with others.
+  marked_for: List<Int> = [],
 }
 
 pub fn Sentence.is_changed(self) -> Bool { @agreed is not none }
@@ -26,15 +33,33 @@ pub fn Sentence.is_deleted(self) -> Bool { @text.is_empty() }
 
 pub fn Sentence.starts_line(self) -> Bool { prose.line_breaks(@space) > 0 }
 
-pub fn Sentence.added(piece: Piece) -> Sentence {
-  Sentence { space: piece.space, text: piece.text, agreed: "" }
+pub fn Sentence.added(piece: Piece, change: Int) -> Sentence {
+  Sentence { space: piece.space, text: piece.text, agreed: "", change }
+}
+
+// `now` is marked for every change that `was` is.
+pub spec fn keeps_causes(was: Sentence, now: Sentence) -> Bool {
+  every change in was.marked_for { now.marked_for.has(change) }
+}
+
+// Each of the sentences is marked for each change among its partners.
+pub spec fn knows_causes(sentences: [Sentence], partners: [Sentence]) -> Bool {
+  every sentence in sentences {
+    every partner in partners {
+      if partner.agreed is not none and partner.change is some(change) {
+        sentence.marked_for.has(change)
+      }
+    }
+  }
 }
 
 // These are the same sentences in the same order. Some may have gained a mark, but none has lost
 // one.
 pub spec fn keeps(before: [Sentence], after: [Sentence]) -> Bool {
   before.size == after.size and every i in 0..before.size {
-    after[i] == before[i] or after[i] == Sentence { ..before[i], is_marked: true }
+    after[i] == before[i]
+      or after[i] == Sentence { ..before[i], is_marked: true, marked_for: after[i].marked_for }
+        and keeps_causes(before[i], after[i])
   }
 }
 
@@ -63,6 +88,7 @@ pub type Pairing {
   // Every partner of a changed sentence is marked.
   claim if @left.any(s => s.agreed is not none) { @right.all(s => s.is_marked) }
   claim if @right.any(s => s.agreed is not none) { @left.all(s => s.is_marked) }
+  claim knows_causes(@left, @right) and knows_causes(@right, @left)
 
   // The tally is never out of date, and only a difference is ever accepted.
   claim @tally == Tally.of(@left, @right)
@@ -73,7 +99,7 @@ pub fn Pairing.of(left: [Sentence], right: [Sentence], is_pinned: Bool = false) 
   claim marks_for(right, left, result.left) and marks_for(left, right, result.right)
   claim result.is_pinned == is_pinned
 
-  (on_left, on_right) = (marked_for(left, right), marked_for(right, left))
+  (on_left, on_right) = (with_marks(left, right), with_marks(right, left))
   tally = Tally.of(on_left, on_right)
   Pairing { left: on_left, right: on_right, is_pinned, tally }
 }
@@ -113,8 +139,9 @@ pub fn Pairing.unmatched(self, side: Side) -> List<List<Figure>> {
 
 pub fn Pairing.with_pin(self, is_pinned: Bool) -> Pairing { Pairing { ..self, is_pinned } }
 
-// Gives one sentence new text and spacing. It only counts as changed if its words differ.
-pub fn Pairing.rewritten(self, side: Side, index: Size, piece: Piece) -> Pairing {
+// Gives one sentence new text and spacing. It only counts as changed if its words differ, and
+// if that's its first change, it gets this number.
+pub fn Pairing.rewritten(self, side: Side, index: Size, piece: Piece, change: Int) -> Pairing {
   require index < @on(side).size
   claim result.on(side).size == @on(side).size
   claim result.on(side)[index].text == piece.text and result.on(side)[index].space == piece.space
@@ -137,9 +164,12 @@ pub fn Pairing.rewritten(self, side: Side, index: Size, piece: Piece) -> Pairing
 
   var own = copy @on(side)
   was = own[index]
-  is_reworded = not prose.has_same_words(piece.text, was.text)
-  agreed = if is_reworded and not was.is_changed() { some(was.text) } else { was.agreed }
-  own[index] = Sentence { ..was, space: piece.space, text: piece.text, agreed }
+  var now = Sentence { ..was, space: piece.space, text: piece.text }
+  if not was.is_changed() and not prose.has_same_words(piece.text, was.text) {
+    (now.agreed, now.change) = (was.text, change)
+  }
+
+  own[index] = now
   @with_side(side, own)
 }
 
@@ -154,18 +184,21 @@ pub fn Pairing.respaced(self, side: Side, index: Size, piece: Piece) -> Pairing 
   claim result.on(side.other()) == @on(side.other()) and result.is_pinned == @is_pinned
 
   var own = copy @on(side)
-  own[index] = Sentence { ..own[index], space: piece.space, text: piece.text }
+  edit sentence = own[index]
+  (sentence.space, sentence.text) = (piece.space, piece.text)
   @with_side(side, own)
 }
 
-pub fn Pairing.with_added(self, side: Side, index: Size, piece: Piece) -> Pairing {
+pub fn Pairing.with_added(self, side: Side, index: Size, piece: Piece, change: Int) -> Pairing {
   require index <= @on(side).size
   claim result.on(side).size == @on(side).size + 1
   claim result.on(side)[index] == Sentence {
     space: piece.space,
     text: piece.text,
     agreed: "",
+    change,
     is_marked: @on(side.other()).any(partner => partner.agreed is not none),
+    marked_for: result.on(side)[index].marked_for,
   }
 
   claim result.on(side)[..index] == @on(side)[..index]
@@ -173,7 +206,7 @@ pub fn Pairing.with_added(self, side: Side, index: Size, piece: Piece) -> Pairin
   claim keeps(@on(side.other()), result.on(side.other())) and result.is_pinned == @is_pinned
 
   var own = copy @on(side)
-  own.insert(index, Sentence.added(piece))
+  own.insert(index, Sentence.added(piece, change))
   @with_side(side, own)
 }
 
@@ -218,6 +251,31 @@ pub fn Pairing.without_blank_lines(self) -> Pairing? {
   Pairing { left, right, is_pinned: @is_pinned, tally }
 }
 
+// An older folder has no numbers for its changes, and doesn't say what its marks are for.
+pub fn Pairing.lacks_numbers(self) -> Bool {
+  Side.all.any(side => @on(side).any(s => s.lacks_number() or s.lacks_cause()))
+}
+
+fn Sentence.lacks_number(self) -> Bool { @is_changed() and @change is none }
+
+fn Sentence.lacks_cause(self) -> Bool { @is_marked and @marked_for.is_empty() }
+
+// Takes one number for each sentence, starting at `first`. The marks are then for those changes.
+pub fn Pairing.numbered(self, first: Int) -> Pairing {
+  (left, right) = (numbered(@left, @right, first), numbered(@right, @left, first + @left.size))
+  Pairing.of(left, right, @is_pinned).succeeding(self)
+}
+
+fn numbered(sentences: [Sentence], partners: [Sentence], first: Int) -> List<Sentence> {
+  has_cause = partners.any(partner => partner.is_changed())
+  List.filled_by(sentences.size, at => {
+    var sentence = sentences[at]
+    if sentence.lacks_number() { sentence.change = first + at }
+    if sentence.lacks_cause() and not has_cause { sentence.marked_for = [unknown_change] }
+    sentence
+  })
+}
+
 fn Pairing.with_side(self, side: Side, own: [Sentence]) -> Pairing {
   if side is :left {
     Pairing.of(own, @right, @is_pinned).succeeding(self)
@@ -226,11 +284,19 @@ fn Pairing.with_side(self, side: Side, own: [Sentence]) -> Pairing {
   }
 }
 
-fn marked_for(sentences: [Sentence], partners: [Sentence]) -> List<Sentence> {
-  has_changed = partners.any(partner => partner.is_changed())
-  sentences.map(sentence => Sentence { ..sentence, is_marked: sentence.is_marked or has_changed })
+fn with_marks(sentences: [Sentence], partners: [Sentence]) -> List<Sentence> {
+  if not partners.any(partner => partner.is_changed()) { return sentences }
+
+  changes = partners.filter(partner => partner.is_changed()).filter_map(partner => partner.change)
+  sentences.map(sentence => {
+    known = Set.of(sentence.marked_for)
+    marked_for = sentence.marked_for + changes.filter(change => not known.has(change))
+    Sentence { ..sentence, is_marked: true, marked_for }
+  })
 }
 
 fn as_agreed(sentences: [Sentence]) -> List<Sentence> {
-  sentences.filter(s => not s.is_deleted()).map(s => Sentence { space: s.space, text: s.text })
+  sentences
+    .filter(s => not s.is_deleted())
+    .map(s => Sentence { space: s.space, text: s.text, change: none, marked_for: [] })
 }

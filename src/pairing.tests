@@ -2,33 +2,38 @@ fn plain(text: Str) -> Sentence { Sentence { space: " ", text } }
 
 fn piece(text: Str) -> Piece { Piece { space: " ", text } }
 
+// The change is numbered by its sentence.
+fn Pairing.typed(self, side: Side, index: Size, text: Str) -> Pairing {
+  @rewritten(side, index, piece(text), 1 + 2 * index + Int(side))
+}
+
 fn one_to_two() -> Pairing { Pairing.of([plain("A and b.")], [plain("A."), plain("B.")]) }
 
 test "an edit marks every partner, and remembers what was agreed" {
-  pair = one_to_two().rewritten(:left, 0, piece("A or b.")).rewritten(:left, 0, piece("Neither."))
-  expect pair.left == [Sentence { space: " ", text: "Neither.", agreed: "A and b." }]
+  pair = one_to_two().typed(:left, 0, "A or b.").typed(:left, 0, "Neither.")
+  expect pair.left == [Sentence { space: " ", text: "Neither.", agreed: "A and b.", change: 1 }]
   expect pair.right.all(sentence => sentence.is_marked and not sentence.is_changed())
 }
 
 test "wrapping a sentence differently isn't a change" {
-  expect not one_to_two().rewritten(:left, 0, piece("A and\nb.")).needs_review()
+  expect not one_to_two().typed(:left, 0, "A and\nb.").needs_review()
 }
 
 test "neither editing the partner nor typing the old words clears a mark" {
-  edited = one_to_two().rewritten(:right, 1, piece("C."))
-  expect edited.rewritten(:left, 0, piece("A and c.")).left[0].is_marked
-  expect edited.rewritten(:right, 1, piece("B.")).left[0].is_marked
+  edited = one_to_two().typed(:right, 1, "C.")
+  expect edited.typed(:left, 0, "A and c.").left[0].is_marked
+  expect edited.typed(:right, 1, "B.").left[0].is_marked
 }
 
 test "adding or deleting a sentence marks its partner" {
-  expect one_to_two().with_added(:right, 2, piece("C.")).left[0].is_marked
-  expect one_to_two().rewritten(:right, 0, piece("")).left[0].is_marked
+  expect one_to_two().with_added(:right, 2, piece("C."), 1).left[0].is_marked
+  expect one_to_two().typed(:right, 0, "").left[0].is_marked
 }
 
 test "confirming clears the marks, and drops what was deleted" {
-  pair = one_to_two().rewritten(:right, 0, piece("")).rewritten(:left, 0, piece("B!"))
+  pair = one_to_two().typed(:right, 0, "").typed(:left, 0, "B!")
   expect pair.confirmed() == Pairing.of([plain("B!")], [plain("B.")])
-  expect Pairing.of([plain("A.")], []).rewritten(:left, 0, piece("")).confirmed() is none
+  expect Pairing.of([plain("A.")], []).typed(:left, 0, "").confirmed() is none
 }
 
 fn unmatched_on(pair: Pairing, side: Side) -> List<Text> {
@@ -43,8 +48,8 @@ test "of repeated figures, the later ones are the unmatched" {
 
 test "deleted sentences don't count, and a side with none left isn't compared" {
   pair = Pairing.of([plain("Take 5.")], [plain("Prenez 5."), plain("Ou 6.")])
-  expect pair.tally.differs() and not pair.rewritten(:right, 1, piece("")).tally.differs()
-  expect not pair.rewritten(:left, 0, piece("")).tally.differs()
+  expect pair.tally.differs() and not pair.typed(:right, 1, "").tally.differs()
+  expect not pair.typed(:left, 0, "").tally.differs()
   expect unmatched_on(Pairing.of([plain("Take 5.")], []), :left) == []
 }
 
@@ -76,20 +81,19 @@ fn with_accepted_figures() -> Pairing {
 
 test "an acceptance lasts while the figures are the same, in any order or form" {
   pair = with_accepted_figures()
-  expect pair.rewritten(:right, 0, piece("En ２ fois, payez 1500.")).confirmed()?.is_accepted
-    == true
+  expect pair.typed(:right, 0, "En ２ fois, payez 1500.").confirmed()?.is_accepted == true
   expect pair.respaced(:right, 0, piece("Payez 1\n500 en 2 fois.")).is_accepted
   expect pair.with_pin(true).is_accepted
 }
 
 test "an acceptance ends if a matched figure changes, or a sentence comes or goes" {
   pair = with_accepted_figures()
-  expect not pair.rewritten(:left, 0, piece("Pay 1,600 in two parts.")).is_accepted
-  expect not pair.with_added(:left, 1, piece("Soon.")).is_accepted
+  expect not pair.typed(:left, 0, "Pay 1,600 in two parts.").is_accepted
+  expect not pair.with_added(:left, 1, piece("Soon."), 1).is_accepted
 
-  shorter = pair.rewritten(:right, 1, piece(""))
+  shorter = pair.typed(:right, 1, "")
   expect not shorter.is_accepted and shorter.with_acceptance(true).confirmed()?.is_accepted == true
-  expect not shorter.with_acceptance(true).rewritten(:right, 1, piece("Vite.")).is_accepted
+  expect not shorter.with_acceptance(true).typed(:right, 1, "Vite.").is_accepted
 }
 
 test "an acceptance ends if a heading stops being one, since it loses its figure" {

@@ -76,6 +76,7 @@ pub fn resume(contents: [u8], left: Str, right: Str) -> Resumed {
   prove reading(loaded, :left) == pairings.flat_map(pair => pair.left)
   prove reading(loaded, :right) == pairings.flat_map(pair => pair.right)
 
+  paired.number_changes()
   empty_blank_lines(edit paired)
   if is_swapped(paired, left, right) { fail Swapped {} }
 

@@ -101,3 +101,26 @@ test "a folder from before figures were compared opens with its pin, and they're
   paired = resume(contents, samples.twelve_months, samples.eighteen_months).paired
   expect samples.outline(paired) == "1-1 1=1" and outstanding.positions(paired) == [1]
 }
+
+test "a new change doesn't get the number of a confirmed one that a saved mark is for" {
+  var paired = Alignment.of("One.", "Un.")
+  editing.write(edit paired, Place { at: 0, side: :left }, "Two.")
+  paired.break_up(0)
+  paired.confirm(0)
+  resumed = resume(encode(paired), "Six.", "Un.").paired
+  expect resumed.pairings[1].right[0].marked_for == [1] and resumed.pairings[0].left[0].change == 2
+}
+
+test "an older folder's mark is for the changes that it's paired with, if there are any" {
+  contents = [
+    `{"pairings":[{"left":[{"space":"\n\n","text":"Take 1.","agreed":"Two."}],`,
+    `"right":[{"space":"\n\n","text":"Deux.","is_marked":true}],`,
+    `"is_pinned":true,"is_accepted":true},`,
+    `{"left":[{"space":" ","text":"Six.","is_marked":true}],`,
+    `"right":[{"space":" ","text":"Dix.","agreed":"Six.","is_marked":true}],"is_pinned":false}]}`,
+  ].join("")
+  pairings = resume(contents, "Take 1. Six.", "Deux. Dix.").paired.pairings
+  expect pairings.flat_map(pair => (pair.left + pair.right).map(s => (s.change, s.marked_for)))
+    == [(1, []), (none, [1]), (none, [4]), (4, [pairing.unknown_change])]
+  expect pairings[0].is_pinned and pairings[0].is_accepted
+}
