@@ -20,8 +20,8 @@ pub type Alignment {
   // No change has a higher number than this, and no mark is for one that has.
   last_change: Int = unknown_change,
 }
-  // Only confirming can clear a mark, and no sentence is ever reworded unnoticed.
-  claim every method except [confirm] { keeps_marks(old @pairings, @pairings) }
+  // Only confirming or putting back can clear a mark, and no sentence is ever reworded unnoticed.
+  claim every method except [confirm, put_back] { keeps_marks(old @pairings, @pairings) }
   claim every method except [set_acceptance] { accepts_nothing(old @pairings, @pairings) }
 
 // A sentence, by its pairing and its position there. An empty side has one place, at index 0.
@@ -272,7 +272,25 @@ pub fn Alignment.add_pairing(edit self, at: Size, side: Side, piece: Piece) {
   proof marks.splicing_keeps_marks(old @pairings, @pairings, at, at)
 }
 
-// This is the only method that clears marks, and it only clears those of one pairing.
+// Undoes the change to one sentence, which then comes after this spacing.
+pub fn Alignment.put_back(edit self, place: Place, space: Str) {
+  require place.at < @pairings.size and place.index < @pairings[place.at].on(place.side).size
+
+  undone = @pairings[place.at].on(place.side)[place.index].change
+  @pairings[place.at] = Frozen.of(@pairings[place.at].as_it_was(place.side, place.index, space))
+
+  // A partner that it marked may be in another pairing by now.
+  (change, other) = (undone else return, place.side.other())
+  @pairings = @pairings.map(pair => {
+    if pair.on(other).any(sentence => sentence.marked_for.has(change)) {
+      Frozen.of(pair.without_marks_for(other, change))
+    } else {
+      pair
+    }
+  })
+}
+
+// This only clears the marks of one pairing.
 pub fn Alignment.confirm(edit self, at: Size) {
   require at < @pairings.size
   claim match (old @pairings)[at].confirmed() {

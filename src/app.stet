@@ -33,7 +33,7 @@ pub type App {
   pub notice: Text = "",
 }
   // Nothing else that the reviser can do clears a mark, or rewords a sentence unnoticed.
-  claim every pub method except [confirm, undo, redo] {
+  claim every pub method except [confirm, put_back, undo, redo] {
     keeps_marks(old @history.now.paired.pairings, @history.now.paired.pairings)
   }
 
@@ -49,7 +49,7 @@ pub type App {
   }
 
   // Only editing changes a text. Undo and redo take an edit back, or make it again.
-  claim every pub method except [accept_draft, delete, undo, redo] {
+  claim every pub method except [accept_draft, delete, put_back, undo, redo] {
     has_same_texts(old @history.now.paired.value, @history.now.paired.value)
   }
 
@@ -118,6 +118,16 @@ pub fn App.delete(edit self) {
 
   place = @cursor
   @change((edit paired) => editing.delete(edit paired, place))
+}
+
+pub fn App.put_back(edit self) {
+  place = @cursor
+  if @paired().sentence(place)?.earlier_wording() is none {
+    return @tell("There's no earlier wording here.")
+  }
+
+  @change((edit paired) => editing.put_back(edit paired, place))
+  @tell("The old wording is back.")
 }
 
 pub fn App.confirm(edit self) {

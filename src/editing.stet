@@ -137,6 +137,14 @@ pub fn delete(edit paired: Alignment, place: Place) {
   })
 }
 
+// Undoes the change to one sentence, if it has an earlier wording.
+pub fn put_back(edit paired: Alignment, place: Place) {
+  sentence = paired.sentence(place) else return
+  if sentence.earlier_wording() is none { return }
+
+  paired.put_back(place, sentence.space)
+}
+
 fn with_endings(paired: Alignment, place: Place, typed: Str) -> Text {
   was = paired.sentence(place)?.text else ""
   breaks.with_endings(was, typed, paired.margins(place.side).newline)

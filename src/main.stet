@@ -24,8 +24,9 @@ data State { app: App, files: Workspace }
 // Nothing else writes a file.
 claim never uses files except [files.read, Workspace.save, Workspace.save_copies]
 
-// Only a key confirms, accepts, undoes or redoes.
+// Only a key confirms, puts back, accepts, undoes or redoes.
 claim never uses App.confirm except [view.show]
+claim never uses App.put_back except [view.show]
 claim never uses App.toggle_acceptance except [view.show]
 claim never uses App.undo except [view.show]
 claim never uses App.redo except [view.show]

@@ -4,6 +4,7 @@ import extra/tui
 import server/scenarios {
   HostProcess, becomes_true, main_host, read_file, run_command, start_command, write_file,
 }
+import ./samples { public_reports, rapports_publics }
 
 const arguments = "en.txt fr.txt review"
 const english = "Article 1\n\nIt lasts 10 years. Nobody may leave.\n"
@@ -662,5 +663,43 @@ test "an acceptance outlasts rewrapping by another program, but not a new figure
 
     write_file("fr.txt", notice_in_digits)
     quit(start_showing("Figures differ: (none) | 12"))
+  })
+}
+
+test "w goes back to the last agreed wording in a later run, and has to be saved" with scenarios {
+  with_texts(() => {
+    edits = [("public", "secret"), ("secret", "free"), ("free", "short")].map(
+      ((was, now)) => retyping(was, now, ".")
+    )
+    save_texts(public_reports, rapports_publics, "{edits[0]}c{edits[1]}{edits[2]}")
+    editor = start_showing("Reports are short.")
+    press(editor, "w", "Reports are secret.")
+    press(editor, "k", "unsaved, 0 outstanding")
+    press(editor, "q", "Save before quitting?")
+    leave_by(editor, "s")
+    expect_files(public_reports.replace("public", "secret"), rapports_publics)
+  })
+}
+
+test "w undoes a change that was made in another program" with scenarios {
+  with_texts(() => {
+    save_texts(public_reports, rapports_publics)
+    write_file("fr.txt", "{rapports_publics.replace("mars", "avril")}\n")
+    editor = start_showing("1 sentence changed since")
+    press(editor, "jlws", "list of 0 outstanding")
+    quit(editor)
+    expect_files(public_reports, rapports_publics)
+  })
+}
+
+test "w brings back a sentence's tabs and line breaks, and keeps its pin" with scenarios {
+  left = "1.\tEach Party shall report its catch\n\twithin 30 days."
+  right = "1.\tChaque Partie déclare ses prises dans les 30 jours."
+  with_sentences(left, right, editor => {
+    press(editor, "p\r\x15\x7f\x151. Each Party reports within 60 days.\rs", "list of 1")
+    expect_files("1. Each Party reports within 60 days.", right)
+    press(editor, "ws", "list of 0 outstanding")
+    expect screen(editor).contains("═══") and not screen(editor).contains("Figures")
+    expect_files(left, right)
   })
 }

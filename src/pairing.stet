@@ -33,6 +33,12 @@ pub fn Sentence.is_deleted(self) -> Bool { @text.is_empty() }
 
 pub fn Sentence.starts_line(self) -> Bool { prose.line_breaks(@space) > 0 }
 
+// An added sentence has none, and nor has one that was a blank line of an older folder.
+pub fn Sentence.earlier_wording(self) -> Text? {
+  agreed = try @agreed
+  if prose.has_words(agreed) { agreed } else { none }
+}
+
 pub fn Sentence.added(piece: Piece, change: Int) -> Sentence {
   Sentence { space: piece.space, text: piece.text, agreed: "", change }
 }
@@ -187,6 +193,29 @@ pub fn Pairing.respaced(self, side: Side, index: Size, piece: Piece) -> Pairing 
   edit sentence = own[index]
   (sentence.space, sentence.text) = (piece.space, piece.text)
   @with_side(side, own)
+}
+
+// Gives one sentence its agreed text back, after this spacing. It's then no longer changed.
+pub fn Pairing.as_it_was(self, side: Side, index: Size, space: Str) -> Pairing {
+  require index < @on(side).size
+
+  var own = copy @on(side)
+  edit sentence = own[index]
+  if sentence.agreed.take() is some(agreed) { sentence.text = agreed }
+  (sentence.space, sentence.change) = (space, none)
+  @with_side(side, own)
+}
+
+// Clears the marks on this side that are for nothing but a change that has been undone.
+pub fn Pairing.without_marks_for(self, side: Side, change: Int) -> Pairing {
+  @with_side(side, @on(side).map(sentence => sentence.without_mark_for(change)))
+}
+
+fn Sentence.without_mark_for(self, change: Int) -> Sentence {
+  if not @marked_for.has(change) { return self }
+
+  marked_for = @marked_for.filter(other => other != change)
+  Sentence { ..self, is_marked: not marked_for.is_empty(), marked_for }
 }
 
 pub fn Pairing.with_added(self, side: Side, index: Size, piece: Piece, change: Int) -> Pairing {

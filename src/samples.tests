@@ -27,6 +27,9 @@ pub const french = """
 pub const twelve_months = "Reports are public. Notice is 12 months."
 pub const eighteen_months = "Les rapports sont publics. Le préavis est de 18 mois."
 
+pub const public_reports = "Reports are public. Fees are due in March."
+pub const rapports_publics = "Les rapports sont publics. Les droits sont dus en mars."
+
 pub const in_words = "Notice is twelve months."
 pub const in_digits = "Le préavis est de 12 mois."
 

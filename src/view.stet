@@ -18,6 +18,7 @@ const help_text = """
   Enter  edit, or write a missing partner   c    confirm this pair
   a o    add a sentence, a paragraph        u U  undo, redo
   d      delete the sentence                s q  save, quit
+  w      put back the sentence's old wording
   f      accept different figures, or withdraw that
 
   p      pin or unpin this pairing          b    break this pairing
@@ -33,12 +34,14 @@ pub type SaveRequest = save | save_and_quit | overwrite | save_copies
 // This runs again after every key, so the texts may only change inside a handler. Saving is
 // left to the caller, which gets one request for each key that asks for it.
 pub fn show(edit app: App, has_saved_pairings: Bool) -> SaveRequest? {
-  // No key but c, u or U can clear a mark.
+  // No key but c, w, u or U can clear a mark.
   claim App.confirm called
+    or App.put_back called
     or App.undo called
     or App.redo called
     or keeps_marks(old app.history.now.paired.pairings, app.history.now.paired.pairings)
   claim before App.confirm(_) { was_pressed('c') }
+  claim before App.put_back(_) { was_pressed('w') }
   claim before App.undo(_) { was_pressed('u') }
   claim before App.redo(_) { was_pressed('U') }
 
@@ -252,6 +255,7 @@ fn editing_keys(edit app: App) {
   if ui.is_pressed(:char('a')) { app.start_adding(:sentence) }
   if ui.is_pressed(:char('o')) { app.start_adding(:paragraph) }
   if ui.is_pressed(:char('d')) { app.delete() }
+  if ui.is_pressed(:char('w')) { app.put_back() }
   if ui.is_pressed(:char('c'), help: "confirm") { app.confirm() }
   if ui.is_pressed(:char('f')) { app.toggle_acceptance() }
   if ui.is_pressed(:char('u')) { app.undo() }

@@ -162,6 +162,7 @@ test "? explains the keys" {
   expect desk.press("?").contains("realign around the pins")
   expect share_a_row(desk.press(""), "f ", "accept")
     and desk.press("").contains("─#─ figures differ")
+  expect share_a_row(desk.press(""), "w ", "old wording") and desk.press("").contains("+ picked")
   expect not desk.press("d\x1b").contains("realign around the pins") and desk.marked() == []
 }
 
@@ -184,6 +185,7 @@ table Action | keys: Str              | may_reword: Bool | may_clear_marks: Bool
   add        | "aMore.\r"             | true             | false
   paragraph  | "oArticle 9\r"         | true             | false
   delete     | "d"                    | true             | false
+  put_back   | "w"                    | true             | true
   undo       | "u"                    | true             | true
   redo       | "U"                    | true             | true
 }
@@ -296,6 +298,7 @@ fn act(edit app: App, action: Action) {
     :add => app.start_adding(:sentence)
     :paragraph => app.start_adding(:paragraph)
     :delete => app.delete()
+    :put_back => app.put_back()
     :undo => app.undo()
     :redo => app.redo()
   }
@@ -730,4 +733,116 @@ test "an acceptance stays with its own copy of a passage through pinning and rea
   expect desk.press("jfr").contains("Realigning changed nothing")
   _ = desk.press(each("p", "pr", "ppr", " l p", "kbr", "kpjjbr"))
   expect desk.outstanding() == [0, 2]
+}
+
+fn Desk.with_reports() -> Desk {
+  Desk.with_texts(samples.public_reports, samples.rapports_publics)
+}
+
+test "w puts back one sentence and leaves later work, as one step of undo" {
+  var desk = Desk.with_reports()
+  _ = desk.press("{writing("Reports are secret.")}j{writing("Fees are due in April.")}")
+  expect desk.press("k").contains("2 outstanding")
+  screen = desk.press("w")
+  expect share_a_row(screen, "   Reports are public.", " ───    Les rapports")
+  expect desk.app.cursor == Place { at: 0, side: :left } and desk.outstanding() == [1]
+  expect texts(desk.app.paired())
+    == ("Reports are public. Fees are due in April.", samples.rapports_publics)
+  expect desk.press("u").contains("* Reports are secret.") and desk.outstanding() == [0, 1]
+  expect desk.press("Uk").contains("1 outstanding")
+}
+
+test "w clears the marks of both partners, and the figures are compared again" {
+  var desk = Desk.with_texts(
+    "Vessels over 12 metres report within 30 days.",
+    "Sont visés les navires de plus de 12 mètres. Le délai est de 60 jours.",
+  )
+  _ = desk.press("{each("", "f")}{writing("Vessels over 12 metres report within 60 days.")}")
+  expect mark_count(desk.app.paired()) == 2
+  screen = desk.press("wk")
+  expect mark_count(desk.app.paired()) == 0
+  expect ["1 outstanding", "─#─", "Figures differ: 30 | 60"].all(part => screen.contains(part))
+}
+
+test "an acceptance outlasts w if the figures do" {
+  var desk = Desk.with_texts(samples.in_words, samples.in_digits)
+  expect desk.press("fl{writing("Le délai est de 12 mois.")}wj").contains("0 outstanding")
+  expect desk.press("{writing("Le délai est de 18 mois.")}fwj").contains("1 outstanding")
+}
+
+test "w does nothing to an unchanged sentence or an added one" {
+  var desk = Desk.with_reports()
+  expect desk.press("w").contains("no earlier wording") and not desk.app.has_unsaved_changes()
+  expect desk.press("u").contains("nothing to undo")
+  expect desk.press("aThey are free.\rw").contains("no earlier wording")
+  expect desk.app.paired().text(:left).contains("They are free.")
+  _ = desk.press("u")
+  expect desk.app.paired() == Desk.with_reports().app.paired()
+}
+
+test "nor does it to a marked partner, an empty side or an addition that was changed again" {
+  var desk = Desk.with_reports()
+  _ = desk.press(each("\r too\rl", "dl", "aYes.\rl", "aYes.\r{writing("No.")}", "aYes.\rd"))
+  number = desk.app.history.now.number
+  expect desk.press("w").contains("no earlier wording") and desk.app.history.now.number == number
+
+  var empty = Desk.with_texts("", "")
+  expect empty.press("w").contains("no earlier wording")
+}
+
+test "w clears the mark that typing the old words again doesn't" {
+  var desk = Desk.with_reports()
+  _ = desk.press("{writing("Reports are secret.")}{writing("Reports are public.")}w")
+  expect desk.outstanding() == []
+}
+
+test "a partner stays marked for another changed sentence, and w leaves the sentence's own mark" {
+  var desk = Desk.new()
+  _ = desk.press("jj\r too\rl\r bis\rj\r ter\rw")
+  expect desk.app.paired().pairings[2].left[0].is_marked and mark_count(desk.app.paired()) == 3
+  _ = desk.press("kw")
+  expect not desk.app.paired().pairings[2].left[0].is_marked and mark_count(desk.app.paired()) == 2
+  _ = desk.press("hw")
+  expect desk.outstanding() == [] and texts(desk.app.paired()) == (english, french)
+}
+
+test "a sentence that the same edit added stays, with its partner's mark" {
+  var desk = Desk.with_reports()
+  _ = desk.press("{writing("Reports are secret. Pay now.")}w")
+  expect desk.app.paired().text(:left) == "Reports are public. Pay now. Fees are due in March."
+  expect mark_count(desk.app.paired()) == 1
+}
+
+test "w clears a partner's mark after a break, whether or not they've been paired again" {
+  var desk = Desk.with_reports()
+  _ = desk.press("{writing("Reports are secret.")}{each("b", "br")}w")
+  expect desk.marked() == []
+}
+
+test "w leaves a mark that's also for another change, which is now in another pairing" {
+  var desk = Desk.with_texts("Reports are public. Fees are due.", "Les rapports sont publics.")
+  _ = desk.press(" j l phk{writing("Reports are secret.")}bj lj p")
+  _ = desk.press("h{writing("Fees are waived.")}w")
+  expect outline(desk.app.paired()) == "1-0 1=1" and desk.marked() == [0, 1]
+  _ = desk.press("kw")
+  expect desk.marked() == []
+}
+
+test "w leaves a mark that's also for an earlier change, which was confirmed by itself" {
+  var desk = Desk.with_reports()
+  _ = desk.press("{writing("Reports are secret.")}bcr{writing("Reports are free.")}w")
+  expect outline(desk.app.paired()) == "1-1 1-1" and desk.marked() == [0]
+  expect desk.app.paired().text(:left).starts_with("Reports are secret.")
+}
+
+test "w works in an older folder, and leaves a mark whose cause isn't known" {
+  contents = [
+    `{"pairings":[{"left":[{"space":"\n\n","text":"One.","agreed":"1.\tTwo."}],`,
+    `"right":[{"space":"\n\n","text":"1. Deux.","is_marked":true}],"is_pinned":false},`,
+    `{"left":[{"space":" ","text":"Six."}],`,
+    `"right":[{"space":" ","text":"Dix.","is_marked":true}],"is_pinned":false}]}`,
+  ].join("")
+  var desk = Desk.of(saved.resume(contents, "One. Six.", "1. Deux. Dix.").paired)
+  _ = desk.press("wj{writing("Ten.")}w")
+  expect desk.app.paired().text(:left) == "1.\tTwo. Six." and desk.outstanding() == [1]
 }
