@@ -140,9 +140,14 @@ pub fn delete(edit paired: Alignment, place: Place) {
 // Undoes the change to one sentence, if it has an earlier wording.
 pub fn put_back(edit paired: Alignment, place: Place) {
   sentence = paired.sentence(place) else return
-  if sentence.earlier_wording() is none { return }
+  wording = sentence.earlier_wording() else return
+  if not sentence.is_deleted() { return paired.put_back(place, sentence.space) }
 
-  paired.put_back(place, sentence.space)
+  gap = gaps.before(paired, place)
+  gaps.keeping_lines(edit paired, place.side, gap, gap, (edit changed) => {
+    space = make_room(edit changed, place, wording)
+    changed.put_back(place, space)
+  })
 }
 
 fn with_endings(paired: Alignment, place: Place, typed: Str) -> Text {

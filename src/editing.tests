@@ -1,3 +1,4 @@
+import ./outside
 import ./pairing { Pairing, Side }
 import ./samples { Scraps, english, french, outline, some_place, text_from }
 
@@ -182,4 +183,53 @@ test "an edit puts just what was typed at its place, and touches no pin and no o
 
 fn reviews(pair: Pairing) -> List<(Text, Text?, Bool)> {
   (pair.left + pair.right).map(sentence => (sentence.text, sentence.agreed, sentence.is_marked))
+}
+
+test "a sentence that was deleted here or elsewhere is put back in its own paragraph" {
+  var paired = Alignment.of(english, french)
+  side = each(Side.all)
+  place = paired.places(side)[each(0..6)]
+  var deleted = copy paired
+  delete(edit deleted, place)
+  if each(false, true) {
+    paired = deleted
+  } else {
+    expect outside.catch_up(edit paired, side, deleted.text(side)) == 1
+  }
+
+  put_back(edit paired, place)
+  expect paired.text(:left) == english and paired.text(:right) == french
+  expect paired.pairings == Alignment.of(english, french).pairings
+}
+
+test "a deleted sentence comes back whole, though typing it would divide it" {
+  var paired = Alignment.of("Title\n\nIt covers: (a) ships; (b) boats", "")
+  write(edit paired, left(1), "It covers:\n(a) ships;\n(b) boats")
+  before = copy paired.pairings
+  delete(edit paired, left(1))
+  put_back(edit paired, left(1))
+  expect paired.pairings == before
+}
+
+type Choices = List<u8> where it.size <= 3
+
+test "a deleted sentence is set off as if it had been typed there" (
+  left_text: Scraps,
+  right_text: Scraps,
+  deletions: Choices,
+) {
+  var paired = Alignment.of(text_from(left_text), text_from(right_text))
+  places = deletions.filter_map(choice => some_place(paired, :left, choice))
+  for place in places { delete(edit paired, place) }
+  for place in places {
+    wording = paired.sentence(place)?.earlier_wording() else continue
+    if prose.split(wording).pieces.size > 1 { continue }
+
+    var typed = copy paired
+    write(edit typed, place, wording)
+    put_back(edit paired, place)
+
+    // Typing gives a line break the file's ending, and not the one that it had.
+    expect paired.text(:left).replace("\r", "") == typed.text(:left).replace("\r", "")
+  }
 }

@@ -703,3 +703,14 @@ test "w brings back a sentence's tabs and line breaks, and keeps its pin" with s
     expect_files(left, right)
   })
 }
+
+test "w brings back a sentence that was deleted in an earlier run" with scenarios {
+  with_texts(() => {
+    save_texts(public_reports, rapports_publics, "d")
+    editor = start_showing("(deleted)")
+    press(editor, "ws", "list of 0 outstanding")
+    press(editor, "k", "Pairing 1 of 2")
+    quit(editor)
+    expect_files(public_reports, rapports_publics)
+  })
+}

@@ -29,7 +29,9 @@ pub fn catch_up(edit paired: Alignment, side: Side, text: Str) -> Int {
 
     (deleted, added) = (places[i + 1..old_end], pieces[j + 1..new_end])
     count += deleted.size + added.size
-    for place in deleted { paired.rewrite(place, Piece { space: " ", text: "" }) }
+    for offset, place in deleted {
+      paired.rewrite(place, Piece { space: own[i + 1 + offset].space, text: "" })
+    }
 
     if i < 0 {
       _ = editing.insert(edit paired, Place { at: 0, side }, added)
