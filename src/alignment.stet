@@ -9,6 +9,7 @@ import ./clues { Clues }
 import ./marks { is_edit, keeps_marks }
 import ./pairing { Pairing, Sentence, Side, keeps, unknown_change }
 import ./prose { Margins, Piece, Prose }
+import ./spills { Spill }
 
 // The pairings are shared, so that a copy of an alignment is cheap.
 pub type Pairings = List<Frozen<Pairing>>
@@ -235,6 +236,13 @@ pub fn Alignment.respace(edit self, place: Place, piece: Piece) {
     @pairings[place.at].on(place.side),
   )
   proof marks.editing_keeps_marks(old self, self, place.at, place.side)
+}
+
+pub fn Alignment.add_spill(edit self, place: Place, spill: Spill) {
+  require place.at < @pairings.size and place.index < @pairings[place.at].on(place.side).size
+  claim is_edit(old self, self, place.side)
+
+  @pairings[place.at] = Frozen.of(@pairings[place.at].with_spill(place.side, place.index, spill))
 }
 
 // Adds a sentence to a pairing, so that it has this place.

@@ -6,6 +6,7 @@ import ./gaps
 import ./marks { has_same_reviews, is_edit }
 import ./pairing { Sentence }
 import ./prose { Piece, Prose }
+import ./spills
 
 pub type Addition = sentence | paragraph
 
@@ -48,16 +49,21 @@ fn revise(edit paired: Alignment, place: Place, typed: Str, draft: Prose) {
 
   // Spacing at either end may be the old sentence's, such as the tab before an emptied column.
   (side, gap) = (place.side, gaps.before(paired, place))
-  (before, after) = (gaps.get(paired, side, gap), gaps.get(paired, side, gap + 1))
-  gaps.set(edit paired, side, gap, before + draft.margins.opening)
-  gaps.set(edit paired, side, gap + 1, draft.margins.ending + after)
+  before = gaps.get(paired, side, gap) + draft.margins.opening
+  after = draft.margins.ending + gaps.get(paired, side, gap + 1)
+  gaps.set(edit paired, side, gap, before)
+  gaps.set(edit paired, side, gap + 1, after)
 
   was = paired.sentence(place) else panic("there's a sentence to revise")
   if prose.has_same_words(draft.body(), was.text) {
     // It stays one sentence, even if its new spacing would divide it.
     paired.respace(place, Piece { space: was.space, text: draft.body() })
   } else {
-    reword(edit paired, place, breaks.undivided(was.text, typed, draft))
+    pieces = breaks.undivided(was.text, typed, draft)
+    last = Place { ..place, index: place.index + pieces.size - 1 }
+    reword(edit paired, place, pieces)
+    spills.note(edit paired, place, :opening, draft.margins.opening, before)
+    spills.note(edit paired, last, :ending, draft.margins.ending, after)
   }
 }
 
@@ -141,13 +147,17 @@ pub fn delete(edit paired: Alignment, place: Place) {
 pub fn put_back(edit paired: Alignment, place: Place) {
   sentence = paired.sentence(place) else return
   wording = sentence.earlier_wording() else return
-  if not sentence.is_deleted() { return paired.put_back(place, sentence.space) }
+  if sentence.is_deleted() {
+    gap = gaps.before(paired, place)
+    gaps.keeping_lines(edit paired, place.side, gap, gap, (edit changed) => {
+      space = make_room(edit changed, place, wording)
+      changed.put_back(place, space)
+    })
+  } else {
+    paired.put_back(place, sentence.space)
+  }
 
-  gap = gaps.before(paired, place)
-  gaps.keeping_lines(edit paired, place.side, gap, gap, (edit changed) => {
-    space = make_room(edit changed, place, wording)
-    changed.put_back(place, space)
-  })
+  for spill in reverse sentence.spills { spills.take_back(edit paired, place, spill) }
 }
 
 fn with_endings(paired: Alignment, place: Place, typed: Str) -> Text {

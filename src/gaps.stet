@@ -31,6 +31,12 @@ pub fn set(edit paired: Alignment, side: Side, number: Size, space: Str) {
   paired.respace(place, Piece { space, text: sentence.text })
 }
 
+// Says whether two sentences would run together without this gap.
+pub fn is_needed(paired: Alignment, side: Side, number: Size) -> Bool {
+  pieces = paired.pieces(side)
+  0 < number < pieces.size and not pieces[number - 1].text.chars.any(prose.is_wide_stop)
+}
+
 // Makes a change that adds or deletes sentences between two gaps. A gap with a line break holds the
 // spacing that ends one line and begins the next, and this keeps each with its own line.
 pub fn keeping_lines(

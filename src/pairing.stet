@@ -2,6 +2,7 @@
 // their review marks and figures.
 import ./figures { Figure, Tally }
 import ./prose { Piece }
+import ./spills { Spill }
 
 pub type Side = left | right
 
@@ -21,6 +22,8 @@ pub data Sentence {
   agreed: Text? = none,
   // If it has been changed, a number that no other change has.
   change: Int? = none,
+  // The spacing that its changes have left beside it, with the latest last.
+  spills: List<Spill> = [],
   // The review mark, which it got from a partner that was changed.
   is_marked: Bool = false,
   // The changes that the mark is for. They may since have been confirmed, or paired with others.
@@ -195,6 +198,14 @@ pub fn Pairing.respaced(self, side: Side, index: Size, piece: Piece) -> Pairing 
   @with_side(side, own)
 }
 
+pub fn Pairing.with_spill(self, side: Side, index: Size, spill: Spill) -> Pairing {
+  require index < @on(side).size
+
+  var own = copy @on(side)
+  own[index].spills.push(spill)
+  @with_side(side, own)
+}
+
 // Gives one sentence its agreed text back, after this spacing. It's then no longer changed.
 pub fn Pairing.as_it_was(self, side: Side, index: Size, space: Str) -> Pairing {
   require index < @on(side).size
@@ -202,7 +213,7 @@ pub fn Pairing.as_it_was(self, side: Side, index: Size, space: Str) -> Pairing {
   var own = copy @on(side)
   edit sentence = own[index]
   if sentence.agreed.take() is some(agreed) { sentence.text = agreed }
-  (sentence.space, sentence.change) = (space, none)
+  (sentence.space, sentence.change, sentence.spills) = (space, none, [])
   @with_side(side, own)
 }
 
@@ -327,5 +338,5 @@ fn with_marks(sentences: [Sentence], partners: [Sentence]) -> List<Sentence> {
 fn as_agreed(sentences: [Sentence]) -> List<Sentence> {
   sentences
     .filter(s => not s.is_deleted())
-    .map(s => Sentence { space: s.space, text: s.text, change: none, marked_for: [] })
+    .map(s => Sentence { space: s.space, text: s.text, change: none, spills: [], marked_for: [] })
 }

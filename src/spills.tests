@@ -1,0 +1,69 @@
+import ./editing
+import ./samples { Scraps, some_place, text_from }
+import ./saved
+
+fn left(at: Size) -> Place { Place { at, side: :left } }
+
+const rows = "\u{feff}Cod\tNorth\t\t500\t\n\tEel\tSouth\t\t70\r\n"
+
+fn restarted(paired: Alignment, text: Str) -> Alignment {
+  saved.resume(saved.encode(paired), text, paired.text(:right)).paired
+}
+
+test "rows whose outer columns were emptied are put back as they were, in either order" {
+  var paired = Alignment.of(rows, "")
+  editing.write(edit paired, left(0), "\tWest\t\t")
+  editing.write(edit paired, left(1), "Eel\tSouth\t\t")
+  editing.write(edit paired, left(1), "\tSouth")
+  expect paired.text(:left) == "\u{feff}\tWest\t\t\t\n\t\tSouth\t\t\r\n"
+
+  paired = restarted(paired, paired.text(:left))
+  first = each(0, 1)
+  for at in [first, 1 - first] { editing.put_back(edit paired, left(at)) }
+  expect paired.pairings == Alignment.of(rows, "").pairings
+  expect paired.text(:left) == rows
+}
+
+test "spacing that was typed by itself stays, and so does that of a confirmed change" {
+  var paired = Alignment.of("Cod\t500\n", "")
+  editing.write(edit paired, left(0), "Cod\t")
+  paired.confirm(0)
+  editing.write(edit paired, left(0), "Eel")
+  editing.write(edit paired, left(0), "  Eel")
+  editing.put_back(edit paired, left(0))
+  expect paired.text(:left) == "  Cod\t\n"
+}
+
+test "what was added since is still set off" {
+  (typed, kind, expected) = each(
+    ("Fish ", editing.Addition.sentence, "Fish\nof old Eels. "),
+    ("Fish\n", editing.Addition.paragraph, "Fish\nof old\n\nEels.\n"),
+  )
+  var paired = Alignment.of("Fish\nof old", "")
+  editing.write(edit paired, left(0), typed)
+  _ = editing.add(edit paired, left(0), kind, "Eels.")
+  editing.put_back(edit paired, left(0))
+  expect paired.text(:left) == expected
+}
+
+type Drafts = List<Scraps> where 1 <= it.size <= 3
+
+test "however often a sentence is reworded, putting it back leaves its file as it was" (
+  scraps: Scraps,
+  choice: u8,
+  drafts: Drafts,
+) {
+  text = text_from(scraps)
+  var paired = Alignment.of(text, text)
+  first = copy paired.pairings
+  place = some_place(paired, :left, choice) else return
+  for number, draft in drafts {
+    typed = text_from(draft)
+    (opening, rest) = prose.cut_spacing(typed)
+    ending = prose.split(rest).margins.ending
+    editing.write(edit paired, place, "{opening}draft {number}{ending}")
+  }
+
+  editing.put_back(edit paired, place)
+  expect paired.text(:left) == text and paired.pairings == first
+}
