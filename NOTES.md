@@ -96,7 +96,7 @@
 - A sentence that was added and then reworded or deleted still has no earlier wording.
 - Spacing that a rewording left at either end of the sentence goes, unless lines have been added or
   taken away there since. Of another program's, that's only what it left on the sentence's own line,
-  at an end whose word it changed. Spacing that was typed there by itself stays.
+  by taking away the words at that end. Spacing that was typed there by itself stays.
 - A deleted sentence remembers whether it began a line or a paragraph, even if another program deleted
   it. In an older folder, one that another program deleted doesn't.
 

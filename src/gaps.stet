@@ -73,11 +73,11 @@ fn line_gap(paired: Alignment, side: Side, number: Size) -> Text? {
 }
 
 // The spacing that ends the line above, and the rest.
-fn cut_tail(gap: Str) -> (Str, Str) {
+pub fn cut_tail(gap: Str) -> (Str, Str) {
   unicode.split_prefix_where(gap, char => char is not '\r' | '\n')
 }
 
 // The rest, with any byte order mark, and the spacing that begins the line below.
-fn cut_indent(gap: Str) -> (Str, Str) {
+pub fn cut_indent(gap: Str) -> (Str, Str) {
   unicode.split_suffix_where(gap, char => char is not '\n' | '\u{feff}')
 }

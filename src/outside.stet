@@ -5,20 +5,23 @@ import ./editing
 import ./marks { is_edit }
 import ./matching { Part }
 import ./pairing { Pairing, Side }
-import ./prose { Piece }
+import ./prose { Piece, Prose }
+import ./spills
 
 // Makes one side read as `text`, and returns how many sentences were changed, added or deleted.
 pub fn catch_up(edit paired: Alignment, side: Side, text: Str) -> Int {
   claim is_edit(old paired, paired, side)
 
-  now = prose.split(text)
+  var now = prose.split(text)
+  old_margins = copy paired.margins(side)
   paired.set_margins(side, now.margins)
 
   if paired.text(side) == text { return 0 }
 
   earlier = copy paired.pairings
-  (places, own) = (paired.places(side), paired.pieces(side))
-  pieces = division.restored(own, now.pieces)
+  was = Prose { pieces: paired.pieces(side), margins: old_margins }
+  now.pieces = division.restored(was.pieces, now.pieces)
+  (places, own, pieces) = (paired.places(side), was.pieces[..], now.pieces[..])
   before = own.map(piece => prose.plain(piece.text))
   after = pieces.map(piece => prose.plain(piece.text))
 
@@ -39,7 +42,10 @@ pub fn catch_up(edit paired: Alignment, side: Side, text: Str) -> Int {
       _ = editing.insert(edit paired, Place { ..places[i], index: places[i].index + 1 }, added)
       paired.rewrite(places[i], pieces[j])
       keep_acceptance(edit paired, places[i], earlier[places[i].at])
-      if before[i] != after[j] { count += 1 }
+      if before[i] != after[j] {
+        count += 1
+        spills.note_outside(edit paired, places[i], was, i, now, j)
+      }
     }
 
     (old_end, new_end) = (i, j)

@@ -3,7 +3,7 @@
 import ./alignment { Alignment, Place }
 import ./gaps
 import ./marks { is_edit }
-import ./prose
+import ./prose { Prose }
 
 pub type End = opening | ending
 
@@ -16,6 +16,49 @@ pub fn note(edit paired: Alignment, place: Place, end: End, spacing: Str, gap: S
 
   if spacing.is_empty() or paired.sentence(place)?.earlier_wording() is none { return }
   paired.add_spill(place, Spill { end, spacing, gap_breaks: prose.line_breaks(gap) })
+}
+
+// Another program has reworded sentence `i` of `earlier`, as sentence `j` of `later`. Its spacing
+// has spilled if it lost the words at one end, and what lay between them is now there on its line.
+pub fn note_outside(
+  edit paired: Alignment,
+  place: Place,
+  earlier: Prose,
+  i: Size,
+  later: Prose,
+  j: Size,
+) {
+  claim is_edit(old paired, paired, place.side)
+
+  (was, now) = (earlier.pieces[i].text, later.pieces[j].text)
+  (before, after) = (gap_of(later, j), gap_of(later, j + 1))
+  indent = gaps.cut_indent(before).1.strip_prefix(gaps.cut_indent(gap_of(earlier, i)).1)
+  if indent is some(spacing) and spacing != "" and lost(was, now, :opening).ends_with(spacing) {
+    note(edit paired, place, :opening, spacing, before)
+  }
+
+  tail = gaps.cut_tail(after).0.strip_suffix(gaps.cut_tail(gap_of(earlier, i + 1)).0)
+  if tail is some(spacing) and spacing != "" and lost(was, now, :ending).starts_with(spacing) {
+    note(edit paired, place, :ending, spacing, after)
+  }
+}
+
+fn gap_of(text: Prose, number: Size) -> Str {
+  if number == 0 { return text.margins.opening }
+  if number == text.pieces.size { text.margins.ending } else { text.pieces[number].space }
+}
+
+// All the spacing that `was` had beyond the word that `now` has at this end.
+fn lost(was: Str, now: Str, end: End) -> Text {
+  (words, kept) = (prose.spaced_words(was), prose.spaced_words(now))
+  spaces = words.map(word => word.0)
+  if end is :opening {
+    first = words.find_where(word => word.1 == kept[0].1) else return ""
+    return spaces[..first + 1].join("")
+  }
+
+  last = words.find_last_where(word => word.1 == kept[kept.size - 1].1) else return ""
+  spaces[last + 1..].join("")
 }
 
 // Takes the spacing out of the gap beside the sentence, if it's still there.

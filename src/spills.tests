@@ -67,3 +67,28 @@ test "however often a sentence is reworded, putting it back leaves its file as i
   editing.put_back(edit paired, place)
   expect paired.text(:left) == text and paired.pairings == first
 }
+
+test "rows whose outer columns were emptied in another program are put back as they were" {
+  text = "Cod\tNorth\t\t500\n\tEel\tSouth\t70\t\r\nRay\tWest\t9\n"
+  var revised = Text(text)
+  for cell in each("Cod 500 Eel 70 Ray 9", "North 500", "Eel South").words() {
+    revised = revised.replace(cell, "")
+  }
+
+  var paired = restarted(Alignment.of(text, ""), revised)
+  for at in 0..3 { editing.put_back(edit paired, left(at)) }
+  expect paired.text(:left) == text
+}
+
+test "spacing that was already there stays, and so does another program's new layout" {
+  text = "\tReports are public.\n\nFees are due. \n"
+  revised = each(text, text.replace("\n", "\r\n"), text.replace("\n\n", " \n\n\n  "))
+  var paired = restarted(
+    Alignment.of(text, ""),
+    revised
+      .replace("Reports are public", "Lists are kept")
+      .replace("Fees are due", "Dues are paid"),
+  )
+  for at in 0..2 { editing.put_back(edit paired, left(at)) }
+  expect paired.text(:left) == revised
+}
