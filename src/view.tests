@@ -232,6 +232,23 @@ fn expect_acceptances(action: Action, cursor: Place, before: Alignment, after: A
   expect after.pairings.map(pair => pair.is_accepted) == expected
 }
 
+// Just the sentence at the cursor changes, and no pin or pairing does.
+fn expect_put_back(cursor: Place, before: Alignment, after: Alignment) {
+  expect outline(after) == outline(before)
+  expect after.text(cursor.side.other()) == before.text(cursor.side.other())
+  for at, pair in before.pairings {
+    for index, was in pair.on(cursor.side) {
+      now = after.pairings[at].on(cursor.side)[index]
+      expect now.is_marked == was.is_marked
+      if (at, index) == (cursor.at, cursor.index) and was.agreed is some(agreed) and agreed != "" {
+        expect now.text == agreed and now.agreed is none
+      } else {
+        expect now.text == was.text and now.agreed == was.agreed
+      }
+    }
+  }
+}
+
 fn expect_rules(action: Action, cursor: Place, before: Alignment, after: Alignment) {
   expect action.may_reword or texts(after) == texts(before)
   expect action.may_clear_marks or mark_count(after) >= mark_count(before)
@@ -243,6 +260,7 @@ fn expect_rules(action: Action, cursor: Place, before: Alignment, after: Alignme
     expect reviews(after) == reviews(before) and outline(after) == outline(before)
   }
 
+  if action is :put_back { expect_put_back(cursor, before, after) }
   if action is not :undo | :redo { expect_acceptances(action, cursor, before, after) }
   if action is :extend | :split and not before.pairings.is_empty() {
     expect after.pairings[cursor.at].on(cursor.side.other()).all(partner => partner.is_marked)
@@ -845,4 +863,79 @@ test "w works in an older folder, and leaves a mark whose cause isn't known" {
   var desk = Desk.of(saved.resume(contents, "One. Six.", "1. Deux. Dix.").paired)
   _ = desk.press("wj{writing("Ten.")}w")
   expect desk.app.paired().text(:left) == "1.\tTwo. Six." and desk.outstanding() == [1]
+}
+
+// A slow model of the marks, for actions that add and drop no sentence. A sentence is known by its
+// side and its position in its text.
+type Name = (Side, Int)
+
+// `cause` is the changed sentence that `owner` has to be reviewed for, or none once that's
+// confirmed.
+data Review { owner: Name, cause: Name? }
+
+fn names_in(paired: Alignment, at: Size) -> List<Name> {
+  Side.all.flat_map(side => {
+    first = paired.pairings[..at].sum(pair => pair.on(side).size)
+    List.filled_by(paired.pairings[at].on(side).size, index => (side, first + index))
+  })
+}
+
+const regrouping_actions: List<Action> = [
+  :extend,
+  :put_back,
+  :put_back,
+  :confirm,
+  :break_up,
+  :realign,
+  :pick,
+  :pin,
+]
+
+test "a sentence is marked just while some partner's change is neither reviewed nor put back" (
+  seed: u64,
+) {
+  set_time_limit(120s)
+  var rng = random.new(seed), desk = Desk.new(), changed = List<Name>(), due = List<Review>()
+  for _ in 0..60 {
+    before = copy desk.app.paired()
+    side = Side.all[rng.below(2)]
+    place = before.places(side)[rng.below(before.places(side).size)]
+    name: Name = (side, before.places(side).count(other => other.is_before(place)))
+    action = regrouping_actions[rng.below(regrouping_actions.size)]
+    desk.app.go_to(place)
+    act(edit desk.app, action)
+
+    if action is :extend { changed.push_unique(name) }
+    if action is :put_back {
+      changed.retain(other => other != name)
+      due.retain(review => review.cause != name)
+    }
+
+    if action is :confirm {
+      agreed = names_in(before, place.at)
+      changed.retain(other => not agreed.has(other))
+      due.retain(review => not agreed.has(review.owner))
+      for edit review in due {
+        if review.cause is some(cause) and agreed.has(cause) { review.cause = none }
+      }
+    }
+
+    after = copy desk.app.paired()
+    for at, pair in after.pairings {
+      names = names_in(after, at)
+      for owner in names {
+        for cause in names.filter(other => other.0 != owner.0 and changed.has(other)) {
+          due.push_unique(Review { owner, cause })
+        }
+      }
+
+      expect (pair.left + pair.right).map(s => (s.is_changed(), s.is_marked))
+        == names.map(own => (changed.has(own), due.any(review => review.owner == own)))
+    }
+
+    if rng.below(10) == 0 {
+      desk =
+        Desk.of(saved.resume(saved.encode(after), after.text(:left), after.text(:right)).paired)
+    }
+  }
 }

@@ -126,6 +126,20 @@ editor.press("", f"{6 * (ARTICLES - len(UNTRANSLATED)):,} sentences changed")
 editor.press("s", f"list of {6 * ARTICLES:,} outstanding")
 editor.quit()
 
+# Two of those are put back, one of them after it has been deleted too.
+editor = Editor()
+editor.press("", f"{6 * ARTICLES} outstanding")
+editor.press("ljwk", f"{6 * ARTICLES - 1} outstanding")
+editor.press("\x1b[Fd", "(deleted)")
+editor.press("w", "The old wording is back.")
+editor.press("s", f"list of {6 * ARTICLES - 2:,} outstanding")
+editor.quit()
+
+# They come back wrapped, as they were when they were last agreed.
+agreed = re.findall(r"The[^.]*\.", respaced)
+now = re.findall(r"The[^.]*\.", right.replace(" end.", " Ende."))
+assert re.findall(r"The[^.]*\.", read("right.txt")) == [agreed[0], *now[1:-1], agreed[-1]]
+
 # In a new folder, every sentence has figures, and all but the headings' differ from their partners'.
 shutil.rmtree("review")
 write("left.txt", left.replace(" end.", " of 14,500 in 12 end."))
