@@ -10,6 +10,7 @@ import ./marks { is_edit, keeps_marks }
 import ./pairing { Pairing, Sentence, Side, keeps, unknown_change }
 import ./prose { Margins, Piece, Prose }
 import ./spills { Spill }
+import ./undoing { is_put_back, is_released, is_respaced, releasing_undoes }
 
 // The pairings are shared, so that a copy of an alignment is cheap.
 pub type Pairings = List<Frozen<Pairing>>
@@ -147,11 +148,19 @@ fn highest_change(pairings: [Pairing]) -> Int {
 // Brings the pairings of an older folder up to date.
 pub fn Alignment.number_changes(edit self) {
   for at in 0..@pairings.size {
+    invariant @pairings.size == (old @pairings).size
+    invariant keeps_marks(old @pairings, @pairings) and accepts_nothing(old @pairings, @pairings)
+
     pair = @pairings[at]
     if not pair.lacks_numbers() { continue }
 
+    spec before = @pairings
     @pairings[at] = Frozen.of(pair.numbered(@last_change + 1))
     @last_change += pair.left.size + pair.right.size
+    proof marks.carries_on_in_place(before[at].left, @pairings[at].left)
+    proof marks.carries_on_in_place(before[at].right, @pairings[at].right)
+    proof marks.splicing_keeps_marks(before, @pairings, at, at + 1)
+    prove accepts_nothing(before, @pairings)
   }
 }
 
@@ -229,6 +238,9 @@ pub fn Alignment.respace(edit self, place: Place, piece: Piece) {
   claim @pairings[place.at].value
     == (old @pairings)[place.at].respaced(place.side, place.index, piece)
   claim is_edit(old self, self, place.side) and marks.has_same_reviews(old self, self)
+  claim if piece.text == (old @pairings)[place.at].on(place.side)[place.index].text {
+    is_respaced(old self, self)
+  }
 
   @pairings[place.at] = Frozen.of(@pairings[place.at].respaced(place.side, place.index, piece))
   proof marks.carries_on_in_place(
@@ -243,6 +255,11 @@ pub fn Alignment.add_spill(edit self, place: Place, spill: Spill) {
   claim is_edit(old self, self, place.side)
 
   @pairings[place.at] = Frozen.of(@pairings[place.at].with_spill(place.side, place.index, spill))
+  proof marks.carries_on_in_place(
+    (old @pairings)[place.at].on(place.side),
+    @pairings[place.at].on(place.side),
+  )
+  proof marks.editing_keeps_marks(old self, self, place.at, place.side)
 }
 
 // Adds a sentence to a pairing, so that it has this place.
@@ -283,19 +300,18 @@ pub fn Alignment.add_pairing(edit self, at: Size, side: Side, piece: Piece) {
 // Undoes the change to one sentence, which then comes after this spacing.
 pub fn Alignment.put_back(edit self, place: Place, space: Str) {
   require place.at < @pairings.size and place.index < @pairings[place.at].on(place.side).size
+  claim is_put_back(old self, self, place, (old @pairings)[place.at].on(place.side)[place.index])
 
-  undone = @pairings[place.at].on(place.side)[place.index].change
-  @pairings[place.at] = Frozen.of(@pairings[place.at].as_it_was(place.side, place.index, space))
+  (side, other) = (place.side, place.side.other())
+  undone = @pairings[place.at].on(side)[place.index].change
+  @pairings[place.at] = Frozen.of(@pairings[place.at].as_it_was(side, place.index, space))
+  spec restored = @pairings
 
   // A partner that it marked may be in another pairing by now.
-  (change, other) = (undone else return, place.side.other())
-  @pairings = @pairings.map(pair => {
-    if pair.on(other).any(sentence => sentence.marked_for.has(change)) {
-      Frozen.of(pair.without_marks_for(other, change))
-    } else {
-      pair
-    }
-  })
+  if undone is some(change) { @pairings = without_marks_for(@pairings, other, change) }
+
+  proof releasing_undoes(old @pairings, restored, @pairings, place, undone)
+  proof same_pieces_same_text(old @pairings, @pairings, other)
 }
 
 // This only clears the marks of one pairing.
@@ -514,6 +530,19 @@ fn spliced(
   // Then join those to the tail.
   proof regroupings_join(pairings[..to], pairings[to..], pairings[..from] + middle, pairings[to..])
   pairings[..from] + middle + pairings[to..]
+}
+
+fn without_marks_for(pairings: [Frozen<Pairing>], side: Side, change: Int) -> Pairings {
+  claim result.size == pairings.size
+  claim every at, pair in pairings { is_released(pair, result[at], side, change) }
+
+  pairings.map(pair => {
+    if pair.on(side).any(sentence => sentence.marked_for.has(change)) {
+      Frozen.of(pair.without_marks_for(side, change))
+    } else {
+      pair
+    }
+  })
 }
 
 pub spec fn differ_only_at(before: [Frozen<Pairing>], after: [Frozen<Pairing>], at: Int) -> Bool {

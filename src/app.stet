@@ -10,6 +10,8 @@ import ./outstanding
 import ./pairing { Side }
 import ./panes { Viewport }
 import ./picking
+import ./prose
+import ./undoing { is_put_back }
 
 // What's being typed, which replaces the sentence at the cursor unless it's an addition.
 pub data Draft { text: Text = "", addition: editing.Addition? = none }
@@ -121,6 +123,14 @@ pub fn App.delete(edit self) {
 }
 
 pub fn App.put_back(edit self) {
+  claim if (old self).paired().sentence(old @cursor) is some(was)
+      and was.agreed is some(agreed)
+      and prose.lettering(agreed).size > 0 {
+    is_put_back((old self).paired(), @paired(), old @cursor, was)
+  } else {
+    @history == old @history
+  }
+
   place = @cursor
   if @paired().sentence(place)?.earlier_wording() is none {
     return @tell("There's no earlier wording here.")

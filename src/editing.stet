@@ -7,6 +7,7 @@ import ./marks { has_same_reviews, is_edit }
 import ./pairing { Sentence }
 import ./prose { Piece, Prose }
 import ./spills
+import ./undoing { is_put_back, is_respaced }
 
 pub type Addition = sentence | paragraph
 
@@ -145,6 +146,12 @@ pub fn delete(edit paired: Alignment, place: Place) {
 
 // Undoes the change to one sentence, if it has an earlier wording.
 pub fn put_back(edit paired: Alignment, place: Place) {
+  claim if (old paired).sentence(place) is some(was) and was.earlier_wording() is not none {
+    is_put_back(old paired, paired, place, was)
+  } else {
+    paired == old paired
+  }
+
   sentence = paired.sentence(place) else return
   wording = sentence.earlier_wording() else return
   if sentence.is_deleted() {
@@ -157,7 +164,11 @@ pub fn put_back(edit paired: Alignment, place: Place) {
     paired.put_back(place, sentence.space)
   }
 
-  for spill in reverse sentence.spills { spills.take_back(edit paired, place, spill) }
+  for spill in reverse sentence.spills {
+    invariant is_put_back(old paired, paired, place, sentence)
+
+    spills.take_back(edit paired, place, spill)
+  }
 }
 
 fn with_endings(paired: Alignment, place: Place, typed: Str) -> Text {
@@ -177,7 +188,7 @@ fn most_alike(was: Str, pieces: [Piece]) -> Size? {
 // sentence did, or else if its partner does. The next sentence then joins that paragraph, if its
 // own partner doesn't start one.
 fn make_room(edit paired: Alignment, place: Place, text: Str) -> Text {
-  claim is_edit(old paired, paired, place.side)
+  claim is_edit(old paired, paired, place.side) and is_respaced(old paired, paired)
 
   other = place.side.other()
   model = paired.sentence(place)
@@ -193,7 +204,7 @@ fn make_room(edit paired: Alignment, place: Place, text: Str) -> Text {
       and paired.sentence(Place { at: next_place.at, side: other }) is some(next_partner)
       and next.starts_line()
       and not next_partner.starts_line() {
-    paired.rewrite(next_place, Piece { space: space_within_paragraph(next.text), text: next.text })
+    paired.respace(next_place, Piece { space: space_within_paragraph(next.text), text: next.text })
   }
 
   with_newlines(paired, place, model.space)

@@ -5,6 +5,7 @@ import ./alignment { Alignment, Place }
 import ./marks { has_same_reviews, is_edit }
 import ./pairing { Side }
 import ./prose { Margins, Piece }
+import ./undoing { is_respaced }
 
 // The number of the gap that comes before this place.
 pub fn before(paired: Alignment, place: Place) -> Size {
@@ -19,6 +20,7 @@ pub fn get(paired: Alignment, side: Side, number: Size) -> Text {
 
 pub fn set(edit paired: Alignment, side: Side, number: Size, space: Str) {
   claim is_edit(old paired, paired, side) and has_same_reviews(old paired, paired)
+  claim is_respaced(old paired, paired)
 
   margins = paired.margins(side)
   if number == 0 {

@@ -4,13 +4,13 @@ part proofs/marks
 
 import ./acceptances { accepts_nothing }
 import ./alignment { Alignment, contents, reading }
-import ./pairing { Pairing, Sentence, Side, keeps }
+import ./pairing { Pairing, Sentence, Side, keeps, keeps_causes }
 import ./prose { lettering }
 
-// `now` is what `was` has become. It still has any mark, and if it says something else, it counts
-// as changed and remembers what was agreed.
+// `now` is what `was` has become. It still has any mark, for the same changes, and if it says
+// something else, it counts as changed and remembers what was agreed.
 pub spec fn lives_on(was: Sentence, now: Sentence) -> Bool {
-  (now.is_marked or not was.is_marked) and match was.agreed {
+  (now.is_marked or not was.is_marked) and keeps_causes(was, now) and match was.agreed {
     some(agreed) => now.agreed == agreed
     none => lettering(now.agreed else now.text) == lettering(was.text)
   }

@@ -1,8 +1,10 @@
 // One pairing: the sentences of the left text and of the right that should say the same thing, and
 // their review marks and figures.
+import ./alignment
 import ./figures { Figure, Tally }
 import ./prose { Piece }
 import ./spills { Spill }
+import ./undoing { is_released, puts_back }
 
 pub type Side = left | right
 
@@ -51,13 +53,11 @@ pub spec fn keeps_causes(was: Sentence, now: Sentence) -> Bool {
   every change in was.marked_for { now.marked_for.has(change) }
 }
 
-// Each of the sentences is marked for each change among its partners.
-pub spec fn knows_causes(sentences: [Sentence], partners: [Sentence]) -> Bool {
-  every sentence in sentences {
-    every partner in partners {
-      if partner.agreed is not none and partner.change is some(change) {
-        sentence.marked_for.has(change)
-      }
+// The sentence is marked for each change among its partners.
+pub spec fn knows_causes(sentence: Sentence, partners: [Sentence]) -> Bool {
+  every partner in partners {
+    if partner.agreed is not none and partner.change is some(change) {
+      sentence.marked_for.has(change)
     }
   }
 }
@@ -76,7 +76,11 @@ pub spec fn keeps(before: [Sentence], after: [Sentence]) -> Bool {
 // has been changed, and is otherwise just the same.
 pub spec fn marks_for(partners: [Sentence], before: [Sentence], after: [Sentence]) -> Bool {
   if partners.any(partner => partner.agreed is not none) {
-    keeps(before, after) and after.all(sentence => sentence.is_marked)
+    keeps(before, after)
+      and after.all(sentence => sentence.is_marked)
+      and every i in 0..before.size {
+        after[i] == before[i] or not (before[i].is_marked and knows_causes(before[i], partners))
+      }
   } else {
     after == before
   }
@@ -97,7 +101,7 @@ pub type Pairing {
   // Every partner of a changed sentence is marked.
   claim if @left.any(s => s.agreed is not none) { @right.all(s => s.is_marked) }
   claim if @right.any(s => s.agreed is not none) { @left.all(s => s.is_marked) }
-  claim knows_causes(@left, @right) and knows_causes(@right, @left)
+  claim @left.all(s => knows_causes(s, @right)) and @right.all(s => knows_causes(s, @left))
 
   // The tally is never out of date, and only a difference is ever accepted.
   claim @tally == Tally.of(@left, @right)
@@ -108,7 +112,9 @@ pub fn Pairing.of(left: [Sentence], right: [Sentence], is_pinned: Bool = false) 
   claim marks_for(right, left, result.left) and marks_for(left, right, result.right)
   claim result.is_pinned == is_pinned
 
-  (on_left, on_right) = (with_marks(left, right), with_marks(right, left))
+  var on_left = copy left, on_right = copy right
+  mark(edit on_left, right)
+  mark(edit on_right, left)
   tally = Tally.of(on_left, on_right)
   Pairing { left: on_left, right: on_right, is_pinned, tally }
 }
@@ -209,6 +215,9 @@ pub fn Pairing.with_spill(self, side: Side, index: Size, spill: Spill) -> Pairin
 // Gives one sentence its agreed text back, after this spacing. It's then no longer changed.
 pub fn Pairing.as_it_was(self, side: Side, index: Size, space: Str) -> Pairing {
   require index < @on(side).size
+  claim puts_back(@on(side), result.on(side), index) and result.is_pinned == @is_pinned
+  claim result.on(side.other()) == @on(side.other())
+  claim if result.is_accepted { @is_accepted and result.tally == @tally }
 
   var own = copy @on(side)
   edit sentence = own[index]
@@ -219,14 +228,18 @@ pub fn Pairing.as_it_was(self, side: Side, index: Size, space: Str) -> Pairing {
 
 // Clears the marks on this side that are for nothing but a change that has been undone.
 pub fn Pairing.without_marks_for(self, side: Side, change: Int) -> Pairing {
-  @with_side(side, @on(side).map(sentence => sentence.without_mark_for(change)))
+  claim is_released(self, result, side, change)
+
+  pair = @with_side(side, @on(side).map(sentence => sentence.without_mark_for(change)))
+  proof alignment.marks_are_not_written(@on(side), pair.on(side))
+  pair
 }
 
 fn Sentence.without_mark_for(self, change: Int) -> Sentence {
   if not @marked_for.has(change) { return self }
 
   marked_for = @marked_for.filter(other => other != change)
-  Sentence { ..self, is_marked: not marked_for.is_empty(), marked_for }
+  Sentence { ..self, is_marked: @is_marked and not marked_for.is_empty(), marked_for }
 }
 
 pub fn Pairing.with_added(self, side: Side, index: Size, piece: Piece, change: Int) -> Pairing {
@@ -317,6 +330,11 @@ fn numbered(sentences: [Sentence], partners: [Sentence], first: Int) -> List<Sen
 }
 
 fn Pairing.with_side(self, side: Side, own: [Sentence]) -> Pairing {
+  claim marks_for(@on(side.other()), own, result.on(side))
+  claim marks_for(own, @on(side.other()), result.on(side.other()))
+  claim result.is_pinned == @is_pinned
+  claim if result.is_accepted { @is_accepted and result.tally == @tally }
+
   if side is :left {
     Pairing.of(own, @right, @is_pinned).succeeding(self)
   } else {
@@ -324,15 +342,24 @@ fn Pairing.with_side(self, side: Side, own: [Sentence]) -> Pairing {
   }
 }
 
-fn with_marks(sentences: [Sentence], partners: [Sentence]) -> List<Sentence> {
-  if not partners.any(partner => partner.is_changed()) { return sentences }
+fn mark(edit sentences: [Sentence], partners: [Sentence]) {
+  claim marks_for(partners, old sentences, sentences)
+  claim sentences.all(s => knows_causes(s, partners))
+
+  if not partners.any(partner => partner.is_changed()) { return }
 
   changes = partners.filter(partner => partner.is_changed()).filter_map(partner => partner.change)
-  sentences.map(sentence => {
-    known = Set.of(sentence.marked_for)
-    marked_for = sentence.marked_for + changes.filter(change => not known.has(change))
-    Sentence { ..sentence, is_marked: true, marked_for }
-  })
+  for edit sentence in sentences { sentence.mark_for(changes) }
+}
+
+fn Sentence.mark_for(edit self, changes: [Int]) {
+  claim self == Sentence { ..old self, is_marked: true, marked_for: @marked_for }
+  claim keeps_causes(old self, self) and changes.all(change => @marked_for.has(change))
+  claim if changes.all(change => (old @marked_for).has(change)) { @marked_for == old @marked_for }
+
+  known = Set.of(@marked_for)
+  @marked_for += changes.filter(change => not known.has(change))
+  @is_marked = true
 }
 
 fn as_agreed(sentences: [Sentence]) -> List<Sentence> {

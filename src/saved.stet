@@ -4,7 +4,7 @@ import ./acceptances { accepts_nothing }
 import ./alignment { Alignment, reading }
 import ./marks { carries_on, keeps_marks }
 import ./outside
-import ./pairing { Pairing, Sentence, Side }
+import ./pairing { Pairing, Sentence, Side, keeps, knows_causes }
 import ./prose { Piece }
 
 // A pairing without its tally of figures, which is worked out again as it's read back. The reader
@@ -31,7 +31,12 @@ fn SavedPairing.of(pair: Pairing) -> SavedPairing {
 }
 
 fn SavedPairing.restored(self) -> Pairing {
-  claim result.left == @left and result.right == @right and result.is_pinned == @is_pinned
+  // At most, a mark in a damaged file learns of a partner's change that it left out.
+  claim keeps(@left, result.left) and keeps(@right, result.right) and result.is_pinned == @is_pinned
+  claim if @left.all(s => knows_causes(s, @right)) and @right.all(s => knows_causes(s, @left)) {
+    result.left == @left and result.right == @right
+  }
+
   claim result.is_accepted == (@is_accepted and result.tally.differs())
 
   Pairing.of(@left, @right, @is_pinned).with_acceptance(@is_accepted)

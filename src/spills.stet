@@ -4,6 +4,7 @@ import ./alignment { Alignment, Place }
 import ./gaps
 import ./marks { is_edit }
 import ./prose { Prose }
+import ./undoing { is_respaced }
 
 pub type End = opening | ending
 
@@ -63,6 +64,8 @@ fn lost(was: Str, now: Str, end: End) -> Text {
 
 // Takes the spacing out of the gap beside the sentence, if it's still there.
 pub fn take_back(edit paired: Alignment, place: Place, spill: Spill) {
+  claim is_edit(old paired, paired, place.side) and is_respaced(old paired, paired)
+
   number = gaps.before(paired, place) + if spill.end is :opening { 0 } else { 1 }
   gap = gaps.get(paired, place.side, number)
   if prose.line_breaks(gap) != spill.gap_breaks { return }

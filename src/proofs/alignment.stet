@@ -61,7 +61,10 @@ proof fn no_change_no_cause(pairings: [Frozen<Pairing>], side: Side) {
 }
 
 pub proof fn marks_are_not_written(before: [Sentence], after: [Sentence]) {
-  require keeps(before, after)
+  require before.size == after.size and every i in 0..before.size {
+    after[i].space == before[i].space and after[i].text == before[i].text
+  }
+
   claim pairing.written(after) == pairing.written(before)
 
   if after.size > 0 {
@@ -149,5 +152,20 @@ proof fn acceptances_keep_pin(
   prove every at in 0..after.size {
     reading(after[..at], :left) == reading(before[..at], :left)
       and reading(after[..at], :right) == reading(before[..at], :right)
+  }
+}
+
+proof fn same_pieces_same_text(before: [Frozen<Pairing>], after: [Frozen<Pairing>], side: Side) {
+  require before.size == after.size and every at in 0..before.size {
+    pairing.written(after[at].on(side)) == pairing.written(before[at].on(side))
+  }
+
+  claim pairing.written(reading(after, side)) == pairing.written(reading(before, side))
+
+  if after.size > 0 {
+    spec n = after.size - 1
+    same_pieces_same_text(before[..n], after[..n], side)
+    prove reading(before, side) == reading(before[..n], side) + before[n].on(side)
+    prove reading(after, side) == reading(after[..n], side) + after[n].on(side)
   }
 }
