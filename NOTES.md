@@ -8,6 +8,9 @@
 - **Does `w` take back spacing that the change left beside the sentence,** such as the tabs before an
   emptied column? Taken as yes, or the row would have them twice. An older folder has no record of
   that spacing, so there it stays.
+- **Should a deleted sentence's paragraph come back exactly as it was?** Taken as no, since the ticket
+  says "as if I had typed it there". So, as with typing, putting back a paragraph's sentences in the
+  order that they were deleted leaves each starting a paragraph. Latest first keeps them together.
 
 ## Rules that must always hold
 1. Every sentence belongs to exactly one pairing, even if its other side is empty, and pairings

@@ -211,6 +211,15 @@ test "a deleted sentence comes back whole, though typing it would divide it" {
   expect paired.pairings == before
 }
 
+test "the first two sentences of a paragraph come back in it, latest deletion first" {
+  text = "Title\n\nOne. Two. Six."
+  var paired = Alignment.of(text, text)
+  first = each(1, 2)
+  for at in [first, 3 - first] { delete(edit paired, left(at)) }
+  for at in [3 - first, first] { put_back(edit paired, left(at)) }
+  expect paired.text(:left) == text
+}
+
 type Choices = List<u8> where it.size <= 3
 
 test "a deleted sentence is set off as if it had been typed there" (
