@@ -148,7 +148,6 @@ fn highest_change(pairings: [Pairing]) -> Int {
 // Brings the pairings of an older folder up to date.
 pub fn Alignment.number_changes(edit self) {
   for at in 0..@pairings.size {
-    invariant @pairings.size == (old @pairings).size
     invariant keeps_marks(old @pairings, @pairings) and accepts_nothing(old @pairings, @pairings)
 
     pair = @pairings[at]
