@@ -1,3 +1,6 @@
+import random
+import ./navigation
+import ./prose { Prose }
 import ./samples { Reviser }
 
 const reports = "Article 2\nReports\n\nReports are public.  They are free. Fees are waived.\n"
@@ -43,4 +46,119 @@ test "a paragraph comes back by itself, though the other text runs it into the n
 
   if each(false, true) { reviser.put_back(1) } else { reviser.write(1, "Fees are due in March.") }
   expect reviser.text() == left
+}
+
+table Spacing | text: Str {
+  space       | " "
+  spaces      | "  "
+  tab         | "\t"
+  tabs        | "\t\t"
+  line        | "\n"
+  row         | "\t\r\n\t"
+  paragraph   | "\n\n"
+  padded      | " \n\u{a0}\n\n  "
+  nothing     | ""
+}
+
+table Wording | text: Str {
+  sentence    | "Cod# is fished."
+  heading     | "Article #"
+  chinese     | "上诉#。"
+}
+
+// A sentence, and what follows it in each text.
+data Entry { wording: Wording, left: Spacing, right: Spacing }
+
+type Entries = List<Entry> where 1 <= it.size <= 5
+
+fn laid_out(entries: [Entry], side: Side) -> Text {
+  var text = ""
+  for number, entry in entries {
+    text.add(entry.wording.text.replace("#", "{number}"))
+    text.add(if side is :left { entry.left.text } else { entry.right.text })
+  }
+
+  text
+}
+
+// Which of the gaps beside a sentence another program leaves when it deletes it.
+type Leftover = before | after | both
+
+fn without(text: Prose, number: Size, leftover: Leftover) -> Text {
+  var spaces = [text.margins.opening] + text.pieces[1..].map(p => p.space) + [text.margins.ending]
+  if leftover is :before { spaces[number + 1].clear() }
+  if leftover is :after { spaces[number].clear() }
+
+  var left = copy spaces[0]
+  for at, piece in text.pieces {
+    left.add("{if at == number { "" } else { piece.text }}{spaces[at + 1]}")
+  }
+
+  left
+}
+
+// A sentence that's deleted is retyped by rewording it.
+type Deed = delete | delete_elsewhere(Leftover) | reword(Spacing, Spacing) | put_back | reopen
+
+data Step { deed: Deed, choice: u8 }
+
+type Steps = List<Step> where it.size <= 8
+
+fn Reviser.perform(edit self, deed: Deed, number: Size, new_word: Str) {
+  match deed {
+    :delete => @delete(number)
+    :reword(opening, ending) => @write(number, "{opening.text}{new_word}{ending.text}")
+    :put_back => @put_back(number)
+    :reopen => @reopen()
+    :delete_elsewhere(leftover) => {
+      paired = copy @app.paired()
+      at = paired.places(:left).find(navigation.place_of(paired, :left, number)) else return
+      text = Prose { pieces: paired.pieces(:left), margins: paired.margins(:left) }
+      @reopen_with(without(text, at, leftover))
+    }
+  }
+}
+
+test "whatever is reworded or deleted, putting it all back in any order gives the file as it began" (
+  opening: Spacing,
+  entries: Entries,
+  steps: Steps,
+  seed: u64,
+) {
+  text = "\u{feff}{opening.text}{laid_out(entries, :left)}"
+  var reviser = Reviser.of(text, laid_out(entries, :right))
+  count = reviser.app.paired().places(:left).size
+  for at, step in steps {
+    reviser.perform(step.deed, Int(step.choice) % count, "Draft{at}")
+  }
+
+  var order = List.filled_by(count, number => number), rng = random.new(seed)
+  rng.shuffle(edit order)
+  for number in order { reviser.put_back(number) }
+  expect reviser.text() == text
+}
+
+// The file may begin with the gap that another program left, which is no plain one.
+test "so it does if the file began with other sentences already deleted" (
+  entries: Entries,
+  earlier: [(u8, Leftover); 2],
+  steps: Steps,
+  seed: u64,
+) {
+  var reviser = Reviser.of(laid_out(entries, :left), laid_out(entries, :right))
+  var order = List.filled_by(reviser.app.paired().places(:left).size, number => number)
+  for (choice, leftover) in earlier {
+    if order.size == 1 { break }
+    reviser.perform(:delete_elsewhere(leftover), order.remove(Int(choice) % order.size), "")
+  }
+
+  text = reviser.text()
+  for at, step in steps {
+    reviser.perform(step.deed, order[Int(step.choice) % order.size], "Draft{at}")
+  }
+
+  var rng = random.new(seed)
+  rng.shuffle(edit order)
+  for number in order { reviser.put_back(number) }
+  expect reviser.text() == text
 }
