@@ -1,4 +1,5 @@
 import random
+import ./app { Draft }
 import ./navigation
 import ./prose { Prose }
 import ./samples { Reviser }
@@ -161,4 +162,25 @@ test "so it does if the file began with other sentences already deleted" (
   rng.shuffle(edit order)
   for number in order { reviser.put_back(number) }
   expect reviser.text() == text
+}
+
+test "a paragraph's second sentence begins it, if it's put back by itself" {
+  left = "Article 1\n\nReports are public. Fees are due in March.\n"
+  var reviser = Reviser.of(left, "Article 1\n\n{samples.rapports_publics}\n")
+  for number in [2, 1] { reviser.delete(number) }
+  reviser.put_back(2)
+  expect reviser.text() == "Article 1\n\nFees are due in March.\n"
+  reviser.put_back(1)
+  expect reviser.text() == left
+}
+
+test "a sentence that's added in place of a deleted paragraph doesn't run into the heading" {
+  var reviser = Reviser.of(
+    "Article 1\n\nReports are public.\n\nArticle 2\n",
+    "Article 1\n\nLes rapports sont publics.\n\nArticle 2\n",
+  )
+  reviser.delete(1)
+  if each(false, true) { reviser.app.confirm() }
+  reviser.enter(Draft { text: "Reports are secret.", addition: :sentence })
+  expect reviser.text() == "Article 1\n\nReports are secret.\n\nArticle 2\n"
 }
