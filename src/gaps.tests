@@ -184,3 +184,57 @@ test "a sentence that's added in place of a deleted paragraph doesn't run into t
   reviser.enter(Draft { text: "Reports are secret.", addition: :sentence })
   expect reviser.text() == "Article 1\n\nReports are secret.\n\nArticle 2\n"
 }
+
+// A slow model of the layout. Each pairing has one left sentence, or none once its deletion is
+// confirmed, and that belongs to one line and one paragraph for good.
+data Row { line: Int, paragraph: Int }
+
+fn Row.breaks_after(self, above: Row) -> Int {
+  if @paragraph != above.paragraph { 2 } else if @line != above.line { 1 } else { 0 }
+}
+
+type BreakCount = Int where 0 <= it <= 2
+type BreakCounts = List<BreakCount> where it.size <= 4
+type Key = delete | put_back | retype | add | confirm | reopen
+type Keys = List<(Key, u8)> where it.size <= 12
+
+test "each sentence stays in its own line and paragraph, whatever is deleted or written around it" (
+  counts: BreakCounts,
+  keys: Keys,
+) {
+  var text = "Cod is fished.", rows: List<Row> = [Row { line: 0, paragraph: 0 }]
+  for at, count in counts {
+    text.add("{[" ", "\n", "\n\n"][count]}Cod{at} is fished.")
+    rows.push(Row { line: rows[at].line + count, paragraph: rows[at].paragraph + count / 2 })
+  }
+
+  // An empty side can only go by its partner, so it may set a sentence off more than it needs to.
+  var reviser = Reviser.of(text, text), has_guessed = false
+  for (key, choice) in keys {
+    at = Int(choice) % rows.size
+    reviser.app.go_to_pairing(at)
+    if key is :retype | :add and reviser.app.paired().pairings[at].left.is_empty() {
+      has_guessed = true
+    }
+
+    match key {
+      :delete => reviser.app.delete()
+      :put_back => reviser.app.put_back()
+      :retype => reviser.enter(Draft { text: "It is retyped." })
+      :add => reviser.enter(Draft { text: "It is added.", addition: :sentence })
+      :confirm => reviser.app.confirm()
+      :reopen => reviser.reopen()
+    }
+
+    paired = reviser.app.paired()
+    if paired.pairings.size > rows.size { rows.insert(at, rows[at]) }
+    if paired.pairings.size < rows.size { _ = rows.remove(at) }
+
+    (places, pieces) = (paired.places(:left), paired.pieces(:left))
+    for n in 1..places.size {
+      expected = rows[places[n].at].breaks_after(rows[places[n - 1].at])
+      found = prose.line_breaks(pieces[n].space)
+      expect found == expected or has_guessed and found > expected
+    }
+  }
+}
