@@ -1,11 +1,12 @@
-// What's kept between runs: the pairings, with their sentences, pins and marks.
+// What's kept between runs: the pairings, with their sentences, pins and marks, and the margins.
 import json { Json }
 import ./acceptances { accepts_nothing }
 import ./alignment { Alignment, reading }
 import ./marks { carries_on, keeps_marks }
 import ./outside
 import ./pairing { Pairing, Sentence, Side, keeps, knows_causes }
-import ./prose { Piece }
+import ./prose { Margins, Piece }
+import ./spills
 
 // A pairing without its tally of figures, which is worked out again as it's read back. The reader
 // refuses one that breaks these claims.
@@ -42,7 +43,12 @@ fn SavedPairing.restored(self) -> Pairing {
   Pairing.of(@left, @right, @is_pinned).with_acceptance(@is_accepted)
 }
 
-data Saved { pairings: List<SavedPairing> }
+// An older folder has no margins.
+data Saved {
+  pairings: List<SavedPairing>,
+  left_margins: Margins? = none,
+  right_margins: Margins? = none,
+}
 
 Saved is Json { is_saved = true }
 
@@ -53,29 +59,39 @@ pub data Swapped {}
 pub data Resumed { paired: Alignment, changes: Int = 0, may_be_other_texts: Bool = false }
 
 pub fn encode(paired: Alignment) -> Text {
-  json.encode(Saved { pairings: paired.pairings.map(pair => SavedPairing.of(pair)) }) + "\n"
+  saved = Saved {
+    pairings: paired.pairings.map(pair => SavedPairing.of(pair)),
+    left_margins: paired.margins(:left),
+    right_margins: paired.margins(:right),
+  }
+
+  json.encode(saved) + "\n"
 }
 
-fn decode(contents: [u8]) -> List<Pairing> {
-  json.decode_saved<Saved>(contents).pairings.map(pair => pair.restored())
+data Decoded { pairings: List<Pairing>, left_margins: Margins?, right_margins: Margins? }
+
+fn decode(contents: [u8]) -> Decoded {
+  Saved { pairings, left_margins, right_margins } = json.decode_saved<Saved>(contents)
+  Decoded { pairings: pairings.map(pair => pair.restored()), left_margins, right_margins }
 }
 
 // Each pairing is read back with its sentences, marks, pin and acceptance.
 pub proof fn pairings_read_back(paired: Alignment) {
-  claim if decode(encode(paired)) returns pairings {
-    pairings == paired.pairings.map(pair => pair.value)
+  claim if decode(encode(paired)) returns decoded {
+    decoded.pairings == paired.pairings.map(pair => pair.value)
   }
 }
 
 pub fn resume(contents: [u8], left: Str, right: Str) -> Resumed {
-  claim if succeeds { keeps_saved_marks(decode(contents), result.paired) }
+  claim if succeeds { keeps_saved_marks(decode(contents).pairings, result.paired) }
 
   // No figures are accepted but those that were saved so, whatever has been done to the texts.
   claim if succeeds {
-    accepts_nothing(decode(contents).map(pair => Frozen.of(pair)), result.paired.pairings)
+    accepts_nothing(decode(contents).pairings.map(pair => Frozen.of(pair)), result.paired.pairings)
   }
 
-  pairings = without_blank_lines(decode(contents))
+  Decoded { pairings: all_pairings, left_margins, right_margins } = decode(contents)
+  pairings = without_blank_lines(all_pairings)
   var paired = Alignment.from_pairings(pairings)
   spec loaded = paired.pairings
   prove reading(loaded, :left) == pairings.flat_map(pair => pair.left)
@@ -85,6 +101,8 @@ pub fn resume(contents: [u8], left: Str, right: Str) -> Resumed {
   empty_blank_lines(edit paired)
   if is_swapped(paired, left, right) { fail Swapped {} }
 
+  paired.set_margins(:left, left_margins else spills.likely_margins(paired.pieces(:left), left))
+  paired.set_margins(:right, right_margins else spills.likely_margins(paired.pieces(:right), right))
   before = copy paired
   changes =
     outside.catch_up(edit paired, :left, left) + outside.catch_up(edit paired, :right, right)

@@ -3,7 +3,7 @@
 import ./alignment { Alignment, Place }
 import ./gaps
 import ./marks { is_edit }
-import ./prose { Prose }
+import ./prose { Margins, Piece, Prose }
 import ./undoing { is_respaced }
 
 pub type End = opening | ending
@@ -42,6 +42,24 @@ pub fn note_outside(
   if tail is some(spacing) and spacing != "" and lost(was, now, :ending).starts_with(spacing) {
     note(edit paired, place, :ending, spacing, after)
   }
+}
+
+// An older folder doesn't say what margins its sentences had. They're taken to be those of the text
+// that they've become, less any spacing that seems to have spilled there.
+pub fn likely_margins(earlier: [Piece], text: Str) -> Margins {
+  later = prose.split(text)
+  var margins = later.margins
+  if earlier.first() is some(was) and later.pieces.first() is some(now) {
+    (rest, indent) = gaps.cut_indent(later.margins.opening)
+    if lost(was.text, now.text, :opening).ends_with(indent) { margins.opening = rest }
+  }
+
+  if earlier.last() is some(was) and later.pieces.last() is some(now) {
+    (tail, rest) = gaps.cut_tail(later.margins.ending)
+    if lost(was.text, now.text, :ending).starts_with(tail) { margins.ending = rest }
+  }
+
+  margins
 }
 
 fn gap_of(text: Prose, number: Size) -> Str {

@@ -92,3 +92,20 @@ test "spacing that was already there stays, and so does another program's new la
   for at in 0..2 { editing.put_back(edit paired, left(at)) }
   expect paired.text(:left) == revised
 }
+
+test "a file's own margins aren't taken for what an emptied column left there" {
+  text = "\tCod\tNorth\t500\t\n"
+  var paired = restarted(Alignment.of(text, ""), "\t\tNorth\t\t\n")
+  editing.put_back(edit paired, left(0))
+  expect paired.text(:left) == text
+}
+
+test "an older folder has no margins, and still takes back a column that's emptied in one" {
+  contents =
+    `{"pairings":[{"left":[{"space":"\n\n","text":"Cod\tNorth\t5"}],"right":[],"is_pinned":false}]}`
+  (revised, expected) =
+    each(("\tNorth\t\n", "Cod\tNorth\t5\n"), ("  Cod\tNorth\t6\t\n", "  Cod\tNorth\t5\t\n"))
+  var paired = saved.resume(contents, revised, "").paired
+  editing.put_back(edit paired, left(0))
+  expect paired.text(:left) == expected
+}
