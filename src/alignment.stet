@@ -6,6 +6,7 @@ part proofs/alignment
 import ./acceptances { accepts_nothing }
 import ./aligner { Shape }
 import ./clues { Clues }
+import ./gaps { Surroundings }
 import ./marks { is_edit, keeps_marks }
 import ./pairing { Pairing, Sentence, Side, keeps, unknown_change }
 import ./prose { Margins, Piece, Prose }
@@ -30,6 +31,9 @@ pub type Alignment {
 pub data Place { at: Size, side: Side, index: Size = 0 }
 
 pub fn Place.is_before(self, other: Place) -> Bool { (@at, @index) < (other.at, other.index) }
+
+// This may be past the end of its side of the pairing.
+pub fn Place.next(self) -> Place { Place { ..self, index: @index + 1 } }
 
 // The positions from `start` up to but not including `end`.
 pub data Span { start: Size, end: Size } where start <= end
@@ -254,6 +258,20 @@ pub fn Alignment.add_spill(edit self, place: Place, spill: Spill) {
   claim is_edit(old self, self, place.side)
 
   @pairings[place.at] = Frozen.of(@pairings[place.at].with_spill(place.side, place.index, spill))
+  proof marks.carries_on_in_place(
+    (old @pairings)[place.at].on(place.side),
+    @pairings[place.at].on(place.side),
+  )
+  proof marks.editing_keeps_marks(old self, self, place.at, place.side)
+}
+
+pub fn Alignment.set_surroundings(edit self, place: Place, surroundings: Surroundings) {
+  require place.at < @pairings.size and place.index < @pairings[place.at].on(place.side).size
+  claim is_edit(old self, self, place.side) and marks.has_same_reviews(old self, self)
+  claim is_respaced(old self, self)
+
+  @pairings[place.at] =
+    Frozen.of(@pairings[place.at].with_surroundings(place.side, place.index, surroundings))
   proof marks.carries_on_in_place(
     (old @pairings)[place.at].on(place.side),
     @pairings[place.at].on(place.side),

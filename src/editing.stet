@@ -4,8 +4,8 @@ import ./alignment { Alignment, Place }
 import ./breaks
 import ./gaps
 import ./marks { has_same_reviews, is_edit }
-import ./pairing { Sentence }
 import ./prose { Piece, Prose }
+import ./spacing { within_paragraph }
 import ./spills
 import ./undoing { is_put_back, is_respaced }
 
@@ -31,14 +31,8 @@ pub fn write(edit paired: Alignment, place: Place, typed: Str) {
     return revise(edit paired, place, typed, draft)
   }
 
-  gap = gaps.before(paired, place)
-  gaps.keeping_lines(
-    edit paired,
-    place.side,
-    gap,
-    gap,
-    (edit changed) => reword(edit changed, place, draft.pieces),
-  )
+  space = make_room(edit paired, place, draft.pieces[0].text)
+  reword(edit paired, place, space, draft.pieces)
 }
 
 fn revise(edit paired: Alignment, place: Place, typed: Str, draft: Prose) {
@@ -49,11 +43,8 @@ fn revise(edit paired: Alignment, place: Place, typed: Str, draft: Prose) {
   }
 
   // Spacing at either end may be the old sentence's, such as the tab before an emptied column.
-  (side, gap) = (place.side, gaps.before(paired, place))
-  before = gaps.get(paired, side, gap) + draft.margins.opening
-  after = draft.margins.ending + gaps.get(paired, side, gap + 1)
-  gaps.set(edit paired, side, gap, before)
-  gaps.set(edit paired, side, gap + 1, after)
+  spills.put(edit paired, place, :opening, draft.margins.opening)
+  spills.put(edit paired, place, :ending, draft.margins.ending)
 
   was = paired.sentence(place) else panic("there's a sentence to revise")
   if prose.has_same_words(draft.body(), was.text) {
@@ -62,20 +53,17 @@ fn revise(edit paired: Alignment, place: Place, typed: Str, draft: Prose) {
   } else {
     pieces = breaks.undivided(was.text, typed, draft)
     last = Place { ..place, index: place.index + pieces.size - 1 }
-    reword(edit paired, place, pieces)
-    spills.note(edit paired, place, :opening, draft.margins.opening, before)
-    spills.note(edit paired, last, :ending, draft.margins.ending, after)
+    reword(edit paired, place, was.space, pieces)
+    spills.note(edit paired, place, :opening, draft.margins.opening)
+    spills.note(edit paired, last, :ending, draft.margins.ending)
   }
 }
 
-fn reword(edit paired: Alignment, place: Place, take pieces: List<Piece>) {
+fn reword(edit paired: Alignment, place: Place, space: Str, take pieces: List<Piece>) {
   claim is_edit(old paired, paired, place.side)
 
   was = paired.sentence(place)
-  pieces[0].space = match was {
-    some(sentence) if not sentence.is_deleted() => sentence.space
-    else => make_room(edit paired, place, pieces[0].text)
-  }
+  pieces[0].space = space
 
   // The piece that's most like the old sentence takes its place, and the others are new.
   heir = if was is some(sentence) { most_alike(sentence.text, pieces) } else { none }
@@ -92,22 +80,13 @@ pub fn add(edit paired: Alignment, place: Place, kind: Addition, typed: Str) -> 
   var pieces = prose.split(with_newlines(paired, place, typed)).pieces
   if pieces.is_empty() { return place }
 
-  after = Place { ..place, index: place.index + 1 }
-  pieces[0].space = match kind {
-    :sentence => space_within_paragraph(pieces[0].text)
-    :paragraph => paragraph_break(paired, after)
+  space = match kind {
+    :sentence => within_paragraph(pieces[0].text)
+    :paragraph => paragraph_break(paired, place.next())
   }
 
-  gap = gaps.before(paired, after)
-  var start = after
-  gaps.keeping_lines(
-    edit paired,
-    place.side,
-    gap,
-    gap,
-    (edit changed) => start = insert(edit changed, after, pieces),
-  )
-  start
+  pieces[0].space = gaps.open(edit paired, place.next(), space)
+  insert(edit paired, place.next(), pieces)
 }
 
 // Puts new sentences before this place, which may be past the end of its side, and returns where
@@ -134,14 +113,9 @@ pub fn delete(edit paired: Alignment, place: Place) {
   sentence = paired.sentence(place) else return
   if sentence.is_deleted() { return }
 
-  gap = gaps.before(paired, place)
-  gaps.keeping_lines(edit paired, place.side, gap, gap + 1, (edit changed) => {
-    changed.rewrite(place, Piece { space: sentence.space, text: "" })
-    (next_place, next) = following(changed, place) else return
-    if prose.line_breaks(sentence.space) > prose.line_breaks(next.space) {
-      changed.rewrite(next_place, Piece { space: sentence.space, text: next.text })
-    }
-  })
+  gap = gaps.before(paired, place).joined(place, gaps.after(paired, place))
+  paired.rewrite(place, Piece { space: sentence.space, text: "" })
+  gaps.set(edit paired, gap)
 }
 
 // Undoes the change to one sentence, if it has an earlier wording.
@@ -154,15 +128,9 @@ pub fn put_back(edit paired: Alignment, place: Place) {
 
   sentence = paired.sentence(place) else return
   wording = sentence.earlier_wording() else return
-  if sentence.is_deleted() {
-    gap = gaps.before(paired, place)
-    gaps.keeping_lines(edit paired, place.side, gap, gap, (edit changed) => {
-      space = make_room(edit changed, place, wording)
-      changed.put_back(place, space)
-    })
-  } else {
-    paired.put_back(place, sentence.space)
-  }
+  var space = copy sentence.space
+  if sentence.is_deleted() { space = make_room(edit paired, place, wording) }
+  paired.put_back(place, space)
 
   for spill in reverse sentence.spills {
     invariant is_put_back(old paired, paired, place, sentence)
@@ -184,48 +152,52 @@ fn most_alike(was: Str, pieces: [Piece]) -> Size? {
   diff.pair_lines([Text(was)], pieces.map(piece => piece.text), text => text).first()?.1
 }
 
-// Returns the space before a sentence that fills a gap. It starts a paragraph if the deleted
-// sentence did, or else if its partner does. The next sentence then joins that paragraph, if its
-// own partner doesn't start one.
+// Returns the space before a sentence that's about to be written at this place. A deleted one is
+// set off as it was. Otherwise it starts a paragraph if its partner does, and the next sentence
+// then joins that paragraph, if its own partner doesn't start one.
 fn make_room(edit paired: Alignment, place: Place, text: Str) -> Text {
   claim is_edit(old paired, paired, place.side) and is_respaced(old paired, paired)
 
+  own = paired.sentence(place)
+  if own?.surroundings is not none { return gaps.reopen(edit paired, place) }
+
+  // A deletion in an older folder only has the space that came before it.
   other = place.side.other()
-  model = paired.sentence(place)
-    else paired.sentence(Place { ..place, side: other })
+  model = paired.sentence(if own is none { Place { ..place, side: other } } else { place })
     else panic("a pairing has a sentence")
   if not model.starts_line() {
-    // A deleted sentence's own spacing comes back, unless it was the ordinary kind.
-    own = paired.sentence(place)?.space else ""
-    return if own is "" | " " { space_within_paragraph(text) } else { own }
+    space = own?.space else ""
+    return gaps.open(
+      edit paired,
+      place,
+      if space is "" | " " { within_paragraph(text) } else { space },
+    )
   }
 
-  if following(paired, place) is some((next_place, next))
-      and paired.sentence(Place { at: next_place.at, side: other }) is some(next_partner)
-      and next.starts_line()
-      and not next_partner.starts_line() {
-    paired.respace(next_place, Piece { space: space_within_paragraph(next.text), text: next.text })
-  }
-
-  with_newlines(paired, place, model.space)
+  link = link_to_next(paired, place)
+  gaps.open(edit paired, place, with_newlines(paired, place, model.space), link)
 }
 
-fn space_within_paragraph(sentence: Str) -> Text {
-  if sentence.chars.any(prose.is_wide_stop) { "" } else { " " }
+// The spacing that joins the next sentence to this place, unless its partner starts a line.
+fn link_to_next(paired: Alignment, place: Place) -> Text? {
+  gap = gaps.before(paired, place)
+  next = gap.deleted.first_where(other => place.is_before(other)) else try gap.below
+  partner = try paired.sentence(Place { at: next.at, side: place.side.other() })
+  if partner.starts_line() { return none }
+
+  sentence = try paired.sentence(next)
+  within_paragraph(if sentence.is_deleted() { sentence.agreed else "" } else { sentence.text })
 }
 
 // A new paragraph is set off as the one before it is.
 fn paragraph_break(paired: Alignment, place: Place) -> Text {
-  for earlier in reverse paired.places(place.side).filter(other => other.is_before(place)) {
+  places = paired.places(place.side).filter(other => other.is_before(place))
+  deleted = gaps.before(paired, place).deleted.filter(other => other.is_before(place))
+  for earlier in reverse places + deleted {
     if paired.sentence(earlier) is some(sentence) and sentence.starts_line() {
       return sentence.space
     }
   }
 
-  with_newlines(paired, place, "\n\n")
-}
-
-fn following(paired: Alignment, place: Place) -> (Place, Sentence)? {
-  next = try paired.places(place.side).first_where(other => place.is_before(other))
-  (next, try paired.sentence(next))
+  gaps.paragraph_break(paired, place.side)
 }

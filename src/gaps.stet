@@ -1,85 +1,237 @@
-// The spacing between a text's sentences, leaving out deleted ones. Gap n comes after n sentences,
-// so the first and the last are the text's margins.
-import unicode
+// The spacing between the sentences that are in a text's file. A deleted sentence lies in one of
+// those gaps, and remembers the spacing that it had on each side, so that the gap can be taken
+// apart again.
 import ./alignment { Alignment, Place }
 import ./marks { has_same_reviews, is_edit }
 import ./pairing { Side }
-import ./prose { Margins, Piece }
+import ./prose { Margins, Piece, line_breaks }
+import ./spacing { with_indent, with_tail }
 import ./undoing { is_respaced }
 
-// The number of the gap that comes before this place.
-pub fn before(paired: Alignment, place: Place) -> Size {
-  paired.places(place.side).count(other => other.is_before(place))
+// What a deleted sentence would have on each side if every deleted sentence were back.
+pub data Surroundings { before: Text, after: Text }
+
+pub data Gap {
+  side: Side,
+  // The sentences on either side. Where there's none, the gap is a margin.
+  above: Place?,
+  below: Place?,
+  // What the file has.
+  space: Text,
+  // The deleted sentences in it. An older folder's have no surroundings, and are left out.
+  deleted: List<Place>,
+  // The spacing before, between and after those.
+  parts: List<Text>,
 }
+  where parts.size == deleted.size + 1
+    and deleted.all(place => place.side == side)
+    and (below?.side else side) == side
 
-pub fn get(paired: Alignment, side: Side, number: Size) -> Text {
-  if number == 0 { return paired.margins(side).opening }
-  place = paired.places(side).get(number) else return paired.margins(side).ending
-  paired.sentence(place)?.space else panic("`places` lists sentences")
-}
+// The gap that comes before this place. A deleted sentence is in its own gap.
+pub fn before(paired: Alignment, place: Place) -> Gap {
+  claim result.side == place.side
 
-pub fn set(edit paired: Alignment, side: Side, number: Size, space: Str) {
-  claim is_edit(old paired, paired, side) and has_same_reviews(old paired, paired)
-  claim is_respaced(old paired, paired)
-
-  margins = paired.margins(side)
-  if number == 0 {
-    return paired.set_margins(side, Margins { ..margins, opening: space })
+  var deleted = List<Place>(), above = previous(paired, place)
+  while above is some(here) and is_deleted(paired, here) {
+    deleted.push(here)
+    above = previous(paired, here)
   }
 
-  place = paired.places(side).get(number)
-    else return paired.set_margins(side, Margins { ..margins, ending: space })
-  sentence = paired.sentence(place) else panic("`places` lists sentences")
+  deleted.reverse()
+  var below = first_from(paired, place)
+  while below is some(here) and is_deleted(paired, here) {
+    deleted.push(here)
+    below = first_from(paired, here.next())
+  }
+
+  margins = paired.margins(place.side)
+  space = match (above, below) {
+    (none, none) => margins.opening + margins.ending
+    (none, some(_)) => margins.opening
+    (some(_), none) => margins.ending
+    (some(_), some(here)) => paired.sentence(here)?.space else panic("it was just found")
+  }
+
+  deleted.retain(here => surroundings(paired, here) is not none)
+  own = deleted.filter_map(here => surroundings(paired, here))
+  parts = own.map(each => each.before) + [own.last()?.after else space]
+  Gap { side: place.side, above, below, space, deleted, parts }
+}
+
+pub fn after(paired: Alignment, place: Place) -> Gap {
+  claim result.side == place.side
+
+  before(paired, place.next())
+}
+
+// The gap that this one and the next make, once the sentence between them is deleted.
+pub fn Gap.joined(self, place: Place, next: Gap) -> Gap {
+  claim result.side == @side
+
+  Gap {
+    ..self,
+    below: next.below,
+    space: merged([@space, next.space], @above is none, next.below is none),
+    deleted: @deleted + [place] + next.deleted,
+    parts: @parts + next.parts,
+  }
+}
+
+// The gap with just the spacing that deleting its sentences would leave of its parts.
+pub fn Gap.closed(self) -> Gap {
+  claim result.side == @side
+
+  Gap { ..self, space: merged(@parts, @above is none, @below is none) }
+}
+
+pub fn set(edit paired: Alignment, gap: Gap) {
+  claim is_edit(old paired, paired, gap.side) and has_same_reviews(old paired, paired)
+  claim is_respaced(old paired, paired)
+
+  remember(edit paired, gap)
+  margins = paired.margins(gap.side)
+  place = gap.below else {
+    // With no sentence left, both margins stay as they are.
+    if gap.above is not none {
+      paired.set_margins(gap.side, Margins { ..margins, ending: gap.space })
+    }
+
+    return
+  }
+
+  space = space_after(edit paired, gap)
+  sentence = paired.sentence(place) else panic("a gap comes before a sentence")
   paired.respace(place, Piece { space, text: sentence.text })
 }
 
-// Says whether two sentences would run together without this gap.
-pub fn is_needed(paired: Alignment, side: Side, number: Size) -> Bool {
-  pieces = paired.pieces(side)
-  0 < number < pieces.size and not pieces[number - 1].text.chars.any(prose.is_wide_stop)
+// Parts the gap where a deleted sentence is about to come back, and returns the space before that.
+pub fn reopen(edit paired: Alignment, place: Place) -> Text {
+  claim is_edit(old paired, paired, place.side) and is_respaced(old paired, paired)
+
+  gap = before(paired, place)
+  n = gap.deleted.find(place) else panic("the sentence has surroundings")
+  divide(
+    edit paired,
+    Gap { ..gap, below: place, deleted: gap.deleted[..n], parts: gap.parts[..n + 1] },
+    Gap { ..gap, above: place, deleted: gap.deleted[n + 1..], parts: gap.parts[n + 1..] },
+  )
 }
 
-// Makes a change that adds or deletes sentences between two gaps. A gap with a line break holds the
-// spacing that ends one line and begins the next, and this keeps each with its own line.
-pub fn keeping_lines(
-  edit paired: Alignment,
-  side: Side,
-  first: Size,
-  last: Size,
-  change: fn(edit Alignment),
-) {
-  (top, bottom) = (line_gap(paired, side, first), line_gap(paired, side, last))
-  later_count = paired.places(side).size - last
-  change(edit paired)
-  new_last = paired.places(side).size - later_count
+// Parts the gap where a sentence is about to be added, and returns the space before that. It's set
+// off by `space`, unless a deleted sentence leaves it a line to begin. If there's a `link`, that
+// takes the place of any line break after it.
+pub fn open(edit paired: Alignment, place: Place, space: Str, link: Text? = none) -> Text {
+  claim is_edit(old paired, paired, place.side) and is_respaced(old paired, paired)
 
-  if first > 0 and top is some(was) and line_gap(paired, side, first) is some(now) {
+  gap = before(paired, place)
+  n = gap.deleted.count(other => other.is_before(place))
+  own = gap.parts[n]
+  (is_first, is_last) = (gap.above is none and n == 0, gap.below is none and n == gap.deleted.size)
+  if is_first and is_last { return paragraph_break(paired, place.side) }
+
+  var opening = Text(space), ending = copy own
+  if is_first {
+    (opening, ending) = (own, with_indent(paragraph_break(paired, place.side), own))
+  } else if line_breaks(space) > 0 and (is_last or line_breaks(own) > 0) {
     // A new line doesn't end as the one above it does.
-    if line_gap(paired, side, new_last) is some(below) {
-      set(edit paired, side, new_last, cut_tail(below).1)
+    (opening, ending) = (with_tail(space, own), spacing.cut_tail(own).1)
+  }
+
+  if link is some(between) {
+    if line_breaks(ending) > 0 { ending = between }
+  } else if not is_last {
+    // A line that's added where the file has a break isn't shared with a deleted sentence.
+    is_margin = gap.above is none or gap.below is none
+    ending =
+      spacing.widened(ending, if is_margin { space } else { spacing.narrower(space, gap.space) })
+  }
+
+  divide(
+    edit paired,
+    Gap { ..gap, below: place, deleted: gap.deleted[..n], parts: gap.parts[..n] + [opening] },
+    Gap { ..gap, above: place, deleted: gap.deleted[n..], parts: [ending] + gap.parts[n + 1..] },
+  )
+}
+
+pub fn paragraph_break(paired: Alignment, side: Side) -> Text {
+  paired.margins(side).newline.repeat(2)
+}
+
+// The sentence between the two gaps isn't there yet, so this returns its space.
+fn divide(edit paired: Alignment, upper: Gap, lower: Gap) -> Text {
+  proved require upper.side == lower.side
+  claim is_edit(old paired, paired, upper.side) and is_respaced(old paired, paired)
+
+  closed = upper.closed()
+  set(edit paired, lower.closed())
+  remember(edit paired, closed)
+  space_after(edit paired, closed)
+}
+
+// The `space` of the sentence below the gap. The first one has a paragraph break, whatever the
+// margin is.
+fn space_after(edit paired: Alignment, gap: Gap) -> Text {
+  claim paired.pairings == old paired.pairings and is_edit(old paired, paired, gap.side)
+
+  if gap.above is not none { return gap.space }
+
+  paired.set_margins(gap.side, Margins { ..paired.margins(gap.side), opening: gap.space })
+  paragraph_break(paired, gap.side)
+}
+
+// Gives each deleted sentence in the gap its two parts.
+fn remember(edit paired: Alignment, gap: Gap) {
+  claim is_edit(old paired, paired, gap.side) and has_same_reviews(old paired, paired)
+  claim is_respaced(old paired, paired)
+
+  for n, place in gap.deleted {
+    own = Surroundings { before: gap.parts[n], after: gap.parts[n + 1] }
+    if surroundings(paired, place) != own { paired.set_surroundings(place, own) }
+  }
+}
+
+// A margin stays, but for the spacing of the line that now stands beside it.
+fn merged(parts: [Text], is_opening: Bool, is_ending: Bool) -> Text {
+  var space = copy parts[0]
+  for n in 1..parts.size {
+    part = parts[n]
+    space = if is_opening {
+      if line_breaks(part) > 0 { with_indent(space, part) } else { space }
+    } else if is_ending and n == parts.size - 1 {
+      if line_breaks(space) > 0 { with_tail(part, space) } else { part }
+    } else {
+      spacing.merged(space, part)
     }
-
-    set(edit paired, side, first, "{cut_tail(was).0}{cut_tail(now).1}")
   }
 
-  if later_count > 0 and bottom is some(was) and line_gap(paired, side, new_last) is some(now) {
-    set(edit paired, side, new_last, "{cut_indent(now).0}{cut_indent(was).1}")
+  space
+}
+
+fn surroundings(paired: Alignment, place: Place) -> Surroundings? {
+  paired.pairings[place.at].on(place.side)[place.index].surroundings
+}
+
+fn is_deleted(paired: Alignment, place: Place) -> Bool {
+  paired.pairings[place.at].on(place.side)[place.index].is_deleted()
+}
+
+// The last sentence before this place, even if it's deleted.
+fn previous(paired: Alignment, place: Place) -> Place? {
+  for at in reverse 0..min(place.at + 1, paired.pairings.size) {
+    size = paired.pairings[at].on(place.side).size
+    count = if at == place.at { min(place.index, size) } else { size }
+    if count > 0 { return Place { at, side: place.side, index: count - 1 } }
   }
+
+  none
 }
 
-// Returns none for a gap in the middle of a line.
-fn line_gap(paired: Alignment, side: Side, number: Size) -> Text? {
-  gap = get(paired, side, number)
-  is_margin = number == 0 or number == paired.places(side).size
-  if is_margin or prose.line_breaks(gap) > 0 { gap } else { none }
-}
+// The first sentence at this place or after it, even if it's deleted.
+pub fn first_from(paired: Alignment, place: Place) -> Place? {
+  for at in place.at..paired.pairings.size {
+    index = if at == place.at { place.index } else { 0 }
+    if index < paired.pairings[at].on(place.side).size { return Place { ..place, at, index } }
+  }
 
-// The spacing that ends the line above, and the rest.
-pub fn cut_tail(gap: Str) -> (Str, Str) {
-  unicode.split_prefix_where(gap, char => char is not '\r' | '\n')
-}
-
-// The rest, with any byte order mark, and the spacing that begins the line below.
-pub fn cut_indent(gap: Str) -> (Str, Str) {
-  unicode.split_suffix_where(gap, char => char is not '\n' | '\u{feff}')
+  none
 }

@@ -39,7 +39,7 @@ pub fn catch_up(edit paired: Alignment, side: Side, text: Str) -> Int {
     if i < 0 {
       _ = editing.insert(edit paired, Place { at: 0, side }, added)
     } else {
-      _ = editing.insert(edit paired, Place { ..places[i], index: places[i].index + 1 }, added)
+      _ = editing.insert(edit paired, places[i].next(), added)
       paired.rewrite(places[i], pieces[j])
       keep_acceptance(edit paired, places[i], earlier[places[i].at])
       if before[i] != after[j] {

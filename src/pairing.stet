@@ -2,6 +2,7 @@
 // their review marks and figures.
 import ./alignment
 import ./figures { Figure, Tally }
+import ./gaps { Surroundings }
 import ./prose { Piece }
 import ./spills { Spill }
 import ./undoing { is_released, puts_back }
@@ -26,6 +27,8 @@ pub data Sentence {
   change: Int? = none,
   // The spacing that its changes have left beside it, with the latest last.
   spills: List<Spill> = [],
+  // If it's deleted, the spacing that it comes back with. An older folder doesn't have that.
+  surroundings: Surroundings? = none,
   // The review mark, which it got from a partner that was changed.
   is_marked: Bool = false,
   // The changes that the mark is for. They may since have been confirmed, or paired with others.
@@ -179,7 +182,7 @@ pub fn Pairing.rewritten(self, side: Side, index: Size, piece: Piece, change: In
 
   var own = copy @on(side)
   was = own[index]
-  var now = Sentence { ..was, space: piece.space, text: piece.text }
+  var now = Sentence { ..was, space: piece.space, text: piece.text, surroundings: none }
   if not was.is_changed() and not prose.has_same_words(piece.text, was.text) {
     (now.agreed, now.change) = (was.text, change)
   }
@@ -212,6 +215,19 @@ pub fn Pairing.with_spill(self, side: Side, index: Size, spill: Spill) -> Pairin
   @with_side(side, own)
 }
 
+pub fn Pairing.with_surroundings(
+  self,
+  side: Side,
+  index: Size,
+  surroundings: Surroundings,
+) -> Pairing {
+  require index < @on(side).size
+
+  var own = copy @on(side)
+  own[index].surroundings = surroundings
+  if side is :left { Pairing { ..self, left: own } } else { Pairing { ..self, right: own } }
+}
+
 // Gives one sentence its agreed text back, after this spacing. It's then no longer changed.
 pub fn Pairing.as_it_was(self, side: Side, index: Size, space: Str) -> Pairing {
   require index < @on(side).size
@@ -222,7 +238,8 @@ pub fn Pairing.as_it_was(self, side: Side, index: Size, space: Str) -> Pairing {
   var own = copy @on(side)
   edit sentence = own[index]
   if sentence.agreed.take() is some(agreed) { sentence.text = agreed }
-  (sentence.space, sentence.change, sentence.spills) = (space, none, [])
+  (sentence.space, sentence.change) = (space, none)
+  (sentence.spills, sentence.surroundings) = ([], none)
   @with_side(side, own)
 }
 
@@ -363,7 +380,12 @@ fn Sentence.mark_for(edit self, changes: [Int]) {
 }
 
 fn as_agreed(sentences: [Sentence]) -> List<Sentence> {
-  sentences
-    .filter(s => not s.is_deleted())
-    .map(s => Sentence { space: s.space, text: s.text, change: none, spills: [], marked_for: [] })
+  sentences.filter(s => not s.is_deleted()).map(s => Sentence {
+    space: s.space,
+    text: s.text,
+    change: none,
+    spills: [],
+    surroundings: none,
+    marked_for: [],
+  })
 }

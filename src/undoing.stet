@@ -9,8 +9,8 @@ pub spec data Unspaced { is_pinned: Bool, left: [Sentence], right: [Sentence] }
 pub spec fn unspaced(pairings: [Frozen<Pairing>]) -> [Unspaced] {
   pairings.map(pair => Unspaced {
     is_pinned: pair.is_pinned,
-    left: pair.left.map(s => Sentence { ..s, space: "" }),
-    right: pair.right.map(s => Sentence { ..s, space: "" }),
+    left: pair.left.map(s => Sentence { ..s, space: "", surroundings: none }),
+    right: pair.right.map(s => Sentence { ..s, space: "", surroundings: none }),
   })
 }
 
