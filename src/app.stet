@@ -163,7 +163,7 @@ pub fn App.confirm(edit self) {
     return @tell("This has no partner. Pin it if it should stand alone.")
   }
 
-  @change((edit paired) => paired.confirm(at))
+  @change((edit paired) => editing.confirm(edit paired, at))
   @tell(if pair.has_figures_to_settle() { "Confirmed. {advice}" } else { "Confirmed." })
 }
 

@@ -4,6 +4,7 @@ import ./alignment { Alignment, Place }
 import ./breaks
 import ./gaps
 import ./marks { has_same_reviews, is_edit }
+import ./pairing { Side }
 import ./prose { Piece, Prose }
 import ./spacing { within_paragraph }
 import ./spills
@@ -80,13 +81,19 @@ pub fn add(edit paired: Alignment, place: Place, kind: Addition, typed: Str) -> 
   var pieces = prose.split(with_newlines(paired, place, typed)).pieces
   if pieces.is_empty() { return place }
 
-  space = match kind {
-    :sentence => within_paragraph(pieces[0].text)
-    :paragraph => paragraph_break(paired, place.next())
+  pieces[0].space = match kind {
+    :paragraph => gaps.open(edit paired, place.next(), paragraph_break(paired, place.next()))
+    :sentence if lacks_line(paired, place) => make_room(edit paired, place, pieces[0].text)
+    :sentence => gaps.open(edit paired, place.next(), within_paragraph(pieces[0].text))
   }
 
-  pieces[0].space = gaps.open(edit paired, place.next(), space)
   insert(edit paired, place.next(), pieces)
+}
+
+// Says whether the place has no line of its own, being an empty side or an older folder's deletion.
+fn lacks_line(paired: Alignment, place: Place) -> Bool {
+  sentence = paired.sentence(place) else return not paired.pairings.is_empty()
+  sentence.is_deleted() and sentence.surroundings is none
 }
 
 // Puts new sentences before this place, which may be past the end of its side, and returns where
@@ -116,6 +123,22 @@ pub fn delete(edit paired: Alignment, place: Place) {
   gap = gaps.before(paired, place).joined(place, gaps.after(paired, place))
   paired.rewrite(place, Piece { space: sentence.space, text: "" })
   gaps.set(edit paired, gap)
+}
+
+// Confirming drops a pairing's deleted sentences, whose spacing passes to those deleted beside
+// them.
+pub fn confirm(edit paired: Alignment, at: Size) {
+  require at < paired.pairings.size
+
+  around = Side.all.flat_map(side => {
+    [gaps.before(paired, Place { at, side }), gaps.before(paired, Place { at: at + 1, side })]
+  })
+
+  count = paired.pairings.size
+  paired.confirm(at)
+  for gap in around {
+    gaps.remember(edit paired, gap.without_pairing(at, is_gone: paired.pairings.size < count))
+  }
 }
 
 // Undoes the change to one sentence, if it has an earlier wording.
@@ -162,28 +185,45 @@ fn make_room(edit paired: Alignment, place: Place, text: Str) -> Text {
   if own?.surroundings is not none { return gaps.reopen(edit paired, place) }
 
   // A deletion in an older folder only has the space that came before it.
-  other = place.side.other()
-  model = paired.sentence(if own is none { Place { ..place, side: other } } else { place })
-    else panic("a pairing has a sentence")
-  if not model.starts_line() {
-    space = own?.space else ""
-    return gaps.open(
-      edit paired,
-      place,
-      if space is "" | " " { within_paragraph(text) } else { space },
-    )
+  model = own?.space else partner_space(paired, place, first_missing(paired, place))
+  if prose.line_breaks(model) == 0 {
+    is_ordinary = own is none or model is "" | " "
+    return gaps.open(edit paired, place, if is_ordinary { within_paragraph(text) } else { model })
   }
 
   link = link_to_next(paired, place)
-  gaps.open(edit paired, place, with_newlines(paired, place, model.space), link)
+  gaps.open(edit paired, place, with_newlines(paired, place, model), link)
 }
 
-// The spacing that joins the next sentence to this place, unless its partner starts a line.
+// The first of the pairings just before this place that have no sentence on its side.
+fn first_missing(paired: Alignment, place: Place) -> Size {
+  (paired.pairings[..place.at].find_last_where(pair => not pair.on(place.side).is_empty()) else -1)
+    + 1
+}
+
+// The widest space that the other text has from this pairing on, up to the first partner of
+// `place`.
+fn partner_space(paired: Alignment, place: Place, from: Size) -> Text {
+  other = place.side.other()
+  var space = copy paired.pairings[place.at].on(other)[0].space
+  for pair in reverse paired.pairings[from..place.at] {
+    for partner in pair.on(other) {
+      if prose.line_breaks(partner.space) > prose.line_breaks(space) { space = partner.space }
+    }
+  }
+
+  space
+}
+
+// The spacing that joins the next sentence to this place, if their partners are on one line.
 fn link_to_next(paired: Alignment, place: Place) -> Text? {
   gap = gaps.before(paired, place)
   next = gap.deleted.first_where(other => place.is_before(other)) else try gap.below
-  partner = try paired.sentence(Place { at: next.at, side: place.side.other() })
-  if partner.starts_line() { return none }
+  if next.at == place.at or paired.pairings[next.at].on(place.side.other()).is_empty() {
+    return none
+  }
+
+  if prose.line_breaks(partner_space(paired, next, place.at + 1)) > 0 { return none }
 
   sentence = try paired.sentence(next)
   within_paragraph(if sentence.is_deleted() { sentence.agreed else "" } else { sentence.text })

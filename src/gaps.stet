@@ -84,6 +84,24 @@ pub fn Gap.closed(self) -> Gap {
   Gap { ..self, space: merged(@parts, @above is none, @below is none) }
 }
 
+// The gap once the deleted sentences of one pairing have been dropped, and perhaps the pairing too.
+pub fn Gap.without_pairing(self, at: Size, is_gone: Bool) -> Gap {
+  first = @deleted.count(place => place.at < at)
+  last = @deleted.count(place => place.at <= at)
+  part = merged(
+    @parts[first..last + 1],
+    @above is none and first == 0,
+    @below is none and last == @deleted.size,
+  )
+  later =
+    @deleted[last..].map(place => Place { ..place, at: place.at - if is_gone { 1 } else { 0 } })
+  Gap {
+    ..self,
+    deleted: @deleted[..first] + later,
+    parts: @parts[..first] + [part] + @parts[last + 1..],
+  }
+}
+
 pub fn set(edit paired: Alignment, gap: Gap) {
   claim is_edit(old paired, paired, gap.side) and has_same_reviews(old paired, paired)
   claim is_respaced(old paired, paired)
@@ -180,7 +198,7 @@ fn space_after(edit paired: Alignment, gap: Gap) -> Text {
 }
 
 // Gives each deleted sentence in the gap its two parts.
-fn remember(edit paired: Alignment, gap: Gap) {
+pub fn remember(edit paired: Alignment, gap: Gap) {
   claim is_edit(old paired, paired, gap.side) and has_same_reviews(old paired, paired)
   claim is_respaced(old paired, paired)
 

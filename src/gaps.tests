@@ -1,8 +1,10 @@
 import random
 import ./app { Draft }
+import ./editing
 import ./navigation
 import ./prose { Prose }
 import ./samples { Reviser }
+import ./saved
 
 const reports = "Article 2\nReports\n\nReports are public.  They are free. Fees are waived.\n"
 
@@ -237,4 +239,54 @@ test "each sentence stays in its own line and paragraph, whatever is deleted or 
       expect found == expected or has_guessed and found > expected
     }
   }
+}
+
+test "a missing translation begins its paragraph if all before it there is missing too" {
+  var reviser =
+    Reviser.of("Article 1\n\nOne. Two.\n\nSix. Ten.\n", "Article 1\n\nUne. Due.\n\nSei. Dix.\n")
+  for _ in 0..3 {
+    reviser.delete(1)
+    reviser.app.confirm()
+  }
+
+  expected = ["Two.\n\nTen.", "One. Two.\n\nTen.", "One. Two.\n\nSix. Ten."]
+  for step, (at, text) in [(2, "Two."), (1, "One."), (3, "Six.")] {
+    reviser.app.go_to_pairing(at)
+    reviser.enter(Draft { text })
+    expect reviser.text() == "Article 1\n\n{expected[step]}\n"
+  }
+}
+
+test "a deleted sentence doesn't come back into a paragraph that was added beside it" {
+  text = "Title\n\nOne. Two.\n\nSix.\n"
+  (deleted, cursor, now, expected) = each(
+    (2, 1, 3, "One.\n\nNew.\n\nTwo."),
+    (2, 2, 2, "One. Two.\n\nNew."),
+    (1, 1, 1, "One.\n\nNew.\n\nTwo."),
+  )
+  var reviser = Reviser.of(text, text)
+  reviser.delete(deleted)
+  reviser.go_to(cursor)
+  reviser.enter(Draft { text: "New.", addition: :paragraph })
+  reviser.put_back(now)
+  expect reviser.text() == "Title\n\n{expected}\n\nSix.\n"
+}
+
+test "a deletion in an older folder comes back, and a sentence can be added in its place" {
+  contents = [
+    `{"pairings":[{"left":[{"space":"\n\n","text":"Title"}],"right":[],"is_pinned":false},`,
+    `{"left":[{"space":"\n\n","text":"","agreed":"One."}],`,
+    `"right":[{"space":"\n\n","text":"Un.","is_marked":true}],"is_pinned":false},`,
+    `{"left":[{"space":"\n\n","text":"Two."}],"right":[{"space":" ","text":"Deux."}],`,
+    `"is_pinned":false}]}`,
+  ].join("")
+  var paired = saved.resume(contents, "Title\n\nTwo.", "Un. Deux.").paired
+  place = Place { at: 1, side: :left }
+  if each(false, true) {
+    editing.put_back(edit paired, place)
+  } else {
+    _ = editing.add(edit paired, place, :sentence, "One.")
+  }
+
+  expect paired.text(:left) == "Title\n\nOne. Two."
 }
