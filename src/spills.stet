@@ -9,7 +9,7 @@ import ./undoing { is_respaced }
 
 pub type End = opening | ending
 
-// `gap_breaks` counts the line breaks of the gap, with this spacing in it.
+// `gap_breaks` counts the line breaks of the gap, with this spacing in it but not a neighbor's.
 pub data Spill { end: End, spacing: Text, gap_breaks: Int }
 
 // Puts spacing in the gap at this end of the sentence.
@@ -29,7 +29,7 @@ pub fn note(edit paired: Alignment, place: Place, end: End, spacing: Str) {
 
   if spacing.is_empty() { return }
 
-  gap_breaks = prose.line_breaks(end.part(beside(paired, place, end)))
+  gap_breaks = own_breaks(paired, beside(paired, place, end), end)
   record(edit paired, place, Spill { end, spacing, gap_breaks })
 }
 
@@ -114,7 +114,7 @@ pub fn take_back(edit paired: Alignment, place: Place, spill: Spill) {
 
   end = spill.end
   gap = beside(paired, place, end)
-  if prose.line_breaks(end.part(gap)) != spill.gap_breaks { return }
+  if own_breaks(paired, gap, end) != spill.gap_breaks { return }
 
   rest = end.removing(end.part(gap), spill.spacing) else return
 
@@ -123,12 +123,22 @@ pub fn take_back(edit paired: Alignment, place: Place, spill: Spill) {
   gaps.set(edit paired, end.with_part(gap, rest).closed())
 }
 
+// The neighbor's spills are left out, since they may be taken back before or after this one's.
+fn own_breaks(paired: Alignment, gap: Gap, end: End) -> Int {
+  count = prose.line_breaks(end.part(gap))
+  place = end.neighbor(gap) else return count
+  neighbor = paired.sentence(place) else panic("a gap's places have sentences")
+  count - neighbor.spills
+    .filter(spill => spill.end != end)
+    .sum(spill => prose.line_breaks(spill.spacing))
+}
+
 // Says whether the sentence and its neighbor at this end would run together with no spacing.
 fn is_needed(paired: Alignment, gap: Gap, end: End) -> Bool {
   neighbor = end.neighbor(gap) else return false
   place = if end is :opening { neighbor } else { gap.above else panic("it's below the sentence") }
   upper = paired.sentence(place) else panic("a gap's places have sentences")
-  not upper.text.chars.any(prose.is_wide_stop)
+  not "{upper.text}{upper.agreed else ""}".chars.any(prose.is_wide_stop)
 }
 
 fn beside(paired: Alignment, place: Place, end: End) -> Gap {

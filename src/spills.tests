@@ -109,3 +109,13 @@ test "an older folder has no margins, and still takes back a column that's empti
   editing.put_back(edit paired, left(0))
   expect paired.text(:left) == expected
 }
+
+test "two neighbors take their spacing out of the gap between them, in either order" {
+  (text, spacing) = each(("One. Two.", "\n"), ("一。二。", " "))
+  var paired = Alignment.of(text, "")
+  editing.write(edit paired, left(0), "Six.{each("", spacing)}")
+  editing.write(edit paired, left(1), "{spacing}Ten.")
+  first = each(0, 1)
+  for at in [first, 1 - first] { editing.put_back(edit paired, left(at)) }
+  expect paired.text(:left) == text
+}
