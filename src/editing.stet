@@ -2,7 +2,7 @@
 import diff
 import ./alignment { Alignment, Place }
 import ./breaks
-import ./gaps
+import ./gaps { Gap }
 import ./marks { has_same_reviews, is_edit }
 import ./pairing { Side }
 import ./prose { Piece, Prose }
@@ -120,7 +120,7 @@ pub fn delete(edit paired: Alignment, place: Place) {
   sentence = paired.sentence(place) else return
   if sentence.is_deleted() { return }
 
-  gap = gaps.before(paired, place).joined(place, gaps.after(paired, place))
+  gap = Gap.joining([gaps.before(paired, place), gaps.after(paired, place)], [place])
   paired.rewrite(place, Piece { space: sentence.space, text: "" })
   gaps.set(edit paired, gap)
 }

@@ -64,17 +64,20 @@ pub fn after(paired: Alignment, place: Place) -> Gap {
   before(paired, place.next())
 }
 
-// The gap that this one and the next make, once the sentence between them is deleted.
-pub fn Gap.joined(self, place: Place, next: Gap) -> Gap {
-  claim result.side == @side
+// The one gap that these make, once the sentences between them are deleted.
+pub fn Gap.joining(gaps: [Gap], between: [Place]) -> Gap {
+  require gaps.size == between.size + 1
+  claim result.side == gaps[0].side
 
-  Gap {
-    ..self,
-    below: next.below,
-    space: merged([@space, next.space], @above is none, next.below is none),
-    deleted: @deleted + [place] + next.deleted,
-    parts: @parts + next.parts,
+  var deleted = copy gaps[0].deleted
+  for n, place in between {
+    deleted.push(place)
+    deleted.extend(gaps[n + 1].deleted)
   }
+
+  (above, below) = (gaps[0].above, gaps[between.size].below)
+  space = merged(gaps.map(gap => gap.space), above is none, below is none)
+  Gap { side: gaps[0].side, above, below, space, deleted, parts: gaps.flat_map(gap => gap.parts) }
 }
 
 // The gap with just the spacing that deleting its sentences would leave of its parts.
@@ -82,6 +85,11 @@ pub fn Gap.closed(self) -> Gap {
   claim result.side == @side
 
   Gap { ..self, space: merged(@parts, @above is none, @below is none) }
+}
+
+// Says whether it's between two lines, or in a margin.
+pub fn Gap.is_at_line_edge(self) -> Bool {
+  @above is none or @below is none or line_breaks(@space) > 0
 }
 
 // The gap once the deleted sentences of one pairing have been dropped, and perhaps the pairing too.

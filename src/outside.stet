@@ -2,10 +2,12 @@
 import ./alignment { Alignment, Place }
 import ./division
 import ./editing
+import ./gaps { Gap }
 import ./marks { is_edit }
 import ./matching { Part }
 import ./pairing { Pairing, Side }
 import ./prose { Piece, Prose }
+import ./refitting { Stretch }
 import ./spills
 
 // Makes one side read as `text`, and returns how many sentences were changed, added or deleted.
@@ -13,17 +15,17 @@ pub fn catch_up(edit paired: Alignment, side: Side, text: Str) -> Int {
   claim is_edit(old paired, paired, side)
 
   var now = prose.split(text)
-  old_margins = copy paired.margins(side)
+  earlier = copy paired
   paired.set_margins(side, now.margins)
 
-  if paired.text(side) == text { return 0 }
+  if paired.text(side) == text and earlier.margins(side) == now.margins { return 0 }
 
-  earlier = copy paired.pairings
-  was = Prose { pieces: paired.pieces(side), margins: old_margins }
+  was = Prose { pieces: earlier.pieces(side), margins: earlier.margins(side) }
   now.pieces = division.restored(was.pieces, now.pieces)
   (places, own, pieces) = (paired.places(side), was.pieces[..], now.pieces[..])
   before = own.map(piece => prose.plain(piece.text))
   after = pieces.map(piece => prose.plain(piece.text))
+  endings = (prose.sole_newline(was.text()), prose.sole_newline(text))
 
   // This works backward, so that adding sentences doesn't move the places that are still to come.
   var old_end = before.size, new_end = after.size, count = 0
@@ -36,22 +38,53 @@ pub fn catch_up(edit paired: Alignment, side: Side, text: Str) -> Int {
       paired.rewrite(place, Piece { space: own[i + 1 + offset].space, text: "" })
     }
 
-    if i < 0 {
-      _ = editing.insert(edit paired, Place { at: 0, side }, added)
-    } else {
-      _ = editing.insert(edit paired, places[i].next(), added)
+    start = if i < 0 { Place { at: 0, side } } else { places[i].next() }
+    old_gaps = [gaps.before(earlier, start)] + deleted.map(place => gaps.after(earlier, place))
+    stretch = Stretch {
+      was: old_gaps.map(gap => converted(gap, endings)),
+      deleted,
+      now: List.filled_by(added.size + 1, n => Text(now.gap(j + 1 + n))),
+      is_above_reworded: i >= 0 and before[i] != after[j],
+      is_below_reworded: before.get(old_end) != after.get(new_end),
+    }
+
+    fill(edit paired, start, stretch, added)
+    if i >= 0 {
       paired.rewrite(places[i], pieces[j])
-      keep_acceptance(edit paired, places[i], earlier[places[i].at])
-      if before[i] != after[j] {
-        count += 1
-        spills.note_outside(edit paired, places[i], was, i, now, j)
-      }
+      keep_acceptance(edit paired, places[i], earlier.pairings[places[i].at])
+    }
+
+    if stretch.is_above_reworded {
+      count += 1
+      spills.note_outside(edit paired, places[i], was, i, now, j)
     }
 
     (old_end, new_end) = (i, j)
   }
 
   count
+}
+
+// Puts the added sentences in a stretch that begins at `start`, around its deleted ones.
+fn fill(edit paired: Alignment, start: Place, stretch: Stretch, added: [Piece]) {
+  claim is_edit(old paired, paired, start.side)
+
+  var above = added
+  if stretch.has_deleted() {
+    (gap, count) = stretch.refitted(gaps.paragraph_break(paired, start.side))
+    gaps.remember(edit paired, gap)
+    _ = editing.insert(edit paired, gap.deleted[gap.deleted.size - 1].next(), added[count..])
+    above = added[..count]
+  }
+
+  _ = editing.insert(edit paired, start, above)
+}
+
+// If all of a text's line endings have been converted, so are those of its deleted sentences.
+fn converted(gap: Gap, endings: (Text?, Text?)) -> Gap {
+  (some(from), some(to)) = endings else return gap
+  if from == to { return gap }
+  Gap { ..gap, parts: gap.parts.map(part => part.replace("\r\n", "\n").replace("\n", to)) }
 }
 
 // The sentences are taken in one at a time, so a figure that has moved between two of a pairing's

@@ -71,6 +71,19 @@ pub fn Prose.body(self) -> Text {
   text
 }
 
+// The spacing after this many sentences, so the first and the last are the margins.
+pub fn Prose.gap(self, number: Size) -> Str {
+  if number == 0 { return @margins.opening }
+  if number == @pieces.size { @margins.ending } else { @pieces[number].space }
+}
+
+// Returns none if the text has both kinds of line ending, or neither.
+pub fn sole_newline(text: Str) -> Text? {
+  (count, crlf_count) = (line_breaks(text), text.count("\r\n"))
+  if count == 0 or 0 < crlf_count < count { return none }
+  if crlf_count == 0 { "\n" } else { "\r\n" }
+}
+
 spec fn starts_with_word(text: [u8]) -> Bool {
   utf8_chars(text).first() is some(code) and is_printed(code)
 }

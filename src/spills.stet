@@ -52,8 +52,8 @@ pub fn note_outside(
   claim is_edit(old paired, paired, place.side)
 
   (was, now) = (earlier.pieces[i].text, later.pieces[j].text)
-  (before, after) = (gap_of(later, j), gap_of(later, j + 1))
-  indent = cut_indent(before).1.strip_prefix(cut_indent(gap_of(earlier, i)).1)
+  (before, after) = (later.gap(j), later.gap(j + 1))
+  indent = cut_indent(before).1.strip_prefix(cut_indent(earlier.gap(i)).1)
   if indent is some(spacing) and spacing != "" and lost(was, now, :opening).ends_with(spacing) {
     record(edit paired, place, Spill {
       end: :opening,
@@ -62,7 +62,7 @@ pub fn note_outside(
     })
   }
 
-  tail = cut_tail(after).0.strip_suffix(cut_tail(gap_of(earlier, i + 1)).0)
+  tail = cut_tail(after).0.strip_suffix(cut_tail(earlier.gap(i + 1)).0)
   if tail is some(spacing) and spacing != "" and lost(was, now, :ending).starts_with(spacing) {
     record(edit paired, place, Spill {
       end: :ending,
@@ -88,11 +88,6 @@ pub fn likely_margins(earlier: [Piece], text: Str) -> Margins {
   }
 
   margins
-}
-
-fn gap_of(text: Prose, number: Size) -> Str {
-  if number == 0 { return text.margins.opening }
-  if number == text.pieces.size { text.margins.ending } else { text.pieces[number].space }
 }
 
 // All the spacing that `was` had beyond the word that `now` has at this end.
