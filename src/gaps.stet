@@ -9,7 +9,14 @@ import ./spacing { with_indent, with_tail }
 import ./undoing { is_respaced }
 
 // What a deleted sentence would have on each side if every deleted sentence were back.
-pub data Surroundings { before: Text, after: Text }
+pub data Surroundings { before: Text, after: Text, closings: List<Closing> = [] }
+
+// A gap's space isn't always what its parts merge into, as when another program deleted a line and
+// left a blank one. Its first deleted sentence then keeps that, for when the gap is made again.
+pub data Closing { outline: Outline, space: Text }
+
+// Enough of a gap's parts to know them by.
+pub data Outline { count: Int, first: Text, last: Text }
 
 pub data Gap {
   side: Side,
@@ -80,11 +87,23 @@ pub fn Gap.joining(gaps: [Gap], between: [Place]) -> Gap {
   Gap { side: gaps[0].side, above, below, space, deleted, parts: gaps.flat_map(gap => gap.parts) }
 }
 
-// The gap with just the spacing that deleting its sentences would leave of its parts.
-pub fn Gap.closed(self) -> Gap {
+// The gap with the space that it last had for these parts, or else what they merge into.
+pub fn Gap.closed(self, paired: Alignment) -> Gap {
   claim result.side == @side
 
-  Gap { ..self, space: merged(@parts, @above is none, @below is none) }
+  if @deleted.first() is some(place)
+      and surroundings(paired, place) is some(own)
+      and own.closings.first_where(each => each.outline == @outline()) is some(closing) {
+    return Gap { ..self, space: closing.space }
+  }
+
+  Gap { ..self, space: @merged_parts() }
+}
+
+fn Gap.merged_parts(self) -> Text { merged(@parts, @above is none, @below is none) }
+
+fn Gap.outline(self) -> Outline {
+  Outline { count: @parts.size, first: @parts[0], last: @parts[@deleted.size] }
 }
 
 // Says whether it's between two lines, or in a margin.
@@ -188,8 +207,8 @@ fn divide(edit paired: Alignment, upper: Gap, lower: Gap) -> Text {
   proved require upper.side == lower.side
   claim is_edit(old paired, paired, upper.side) and is_respaced(old paired, paired)
 
-  closed = upper.closed()
-  set(edit paired, lower.closed())
+  closed = upper.closed(paired)
+  set(edit paired, lower.closed(paired))
   remember(edit paired, closed)
   space_after(edit paired, closed)
 }
@@ -211,8 +230,17 @@ pub fn remember(edit paired: Alignment, gap: Gap) {
   claim is_respaced(old paired, paired)
 
   for n, place in gap.deleted {
-    own = Surroundings { before: gap.parts[n], after: gap.parts[n + 1] }
-    if surroundings(paired, place) != own { paired.set_surroundings(place, own) }
+    had = surroundings(paired, place)
+    var closings: List<Closing> = had?.closings else []
+    if n == 0 and (gap.above is not none or gap.below is not none) {
+      closings.retain(each => each.outline != gap.outline())
+      if gap.space != gap.merged_parts() {
+        closings.push(Closing { outline: gap.outline(), space: gap.space })
+      }
+    }
+
+    own = Surroundings { before: gap.parts[n], after: gap.parts[n + 1], closings }
+    if had != own { paired.set_surroundings(place, own) }
   }
 }
 

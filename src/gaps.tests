@@ -313,3 +313,15 @@ test "a deleted sentence fits what another program has since done around it" {
   for number in 0..5 { reviser.put_back(number) }
   expect reviser.text() == expected
 }
+
+test "the blank lines that another program left outlast a neighbor's deletion, and its rewording" {
+  text = "One.\n\nTwo.\n\nSix.\n"
+  var reviser = Reviser.of(text, text)
+  reviser.reopen_with("One.\n\n\n\nSix.\n")
+  number = each(0, 2)
+  reviser.write(number, each("", "\tTen.\t"))
+  reviser.put_back(number)
+  expect reviser.text() == "One.\n\n\n\nSix.\n"
+  reviser.put_back(1)
+  expect reviser.text() == text
+}

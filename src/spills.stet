@@ -115,7 +115,7 @@ pub fn take_back(edit paired: Alignment, place: Place, spill: Spill) {
 
   // A sentence that was added since may have nothing else to set it off.
   if rest.is_empty() and is_needed(paired, gap, end) { return }
-  gaps.set(edit paired, end.with_part(gap, rest).closed())
+  gaps.set(edit paired, end.with_part(gap, rest).closed(paired))
 }
 
 // The neighbor's spills are left out, since they may be taken back before or after this one's.
