@@ -1,5 +1,5 @@
 import ./editing
-import ./samples { Scraps, some_place, text_from }
+import ./samples { Reviser, Scraps, some_place, text_from }
 import ./saved
 
 fn left(at: Size) -> Place { Place { at, side: :left } }
@@ -118,4 +118,19 @@ test "two neighbors take their spacing out of the gap between them, in either or
   first = each(0, 1)
   for at in [first, 1 - first] { editing.put_back(edit paired, left(at)) }
   expect paired.text(:left) == text
+}
+
+test "a row whose first or last column was filled or emptied elsewhere is put back as it was" {
+  (row, revised) = each(
+    ("\t14\t40", "Ling\t14\t40"),
+    ("Hake\t50\t60", "\t55\t60"),
+    ("12\t12\t30", "\t12\t30"),
+    ("Hake\t50\t", "Hake\t50\t60"),
+    ("\tReports are public.", "1.\tReports are public."),
+  )
+  text = "Cod\t10\t20\n{row}\n"
+  var reviser = Reviser.of(text, text)
+  reviser.reopen_with("Cod\t10\t20\n{revised}\n")
+  reviser.put_back(1)
+  expect reviser.text() == text and reviser.outstanding() == []
 }
