@@ -87,37 +87,57 @@ fn laid_out(entries: [Entry], side: Side) -> Text {
 // Which of the gaps beside a sentence another program leaves when it deletes it.
 type Leftover = before | after | both
 
-fn without(text: Prose, number: Size, leftover: Leftover) -> Text {
-  var spaces = [text.margins.opening] + text.pieces[1..].map(p => p.space) + [text.margins.ending]
-  if leftover is :before { spaces[number + 1].clear() }
-  if leftover is :after { spaces[number].clear() }
-
-  var left = copy spaces[0]
-  for at, piece in text.pieces {
-    left.add("{if at == number { "" } else { piece.text }}{spaces[at + 1]}")
-  }
-
-  left
+// The spacing and the sentences of a text, in turn.
+fn runs_of(paired: Alignment) -> List<Text> {
+  text = Prose { pieces: paired.pieces(:left), margins: paired.margins(:left) }
+  var runs: List<Text> = [text.gap(0)]
+  for at, piece in text.pieces { runs += [piece.text, text.gap(at + 1)] }
+  runs
 }
 
-// A sentence that's deleted is retyped by rewording it.
-type Deed = delete | delete_elsewhere(Leftover) | reword(Spacing, Spacing) | put_back | reopen
+// A sentence that's deleted is retyped by rewording it. One that's reworded elsewhere may get a new
+// indent and tail.
+type Deed =
+  | delete
+  | delete_elsewhere(Leftover)
+  | reword(Spacing, Spacing)
+  | reword_elsewhere(Spacing, Spacing)
+  | put_back
+  | reopen
 
 data Step { deed: Deed, choice: u8 }
 
 type Steps = List<Step> where it.size <= 8
 
 fn Reviser.perform(edit self, deed: Deed, number: Size, new_word: Str) {
+  paired = copy @app.paired()
+  var runs = runs_of(paired)
+  position =
+    paired.places(:left).find(navigation.place_of(paired, :left, number)).map(n => 2 * n + 1)
   match deed {
     :delete => @delete(number)
     :reword(opening, ending) => @write(number, "{opening.text}{new_word}{ending.text}")
     :put_back => @put_back(number)
     :reopen => @reopen()
     :delete_elsewhere(leftover) => {
-      paired = copy @app.paired()
-      at = paired.places(:left).find(navigation.place_of(paired, :left, number)) else return
-      text = Prose { pieces: paired.pieces(:left), margins: paired.margins(:left) }
-      @reopen_with(without(text, at, leftover))
+      at = position else return
+      runs[at].clear()
+      if leftover is :before { runs[at + 1].clear() }
+      if leftover is :after { runs[at - 1].clear() }
+      @reopen_with(runs.join(""))
+    }
+    :reword_elsewhere(indent, tail) => {
+      at = position else return
+      runs[at].insert(0, new_word)
+      if at == 1 or runs[at - 1].has('\n') {
+        runs[at - 1] = spacing.with_indent(runs[at - 1], indent.text)
+      }
+
+      if at == runs.size - 2 or runs[at + 1].has('\n') {
+        runs[at + 1] = spacing.with_tail(runs[at + 1], tail.text)
+      }
+
+      @reopen_with(runs.join(""))
     }
   }
 }

@@ -134,3 +134,38 @@ test "a row whose first or last column was filled or emptied elsewhere is put ba
   reviser.put_back(1)
   expect reviser.text() == text and reviser.outstanding() == []
 }
+
+table Cell | text: Str {
+  empty    | ""
+  twelve   | "12"
+  fifty    | "50"
+  name     | "Hake"
+  padded   | " Ling "
+}
+
+// The row has two sentences, and each has three columns, of which the middle one is never empty.
+fn row_of(cells: [Cell; 4], word: Str) -> Text {
+  "{cells[0].text}\t{word}\t{cells[1].text}\tIt is allowed.\t{cells[2].text}\t{word}2\t{cells[3].text}"
+}
+
+test "whatever another program does to a row's columns, putting it back gives the row as it was" (
+  first: [Cell; 4],
+  revisions: [[Cell; 4]; 2],
+  is_top: Bool,
+  is_bottom: Bool,
+  is_backward: Bool,
+) {
+  above = if is_top { "\u{feff}" } else { "Cod\t10\t\n" }
+  below = if is_bottom { "" } else { "\r\n\tEel\t30\n" }
+  text = "{above}{row_of(first, "North")}{below}"
+  var reviser = Reviser.of(text, text)
+  for at, cells in revisions {
+    reviser.reopen_with("{above}{row_of(cells, "Zone{at}")}{below}")
+  }
+
+  for number in 0..4 {
+    reviser.put_back(if is_backward { 3 - number } else { number })
+  }
+
+  expect reviser.text() == text and reviser.outstanding() == []
+}
