@@ -109,7 +109,12 @@ data Step { deed: Deed, choice: u8 }
 
 type Steps = List<Step> where it.size <= 8
 
-fn Reviser.perform(edit self, deed: Deed, number: Size, new_word: Str) {
+// To indent a line that only a rewording has made is more than a rewording, and isn't undone.
+fn has_typed_break(paired: Alignment) -> Bool {
+  paired.pairings.any(pair => pair.left.any(s => s.spills.any(spill => spill.spacing.has('\n'))))
+}
+
+fn Reviser.perform(edit self, deed: Deed, number: Size, new_word: Str, may_indent: Bool = false) {
   paired = copy @app.paired()
   var runs = runs_of(paired)
   position =
@@ -124,22 +129,31 @@ fn Reviser.perform(edit self, deed: Deed, number: Size, new_word: Str) {
       runs[at].clear()
       if leftover is :before { runs[at + 1].clear() }
       if leftover is :after { runs[at - 1].clear() }
-      @reopen_with(runs.join(""))
+      @change_elsewhere(runs, runs.size - 2)
     }
     :reword_elsewhere(indent, tail) => {
       at = position else return
       runs[at].insert(0, new_word)
-      if at == 1 or runs[at - 1].has('\n') {
-        runs[at - 1] = spacing.with_indent(runs[at - 1], indent.text)
+      if may_indent and not has_typed_break(paired) {
+        if at == 1 or runs[at - 1].has('\n') {
+          runs[at - 1] = spacing.with_indent(runs[at - 1], indent.text)
+        }
+
+        if at == runs.size - 2 or runs[at + 1].has('\n') {
+          runs[at + 1] = spacing.with_tail(runs[at + 1], tail.text)
+        }
       }
 
-      if at == runs.size - 2 or runs[at + 1].has('\n') {
-        runs[at + 1] = spacing.with_tail(runs[at + 1], tail.text)
-      }
-
-      @reopen_with(runs.join(""))
+      @change_elsewhere(runs, runs.size)
     }
   }
+}
+
+// A change that runs two sentences together does more than reword or delete one, and is left out.
+fn Reviser.change_elsewhere(edit self, runs: [Text], run_count: Int) {
+  var later = copy self
+  later.reopen_with(runs.join(""))
+  if runs_of(later.app.paired()).size == run_count { self = later }
 }
 
 test "whatever is reworded or deleted, putting it all back in any order gives the file as it began" (
@@ -152,7 +166,7 @@ test "whatever is reworded or deleted, putting it all back in any order gives th
   var reviser = Reviser.of(text, laid_out(entries, :right))
   count = reviser.app.paired().places(:left).size
   for at, step in steps {
-    reviser.perform(step.deed, Int(step.choice) % count, "Draft{at}")
+    reviser.perform(step.deed, Int(step.choice) % count, "Draft{at}", may_indent: true)
   }
 
   var order = List.filled_by(count, number => number), rng = random.new(seed)

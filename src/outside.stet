@@ -25,11 +25,12 @@ pub fn catch_up(edit paired: Alignment, side: Side, text: Str) -> Int {
   (places, own, pieces) = (paired.places(side), was.pieces[..], now.pieces[..])
   before = own.map(piece => prose.plain(piece.text))
   after = pieces.map(piece => prose.plain(piece.text))
+  matches = matching.successors(parts(own, before), parts(pieces, after))
   endings = (prose.sole_newline(was.text()), prose.sole_newline(text))
 
   // This works backward, so that adding sentences doesn't move the places that are still to come.
   var old_end = before.size, new_end = after.size, count = 0
-  for (i, j) in reverse [(-1, -1)] + matching.successors(parts(own, before), parts(pieces, after)) {
+  for (i, j) in reverse [(-1, -1)] + matches {
     invariant is_edit(old paired, paired, side)
 
     (deleted, added) = (places[i + 1..old_end], pieces[j + 1..new_end])
@@ -54,15 +55,17 @@ pub fn catch_up(edit paired: Alignment, side: Side, text: Str) -> Int {
       keep_acceptance(edit paired, places[i], earlier.pairings[places[i].at])
     }
 
-    if stretch.is_above_reworded {
-      count += 1
-      spills.note_outside(edit paired, places[i], was, i, now, j)
-    }
-
     (old_end, new_end) = (i, j)
   }
 
-  count
+  (new_places, reworded) = (paired.places(side), matches.filter(((i, j)) => before[i] != after[j]))
+  for (i, j) in reworded {
+    invariant is_edit(old paired, paired, side)
+
+    spills.note_outside(edit paired, new_places[j], earlier, places[i])
+  }
+
+  count + reworded.size
 }
 
 // Puts the added sentences in a stretch that begins at `start`, around its deleted ones.

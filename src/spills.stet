@@ -3,14 +3,22 @@
 import ./alignment { Alignment, Place }
 import ./gaps { Gap }
 import ./marks { has_same_reviews, is_edit }
-import ./prose { Margins, Piece, Prose }
-import ./spacing { cut_indent, cut_tail }
+import ./prose { Margins, Piece }
+import ./spacing { cut_indent, cut_tail, with_indent, with_tail }
 import ./undoing { is_respaced }
 
 pub type End = opening | ending
 
 // `gap_breaks` counts the line breaks of the gap, with this spacing in it but not a neighbor's.
-pub data Spill { end: End, spacing: Text, gap_breaks: Int }
+pub data Spill { end: End, spacing: Text, gap_breaks: Int, replaced: Replaced? = none }
+
+// What used to be all the spacing at that end of the sentence's line, or between two columns.
+pub data Replaced {
+  in_file: Text,
+  // In the sentence's own part of the gap. It has none if that edge of the line is a deleted one's.
+  own: Text?,
+  is_line_edge: Bool,
+}
 
 // Puts spacing in the gap at this end of the sentence.
 pub fn put(edit paired: Alignment, place: Place, end: End, spacing: Str) {
@@ -39,37 +47,45 @@ fn record(edit paired: Alignment, place: Place, spill: Spill) {
   if paired.sentence(place)?.earlier_wording() is not none { paired.add_spill(place, spill) }
 }
 
-// Another program has reworded sentence `i` of `earlier`, as sentence `j` of `later`. Its spacing
-// has spilled if it lost the words at one end, and what lay between them is now there on its line.
-pub fn note_outside(
-  edit paired: Alignment,
-  place: Place,
-  earlier: Prose,
-  i: Size,
-  later: Prose,
-  j: Size,
-) {
+// Another program has reworded the sentence that `earlier` has at `old_place`. Whatever it did to
+// the ends of that sentence's line, or to the tabs beside it, is part of that change.
+pub fn note_outside(edit paired: Alignment, place: Place, earlier: Alignment, old_place: Place) {
   claim is_edit(old paired, paired, place.side)
 
-  (was, now) = (earlier.pieces[i].text, later.pieces[j].text)
-  (before, after) = (later.gap(j), later.gap(j + 1))
-  indent = cut_indent(before).1.strip_prefix(cut_indent(earlier.gap(i)).1)
-  if indent is some(spacing) and spacing != "" and lost(was, now, :opening).ends_with(spacing) {
-    record(edit paired, place, Spill {
-      end: :opening,
-      spacing,
-      gap_breaks: prose.line_breaks(before),
-    })
+  for end in End.all {
+    (was, now) = (beside(earlier, old_place, end), beside(paired, place, end))
+    (had, has) = (end.on_line(was.space), end.on_line(now.space))
+    is_line_edge = was.is_at_line_edge() and now.is_at_line_edge()
+
+    // Within a line, a deleted sentence has the old spacing in its keeping.
+    if had == has or not is_line_edge and not now.deleted.is_empty() { continue }
+
+    is_between_columns = [was, now].all(gap => not gap.is_at_line_edge() and gap.space.has('\t'))
+    if is_line_edge or is_between_columns {
+      is_own = end.has_line_edge(was) == is_line_edge and end.has_line_edge(now) == is_line_edge
+      own = if is_own { some(end.on_line(end.part(was))) } else { none }
+      replaced = Replaced { in_file: had, own, is_line_edge }
+      gap_breaks = prose.line_breaks(now.space)
+      record(edit paired, place, Spill { end, spacing: has, gap_breaks, replaced })
+    } else {
+      words = (earlier.sentence(old_place)?.text else "", paired.sentence(place)?.text else "")
+      note(edit paired, place, end, spilled(words.0, words.1, end, had, has))
+    }
+  }
+}
+
+// Other spacing has only spilled if the sentence lost its words at that end, and what lay between
+// those is what `has` adds to `had`.
+fn spilled(was: Str, now: Str, end: End, had: Str, has: Str) -> Text {
+  if end is :opening {
+    if has.strip_prefix(had) is some(added) and lost(was, now, end).ends_with(added) {
+      return added
+    }
+  } else if has.strip_suffix(had) is some(added) and lost(was, now, end).starts_with(added) {
+    return added
   }
 
-  tail = cut_tail(after).0.strip_suffix(cut_tail(earlier.gap(i + 1)).0)
-  if tail is some(spacing) and spacing != "" and lost(was, now, :ending).starts_with(spacing) {
-    record(edit paired, place, Spill {
-      end: :ending,
-      spacing,
-      gap_breaks: prose.line_breaks(after),
-    })
-  }
+  ""
 }
 
 // An older folder doesn't say what margins its sentences had. They're taken to be those of the text
@@ -109,6 +125,10 @@ pub fn take_back(edit paired: Alignment, place: Place, spill: Spill) {
 
   end = spill.end
   gap = beside(paired, place, end)
+  if spill.replaced is some(replaced) {
+    return gaps.set(edit paired, restored(paired, gap, spill, replaced))
+  }
+
   if own_breaks(paired, gap, end) != spill.gap_breaks { return }
 
   rest = end.removing(end.part(gap), spill.spacing) else return
@@ -116,6 +136,31 @@ pub fn take_back(edit paired: Alignment, place: Place, spill: Spill) {
   // A sentence that was added since may have nothing else to set it off.
   if rest.is_empty() and is_needed(paired, gap, end) { return }
   gaps.set(edit paired, end.with_part(gap, rest).closed(paired))
+}
+
+// The gap with the replaced spacing back, unless something else has been put there since.
+fn restored(paired: Alignment, gap: Gap, spill: Spill, replaced: Replaced) -> Gap {
+  claim result.side == gap.side
+
+  (end, part) = (spill.end, spill.end.part(gap))
+  var mended = copy gap
+  if replaced.own is some(own)
+      and end.has_line_edge(gap) == replaced.is_line_edge
+      and end.on_line(part) == spill.spacing {
+    mended = end.with_part(gap, end.with_on_line(part, own)).closed(paired)
+  }
+
+  // The edge may be one that a deleted sentence has left it, even if that's since been confirmed.
+  is_inherited = not gap.deleted.is_empty()
+    or replaced.own is none and own_breaks(paired, gap, end) == prose.line_breaks(part)
+  if is_inherited
+      and replaced.is_line_edge
+      and gap.is_at_line_edge()
+      and end.on_line(gap.space) == spill.spacing {
+    mended.space = end.with_on_line(gap.space, replaced.in_file)
+  }
+
+  mended
 }
 
 // The neighbor's spills are left out, since they may be taken back before or after this one's.
@@ -164,6 +209,20 @@ fn End.neighbor(self, gap: Gap) -> Place? {
   } else {
     gap.deleted.first() else gap.below
   }
+}
+
+// Says whether the sentence would begin or end its line even with every deleted one back.
+fn End.has_line_edge(self, gap: Gap) -> Bool {
+  @neighbor(gap) is none or prose.line_breaks(@part(gap)) > 0
+}
+
+// As much of a gap as is on the sentence's own line.
+fn End.on_line(self, space: Str) -> Text {
+  if self is :opening { cut_indent(space).1 } else { cut_tail(space).0 }
+}
+
+fn End.with_on_line(self, space: Str, own: Str) -> Text {
+  if self is :opening { with_indent(space, own) } else { with_tail(space, own) }
 }
 
 fn End.adding(self, space: Str, spacing: Str) -> Text {

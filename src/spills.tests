@@ -80,9 +80,13 @@ test "rows whose outer columns were emptied in another program are put back as t
   expect paired.text(:left) == text
 }
 
-test "spacing that was already there stays, and so does another program's new layout" {
+test "spacing that was already there stays, and so do another program's new lines" {
   text = "\tReports are public.\n\nFees are due. \n"
-  revised = each(text, text.replace("\n", "\r\n"), text.replace("\n\n", " \n\n\n  "))
+  (revised, expected) = each(
+    (text, text),
+    (text.replace("\n", "\r\n"), text.replace("\n", "\r\n")),
+    (text.replace("\n\n", " \n\n\n  "), text.replace("\n\n", "\n\n\n")),
+  )
   var paired = restarted(
     Alignment.of(text, ""),
     revised
@@ -90,7 +94,15 @@ test "spacing that was already there stays, and so does another program's new la
       .replace("Fees are due", "Dues are paid"),
   )
   for at in 0..2 { editing.put_back(edit paired, left(at)) }
-  expect paired.text(:left) == revised
+  expect paired.text(:left) == expected
+}
+
+test "so does an indent from a separate change, and new spacing within a line" {
+  var reviser = Reviser.of("One. Two.\n", "")
+  versions = each(["Six. Ten.\n", "\tSix. Ten. \n"], ["\tOne. Two. \n", "\tSix.  Ten. \n"])
+  for version in versions { reviser.reopen_with(version) }
+  for number in 0..2 { reviser.put_back(number) }
+  expect reviser.text() == versions[1].replace("Six", "One").replace("Ten", "Two")
 }
 
 test "a file's own margins aren't taken for what an emptied column left there" {
@@ -168,4 +180,26 @@ test "whatever another program does to a row's columns, putting it back gives th
   }
 
   expect reviser.text() == text and reviser.outstanding() == []
+}
+
+test "a sentence gets back the indent that a deleted one had left it, even once that's confirmed" {
+  text = "Cod\t10\n\tIt is allowed.\t14\t40\n"
+  var reviser = Reviser.of(text, text)
+  reviser.delete(1)
+  reviser.reopen_with("Cod\t10\nLing\t14\t40\n")
+  reviser.go_to(1)
+  is_confirmed = each(false, true)
+  if is_confirmed { reviser.app.confirm() }
+  reviser.put_back(if is_confirmed { 1 } else { 2 })
+  expect reviser.text() == "Cod\t10\n\t14\t40\n"
+}
+
+test "a line that a neighbor's rewording has ended isn't taken for the one that was changed" {
+  text = "One.\tTwo.\n"
+  var reviser = Reviser.of(text, text)
+  reviser.delete(1)
+  reviser.reopen_with("Six.\t\t\n")
+  for typed in ["Ten.", "\t\nTwelve."] { reviser.write(1, typed) }
+  for number in 0..2 { reviser.put_back(number) }
+  expect reviser.text() == text
 }
