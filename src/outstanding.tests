@@ -110,3 +110,26 @@ test "the list ends with the accepted passages, which it doesn't count" {
 
     """
 }
+
+// The heading that the list gives for each sentence "It is N.", once those have been changed.
+fn listed_headings(paragraphs: [Text]) -> List<Text> {
+  text = paragraphs.join("\n\n")
+  var paired = Alignment.of(text, text)
+  for place in paired.places(:left) {
+    if paired.sentence(place)?.text.starts_with("It is ") == true {
+      editing.write(edit paired, place, "It has changed.")
+    }
+  }
+
+  report(paired, names).lines().filter_map(line => {
+    Text((try line.cut_text(". To review").1).trim_prefix(", in "))
+  })
+}
+
+test "the list names an inserted article, a lettered annex, and no sentence that has a year" {
+  own: List<Text> = ["Article 5", "Article 5 bis", "Annex A", "Annex C", "Annex D", "Article 6"]
+  var paragraphs = List<Text>()
+  for at, heading in own { paragraphs += [heading, "It is {at}."] }
+  paragraphs.insert(paragraphs.size - 1, "By 2030 Parties shall report.")
+  expect listed_headings(paragraphs) == own
+}
