@@ -133,3 +133,49 @@ test "the list names an inserted article, a lettered annex, and no sentence that
   paragraphs.insert(paragraphs.size - 1, "By 2030 Parties shall report.")
   expect listed_headings(paragraphs) == own
 }
+
+// What follows a number, and whether that leaves it a heading's.
+table Sequel  | text: Str                | is_heading: Bool {
+  nothing     | ""                       | true
+  stop        | "."                      | true
+  title       | " Entry into force"      | true
+  dash        | " – Reports are public." | true
+  colon       | ": Reports are public."  | true
+  tab         | "\tReports are public."  | true
+  question    | " Who may sign?"         | true
+  sentence    | " Parties shall report." | false
+  quotation   | " Parties say \"no.\""   | false
+  small_words | " shall apply"           | false
+}
+
+test "a passage is listed under the last line that has a heading's shape, whatever its number" {
+  word = each("Article", "Приложение")
+  number = each("5", "2030", "XIV", "premier", "A", "D", "Z", "Б")
+  suffix = each("", " bis", " ter", "\u{a0}quater", "bis")
+  if suffix == "bis" and not number.chars.all(char => char.is_digit()) { return }
+
+  sequel = each(Sequel.all)
+  line = "{word} {number}{suffix}{sequel.text}"
+  expect listed_headings(["Part 1", line, "It is here."])
+    == [if sequel.is_heading { prose.wording(line) } else { "Part 1" }]
+}
+
+test "so is one whose heading has its number first, or is in Chinese" {
+  (line, is_heading) = each(
+    ("5. cikk", true),
+    ("A. melléklet", true),
+    ("5 bis. cikk", true),
+    ("第五条 生效", true),
+    ("5 tonnes.", false),
+    ("A licence", false),
+    ("Annex AB", false),
+    ("Article 5 terminates", false),
+  )
+  expect listed_headings(["Part 1", line, "It is here."])
+    == [if is_heading { line } else { "Part 1" }]
+}
+
+test "an annex's letter and a bis leave figures as they were" {
+  expect positions(Alignment.of("Annex A\n\nArticle IV bis", "Annexe B\n\nArticle VI bis")) == []
+  expect positions(Alignment.of("Annex C", "Annexe 100")) == []
+}
