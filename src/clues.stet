@@ -79,12 +79,12 @@ fn located(value: Int, written: Str, text: Str, from: Size) -> HeadingNumber {
   HeadingNumber { value, written, start: from + text[from..].cut_text(written).0.size }
 }
 
-fn starts_title(word: Str) -> Bool {
+pub fn starts_title(word: Str) -> Bool {
   word.chars.first() is some(char)
     and (unicode.is_upper(char) or char is '-' | '–' | '—' | ':' | '(')
 }
 
-fn numeral(word: Str) -> Int? {
+pub fn numeral(word: Str) -> Int? {
   if unicode.lower(word) is "premier" | "1er" { return 1 }
   if not word.chars.all(unicode.is_digit) { return roman_numeral(word) }
   (try figures(word).first()).to_int()

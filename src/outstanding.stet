@@ -1,6 +1,6 @@
 // Which passages still need a reviser, and the list of them that's saved with the texts.
 import ./alignment { Alignment }
-import ./clues { Clues }
+import ./headings { Heading }
 import ./pairing { Pairing, Sentence, Side }
 import ./prose
 
@@ -57,7 +57,7 @@ pub fn report(paired: Alignment, file_names: (Text, Text)) -> Text {
   index = Index {
     file_names,
     lines: (line_numbers(paired, :left), line_numbers(paired, :right)),
-    headings: headings(paired),
+    headings: headings_of(paired),
   }
 
   var text = "Outstanding passages in {file_names.0} and {file_names.1}: {listed.size}\n"
@@ -156,11 +156,11 @@ fn line_numbers(paired: Alignment, side: Side) -> List<Int> {
 }
 
 // The heading that each pairing comes under, from the left text where it has one.
-fn headings(paired: Alignment) -> List<Text> {
+fn headings_of(paired: Alignment) -> List<Text> {
   var all = List<Text>(), current = ""
   for pair in paired.pairings {
     for sentence in pair.right + pair.left {
-      if Clues.of(sentence.text, sentence.starts_line()).article is not none {
+      if sentence.starts_line() and Heading.of(sentence.text) is not none {
         current = prose.wording(sentence.text)
       }
     }

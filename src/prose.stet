@@ -326,9 +326,15 @@ fn starts_lower(text: Str) -> Bool {
 fn is_wrapped(line_width: Int) -> Bool { 60 <= line_width <= 82 }
 
 // Any stop counts, even an abbreviation's.
-pub fn ends_with_stop(text: Str) -> Bool {
+pub fn ends_with_stop(text: Str) -> Bool { not last_stops(text).is_empty() }
+
+pub fn ends_with_full_stop(text: Str) -> Bool {
+  last_stops(text).chars.any(char => char is '.' | '。' | '।')
+}
+
+fn last_stops(text: Str) -> Str {
   (body, _) = unicode.split_suffix_where(text, char => is_closer(char) or is_any_spacing(char))
-  not unicode.split_suffix_where(body, is_stop).1.is_empty()
+  unicode.split_suffix_where(body, is_stop).1
 }
 
 // Says whether a stop ends this sentence, given the text that comes next.
