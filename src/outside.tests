@@ -355,3 +355,74 @@ test "a line break beside a figure that was changed elsewhere only divides if th
   _ = catch_up(edit paired, :left, revised)
   expect outline(paired) == expected and paired.pairings[0].right[0].is_marked
 }
+
+// Each left sentence, with its Was wording and its partners, which have a ! if they're marked.
+fn panes_of(paired: Alignment) -> List<(Text, Text?, Text)> {
+  paired.pairings.flat_map(pair => {
+    partners = pair.right.map(s => "{if s.is_marked { "!" } else { "" }}{s.text}").join(" ")
+    pair.left.map(s => (s.text, s.agreed, partners))
+  })
+}
+
+const provisions: List<Text> = [
+  "Reports are public.",
+  "Fees are due in March.",
+  "Appeals are free.",
+]
+
+const dispositions: List<Text> = [
+  "Les rapports sont publics.",
+  "Les droits sont dus en mars.",
+  "Les recours sont gratuits.",
+]
+
+const observers: List<Text> = ["Observers may attend."]
+
+// Puts each provision in place of the % of `form`, and its number in place of the #.
+fn numbered(form: Str, texts: [Text]) -> Text {
+  List.filled_by(texts.size, at => form.replace("#", "{at + 1}").replace("%", texts[at])).join("")
+}
+
+const article_form = "Article #\n\n%\n\n"
+
+test "an article that's added elsewhere leaves the renumbered ones their partners" {
+  var paired =
+    Alignment.of(numbered(article_form, provisions), numbered(article_form, dispositions))
+  _ = catch_up(edit paired, :left, numbered(article_form, observers + provisions))
+  expect panes_of(paired).filter(row => not row.0.starts_with("Article")) == [
+    (observers[0], "", ""),
+    (provisions[0], none, dispositions[0]),
+    (provisions[1], none, dispositions[1]),
+    (provisions[2], none, dispositions[2]),
+  ]
+}
+
+test "so does one numbered paragraph that's added while another is dropped" {
+  var paired = Alignment.of(numbered("#. %\n", provisions), numbered("#. %\n", dispositions))
+  _ = catch_up(edit paired, :left, numbered("#. %\n", observers + provisions[..2]))
+  expect panes_of(paired) == [
+    ("1. Observers may attend.", "", ""),
+    ("2. Reports are public.", "1. Reports are public.", "!1. Les rapports sont publics."),
+    ("3. Fees are due in March.", "2. Fees are due in March.", "!2. Les droits sont dus en mars."),
+    ("", "3. Appeals are free.", "!3. Les recours sont gratuits."),
+  ]
+}
+
+test "and so it is in a long text" {
+  (form, count, added, dropped) =
+    each((article_form, 200, 1, 0), ("#. %\n", 300, 1, 1), ("#. %\n", 100, 40, 0))
+  own = List.filled_by(count, n => "The rule on cod{n} holds.")
+  new = List.filled_by(added, n => "The rule on eel{n} holds.")
+  var paired = Alignment.of(numbered(form, own), numbered(form, own))
+  _ = catch_up(edit paired, :left, numbered(form, new + own[..count - dropped]))
+  rows = panes_of(paired).filter(row => row.0.contains("cod"))
+  expect rows.size == count - dropped
+  for n, (text, was, partner) in rows {
+    expect text.ends_with(own[n]) and partner.ends_with(own[n])
+    expect if form == article_form {
+      was is none and partner == text
+    } else {
+      partner == "!{was else ""}"
+    }
+  }
+}
