@@ -426,3 +426,80 @@ test "and so it is in a long text" {
     }
   }
 }
+
+// How a provision is set out. A # is its number, an @ is that as a letter, and a % is its words.
+table Form         | text: Str {
+  heading          | "Article #\n\n%\n\n"
+  tight_heading    | "Article #\n%\n"
+  titled_heading   | "Article # – Fishing\n\n%\n\n"
+  lettered_heading | "Annex @\n\n%\n\n"
+  inserted_heading | "Article # bis\n\n%\n\n"
+  short_heading    | "Art. 1.#\n\n%\n\n"
+  chinese_heading  | "第#条\n\n%\n\n"
+  with_stock_words | "Article #\n\n%\n\nIt is final.\n\n"
+  run_in_heading   | "Article #. %\n\n"
+  number           | "#. %\n"
+  long_number      | "100#. %\n\n"
+  decimal          | "4.#\t%\n"
+  letter           | "(@) %\n"
+  two_labels       | "#. (a) %\n\n"
+}
+
+type Standing = kept | dropped | added
+
+// Its words are its own, but may differ from the others' only by what looks like a heading's
+// number.
+fn words_of(at: Int, form: Form, has_number: Bool) -> Text {
+  if has_number and form.text.contains("\n%") {
+    "Clause {at}: it holds."
+  } else {
+    "The cod{at} rule holds."
+  }
+}
+
+type Standings = List<Standing> where it.size <= 12
+
+test "whatever is added and dropped elsewhere, each renumbered sentence keeps its own partner" (
+  standings: Standings,
+  form: Form,
+  has_number: Bool,
+  side: Side,
+) {
+  var text = "", revised = "", counts = (0, 0)
+  for at, standing in standings {
+    provision = form.text.replace("%", words_of(at, form, has_number))
+    if standing is not :added {
+      text.add(provision.replace("#", "{counts.0 + 1}").replace("@", "{Char(u8(65 + counts.0))}"))
+      counts.0 += 1
+    }
+
+    if standing is not :dropped {
+      revised.add(
+        provision.replace("#", "{counts.1 + 1}").replace("@", "{Char(u8(65 + counts.1))}")
+      )
+      counts.1 += 1
+    }
+  }
+
+  var paired = Alignment.of(text, text)
+  _ = catch_up(edit paired, side, revised)
+  expect paired.text(side) == revised
+  for at, standing in standings {
+    if standing is not :kept { continue }
+
+    words = words_of(at, form, has_number)
+    pair = paired.pairings.first_where(each => each.on(side).any(s => s.text.ends_with(words)))
+      else panic("it's in the text")
+    expect pair.left.size == 1 and pair.right.size == 1
+    (own, partner) = (pair.on(side)[0], pair.on(side.other())[0])
+    expect partner.text.ends_with(words) and partner.is_marked == (own.text != partner.text)
+    expect own.agreed == if partner.is_marked { some(partner.text) } else { none }
+  }
+}
+
+test "a sentence that's moved far doesn't cost the renumbered ones their partners" {
+  own = List.filled_by(6, n => "The rule on cod{n} holds.")
+  var paired = Alignment.of(numbered(article_form, own), numbered(article_form, own))
+  _ = catch_up(edit paired, :left, numbered(article_form, own[1..] + own[..1]))
+  expect own[1..].all(words => panes_of(paired).has((words, none, words)))
+}
