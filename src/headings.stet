@@ -13,7 +13,10 @@ const suffixes: List<Text> = ["bis", "ter", "quater"]
 pub fn Heading.of(text: Str) -> Heading? {
   if text.starts_with("第") {
     number = try clues.heading_number(text)
-    return Heading { before: text[..number.start], after: text[number.start + number.written.size..] }
+    return Heading {
+      before: text[..number.start],
+      after: text[number.start + number.written.size..],
+    }
   }
 
   heading = with_number_first(text) else try with_word_first(text)

@@ -1,5 +1,6 @@
 // Works out which sentence of a text's earlier version became which of its later one.
 import diff
+import ./numbering { unnumbered }
 import ./prose
 
 // The position of a sentence in the earlier version, and in the later.
@@ -23,9 +24,61 @@ const max_comparisons = 1_000_000
 
 // Returns the positions of each old sentence and of the new one that it became, in order.
 pub fn successors(before: [Part], after: [Part]) -> List<Match> {
-  filled_in(before, after, unchanged_by_paragraph(before, after), (was, now) => {
-    diff.pair_lines(was, now, part => part.text).map(((i, j)) => (Int(i), Int(j)))
+  // A renumbering leaves headings that look unchanged above other words, so the words come first.
+  sure = by_own_words(before, after)
+  known = (sure + unchanged_by_paragraph(before, after).filter(each => fits(each, sure))).sorted()
+  (was, now) = (before.map(part => Text(part.text)), after.map(part => Text(part.text)))
+  filled_in(before, after, filled_in(was, now, known, unchanged), (a, b) => {
+    diff.pair_lines(a, b, part => part.text).map(((i, j)) => (Int(i), Int(j)))
   })
+}
+
+// Matches the sentences whose words each version has just once, whatever their numbers now are. Of
+// those that have been moved past each other, whole paragraphs are kept first.
+fn by_own_words(before: [Part], after: [Part]) -> List<Match> {
+  (was, now) = (before.map(p => unnumbered(p.text)), after.map(p => unnumbered(p.text)))
+  sole = once_in_each(was, now)
+  runs = copies(:paragraph, reworded(before, was), reworded(after, now))
+    .map(run => run.filter(((i, _)) => sole.has(was[i])))
+    .filter(run => not run.is_empty())
+  starts = runs.map(run => run[0].0)
+  paragraphs = equal(starts.sorted(), starts).flat_map(((_, n)) => runs[n])
+  found = filled_in(was, now, paragraphs, (a, b) => equal_among(sole, a, b))
+
+  // Full sentences that differ in nothing but a number can still be told apart if they've kept it.
+  (full_was, full_now) = (full_sentences(before, was), full_sentences(after, now))
+  unique = once_in_each(full_was, full_now)
+  filled_in(full_was, full_now, found, (a, b) => equal_among(unique, a, b))
+}
+
+fn reworded(parts: [Part], words: [Text]) -> List<Part> {
+  List.filled_by(parts.size, at => Part { ..parts[at], text: words[at] })
+}
+
+// The text of each part that ends with a stop and has several `words`, and "" for any other.
+fn full_sentences(parts: [Part], words: [Text]) -> List<Text> {
+  List.filled_by(parts.size, at => {
+    is_full = words[at].has(' ') and prose.ends_with_stop(parts[at].text)
+    Text(if is_full { parts[at].text } else { "" })
+  })
+}
+
+fn once_in_each(before: [Text], after: [Text]) -> Set<Text> {
+  (later, repeated) = (Set.of(after), repeats(before).union(repeats(after)))
+  Set.of(before.filter(text => text != "" and later.has(text) and not repeated.has(text)))
+}
+
+fn equal_among(chosen: Set<Text>, before: [Text], after: [Text]) -> List<Match> {
+  was = List.filled_by(before.size, i => Int(i)).filter(i => chosen.has(before[i]))
+  now = List.filled_by(after.size, j => Int(j)).filter(j => chosen.has(after[j]))
+  equal(was.map(i => before[i]), now.map(j => after[j])).map(((m, n)) => (was[m], now[n]))
+}
+
+// Says whether a match lies between two of those that are known, in both versions.
+fn fits(each: Match, known: [Match]) -> Bool {
+  (i, j) = each
+  known.partition_point(other => other.0 < i) == known.partition_point(other => other.1 <= j)
+    and known.partition_point(other => other.0 <= i) == known.partition_point(other => other.1 < j)
 }
 
 // An unchanged paragraph keeps its own sentences, whatever has been repeated or moved around it.

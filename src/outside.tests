@@ -436,6 +436,7 @@ table Form         | text: Str {
   inserted_heading | "Article # bis\n\n%\n\n"
   short_heading    | "Art. 1.#\n\n%\n\n"
   chinese_heading  | "第#条\n\n%\n\n"
+  reversed_heading | "#. cikk\n\n%\n\n"
   with_stock_words | "Article #\n\n%\n\nIt is final.\n\n"
   run_in_heading   | "Article #. %\n\n"
   number           | "#. %\n"
@@ -502,4 +503,8 @@ test "a sentence that's moved far doesn't cost the renumbered ones their partner
   var paired = Alignment.of(numbered(article_form, own), numbered(article_form, own))
   _ = catch_up(edit paired, :left, numbered(article_form, own[1..] + own[..1]))
   expect own[1..].all(words => panes_of(paired).has((words, none, words)))
+}
+
+test "a heading that's unchanged isn't taken for a renumbered one that was deleted before it" {
+  expect outcome("Cod. Part 1\n\nPart 2", "Cod. Part 2") == "1-1 1-1 1-1: 1"
 }

@@ -370,7 +370,7 @@ fn is_number(word: Str) -> Bool {
 }
 
 // Says whether a word begins an item in a list, as "(a)", "iv)", "2.", "b." and a bullet do.
-fn is_label(word: Str) -> Bool {
+pub fn is_label(word: Str) -> Bool {
   if word is "•" | "·" | "▪" | "*" | "-" | "–" | "—" | "|" { return true }
   if word.strip_suffix(")") is some(stem) {
     return stem.char_count() <= 5 or is_small_numeral(stem.trim_prefix("("))
