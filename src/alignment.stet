@@ -268,10 +268,14 @@ pub fn Alignment.add_spill(edit self, place: Place, spill: Spill) {
 pub fn Alignment.set_surroundings(edit self, place: Place, surroundings: Surroundings) {
   require place.at < @pairings.size and place.index < @pairings[place.at].on(place.side).size
   claim is_edit(old self, self, place.side) and marks.has_same_reviews(old self, self)
-  claim is_respaced(old self, self)
+  claim is_respaced(old self, self) and has_same_texts(old self, self)
+  claim but_for_surroundings(@pairings) == but_for_surroundings(old @pairings)
 
   @pairings[place.at] =
     Frozen.of(@pairings[place.at].with_surroundings(place.side, place.index, surroundings))
+  spec (was, now) = ((old @pairings)[place.at], @pairings[place.at])
+  proof marks_are_not_written(was.on(place.side), now.on(place.side))
+  proof splicing_keeps_text(old @pairings, place.at, place.at + 1, [now], place.side)
   proof marks.carries_on_in_place(
     (old @pairings)[place.at].on(place.side),
     @pairings[place.at].on(place.side),
@@ -564,6 +568,28 @@ fn without_marks_for(pairings: [Frozen<Pairing>], side: Side, change: Int) -> Pa
 
 pub spec fn differ_only_at(before: [Frozen<Pairing>], after: [Frozen<Pairing>], at: Int) -> Bool {
   before.size == after.size and every i in 0..before.size { i == at or after[i] == before[i] }
+}
+
+// All that there is to each pairing, but for the spacing that its deleted sentences remember.
+pub spec fn but_for_surroundings(
+  pairings: [Frozen<Pairing>],
+) -> [(Bool, Bool, [Sentence], [Sentence])] {
+  pairings.map(
+    pair => (
+      pair.is_pinned,
+      pair.is_accepted,
+      pair.left.map(s => Sentence { ..s, surroundings: none }),
+      pair.right.map(s => Sentence { ..s, surroundings: none }),
+    )
+  )
+}
+
+// `after` is `before` with one pairing confirmed, and every other one as it was.
+pub spec fn confirms(before: [Frozen<Pairing>], after: [Frozen<Pairing>], at: Size) -> Bool {
+  but_for_surroundings(after) == but_for_surroundings(match before[at].confirmed() {
+    some(agreed) => before[..at] + [Frozen.of(agreed)] + before[at + 1..]
+    none => before.without(at)
+  })
 }
 
 // The same pairings, with the same sentences, marks and pins.

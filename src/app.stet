@@ -145,11 +145,7 @@ pub fn App.confirm(edit self) {
   spec was = (old self).paired().pairings
   spec here = old @cursor.at
   claim if was.get(here) is some(pair) and pair.needs_review() {
-    match pair.confirmed() {
-      some(agreed) => alignment.differ_only_at(was, @paired().pairings, here)
-        and @paired().pairings[here].value == agreed
-      none => @paired().pairings == was.without(here)
-    }
+    alignment.confirms(was, @paired().pairings, here)
   } else {
     @history == old @history
   }

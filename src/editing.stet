@@ -1,6 +1,7 @@
 // Turns what the reviser types into changes to sentences, and keeps the paragraphs in shape.
 import diff
-import ./alignment { Alignment, Place }
+import ./acceptances { accepts_nothing }
+import ./alignment { Alignment, Place, confirms, has_same_texts }
 import ./breaks
 import ./gaps { Gap }
 import ./marks { has_same_reviews, is_edit }
@@ -44,19 +45,19 @@ fn revise(edit paired: Alignment, place: Place, typed: Str, draft: Prose) {
   }
 
   // Spacing at either end may be the old sentence's, such as the tab before an emptied column.
-  spills.put(edit paired, place, :opening, draft.margins.opening)
-  spills.put(edit paired, place, :ending, draft.margins.ending)
-
+  (opening, ending) = (draft.margins.opening, draft.margins.ending)
   was = paired.sentence(place) else panic("there's a sentence to revise")
   if prose.has_same_words(draft.body(), was.text) {
     // It stays one sentence, even if its new spacing would divide it.
     paired.respace(place, Piece { space: was.space, text: draft.body() })
+    spills.put(edit paired, place, :opening, opening)
+    spills.put(edit paired, place, :ending, ending)
   } else {
     pieces = breaks.undivided(was.text, typed, draft)
     last = Place { ..place, index: place.index + pieces.size - 1 }
     reword(edit paired, place, was.space, pieces)
-    spills.note(edit paired, place, :opening, draft.margins.opening)
-    spills.note(edit paired, last, :ending, draft.margins.ending)
+    spills.add(edit paired, place, :opening, opening)
+    spills.add(edit paired, last, :ending, ending)
   }
 }
 
@@ -129,6 +130,8 @@ pub fn delete(edit paired: Alignment, place: Place) {
 // them.
 pub fn confirm(edit paired: Alignment, at: Size) {
   require at < paired.pairings.size
+  claim confirms(old paired.pairings, paired.pairings, at) and has_same_texts(old paired, paired)
+  claim accepts_nothing(old paired.pairings, paired.pairings)
 
   around = Side.all.flat_map(side => {
     [gaps.before(paired, Place { at, side }), gaps.before(paired, Place { at: at + 1, side })]

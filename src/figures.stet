@@ -18,13 +18,20 @@ pub fn Figure.end(self) -> Size { @start + @written.size }
 // The values of the figures on each side of a pairing, sorted. There are none if it isn't compared.
 pub data Tally { left: List<Text> = [], right: List<Text> = [] }
 
-pub fn Tally.of(left: [Sentence], right: [Sentence]) -> Tally {
+// All that a sentence's figures depend on.
+pub data Source { text: Str, starts_line: Bool }
+
+pub fn sources(sentences: [Sentence]) -> List<Source> {
+  sentences.map(s => Source { text: s.text, starts_line: s.starts_line() })
+}
+
+pub fn Tally.of(left: [Source], right: [Source]) -> Tally {
   // Two sides that both have a sentence only agree if they have each figure equally often.
   claim if left.any(s => s.text != "") and right.any(s => s.text != "") and not result.differs() {
     is_permutation(values_in(left), values_in(right))
   }
 
-  if left.all(s => s.is_deleted()) or right.all(s => s.is_deleted()) { return Tally {} }
+  if left.all(s => s.text == "") or right.all(s => s.text == "") { return Tally {} }
   Tally { left: values_in(left).sorted(), right: values_in(right).sorted() }
 }
 
@@ -34,8 +41,8 @@ pub fn Tally.on(self, side: Side) -> [Text] {
   if side is :left { @left } else { @right }
 }
 
-fn values_in(sentences: [Sentence]) -> List<Text> {
-  sentences.flat_map(s => read_all(s.text, s.starts_line()).map(figure => figure.value))
+fn values_in(sentences: [Source]) -> List<Text> {
+  sentences.flat_map(s => read_all(s.text, s.starts_line).map(figure => figure.value))
 }
 
 // For each sentence, the figures that are left once each of `others` has matched the first it can.

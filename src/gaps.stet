@@ -1,7 +1,7 @@
 // The spacing between the sentences that are in a text's file. A deleted sentence lies in one of
 // those gaps, and remembers the spacing that it had on each side, so that the gap can be taken
 // apart again.
-import ./alignment { Alignment, Place }
+import ./alignment { Alignment, Place, but_for_surroundings, has_same_texts }
 import ./marks { has_same_reviews, is_edit }
 import ./pairing { Side }
 import ./prose { Margins, Piece, line_breaks }
@@ -227,7 +227,8 @@ fn space_after(edit paired: Alignment, gap: Gap) -> Text {
 // Gives each deleted sentence in the gap its two parts.
 pub fn remember(edit paired: Alignment, gap: Gap) {
   claim is_edit(old paired, paired, gap.side) and has_same_reviews(old paired, paired)
-  claim is_respaced(old paired, paired)
+  claim is_respaced(old paired, paired) and has_same_texts(old paired, paired)
+  claim but_for_surroundings(paired.pairings) == but_for_surroundings(old paired.pairings)
 
   for n, place in gap.deleted {
     had = surroundings(paired, place)

@@ -70,6 +70,7 @@ pub fn catch_up(edit paired: Alignment, side: Side, text: Str) -> Int {
 
 // Puts the added sentences in a stretch that begins at `start`, around its deleted ones.
 fn fill(edit paired: Alignment, start: Place, stretch: Stretch, added: [Piece]) {
+  proved require stretch.was[0].side == start.side
   claim is_edit(old paired, paired, start.side)
 
   var above = added

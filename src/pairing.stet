@@ -1,7 +1,7 @@
 // One pairing: the sentences of the left text and of the right that should say the same thing, and
 // their review marks and figures.
 import ./alignment
-import ./figures { Figure, Tally }
+import ./figures { Figure, Tally, sources }
 import ./gaps { Surroundings }
 import ./prose { Piece }
 import ./spills { Spill }
@@ -107,7 +107,7 @@ pub type Pairing {
   claim @left.all(s => knows_causes(s, @right)) and @right.all(s => knows_causes(s, @left))
 
   // The tally is never out of date, and only a difference is ever accepted.
-  claim @tally == Tally.of(@left, @right)
+  claim @tally == Tally.of(sources(@left), sources(@right))
   claim if @is_accepted { @tally.differs() }
 
 pub fn Pairing.of(left: [Sentence], right: [Sentence], is_pinned: Bool = false) -> Pairing {
@@ -118,7 +118,7 @@ pub fn Pairing.of(left: [Sentence], right: [Sentence], is_pinned: Bool = false) 
   var on_left = copy left, on_right = copy right
   mark(edit on_left, right)
   mark(edit on_right, left)
-  tally = Tally.of(on_left, on_right)
+  tally = Tally.of(sources(on_left), sources(on_right))
   Pairing { left: on_left, right: on_right, is_pinned, tally }
 }
 
@@ -222,9 +222,14 @@ pub fn Pairing.with_surroundings(
   surroundings: Surroundings,
 ) -> Pairing {
   require index < @on(side).size
+  claim result.on(side)
+    == @on(side)[..index] + [Sentence { ..@on(side)[index], surroundings }] + @on(side)[index + 1..]
+  claim result.on(side.other()) == @on(side.other()) and result.tally == @tally
+  claim result.is_pinned == @is_pinned and result.is_accepted == @is_accepted
 
   var own = copy @on(side)
   own[index].surroundings = surroundings
+  prove sources(own) == sources(@on(side))
   if side is :left { Pairing { ..self, left: own } } else { Pairing { ..self, right: own } }
 }
 
@@ -299,7 +304,7 @@ pub fn Pairing.confirmed(self) -> Pairing? {
   (left, right) = (as_agreed(@left), as_agreed(@right))
   if left.size + right.size == 0 { return none }
 
-  tally = Tally.of(left, right)
+  tally = Tally.of(sources(left), sources(right))
   Pairing { left, right, is_pinned: @is_pinned, tally }.succeeding(self)
 }
 
@@ -317,7 +322,7 @@ pub fn Pairing.without_blank_lines(self) -> Pairing? {
   if left == @left and right == @right { return self }
   if left.size + right.size == 0 { return none }
 
-  tally = Tally.of(left, right)
+  tally = Tally.of(sources(left), sources(right))
   Pairing { left, right, is_pinned: @is_pinned, tally }
 }
 

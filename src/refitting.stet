@@ -21,6 +21,8 @@ pub fn Stretch.has_deleted(self) -> Bool { @deleted.size + @was[0].deleted.size 
 // Returns the gap that has all the stretch's deleted sentences, and how many added ones it follows.
 // `paragraph_break` stands in for a margin that no longer is one.
 pub fn Stretch.refitted(self, paragraph_break: Str) -> (Gap, Size) {
+  claim result.0.side == @was[0].side
+
   var gap = Gap.joining(@was, @deleted), inner = copy @now
   if gap.above is none { inner[0] = paragraph_break }
   if gap.below is none { inner[inner.size - 1] = paragraph_break }

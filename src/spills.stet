@@ -31,8 +31,15 @@ pub fn put(edit paired: Alignment, place: Place, end: End, spacing: Str) {
   gaps.set(edit paired, Gap { ..end.with_part(gap, end.adding(end.part(gap), spacing)), space })
 }
 
-// Remembers that a rewording has put that spacing there.
-pub fn note(edit paired: Alignment, place: Place, end: End, spacing: Str) {
+// Puts it there as part of a rewording, with which it will go again.
+pub fn add(edit paired: Alignment, place: Place, end: End, spacing: Str) {
+  claim is_edit(old paired, paired, place.side)
+
+  put(edit paired, place, end, spacing)
+  note(edit paired, place, end, spacing)
+}
+
+fn note(edit paired: Alignment, place: Place, end: End, spacing: Str) {
   claim is_edit(old paired, paired, place.side)
 
   if spacing.is_empty() { return }
