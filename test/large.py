@@ -158,3 +158,29 @@ assert listed.count("Figures accepted: 12 | 18\n") == 100
 editor = Editor()
 editor.press("", f"{5 * ARTICLES - 100} outstanding")
 editor.quit()
+
+# In a new folder, another program adds an article before all the others, and renumbers them.
+shutil.rmtree("review")
+write("left.txt", left)
+write("right.txt", left)
+editor = Editor()
+editor.press("", "0 outstanding")
+editor.press("s", "Saved")
+editor.quit()
+renumbered = re.sub(r"Article (\d+)", lambda found: f"Article {int(found[1]) + 1}", left)
+write("left.txt", f"Article 1\n\nObservers may attend.\n\n{renumbered}")
+editor = Editor()
+editor.press("", f"{ARTICLES + 1:,} sentences changed")
+editor.press("s", f"list of {ARTICLES + 1:,} outstanding")
+editor.quit()
+for pair in json.loads(read("review/pairings.json"))["pairings"]:
+    if pair["right"] and pair["right"][0]["text"].startswith("The"):
+        assert pair["left"] == pair["right"]
+
+# It then deletes all of the other text but its first heading, and three sentences are put back.
+write("right.txt", "Article 1\n")
+editor = Editor()
+editor.press("", f"{6 * ARTICLES - 1:,} sentences changed")
+editor.press("l\x1b[Fwkkwjws", "Saved")
+editor.quit()
+assert read("right.txt") == f"Article 1\n\n{' '.join(re.findall(r'The[^.]*[.]', left)[-3:])}\n\n"
