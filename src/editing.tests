@@ -222,7 +222,7 @@ test "the first two sentences of a paragraph come back in it, latest deletion fi
 
 type Choices = List<u8> where it.size <= 3
 
-test "a deleted sentence is set off as if it had been typed there" (
+test "retyping a deleted sentence sets it off as putting it back does" (
   left_text: Scraps,
   right_text: Scraps,
   deletions: Choices,
@@ -241,4 +241,13 @@ test "a deleted sentence is set off as if it had been typed there" (
     // Typing gives a line break the file's ending, and not the one that it had.
     expect paired.text(:left).replace("\r", "") == typed.text(:left).replace("\r", "")
   }
+}
+
+test "a first paragraph that's written again is set off as the old one was" {
+  text = "One.\n\n\nTwo.\n"
+  var paired = Alignment.of(text, text)
+  delete(edit paired, left(0))
+  confirm(edit paired, 0)
+  write(edit paired, left(0), "One.")
+  expect paired.text(:left) == text
 }

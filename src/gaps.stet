@@ -146,6 +146,7 @@ pub fn set(edit paired: Alignment, gap: Gap) {
 
   space = space_after(edit paired, gap)
   sentence = paired.sentence(place) else panic("a gap comes before a sentence")
+  if gap.above is none and line_breaks(sentence.space) > 1 { return }
   paired.respace(place, Piece { space, text: sentence.text })
 }
 
@@ -176,7 +177,7 @@ pub fn open(edit paired: Alignment, place: Place, space: Str, link: Text? = none
 
   var opening = Text(space), ending = copy own
   if is_first {
-    (opening, ending) = (own, with_indent(paragraph_break(paired, place.side), own))
+    (opening, ending) = (own, with_indent(first_break(paired, gap), own))
   } else if line_breaks(space) > 0 and (is_last or line_breaks(own) > 0) {
     // A new line doesn't end as the one above it does.
     (opening, ending) = (with_tail(space, own), spacing.cut_tail(own).1)
@@ -196,6 +197,18 @@ pub fn open(edit paired: Alignment, place: Place, space: Str, link: Text? = none
     Gap { ..gap, below: place, deleted: gap.deleted[..n], parts: gap.parts[..n] + [opening] },
     Gap { ..gap, above: place, deleted: gap.deleted[n..], parts: [ending] + gap.parts[n + 1..] },
   )
+}
+
+// A text's first sentence keeps a paragraph break as its space, in case one is put before it.
+fn first_break(paired: Alignment, gap: Gap) -> Text {
+  if gap.deleted.is_empty()
+      and gap.below is some(place)
+      and paired.sentence(place) is some(first)
+      and line_breaks(first.space) > 1 {
+    return first.space
+  }
+
+  paragraph_break(paired, gap.side)
 }
 
 pub fn paragraph_break(paired: Alignment, side: Side) -> Text {
@@ -282,7 +295,7 @@ fn previous(paired: Alignment, place: Place) -> Place? {
 }
 
 // The first sentence at this place or after it, even if it's deleted.
-pub fn first_from(paired: Alignment, place: Place) -> Place? {
+fn first_from(paired: Alignment, place: Place) -> Place? {
   for at in place.at..paired.pairings.size {
     index = if at == place.at { place.index } else { 0 }
     if index < paired.pairings[at].on(place.side).size { return Place { ..place, at, index } }

@@ -714,3 +714,16 @@ test "w brings back a sentence that was deleted in an earlier run" with scenario
     expect_files(public_reports, rapports_publics)
   })
 }
+
+test "d and then w gives the file back, here or after another program's deletion" with scenarios {
+  rows = "Cod\tNorth\t100\t\n\tHake\tIt is allowed.\t40\t"
+  with_texts(() => {
+    is_elsewhere = each(false, true)
+    save_texts(rows, rows, if is_elsewhere { "" } else { "jjdkkd" })
+    if is_elsewhere { write_file("en.txt", "Hake\tIt is allowed.") }
+    editor = start_showing("(deleted)")
+    press(editor, "wjjws", "list of 0 outstanding")
+    quit(editor)
+    expect_files(rows, rows)
+  })
+}

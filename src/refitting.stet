@@ -39,16 +39,14 @@ pub fn Stretch.refitted(self, paragraph_break: Str) -> (Gap, Size) {
 // Deleted sentences need a gap that has room for their own breaks. If they end the line or the
 // paragraph above, it's the first that ends that, and otherwise the last.
 fn best_place(gap: Gap, spaces: [Text]) -> Size {
-  var own = gap.parts.map(part => level(part))
-  last = own.size - 1
-  needed = own[
-    if gap.above is none { 1 } else { 0 }..own.size - if gap.below is none { 1 } else { 0 }
-  ].max() else 0
-  if gap.above is none { own[0] = 2 }
-  if gap.below is none { own[last] = 2 }
+  own = gap.parts.map(part => level(part))
+  (is_opening, is_ending, last) = (gap.above is none, gap.below is none, gap.deleted.size)
 
-  if own[0] < own[last]
-      and spaces.find_where(space => level(space) >= max(needed, own[0] + 1)) is some(at) {
+  // A margin ends a paragraph, but needs no room.
+  (top, bottom) = (if is_opening { 2 } else { own[0] }, if is_ending { 2 } else { own[last] })
+  (from, to) = (if is_opening { 1 } else { 0 }, if is_ending { last } else { last + 1 })
+  needed = own[from..to].max() else 0
+  if top < bottom and spaces.find_where(space => level(space) >= max(needed, top + 1)) is some(at) {
     return at
   }
 
