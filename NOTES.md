@@ -1,16 +1,12 @@
 # Notes
 
 ## Open questions
-- **Does `w` clear the mark of a former partner, after a break or a realigning?** Taken as yes, since
-  the edit is undone. It clears no mark that's also for another change, even a confirmed one (rule 4).
-- **What is a mark in an older folder for?** The folder doesn't say. It's taken to be for the changed
-  sentences that it's paired with when the folder is opened. If there are none, only `c` clears it.
-- **Does `w` take back spacing that the change left beside the sentence,** such as the tabs before an
-  emptied column? Taken as yes, or the row would have them twice. An older folder has no record of
-  that spacing, so there it stays.
-- **Should a deleted sentence's paragraph come back exactly as it was?** Taken as no, since the ticket
-  says "as if I had typed it there". So, as with typing, putting back a paragraph's sentences in the
-  order that they were deleted leaves each starting a paragraph. Latest first keeps them together.
+- **Does a deleted sentence get its old spacing if another program has since put a line break there?**
+  Taken as no, since that would join two paragraphs (rule 14). The break stays, after the sentence.
+- **Is a tab "only a space" between a heading's number and further words?** Taken as no, so
+  `Article 5<TAB>Reports are public.` is still a heading in the list.
+- **Should `r` go by the words after a renumbering too?** Taken as no, since it works as before. It goes
+  by numbers and lengths, so it can give a new article the translation that still has that number.
 
 ## Rules that must always hold
 1. Every sentence belongs to exactly one pairing, even if its other side is empty, and pairings
@@ -28,6 +24,12 @@
 10. Comparing and accepting figures change no text, pairing, pin or review mark.
 11. After `w`, the sentence reads exactly as it did when it was last agreed.
 12. `w` changes the words of no other sentence, and not a byte of the other text.
+13. If I only reword or delete sentences, and then put each back with `w`, in any order, the file is
+    byte for byte as it began.
+14. Deleting, putting back, retyping or adding a sentence never joins its paragraph to another, or to
+    a heading.
+15. Renumbering alone never gives a sentence another's partner or Was wording, within the limits that
+    README.md gives.
 
 ## Other rules
 - A mark belongs to its sentence, and stays with it through a break or a realigning. A changed
@@ -64,14 +66,18 @@
   the sentence, which the edit box doesn't show.
 - Adding or deleting a line leaves the spacing at both ends of the other lines alone. A sentence
   that's deleted from a line that has others takes one of the gaps beside it.
+- An empty side has no spacing of its own, even if a confirmed deletion emptied it. What's written
+  there, with Enter or `a`, begins a line if the other text begins one anywhere in what's missing up to
+  there. The next sentence joins that line if their partners share one.
 - Sentences stay divided as they were saved, however another program spaces or wraps them, and even
   if the file would divide otherwise. If one of them is reworded there, a neighbor that runs into it,
   with nothing between them that ends a sentence, counts as changed too. A line break beside a new
   word divides as it would in any file, but a word that only has a different figure isn't new.
 - In a text that was changed in another program, an unchanged paragraph keeps its own sentences,
-  unless it has been moved past another. Otherwise a sentence that repeats is taken to be the copy
-  that leaves the fewest sentences added or deleted. That isn't worked out in a stretch of over
-  1,000 sentences that are all repeated or changed, where a neighbor's partner may get the mark.
+  unless it has been moved past another. One that's only a heading, or only repeated sentences, also
+  gives way to a sentence that's been moved past it. Otherwise a sentence that repeats is taken to be
+  the copy that leaves the fewest sentences added or deleted. That isn't worked out in a stretch of
+  over 1,000 sentences that are all repeated or changed, where a neighbor's partner may get the mark.
 - A sentence ends at a stop, a blank line, or a line break that doesn't look like wrapping. Common
   abbreviations, initials and labels such as "1." don't end one, and nor does "Annex A.".
 - An added sentence has no partner until a realigning or a pin gives it one, unless it was typed
@@ -97,11 +103,20 @@
 - The sentence keeps its own mark. A sentence that the same edit added stays, and so does its
   partner's mark.
 - A sentence that was added and then reworded or deleted still has no earlier wording.
-- Spacing that a rewording left at either end of the sentence goes, unless lines have been added or
-  taken away there since. Of another program's, that's only what it left on the sentence's own line,
-  by taking away the words at that end. Spacing that was typed there by itself stays.
-- A deleted sentence remembers whether it began a line or a paragraph, even if another program deleted
-  it. In an older folder, one that another program deleted doesn't.
+- `w` clears the mark of a former partner too, after a break or a realigning, unless that mark is also
+  for another change, even a confirmed one.
+- A mark in an older folder is for the changed sentences that it's paired with when the folder is
+  opened. If there are none, only `c` clears it.
+- Spacing that a rewording here left at either end of the sentence goes, unless lines have been added
+  or taken away there since. Spacing that was typed there by itself stays, and so does any that an
+  older folder has no record of.
+- After another program's rewording, the tabs between two sentences of one row come back too. Other
+  spacing within a line only goes if it was left by taking away the words at that end. That program's
+  new lines stay, and so does spacing that it changed at another time.
+- A deleted sentence follows a later change of the file's line endings or margins.
+- A deleted sentence isn't put back into a line or a paragraph that's been added beside it, unless its
+  old neighbor was taken into that too. Sentences that another program adds go before or after it,
+  whichever keeps it with its own.
 
 ### Figures
 - A difference isn't a review mark. A pin doesn't excuse it, `c` doesn't accept it, and it goes as soon
