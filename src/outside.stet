@@ -5,7 +5,7 @@ import ./editing
 import ./gaps { Gap }
 import ./marks { is_edit }
 import ./matching { Part }
-import ./pairing { Pairing, Side }
+import ./pairing { Side }
 import ./prose { Piece, Prose }
 import ./refitting { Stretch }
 import ./spills
@@ -52,7 +52,7 @@ pub fn catch_up(edit paired: Alignment, side: Side, text: Str) -> Int {
     fill(edit paired, start, stretch, added)
     if i >= 0 {
       paired.rewrite(places[i], pieces[j])
-      keep_acceptance(edit paired, places[i], earlier.pairings[places[i].at])
+      keep_acceptance(edit paired, places[i], earlier)
     }
 
     (old_end, new_end) = (i, j)
@@ -60,8 +60,6 @@ pub fn catch_up(edit paired: Alignment, side: Side, text: Str) -> Int {
 
   (new_places, reworded) = (paired.places(side), matches.filter(((i, j)) => before[i] != after[j]))
   for (i, j) in reworded {
-    invariant is_edit(old paired, paired, side)
-
     spills.note_outside(edit paired, new_places[j], earlier, places[i])
   }
 
@@ -93,8 +91,10 @@ fn converted(gap: Gap, endings: (Text?, Text?)) -> Gap {
 
 // The sentences are taken in one at a time, so a figure that has moved between two of a pairing's
 // own seems for a moment to have changed.
-fn keep_acceptance(edit paired: Alignment, place: Place, was: Pairing) {
-  now = paired.pairings[place.at]
+fn keep_acceptance(edit paired: Alignment, place: Place, earlier: Alignment) {
+  claim if is_edit(earlier, old paired, place.side) { is_edit(earlier, paired, place.side) }
+
+  (was, now) = (earlier.pairings[place.at], paired.pairings[place.at])
   if was.acceptance_covers(now) and now.on(place.side).size == was.on(place.side).size {
     paired.set_acceptance(place.at, true)
   }
