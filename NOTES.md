@@ -126,13 +126,3 @@ These are the ones that neither SPEC.md nor README.md gives.
 - A mark that doesn't say what it's for is for the changed sentences that it's paired with when the
   folder is opened. If there are none, only `c` clears it.
 - Spacing that a rewording left beside a sentence stays after `w`, if the folder has no record of it.
-
-### Limits
-- Realigning looks about 240 sentences either way from where article numbers and figures lead, so a
-  longer gap with none needs a pin.
-- Which copy of a sentence another program changed isn't worked out in a stretch of over 1,000
-  sentences that are all repeated or changed, where a neighbor's partner may get the mark.
-- If a signal or a lost terminal ends the program with unsaved changes, the texts are left alone,
-  and copies go in the review folder as left-N.txt and right-N.txt. Unsaved pins, confirmations and a
-  draft that's still being typed are lost.
-- Right-to-left text is paired and saved correctly, but isn't reordered on the screen.
