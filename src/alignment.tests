@@ -1,4 +1,4 @@
-import ./samples { english, french, outline }
+import ./tests/samples { english, french, outline }
 
 test "a treaty is paired, with one sentence matching two" {
   expect outline(Alignment.of(english, french)) == "1-1 1-1 1-2 1-1 1-1 1-1"

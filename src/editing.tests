@@ -1,6 +1,6 @@
 import ./outside
 import ./pairing { Pairing, Side }
-import ./samples { Scraps, english, french, outline, some_place, text_from }
+import ./tests/samples { Scraps, english, french, outline, some_place, text_from }
 
 fn left(at: Size) -> Place { Place { at, side: :left } }
 

@@ -3,7 +3,8 @@ import ./app { Draft }
 import ./editing
 import ./navigation
 import ./prose { Prose }
-import ./samples { Reviser }
+import ./tests/reviser { Reviser, reopened }
+import ./tests/samples
 import ./saved
 
 const reports = "Article 2\nReports\n\nReports are public.  They are free. Fees are waived.\n"
@@ -44,7 +45,7 @@ test "a paragraph comes back by itself, though the other text runs it into the n
   if each(false, true) {
     reviser.delete(1)
   } else {
-    reviser.reopen_with("Reports are public.\n\nAppeals are free.\n")
+    reviser.reopen("Reports are public.\n\nAppeals are free.\n")
   }
 
   if each(false, true) { reviser.put_back(1) } else { reviser.write(1, "Fees are due in March.") }
@@ -151,9 +152,8 @@ fn Reviser.perform(edit self, deed: Deed, number: Size, new_word: Str, may_inden
 
 // A change that runs two sentences together does more than reword or delete one, and is left out.
 fn Reviser.change_elsewhere(edit self, runs: [Text], run_count: Int) {
-  var later = copy self
-  later.reopen_with(runs.join(""))
-  if runs_of(later.app.paired()).size == run_count { self = later }
+  later = reopened(@app.paired(), runs.join("")).paired
+  if runs_of(later).size == run_count { self = Reviser.starting_with(later) }
 }
 
 test "whatever is reworded or deleted, putting it all back in any order gives the file as it began" (
@@ -343,7 +343,7 @@ test "a deleted sentence fits what another program has since done around it" {
   )
   var reviser = Reviser.of(text, text)
   reviser.delete(if text.starts_with("A1") { 1 } else { 0 })
-  reviser.reopen_with(revised)
+  reviser.reopen(revised)
   for number in 0..5 { reviser.put_back(number) }
   expect reviser.text() == expected
 }
@@ -351,7 +351,7 @@ test "a deleted sentence fits what another program has since done around it" {
 test "the blank lines that another program left outlast a neighbor's deletion, and its rewording" {
   text = "One.\n\nTwo.\n\nSix.\n"
   var reviser = Reviser.of(text, text)
-  reviser.reopen_with("One.\n\n\n\nSix.\n")
+  reviser.reopen("One.\n\n\n\nSix.\n")
   number = each(0, 2)
   reviser.write(number, each("", "\tTen.\t"))
   reviser.put_back(number)

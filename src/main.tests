@@ -4,7 +4,7 @@ import extra/tui
 import server/scenarios {
   HostProcess, becomes_true, main_host, read_file, run_command, start_command, write_file,
 }
-import ./samples { public_reports, rapports_publics }
+import ./tests/samples { public_reports, rapports_publics }
 
 const arguments = "en.txt fr.txt review"
 const english = "Article 1\n\nIt lasts 10 years. Nobody may leave.\n"

@@ -1,7 +1,7 @@
 import ./outstanding
 import ./pairing { Pairing }
 import ./picking
-import ./samples { Scraps, english, french, outline, some_place, text_from }
+import ./tests/samples { Scraps, english, french, outline, some_place, text_from }
 
 test "a sentence that was reworded elsewhere marks its partner, and keeps its pin" {
   var paired = Alignment.of(english, french)

@@ -1,6 +1,6 @@
 import ./alignment { Place }
 import ./editing
-import ./samples { english, french }
+import ./tests/samples { english, french }
 
 const names: (Text, Text) = ("en.txt", "fr.txt")
 

@@ -1,4 +1,4 @@
-import ./samples { english, french, outline }
+import ./tests/samples { english, french, outline }
 
 fn left(at: Size) -> Place { Place { at, side: :left } }
 

@@ -1,7 +1,8 @@
 import ./alignment { Place }
 import ./editing
 import ./outstanding
-import ./samples { english, french }
+import ./tests/samples { english, french }
+import ./tests/reviser { reopened }
 
 test "pins, breaks and marks are read back as they were" {
   var paired = Alignment.of(english, french)
@@ -9,7 +10,7 @@ test "pins, breaks and marks are read back as they were" {
   editing.delete(edit paired, Place { at: 0, side: :right })
   paired.set_pin(3, true)
   paired.break_up(2)
-  expect resume(encode(paired), paired.text(:left), paired.text(:right)) == Resumed { paired }
+  expect reopened(paired) == Resumed { paired }
 }
 
 test "texts in the other order are refused" {
@@ -107,7 +108,7 @@ test "a new change doesn't get the number of a confirmed one that a saved mark i
   editing.write(edit paired, Place { at: 0, side: :left }, "Two.")
   paired.break_up(0)
   paired.confirm(0)
-  resumed = resume(encode(paired), "Six.", "Un.").paired
+  resumed = reopened(paired, "Six.").paired
   expect resumed.pairings[1].right[0].marked_for == [1] and resumed.pairings[0].left[0].change == 2
 }
 

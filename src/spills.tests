@@ -1,14 +1,11 @@
 import ./editing
-import ./samples { Reviser, Scraps, some_place, text_from }
+import ./tests/reviser { Reviser, reopened }
+import ./tests/samples { Scraps, some_place, text_from }
 import ./saved
 
 fn left(at: Size) -> Place { Place { at, side: :left } }
 
 const rows = "\u{feff}Cod\tNorth\t\t500\t\n\tEel\tSouth\t\t70\r\n"
-
-fn restarted(paired: Alignment, text: Str) -> Alignment {
-  saved.resume(saved.encode(paired), text, paired.text(:right)).paired
-}
 
 test "rows whose outer columns were emptied are put back as they were, in either order" {
   var paired = Alignment.of(rows, "")
@@ -17,7 +14,7 @@ test "rows whose outer columns were emptied are put back as they were, in either
   editing.write(edit paired, left(1), "\tSouth")
   expect paired.text(:left) == "\u{feff}\tWest\t\t\t\n\t\tSouth\t\t\r\n"
 
-  paired = restarted(paired, paired.text(:left))
+  paired = reopened(paired).paired
   first = each(0, 1)
   for at in [first, 1 - first] { editing.put_back(edit paired, left(at)) }
   expect paired.pairings == Alignment.of(rows, "").pairings
@@ -75,7 +72,7 @@ test "rows whose outer columns were emptied in another program are put back as t
     revised = revised.replace(cell, "")
   }
 
-  var paired = restarted(Alignment.of(text, ""), revised)
+  var paired = reopened(Alignment.of(text, ""), revised).paired
   for at in 0..3 { editing.put_back(edit paired, left(at)) }
   expect paired.text(:left) == text
 }
@@ -87,12 +84,12 @@ test "spacing that was already there stays, and so do another program's new line
     (text.replace("\n", "\r\n"), text.replace("\n", "\r\n")),
     (text.replace("\n\n", " \n\n\n  "), text.replace("\n\n", "\n\n\n")),
   )
-  var paired = restarted(
+  var paired = reopened(
     Alignment.of(text, ""),
     revised
       .replace("Reports are public", "Lists are kept")
       .replace("Fees are due", "Dues are paid"),
-  )
+  ).paired
   for at in 0..2 { editing.put_back(edit paired, left(at)) }
   expect paired.text(:left) == expected
 }
@@ -100,14 +97,14 @@ test "spacing that was already there stays, and so do another program's new line
 test "so does an indent from a separate change, and new spacing within a line" {
   var reviser = Reviser.of("One. Two.\n", "")
   versions = each(["Six. Ten.\n", "\tSix. Ten. \n"], ["\tOne. Two. \n", "\tSix.  Ten. \n"])
-  for version in versions { reviser.reopen_with(version) }
+  for version in versions { reviser.reopen(version) }
   for number in 0..2 { reviser.put_back(number) }
   expect reviser.text() == versions[1].replace("Six", "One").replace("Ten", "Two")
 }
 
 test "a file's own margins aren't taken for what an emptied column left there" {
   text = "\tCod\tNorth\t500\t\n"
-  var paired = restarted(Alignment.of(text, ""), "\t\tNorth\t\t\n")
+  var paired = reopened(Alignment.of(text, ""), "\t\tNorth\t\t\n").paired
   editing.put_back(edit paired, left(0))
   expect paired.text(:left) == text
 }
@@ -142,7 +139,7 @@ test "a row whose first or last column was filled or emptied elsewhere is put ba
   )
   text = "Cod\t10\t20\n{row}\n"
   var reviser = Reviser.of(text, text)
-  reviser.reopen_with("Cod\t10\t20\n{revised}\n")
+  reviser.reopen("Cod\t10\t20\n{revised}\n")
   reviser.put_back(1)
   expect reviser.text() == text and reviser.outstanding() == []
 }
@@ -171,9 +168,7 @@ test "whatever another program does to a row's columns, putting it back gives th
   below = if is_bottom { "" } else { "\r\n\tEel\t30\n" }
   text = "{above}{row_of(first, "North")}{below}"
   var reviser = Reviser.of(text, text)
-  for at, cells in revisions {
-    reviser.reopen_with("{above}{row_of(cells, "Zone{at}")}{below}")
-  }
+  for at, cells in revisions { reviser.reopen("{above}{row_of(cells, "Zone{at}")}{below}") }
 
   for number in 0..4 {
     reviser.put_back(if is_backward { 3 - number } else { number })
@@ -186,7 +181,7 @@ test "a sentence gets back the indent that a deleted one had left it, even once 
   text = "Cod\t10\n\tIt is allowed.\t14\t40\n"
   var reviser = Reviser.of(text, text)
   reviser.delete(1)
-  reviser.reopen_with("Cod\t10\nLing\t14\t40\n")
+  reviser.reopen("Cod\t10\nLing\t14\t40\n")
   reviser.go_to(1)
   is_confirmed = each(false, true)
   if is_confirmed { reviser.app.confirm() }
@@ -198,7 +193,7 @@ test "a line that a neighbor's rewording has ended isn't taken for the one that 
   text = "One.\tTwo.\n"
   var reviser = Reviser.of(text, text)
   reviser.delete(1)
-  reviser.reopen_with("Six.\t\t\n")
+  reviser.reopen("Six.\t\t\n")
   for typed in ["Ten.", "\t\nTwelve."] { reviser.write(1, typed) }
   for number in 0..2 { reviser.put_back(number) }
   expect reviser.text() == text

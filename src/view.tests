@@ -1,48 +1,14 @@
-// A Session runs the view with no terminal.
 import random
 import ./alignment { Alignment, Place }
 import ./figures { Tally }
 import ./pairing { Pairing, Sentence }
-import ./samples { english, french, outline }
+import ./tests/samples { english, french, outline }
 import ./saved
+import ./tests/reviser { Reviser, end, page_down, page_up, reopened, share_a_row, writing }
 
-const page_up = "\x1b[5~"
-const page_down = "\x1b[6~"
-const end = "\x1b[F"
-
-data Desk { app: App, session: ui.Session }
-
-fn Desk.of(paired: Alignment, size: (Int, Int) = (80, 24)) -> Desk {
-  var desk = Desk { app: App.new(paired, ("en.txt", "fr.txt")), session: ui.Session.new(size) }
-  _ = desk.frame()
-  desk
-}
-
-fn Desk.with_texts(left: Str, right: Str, size: (Int, Int) = (80, 24)) -> Desk {
-  Desk.of(Alignment.of(left, right), size)
-}
-
-fn Desk.new() -> Desk { Desk.with_texts(english, french) }
-
-fn Desk.frame(edit self) -> tui.Frame {
-  @session.render((edit provider) => with ui.View = edit provider {
-    _ = show(edit @app, has_saved_pairings: true)
-  })
-}
-
-// Types the keys, and returns the text on the screen.
-fn Desk.press(edit self, keys: Str) -> Text {
-  @session.send_keys(keys)
-  @frame().text()
-}
-
-fn Desk.highlights(edit self, keys: Str, text: Str) -> Bool {
+fn Reviser.highlights(edit self, keys: Str, text: Str) -> Bool {
   @session.send_keys(keys)
   ui.highlighted_text(@frame()).contains(text)
-}
-
-fn share_a_row(screen: Str, left: Str, right: Str) -> Bool {
-  screen.lines().any(line => line.contains(left) and line.contains(right))
 }
 
 fn articles(word: Str, body: Str) -> Text {
@@ -50,120 +16,120 @@ fn articles(word: Str, body: Str) -> Text {
 }
 
 test "partners start on the same row" {
-  var desk = Desk.new()
-  screen = desk.press("")
+  var reviser = Reviser.new()
+  screen = reviser.press("")
   expect share_a_row(screen, "The Parties shall", "Les Parties se")
   expect share_a_row(screen, "Its debts remain.", "Ses dettes subsistent.")
 }
 
 test "the cursor visits each sentence, and crosses to its partner" {
-  var desk = Desk.new()
-  expect desk.highlights("jj", "The Parties shall")
-  expect desk.highlights("\t", "Les Parties se")
-  expect desk.highlights("j", "Elles publient")
-  expect desk.highlights("hj", "Article 2")
-  expect desk.highlights("lk", "Elles publient")
+  var reviser = Reviser.new()
+  expect reviser.highlights("jj", "The Parties shall")
+  expect reviser.highlights("\t", "Les Parties se")
+  expect reviser.highlights("j", "Elles publient")
+  expect reviser.highlights("hj", "Article 2")
+  expect reviser.highlights("lk", "Elles publient")
 }
 
 test "both panes scroll together" {
-  var desk = Desk.with_texts(articles("Article", "It holds."), articles("Artikel", "Es gilt."))
-  expect share_a_row(desk.press("j".repeat(58)), "Article 30", "Artikel 30")
-  expect share_a_row(desk.press(end), "Article 60", "Artikel 60")
-  screen = desk.press(page_up)
+  var reviser = Reviser.of(articles("Article", "It holds."), articles("Artikel", "Es gilt."))
+  expect share_a_row(reviser.press("j".repeat(58)), "Article 30", "Artikel 30")
+  expect share_a_row(reviser.press(end), "Article 60", "Artikel 60")
+  screen = reviser.press(page_up)
   expect share_a_row(screen, "Article 53", "Artikel 53") and not screen.contains("Article 60")
 }
 
 test "a sentence that's taller than the screen can be read to its end" {
-  var desk = Desk.with_texts("First {"word ".repeat(200)}last.", "Court.")
-  expect not desk.press("").contains("last.")
-  expect desk.press(page_down).contains("last.")
-  expect desk.press("k").contains("First")
-}
-
-fn Desk.marked(self) -> List<Int> {
-  pairings = @app.paired().pairings
-  List.filled_by(pairings.size, at => at).filter(at => pairings[at].needs_review())
+  var reviser = Reviser.of("First {"word ".repeat(200)}last.", "Court.")
+  expect not reviser.press("").contains("last.")
+  expect reviser.press(page_down).contains("last.")
+  expect reviser.press("k").contains("First")
 }
 
 test "editing either side marks its partner, until the pair is confirmed" {
-  var desk = Desk.new()
-  expect share_a_row(desk.press("{end}\r All of them.\r"), "Its debts remain.", "!  Ses dettes")
-  expect desk.press("kkl\r bis\r").contains("!  Article 2")
-  expect desk.marked() == [3, 5]
-  expect not desk.press("c").contains("!  Article 2") and desk.marked() == [5]
+  var reviser = Reviser.new()
+  expect share_a_row(reviser.press("{end}\r All of them.\r"), "Its debts remain.", "!  Ses dettes")
+  expect reviser.press("kkl\r bis\r").contains("!  Article 2")
+  expect reviser.marked() == [3, 5]
+  expect not reviser.press("c").contains("!  Article 2") and reviser.marked() == [5]
 }
 
 test "undoing an edit takes away its mark, and redoing it brings that back" {
-  var desk = Desk.new()
-  before = desk.app.paired().text(:left)
-  expect desk.press("jd").contains("(deleted) The catch")
-  _ = desk.press("\r\x15No catch.\ruu")
-  expect desk.marked() == [] and desk.app.paired().text(:left) == before
-  expect desk.press("u").contains("nothing to undo")
-  expect desk.press("U").contains("!  Les captures")
+  var reviser = Reviser.new()
+  before = reviser.text()
+  expect reviser.press("jd").contains("(deleted) The catch")
+  _ = reviser.press("\r\x15No catch.\ruu")
+  expect reviser.marked() == [] and reviser.text() == before
+  expect reviser.press("u").contains("nothing to undo")
+  expect reviser.press("U").contains("!  Les captures")
 }
 
 test "undoing a later edit leaves the mark of an earlier one, and so does undoing a confirmation" {
-  var desk = Desk.new()
-  _ = desk.press("\r bis\r\r ter\r{each("u", "cu")}")
-  expect desk.marked() == [0]
+  var reviser = Reviser.new()
+  _ = reviser.press("\r bis\r\r ter\r{each("u", "cu")}")
+  expect reviser.marked() == [0]
 }
 
 test "a draft that's canceled or left alone changes nothing" {
-  var desk = Desk.with_texts("The Parties\nshall meet.", "Elles se voient.")
-  _ = desk.press(each("\r\r", "\rqdc\x1b", "a \r"))
-  expect desk.app.history.now.number == 0 and desk.app.draft is none and not desk.session.has_quit()
+  var reviser = Reviser.of("The Parties\nshall meet.", "Elles se voient.")
+  _ = reviser.press(each("\r\r", "\rqdc\x1b", "a \r"))
+  expect reviser.app.history.now.number == 0
+    and reviser.app.draft is none
+    and not reviser.session.has_quit()
 }
 
 test "two empty texts can be typed into" {
-  var desk = Desk.with_texts("", "")
-  expect share_a_row(desk.press("jkdcfu{page_down}\rYes.\rl\rOui.\r"), "Yes.", "Oui.")
+  var reviser = Reviser.of("", "")
+  expect share_a_row(reviser.press("jkdcfu{page_down}\rYes.\rl\rOui.\r"), "Yes.", "Oui.")
 }
 
 test "a pin is shown, and the cursor stays on its sentence through a break and a realigning" {
-  var desk = Desk.new()
-  expect share_a_row(desk.press("p"), "Article 1", "═══")
-  expect desk.highlights("ljjjb", "Elles publient")
-  expect share_a_row(desk.press(""), "(no partner)", "Elles publient")
-  expect desk.highlights("r", "Elles publient") and not desk.press("").contains("(no partner)")
-  expect desk.press("r").contains("changed nothing")
+  var reviser = Reviser.new()
+  expect share_a_row(reviser.press("p"), "Article 1", "═══")
+  expect reviser.highlights("ljjjb", "Elles publient")
+  expect share_a_row(reviser.press(""), "(no partner)", "Elles publient")
+  expect reviser.highlights("r", "Elles publient")
+    and not reviser.press("").contains("(no partner)")
+  expect reviser.press("r").contains("changed nothing")
 }
 
 test "Space picks sentences for p to pin together" {
-  var desk = Desk.new()
-  expect desk.press("{end} ").contains("+Its debts")
-  expect share_a_row(desk.press("lk p"), "Its debts remain.", "═─#─═   Une Partie")
-  expect desk.press("kk jjjj p").contains("would cross")
-  expect not desk.press("\x1b").contains("+")
+  var reviser = Reviser.new()
+  expect reviser.press("{end} ").contains("+Its debts")
+  expect share_a_row(reviser.press("lk p"), "Its debts remain.", "═─#─═   Une Partie")
+  expect reviser.press("kk jjjj p").contains("would cross")
+  expect not reviser.press("\x1b").contains("+")
 }
 
 test "n and N go round the outstanding passages, which the status line counts" {
-  var desk = Desk.new()
-  expect desk.press("n").contains("Nothing is outstanding")
-  expect share_a_row(desk.press("jd{end}b\x1b[H"), "Pairing 1 of 7", "3 outstanding")
-  expect desk.press("n").contains("Pairing 2 of")
-  expect desk.press("nc").contains("Pin it if")
-  expect desk.press("nn").contains("Pairing 2 of") and desk.press("N").contains("Pairing 7 of")
+  var reviser = Reviser.new()
+  expect reviser.press("n").contains("Nothing is outstanding")
+  expect share_a_row(reviser.press("jd{end}b\x1b[H"), "Pairing 1 of 7", "3 outstanding")
+  expect reviser.press("n").contains("Pairing 2 of")
+  expect reviser.press("nc").contains("Pin it if")
+  expect reviser.press("nn").contains("Pairing 2 of")
+    and reviser.press("N").contains("Pairing 7 of")
 }
 
 test "the earlier wording is shown beside the partner that has to follow it" {
-  var desk = Desk.new()
-  screen = desk.press("{end}\r\x15Its debts lapse.\rl")
+  var reviser = Reviser.new()
+  screen = reviser.press("{end}\r\x15Its debts lapse.\rl")
   expect screen.contains("Was") and screen.contains("Its debts remain.")
 }
 
 test "the lost words at the end of a long sentence are shown" {
-  var desk = Desk.with_texts("It covers {"ships and ".repeat(50)}rafts.", "Il vise tout.")
-  expect desk.press("\r\x17boats.\r").contains("and rafts")
+  var reviser = Reviser.of("It covers {"ships and ".repeat(50)}rafts.", "Il vise tout.")
+  expect reviser.press("\r\x17boats.\r").contains("and rafts")
 }
 
 test "? explains the keys" {
-  var desk = Desk.new()
-  expect desk.press("?").contains("realign around the pins")
-  expect share_a_row(desk.press(""), "f ", "accept")
-    and desk.press("").contains("─#─ figures differ")
-  expect share_a_row(desk.press(""), "w ", "old wording") and desk.press("").contains("+ picked")
-  expect not desk.press("d\x1b").contains("realign around the pins") and desk.marked() == []
+  var reviser = Reviser.new()
+  expect reviser.press("?").contains("realign around the pins")
+  expect share_a_row(reviser.press(""), "f ", "accept")
+    and reviser.press("").contains("─#─ figures differ")
+  expect share_a_row(reviser.press(""), "w ", "old wording")
+    and reviser.press("").contains("+ picked")
+  expect not reviser.press("d\x1b").contains("realign around the pins") and reviser.marked() == []
 }
 
 table Action | keys: Str              | may_reword: Bool | may_clear_marks: Bool {
@@ -268,7 +234,7 @@ fn expect_rules(action: Action, cursor: Place, before: Alignment, after: Alignme
 }
 
 // Checks the rules after each action, and then that the result can be saved, and wholly undone.
-fn Desk.check_rules(edit self, actions: [Action], perform: fn(edit Desk, Action)) {
+fn Reviser.check_rules(edit self, actions: [Action], perform: fn(edit Reviser, Action)) {
   first = copy @app.paired()
   for action in actions {
     (before, cursor) = (copy @app.paired(), @app.cursor)
@@ -277,8 +243,7 @@ fn Desk.check_rules(edit self, actions: [Action], perform: fn(edit Desk, Action)
   }
 
   last = copy @app.paired()
-  expect saved.resume(saved.encode(last), last.text(:left), last.text(:right)).paired.pairings
-    == last.pairings
+  expect reopened(last).paired.pairings == last.pairings
   for _ in actions { perform(edit self, :undo) }
   expect @app.paired() == first
 }
@@ -292,8 +257,8 @@ test "the rules hold whatever is pressed, on a screen of any size" (
   rows: Extent,
 ) {
   set_time_limit(120s)
-  var desk = Desk.with_texts(english, french, (2 * columns, rows))
-  desk.check_rules(actions, (edit pressed, action) => _ = pressed.press(action.keys))
+  var reviser = Reviser.of(english, french, (2 * columns, rows))
+  reviser.check_rules(actions, (edit pressed, action) => _ = pressed.press(action.keys))
 }
 
 // Does what the action's keys do, without drawing the screen.
@@ -328,9 +293,9 @@ fn act(edit app: App, action: Action) {
 
 test "the rules hold over a run of 500 actions" (seed: u64) {
   set_time_limit(120s)
-  var rng = random.new(seed), desk = Desk.new()
+  var rng = random.new(seed), reviser = Reviser.new()
   actions = List.filled_by(500, _ => Action.all[rng.below(Action.all.size)])
-  desk.check_rules(actions, (edit used, action) => act(edit used.app, action))
+  reviser.check_rules(actions, (edit used, action) => act(edit used.app, action))
 }
 
 test "the rules hold when every passage starts with an accepted difference" (actions: Prelude) {
@@ -338,9 +303,9 @@ test "the rules hold when every passage starts with an accepted difference" (act
   for at in 0..paired.pairings.size { paired.set_acceptance(at, true) }
   expect paired.pairings.count(pair => pair.is_accepted) == 4
 
-  var desk = Desk.of(paired)
-  desk.app.go_to_pairing(2)
-  desk.check_rules(actions, (edit used, action) => act(edit used.app, action))
+  var reviser = Reviser.starting_with(paired)
+  reviser.app.go_to_pairing(2)
+  reviser.check_rules(actions, (edit used, action) => act(edit used.app, action))
 }
 
 // Spacing between two words.
@@ -396,19 +361,19 @@ test "retyping a word changes nothing else in either text" (
   // A file of one line wouldn't show which line endings to use.
   for pane in Side.all { paired.set_margins(pane, prose.split(text).margins) }
 
-  var desk = Desk.of(paired)
+  var reviser = Reviser.starting_with(paired)
   paste = "\r\x15\x1b[200~{sentence}\x1b[201~\r"
-  _ = desk.press("{setting.keys}{paste}l{paste}{if side is :left { "h" } else { "" }}\r\r")
-  expect texts(desk.app.paired()) == (text, text) and desk.marked() == []
+  _ = reviser.press("{setting.keys}{paste}l{paste}{if side is :left { "h" } else { "" }}\r\r")
+  expect texts(reviser.app.paired()) == (text, text) and reviser.marked() == []
 
   at = Int(choice) % (gaps.size + 1)
   head = gaps[..at].map(gap => "cod{gap.text}").join("")
   tail = gaps[at..].map(gap => "{gap.text}cod").join("")
-  _ = desk.press("\r{"\x1b[D".repeat(tail.char_count())}\x7f\x7f\x7f{retyped.text}\r")
-  expect desk.app.paired().text(side)
+  _ = reviser.press("\r{"\x1b[D".repeat(tail.char_count())}\x7f\x7f\x7f{retyped.text}\r")
+  expect reviser.app.paired().text(side)
     == with_endings("{setting.before}{head}{retyped.text}{tail}{setting.after}", has_crlf)
-  expect desk.app.paired().text(side.other()) == text
-  expect desk.marked() == [desk.app.cursor.at]
+  expect reviser.app.paired().text(side.other()) == text
+  expect reviser.marked() == [reviser.app.cursor.at]
 }
 
 // Whether each sentence is marked, and what it said before any change, pairing by pairing.
@@ -424,27 +389,25 @@ test "new spacing alone is saved, and neither makes nor clears a mark, whatever 
   indent: Gap?,
   trailing: Gap?,
 ) {
-  var desk = Desk.new()
-  for action in actions { _ = desk.press(action.keys) }
-  before = copy desk.app.paired()
-  cursor = desk.app.cursor
+  var reviser = Reviser.new()
+  for action in actions { _ = reviser.press(action.keys) }
+  before = copy reviser.app.paired()
+  cursor = reviser.app.cursor
   words = (before.sentence(cursor)?.text else "").words().list()
   if words.is_empty() { return }
 
   var typed = "{indent?.text else ""}{words[0]}"
   for at, word in words[1..] { typed.add("{gaps[at % gaps.size].text}{word}") }
   typed.add(trailing?.text else "")
-  _ = desk.press("\r\x15\x1b[200~{typed}\x1b[201~\r")
+  _ = reviser.press("\r\x15\x1b[200~{typed}\x1b[201~\r")
 
-  after = desk.app.paired()
+  after = reviser.app.paired()
   expect reviews(after) == reviews(before)
   expect after.text(cursor.side).contains(typed)
   expect after.text(cursor.side).size
     == before.text(cursor.side).size - words.join(" ").size + typed.size
   expect after.text(cursor.side.other()) == before.text(cursor.side.other())
-
-  resumed = saved.resume(saved.encode(after), after.text(:left), after.text(:right))
-  expect resumed.paired.pairings == after.pairings
+  expect reopened(after).paired.pairings == after.pairings
 }
 
 test "editing one row of a wide table leaves the rows on their own lines" {
@@ -452,22 +415,22 @@ test "editing one row of a wide table leaves the rows on their own lines" {
     Atlantic cod (Gadus morhua)\tNorthern Strait, zone 4\tTrawl\t14 500
     European hake (Merluccius)\tSouthern Strait, zone 5\tLongline\t2 300
     """
-  var desk = Desk.with_texts(rows, rows)
-  _ = desk.press("{end}\r0\r")
-  expect desk.app.paired().text(:left) == "{rows}0"
+  var reviser = Reviser.of(rows, rows)
+  _ = reviser.press("{end}\r0\r")
+  expect reviser.text() == "{rows}0"
 }
 
 test "editing one item of a lettered list leaves the items on their own lines" {
   items = "It covers:\na. ships; and\nb. boats"
-  var desk = Desk.with_texts(items, items)
-  _ = desk.press("{end}\r too\r")
-  expect desk.app.paired().text(:left) == "{items} too"
+  var reviser = Reviser.of(items, items)
+  _ = reviser.press("{end}\r too\r")
+  expect reviser.text() == "{items} too"
 }
 
 test "a sentence that was set out as a list here is still one after its next edit" {
-  var desk = Desk.with_texts("It covers: (a) ships; (b) boats", "Il vise tout.")
-  _ = desk.press("\r\x15It covers:\n(a) ships;\n(b) boats\r\r too\r")
-  expect desk.app.paired().text(:left) == "It covers:\n(a) ships;\n(b) boats too"
+  var reviser = Reviser.of("It covers: (a) ships; (b) boats", "Il vise tout.")
+  _ = reviser.press("\r\x15It covers:\n(a) ships;\n(b) boats\r\r too\r")
+  expect reviser.text() == "It covers:\n(a) ships;\n(b) boats too"
 }
 
 // What comes before and between the cells of a table's row, or the words of a list's item.
@@ -505,15 +468,15 @@ test "an edit to a table or a list changes nothing but what was typed" (
   // It's either in the file, or was one sentence until the reviser gave it this spacing.
   text = with_endings("Fish\n\n{lines.join("\n")}\n", has_crlf)
   one_line = with_endings("Fish\n\n{prose.wording(lines.join(" "))}\n", has_crlf)
-  var desk = Desk.with_texts(if is_set_out_here { one_line } else { text }, "")
+  var reviser = Reviser.of(if is_set_out_here { one_line } else { text }, "")
   if is_set_out_here {
-    if desk.app.paired().pairings.size != 2 { return }
-    _ = desk.press("j\r\x15\x1b[200~{lines.join("\n")}\x1b[201~\r")
+    if reviser.app.paired().pairings.size != 2 { return }
+    _ = reviser.press("j\r\x15\x1b[200~{lines.join("\n")}\x1b[201~\r")
   }
 
-  expect desk.app.paired().text(:left) == text
-  _ = desk.press("{"j".repeat(1 + Int(choice) % rows.size)}\rZ\r")
-  after = desk.app.paired().text(:left)
+  expect reviser.text() == text
+  _ = reviser.press("{"j".repeat(1 + Int(choice) % rows.size)}\rZ\r")
+  after = reviser.text()
   expect after.count("Z") == 1 and after.replace("Z", "") == text
 }
 
@@ -553,23 +516,23 @@ test "a sentence keeps its own line breaks and stays whole, whatever its lines b
     keys.add("\x1b[D".repeat(unicode.grapheme_count(passed)))
   }
 
-  var desk = Desk.with_texts(text, text)
-  _ = desk.press("{keys}\r")
-  expect texts(desk.app.paired()) == (expected, text)
-  expect samples.outline(desk.app.paired()) == "1-1 1-1"
+  var reviser = Reviser.of(text, text)
+  _ = reviser.press("{keys}\r")
+  expect texts(reviser.app.paired()) == (expected, text)
+  expect samples.outline(reviser.app.paired()) == "1-1 1-1"
 }
 
 test "the edit box shows a sentence's lines" {
-  var desk = Desk.with_texts(with_endings("Species covered\ncod\nhake", each(false, true)), "")
-  screen = desk.press("\r")
+  var reviser = Reviser.of(with_endings("Species covered\ncod\nhake", each(false, true)), "")
+  screen = reviser.press("\r")
   expect ["│Species covered ", "│cod ", "│hake "].all(line => screen.contains(line))
 }
 
 // Presses the keys in the edit box of a text's first sentence, and returns the text's sentences.
 fn sentences_after(text: Str, keys: Str) -> List<Text> {
-  var desk = Desk.with_texts(text, "")
-  _ = desk.press("\r{keys.replace("←", "\x1b[D").replace("⌫", "\x7f")}\r")
-  desk.app.paired().pairings.flat_map(pair => pair.left.map(sentence => sentence.text))
+  var reviser = Reviser.of(text, "")
+  _ = reviser.press("\r{keys.replace("←", "\x1b[D").replace("⌫", "\x7f")}\r")
+  reviser.app.paired().pairings.flat_map(pair => pair.left.map(sentence => sentence.text))
 }
 
 test "a break only divides a sentence if it's new, or has a new stop before it" {
@@ -602,12 +565,12 @@ test "an older folder opens with its marks, though it took blank lines for sente
   ].join("")
   (left, right) = ("One.\n\nEnd.\n", "Deux.\n\u{a0}\n\u{a0}\n\u{2009}\n\u{a0}Fin.\n")
   resumed = saved.resume(contents, left, right)
-  var desk = Desk.of(resumed.paired)
-  expect resumed.changes == 0 and mark_count(resumed.paired) == 2 and desk.marked() == [0]
-  expect desk.press("lj{page_up}").contains("1 outstanding")
-  expect desk.press("cj").contains("0 outstanding")
-  expect samples.outline(desk.app.paired()) == "1-1 1=1"
-  expect texts(desk.app.paired()) == (left, right)
+  var reviser = Reviser.starting_with(resumed.paired)
+  expect resumed.changes == 0 and mark_count(resumed.paired) == 2 and reviser.marked() == [0]
+  expect reviser.press("lj{page_up}").contains("1 outstanding")
+  expect reviser.press("cj").contains("0 outstanding")
+  expect samples.outline(reviser.app.paired()) == "1-1 1=1"
+  expect texts(reviser.app.paired()) == (left, right)
 }
 
 test "a marked blank line that's a sentence's only partner is still shown" {
@@ -615,59 +578,54 @@ test "a marked blank line that's a sentence's only partner is still shown" {
     `{"pairings":[{"left":[{"space":"","text":"One.","agreed":"Two."}],`,
     `"right":[{"space":"","text":"\u00a0","is_marked":true}],"is_pinned":false}]}`,
   ].join("")
-  var desk = Desk.of(saved.resume(contents, "One.", "\u{a0}").paired)
-  expect desk.press("l{page_down}").contains("─!─ !")
+  var reviser = Reviser.starting_with(saved.resume(contents, "One.", "\u{a0}").paired)
+  expect reviser.press("l{page_down}").contains("─!─ !")
 }
 
-// The keys that put this in place of the sentence at the cursor.
-fn writing(sentence: Str) -> Text { "\r\x15{sentence}\r" }
-
-fn Desk.outstanding(self) -> List<Size> { outstanding.positions(@app.paired()) }
-
 // What's picked out on the screen, row by row.
-fn Desk.picked_out(edit self) -> List<Text> {
+fn Reviser.picked_out(edit self) -> List<Text> {
   @frame().runs().flat_map(row => row.filter(run => run.style.italic).map(run => Text(run.text)))
 }
 
 test "different figures are outstanding until they agree, even if pinned or confirmed" {
-  var desk = Desk.with_texts(samples.twelve_months, samples.eighteen_months)
-  expect desk.press("").contains("1 outstanding") and desk.marked() == []
-  expect not desk.press("").contains("Figures")
-  screen = desk.press(each("n", "N"))
+  var reviser = Reviser.of(samples.twelve_months, samples.eighteen_months)
+  expect reviser.press("").contains("1 outstanding") and reviser.marked() == []
+  expect not reviser.press("").contains("Figures")
+  screen = reviser.press(each("n", "N"))
   expect screen.contains("Pairing 2 of 2") and share_a_row(screen, "Notice is", " ─#─ ")
-  expect screen.lines().has("Figures differ: 12 | 18") and desk.picked_out() == ["12", "18"]
-  expect desk.press("p").contains("═─#─═")
-  expect desk.press("c").contains("still differ") and desk.outstanding() == [1]
+  expect screen.lines().has("Figures differ: 12 | 18") and reviser.picked_out() == ["12", "18"]
+  expect reviser.press("p").contains("═─#─═")
+  expect reviser.press("c").contains("still differ") and reviser.outstanding() == [1]
 
-  expect not desk.press("l{writing("Le préavis est de 12 mois.")}").contains("Figures")
-  expect desk.marked() == [1]
-  expect not desk.press("c").contains("differ") and desk.outstanding() == []
+  expect not reviser.press("l{writing("Le préavis est de 12 mois.")}").contains("Figures")
+  expect reviser.marked() == [1]
+  expect not reviser.press("c").contains("differ") and reviser.outstanding() == []
 }
 
 // Pairs paragraphs that are too unlike for the aligner.
-fn Desk.with_pairs(pairs: [(Text, Text)]) -> Desk {
+fn Reviser.with_pairs(pairs: [(Text, Text)]) -> Reviser {
   pairings = pairs.map(((left, right)) => {
     Pairing.of([Sentence { space: "\n\n", text: left }], [Sentence { space: "\n\n", text: right }])
   })
 
-  Desk.of(Alignment.from_pairings(pairings))
+  Reviser.starting_with(Alignment.from_pairings(pairings))
 }
 
 test "just the unmatched figures are picked out, in headings and changed sentences too" {
-  var desk =
-    Desk.with_pairs([("Part II", "第三章"), ("Send  30, 7 and 30.", "Envoyez 7, 30 et 14 500.")])
-  expect desk.picked_out() == ["II", "三", "30", "14 500"]
-  expect desk.press("").lines().has("Figures differ: II | 三")
-  expect desk.press("jl\r").lines().has("Figures differ: 30 | 14 500")
-  expect desk.press("\x15Déposez 7, 30 et 14 900.\r").contains("Déposez 7, 30 et 14 900.")
-  expect desk.picked_out() == ["II", "三", "30", "14 ", "900"]
+  var reviser =
+    Reviser.with_pairs([("Part II", "第三章"), ("Send  30, 7 and 30.", "Envoyez 7, 30 et 14 500.")])
+  expect reviser.picked_out() == ["II", "三", "30", "14 500"]
+  expect reviser.press("").lines().has("Figures differ: II | 三")
+  expect reviser.press("jl\r").lines().has("Figures differ: 30 | 14 500")
+  expect reviser.press("\x15Déposez 7, 30 et 14 900.\r").contains("Déposez 7, 30 et 14 900.")
+  expect reviser.picked_out() == ["II", "三", "30", "14 ", "900"]
 }
 
 test "a long line of figures wraps, and leaves room for the panes" {
   count = each(30, 400)
   numbers = List.filled_by(count, n => "{1000 + n}").join(", ")
-  var desk = Desk.with_pairs([("See {numbers}.", "Voir 7.")])
-  screen = desk.press("")
+  var reviser = Reviser.with_pairs([("See {numbers}.", "Voir 7.")])
+  screen = reviser.press("")
   expect screen.contains("Figures differ: 1000; 1001") and screen.contains("Voir 7.")
   expect prose.wording(screen).contains("| 7") and screen.contains("1 outstanding")
   expect screen.contains("…") == (count == 400)
@@ -688,169 +646,171 @@ test "figures that are only written differently agree, and f does nothing to the
     "Avant le 1er mars, envoyez 40 copies.",
     "Le préavis est de ３０ jours.",
   ]
-  var desk = Desk.with_texts(left.join("\n\n"), right.join("\n\n"))
-  expect share_a_row(desk.press(""), "Pairing 1 of 5", "0 outstanding")
-  expect desk.press("{"j".repeat(each(0..5))}f").contains("No figures differ here.")
-  expect desk.press("u").contains("nothing to undo") and not desk.app.has_unsaved_changes()
+  var reviser = Reviser.of(left.join("\n\n"), right.join("\n\n"))
+  expect share_a_row(reviser.press(""), "Pairing 1 of 5", "0 outstanding")
+  expect reviser.press("{"j".repeat(each(0..5))}f").contains("No figures differ here.")
+  expect reviser.press("u").contains("nothing to undo") and not reviser.app.has_unsaved_changes()
 }
 
 test "confirming doesn't accept figures, and accepting them doesn't confirm" {
-  var desk = Desk.with_texts("The quota is 14,500 tonnes.", "Le quota est de 14 500 tonnes.")
-  _ = desk.press(writing("The quota is 15,400 tonnes."))
-  screen = desk.press("l{writing("Le quota est de 15 500 tonnes.")}")
+  var reviser = Reviser.of("The quota is 14,500 tonnes.", "Le quota est de 14 500 tonnes.")
+  _ = reviser.press(writing("The quota is 15,400 tonnes."))
+  screen = reviser.press("l{writing("Le quota est de 15 500 tonnes.")}")
   expect ["1 outstanding", "─!─", "Figures differ: 15,400 | 15 500"].all(
     part => screen.contains(part)
   )
 
-  confirmed = desk.press("c")
+  confirmed = reviser.press("c")
   expect confirmed.contains("─#─") and confirmed.contains("Confirmed. The figures still differ.")
-  expect desk.marked() == [] and desk.outstanding() == [0]
+  expect reviser.marked() == [] and reviser.outstanding() == [0]
 
-  expect desk.press("uf").contains("─!─") and mark_count(desk.app.paired()) == 2
-  list = outstanding.report(desk.app.paired(), desk.app.file_names)
+  expect reviser.press("uf").contains("─!─") and mark_count(reviser.app.paired()) == 2
+  list = outstanding.report(reviser.app.paired(), reviser.app.file_names)
   expect list.lines()[0].ends_with(": 1") and list.count("Figures accepted: 15,400 | 15 500") == 2
-  expect not desk.press("c").contains("differ") and desk.outstanding() == []
+  expect not reviser.press("c").contains("differ") and reviser.outstanding() == []
 }
 
 test "f accepts a difference or withdraws that, as one step of undo that has to be saved" {
-  var desk = Desk.with_texts(samples.in_words, samples.in_digits)
-  expect desk.outstanding() == [0]
-  screen = desk.press("f")
+  var reviser = Reviser.of(samples.in_words, samples.in_digits)
+  expect reviser.outstanding() == [0]
+  screen = reviser.press("f")
   expect screen.contains(" ─── ") and screen.lines().has("Figures accepted: (none) | 12")
-  expect desk.press("j").contains("unsaved, 0 outstanding") and desk.picked_out() == ["12"]
-  expect desk.press("f").contains("Figures differ: (none) | 12") and desk.outstanding() == [0]
-  expect desk.press("uj").contains("0 outstanding")
-  expect desk.press("uj").contains("1 outstanding") and not desk.app.has_unsaved_changes()
+  expect reviser.press("j").contains("unsaved, 0 outstanding") and reviser.picked_out() == ["12"]
+  expect reviser.press("f").contains("Figures differ: (none) | 12") and reviser.outstanding() == [0]
+  expect reviser.press("uj").contains("0 outstanding")
+  expect reviser.press("uj").contains("1 outstanding") and not reviser.app.has_unsaved_changes()
 }
 
 test "an acceptance outlasts rewording, but not a new figure, even if that's changed back" {
-  var desk = Desk.with_texts(samples.in_words, samples.in_digits)
+  var reviser = Reviser.of(samples.in_words, samples.in_digits)
   (twelve, eighteen) = (writing("Le délai est de 12 mois."), writing("Le délai est de 18 mois."))
-  expect desk.press("fl{twelve}cj").contains("0 outstanding")
-  expect desk.press("{eighteen}cj").contains("1 outstanding")
-  expect desk.press("uuj").contains("0 outstanding")
-  expect desk.press("{eighteen}{twelve}cj").contains("1 outstanding")
+  expect reviser.press("fl{twelve}cj").contains("0 outstanding")
+  expect reviser.press("{eighteen}cj").contains("1 outstanding")
+  expect reviser.press("uuj").contains("0 outstanding")
+  expect reviser.press("{eighteen}{twelve}cj").contains("1 outstanding")
 }
 
 test "breaking a pairing ends its acceptance, even if realigning makes it again" {
-  var desk = Desk.with_texts(
+  var reviser = Reviser.of(
     "Vessels over 12 metres report within 30 days.",
     "Sont visés les navires de plus de 12 mètres. Le délai est de 60 jours.",
   )
-  expect desk.press("").contains("Figures differ: 30 | 60")
-  expect share_a_row(desk.press("fj"), "Pairing 1 of 1", "0 outstanding")
-  expect not desk.press("b").contains("Figures") and desk.outstanding() == [0, 1, 2]
-  list = outstanding.report(desk.app.paired(), desk.app.file_names)
+  expect reviser.press("").contains("Figures differ: 30 | 60")
+  expect share_a_row(reviser.press("fj"), "Pairing 1 of 1", "0 outstanding")
+  expect not reviser.press("b").contains("Figures") and reviser.outstanding() == [0, 1, 2]
+  list = outstanding.report(reviser.app.paired(), reviser.app.file_names)
   expect list.count("No partner") == 3 and not list.contains("Figures")
-  expect desk.press("r").contains("Figures differ: 30 | 60") and desk.outstanding() == [0]
+  expect reviser.press("r").contains("Figures differ: 30 | 60") and reviser.outstanding() == [0]
 }
 
 test "an acceptance stays with its own copy of a passage through pinning and realigning" {
-  var desk =
-    Desk.with_texts("{samples.in_words}\n\n".repeat(3), "{samples.in_digits}\n\n".repeat(3))
-  expect desk.press("jfr").contains("Realigning changed nothing")
-  _ = desk.press(each("p", "pr", "ppr", " l p", "kbr", "kpjjbr"))
-  expect desk.outstanding() == [0, 2]
+  var reviser = Reviser.of("{samples.in_words}\n\n".repeat(3), "{samples.in_digits}\n\n".repeat(3))
+  expect reviser.press("jfr").contains("Realigning changed nothing")
+  _ = reviser.press(each("p", "pr", "ppr", " l p", "kbr", "kpjjbr"))
+  expect reviser.outstanding() == [0, 2]
 }
 
-fn Desk.with_reports() -> Desk {
-  Desk.with_texts(samples.public_reports, samples.rapports_publics)
+fn Reviser.with_reports() -> Reviser {
+  Reviser.of(samples.public_reports, samples.rapports_publics)
 }
 
 test "w puts back one sentence and leaves later work, as one step of undo" {
-  var desk = Desk.with_reports()
-  _ = desk.press("{writing("Reports are secret.")}j{writing("Fees are due in April.")}")
-  expect desk.press("k").contains("2 outstanding")
-  screen = desk.press("w")
+  var reviser = Reviser.with_reports()
+  _ = reviser.press("{writing("Reports are secret.")}j{writing("Fees are due in April.")}")
+  expect reviser.press("k").contains("2 outstanding")
+  screen = reviser.press("w")
   expect share_a_row(screen, "   Reports are public.", " ───    Les rapports")
-  expect desk.app.cursor == Place { at: 0, side: :left } and desk.outstanding() == [1]
-  expect texts(desk.app.paired())
+  expect reviser.app.cursor == Place { at: 0, side: :left } and reviser.outstanding() == [1]
+  expect texts(reviser.app.paired())
     == ("Reports are public. Fees are due in April.", samples.rapports_publics)
-  expect desk.press("u").contains("* Reports are secret.") and desk.outstanding() == [0, 1]
-  expect desk.press("Uk").contains("1 outstanding")
+  expect reviser.press("u").contains("* Reports are secret.") and reviser.outstanding() == [0, 1]
+  expect reviser.press("Uk").contains("1 outstanding")
 }
 
 test "w clears the marks of both partners, and the figures are compared again" {
-  var desk = Desk.with_texts(
+  var reviser = Reviser.of(
     "Vessels over 12 metres report within 30 days.",
     "Sont visés les navires de plus de 12 mètres. Le délai est de 60 jours.",
   )
-  _ = desk.press("{each("", "f")}{writing("Vessels over 12 metres report within 60 days.")}")
-  expect mark_count(desk.app.paired()) == 2
-  screen = desk.press("wk")
-  expect mark_count(desk.app.paired()) == 0
+  _ = reviser.press("{each("", "f")}{writing("Vessels over 12 metres report within 60 days.")}")
+  expect mark_count(reviser.app.paired()) == 2
+  screen = reviser.press("wk")
+  expect mark_count(reviser.app.paired()) == 0
   expect ["1 outstanding", "─#─", "Figures differ: 30 | 60"].all(part => screen.contains(part))
 }
 
 test "an acceptance outlasts w if the figures do" {
-  var desk = Desk.with_texts(samples.in_words, samples.in_digits)
-  expect desk.press("fl{writing("Le délai est de 12 mois.")}wj").contains("0 outstanding")
-  expect desk.press("{writing("Le délai est de 18 mois.")}fwj").contains("1 outstanding")
+  var reviser = Reviser.of(samples.in_words, samples.in_digits)
+  expect reviser.press("fl{writing("Le délai est de 12 mois.")}wj").contains("0 outstanding")
+  expect reviser.press("{writing("Le délai est de 18 mois.")}fwj").contains("1 outstanding")
 }
 
 test "w does nothing to an unchanged sentence or an added one" {
-  var desk = Desk.with_reports()
-  expect desk.press("w").contains("no earlier wording") and not desk.app.has_unsaved_changes()
-  expect desk.press("u").contains("nothing to undo")
-  expect desk.press("aThey are free.\rw").contains("no earlier wording")
-  expect desk.app.paired().text(:left).contains("They are free.")
-  _ = desk.press("u")
-  expect desk.app.paired() == Desk.with_reports().app.paired()
+  var reviser = Reviser.with_reports()
+  expect reviser.press("w").contains("no earlier wording") and not reviser.app.has_unsaved_changes()
+  expect reviser.press("u").contains("nothing to undo")
+  expect reviser.press("aThey are free.\rw").contains("no earlier wording")
+  expect reviser.text().contains("They are free.")
+  _ = reviser.press("u")
+  expect reviser.app.paired() == Reviser.with_reports().app.paired()
 }
 
 test "nor does it to a marked partner, an empty side or an addition that was changed again" {
-  var desk = Desk.with_reports()
-  _ = desk.press(each("\r too\rl", "dl", "aYes.\rl", "aYes.\r{writing("No.")}", "aYes.\rd"))
-  number = desk.app.history.now.number
-  expect desk.press("w").contains("no earlier wording") and desk.app.history.now.number == number
+  var reviser = Reviser.with_reports()
+  _ = reviser.press(each("\r too\rl", "dl", "aYes.\rl", "aYes.\r{writing("No.")}", "aYes.\rd"))
+  number = reviser.app.history.now.number
+  expect reviser.press("w").contains("no earlier wording")
+    and reviser.app.history.now.number == number
 
-  var empty = Desk.with_texts("", "")
+  var empty = Reviser.of("", "")
   expect empty.press("w").contains("no earlier wording")
 }
 
 test "w clears the mark that typing the old words again doesn't" {
-  var desk = Desk.with_reports()
-  _ = desk.press("{writing("Reports are secret.")}{writing("Reports are public.")}w")
-  expect desk.outstanding() == []
+  var reviser = Reviser.with_reports()
+  _ = reviser.press("{writing("Reports are secret.")}{writing("Reports are public.")}w")
+  expect reviser.outstanding() == []
 }
 
 test "a partner stays marked for another changed sentence, and w leaves the sentence's own mark" {
-  var desk = Desk.new()
-  _ = desk.press("jj\r too\rl\r bis\rj\r ter\rw")
-  expect desk.app.paired().pairings[2].left[0].is_marked and mark_count(desk.app.paired()) == 3
-  _ = desk.press("kw")
-  expect not desk.app.paired().pairings[2].left[0].is_marked and mark_count(desk.app.paired()) == 2
-  _ = desk.press("hw")
-  expect desk.outstanding() == [] and texts(desk.app.paired()) == (english, french)
+  var reviser = Reviser.new()
+  _ = reviser.press("jj\r too\rl\r bis\rj\r ter\rw")
+  expect reviser.app.paired().pairings[2].left[0].is_marked
+    and mark_count(reviser.app.paired()) == 3
+  _ = reviser.press("kw")
+  expect not reviser.app.paired().pairings[2].left[0].is_marked
+    and mark_count(reviser.app.paired()) == 2
+  _ = reviser.press("hw")
+  expect reviser.outstanding() == [] and texts(reviser.app.paired()) == (english, french)
 }
 
 test "a sentence that the same edit added stays, with its partner's mark" {
-  var desk = Desk.with_reports()
-  _ = desk.press("{writing("Reports are secret. Pay now.")}w")
-  expect desk.app.paired().text(:left) == "Reports are public. Pay now. Fees are due in March."
-  expect mark_count(desk.app.paired()) == 1
+  var reviser = Reviser.with_reports()
+  _ = reviser.press("{writing("Reports are secret. Pay now.")}w")
+  expect reviser.text() == "Reports are public. Pay now. Fees are due in March."
+  expect mark_count(reviser.app.paired()) == 1
 }
 
 test "w clears a partner's mark after a break, whether or not they've been paired again" {
-  var desk = Desk.with_reports()
-  _ = desk.press("{writing("Reports are secret.")}{each("b", "br")}w")
-  expect desk.marked() == []
+  var reviser = Reviser.with_reports()
+  _ = reviser.press("{writing("Reports are secret.")}{each("b", "br")}w")
+  expect reviser.marked() == []
 }
 
 test "w leaves a mark that's also for another change, which is now in another pairing" {
-  var desk = Desk.with_texts("Reports are public. Fees are due.", "Les rapports sont publics.")
-  _ = desk.press(" j l phk{writing("Reports are secret.")}bj lj p")
-  _ = desk.press("h{writing("Fees are waived.")}w")
-  expect outline(desk.app.paired()) == "1-0 1=1" and desk.marked() == [0, 1]
-  _ = desk.press("kw")
-  expect desk.marked() == []
+  var reviser = Reviser.of("Reports are public. Fees are due.", "Les rapports sont publics.")
+  _ = reviser.press(" j l phk{writing("Reports are secret.")}bj lj p")
+  _ = reviser.press("h{writing("Fees are waived.")}w")
+  expect outline(reviser.app.paired()) == "1-0 1=1" and reviser.marked() == [0, 1]
+  _ = reviser.press("kw")
+  expect reviser.marked() == []
 }
 
 test "w leaves a mark that's also for an earlier change, which was confirmed by itself" {
-  var desk = Desk.with_reports()
-  _ = desk.press("{writing("Reports are secret.")}bcr{writing("Reports are free.")}w")
-  expect outline(desk.app.paired()) == "1-1 1-1" and desk.marked() == [0]
-  expect desk.app.paired().text(:left).starts_with("Reports are secret.")
+  var reviser = Reviser.with_reports()
+  _ = reviser.press("{writing("Reports are secret.")}bcr{writing("Reports are free.")}w")
+  expect outline(reviser.app.paired()) == "1-1 1-1" and reviser.marked() == [0]
+  expect reviser.text().starts_with("Reports are secret.")
 }
 
 test "w works in an older folder, and leaves a mark whose cause isn't known" {
@@ -860,9 +820,9 @@ test "w works in an older folder, and leaves a mark whose cause isn't known" {
     `{"left":[{"space":" ","text":"Six."}],`,
     `"right":[{"space":" ","text":"Dix.","is_marked":true}],"is_pinned":false}]}`,
   ].join("")
-  var desk = Desk.of(saved.resume(contents, "One. Six.", "1. Deux. Dix.").paired)
-  _ = desk.press("wj{writing("Ten.")}w")
-  expect desk.app.paired().text(:left) == "1.\tTwo. Six." and desk.outstanding() == [1]
+  var reviser = Reviser.starting_with(saved.resume(contents, "One. Six.", "1. Deux. Dix.").paired)
+  _ = reviser.press("wj{writing("Ten.")}w")
+  expect reviser.text() == "1.\tTwo. Six." and reviser.outstanding() == [1]
 }
 
 // A slow model of the marks, for actions that add and drop no sentence. A sentence is known by its
@@ -895,15 +855,15 @@ test "a sentence is marked just while some partner's change is neither reviewed 
   seed: u64,
 ) {
   set_time_limit(120s)
-  var rng = random.new(seed), desk = Desk.new(), changed = List<Name>(), due = List<Review>()
+  var rng = random.new(seed), reviser = Reviser.new(), changed = List<Name>(), due = List<Review>()
   for _ in 0..60 {
-    before = copy desk.app.paired()
+    before = copy reviser.app.paired()
     side = Side.all[rng.below(2)]
     place = before.places(side)[rng.below(before.places(side).size)]
     name: Name = (side, before.places(side).count(other => other.is_before(place)))
     action = regrouping_actions[rng.below(regrouping_actions.size)]
-    desk.app.go_to(place)
-    act(edit desk.app, action)
+    reviser.app.go_to(place)
+    act(edit reviser.app, action)
 
     if action is :extend { changed.push_unique(name) }
     if action is :put_back {
@@ -920,7 +880,7 @@ test "a sentence is marked just while some partner's change is neither reviewed 
       }
     }
 
-    after = copy desk.app.paired()
+    after = copy reviser.app.paired()
     for at, pair in after.pairings {
       names = names_in(after, at)
       for owner in names {
@@ -933,9 +893,6 @@ test "a sentence is marked just while some partner's change is neither reviewed 
         == names.map(own => (changed.has(own), due.any(review => review.owner == own)))
     }
 
-    if rng.below(10) == 0 {
-      desk =
-        Desk.of(saved.resume(saved.encode(after), after.text(:left), after.text(:right)).paired)
-    }
+    if rng.below(10) == 0 { reviser.reopen() }
   }
 }

@@ -2,7 +2,7 @@ import system { FakeDisk }
 import ./alignment { Place }
 import ./editing
 import ./pairing { Side }
-import ./samples { Scraps, english, french, some_place, text_from }
+import ./tests/samples { Scraps, english, french, some_place, text_from }
 
 with Fs, Disk, FileInfo, FileControl = FakeDisk.new()
 

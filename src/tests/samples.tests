@@ -1,10 +1,6 @@
 // Texts and helpers that several files of tests share.
-import ./alignment { Alignment, Place }
-import ./app { App, Draft }
-import ./navigation
-import ./outstanding
-import ./pairing { Side }
-import ./saved
+import ../alignment { Alignment, Place }
+import ../pairing { Side }
 
 pub const english = """
   Article 1
@@ -76,47 +72,4 @@ pub fn some_place(paired: Alignment, side: Side, choice: u8) -> Place? {
   }
 
   places.get(Int(choice) % max(places.size, 1))
-}
-
-// A reviser at work on the left text. Its sentences are numbered from 0, counting deleted ones.
-pub data Reviser { app: App }
-
-pub fn Reviser.of(left: Str, right: Str) -> Reviser {
-  Reviser { app: App.new(Alignment.of(left, right), ("en.txt", "fr.txt")) }
-}
-
-pub fn Reviser.text(self) -> Text { @app.paired().text(:left) }
-
-pub fn Reviser.outstanding(self) -> List<Size> { outstanding.positions(@app.paired()) }
-
-// Saves and quits, and opens the texts again once another program has left this in the left one.
-pub fn Reviser.reopen_with(edit self, left: Str) {
-  resumed = saved.resume(saved.encode(@app.paired()), left, @app.paired().text(:right))
-  @app = App.new(resumed.paired, @app.file_names)
-}
-
-pub fn Reviser.reopen(edit self) { @reopen_with(@text()) }
-
-pub fn Reviser.go_to(edit self, number: Size) {
-  @app.go_to(navigation.place_of(@app.paired(), :left, number))
-}
-
-pub fn Reviser.delete(edit self, number: Size) {
-  @go_to(number)
-  @app.delete()
-}
-
-pub fn Reviser.put_back(edit self, number: Size) {
-  @go_to(number)
-  @app.put_back()
-}
-
-pub fn Reviser.write(edit self, number: Size, text: Str) {
-  @go_to(number)
-  @enter(Draft { text })
-}
-
-pub fn Reviser.enter(edit self, draft: Draft) {
-  @app.draft = draft
-  @app.accept_draft()
 }
