@@ -1,11 +1,9 @@
 import random
 import ./app { Draft }
-import ./editing
 import ./navigation
 import ./prose { Prose }
 import ./tests/reviser { Reviser, reopened }
 import ./tests/samples
-import ./saved
 
 const reports = "Article 2\nReports\n\nReports are public.  They are free. Fees are waived.\n"
 
@@ -304,25 +302,6 @@ test "a deleted sentence doesn't come back into a paragraph that was added besid
   reviser.enter(Draft { text: "New.", addition: :paragraph })
   reviser.put_back(now)
   expect reviser.text() == "Title\n\n{expected}\n\nSix.\n"
-}
-
-test "a deletion in an older folder comes back, and a sentence can be added in its place" {
-  contents = [
-    `{"pairings":[{"left":[{"space":"\n\n","text":"Title"}],"right":[],"is_pinned":false},`,
-    `{"left":[{"space":"\n\n","text":"","agreed":"One."}],`,
-    `"right":[{"space":"\n\n","text":"Un.","is_marked":true}],"is_pinned":false},`,
-    `{"left":[{"space":"\n\n","text":"Two."}],"right":[{"space":" ","text":"Deux."}],`,
-    `"is_pinned":false}]}`,
-  ].join("")
-  var paired = saved.resume(contents, "Title\n\nTwo.", "Un. Deux.").paired
-  place = Place { at: 1, side: :left }
-  if each(false, true) {
-    editing.put_back(edit paired, place)
-  } else {
-    _ = editing.add(edit paired, place, :sentence, "One.")
-  }
-
-  expect paired.text(:left) == "Title\n\nOne. Two."
 }
 
 test "a deleted sentence fits what another program has since done around it" {

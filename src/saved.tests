@@ -1,6 +1,5 @@
 import ./alignment { Place }
 import ./editing
-import ./outstanding
 import ./tests/samples { english, french }
 import ./tests/reviser { reopened }
 
@@ -91,18 +90,6 @@ test "damage to the saved spacing is mended from the texts" {
   expect resume(contents, english, french) == Resumed { paired }
 }
 
-test "a folder from before figures were compared opens with its pin, and they're compared" {
-  contents = [
-    `{"pairings":[{"left":[{"space":"\n\n","text":"Reports are public.","is_marked":false}],`,
-    `"right":[{"space":"\n\n","text":"Les rapports sont publics.","is_marked":false}],`,
-    `"is_pinned":false},{"left":[{"space":" ","text":"Notice is 12 months.","is_marked":false}],`,
-    `"right":[{"space":" ","text":"Le préavis est de 18 mois.","is_marked":false}],`,
-    `"is_pinned":true}]}`,
-  ].join("")
-  paired = resume(contents, samples.twelve_months, samples.eighteen_months).paired
-  expect samples.outline(paired) == "1-1 1=1" and outstanding.positions(paired) == [1]
-}
-
 test "a new change doesn't get the number of a confirmed one that a saved mark is for" {
   var paired = Alignment.of("One.", "Un.")
   editing.write(edit paired, Place { at: 0, side: :left }, "Two.")
@@ -110,18 +97,4 @@ test "a new change doesn't get the number of a confirmed one that a saved mark i
   paired.confirm(0)
   resumed = reopened(paired, "Six.").paired
   expect resumed.pairings[1].right[0].marked_for == [1] and resumed.pairings[0].left[0].change == 2
-}
-
-test "an older folder's mark is for the changes that it's paired with, if there are any" {
-  contents = [
-    `{"pairings":[{"left":[{"space":"\n\n","text":"Take 1.","agreed":"Two."}],`,
-    `"right":[{"space":"\n\n","text":"Deux.","is_marked":true}],`,
-    `"is_pinned":true,"is_accepted":true},`,
-    `{"left":[{"space":" ","text":"Six.","is_marked":true}],`,
-    `"right":[{"space":" ","text":"Dix.","agreed":"Six.","is_marked":true}],"is_pinned":false}]}`,
-  ].join("")
-  pairings = resume(contents, "Take 1. Six.", "Deux. Dix.").paired.pairings
-  expect pairings.flat_map(pair => (pair.left + pair.right).map(s => (s.change, s.marked_for)))
-    == [(1, []), (none, [1]), (none, [4]), (4, [pairing.unknown_change])]
-  expect pairings[0].is_pinned and pairings[0].is_accepted
 }

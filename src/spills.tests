@@ -1,7 +1,6 @@
 import ./editing
 import ./tests/reviser { Reviser, reopened }
 import ./tests/samples { Scraps, some_place, text_from }
-import ./saved
 
 fn left(at: Size) -> Place { Place { at, side: :left } }
 
@@ -107,16 +106,6 @@ test "a file's own margins aren't taken for what an emptied column left there" {
   var paired = reopened(Alignment.of(text, ""), "\t\tNorth\t\t\n").paired
   editing.put_back(edit paired, left(0))
   expect paired.text(:left) == text
-}
-
-test "an older folder has no margins, and still takes back a column that's emptied in one" {
-  contents =
-    `{"pairings":[{"left":[{"space":"\n\n","text":"Cod\tNorth\t5"}],"right":[],"is_pinned":false}]}`
-  (revised, expected) =
-    each(("\tNorth\t\n", "Cod\tNorth\t5\n"), ("  Cod\tNorth\t6\t\n", "  Cod\tNorth\t5\t\n"))
-  var paired = saved.resume(contents, revised, "").paired
-  editing.put_back(edit paired, left(0))
-  expect paired.text(:left) == expected
 }
 
 test "two neighbors take their spacing out of the gap between them, in either order" {

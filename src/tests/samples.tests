@@ -43,6 +43,22 @@ pub fn outline(paired: Alignment) -> Text {
     .join(" ")
 }
 
+pub fn texts(paired: Alignment) -> (Text, Text) { (paired.text(:left), paired.text(:right)) }
+
+pub fn mark_count(paired: Alignment) -> Int {
+  paired.pairings.sum(pair => (pair.left + pair.right).count(sentence => sentence.is_marked))
+}
+
+// Says whether each sentence is marked, and what it said before any change, pairing by pairing.
+pub fn review_states(paired: Alignment) -> List<List<(Bool, Text?)>> {
+  paired.pairings.map(pair => (pair.left + pair.right).map(s => (s.is_marked, s.agreed)))
+}
+
+// Makes each line break of the text a CR LF, if it's to have those.
+pub fn with_crlf(text: Str, has_crlf: Bool) -> Text {
+  text.replace("\n", if has_crlf { "\r\n" } else { "\n" })
+}
+
 // Scraps that make awkward texts: labels, wrapped lines, unusual spacing and stops with no space.
 pub table Scrap | text: Str {
   sentence      | "It ends. "

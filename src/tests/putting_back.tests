@@ -1,0 +1,107 @@
+// What w does to the wording and the marks. The tests of spacing have what it does to the gaps.
+import ../alignment { Place }
+import ./reviser { Reviser, share_a_row, writing }
+import ./samples { english, french, mark_count, outline, texts }
+
+fn Reviser.with_reports() -> Reviser {
+  Reviser.of(samples.public_reports, samples.rapports_publics)
+}
+
+test "w puts back one sentence and leaves later work, as one step of undo" {
+  var reviser = Reviser.with_reports()
+  _ = reviser.press("{writing("Reports are secret.")}j{writing("Fees are due in April.")}")
+  expect reviser.press("k").contains("2 outstanding")
+  screen = reviser.press("w")
+  expect share_a_row(screen, "   Reports are public.", " ───    Les rapports")
+  expect reviser.app.cursor == Place { at: 0, side: :left } and reviser.outstanding() == [1]
+  expect texts(reviser.app.paired())
+    == ("Reports are public. Fees are due in April.", samples.rapports_publics)
+  expect reviser.press("u").contains("* Reports are secret.") and reviser.outstanding() == [0, 1]
+  expect reviser.press("Uk").contains("1 outstanding")
+}
+
+test "w clears the marks of both partners, and the figures are compared again" {
+  var reviser = Reviser.of(
+    "Vessels over 12 metres report within 30 days.",
+    "Sont visés les navires de plus de 12 mètres. Le délai est de 60 jours.",
+  )
+  _ = reviser.press("{each("", "f")}{writing("Vessels over 12 metres report within 60 days.")}")
+  expect mark_count(reviser.app.paired()) == 2
+  screen = reviser.press("wk")
+  expect mark_count(reviser.app.paired()) == 0
+  expect ["1 outstanding", "─#─", "Figures differ: 30 | 60"].all(part => screen.contains(part))
+}
+
+test "an acceptance outlasts w if the figures do" {
+  var reviser = Reviser.of(samples.in_words, samples.in_digits)
+  expect reviser.press("fl{writing("Le délai est de 12 mois.")}wj").contains("0 outstanding")
+  expect reviser.press("{writing("Le délai est de 18 mois.")}fwj").contains("1 outstanding")
+}
+
+test "w does nothing to an unchanged sentence or an added one" {
+  var reviser = Reviser.with_reports()
+  expect reviser.press("w").contains("no earlier wording") and not reviser.app.has_unsaved_changes()
+  expect reviser.press("u").contains("nothing to undo")
+  expect reviser.press("aThey are free.\rw").contains("no earlier wording")
+  expect reviser.text().contains("They are free.")
+  _ = reviser.press("u")
+  expect reviser.app.paired() == Reviser.with_reports().app.paired()
+}
+
+test "nor does it to a marked partner, an empty side or an addition that was changed again" {
+  var reviser = Reviser.with_reports()
+  _ = reviser.press(each("\r too\rl", "dl", "aYes.\rl", "aYes.\r{writing("No.")}", "aYes.\rd"))
+  number = reviser.app.history.now.number
+  expect reviser.press("w").contains("no earlier wording")
+    and reviser.app.history.now.number == number
+
+  var empty = Reviser.of("", "")
+  expect empty.press("w").contains("no earlier wording")
+}
+
+test "w clears the mark that typing the old words again doesn't" {
+  var reviser = Reviser.with_reports()
+  _ = reviser.press("{writing("Reports are secret.")}{writing("Reports are public.")}w")
+  expect reviser.outstanding() == []
+}
+
+test "a partner stays marked for another changed sentence, and w leaves the sentence's own mark" {
+  var reviser = Reviser.new()
+  _ = reviser.press("jj\r too\rl\r bis\rj\r ter\rw")
+  expect reviser.app.paired().pairings[2].left[0].is_marked
+    and mark_count(reviser.app.paired()) == 3
+  _ = reviser.press("kw")
+  expect not reviser.app.paired().pairings[2].left[0].is_marked
+    and mark_count(reviser.app.paired()) == 2
+  _ = reviser.press("hw")
+  expect reviser.outstanding() == [] and texts(reviser.app.paired()) == (english, french)
+}
+
+test "a sentence that the same edit added stays, with its partner's mark" {
+  var reviser = Reviser.with_reports()
+  _ = reviser.press("{writing("Reports are secret. Pay now.")}w")
+  expect reviser.text() == "Reports are public. Pay now. Fees are due in March."
+  expect mark_count(reviser.app.paired()) == 1
+}
+
+test "w clears a partner's mark after a break, whether or not they've been paired again" {
+  var reviser = Reviser.with_reports()
+  _ = reviser.press("{writing("Reports are secret.")}{each("b", "br")}w")
+  expect reviser.marked() == []
+}
+
+test "w leaves a mark that's also for another change, which is now in another pairing" {
+  var reviser = Reviser.of("Reports are public. Fees are due.", "Les rapports sont publics.")
+  _ = reviser.press(" j l phk{writing("Reports are secret.")}bj lj p")
+  _ = reviser.press("h{writing("Fees are waived.")}w")
+  expect outline(reviser.app.paired()) == "1-0 1=1" and reviser.marked() == [0, 1]
+  _ = reviser.press("kw")
+  expect reviser.marked() == []
+}
+
+test "w leaves a mark that's also for an earlier change, which was confirmed by itself" {
+  var reviser = Reviser.with_reports()
+  _ = reviser.press("{writing("Reports are secret.")}bcr{writing("Reports are free.")}w")
+  expect outline(reviser.app.paired()) == "1-1 1-1" and reviser.marked() == [0]
+  expect reviser.text().starts_with("Reports are secret.")
+}
