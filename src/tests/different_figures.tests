@@ -1,10 +1,12 @@
 // Showing a difference in figures, and accepting it with f.
+import server/scenarios { read_file, write_file }
 import ../alignment { Alignment }
 import ../outstanding
 import ../pairing { Pairing, Sentence }
 import ../prose
 import ./reviser { Reviser, share_a_row, writing }
 import ./samples { mark_count }
+import ./machine { press, quit, retyping, start_showing, with_texts }
 
 // What's picked out on the screen, row by row.
 fn Reviser.picked_out(edit self) -> List<Text> {
@@ -132,4 +134,46 @@ test "an acceptance stays with its own copy of a passage through pinning and rea
   expect reviser.press("jfr").contains("Realigning changed nothing")
   _ = reviser.press(each("p", "pr", "ppr", " l p", "kbr", "kpjjbr"))
   expect reviser.outstanding() == [0, 2]
+}
+
+const notice_in_digits = "Le préavis est de 12 mois.\n"
+
+// Accepts "twelve" against "12", presses the keys, saves and quits.
+fn save_accepted(keys: Str) {
+  write_file("en.txt", "Notice is twelve months.\n")
+  write_file("fr.txt", notice_in_digits)
+  editor = start_showing("1 outstanding")
+  press(editor, "f{keys}s", "list of 0 outstanding")
+  quit(editor)
+}
+
+test "an acceptance outlasts a realigning and a restart, and ends the list" with scenarios {
+  with_texts(() => {
+    save_accepted("r")
+    expect read_file("review/outstanding.txt") is some(list)
+      and list.ends_with("{notice_in_digits}  Figures accepted: (none) | 12\n")
+
+    editor = start_showing("0 outstanding")
+    press(editor, "l{retyping("préavis", "délai", " est de 12 mois.")}cs", "list of 0 outstanding")
+    press(editor, "{retyping("12", "18", " mois.")}cs", "list of 1 outstanding")
+    press(editor, "uus", "list of 0 outstanding")
+    quit(editor)
+  })
+}
+
+test "an acceptance outlasts rewrapping by another program, but not a new figure" with scenarios {
+  with_texts(() => {
+    save_accepted("")
+    write_file("fr.txt", notice_in_digits.replace(" 12", "\n12"))
+    quit(start_showing("0 outstanding"))
+
+    write_file("fr.txt", notice_in_digits.replace(" 12", "\n18"))
+    editor = start_showing("─!─")
+    press(editor, "", "Figures differ: (none) | 18")
+    press(editor, "cs", "list of 1 outstanding")
+    quit(editor)
+
+    write_file("fr.txt", notice_in_digits)
+    quit(start_showing("Figures differ: (none) | 12"))
+  })
 }

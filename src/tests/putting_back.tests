@@ -1,11 +1,14 @@
 // What w does to the wording and the marks. The tests of spacing have what it does to the gaps.
+import server/scenarios { write_file }
 import ../alignment { Place }
 import ./reviser { Reviser, share_a_row, writing }
-import ./samples { english, french, mark_count, outline, texts }
-
-fn Reviser.with_reports() -> Reviser {
-  Reviser.of(samples.public_reports, samples.rapports_publics)
+import ./samples { english, french, mark_count, outline, public_reports, rapports_publics, texts }
+import ./machine {
+  expect_files, leave_by, press, quit, retyping, save_texts, screen, start_showing, with_sentences,
+  with_texts,
 }
+
+fn Reviser.with_reports() -> Reviser { Reviser.of(public_reports, rapports_publics) }
 
 test "w puts back one sentence and leaves later work, as one step of undo" {
   var reviser = Reviser.with_reports()
@@ -15,7 +18,7 @@ test "w puts back one sentence and leaves later work, as one step of undo" {
   expect share_a_row(screen, "   Reports are public.", " ───    Les rapports")
   expect reviser.app.cursor == Place { at: 0, side: :left } and reviser.outstanding() == [1]
   expect texts(reviser.app.paired())
-    == ("Reports are public. Fees are due in April.", samples.rapports_publics)
+    == ("Reports are public. Fees are due in April.", rapports_publics)
   expect reviser.press("u").contains("* Reports are secret.") and reviser.outstanding() == [0, 1]
   expect reviser.press("Uk").contains("1 outstanding")
 }
@@ -104,4 +107,66 @@ test "w leaves a mark that's also for an earlier change, which was confirmed by 
   _ = reviser.press("{writing("Reports are secret.")}bcr{writing("Reports are free.")}w")
   expect outline(reviser.app.paired()) == "1-1 1-1" and reviser.marked() == [0]
   expect reviser.text().starts_with("Reports are secret.")
+}
+
+test "w goes back to the last agreed wording in a later run, and has to be saved" with scenarios {
+  with_texts(() => {
+    edits = [("public", "secret"), ("secret", "free"), ("free", "short")].map(
+      ((was, now)) => retyping(was, now, ".")
+    )
+    save_texts(public_reports, rapports_publics, "{edits[0]}c{edits[1]}{edits[2]}")
+    editor = start_showing("Reports are short.")
+    press(editor, "w", "Reports are secret.")
+    press(editor, "k", "unsaved, 0 outstanding")
+    press(editor, "q", "Save before quitting?")
+    leave_by(editor, "s")
+    expect_files(public_reports.replace("public", "secret"), rapports_publics)
+  })
+}
+
+test "w undoes a change that was made in another program" with scenarios {
+  with_texts(() => {
+    save_texts(public_reports, rapports_publics)
+    write_file("fr.txt", "{rapports_publics.replace("mars", "avril")}\n")
+    editor = start_showing("1 sentence changed since")
+    press(editor, "jlws", "list of 0 outstanding")
+    quit(editor)
+    expect_files(public_reports, rapports_publics)
+  })
+}
+
+test "w brings back a sentence's tabs and line breaks, and keeps its pin" with scenarios {
+  left = "1.\tEach Party shall report its catch\n\twithin 30 days."
+  right = "1.\tChaque Partie déclare ses prises dans les 30 jours."
+  with_sentences(left, right, editor => {
+    press(editor, "p\r\x15\x7f\x151. Each Party reports within 60 days.\rs", "list of 1")
+    expect_files("1. Each Party reports within 60 days.", right)
+    press(editor, "ws", "list of 0 outstanding")
+    expect screen(editor).contains("═══") and not screen(editor).contains("Figures")
+    expect_files(left, right)
+  })
+}
+
+test "w brings back a sentence that was deleted in an earlier run" with scenarios {
+  with_texts(() => {
+    save_texts(public_reports, rapports_publics, "d")
+    editor = start_showing("(deleted)")
+    press(editor, "ws", "list of 0 outstanding")
+    press(editor, "k", "Pairing 1 of 2")
+    quit(editor)
+    expect_files(public_reports, rapports_publics)
+  })
+}
+
+test "d and then w gives the file back, here or after another program's deletion" with scenarios {
+  rows = "Cod\tNorth\t100\t\n\tHake\tIt is allowed.\t40\t"
+  with_texts(() => {
+    is_elsewhere = each(false, true)
+    save_texts(rows, rows, if is_elsewhere { "" } else { "jjdkkd" })
+    if is_elsewhere { write_file("en.txt", "Hake\tIt is allowed.") }
+    editor = start_showing("(deleted)")
+    press(editor, "wjjws", "list of 0 outstanding")
+    quit(editor)
+    expect_files(rows, rows)
+  })
 }
