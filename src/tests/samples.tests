@@ -1,6 +1,8 @@
 // Texts and helpers that several files of tests share.
 import ../alignment { Alignment, Place }
 import ../pairing { Side }
+import ../outside
+import ../outstanding
 
 pub const english = """
   Article 1
@@ -88,4 +90,11 @@ pub fn some_place(paired: Alignment, side: Side, choice: u8) -> Place? {
   }
 
   places.get(Int(choice) % max(places.size, 1))
+}
+
+// The pairings, and the outstanding ones, once a text that's paired with itself has been revised.
+pub fn outcome(text: Str, revised: Str) -> Text {
+  var paired = Alignment.of(text, text)
+  _ = outside.catch_up(edit paired, :left, revised)
+  "{outline(paired)}:{outstanding.positions(paired).map(at => " {at}").join("")}"
 }
