@@ -13,7 +13,7 @@ test "a confirmed sentence that ends in an initial isn't marked by a change some
     Place { at: 4, side: :left },
     "A Party may withdraw after 90 days under Annex A.",
   )
-  paired.confirm(4)
+  editing.confirm(edit paired, 4)
   expect catch_up(edit paired, :left, paired.text(:left).replace("1,500", "1,800")) == 1
   expect outstanding.positions(paired) == [1]
 }
@@ -40,7 +40,7 @@ test "a change elsewhere marks only its own partner, whatever was edited and con
     }
   }
 
-  for at in reverse 0..paired.pairings.size { paired.confirm(at) }
+  for at in reverse 0..paired.pairings.size { editing.confirm(edit paired, at) }
   saved = paired.text(:left)
   revised = match revision {
     :title_reworded => saved.replace("Old title", "New title")
@@ -54,7 +54,7 @@ test "a change elsewhere marks only its own partner, whatever was edited and con
   expect paired.pairings[1..].all(pair => not pair.needs_review())
 }
 
-table Separator | text: Str {
+table WordBreak | text: Str {
   space         | " "
   line          | "\n"
   tab           | "\t"
@@ -77,7 +77,7 @@ table Term | text: Str {
 }
 
 // A word, and the spacing after it when it was saved and now.
-data Spaced { term: Term, was: Separator, now: Separator }
+data Spaced { term: Term, was: WordBreak, now: WordBreak }
 
 type Phrase = List<Spaced> where it.size <= 6
 

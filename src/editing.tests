@@ -1,10 +1,6 @@
 import ./outside
 import ./pairing { Pairing, Side }
-import ./tests/samples { Scraps, english, french, outline, some_place, text_from }
-
-fn left(at: Size) -> Place { Place { at, side: :left } }
-
-fn right(at: Size) -> Place { Place { at, side: :right } }
+import ./tests/samples { Scraps, english, french, left, outline, right, some_place, text_from }
 
 test "an edit changes one sentence, and nothing else in either file" {
   var paired = Alignment.of(english, french)
@@ -31,7 +27,7 @@ test "a deleted sentence leaves its paragraph in place" {
 test "an added sentence has no partner, unless it's put inside a pairing" {
   var paired = Alignment.of(english, french)
   expect add(edit paired, left(5), :paragraph, "Article 3") == left(6)
-  expect add(edit paired, right(2), :sentence, "Oui.") == Place { ..right(2), index: 1 }
+  expect add(edit paired, right(2), :sentence, "Oui.") == right(2, 1)
   expect outline(paired) == "1-1 1-1 1-3 1-1 1-1 1-1 1-0"
   expect paired.text(:left) == "{english}\nArticle 3\n"
   expect paired.text(:right) == french.replace("année.", "année. Oui.")
@@ -113,7 +109,7 @@ test "adding or deleting a line leaves every other line as it was" (
   } else {
     delete(edit paired, left(at))
     _ = lines.remove(at)
-    if change is :translated { paired.confirm(at) }
+    if change is :translated { confirm(edit paired, at) }
     if change is not :deleted { write(edit paired, left(at), "Eel") }
   }
 
@@ -162,7 +158,7 @@ test "an edit puts just what was typed at its place, and touches no pin and no o
       :add(kind) => _ = add(edit paired, place, kind, typed)
       :delete => delete(edit paired, place)
       :pin => paired.set_pin(place.at, true)
-      :confirm => paired.confirm(place.at)
+      :confirm => confirm(edit paired, place.at)
       :break_up => paired.break_up(place.at)
     }
 
@@ -176,12 +172,12 @@ test "an edit puts just what was typed at its place, and touches no pin and no o
     for at, was in before.pairings {
       now = paired.pairings[if at > place.at { at + new_count } else { at }]
       expect now.is_pinned == was.is_pinned
-      expect at == place.at or reviews(now) == reviews(was)
+      expect at == place.at or words_and_marks(now) == words_and_marks(was)
     }
   }
 }
 
-fn reviews(pair: Pairing) -> List<(Text, Text?, Bool)> {
+fn words_and_marks(pair: Pairing) -> List<(Text, Text?, Bool)> {
   (pair.left + pair.right).map(sentence => (sentence.text, sentence.agreed, sentence.is_marked))
 }
 

@@ -11,13 +11,13 @@ test "a separator before exactly three digits is ignored" {
   expect values("It is 1{separator}234{separator}567 t.") == ["1234567"]
 }
 
-test "any other comma or stop between digits is a decimal point" {
+test "a comma or stop between digits is a decimal point, unless exactly three follow" {
   expect values(each("1,500.25 t", "1500,25 t", "1.500,25 t", "١٥٠٠٫٢٥", "１，５００．２５"))
     == ["1500.25"]
   expect values("2.5, 2,50, 25, 3.1416 and 4.2.1.") == ["2.5", "2.50", "25", "3.1416", "4.2.1"]
 }
 
-test "anything else divides two figures" {
+test "any sign that isn't a separator or a decimal point divides two figures" {
   expect values("in 7{each(", ", " ,", "..", "-", "/", "、", "''")}500 t") == ["7", "500"]
   expect values("in 7 50 and 7'5000") == ["7", "50", "7", "5000"]
 }
@@ -56,7 +56,7 @@ table Sign   | text: Str  | plain: Str {
   letter     | "é"        | " "
 }
 
-// The ticket's rule, a sign at a time.
+// A slow model of README.md's rule for separators, which reads one sign at a time.
 fn slow_values(signs: [Sign]) -> List<Text> {
   var plain = " {signs.map(sign => Text(sign.plain)).join("")} ", kept = ""
   while plain.contains("__") { plain = plain.replace("__", "_") }

@@ -50,16 +50,16 @@ test "a paragraph comes back by itself, though the other text runs it into the n
   expect reviser.text() == left
 }
 
-table Spacing | text: Str {
-  space       | " "
-  spaces      | "  "
-  tab         | "\t"
-  tabs        | "\t\t"
-  line        | "\n"
-  row         | "\t\r\n\t"
-  paragraph   | "\n\n"
-  padded      | " \n\u{a0}\n\n  "
-  nothing     | ""
+table Separator | text: Str {
+  space         | " "
+  spaces        | "  "
+  tab           | "\t"
+  tabs          | "\t\t"
+  line          | "\n"
+  row           | "\t\r\n\t"
+  paragraph     | "\n\n"
+  padded        | " \n\u{a0}\n\n  "
+  nothing       | ""
 }
 
 table Wording | text: Str {
@@ -69,7 +69,7 @@ table Wording | text: Str {
 }
 
 // A sentence, and what follows it in each text.
-data Entry { wording: Wording, left: Spacing, right: Spacing }
+data Entry { wording: Wording, left: Separator, right: Separator }
 
 type Entries = List<Entry> where 1 <= it.size <= 5
 
@@ -99,8 +99,8 @@ fn runs_of(paired: Alignment) -> List<Text> {
 type Deed =
   | delete
   | delete_elsewhere(Leftover)
-  | reword(Spacing, Spacing)
-  | reword_elsewhere(Spacing, Spacing)
+  | reword(Separator, Separator)
+  | reword_elsewhere(Separator, Separator)
   | put_back
   | reopen
 
@@ -155,7 +155,7 @@ fn Reviser.change_elsewhere(edit self, runs: [Text], run_count: Int) {
 }
 
 test "whatever is reworded or deleted, putting it all back in any order gives the file as it began" (
-  opening: Spacing,
+  opening: Separator,
   entries: Entries,
   steps: Steps,
   seed: u64,
@@ -174,7 +174,7 @@ test "whatever is reworded or deleted, putting it all back in any order gives th
 }
 
 // The file may begin with the gap that another program left, which is no plain one.
-test "so it does if the file began with other sentences already deleted" (
+test "putting back gives the file as it began, even if other sentences were deleted before that" (
   entries: Entries,
   earlier: [(u8, Leftover); 2],
   steps: Steps,

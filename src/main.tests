@@ -9,7 +9,7 @@ import ./tests/machine {
 // Only this file can name main.
 pub fn on_machine(scene: fn()) { scenarios.run(main, autostart: false, scene) }
 
-test "it shows both texts until q is pressed" with scenarios {
+test "the program shows both texts until q is pressed" with scenarios {
   with_texts(() => {
     editor = start()
     press(editor, "", "Il dure 10 ans.")
@@ -25,7 +25,7 @@ test "Ctrl-C isn't a success" with scenarios {
   })
 }
 
-test "it says so if there's no terminal" with scenarios {
+test "the program says so if there's no terminal" with scenarios {
   with_texts(() => {
     ended = run_command(arguments)
     expect ended.exit_code == 1 and ended.stderr.contains("can't use the terminal")

@@ -91,7 +91,7 @@ test "an article that's added elsewhere leaves the renumbered ones their partner
   ]
 }
 
-test "so does one numbered paragraph that's added while another is dropped" {
+test "adding one numbered paragraph and dropping another elsewhere leaves the rest their partners" {
   var paired = Alignment.of(numbered("#. %\n", provisions), numbered("#. %\n", dispositions))
   _ = catch_up(edit paired, :left, numbered("#. %\n", observers + provisions[..2]))
   expect panes_of(paired) == [
@@ -102,7 +102,7 @@ test "so does one numbered paragraph that's added while another is dropped" {
   ]
 }
 
-test "and so it is in a long text" {
+test "renumbering a long text elsewhere leaves each sentence its partner" {
   (form, count, added, dropped) =
     each((article_form, 200, 1, 0), ("#. %\n", 300, 1, 1), ("#. %\n", 100, 40, 0))
   own = List.filled_by(count, n => "The rule on cod{n} holds.")

@@ -160,7 +160,7 @@ test "a passage is listed under the last line that has a heading's shape, whatev
     == [if sequel.is_heading { prose.wording(line) } else { "Part 1" }]
 }
 
-test "so is one whose heading has its number first, or is in Chinese" {
+test "a passage is listed under a heading that has its number first, or is in Chinese" {
   (line, is_heading) = each(
     ("5. cikk", true),
     ("A. melléklet", true),

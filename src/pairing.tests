@@ -46,7 +46,7 @@ test "of repeated figures, the later ones are the unmatched" {
   expect unmatched_on(pair, :left) == ["7", "1500", "1 500"] and unmatched_on(pair, :right) == []
 }
 
-test "deleted sentences don't count, and a side with none left isn't compared" {
+test "a deleted sentence's figures don't count, and a side with none left isn't compared" {
   pair = Pairing.of([plain("Take 5.")], [plain("Prenez 5."), plain("Ou 6.")])
   expect pair.tally.differs() and not pair.typed(:right, 1, "").tally.differs()
   expect not pair.typed(:left, 0, "").tally.differs()

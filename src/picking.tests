@@ -1,8 +1,4 @@
-import ./tests/samples { english, french, outline }
-
-fn left(at: Size) -> Place { Place { at, side: :left } }
-
-fn right(at: Size, index: Size = 0) -> Place { Place { at, side: :right, index } }
+import ./tests/samples { english, french, left, outline, right }
 
 test "sentences of different pairings are pinned together, and realigning leaves them so" {
   var paired = Alignment.of(english, french)

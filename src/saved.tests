@@ -16,7 +16,7 @@ test "texts in the other order are refused" {
   expect resume(encode(Alignment.of(english, french)), french, english) fails Swapped {}
 }
 
-test "a file that breaks the rules is refused" {
+test "saved pairings that break the rules are refused" {
   contents = each(
     "shopping list",
     `{"pairings":[{"left":[],"right":[],"is_pinned":false}]}`,
@@ -67,14 +67,14 @@ test "texts in the other order are refused however they've been rewrapped" {
   expect resume(contents, "Informez\u{a0}les\nParties.", "Tell the\nParties.") fails Swapped {}
 }
 
-test "deleted sentences count neither for nor against the texts" {
+test "deleted sentences don't count in telling whether a folder is for these texts" {
   var paired = Alignment.of("One. Two. Six. Ten.", "Un.")
   for place in paired.places(:left)[1..] { editing.delete(edit paired, place) }
   expect not resume(encode(paired), "One.", "Autre.").may_be_other_texts
   expect resume(encode(paired), "Two. Six. Ten.", "Autre.").may_be_other_texts
 }
 
-test "one copy of a sentence doesn't stand for several, nor several for others" {
+test "in recognizing a text, one copy of a sentence doesn't stand for several, nor several for others" {
   contents = encode(Alignment.of("Free. Free. Free. Cod.", ""))
   expect resume(contents, each("Free. Eel.", "Cod. Cod. Cod."), "").may_be_other_texts
   expect not resume(contents, "Free. Eel. Free.", "").may_be_other_texts
@@ -94,7 +94,7 @@ test "a new change doesn't get the number of a confirmed one that a saved mark i
   var paired = Alignment.of("One.", "Un.")
   editing.write(edit paired, Place { at: 0, side: :left }, "Two.")
   paired.break_up(0)
-  paired.confirm(0)
+  editing.confirm(edit paired, 0)
   resumed = reopened(paired, "Six.").paired
   expect resumed.pairings[1].right[0].marked_for == [1] and resumed.pairings[0].left[0].change == 2
 }

@@ -1,8 +1,6 @@
 import ./editing
 import ./tests/reviser { Reviser, reopened }
-import ./tests/samples { Scraps, some_place, text_from }
-
-fn left(at: Size) -> Place { Place { at, side: :left } }
+import ./tests/samples { Scraps, left, some_place, text_from }
 
 const rows = "\u{feff}Cod\tNorth\t\t500\t\n\tEel\tSouth\t\t70\r\n"
 
@@ -20,17 +18,17 @@ test "rows whose outer columns were emptied are put back as they were, in either
   expect paired.text(:left) == rows
 }
 
-test "spacing that was typed by itself stays, and so does that of a confirmed change" {
+test "w leaves spacing that was typed by itself, and that of a confirmed change" {
   var paired = Alignment.of("Cod\t500\n", "")
   editing.write(edit paired, left(0), "Cod\t")
-  paired.confirm(0)
+  editing.confirm(edit paired, 0)
   editing.write(edit paired, left(0), "Eel")
   editing.write(edit paired, left(0), "  Eel")
   editing.put_back(edit paired, left(0))
   expect paired.text(:left) == "  Cod\t\n"
 }
 
-test "what was added since is still set off" {
+test "a sentence that was added after a rewording is still set off once that's put back" {
   (typed, kind, expected) = each(
     ("Fish ", editing.Addition.sentence, "Fish\nof old Eels. "),
     ("Fish\n", editing.Addition.paragraph, "Fish\nof old\n\nEels.\n"),
@@ -76,7 +74,7 @@ test "rows whose outer columns were emptied in another program are put back as t
   expect paired.text(:left) == text
 }
 
-test "spacing that was already there stays, and so do another program's new lines" {
+test "w leaves the spacing that was already there, and another program's new lines" {
   text = "\tReports are public.\n\nFees are due. \n"
   (revised, expected) = each(
     (text, text),
@@ -93,7 +91,7 @@ test "spacing that was already there stays, and so do another program's new line
   expect paired.text(:left) == expected
 }
 
-test "so does an indent from a separate change, and new spacing within a line" {
+test "w leaves an indent from a separate change elsewhere, and new spacing within a line" {
   var reviser = Reviser.of("One. Two.\n", "")
   versions = each(["Six. Ten.\n", "\tSix. Ten. \n"], ["\tOne. Two. \n", "\tSix.  Ten. \n"])
   for version in versions { reviser.reopen(version) }

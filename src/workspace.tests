@@ -77,7 +77,7 @@ test "a save's list is the one that the next run would make, whoever has changed
         editing.write(edit theirs, place, text_from(step.typed))
         io.save(if step.side is :left { "en.txt" } else { "fr.txt" }, theirs.text(step.side))
       }
-      :confirm => paired.confirm(place.at)
+      :confirm => editing.confirm(edit paired, place.at)
       :save => {
         _ = files.save(paired, false) catch Conflict(_) { files.save(paired, true) }
         expect io.read_text("review/outstanding.txt")

@@ -51,7 +51,7 @@ test "w does nothing to an unchanged sentence or an added one" {
   expect reviser.app.paired() == Reviser.with_reports().app.paired()
 }
 
-test "nor does it to a marked partner, an empty side or an addition that was changed again" {
+test "w does nothing to a marked partner, an empty side or an addition that was changed again" {
   var reviser = Reviser.with_reports()
   _ = reviser.press(each("\r too\rl", "dl", "aYes.\rl", "aYes.\r{writing("No.")}", "aYes.\rd"))
   number = reviser.app.history.now.number
@@ -80,7 +80,7 @@ test "a partner stays marked for another changed sentence, and w leaves the sent
   expect reviser.outstanding() == [] and texts(reviser.app.paired()) == (english, french)
 }
 
-test "a sentence that the same edit added stays, with its partner's mark" {
+test "w leaves a sentence that the same edit added, with its partner's mark" {
   var reviser = Reviser.with_reports()
   _ = reviser.press("{writing("Reports are secret. Pay now.")}w")
   expect reviser.text() == "Reports are public. Pay now. Fees are due in March."

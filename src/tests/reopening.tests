@@ -75,7 +75,7 @@ const question = "This review folder may belong to other texts"
 
 fn all_files() -> Map<Text, List<u8>> { main_host().edit_disk((edit disk) => copy disk.files) }
 
-test "it asks before opening other texts with a treaty's folder" with scenarios {
+test "the program asks before opening other texts with a treaty's folder" with scenarios {
   with_texts(() => {
     save_texts(reports, rapports, "pjjj{retyping("kept", "filed", ".")}")
     write_file("may.txt", "Fishing is closed in May.\n")
@@ -92,7 +92,8 @@ test "it asks before opening other texts with a treaty's folder" with scenarios 
   })
 }
 
-test "it only asks once neither text has half of its saved sentences" with scenarios {
+test "the question about the folder only comes once neither text has half of its saved sentences"
+    with scenarios {
   with_texts(() => {
     save_texts(reports, rapports)
     left = "{reports}\n".replace("public", "secret").replace("free", "dear")
@@ -131,7 +132,7 @@ fn clauses(language: Str, fates: [Fate]) -> List<Text> {
 
 type Exit = key | interrupt | signal
 
-test "it asks just when neither text is half there, and writes nothing until it's answered" (
+test "the folder is asked about just when neither text is half there, and nothing is written meanwhile" (
   fates: [Fates; 2],
   is_reversed: Bool,
   exit: Exit,

@@ -82,6 +82,10 @@ pub type Scraps = List<Scrap> where it.size <= 8
 
 pub fn text_from(scraps: [Scrap]) -> Text { scraps.map(scrap => Text(scrap.text)).join("") }
 
+pub fn left(at: Size) -> Place { Place { at, side: :left } }
+
+pub fn right(at: Size, index: Size = 0) -> Place { Place { at, side: :right, index } }
+
 // Any place that the cursor can be in, unless there are no pairings.
 pub fn some_place(paired: Alignment, side: Side, choice: u8) -> Place? {
   var places = List<Place>()
