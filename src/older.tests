@@ -1,4 +1,5 @@
 // Review folders that earlier versions of the program saved.
+import server/scenarios { write_file }
 import ./saved
 import ./tests/reviser { Reviser, page_down, page_up, writing }
 import ./tests/samples { mark_count, texts }
@@ -6,6 +7,7 @@ import ./alignment { Place }
 import ./editing
 import ./outstanding
 import ./pairing
+import ./tests/machine { expect_files, expect_in_list, press, quit, start_with, with_texts }
 
 test "an older folder opens with its marks, though it took blank lines for sentences" {
   contents = [
@@ -100,4 +102,26 @@ test "an older folder has no margins, and still takes back a column that's empti
   var paired = saved.resume(contents, revised, "").paired
   editing.put_back(edit paired, Place { at: 0, side: :left })
   expect paired.text(:left) == expected
+}
+
+test "a folder with no numbers or margins, a blank line and a bare deletion opens, and w works in it"
+    with scenarios {
+  contents = [
+    `{"pairings":[{"left":[{"space":"\n\n","text":"Take 1.","agreed":"Take one."}],`,
+    `"right":[{"space":"\n\n","text":"Prenez 1.","is_marked":true}],"is_pinned":true},`,
+    `{"left":[],"right":[{"space":"\n","text":"\u00a0"}],"is_pinned":false},`,
+    `{"left":[{"space":"\n\n","text":"","agreed":"Two."}],`,
+    `"right":[{"space":"\n","text":"Deux.","is_marked":true}],"is_pinned":false}]}`,
+  ].join("")
+  right = "Prenez 1.\n\u{a0}\nDeux."
+  with_texts(() => {
+    write_file("review/pairings.json", contents)
+    editor = start_with("Take 1.", right, "Pairing 1 of 2")
+    press(editor, "", "2 outstanding")
+    press(editor, "wjws", "list of 1 outstanding")
+    expect_files("Take one.\n\nTwo.", right)
+    expect_in_list("Figures differ: (none) | 1\n")
+    press(editor, "k", "═─#─═")
+    quit(editor)
+  })
 }

@@ -48,6 +48,25 @@ test "a sentence with no partner is listed until it's pinned" {
   expect positions(paired) == []
 }
 
+// Where the list says that its passages are.
+fn listed_lines(paired: Alignment) -> Text {
+  report(paired, names).words().filter(word => word.contains(".txt:"))[1..].join(" ")
+}
+
+test "the list's line numbers count wrapped lines and CR LF, and follow a deletion" {
+  var paired = Alignment.of(
+    samples.with_crlf(
+      "Article 1\n\nReports are public.\n\nFees are due\nin March.\n\nNotice is 12 months.\n",
+      true,
+    ),
+    "Article 1\n\nLes rapports sont publics.\n\nLes droits sont dus en mars.\n\n"
+      + "Le préavis est de 18 mois.\n",
+  )
+  expect listed_lines(paired) == "en.txt:8 fr.txt:7"
+  editing.delete(edit paired, samples.left(1))
+  expect listed_lines(paired) == "en.txt:1 fr.txt:3 en.txt:6 fr.txt:7"
+}
+
 test "the list has each side's unmatched figures, as written and in order" {
   paired = Alignment.of(
     "The margin is 2.5 per cent.\n\nNotice takes 30 days and replies take 30 days.\n\n3. See articles 4 and 7.",
@@ -173,6 +192,15 @@ test "a passage is listed under a heading that has its number first, or is in Ch
   )
   expect listed_headings(["Part 1", line, "It is here."])
     == [if is_heading { line } else { "Part 1" }]
+}
+
+test "a passage is listed under the right text's heading if the left has none" {
+  paired = Alignment.of(
+    "Final clauses\n\nNotice is 12 months.\n",
+    "Annexe B\n\nLe préavis est de 18 mois.\n",
+  )
+  expect positions(paired) == [1]
+  expect report(paired, names).lines().has("1. Different figures, in Annexe B")
 }
 
 test "an annex's letter and a bis leave figures as they were" {

@@ -50,16 +50,27 @@ pub fn expect_in_list(text: Str) {
   expect read_file("review/outstanding.txt") is some(list) and list.contains(text)
 }
 
-// Opens the editor on two texts of one sentence each, and quits after `scene`, which has to save.
+// Opens the editor on these texts, each with a line break at its end.
+pub fn start_with(left: Str, right: Str, expected: Str = "0 outstanding") -> HostProcess {
+  write_file("en.txt", "{left}\n")
+  write_file("fr.txt", "{right}\n")
+  start_showing(expected)
+}
+
+// Opens the editor on two texts that are in step, and quits after `scene`, which has to save.
 pub fn with_sentences(left: Str, right: Str, scene: fn(HostProcess)) {
   with_texts(() => {
-    write_file("en.txt", "{left}\n")
-    write_file("fr.txt", "{right}\n")
-    editor = start_command(arguments, has_terminal: true)
-    press(editor, "", "0 outstanding")
+    editor = start_with(left, right)
     scene(editor)
     quit(editor)
   })
+}
+
+// Opens these texts for the first time, presses the keys, saves and quits.
+pub fn save_texts(left: Str, right: Str, keys: Str = "") {
+  editor = start_with(left, right)
+  press(editor, "{keys}s", "Saved")
+  quit(editor)
 }
 
 pub fn expect_files(left: Str, right: Str) {
@@ -69,13 +80,4 @@ pub fn expect_files(left: Str, right: Str) {
 // The keys that open a sentence, type over `was` where it comes just before `ending`, and accept.
 pub fn retyping(was: Str, now: Str, ending: Str = "") -> Text {
   "\r{"\x1b[D".repeat(ending.char_count())}{"\x7f".repeat(was.char_count())}{now}\r"
-}
-
-// Opens these texts for the first time, presses the keys, saves and quits.
-pub fn save_texts(left: Str, right: Str, keys: Str = "") {
-  write_file("en.txt", "{left}\n")
-  write_file("fr.txt", "{right}\n")
-  editor = start_showing("0 outstanding")
-  press(editor, "{keys}s", "Saved")
-  quit(editor)
 }

@@ -4,8 +4,8 @@ import ../alignment { Place }
 import ./reviser { Reviser, share_a_row, writing }
 import ./samples { english, french, mark_count, outline, public_reports, rapports_publics, texts }
 import ./machine {
-  expect_files, leave_by, press, quit, retyping, save_texts, screen, start_showing, with_sentences,
-  with_texts,
+  expect_files, expect_in_list, leave_by, press, quit, retyping, save_texts, screen, start_showing,
+  start_with, with_sentences, with_texts,
 }
 
 fn Reviser.with_reports() -> Reviser { Reviser.of(public_reports, rapports_publics) }
@@ -168,5 +168,52 @@ test "d and then w gives the file back, here or after another program's deletion
     press(editor, "wjjws", "list of 0 outstanding")
     quit(editor)
     expect_files(rows, rows)
+  })
+}
+
+test "w after undoing a confirmed deletion gives back both spaces, and undo and redo follow it"
+    with scenarios {
+  left = "Article 1\n\nReports are public.  They are free."
+  right = "Article 1\n\nLes rapports sont publics. Ils sont gratuits."
+  with_sentences(left, right, editor => {
+    press(editor, "jdcuws", "list of 0 outstanding")
+    expect_files(left, right)
+    press(editor, "us", "list of 1 outstanding")
+    expect_files("Article 1\n\nThey are free.", right)
+    press(editor, "Us", "list of 0 outstanding")
+    expect_files(left, right)
+  })
+}
+
+test "a pairing that's deleted on both sides and confirmed comes back by undo and w"
+    with scenarios {
+  left = "Reports are public.\r\n\r\nFees are due in March.\r\n\r\nAppeals are free.\r"
+  right = "Les rapports sont publics.\nLes droits sont dus en mars.\nLes recours sont gratuits."
+  with_sentences(left, right, editor => {
+    press(editor, "jdldcs", "list of 0 outstanding")
+    expect_files(
+      "Reports are public.\r\n\r\nAppeals are free.\r",
+      "Les rapports sont publics.\nLes recours sont gratuits.",
+    )
+    press(editor, "j", "Pairing 2 of 2")
+    press(editor, "uwhws", "list of 0 outstanding")
+    expect_files(left, right)
+  })
+}
+
+test "an item that was added to a list elsewhere can be deleted, and the old letters put back"
+    with scenarios {
+  (left, right) = ("It covers:\n(a) cod;\n(b) hake.", "Il vise :\na) le cabillaud ;\nb) le merlu.")
+  with_texts(() => {
+    save_texts(left, right)
+    editor = start_with("It covers:\n(a) sole;\n(b) cod;\n(c) hake.", right, "changed since")
+    press(editor, "s", "list of 3 outstanding")
+    expect_in_list("Added:   (a) sole;\n  fr.txt:1\n    (nothing)\n")
+    expect_in_list("(b) cod;\n    Was:     (a) cod;\n  fr.txt:2\n    Review:  a) le cabillaud ;\n")
+    expect_in_list("(c) hake.\n    Was:     (b) hake.\n  fr.txt:3\n    Review:  b) le merlu.\n")
+    press(editor, "jdjwjws", "list of 1 outstanding")
+    expect_files(left, right)
+    expect_in_list("Deleted: \n  fr.txt:1\n    (nothing)\n")
+    quit(editor)
   })
 }
