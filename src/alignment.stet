@@ -6,11 +6,11 @@ part proofs/alignment
 import ./acceptances { accepts_nothing }
 import ./aligner { Shape }
 import ./clues { Clues }
-import ./gaps { Surroundings }
+import ./spacing/gaps { Surroundings }
 import ./marks { is_edit, keeps_marks }
 import ./pairing { Pairing, Sentence, Side, keeps, unknown_change }
 import ./prose { Margins, Piece, Prose }
-import ./spills { Spill }
+import ./spacing/spills { Spill }
 import ./undoing { is_put_back, is_released, is_respaced, releasing_undoes }
 
 // The pairings are shared, so that a copy of an alignment is cheap.

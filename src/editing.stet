@@ -3,12 +3,12 @@ import diff
 import ./acceptances { accepts_nothing }
 import ./alignment { Alignment, Place, confirms, has_same_texts }
 import ./breaks
-import ./gaps { Gap }
+import ./spacing/gaps { Gap }
 import ./marks { has_same_reviews, is_edit }
 import ./pairing { Side }
 import ./prose { Piece, Prose }
-import ./spacing { within_paragraph }
-import ./spills
+import ./spacing/spaces { within_paragraph }
+import ./spacing/spills
 import ./undoing { is_put_back, is_respaced }
 
 pub type Addition = sentence | paragraph

@@ -2,13 +2,13 @@
 import ./alignment { Alignment, Place }
 import ./division
 import ./editing
-import ./gaps { Gap }
+import ./spacing/gaps { Gap }
 import ./marks { is_edit }
 import ./matching { Part }
 import ./pairing { Side }
 import ./prose { Piece, Prose }
-import ./refitting { Stretch }
-import ./spills
+import ./spacing/refitting { Stretch }
+import ./spacing/spills
 
 // Makes one side read as `text`, and returns how many sentences were changed, added or deleted.
 pub fn catch_up(edit paired: Alignment, side: Side, text: Str) -> Int {

@@ -2,9 +2,9 @@
 // their review marks and figures.
 import ./alignment
 import ./figures { Figure, Tally, sources }
-import ./gaps { Surroundings }
+import ./spacing/gaps { Surroundings }
 import ./prose { Piece }
-import ./spills { Spill }
+import ./spacing/spills { Spill }
 import ./undoing { is_released, puts_back }
 
 pub type Side = left | right

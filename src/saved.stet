@@ -6,7 +6,7 @@ import ./marks { carries_on, keeps_marks }
 import ./outside
 import ./pairing { Pairing, Sentence, Side, keeps, knows_causes }
 import ./prose { Margins, Piece }
-import ./spills
+import ./spacing/spills
 
 // A pairing without its tally of figures, which is worked out again as it's read back. The reader
 // refuses one that breaks these claims.

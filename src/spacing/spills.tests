@@ -1,6 +1,6 @@
-import ./editing
-import ./tests/reviser { Reviser, reopened }
-import ./tests/samples { Scraps, left, some_place, text_from }
+import ../editing
+import ../tests/reviser { Reviser, reopened }
+import ../tests/samples { Scraps, left, some_place, text_from }
 
 const rows = "\u{feff}Cod\tNorth\t\t500\t\n\tEel\tSouth\t\t70\r\n"
 

@@ -1,12 +1,12 @@
 // The spacing between the sentences that are in a text's file. A deleted sentence lies in one of
 // those gaps, and remembers the spacing that it had on each side, so that the gap can be taken
 // apart again.
-import ./alignment { Alignment, Place, but_for_surroundings, has_same_texts }
-import ./marks { has_same_reviews, is_edit }
-import ./pairing { Side }
-import ./prose { Margins, Piece, line_breaks }
-import ./spacing { with_indent, with_tail }
-import ./undoing { is_respaced }
+import ../alignment { Alignment, Place, but_for_surroundings, has_same_texts }
+import ../marks { has_same_reviews, is_edit }
+import ../pairing { Side }
+import ../prose { Margins, Piece, line_breaks }
+import ./spaces { with_indent, with_tail }
+import ../undoing { is_respaced }
 
 // What a deleted sentence would have on each side if every deleted sentence were back.
 pub data Surroundings { before: Text, after: Text, closings: List<Closing> = [] }
@@ -180,7 +180,7 @@ pub fn open(edit paired: Alignment, place: Place, space: Str, link: Text? = none
     (opening, ending) = (own, with_indent(first_break(paired, gap), own))
   } else if line_breaks(space) > 0 and (is_last or line_breaks(own) > 0) {
     // A new line doesn't end as the one above it does.
-    (opening, ending) = (with_tail(space, own), spacing.cut_tail(own).1)
+    (opening, ending) = (with_tail(space, own), spaces.cut_tail(own).1)
   }
 
   if link is some(between) {
@@ -189,7 +189,7 @@ pub fn open(edit paired: Alignment, place: Place, space: Str, link: Text? = none
     // A line that's added where the file has a break isn't shared with a deleted sentence.
     is_margin = gap.above is none or gap.below is none
     ending =
-      spacing.widened(ending, if is_margin { space } else { spacing.narrower(space, gap.space) })
+      spaces.widened(ending, if is_margin { space } else { spaces.narrower(space, gap.space) })
   }
 
   divide(
@@ -268,7 +268,7 @@ fn merged(parts: [Text], is_opening: Bool, is_ending: Bool) -> Text {
     } else if is_ending and n == parts.size - 1 {
       if line_breaks(space) > 0 { with_tail(part, space) } else { part }
     } else {
-      spacing.merged(space, part)
+      spaces.merged(space, part)
     }
   }
 

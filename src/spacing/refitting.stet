@@ -1,9 +1,9 @@
 // Deleted sentences keep their own spacing through a change in another program, but they have to
 // fit the lines that it has left around them.
-import ./alignment { Place }
+import ../alignment { Place }
 import ./gaps { Gap }
-import ./prose { line_breaks }
-import ./spacing { cut_indent, cut_tail, narrower, widened, with_indent, with_tail }
+import ../prose { line_breaks }
+import ./spaces as spacing { cut_indent, cut_tail, narrower, widened, with_indent, with_tail }
 
 // What lies between two sentences that the other program kept, or between one and a margin.
 pub data Stretch {

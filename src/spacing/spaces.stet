@@ -1,7 +1,7 @@
 // Spacing that has a line break is in three parts: the tail that ends the line above, the breaks,
 // and the indent that begins the line below. These keep each tail and indent with its own line.
 import unicode
-import ./prose { line_breaks }
+import ../prose { line_breaks }
 
 // The tail, and the rest.
 pub fn cut_tail(space: Str) -> (Str, Str) {

@@ -1,9 +1,9 @@
 import random
-import ./app { Draft }
-import ./navigation
-import ./prose { Prose }
-import ./tests/reviser { Reviser, reopened }
-import ./tests/samples
+import ../app { Draft }
+import ../navigation
+import ../prose { Prose }
+import ../tests/reviser { Reviser, reopened }
+import ../tests/samples
 
 const reports = "Article 2\nReports\n\nReports are public.  They are free. Fees are waived.\n"
 
@@ -135,11 +135,11 @@ fn Reviser.perform(edit self, deed: Deed, number: Size, new_word: Str, may_inden
       runs[at].insert(0, new_word)
       if may_indent and not has_typed_break(paired) {
         if at == 1 or runs[at - 1].has('\n') {
-          runs[at - 1] = spacing.with_indent(runs[at - 1], indent.text)
+          runs[at - 1] = spaces.with_indent(runs[at - 1], indent.text)
         }
 
         if at == runs.size - 2 or runs[at + 1].has('\n') {
-          runs[at + 1] = spacing.with_tail(runs[at + 1], tail.text)
+          runs[at + 1] = spaces.with_tail(runs[at + 1], tail.text)
         }
       }
 

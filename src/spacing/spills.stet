@@ -1,11 +1,11 @@
 // A change can leave spacing at either end of a sentence, such as the tab before an emptied column.
 // That spills into the gap beside it, and has to leave the gap when the old wording comes back.
-import ./alignment { Alignment, Place }
+import ../alignment { Alignment, Place }
 import ./gaps { Gap }
-import ./marks { has_same_reviews, is_edit }
-import ./prose { Margins, Piece }
-import ./spacing { cut_indent, cut_tail, with_indent, with_tail }
-import ./undoing { is_respaced }
+import ../marks { has_same_reviews, is_edit }
+import ../prose { Margins, Piece }
+import ./spaces as spacing { cut_indent, cut_tail, with_indent, with_tail }
+import ../undoing { is_respaced }
 
 pub type End = opening | ending
 
