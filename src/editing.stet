@@ -189,7 +189,7 @@ fn make_room(edit paired: Alignment, place: Place, text: Str) -> Text {
 
   // A deletion in an older folder only has the space that came before it.
   model = own?.space else partner_space(paired, place, first_missing(paired, place))
-  if prose.line_breaks(model) == 0 {
+  if not prose.starts_line(model) {
     is_ordinary = own is none or model is "" | " "
     return gaps.open(edit paired, place, if is_ordinary { within_paragraph(text) } else { model })
   }
@@ -211,7 +211,7 @@ fn partner_space(paired: Alignment, place: Place, from: Size) -> Text {
   var space = copy paired.pairings[place.at].on(other)[0].space
   for pair in reverse paired.pairings[from..place.at] {
     for partner in pair.on(other) {
-      if prose.line_breaks(partner.space) > prose.line_breaks(space) { space = partner.space }
+      if spaces.is_wider(partner.space, space) { space = partner.space }
     }
   }
 
@@ -226,7 +226,7 @@ fn link_to_next(paired: Alignment, place: Place) -> Text? {
     return none
   }
 
-  if prose.line_breaks(partner_space(paired, next, place.at + 1)) > 0 { return none }
+  if prose.starts_line(partner_space(paired, next, place.at + 1)) { return none }
 
   sentence = try paired.sentence(next)
   within_paragraph(if sentence.is_deleted() { sentence.agreed else "" } else { sentence.text })

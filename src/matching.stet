@@ -10,7 +10,7 @@ pub type Match = (Int, Int)
 pub data Part { text: Str, starts_paragraph: Bool }
 
 pub fn Part.of(space: Str, text: Str) -> Part {
-  Part { text, starts_paragraph: prose.line_breaks(space) > 1 }
+  Part { text, starts_paragraph: prose.starts_paragraph(space) }
 }
 
 // The runs of parts that rewrapping leaves alone. A period ends at any stop, or with its paragraph.

@@ -39,7 +39,7 @@ pub fn Sentence.is_changed(self) -> Bool { @agreed is not none }
 
 pub fn Sentence.is_deleted(self) -> Bool { @text.is_empty() }
 
-pub fn Sentence.starts_line(self) -> Bool { prose.line_breaks(@space) > 0 }
+pub fn Sentence.starts_line(self) -> Bool { prose.starts_line(@space) }
 
 // An added sentence has none, and nor has one that was a blank line of an older folder.
 pub fn Sentence.earlier_wording(self) -> Text? {

@@ -53,7 +53,7 @@ pub fn Viewport.text_start(self, side: Side) -> Size { @pane_start(side) + margi
 fn Viewport.block(self, pair: Pairing) -> Block {
   width = @text_width()
   starts_paragraph = [pair.left.first(), pair.right.first()].any(first => {
-    first is some(sentence) and prose.line_breaks(sentence.space) > 1
+    first is some(sentence) and prose.starts_paragraph(sentence.space)
   })
 
   Block {

@@ -113,10 +113,11 @@ fn split_body(body: Str) -> (List<Piece>, Str) {
     if after_space.is_empty() { return (pieces, space) }
 
     word = first_word(after_space)
+    set_off = level(space)
     var is_joinable = true
-    if line_breaks(space) > 0 {
+    if set_off is not :same_line {
       above = replace(edit line, first_line(after_space))
-      is_joinable = line_breaks(space) == 1 and may_be_wrapping(above, line)
+      is_joinable = set_off is :new_line and may_be_wrapping(above, line)
     }
 
     if is_joinable
@@ -128,7 +129,7 @@ fn split_body(body: Str) -> (List<Piece>, Str) {
       pieces.push(Piece { space, text: word })
     }
 
-    if line_breaks(space) > 0 { line_width = 0 }
+    if set_off is not :same_line { line_width = 0 }
     line_width += space.char_count() + word.char_count()
     rest = after_space[word.size..]
   }
@@ -250,6 +251,24 @@ fn bare_words(text: Str) -> List<List<Char>> {
 
 pub fn line_breaks(space: Str) -> Int { space.count("\n") }
 
+// How far some spacing sets off what follows it, from the least to the most.
+pub type Level = same_line | new_line | new_paragraph
+
+pub fn level(space: Str) -> Level {
+  match line_breaks(space) {
+    0 => :same_line
+    1 => :new_line
+    else => :new_paragraph
+  }
+}
+
+pub fn Level.is_at_least(self, other: Level) -> Bool { Int(self) >= Int(other) }
+
+// A new paragraph starts a line too.
+pub fn starts_line(space: Str) -> Bool { level(space) is not :same_line }
+
+pub fn starts_paragraph(space: Str) -> Bool { level(space) is :new_paragraph }
+
 // A no-break space ties two words together, so a sentence can't end at one alone.
 fn is_spacing(char: Char) -> Bool { char is ' ' | '\t'..='\r' | '\u{3000}' | '\u{feff}' }
 
@@ -293,7 +312,7 @@ fn first_line(text: Str) -> Str { text.cut('\n').0 }
 // Says whether `word` belongs to the sentence before it, if nothing but wrapping comes between.
 fn continues(sentence: Str, space: Str, word: Str, line_width: Int) -> Bool {
   if starts_lower(word) { return true }
-  if line_breaks(space) == 0 {
+  if not starts_line(space) {
     return word.chars.all(is_closer) or not is_complete(sentence, word)
   }
 

@@ -4,7 +4,7 @@
 import ../alignment { Alignment, Place, but_for_surroundings, has_same_texts }
 import ../marks { has_same_reviews, is_edit }
 import ../pairing { Side }
-import ../prose { Margins, Piece, line_breaks }
+import ../prose { Margins, Piece, starts_line, starts_paragraph }
 import ./spaces { with_indent, with_tail }
 import ../undoing { is_respaced }
 
@@ -107,9 +107,7 @@ fn Gap.outline(self) -> Outline {
 }
 
 // Says whether it's between two lines, or in a margin.
-pub fn Gap.is_at_line_edge(self) -> Bool {
-  @above is none or @below is none or line_breaks(@space) > 0
-}
+pub fn Gap.is_at_line_edge(self) -> Bool { @above is none or @below is none or starts_line(@space) }
 
 // The gap once the deleted sentences of one pairing have been dropped, and perhaps the pairing too.
 pub fn Gap.without_pairing(self, at: Size, is_gone: Bool) -> Gap {
@@ -146,7 +144,7 @@ pub fn set(edit paired: Alignment, gap: Gap) {
 
   space = space_after(edit paired, gap)
   sentence = paired.sentence(place) else panic("a gap comes before a sentence")
-  if gap.above is none and line_breaks(sentence.space) > 1 { return }
+  if gap.above is none and starts_paragraph(sentence.space) { return }
   paired.respace(place, Piece { space, text: sentence.text })
 }
 
@@ -178,13 +176,13 @@ pub fn open(edit paired: Alignment, place: Place, space: Str, link: Text? = none
   var opening = Text(space), ending = copy own
   if is_first {
     (opening, ending) = (own, with_indent(first_break(paired, gap), own))
-  } else if line_breaks(space) > 0 and (is_last or line_breaks(own) > 0) {
+  } else if starts_line(space) and (is_last or starts_line(own)) {
     // A new line doesn't end as the one above it does.
     (opening, ending) = (with_tail(space, own), spaces.cut_tail(own).1)
   }
 
   if link is some(between) {
-    if line_breaks(ending) > 0 { ending = between }
+    if starts_line(ending) { ending = between }
   } else if not is_last {
     // A line that's added where the file has a break isn't shared with a deleted sentence.
     is_margin = gap.above is none or gap.below is none
@@ -204,7 +202,7 @@ fn first_break(paired: Alignment, gap: Gap) -> Text {
   if gap.deleted.is_empty()
       and gap.below is some(place)
       and paired.sentence(place) is some(first)
-      and line_breaks(first.space) > 1 {
+      and starts_paragraph(first.space) {
     return first.space
   }
 
@@ -264,9 +262,9 @@ fn merged(parts: [Text], is_opening: Bool, is_ending: Bool) -> Text {
   for n in 1..parts.size {
     part = parts[n]
     space = if is_opening {
-      if line_breaks(part) > 0 { with_indent(space, part) } else { space }
+      if starts_line(part) { with_indent(space, part) } else { space }
     } else if is_ending and n == parts.size - 1 {
-      if line_breaks(space) > 0 { with_tail(part, space) } else { part }
+      if starts_line(space) { with_tail(part, space) } else { part }
     } else {
       spaces.merged(space, part)
     }

@@ -2,7 +2,7 @@
 // fit the lines that it has left around them.
 import ../alignment { Place }
 import ./gaps { Gap }
-import ../prose { line_breaks }
+import ../prose { Level, level, line_breaks, starts_line }
 import ./spaces as spacing { cut_indent, cut_tail, narrower, widened, with_indent, with_tail }
 
 // What lies between two sentences that the other program kept, or between one and a margin.
@@ -43,18 +43,19 @@ fn best_place(gap: Gap, spaces: [Text]) -> Size {
   (is_opening, is_ending, last) = (gap.above is none, gap.below is none, gap.deleted.size)
 
   // A margin ends a paragraph, but needs no room.
-  (top, bottom) = (if is_opening { 2 } else { own[0] }, if is_ending { 2 } else { own[last] })
+  top: Level = if is_opening { :new_paragraph } else { own[0] }
+  bottom: Level = if is_ending { :new_paragraph } else { own[last] }
   (from, to) = (if is_opening { 1 } else { 0 }, if is_ending { last } else { last + 1 })
-  needed = own[from..to].max() else 0
-  if top < bottom and spaces.find_where(space => level(space) >= max(needed, top + 1)) is some(at) {
+  needed = own[from..to].max_by(each => Int(each)) else :same_line
+  if not top.is_at_least(bottom)
+      and spaces.find_where(
+        space => level(space).is_at_least(needed) and not top.is_at_least(level(space))
+      ) is some(at) {
     return at
   }
 
-  spaces.find_last_where(space => level(space) >= needed) else spaces.size - 1
+  spaces.find_last_where(space => level(space).is_at_least(needed)) else spaces.size - 1
 }
-
-// This is 0 within a line, 1 between lines and 2 between paragraphs.
-fn level(space: Str) -> Int { min(line_breaks(space), 2) }
 
 // Added sentences, with these spaces, now come between the deleted ones and their old neighbor.
 // `home` is the gap that the deleted ones are in.
@@ -62,7 +63,7 @@ fn set_off_above(edit gap: Gap, spaces: [Text], home: Str) {
   own = gap.parts[0]
   gap.parts[0] = if gap.above is not none {
     widened(own, narrower(widest(spaces), home))
-  } else if line_breaks(home) > 0 {
+  } else if starts_line(home) {
     with_indent(home, own)
   } else {
     home
@@ -76,7 +77,7 @@ fn set_off_below(edit gap: Gap, spaces: [Text], home: Str) {
   own = gap.parts[last]
   gap.parts[last] = if gap.below is not none {
     widened(own, narrower(widest(spaces), home))
-  } else if line_breaks(home) > 0 {
+  } else if starts_line(home) {
     with_tail(home, own)
   } else {
     home
@@ -101,13 +102,13 @@ fn Stretch.keep_line_edges(self, edit gap: Gap, at: Size) {
     and cut_indent(last.space).1 != cut_indent(gap.space).1
   if not gap.is_at_line_edge() { return }
 
-  if gap.above is not none and line_breaks(gap.parts[0]) > 0 and (at > 0 or has_new_tail) {
+  if gap.above is not none and starts_line(gap.parts[0]) and (at > 0 or has_new_tail) {
     gap.parts[0] = with_tail(gap.parts[0], gap.space)
   }
 
   n = gap.deleted.size
   if gap.below is not none
-      and line_breaks(gap.parts[n]) > 0
+      and starts_line(gap.parts[n])
       and (at < @now.size - 1 or has_new_indent) {
     gap.parts[n] = with_indent(gap.parts[n], gap.space)
   }

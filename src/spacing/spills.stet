@@ -220,7 +220,7 @@ fn End.neighbor(self, gap: Gap) -> Place? {
 
 // Says whether the sentence would begin or end its line even with every deleted one back.
 fn End.has_line_edge(self, gap: Gap) -> Bool {
-  @neighbor(gap) is none or prose.line_breaks(@part(gap)) > 0
+  @neighbor(gap) is none or prose.starts_line(@part(gap))
 }
 
 // As much of a gap as is on the sentence's own line.
