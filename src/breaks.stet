@@ -8,7 +8,7 @@ import ./prose { Piece, Prose }
 data Break { ending: Text, neighbors: Text, follows_stop: Bool }
 
 // What the edit box starts with.
-pub fn offered(sentence: Str) -> Text { sentence.replace("\r\n", "\n").replace("\n", "\r\n") }
+pub fn offered(sentence: Str) -> Text { prose.with_newlines(sentence, "\r\n") }
 
 // Gives each break that `was` had its old bytes, and each new one `newline`.
 pub fn with_endings(was: Str, typed: Str, newline: Str) -> Text {

@@ -1,13 +1,14 @@
-// Turns what the reviser types into changes to sentences, and keeps the paragraphs in shape.
+// Turns what the reviser types into changes to sentences. The modules in spacing/ keep the
+// paragraphs in shape.
 import diff
 import ./acceptances { accepts_nothing }
 import ./alignment { Alignment, Place, confirms, has_same_texts }
 import ./breaks
-import ./spacing/gaps { Gap }
 import ./marks { has_same_reviews, is_edit }
 import ./pairing { Side }
 import ./prose { Piece, Prose }
-import ./spacing/spaces { within_paragraph }
+import ./spacing/gaps { Gap }
+import ./spacing/placing
 import ./spacing/spills
 import ./undoing { is_put_back, is_respaced }
 
@@ -33,7 +34,7 @@ pub fn write(edit paired: Alignment, place: Place, typed: Str) {
     return revise(edit paired, place, typed, draft)
   }
 
-  space = make_room(edit paired, place, draft.pieces[0].text)
+  space = placing.sentence_at(edit paired, place, draft.pieces[0].text)
   reword(edit paired, place, space, draft.pieces)
 }
 
@@ -79,22 +80,16 @@ fn reword(edit paired: Alignment, place: Place, space: Str, take pieces: List<Pi
 pub fn add(edit paired: Alignment, place: Place, kind: Addition, typed: Str) -> Place {
   claim is_edit(old paired, paired, place.side)
 
-  var pieces = prose.split(with_newlines(paired, place, typed)).pieces
+  newline = paired.margins(place.side).newline
+  var pieces = prose.split(prose.with_newlines(typed, newline)).pieces
   if pieces.is_empty() { return place }
 
   pieces[0].space = match kind {
-    :paragraph => gaps.open(edit paired, place.next(), paragraph_break(paired, place.next()))
-    :sentence if lacks_line(paired, place) => make_room(edit paired, place, pieces[0].text)
-    :sentence => gaps.open(edit paired, place.next(), within_paragraph(pieces[0].text))
+    :paragraph => placing.paragraph_after(edit paired, place)
+    :sentence => placing.sentence_after(edit paired, place, pieces[0].text)
   }
 
   insert(edit paired, place.next(), pieces)
-}
-
-// Says whether the place has no line of its own, being an empty side or an older folder's deletion.
-fn lacks_line(paired: Alignment, place: Place) -> Bool {
-  sentence = paired.sentence(place) else return not paired.pairings.is_empty()
-  sentence.is_deleted() and sentence.surroundings is none
 }
 
 // Puts new sentences before this place, which may be past the end of its side, and returns where
@@ -155,7 +150,7 @@ pub fn put_back(edit paired: Alignment, place: Place) {
   sentence = paired.sentence(place) else return
   wording = sentence.earlier_wording() else return
   var space = copy sentence.space
-  if sentence.is_deleted() { space = make_room(edit paired, place, wording) }
+  if sentence.is_deleted() { space = placing.sentence_at(edit paired, place, wording) }
   paired.put_back(place, space)
 
   for spill in reverse sentence.spills {
@@ -170,77 +165,6 @@ fn with_endings(paired: Alignment, place: Place, typed: Str) -> Text {
   breaks.with_endings(was, typed, paired.margins(place.side).newline)
 }
 
-fn with_newlines(paired: Alignment, place: Place, text: Str) -> Text {
-  text.replace("\r\n", "\n").replace("\n", paired.margins(place.side).newline)
-}
-
 fn most_alike(was: Str, pieces: [Piece]) -> Size? {
   diff.pair_lines([Text(was)], pieces.map(piece => piece.text), text => text).first()?.1
-}
-
-// Returns the space before a sentence that's about to be written at this place. A deleted one is
-// set off as it was. Otherwise it starts a paragraph if its partner does, and the next sentence
-// then joins that paragraph, if its own partner doesn't start one.
-fn make_room(edit paired: Alignment, place: Place, text: Str) -> Text {
-  claim is_edit(old paired, paired, place.side) and is_respaced(old paired, paired)
-
-  own = paired.sentence(place)
-  if own?.surroundings is not none { return gaps.reopen(edit paired, place) }
-
-  // A deletion in an older folder only has the space that came before it.
-  model = own?.space else partner_space(paired, place, first_missing(paired, place))
-  if not prose.starts_line(model) {
-    is_ordinary = own is none or model is "" | " "
-    return gaps.open(edit paired, place, if is_ordinary { within_paragraph(text) } else { model })
-  }
-
-  link = link_to_next(paired, place)
-  gaps.open(edit paired, place, with_newlines(paired, place, model), link)
-}
-
-// The first of the pairings just before this place that have no sentence on its side.
-fn first_missing(paired: Alignment, place: Place) -> Size {
-  (paired.pairings[..place.at].find_last_where(pair => not pair.on(place.side).is_empty()) else -1)
-    + 1
-}
-
-// The widest space that the other text has from this pairing on, up to the first partner of
-// `place`.
-fn partner_space(paired: Alignment, place: Place, from: Size) -> Text {
-  other = place.side.other()
-  var space = copy paired.pairings[place.at].on(other)[0].space
-  for pair in reverse paired.pairings[from..place.at] {
-    for partner in pair.on(other) {
-      if spaces.is_wider(partner.space, space) { space = partner.space }
-    }
-  }
-
-  space
-}
-
-// The spacing that joins the next sentence to this place, if their partners are on one line.
-fn link_to_next(paired: Alignment, place: Place) -> Text? {
-  gap = gaps.before(paired, place)
-  next = gap.deleted.first_where(other => place.is_before(other)) else try gap.below
-  if next.at == place.at or paired.pairings[next.at].on(place.side.other()).is_empty() {
-    return none
-  }
-
-  if prose.starts_line(partner_space(paired, next, place.at + 1)) { return none }
-
-  sentence = try paired.sentence(next)
-  within_paragraph(if sentence.is_deleted() { sentence.agreed else "" } else { sentence.text })
-}
-
-// A new paragraph is set off as the one before it is.
-fn paragraph_break(paired: Alignment, place: Place) -> Text {
-  places = paired.places(place.side).filter(other => other.is_before(place))
-  deleted = gaps.before(paired, place).deleted.filter(other => other.is_before(place))
-  for earlier in reverse places + deleted {
-    if paired.sentence(earlier) is some(sentence) and sentence.starts_line() {
-      return sentence.space
-    }
-  }
-
-  gaps.paragraph_break(paired, place.side)
 }

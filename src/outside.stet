@@ -73,7 +73,7 @@ fn fill(edit paired: Alignment, start: Place, stretch: Stretch, added: [Piece]) 
 
   var above = added
   if stretch.has_deleted() {
-    (gap, count) = stretch.refitted(gaps.paragraph_break(paired, start.side))
+    (gap, count) = stretch.refitted(paired.margins(start.side).paragraph_break())
     gaps.remember(edit paired, gap)
     _ = editing.insert(edit paired, gap.deleted[gap.deleted.size - 1].next(), added[count..])
     above = added[..count]
@@ -86,7 +86,7 @@ fn fill(edit paired: Alignment, start: Place, stretch: Stretch, added: [Piece]) 
 fn converted(gap: Gap, endings: (Text?, Text?)) -> Gap {
   (some(from), some(to)) = endings else return gap
   if from == to { return gap }
-  Gap { ..gap, parts: gap.parts.map(part => part.replace("\r\n", "\n").replace("\n", to)) }
+  Gap { ..gap, parts: gap.parts.map(part => prose.with_newlines(part, to)) }
 }
 
 // The sentences are taken in one at a time, so a figure that has moved between two of a pairing's

@@ -9,7 +9,10 @@ pub data Piece { space: Text, text: Text }
 // What a file has before its first sentence and after its last, and how it ends a line.
 pub data Margins { opening: Text, ending: Text, newline: Text }
 
-// The first piece is given a paragraph break as its space, in case something is put before it.
+pub fn Margins.paragraph_break(self) -> Text { @newline.repeat(2) }
+
+// The opening margin comes before the first piece, so that one's space is only a stand-in. It's a
+// paragraph break, in case something is put above it.
 pub data Prose { pieces: List<Piece>, margins: Margins }
 
 // A full stop after one of these doesn't end a sentence.
@@ -47,9 +50,10 @@ pub fn split(text: Str) -> Prose {
   (opening, body) = cut_spacing(text)
   newline = if text.contains("\r\n") { "\r\n" } else { "\n" }
   (found, ending) = split_body(body)
+  margins = Margins { opening, ending, newline }
   var pieces = found
-  if edit pieces.first() is some(first) { first.space = newline.repeat(2) }
-  Prose { pieces, margins: Margins { opening, ending, newline } }
+  if edit pieces.first() is some(first) { first.space = margins.paragraph_break() }
+  Prose { pieces, margins }
 }
 
 pub fn Prose.text(self) -> Text {
@@ -82,6 +86,11 @@ pub fn sole_newline(text: Str) -> Text? {
   (count, crlf_count) = (line_breaks(text), text.count("\r\n"))
   if count == 0 or 0 < crlf_count < count { return none }
   if crlf_count == 0 { "\n" } else { "\r\n" }
+}
+
+// Gives every line of the text this ending.
+pub fn with_newlines(text: Str, newline: Str) -> Text {
+  text.replace("\r\n", "\n").replace("\n", newline)
 }
 
 spec fn starts_with_word(text: [u8]) -> Bool {

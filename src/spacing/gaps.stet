@@ -1,18 +1,39 @@
-// The spacing between the sentences that are in a text's file. A deleted sentence lies in one of
-// those gaps, and remembers the spacing that it had on each side, so that the gap can be taken
-// apart again.
+// The spacing between the sentences that are in a text's file. Start here to learn this folder.
+//
+// With · for a space and ¶ for a line break, take `Title¶¶One.··Two.·Six.¶`. Each sentence holds
+// the space before it, and the margins at the text's two ends are held apart. Deleting `One.` and
+// `Two.` leaves `Title¶¶Six.¶`, which has this gap between its two sentences:
+//
+//     space      ¶¶             what the file has
+//     deleted    One., Two.     the deleted sentences that lie in it
+//     parts      ¶¶, ··, ·      what the file would have before, between and after those
+//
+// A gap isn't stored. Each deleted sentence keeps the two parts beside it as its surroundings, so
+// `Two.` has ·· and ·. `before` puts a gap together from those, and `set` stores them again.
+//
+// Putting back `Two.` divides the gap. The parts above it, ¶¶ and ··, merge into ¶¶, and so the
+// file becomes `Title¶¶Two.·Six.¶`.
+//
+// If another program had deleted the two and left `Title¶¶·Six.¶`, the space wouldn't be what the
+// parts merge into. `One.` would then keep a closing, which says that a gap with this outline
+// (three parts, from ¶¶ to ·) has the space ¶¶·. So that comes back if `Six.` is deleted and put
+// back.
+//
+// placing.stet makes room in a gap for a new sentence, and spills.stet tracks what a rewording
+// leaves there. refitting.stet fits a gap to another program's changes. spaces.stet has the work on
+// plain runs of spacing that they all share.
 import ../alignment { Alignment, Place, but_for_surroundings, has_same_texts }
 import ../marks { has_same_reviews, is_edit }
 import ../pairing { Side }
 import ../prose { Margins, Piece, starts_line, starts_paragraph }
-import ./spaces { with_indent, with_tail }
+import ./spaces { merged }
 import ../undoing { is_respaced }
 
 // What a deleted sentence would have on each side if every deleted sentence were back.
 pub data Surroundings { before: Text, after: Text, closings: List<Closing> = [] }
 
-// A gap's space isn't always what its parts merge into, as when another program deleted a line and
-// left a blank one. Its first deleted sentence then keeps that, for when the gap is made again.
+// The space that a gap had, where that isn't what its parts merge into. The gap's first deleted
+// sentence keeps it, for when the gap is made again.
 pub data Closing { outline: Outline, space: Text }
 
 // Enough of a gap's parts to know them by.
@@ -33,6 +54,16 @@ pub data Gap {
   where parts.size == deleted.size + 1
     and deleted.all(place => place.side == side)
     and (below?.side else side) == side
+
+pub fn Gap.is_margin(self) -> Bool { @above is none or @below is none }
+
+// Says whether it's between two lines, or in a margin.
+pub fn Gap.is_at_line_edge(self) -> Bool { @is_margin() or starts_line(@space) }
+
+// These say whether part `n` would be a margin even with every deleted sentence back.
+pub fn Gap.begins_text_at(self, n: Size) -> Bool { @above is none and n == 0 }
+
+pub fn Gap.ends_text_at(self, n: Size) -> Bool { @below is none and n == @deleted.size }
 
 // The gap that comes before this place. A deleted sentence is in its own gap.
 pub fn before(paired: Alignment, place: Place) -> Gap {
@@ -106,18 +137,11 @@ fn Gap.outline(self) -> Outline {
   Outline { count: @parts.size, first: @parts[0], last: @parts[@deleted.size] }
 }
 
-// Says whether it's between two lines, or in a margin.
-pub fn Gap.is_at_line_edge(self) -> Bool { @above is none or @below is none or starts_line(@space) }
-
 // The gap once the deleted sentences of one pairing have been dropped, and perhaps the pairing too.
 pub fn Gap.without_pairing(self, at: Size, is_gone: Bool) -> Gap {
   first = @deleted.count(place => place.at < at)
   last = @deleted.count(place => place.at <= at)
-  part = merged(
-    @parts[first..last + 1],
-    @above is none and first == 0,
-    @below is none and last == @deleted.size,
-  )
+  part = merged(@parts[first..last + 1], @begins_text_at(first), @ends_text_at(last))
   later =
     @deleted[last..].map(place => Place { ..place, at: place.at - if is_gone { 1 } else { 0 } })
   Gap {
@@ -127,112 +151,69 @@ pub fn Gap.without_pairing(self, at: Size, is_gone: Bool) -> Gap {
   }
 }
 
+// The gap with a sentence that's about to be written in part `n`, as if it had been deleted from
+// between these two spaces.
+pub fn Gap.with_room(self, n: Size, place: Place, opening: Text, ending: Text) -> Gap {
+  claim result.side == @side
+
+  Gap {
+    ..self,
+    deleted: @deleted[..n] + [place] + @deleted[n..],
+    parts: @parts[..n] + [opening, ending] + @parts[n + 1..],
+  }
+}
+
+// Puts the gap's space in the file, and its parts with its deleted sentences.
 pub fn set(edit paired: Alignment, gap: Gap) {
   claim is_edit(old paired, paired, gap.side) and has_same_reviews(old paired, paired)
   claim is_respaced(old paired, paired)
 
   remember(edit paired, gap)
-  margins = paired.margins(gap.side)
-  place = gap.below else {
-    // With no sentence left, both margins stay as they are.
-    if gap.above is not none {
-      paired.set_margins(gap.side, Margins { ..margins, ending: gap.space })
-    }
-
-    return
+  if gap.below is some(place) {
+    space = space_below(edit paired, gap, place)
+    sentence = paired.sentence(place) else panic("a gap comes before a sentence")
+    if space != sentence.space { paired.respace(place, Piece { space, text: sentence.text }) }
+  } else if gap.above is not none {
+    // With no sentence left at all, both margins stay as they are.
+    paired.set_margins(gap.side, Margins { ..paired.margins(gap.side), ending: gap.space })
   }
-
-  space = space_after(edit paired, gap)
-  sentence = paired.sentence(place) else panic("a gap comes before a sentence")
-  if gap.above is none and starts_paragraph(sentence.space) { return }
-  paired.respace(place, Piece { space, text: sentence.text })
 }
 
-// Parts the gap where a deleted sentence is about to come back, and returns the space before that.
-pub fn reopen(edit paired: Alignment, place: Place) -> Text {
-  claim is_edit(old paired, paired, place.side) and is_respaced(old paired, paired)
+// Makes two gaps of one, where its deleted sentence `n` is about to come back. That isn't there
+// yet, so this returns its space.
+pub fn divide(edit paired: Alignment, gap: Gap, n: Size) -> Text {
+  claim is_edit(old paired, paired, gap.side) and is_respaced(old paired, paired)
 
-  gap = before(paired, place)
-  n = gap.deleted.find(place) else panic("the sentence has surroundings")
-  divide(
-    edit paired,
-    Gap { ..gap, below: place, deleted: gap.deleted[..n], parts: gap.parts[..n + 1] },
-    Gap { ..gap, above: place, deleted: gap.deleted[n + 1..], parts: gap.parts[n + 1..] },
-  )
-}
-
-// Parts the gap where a sentence is about to be added, and returns the space before that. It's set
-// off by `space`, unless a deleted sentence leaves it a line to begin. If there's a `link`, that
-// takes the place of any line break after it.
-pub fn open(edit paired: Alignment, place: Place, space: Str, link: Text? = none) -> Text {
-  claim is_edit(old paired, paired, place.side) and is_respaced(old paired, paired)
-
-  gap = before(paired, place)
-  n = gap.deleted.count(other => other.is_before(place))
-  own = gap.parts[n]
-  (is_first, is_last) = (gap.above is none and n == 0, gap.below is none and n == gap.deleted.size)
-  if is_first and is_last { return paragraph_break(paired, place.side) }
-
-  var opening = Text(space), ending = copy own
-  if is_first {
-    (opening, ending) = (own, with_indent(first_break(paired, gap), own))
-  } else if starts_line(space) and (is_last or starts_line(own)) {
-    // A new line doesn't end as the one above it does.
-    (opening, ending) = (with_tail(space, own), spaces.cut_tail(own).1)
-  }
-
-  if link is some(between) {
-    if starts_line(ending) { ending = between }
-  } else if not is_last {
-    // A line that's added where the file has a break isn't shared with a deleted sentence.
-    is_margin = gap.above is none or gap.below is none
-    ending =
-      spaces.widened(ending, if is_margin { space } else { spaces.narrower(space, gap.space) })
-  }
-
-  divide(
-    edit paired,
-    Gap { ..gap, below: place, deleted: gap.deleted[..n], parts: gap.parts[..n] + [opening] },
-    Gap { ..gap, above: place, deleted: gap.deleted[n..], parts: [ending] + gap.parts[n + 1..] },
-  )
-}
-
-// A text's first sentence keeps a paragraph break as its space, in case one is put before it.
-fn first_break(paired: Alignment, gap: Gap) -> Text {
-  if gap.deleted.is_empty()
-      and gap.below is some(place)
-      and paired.sentence(place) is some(first)
-      and starts_paragraph(first.space) {
-    return first.space
-  }
-
-  paragraph_break(paired, gap.side)
-}
-
-pub fn paragraph_break(paired: Alignment, side: Side) -> Text {
-  paired.margins(side).newline.repeat(2)
-}
-
-// The sentence between the two gaps isn't there yet, so this returns its space.
-fn divide(edit paired: Alignment, upper: Gap, lower: Gap) -> Text {
-  proved require upper.side == lower.side
-  claim is_edit(old paired, paired, upper.side) and is_respaced(old paired, paired)
-
+  place = gap.deleted[n]
+  upper = Gap { ..gap, below: place, deleted: gap.deleted[..n], parts: gap.parts[..n + 1] }
+  lower = Gap { ..gap, above: place, deleted: gap.deleted[n + 1..], parts: gap.parts[n + 1..] }
   closed = upper.closed(paired)
   set(edit paired, lower.closed(paired))
   remember(edit paired, closed)
-  space_after(edit paired, closed)
+  space_below(edit paired, closed, none)
 }
 
-// The `space` of the sentence below the gap. The first one has a paragraph break, whatever the
-// margin is.
-fn space_after(edit paired: Alignment, gap: Gap) -> Text {
+// Returns the space for the sentence below the gap, which is at `place` if it's there yet. If
+// that's the text's first, the gap's own space goes in the margin.
+fn space_below(edit paired: Alignment, gap: Gap, place: Place?) -> Text {
   claim paired.pairings == old paired.pairings and is_edit(old paired, paired, gap.side)
 
   if gap.above is not none { return gap.space }
 
   paired.set_margins(gap.side, Margins { ..paired.margins(gap.side), opening: gap.space })
-  paragraph_break(paired, gap.side)
+  stand_in(paired, gap.side, place)
+}
+
+// A text's first sentence has the margin before it, so its own space only stands in for the
+// paragraph break that it would have below another. It keeps the one that it has, if it has one.
+pub fn stand_in(paired: Alignment, side: Side, first: Place?) -> Text {
+  if first is some(place)
+      and paired.sentence(place) is some(sentence)
+      and starts_paragraph(sentence.space) {
+    return sentence.space
+  }
+
+  paired.margins(side).paragraph_break()
 }
 
 // Gives each deleted sentence in the gap its two parts.
@@ -254,23 +235,6 @@ pub fn remember(edit paired: Alignment, gap: Gap) {
     own = Surroundings { before: gap.parts[n], after: gap.parts[n + 1], closings }
     if had != own { paired.set_surroundings(place, own) }
   }
-}
-
-// A margin stays, but for the spacing of the line that now stands beside it.
-fn merged(parts: [Text], is_opening: Bool, is_ending: Bool) -> Text {
-  var space = copy parts[0]
-  for n in 1..parts.size {
-    part = parts[n]
-    space = if is_opening {
-      if starts_line(part) { with_indent(space, part) } else { space }
-    } else if is_ending and n == parts.size - 1 {
-      if starts_line(space) { with_tail(part, space) } else { part }
-    } else {
-      spaces.merged(space, part)
-    }
-  }
-
-  space
 }
 
 fn surroundings(paired: Alignment, place: Place) -> Surroundings? {

@@ -5,6 +5,27 @@ import ../prose { Prose }
 import ../tests/reviser { Reviser, reopened }
 import ../tests/samples
 
+test "the example atop gaps.stet has the gap, the surroundings and the closing that it says" {
+  text = "Title\n\nOne.  Two. Six.\n"
+  two = Place { at: 2, side: :left }
+  var reviser = Reviser.of(text, text)
+  for number in [1, 2] { reviser.delete(number) }
+  gap = before(reviser.app.paired(), two)
+  expect gap.space == "\n\n" and gap.deleted.size == 2 and gap.parts == ["\n\n", "  ", " "]
+  expect surroundings(reviser.app.paired(), two) == Surroundings { before: "  ", after: " " }
+  reviser.put_back(2)
+  expect reviser.text() == "Title\n\nTwo. Six.\n"
+
+  reviser = Reviser.of(text, text)
+  reviser.reopen("Title\n\n Six.\n")
+  outline = Outline { count: 3, first: "\n\n", last: " " }
+  expect surroundings(reviser.app.paired(), gap.deleted[0])?.closings
+    == [Closing { outline, space: "\n\n " }]
+  reviser.delete(3)
+  reviser.put_back(3)
+  expect reviser.text() == "Title\n\n Six.\n"
+}
+
 const reports = "Article 2\nReports\n\nReports are public.  They are free. Fees are waived.\n"
 
 const rapports =

@@ -20,8 +20,34 @@ pub fn with_indent(space: Str, model: Str) -> Text { "{cut_indent(space).0}{cut_
 // Unlike `prose.level`, this tells two blank lines from one.
 pub fn is_wider(space: Str, than: Str) -> Bool { line_breaks(space) > line_breaks(than) }
 
-// What's left of the spacing on the two sides of a sentence once that's gone.
-pub fn merged(before: Str, after: Str) -> Text {
+// What's left of these runs of spacing once the sentences between them are gone. The first or the
+// last may be one of the text's margins.
+pub fn merged(parts: [Text], begins_text: Bool, ends_text: Bool) -> Text {
+  var space = copy parts[0]
+  for n in 1..parts.size {
+    space = if begins_text {
+      opening_margin_and(space, parts[n])
+    } else if ends_text and n == parts.size - 1 {
+      ending_margin_and(parts[n], space)
+    } else {
+      wider_of(space, parts[n])
+    }
+  }
+
+  space
+}
+
+// A margin stays, but for the indent or the tail of the line that now stands beside it.
+fn opening_margin_and(margin: Str, after: Str) -> Text {
+  if starts_line(after) { with_indent(margin, after) } else { margin }
+}
+
+fn ending_margin_and(margin: Str, before: Str) -> Text {
+  if starts_line(before) { with_tail(margin, before) } else { margin }
+}
+
+// Between two sentences, the one with more breaks stays. The lines on both sides keep their edges.
+fn wider_of(before: Str, after: Str) -> Text {
   if not starts_line(before) { return after }
   if not starts_line(after) { return before }
 
@@ -41,6 +67,7 @@ pub fn narrower(a: Str, b: Str) -> Text {
   if is_wider(a, b) { b } else { a }
 }
 
+// What sets a sentence off from the one before it on the same line.
 pub fn within_paragraph(sentence: Str) -> Text {
   if sentence.chars.any(prose.is_wide_stop) { "" } else { " " }
 }
