@@ -26,7 +26,7 @@ import ../alignment { Alignment, Place, but_for_surroundings, has_same_texts }
 import ../marks { has_same_reviews, is_edit }
 import ../pairing { Side }
 import ../prose { Margins, Piece, starts_line, starts_paragraph }
-import ./spaces { merged }
+import ./spaces { End, merged }
 import ../undoing { is_respaced }
 
 // What a deleted sentence would have on each side if every deleted sentence were back.
@@ -65,6 +65,37 @@ pub fn Gap.begins_text_at(self, n: Size) -> Bool { @above is none and n == 0 }
 
 pub fn Gap.ends_text_at(self, n: Size) -> Bool { @below is none and n == @deleted.size }
 
+// A gap is at the ending of the sentence above it, and at the opening of the one below. The next
+// few methods see it from the sentence that `end` picks.
+pub fn Gap.sentence(self, end: End) -> Place? {
+  if end is :opening { @below } else { @above }
+}
+
+// The sentence's own part of the gap.
+pub fn Gap.part(self, end: End) -> Text { @parts[@part_number(end)] }
+
+pub fn Gap.with_part(self, end: End, part: Str) -> Gap {
+  claim result.side == @side
+
+  var parts = copy @parts
+  parts[@part_number(end)] = part
+  Gap { ..self, parts }
+}
+
+pub fn Gap.part_number(self, end: End) -> Size {
+  if end is :opening { @deleted.size } else { 0 }
+}
+
+// The sentence on the other side of that part, which may be a deleted one.
+pub fn Gap.neighbor(self, end: End) -> Place? {
+  if end is :opening { @deleted.last() else @above } else { @deleted.first() else @below }
+}
+
+// Says whether the sentence would begin or end its line even with every deleted one back.
+pub fn Gap.has_own_line_edge(self, end: End) -> Bool {
+  @neighbor(end) is none or starts_line(@part(end))
+}
+
 // The gap that comes before this place. A deleted sentence is in its own gap.
 pub fn before(paired: Alignment, place: Place) -> Gap {
   claim result.side == place.side
@@ -100,6 +131,12 @@ pub fn after(paired: Alignment, place: Place) -> Gap {
   claim result.side == place.side
 
   before(paired, place.next())
+}
+
+pub fn beside(paired: Alignment, place: Place, end: End) -> Gap {
+  claim result.side == place.side
+
+  if end is :opening { before(paired, place) } else { after(paired, place) }
 }
 
 // The one gap that these make, once the sentences between them are deleted.

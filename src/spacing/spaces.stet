@@ -17,6 +17,36 @@ pub fn with_tail(space: Str, model: Str) -> Text { "{cut_tail(model).0}{cut_tail
 
 pub fn with_indent(space: Str, model: Str) -> Text { "{cut_indent(space).0}{cut_indent(model).1}" }
 
+// One end of a sentence. The spacing before it is at its opening, and that after it at its ending.
+pub type End = opening | ending
+
+pub fn End.other(self) -> End {
+  if self is :opening { :ending } else { :opening }
+}
+
+// As much of the spacing at this end as is on the sentence's own line, which is its indent or its
+// tail.
+pub fn End.on_line(self, space: Str) -> Text {
+  if self is :opening { cut_indent(space).1 } else { cut_tail(space).0 }
+}
+
+pub fn End.off_line(self, space: Str) -> Text {
+  if self is :opening { cut_indent(space).0 } else { cut_tail(space).1 }
+}
+
+pub fn End.with_on_line(self, space: Str, model: Str) -> Text {
+  if self is :opening { with_indent(space, model) } else { with_tail(space, model) }
+}
+
+// These put spacing right beside the sentence, and take it from there.
+pub fn End.adding(self, space: Str, spacing: Str) -> Text {
+  if self is :opening { "{space}{spacing}" } else { "{spacing}{space}" }
+}
+
+pub fn End.removing(self, space: Str, spacing: Str) -> Text? {
+  if self is :opening { try space.strip_suffix(spacing) } else { try space.strip_prefix(spacing) }
+}
+
 // Unlike `prose.level`, this tells two blank lines from one.
 pub fn is_wider(space: Str, than: Str) -> Bool { line_breaks(space) > line_breaks(than) }
 

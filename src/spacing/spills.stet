@@ -4,10 +4,8 @@ import ../alignment { Alignment, Place }
 import ./gaps { Gap }
 import ../marks { has_same_reviews, is_edit }
 import ../prose { Margins, Piece }
-import ./spaces as spacing { cut_indent, cut_tail, with_indent, with_tail }
+import ./spaces { End, cut_indent, cut_tail }
 import ../undoing { is_respaced }
-
-pub type End = opening | ending
 
 // `gap_breaks` counts the line breaks of the gap, with this spacing in it but not a neighbor's.
 pub data Spill { end: End, spacing: Text, gap_breaks: Int, replaced: Replaced? = none }
@@ -26,9 +24,9 @@ pub fn put(edit paired: Alignment, place: Place, end: End, spacing: Str) {
 
   if spacing.is_empty() { return }
 
-  gap = beside(paired, place, end)
+  gap = gaps.beside(paired, place, end)
   space = end.adding(gap.space, spacing)
-  gaps.set(edit paired, Gap { ..end.with_part(gap, end.adding(end.part(gap), spacing)), space })
+  gaps.set(edit paired, Gap { ..gap.with_part(end, end.adding(gap.part(end), spacing)), space })
 }
 
 // Puts it there as part of a rewording, with which it will go again.
@@ -44,7 +42,7 @@ fn note(edit paired: Alignment, place: Place, end: End, spacing: Str) {
 
   if spacing.is_empty() { return }
 
-  gap_breaks = own_breaks(paired, beside(paired, place, end), end)
+  gap_breaks = own_breaks(paired, gaps.beside(paired, place, end), end)
   record(edit paired, place, Spill { end, spacing, gap_breaks })
 }
 
@@ -60,7 +58,7 @@ pub fn note_outside(edit paired: Alignment, place: Place, earlier: Alignment, ol
   claim is_edit(old paired, paired, place.side)
 
   for end in End.all {
-    (was, now) = (beside(earlier, old_place, end), beside(paired, place, end))
+    (was, now) = (gaps.beside(earlier, old_place, end), gaps.beside(paired, place, end))
     (had, has) = (end.on_line(was.space), end.on_line(now.space))
     is_line_edge = was.is_at_line_edge() and now.is_at_line_edge()
 
@@ -69,8 +67,9 @@ pub fn note_outside(edit paired: Alignment, place: Place, earlier: Alignment, ol
 
     is_between_columns = [was, now].all(gap => not gap.is_at_line_edge() and gap.space.has('\t'))
     if is_line_edge or is_between_columns {
-      is_own = end.has_line_edge(was) == is_line_edge and end.has_line_edge(now) == is_line_edge
-      own = if is_own { some(end.on_line(end.part(was))) } else { none }
+      is_own =
+        was.has_own_line_edge(end) == is_line_edge and now.has_own_line_edge(end) == is_line_edge
+      own = if is_own { some(end.on_line(was.part(end))) } else { none }
       replaced = Replaced { in_file: had, own, is_line_edge }
       gap_breaks = prose.line_breaks(now.space)
       record(edit paired, place, Spill { end, spacing: has, gap_breaks, replaced })
@@ -131,30 +130,30 @@ pub fn take_back(edit paired: Alignment, place: Place, spill: Spill) {
   claim is_edit(old paired, paired, place.side) and is_respaced(old paired, paired)
 
   end = spill.end
-  gap = beside(paired, place, end)
+  gap = gaps.beside(paired, place, end)
   if spill.replaced is some(replaced) {
     return gaps.set(edit paired, restored(paired, gap, spill, replaced))
   }
 
   if own_breaks(paired, gap, end) != spill.gap_breaks { return }
 
-  rest = end.removing(end.part(gap), spill.spacing) else return
+  rest = end.removing(gap.part(end), spill.spacing) else return
 
   // A sentence that was added since may have nothing else to set it off.
   if rest.is_empty() and is_needed(paired, gap, end) { return }
-  gaps.set(edit paired, end.with_part(gap, rest).closed(paired))
+  gaps.set(edit paired, gap.with_part(end, rest).closed(paired))
 }
 
 // The gap with the replaced spacing back, unless something else has been put there since.
 fn restored(paired: Alignment, gap: Gap, spill: Spill, replaced: Replaced) -> Gap {
   claim result.side == gap.side
 
-  (end, part) = (spill.end, spill.end.part(gap))
+  (end, part) = (spill.end, gap.part(spill.end))
   var mended = copy gap
   if replaced.own is some(own)
-      and end.has_line_edge(gap) == replaced.is_line_edge
+      and gap.has_own_line_edge(end) == replaced.is_line_edge
       and end.on_line(part) == spill.spacing {
-    mended = end.with_part(gap, end.with_on_line(part, own)).closed(paired)
+    mended = gap.with_part(end, end.with_on_line(part, own)).closed(paired)
   }
 
   // The edge may be one that a deleted sentence has left it, even if that's since been confirmed.
@@ -172,8 +171,8 @@ fn restored(paired: Alignment, gap: Gap, spill: Spill, replaced: Replaced) -> Ga
 
 // The neighbor's spills are left out, since they may be taken back before or after this one's.
 fn own_breaks(paired: Alignment, gap: Gap, end: End) -> Int {
-  count = prose.line_breaks(end.part(gap))
-  place = end.neighbor(gap) else return count
+  count = prose.line_breaks(gap.part(end))
+  place = gap.neighbor(end) else return count
   neighbor = paired.sentence(place) else panic("a gap's places have sentences")
   count - neighbor.spills
     .filter(spill => spill.end != end)
@@ -182,60 +181,8 @@ fn own_breaks(paired: Alignment, gap: Gap, end: End) -> Int {
 
 // Says whether the sentence and its neighbor at this end would run together with no spacing.
 fn is_needed(paired: Alignment, gap: Gap, end: End) -> Bool {
-  neighbor = end.neighbor(gap) else return false
+  neighbor = gap.neighbor(end) else return false
   place = if end is :opening { neighbor } else { gap.above else panic("it's below the sentence") }
   upper = paired.sentence(place) else panic("a gap's places have sentences")
   not "{upper.text}{upper.agreed else ""}".chars.any(prose.is_wide_stop)
-}
-
-fn beside(paired: Alignment, place: Place, end: End) -> Gap {
-  claim result.side == place.side
-
-  if end is :opening { gaps.before(paired, place) } else { gaps.after(paired, place) }
-}
-
-// The sentence's own part of the gap at this end.
-fn End.part(self, gap: Gap) -> Text { gap.parts[@part_number(gap)] }
-
-fn End.with_part(self, gap: Gap, part: Str) -> Gap {
-  claim result.side == gap.side
-
-  var parts = copy gap.parts
-  parts[@part_number(gap)] = part
-  Gap { ..gap, parts }
-}
-
-fn End.part_number(self, gap: Gap) -> Size {
-  if self is :opening { gap.deleted.size } else { 0 }
-}
-
-// The sentence on the other side of that part, which may be a deleted one.
-fn End.neighbor(self, gap: Gap) -> Place? {
-  if self is :opening {
-    gap.deleted.last() else gap.above
-  } else {
-    gap.deleted.first() else gap.below
-  }
-}
-
-// Says whether the sentence would begin or end its line even with every deleted one back.
-fn End.has_line_edge(self, gap: Gap) -> Bool {
-  @neighbor(gap) is none or prose.starts_line(@part(gap))
-}
-
-// As much of a gap as is on the sentence's own line.
-fn End.on_line(self, space: Str) -> Text {
-  if self is :opening { cut_indent(space).1 } else { cut_tail(space).0 }
-}
-
-fn End.with_on_line(self, space: Str, own: Str) -> Text {
-  if self is :opening { with_indent(space, own) } else { with_tail(space, own) }
-}
-
-fn End.adding(self, space: Str, spacing: Str) -> Text {
-  if self is :opening { "{space}{spacing}" } else { "{spacing}{space}" }
-}
-
-fn End.removing(self, space: Str, spacing: Str) -> Text? {
-  if self is :opening { try space.strip_suffix(spacing) } else { try space.strip_prefix(spacing) }
 }
