@@ -60,7 +60,7 @@ pub fn catch_up(edit paired: Alignment, side: Side, text: Str) -> Int {
 
   (new_places, reworded) = (paired.places(side), matches.filter(((i, j)) => before[i] != after[j]))
   for (i, j) in reworded {
-    spills.note_outside(edit paired, new_places[j], earlier, places[i])
+    spills.record_outside(edit paired, new_places[j], earlier, places[i])
   }
 
   count + reworded.size

@@ -1,6 +1,26 @@
 import ../editing
+import ../saved
 import ../tests/reviser { Reviser, reopened }
 import ../tests/samples { Scraps, left, some_place, text_from }
+
+test "each kind of spill is saved in the shape that pairings.json gives it, and is undone" {
+  (text, is_elsewhere, revised, expected) = each(
+    ("Cod\t500", false, "Cod\t", `{"end":"ending","spacing":"\t","gap_breaks":0}`),
+    (
+      "\n\t14\t40",
+      true,
+      "\nLing\t14\t40",
+      `{"end":"opening","spacing":"","gap_breaks":1,`
+        + `"replaced":{"in_file":"\t","own":"\t","is_line_edge":true}}`,
+    ),
+  )
+  var reviser = Reviser.of(text, "")
+  if is_elsewhere { reviser.reopen(revised) } else { reviser.write(0, revised) }
+  expect saved.encode(reviser.app.paired()).contains("\"spills\":[{expected}]")
+  reviser.reopen()
+  reviser.put_back(0)
+  expect reviser.text() == text
+}
 
 const rows = "\u{feff}Cod\tNorth\t\t500\t\n\tEel\tSouth\t\t70\r\n"
 
