@@ -3,8 +3,8 @@
 // must be taken for a change. A position here counts the bytes of a text's signs, leaving out its
 // spacing.
 import unicode
-import ./matching { Match, Part }
 import ./prose { Piece }
+import ./sequences { Part, Unit, diffed, filled_in, runs_anywhere, runs_in_order, texts }
 
 // One version of a text. `starts` has the position of each word, and then of the end.
 data Version { words: List<Part>, starts: List<Size>, signs: Text }
@@ -92,19 +92,12 @@ fn around_figure(word: Str) -> (Str, Str?) {
 // For each word of `after`, the position in `before` that it came from. Whole paragraphs are
 // matched first, then what lies between two stops, and then single words.
 fn sources_of(before: [Part], after: [Part]) -> List<Int?> {
-  if matching.texts(before) == matching.texts(after) {
-    return List.filled_by(after.size, at => some(Int(at)))
-  }
+  if texts(before) == texts(after) { return List.filled_by(after.size, at => some(Int(at))) }
 
-  paragraphs = matching.whole(:paragraph, before, after).flat_map(run => run)
-  found = matching.filled_in(before, after, paragraphs, (was, now) => {
-    periods = matching.whole(:period, was, now).flat_map(run => run)
-    matching.filled_in(
-      was,
-      now,
-      periods,
-      (a, b) => matching.equal(matching.texts(a), matching.texts(b)),
-    )
+  paragraphs = runs_in_order(:paragraph, before, after).flat_map(run => run)
+  found = filled_in(before, after, paragraphs, (was, now) => {
+    periods = runs_in_order(:period, was, now).flat_map(run => run)
+    filled_in(was, now, periods, (a, b) => diffed(texts(a), texts(b)))
   })
 
   var sources: List<Int?> = List.filled(after.size, none)
@@ -112,8 +105,8 @@ fn sources_of(before: [Part], after: [Part]) -> List<Int?> {
   widen(edit sources, before, after)
 
   // What has only been moved keeps its division too.
-  for unit in matching.Unit.all {
-    for run in matching.copies(unit, before, after) {
+  for unit in Unit.all {
+    for run in runs_anywhere(unit, before, after) {
       if run.any(((_, j)) => sources[j] is none) {
         for (i, j) in run { sources[j] = i }
       }

@@ -4,7 +4,8 @@ import ./division
 import ./editing
 import ./spacing/gaps { Gap }
 import ./marks { is_edit }
-import ./matching { Part }
+import ./matching
+import ./sequences { Part }
 import ./pairing { Side }
 import ./prose { Piece, Prose }
 import ./spacing/refitting { Stretch }
