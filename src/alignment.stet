@@ -171,7 +171,11 @@ pub fn Alignment.number_changes(edit self) {
 pub fn Alignment.text(self, side: Side) -> Text {
   claim result == contents(self, side)
 
-  Prose { pieces: @pieces(side), margins: @margins(side) }.text()
+  @prose(side).text()
+}
+
+pub fn Alignment.prose(self, side: Side) -> Prose {
+  Prose { pieces: @pieces(side), margins: @margins(side) }
 }
 
 // Each sentence that's in the text, in order.

@@ -1,70 +1,72 @@
 // Takes in a text that was changed outside the editor, as if each change had been typed here.
+// revision.stet works out what the changes are.
 import ./alignment { Alignment, Place }
-import ./division
 import ./editing
-import ./spacing/gaps { Gap }
 import ./marks { is_edit }
-import ./matching
-import ./sequences { Part }
 import ./pairing { Side }
-import ./prose { Piece, Prose }
+import ./prose { Piece }
+import ./revision { Revision }
+import ./spacing/gaps { Gap }
 import ./spacing/refitting { Stretch }
 import ./spacing/spills
+
+// The pairings before any change was taken in, and the place there of each sentence of the text.
+data Before { paired: Alignment, side: Side, places: List<Place> }
+  where places.all(place => place.side == side)
 
 // Makes one side read as `text`, and returns how many sentences were changed, added or deleted.
 pub fn catch_up(edit paired: Alignment, side: Side, text: Str) -> Int {
   claim is_edit(old paired, paired, side)
 
-  var now = prose.split(text)
-  earlier = copy paired
-  paired.set_margins(side, now.margins)
+  after = prose.split(text)
+  if paired.margins(side) == after.margins and paired.text(side) == text { return 0 }
 
-  if paired.text(side) == text and earlier.margins(side) == now.margins { return 0 }
-
-  was = Prose { pieces: earlier.pieces(side), margins: earlier.margins(side) }
-  now.pieces = division.restored(was.pieces, now.pieces)
-  (places, own, pieces) = (paired.places(side), was.pieces[..], now.pieces[..])
-  before = own.map(piece => prose.plain(piece.text))
-  after = pieces.map(piece => prose.plain(piece.text))
-  matches = matching.successors(parts(own, before), parts(pieces, after))
-  endings = (prose.sole_newline(was.text()), prose.sole_newline(text))
+  before = Before { paired: copy paired, side, places: paired.places(side) }
+  revision = Revision.of(paired.prose(side), after)
+  paired.set_margins(side, revision.after.margins)
 
   // This works backward, so that adding sentences doesn't move the places that are still to come.
-  var old_end = before.size, new_end = after.size, count = 0
-  for (i, j) in reverse [(-1, -1)] + matches {
+  for n in reverse 0..revision.kept.size + 1 {
     invariant is_edit(old paired, paired, side)
 
-    (deleted, added) = (places[i + 1..old_end], pieces[j + 1..new_end])
-    count += deleted.size + added.size
-    for offset, place in deleted {
-      paired.rewrite(place, Piece { space: own[i + 1 + offset].space, text: "" })
+    take_in_stretch(edit paired, before, revision, n)
+    if revision.above(n) is some(kept) {
+      place = before.places[kept.before]
+      paired.rewrite(place, revision.after.pieces[kept.after])
+      keep_acceptance(edit paired, place, before.paired)
     }
-
-    start = if i < 0 { Place { at: 0, side } } else { places[i].next() }
-    old_gaps = [gaps.before(earlier, start)] + deleted.map(place => gaps.after(earlier, place))
-    stretch = Stretch {
-      was: old_gaps.map(gap => converted(gap, endings)),
-      deleted,
-      now: List.filled_by(added.size + 1, n => Text(now.gap(j + 1 + n))),
-      is_above_reworded: i >= 0 and before[i] != after[j],
-      is_below_reworded: before.get(old_end) != after.get(new_end),
-    }
-
-    fill(edit paired, start, stretch, added)
-    if i >= 0 {
-      paired.rewrite(places[i], pieces[j])
-      keep_acceptance(edit paired, places[i], earlier)
-    }
-
-    (old_end, new_end) = (i, j)
   }
 
-  (new_places, reworded) = (paired.places(side), matches.filter(((i, j)) => before[i] != after[j]))
-  for (i, j) in reworded {
-    spills.record_outside(edit paired, new_places[j], earlier, places[i])
+  record_spills(edit paired, before, revision)
+  revision.change_count()
+}
+
+// Deletes the old sentences of stretch `n`, and puts its new ones around them.
+fn take_in_stretch(edit paired: Alignment, before: Before, revision: Revision, n: Size) {
+  claim is_edit(old paired, paired, before.side)
+
+  (old_span, new_span) = (revision.deleted(n), revision.added(n))
+  deleted = before.places[old_span.start..old_span.end]
+  for place in deleted {
+    space = before.paired.sentence(place)?.space else panic("the text had this sentence")
+    paired.rewrite(place, Piece { space, text: "" })
   }
 
-  count + reworded.size
+  start = before.places.get(old_span.start - 1)?.next() else Place { at: 0, side: before.side }
+  old_gaps =
+    [gaps.before(before.paired, start)] + deleted.map(place => gaps.after(before.paired, place))
+  stretch = Stretch {
+    was: old_gaps.map(gap => converted(gap, revision.new_newline)),
+    deleted,
+    now: List.filled_by(
+      new_span.end - new_span.start + 1,
+      k => Text(revision.after.gap(new_span.start + k)),
+    ),
+    is_above_reworded: revision.above(n)?.is_reworded == true,
+    is_below_reworded: revision.below(n)?.is_reworded == true,
+  }
+
+  fill(edit paired, start, stretch, revision.after.pieces[new_span.start..new_span.end])
 }
 
 // Puts the added sentences in a stretch that begins at `start`, around its deleted ones.
@@ -84,23 +86,35 @@ fn fill(edit paired: Alignment, start: Place, stretch: Stretch, added: [Piece]) 
 }
 
 // If all of a text's line endings have been converted, so are those of its deleted sentences.
-fn converted(gap: Gap, endings: (Text?, Text?)) -> Gap {
-  (some(from), some(to)) = endings else return gap
-  if from == to { return gap }
-  Gap { ..gap, parts: gap.parts.map(part => prose.with_newlines(part, to)) }
+fn converted(gap: Gap, new_newline: Text?) -> Gap {
+  newline = new_newline else return gap
+  Gap { ..gap, parts: gap.parts.map(part => prose.with_newlines(part, newline)) }
 }
 
 // The sentences are taken in one at a time, so a figure that has moved between two of a pairing's
 // own seems for a moment to have changed.
-fn keep_acceptance(edit paired: Alignment, place: Place, earlier: Alignment) {
-  claim if is_edit(earlier, old paired, place.side) { is_edit(earlier, paired, place.side) }
+fn keep_acceptance(edit paired: Alignment, place: Place, before: Alignment) {
+  claim if is_edit(before, old paired, place.side) { is_edit(before, paired, place.side) }
 
-  (was, now) = (earlier.pairings[place.at], paired.pairings[place.at])
+  (was, now) = (before.pairings[place.at], paired.pairings[place.at])
   if was.acceptance_covers(now) and now.on(place.side).size == was.on(place.side).size {
     paired.set_acceptance(place.at, true)
   }
 }
 
-fn parts(pieces: [Piece], words: [Text]) -> List<Part> {
-  List.filled_by(pieces.size, at => Part.of(pieces[at].space, words[at]))
+// This comes last, since it compares the gaps beside each reworded sentence with what they were.
+fn record_spills(edit paired: Alignment, before: Before, revision: Revision) {
+  claim is_edit(old paired, paired, before.side)
+
+  places = paired.places(before.side)
+  for kept in revision.kept {
+    if kept.is_reworded {
+      spills.record_outside(
+        edit paired,
+        places[kept.after],
+        before.paired,
+        before.places[kept.before],
+      )
+    }
+  }
 }

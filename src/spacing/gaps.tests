@@ -109,7 +109,7 @@ type Leftover = before | after | both
 
 // The spacing and the sentences of a text, in turn.
 fn runs_of(paired: Alignment) -> List<Text> {
-  text = Prose { pieces: paired.pieces(:left), margins: paired.margins(:left) }
+  text = paired.prose(:left)
   var runs: List<Text> = [text.gap(0)]
   for at, piece in text.pieces { runs += [piece.text, text.gap(at + 1)] }
   runs
