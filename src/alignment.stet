@@ -121,21 +121,24 @@ pub fn Alignment.of(left_text: Str, right_text: Str) -> Alignment {
   }
 }
 
-// The margins start out empty.
-pub fn Alignment.from_pairings(pairings: [Pairing]) -> Alignment {
-  claim result.pairings.map(pair => pair.value) == pairings
+// The margins start out empty. Numbers up to `last_change` are taken, even if no pairing has them.
+pub fn Alignment.from_pairings(
+  pairings: [Frozen<Pairing>],
+  last_change: Int = unknown_change,
+) -> Alignment {
+  claim result.pairings == pairings
 
   margins = prose.split("").margins
   Alignment {
-    pairings: pairings.map(pair => Frozen.of(pair)),
+    pairings,
     left_margins: margins,
     right_margins: margins,
-    last_change: highest_change(pairings),
+    last_change: max(last_change, highest_change(pairings)),
   }
 }
 
 // A mark can outlast its change, and a new change mustn't be taken for that one.
-fn highest_change(pairings: [Pairing]) -> Int {
+pub fn highest_change(pairings: [Frozen<Pairing>]) -> Int {
   var highest = unknown_change
   for pair in pairings {
     for side in Side.all {
@@ -147,24 +150,6 @@ fn highest_change(pairings: [Pairing]) -> Int {
   }
 
   highest
-}
-
-// Brings the pairings of an older folder up to date.
-pub fn Alignment.number_changes(edit self) {
-  for at in 0..@pairings.size {
-    invariant keeps_marks(old @pairings, @pairings) and accepts_nothing(old @pairings, @pairings)
-
-    pair = @pairings[at]
-    if not pair.lacks_numbers() { continue }
-
-    spec before = @pairings
-    @pairings[at] = Frozen.of(pair.numbered(@last_change + 1))
-    @last_change += pair.left.size + pair.right.size
-    proof marks.carries_on_in_place(before[at].left, @pairings[at].left)
-    proof marks.carries_on_in_place(before[at].right, @pairings[at].right)
-    proof marks.splicing_keeps_marks(before, @pairings, at, at + 1)
-    prove accepts_nothing(before, @pairings)
-  }
 }
 
 // One of the texts, as its file holds it.

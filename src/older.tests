@@ -1,4 +1,3 @@
-// Review folders that earlier versions of the program saved.
 import server/scenarios { write_file }
 import ./saved
 import ./tests/reviser { Reviser, page_down, page_up, writing }

@@ -27,7 +27,7 @@ pub data Sentence {
   change: Int? = none,
   // The spacing that its changes have left beside it, with the latest last.
   spills: List<Spill> = [],
-  // If it's deleted, the spacing that it comes back with. An older folder doesn't have that.
+  // If it's deleted, the spacing that it comes back with. A bare deletion (older.stet) has none.
   surroundings: Surroundings? = none,
   // The review mark, which it got from a partner that was changed.
   is_marked: Bool = false,
@@ -41,7 +41,7 @@ pub fn Sentence.is_deleted(self) -> Bool { @text.is_empty() }
 
 pub fn Sentence.starts_line(self) -> Bool { prose.starts_line(@space) }
 
-// An added sentence has none, and nor has one that was a blank line of an older folder.
+// An added sentence has none, and nor has one that was saved as a blank line (older.stet).
 pub fn Sentence.earlier_wording(self) -> Text? {
   agreed = try @agreed
   if prose.has_words(agreed) { agreed } else { none }
@@ -306,49 +306,6 @@ pub fn Pairing.confirmed(self) -> Pairing? {
 
   tally = Tally.of(sources(left), sources(right))
   Pairing { left, right, is_pinned: @is_pinned, tally }.succeeding(self)
-}
-
-// Older folders have a sentence for each line of just no-break or thin spaces. Such a sentence only
-// matters if it has a mark or a change.
-pub fn Sentence.matters(self) -> Bool {
-  claim result == (@is_marked or @agreed is not none or prose.lettering(@text).size > 0)
-
-  @is_marked or @is_changed() or prose.has_words(@text)
-}
-
-// Returns none if no sentence is left.
-pub fn Pairing.without_blank_lines(self) -> Pairing? {
-  (left, right) = (@left.filter(s => s.matters()), @right.filter(s => s.matters()))
-  if left == @left and right == @right { return self }
-  if left.size + right.size == 0 { return none }
-
-  tally = Tally.of(sources(left), sources(right))
-  Pairing { left, right, is_pinned: @is_pinned, tally }
-}
-
-// An older folder has no numbers for its changes, and doesn't say what its marks are for.
-pub fn Pairing.lacks_numbers(self) -> Bool {
-  Side.all.any(side => @on(side).any(s => s.lacks_number() or s.lacks_cause()))
-}
-
-fn Sentence.lacks_number(self) -> Bool { @is_changed() and @change is none }
-
-fn Sentence.lacks_cause(self) -> Bool { @is_marked and @marked_for.is_empty() }
-
-// Takes one number for each sentence, starting at `first`. The marks are then for those changes.
-pub fn Pairing.numbered(self, first: Int) -> Pairing {
-  (left, right) = (numbered(@left, @right, first), numbered(@right, @left, first + @left.size))
-  Pairing.of(left, right, @is_pinned).succeeding(self)
-}
-
-fn numbered(sentences: [Sentence], partners: [Sentence], first: Int) -> List<Sentence> {
-  has_cause = partners.any(partner => partner.is_changed())
-  List.filled_by(sentences.size, at => {
-    var sentence = sentences[at]
-    if sentence.lacks_number() { sentence.change = first + at }
-    if sentence.lacks_cause() and not has_cause { sentence.marked_for = [unknown_change] }
-    sentence
-  })
 }
 
 fn Pairing.with_side(self, side: Side, own: [Sentence]) -> Pairing {

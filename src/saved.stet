@@ -1,12 +1,11 @@
 // What's kept between runs: the pairings, with their sentences, pins and marks, and the margins.
 import json { Json }
 import ./acceptances { accepts_nothing }
-import ./alignment { Alignment, reading }
-import ./marks { carries_on, keeps_marks }
+import ./alignment { Alignment, Pairings }
+import ./older { keeps_saved_marks }
 import ./outside
 import ./pairing { Pairing, Sentence, Side, keeps, knows_causes }
 import ./prose { Margins, Piece }
-import ./spacing/spills
 
 // A pairing without its tally of figures, which is worked out again as it's read back. The reader
 // refuses one that breaks these claims.
@@ -43,7 +42,7 @@ fn SavedPairing.restored(self) -> Pairing {
   Pairing.of(@left, @right, @is_pinned).with_acceptance(@is_accepted)
 }
 
-// An older folder has no margins.
+// All that pairings.json holds. older.stet lists what its earlier formats lack.
 data Saved {
   pairings: List<SavedPairing>,
   left_margins: Margins? = none,
@@ -51,6 +50,8 @@ data Saved {
 }
 
 Saved is Json { is_saved = true }
+
+fn Saved.restored(self) -> Pairings { @pairings.map(pair => Frozen.of(pair.restored())) }
 
 // The texts were given in the other order when the pairings were saved.
 pub data Swapped {}
@@ -68,41 +69,37 @@ pub fn encode(paired: Alignment) -> Text {
   json.encode(saved) + "\n"
 }
 
-data Decoded { pairings: List<Pairing>, left_margins: Margins?, right_margins: Margins? }
-
-fn decode(contents: [u8]) -> Decoded {
-  Saved { pairings, left_margins, right_margins } = json.decode_saved<Saved>(contents)
-  Decoded { pairings: pairings.map(pair => pair.restored()), left_margins, right_margins }
-}
+fn decode(contents: [u8]) -> Saved { json.decode_saved<Saved>(contents) }
 
 // Each pairing is read back with its sentences, marks, pin and acceptance.
 pub proof fn pairings_read_back(paired: Alignment) {
-  claim if decode(encode(paired)) returns decoded {
-    decoded.pairings == paired.pairings.map(pair => pair.value)
+  claim if decode(encode(paired)) returns saved and saved.restored() returns pairings {
+    pairings == paired.pairings
   }
 }
 
 pub fn resume(contents: [u8], left: Str, right: Str) -> Resumed {
-  claim if succeeds { keeps_saved_marks(decode(contents).pairings, result.paired) }
+  claim if succeeds {
+    keeps_saved_marks(decode(contents).restored(), result.paired)
+  }
 
   // No figures are accepted but those that were saved so, whatever has been done to the texts.
   claim if succeeds {
-    accepts_nothing(decode(contents).pairings.map(pair => Frozen.of(pair)), result.paired.pairings)
+    accepts_nothing(decode(contents).restored(), result.paired.pairings)
   }
 
-  Decoded { pairings: all_pairings, left_margins, right_margins } = decode(contents)
-  pairings = without_blank_lines(all_pairings)
-  var paired = Alignment.from_pairings(pairings)
-  spec loaded = paired.pairings
-  prove reading(loaded, :left) == pairings.flat_map(pair => pair.left)
-  prove reading(loaded, :right) == pairings.flat_map(pair => pair.right)
-
-  paired.number_changes()
-  empty_blank_lines(edit paired)
+  saved = decode(contents)
+  var paired = older.upgraded(saved.restored())
   if is_swapped(paired, left, right) { fail Swapped {} }
 
-  paired.set_margins(:left, left_margins else spills.likely_margins(paired.pieces(:left), left))
-  paired.set_margins(:right, right_margins else spills.likely_margins(paired.pieces(:right), right))
+  paired.set_margins(
+    :left,
+    saved.left_margins else older.likely_margins(paired.pieces(:left), left),
+  )
+  paired.set_margins(
+    :right,
+    saved.right_margins else older.likely_margins(paired.pieces(:right), right),
+  )
   before = copy paired
   changes =
     outside.catch_up(edit paired, :left, left) + outside.catch_up(edit paired, :right, right)
@@ -114,47 +111,10 @@ pub fn resume(contents: [u8], left: Str, right: Str) -> Resumed {
 // Every mark that's saved is there in the next run, whatever has been done to the texts meanwhile.
 pub proof fn marks_outlast_a_restart(paired: Alignment, left: Str, right: Str) {
   claim if resume(encode(paired), left, right) returns resumed {
-    keeps_saved_marks(paired.pairings.map(pair => pair.value), resumed.paired)
+    keeps_saved_marks(paired.pairings, resumed.paired)
   }
 
   pairings_read_back(paired)
-}
-
-// This is `keeps_marks`, but for the blank lines of an older folder.
-spec fn keeps_saved_marks(pairings: [Pairing], after: Alignment) -> Bool {
-  carries_on(
-    pairings.flat_map(pair => pair.left).filter(s => s.matters()),
-    reading(after.pairings, :left),
-  )
-    and carries_on(
-      pairings.flat_map(pair => pair.right).filter(s => s.matters()),
-      reading(after.pairings, :right),
-    )
-}
-
-fn without_blank_lines(pairings: [Pairing]) -> List<Pairing> {
-  // No sentence is lost that has a word, a mark or a change.
-  claim result.flat_map(pair => pair.left)
-    == pairings.flat_map(pair => pair.left).filter(s => s.matters())
-  claim result.flat_map(pair => pair.right)
-    == pairings.flat_map(pair => pair.right).filter(s => s.matters())
-  claim every pair in result {
-    if pair.is_accepted { pairings.has(pair) }
-  }
-
-  pairings.filter_map(pair => pair.without_blank_lines())
-}
-
-// A blank line that has a mark waits to be confirmed as a deleted sentence does.
-fn empty_blank_lines(edit paired: Alignment) {
-  claim keeps_marks(old paired.pairings, paired.pairings)
-  claim accepts_nothing(old paired.pairings, paired.pairings)
-
-  for place in paired.places(:left) + paired.places(:right) {
-    if paired.sentence(place) is some(sentence) and not prose.has_words(sentence.text) {
-      paired.rewrite(place, Piece { space: sentence.space, text: "" })
-    }
-  }
 }
 
 // One text that's in its place settles the order, whatever has become of the other.

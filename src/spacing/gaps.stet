@@ -46,7 +46,7 @@ pub data Gap {
   below: Place?,
   // What the file has.
   space: Text,
-  // The deleted sentences in it. An older folder's have no surroundings, and are left out.
+  // The deleted sentences in it. Any that have no surroundings are left out (see older.stet).
   deleted: List<Place>,
   // The spacing before, between and after those.
   parts: List<Text>,

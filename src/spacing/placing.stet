@@ -3,6 +3,7 @@
 // brackets.
 import ../alignment { Alignment, Place }
 import ../marks { is_edit }
+import ../older
 import ../prose { starts_line }
 import ../undoing { is_respaced }
 import ./gaps { Gap }
@@ -31,20 +32,18 @@ pub fn sentence_at(edit paired: Alignment, place: Place, text: Str) -> Text {
   deleted = paired.sentence(place)
     else return open_like(edit paired, place, as_partner(paired, place, text))
 
-  // A deletion in an older folder only has the space that came before it.
-  if deleted.surroundings is none {
-    model = if deleted.space is "" | " " { within_paragraph(text) } else { deleted.space }
-    return open_like(edit paired, place, model)
+  if older.is_bare_deletion(deleted) {
+    return open_like(edit paired, place, older.space_in_place_of(deleted, text))
   }
 
   gap = gaps.before(paired, place)
   gaps.divide(edit paired, gap, gap.deleted.find(place) else panic("the sentence has surroundings"))
 }
 
-// Says whether the place has no line of its own, being an empty side or an older folder's deletion.
+// Says whether the place has no line of its own, being an empty side or a bare deletion.
 fn lacks_line(paired: Alignment, place: Place) -> Bool {
   sentence = paired.sentence(place) else return not paired.pairings.is_empty()
-  sentence.is_deleted() and sentence.surroundings is none
+  older.is_bare_deletion(sentence)
 }
 
 // For a sentence that has only a model of the space before it. If it begins a line, the next

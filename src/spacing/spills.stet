@@ -8,10 +8,10 @@
 //   nothing. `w` puts the old indent back.
 import ../alignment { Alignment, Place }
 import ../marks { has_same_reviews, is_edit }
-import ../prose { Margins, Piece }
+import ../prose
 import ../undoing { is_respaced }
 import ./gaps { Gap }
-import ./spaces { End, cut_indent, cut_tail }
+import ./spaces { End }
 
 // `spacing` is what the rewording left at that end.
 pub data Spill { end: End, spacing: Text, kind: Kind }
@@ -127,26 +127,8 @@ fn replacement(was: Gap, now: Gap, end: End, is_line_edge: Bool) -> Spill {
 }
 
 // Says whether a sentence could have left this spacing at one end, by losing its words there.
-fn has_shed(was: Str, now: Str, end: End, spacing: Str) -> Bool {
+pub fn has_shed(was: Str, now: Str, end: End, spacing: Str) -> Bool {
   end.removing(lost(was, now, end), spacing) is not none
-}
-
-// An older folder doesn't say what margins its sentences had. They're taken to be those of the text
-// that they've become, less any spacing that seems to have spilled there.
-pub fn likely_margins(earlier: [Piece], text: Str) -> Margins {
-  later = prose.split(text)
-  var margins = later.margins
-  if earlier.first() is some(was) and later.pieces.first() is some(now) {
-    (rest, indent) = cut_indent(later.margins.opening)
-    if lost(was.text, now.text, :opening).ends_with(indent) { margins.opening = rest }
-  }
-
-  if earlier.last() is some(was) and later.pieces.last() is some(now) {
-    (tail, rest) = cut_tail(later.margins.ending)
-    if lost(was.text, now.text, :ending).starts_with(tail) { margins.ending = rest }
-  }
-
-  margins
 }
 
 // All the spacing that `was` had beyond the word that `now` has at this end.

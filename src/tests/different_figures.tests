@@ -34,7 +34,7 @@ fn Reviser.with_pairs(pairs: [(Text, Text)]) -> Reviser {
     Pairing.of([Sentence { space: "\n\n", text: left }], [Sentence { space: "\n\n", text: right }])
   })
 
-  Reviser.starting_with(Alignment.from_pairings(pairings))
+  Reviser.starting_with(Alignment.from_pairings(pairings.map(pair => Frozen.of(pair))))
 }
 
 test "just the unmatched figures are picked out, in headings and changed sentences too" {
