@@ -1,7 +1,7 @@
 // Reads the figures of a sentence, to the digit, and compares those of a pairing's two sides. The
 // aligner has a looser reading in clues.stet, which takes 2.5 for 25.
 import unicode
-import ./clues
+import ./headings { HeadingNumber }
 import ./pairing { Sentence, Side }
 import ./prose
 
@@ -85,7 +85,7 @@ fn read_all(sentence: Str, starts_line: Bool) -> List<Figure> {
 
 // A heading's number that has digits is read as any other figure is, so that it only counts once.
 fn number_in_words(text: Str) -> Figure? {
-  number = try clues.heading_number(text)
+  number = try HeadingNumber.of(text)
   if number.written.chars.any(unicode.is_digit) { return none }
   Figure { value: "{number.value}", written: number.written, start: number.start }
 }

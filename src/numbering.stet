@@ -1,4 +1,5 @@
 // What a sentence says apart from its numbering, which is how it's known after a renumbering.
+// headings.stet says how its headings and labels differ from the program's others.
 import unicode
 import ./headings { Heading }
 import ./prose

@@ -398,6 +398,7 @@ fn is_number(word: Str) -> Bool {
 }
 
 // Says whether a word begins an item in a list, as "(a)", "iv)", "2.", "b." and a bullet do.
+// headings.stet says how this differs from the labels of a renumbering.
 pub fn is_label(word: Str) -> Bool {
   if word is "•" | "·" | "▪" | "*" | "-" | "–" | "—" | "|" { return true }
   if word.strip_suffix(")") is some(stem) {
