@@ -1,6 +1,6 @@
 // Both texts, as a list of pairings. A text is what its side of the pairings says when they're read
-// in order, so a sentence can't be in two pairings or in none, and two pairings can't cross.
-// This file makes an alignment and reads it, and its parts change it.
+// in order, so a sentence can't be in two pairings or in none, and two pairings can't cross. This
+// file makes an alignment and reads it, and its parts change it.
 part alignment/edits, alignment/regrouping, alignment/specs, proofs/alignment
 
 import ./acceptances { accepts_nothing }
@@ -128,6 +128,11 @@ pub fn Alignment.places(self, side: Side) -> List<Place> {
   }
 
   places
+}
+
+// Says whether there's a sentence at this place, even a deleted one.
+pub fn Alignment.has(self, place: Place) -> Bool {
+  place.at < @pairings.size and place.index < @pairings[place.at].on(place.side).size
 }
 
 // Returns none on an empty side.

@@ -41,6 +41,16 @@ pub spec fn is_edit(before: Alignment, after: Alignment, side: Side) -> Bool {
     and contents(after, side.other()) == contents(before, side.other())
 }
 
+// Each sentence on one side of a pairing lives on at its position. The other side may only have
+// gained marks, and no figures have been accepted.
+pub spec fn is_edit_in_place(was: Pairing, now: Pairing, side: Side) -> Bool {
+  (before, after) = (was.on(side), now.on(side))
+  after.size == before.size
+    and (every i in 0..before.size { lives_on(before[i], after[i]) })
+    and keeps(was.on(side.other()), now.on(side.other()))
+    and if now.is_accepted { was.is_accepted and now.tally == was.tally }
+}
+
 // The pin of each pairing, and the mark and the agreed wording of each of its sentences, are as
 // they were.
 pub spec fn has_same_reviews(before: Alignment, after: Alignment) -> Bool {

@@ -2,7 +2,7 @@
 part of alignment
 
 pub fn Alignment.rewrite(edit self, place: Place, piece: Piece) {
-  require place.at < @pairings.size and place.index < @pairings[place.at].on(place.side).size
+  require @has(place)
   claim differ_only_at(old @pairings, @pairings, place.at)
   claim @pairings[place.at].value
     == (old @pairings)[place.at].rewritten(place.side, place.index, piece, old @last_change + 1)
@@ -11,18 +11,11 @@ pub fn Alignment.rewrite(edit self, place: Place, piece: Piece) {
   change = @last_change + 1
   pair = @pairings[place.at].rewritten(place.side, place.index, piece, change)
   if pair.on(place.side)[place.index].change == change { @last_change = change }
-  @pairings[place.at] = Frozen.of(pair)
-
-  // Each sentence lives on at its position.
-  proof marks.carries_on_in_place(
-    (old @pairings)[place.at].on(place.side),
-    @pairings[place.at].on(place.side),
-  )
-  proof marks.editing_keeps_marks(old self, self, place.at, place.side)
+  @edit_in_place(place, pair)
 }
 
 pub fn Alignment.respace(edit self, place: Place, piece: Piece) {
-  require place.at < @pairings.size and place.index < @pairings[place.at].on(place.side).size
+  require @has(place)
   proved require prose.has_same_words(
     piece.text,
     @pairings[place.at].on(place.side)[place.index].text,
@@ -35,37 +28,39 @@ pub fn Alignment.respace(edit self, place: Place, piece: Piece) {
     is_respaced(old self, self)
   }
 
-  @pairings[place.at] = Frozen.of(@pairings[place.at].respaced(place.side, place.index, piece))
-  proof marks.carries_on_in_place(
-    (old @pairings)[place.at].on(place.side),
-    @pairings[place.at].on(place.side),
-  )
-  proof marks.editing_keeps_marks(old self, self, place.at, place.side)
+  @edit_in_place(place, @pairings[place.at].respaced(place.side, place.index, piece))
 }
 
 pub fn Alignment.add_spill(edit self, place: Place, spill: Spill) {
-  require place.at < @pairings.size and place.index < @pairings[place.at].on(place.side).size
+  require @has(place)
   claim is_edit(old self, self, place.side)
 
-  @pairings[place.at] = Frozen.of(@pairings[place.at].with_spill(place.side, place.index, spill))
-  proof marks.carries_on_in_place(
-    (old @pairings)[place.at].on(place.side),
-    @pairings[place.at].on(place.side),
-  )
-  proof marks.editing_keeps_marks(old self, self, place.at, place.side)
+  @edit_in_place(place, @pairings[place.at].with_spill(place.side, place.index, spill))
 }
 
 pub fn Alignment.set_surroundings(edit self, place: Place, surroundings: Surroundings) {
-  require place.at < @pairings.size and place.index < @pairings[place.at].on(place.side).size
+  require @has(place)
   claim is_edit(old self, self, place.side) and marks.has_same_reviews(old self, self)
   claim is_respaced(old self, self) and has_same_texts(old self, self)
   claim but_for_surroundings(@pairings) == but_for_surroundings(old @pairings)
 
-  @pairings[place.at] =
-    Frozen.of(@pairings[place.at].with_surroundings(place.side, place.index, surroundings))
+  pair = @pairings[place.at].with_surroundings(place.side, place.index, surroundings)
+  @edit_in_place(place, pair)
+
+  // A deleted sentence's surroundings aren't in the file.
   spec (was, now) = ((old @pairings)[place.at], @pairings[place.at])
   proof marks_are_not_written(was.on(place.side), now.on(place.side))
   proof splicing_keeps_text(old @pairings, place.at, place.at + 1, [now], place.side)
+}
+
+// Replaces the pairing at this place with one that has the same sentences, each at its own
+// position.
+fn Alignment.edit_in_place(edit self, place: Place, take pair: Pairing) {
+  proved require place.at < @pairings.size
+    and marks.is_edit_in_place(@pairings[place.at], pair, place.side)
+  claim is_edit(old self, self, place.side)
+
+  @pairings[place.at] = Frozen.of(pair)
   proof marks.carries_on_in_place(
     (old @pairings)[place.at].on(place.side),
     @pairings[place.at].on(place.side),
@@ -110,7 +105,7 @@ pub fn Alignment.add_pairing(edit self, at: Size, side: Side, piece: Piece) {
 
 // Undoes the change to one sentence, which then comes after this spacing.
 pub fn Alignment.put_back(edit self, place: Place, space: Str) {
-  require place.at < @pairings.size and place.index < @pairings[place.at].on(place.side).size
+  require @has(place)
   claim is_put_back(old self, self, place, (old @pairings)[place.at].on(place.side)[place.index])
 
   (side, other) = (place.side, place.side.other())
