@@ -121,6 +121,7 @@ These are the ones that neither SPEC.md nor README.md gives.
 - With nothing changed, Ctrl-C leaves without asking, even if the folder has no saved pairings.
 
 ### Older folders
+src/older.stet lists their formats.
 - A blank line that was saved as a sentence is dropped, unless it has a mark or a change. Then it's
   shown as "(deleted)" until it's confirmed.
 - A mark that doesn't say what it's for is for the changed sentences that it's paired with when the

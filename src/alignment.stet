@@ -6,10 +6,10 @@ part alignment/edits, alignment/regrouping, alignment/specs, proofs/alignment
 import ./acceptances { accepts_nothing }
 import ./aligner { Shape }
 import ./clues { Clues }
-import ./spacing/gaps { Surroundings }
 import ./marks { is_edit, keeps_marks }
 import ./pairing { Pairing, Sentence, Side, keeps, unknown_change }
 import ./prose { Margins, Piece, Prose }
+import ./spacing/gaps { Surroundings }
 import ./spacing/spills { Spill }
 import ./undoing { is_put_back, is_released, is_respaced, releasing_undoes }
 

@@ -1,12 +1,12 @@
 import server/scenarios { write_file }
-import ./saved
-import ./tests/reviser { Reviser, page_down, page_up, writing }
-import ./tests/samples { mark_count, texts }
 import ./alignment { Place }
 import ./editing
 import ./outstanding
 import ./pairing
+import ./saved
 import ./tests/machine { expect_files, expect_in_list, press, quit, start_with, with_texts }
+import ./tests/reviser { Reviser, page_down, page_up, writing }
+import ./tests/samples { mark_count, texts }
 
 test "an older folder opens with its marks, though it took blank lines for sentences" {
   contents = [

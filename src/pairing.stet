@@ -2,8 +2,8 @@
 // their review marks and figures.
 import ./alignment
 import ./figures { Figure, Tally, sources }
-import ./spacing/gaps { Surroundings }
 import ./prose { Piece }
+import ./spacing/gaps { Surroundings }
 import ./spacing/spills { Spill }
 import ./undoing { is_released, puts_back }
 

@@ -1,7 +1,7 @@
 import ./alignment { Place }
 import ./editing
-import ./tests/samples { english, french }
 import ./tests/reviser { reopened }
+import ./tests/samples { english, french }
 
 test "pins, breaks and marks are read back as they were" {
   var paired = Alignment.of(english, french)

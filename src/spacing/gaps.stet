@@ -26,8 +26,8 @@ import ../alignment { Alignment, Place, but_for_surroundings, has_same_texts }
 import ../marks { has_same_reviews, is_edit }
 import ../pairing { Side }
 import ../prose { Margins, Piece, starts_line, starts_paragraph }
-import ./spaces { End, merged }
 import ../undoing { is_respaced }
+import ./spaces { End, merged }
 
 // What a deleted sentence would have on each side if every deleted sentence were back.
 pub data Surroundings { before: Text, after: Text, closings: List<Closing> = [] }

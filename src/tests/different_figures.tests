@@ -4,9 +4,9 @@ import ../alignment { Alignment }
 import ../outstanding
 import ../pairing { Pairing, Sentence }
 import ../prose
+import ./machine { press, quit, retyping, start_showing, with_texts }
 import ./reviser { Reviser, share_a_row, writing }
 import ./samples { mark_count }
-import ./machine { press, quit, retyping, start_showing, with_texts }
 
 // What's picked out on the screen, row by row.
 fn Reviser.picked_out(edit self) -> List<Text> {

@@ -1,12 +1,12 @@
 // What w does to the wording and the marks. The tests of spacing have what it does to the gaps.
 import server/scenarios { write_file }
 import ../alignment { Place }
-import ./reviser { Reviser, share_a_row, writing }
-import ./samples { english, french, mark_count, outline, public_reports, rapports_publics, texts }
 import ./machine {
   expect_files, expect_in_list, leave_by, press, quit, retyping, save_texts, screen, start_showing,
   start_with, with_sentences, with_texts,
 }
+import ./reviser { Reviser, share_a_row, writing }
+import ./samples { english, french, mark_count, outline, public_reports, rapports_publics, texts }
 
 fn Reviser.with_reports() -> Reviser { Reviser.of(public_reports, rapports_publics) }
 

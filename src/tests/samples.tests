@@ -1,8 +1,8 @@
 // Texts and helpers that several files of tests share.
 import ../alignment { Alignment, Place }
-import ../pairing { Side }
 import ../outside
 import ../outstanding
+import ../pairing { Side }
 
 pub const english = """
   Article 1
