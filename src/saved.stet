@@ -51,7 +51,8 @@ data Saved {
 
 Saved is Json { is_saved = true }
 
-fn Saved.restored(self) -> Pairings { @pairings.map(pair => Frozen.of(pair.restored())) }
+// This takes `self`, so that a long treaty isn't held twice while it's brought up to date.
+fn Saved.restored(take self) -> Pairings { @pairings.map(pair => Frozen.of(pair.restored())) }
 
 // The texts were given in the other order when the pairings were saved.
 pub data Swapped {}
@@ -89,17 +90,12 @@ pub fn resume(contents: [u8], left: Str, right: Str) -> Resumed {
   }
 
   saved = decode(contents)
+  (left_margins, right_margins) = (saved.left_margins, saved.right_margins)
   var paired = older.upgraded(saved.restored())
   if is_swapped(paired, left, right) { fail Swapped {} }
 
-  paired.set_margins(
-    :left,
-    saved.left_margins else older.likely_margins(paired.pieces(:left), left),
-  )
-  paired.set_margins(
-    :right,
-    saved.right_margins else older.likely_margins(paired.pieces(:right), right),
-  )
+  paired.set_margins(:left, left_margins else older.likely_margins(paired.pieces(:left), left))
+  paired.set_margins(:right, right_margins else older.likely_margins(paired.pieces(:right), right))
   before = copy paired
   changes =
     outside.catch_up(edit paired, :left, left) + outside.catch_up(edit paired, :right, right)
