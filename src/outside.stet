@@ -27,6 +27,7 @@ pub fn catch_up(edit paired: Alignment, side: Side, text: Str) -> Int {
 
   // This works backward, so that adding sentences doesn't move the places that are still to come.
   for n in reverse 0..revision.kept.size + 1 {
+    // Each step is an edit, and so all of them together are one.
     invariant is_edit(old paired, paired, side)
 
     take_in_stretch(edit paired, before, revision, n)
